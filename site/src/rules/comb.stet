@@ -1,0 +1,36 @@
+// The whole sheet of cells, and what a bee can tell about the part that's around her.
+import ./cell { Cell }
+import ./food { Food }
+import ./grid { CellId, Heading, cell_count, steps }
+
+pub type Comb = List<Cell> where it.size == cell_count
+
+// How many steps away a bee can sense what's in a cell.
+pub const sensing_steps = 6
+
+// An egg is laid no more than this many steps from other young.
+pub const laying_steps = 2
+
+// A comb with nothing in it. It hangs by its top edge, and is rounded below.
+pub fn bare() -> Comb {
+  List.filled_by(cell_count, id => if is_in_outline(id) { Cell.empty } else { Cell.air })
+}
+
+fn is_in_outline(id: CellId) -> Bool {
+  // Both are in half cells, measured from the middle of the widest row.
+  across = 2 * grid.column(id) + grid.row(id) % 2 - grid.columns
+  down = 2 * (grid.row(id) - 26)
+  half_height = if down > 0 { 91.0 } else { 84.0 }
+  (F64(across) / 78.9).abs().pow(2.3) + (F64(down) / half_height).abs().pow(2.3) < 1.0
+}
+
+pub fn nearest_food(cells: Comb, from: CellId, facing: Heading, wanted: Food) -> CellId? {
+  grid.nearest(from, facing, sensing_steps, id => cells[id].portions(wanted) > 0)
+}
+
+pub fn is_near_young(cells: Comb, at: CellId) -> Bool {
+  claim result
+    == any id in 0..cell_count { cells[id] is :young(_) and steps(at, id) <= laying_steps }
+
+  grid.nearest(at, 0, laying_steps, id => cells[id] is :young(_)) is not none
+}

@@ -1,0 +1,125 @@
+// Everything that holds food: the comb's cells and the bees' loads. Other modules can only change a
+// Hive through these methods, so its rules hold whatever the bees and the viewer do.
+import ./cell { Cell }
+import ./comb { Comb, laying_steps, sensing_steps }
+import ./food { Flower, Food, Load, Tally, capacity, portions_in }
+import ./grid { CellId, Heading, cell_count, steps }
+
+pub const worker_count = 420
+
+pub type WorkerId = Int where 0 <= it < worker_count
+
+pub type Hive {
+  pub readonly cells: Comb,
+  pub readonly loads: List<Load?>,
+  pub readonly brought_in: Tally,
+  pub readonly eaten: Tally = Tally {},
+} where loads.size == worker_count
+  // Food brought in equals food stored, carried and eaten.
+  claim @brought_in.honey == stored(@cells, :honey) + carried(@loads, :honey) + @eaten.honey
+  claim @brought_in.pollen == stored(@cells, :pollen) + carried(@loads, :pollen) + @eaten.pollen
+
+pub fn stored(cells: [Cell], kind: Food) -> Int { cells.sum(content => content.portions(kind)) }
+pub fn carried(loads: [Load?], kind: Food) -> Int { loads.sum(load => portions_in(load, kind)) }
+
+// Any food that's already in the cells counts as brought in.
+pub fn Hive.new(take cells: Comb) -> Hive {
+  brought_in = Tally { honey: stored(cells, :honey), pollen: stored(cells, :pollen) }
+  Hive { cells, loads: List.filled(worker_count, none), brought_in }
+}
+
+// A bee who has no load fills up at a flower. This is the only way that food comes in.
+pub fn Hive.gather(edit self, bee: WorkerId, flower: Flower) {
+  if @loads[bee] is not none { return }
+  @loads[bee] = Load { flower, portions: capacity }
+  @brought_in.add(flower.food, capacity)
+}
+
+// A bee puts as much of her load in a cell as there's room for.
+pub fn Hive.unload(edit self, bee: WorkerId, at: CellId) {
+  claim @brought_in == old @brought_in and @eaten == old @eaten
+
+  load = @loads[bee] else return
+  @loads[bee] = @cells[at].fill(load)
+}
+
+// Returns the nearest cell with this food that a bee can sense. If it's within a step of her and
+// she has no load, she takes what's in it. This is the only way that food leaves a cell.
+pub fn Hive.take_nearest(
+  edit self,
+  bee: WorkerId,
+  from: CellId,
+  facing: Heading,
+  wanted: Food,
+) -> CellId? {
+  spec before = old @cells
+  claim every id in 0..cell_count {
+    if before[id].portions(wanted) > 0 and steps(from, id) <= sensing_steps {
+      result is some(chosen) and steps(from, chosen) <= steps(from, id)
+    }
+  }
+
+  claim if result is some(chosen) {
+    before[chosen] is :stored(load)
+      and load.food() == wanted
+      and steps(from, chosen) <= sensing_steps
+  }
+
+  claim if result is some(chosen) and steps(from, chosen) <= 1 and old @loads[bee] is none {
+    Cell.holding(@loads[bee]) == before[chosen] and @cells[chosen] == :empty
+  } else {
+    identical(self, old self)
+  }
+
+  // No other cell is touched.
+  claim every id in 0..cell_count { result == id or @cells[id] == before[id] }
+
+  chosen = try comb.nearest_food(@cells, from, facing, wanted)
+  if steps(from, chosen) <= 1 and @loads[bee] is none and @cells[chosen] is :stored(load) {
+    @loads[bee] = load
+    @cells[chosen] = :empty
+  }
+
+  chosen
+}
+
+// A bee eats one portion of her own load.
+pub fn Hive.eat(edit self, bee: WorkerId) {
+  load = @loads[bee] else return
+  @loads[bee] = load.less(1)
+  @eaten.add(load.food(), 1)
+}
+
+// A bee gives a larva one portion, if it's begging for the food that she has.
+pub fn Hive.feed(edit self, bee: WorkerId, at: CellId) {
+  load = @loads[bee] else return
+  :young(larva) = @cells[at] else return
+  if larva.craving() != load.food() { return }
+  @cells[at] = :young(larva.fed())
+  @loads[bee] = load.less(1)
+  @eaten.add(load.food(), 1)
+}
+
+// Lays an egg in an empty cell that's near other young, or in any empty cell if there are no young.
+pub fn Hive.lay(edit self, at: CellId) {
+  spec before = old @cells
+  spec is_near = any id in 0..cell_count {
+    before[id] is :young(_) and steps(at, id) <= laying_steps
+  }
+
+  spec is_first = every content in before { content is not :young(_) }
+  claim @cells[at]
+    == (if before[at] is :empty and (is_near or is_first) { :young(:egg(0)) } else { before[at] })
+  claim every id in 0..cell_count { id == at or @cells[id] == before[id] }
+
+  if @cells[at] is not :empty { return }
+  if comb.is_near_young(@cells, at) or not @cells.any(content => content is :young(_)) {
+    @cells[at] = :young(:egg(0))
+  }
+}
+
+// Makes the young one in a cell one step older.
+pub fn Hive.grow(edit self, at: CellId) {
+  :young(occupant) = @cells[at] else return
+  @cells[at] = if occupant.older() is some(older) { :young(older) } else { :empty }
+}

@@ -1,0 +1,49 @@
+import ./grid { middle }
+
+const honey = Load { flower: :sunflower, portions: 3 }
+const pollen = Load { flower: :poppy, portions: 2 }
+
+// Each pair is a number of cells to the right of the middle, and what to put there.
+fn hive_with(contents: [(Int, Cell)]) -> Hive {
+  var cells = comb.bare()
+  for (offset, content) in contents { cells[middle + offset] = content }
+  Hive(cells)
+}
+
+test "a nurse passes over the wrong food, and chooses the nearest of the right one" {
+  var hive = hive_with([(1, :stored(pollen)), (-4, :stored(honey)), (3, :stored(honey))])
+  expect hive.take_nearest(0, middle, 3, :honey) == middle + 3
+  expect hive.loads[0] is none
+
+  expect hive.take_nearest(0, middle + 2, 3, :honey) == middle + 3
+  expect hive.loads[0] == honey and hive.cells[middle + 3] == :empty
+}
+
+test "a nurse senses food six steps away, but not seven" {
+  var hive = hive_with([(6, :stored(pollen)), (7, :stored(honey))])
+  expect hive.take_nearest(0, middle, 0, :pollen) == middle + 6
+  expect hive.take_nearest(0, middle, 0, :honey) is none
+}
+
+test "food is counted from the flower to the larva" {
+  var hive = hive_with([(1, :young(:larva(0, 32))), (2, :young(:larva(1, 32)))])
+  hive.gather(0, :clover)
+  hive.gather(1, :poppy)
+  hive.unload(0, middle)
+  hive.unload(1, middle - 1)
+  _ = hive.take_nearest(2, middle, 0, :honey)
+
+  // The first larva takes just one meal, and the second wants pollen.
+  for offset in [1, 1, 2] { hive.feed(2, middle + offset) }
+  expect hive.cells[middle + 1] == :young(:larva(1, 0))
+  expect hive.cells[middle + 2] == :young(:larva(1, 32))
+  expect hive.brought_in == Tally { honey: 4, pollen: 4 } and hive.eaten == Tally { honey: 1 }
+  expect carried(hive.loads, :honey) == 3 and stored(hive.cells, :pollen) == 4
+}
+
+test "the first egg can go anywhere, and later ones go within two steps of the young" {
+  var hive = hive_with([(1, :stored(honey))])
+  for offset in [0, 3, 1, -2] { hive.lay(middle + offset) }
+  egg = Cell.young(:egg(0))
+  expect hive.cells[middle - 2..middle + 4] == [egg, :empty, egg, :stored(honey), :empty, :empty]
+}
