@@ -35,6 +35,17 @@ pub fn neighbor(cell: CellId, heading: Heading) -> CellId? {
 
 pub fn turned(heading: Heading, sixths: Int) -> Heading { (heading + sixths.floor_mod(6)) % 6 }
 
+// The heading that points most directly from one cell to another.
+pub fn heading_to(from: CellId, to: CellId) -> Heading {
+  var best: Heading = 0, most = 0
+  for heading in 0..6 {
+    gain = progress(to, heading) - progress(from, heading)
+    if gain > most { (best, most) = (heading, gain) }
+  }
+
+  best
+}
+
 // How many steps a bee takes to walk from one cell to another.
 pub fn steps(from: CellId, to: CellId) -> Int {
   claim (result == 0) == (from == to)

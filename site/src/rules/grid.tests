@@ -20,3 +20,7 @@ test "a tie goes to the cell ahead, so that no direction is favored" (facing: He
   (left, right) = (neighbor(middle, turned(facing, -1)), neighbor(middle, turned(facing, 1)))
   expect nearest(middle, facing, 3, cell => cell == left or cell == right) == right
 }
+
+test "the heading to a neighbor is the one that leads there" (cell: CellId, heading: Heading) {
+  if neighbor(cell, heading) is some(next) { expect heading_to(cell, next) == heading }
+}

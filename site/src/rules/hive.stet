@@ -4,6 +4,7 @@ import ./cell { Cell }
 import ./comb { Comb, laying_steps, sensing_steps }
 import ./food { Flower, Food, Load, Tally, capacity, portions_in }
 import ./grid { CellId, Heading, cell_count, steps }
+import ./piece { Piece }
 
 pub const worker_count = 420
 
@@ -122,4 +123,12 @@ pub fn Hive.lay(edit self, at: CellId) {
 pub fn Hive.grow(edit self, at: CellId) {
   :young(occupant) = @cells[at] else return
   @cells[at] = if occupant.older() is some(older) { :young(older) } else { :empty }
+}
+
+// Turns a piece of the comb a sixth of the way around.
+pub fn Hive.turn(edit self, cut: Piece) {
+  claim is_permutation(@cells, old @cells)
+  claim @loads == old @loads and @brought_in == old @brought_in and @eaten == old @eaten
+
+  cut.turn(edit @cells)
 }

@@ -47,3 +47,9 @@ test "the first egg can go anywhere, and later ones go within two steps of the y
   egg = Cell.young(:egg(0))
   expect hive.cells[middle - 2..middle + 4] == [egg, :empty, egg, :stored(honey), :empty, :empty]
 }
+
+test "three turns take food to the other side of a piece" {
+  var hive = hive_with([(2, :stored(honey)), (5, :stored(pollen))])
+  for _ in 0..3 { hive.turn(Piece(middle, 4)) }
+  expect hive.cells == hive_with([(-2, :stored(honey)), (5, :stored(pollen))]).cells
+}
