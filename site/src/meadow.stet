@@ -1,0 +1,100 @@
+// The flowers outside. The ground is divided into plots, and each has room for one plant.
+import random { Rng }
+import shading { Vec2, noise, vec2 }
+import ./places { Area, horizon, scene }
+import ./rules/food { Flower, Food }
+
+const plot_columns = 96
+const plot_rows = 62
+const plot_count = plot_columns * plot_rows
+const wild_plant_count = 560
+
+// After a visit, a flower takes this long to make another load.
+pub const refill_ticks = 200
+
+pub type PlotId = Int where 0 <= it < plot_count
+
+pub data Plant { flower: Flower, ready_at: Int = 0 }
+
+// `planted` lists the plots that have a plant, from far to near.
+pub type Meadow { pub readonly plots: List<Plant?>, pub readonly planted: List<PlotId> = [] }
+
+// Where the head of a plot's flower is.
+pub fn place_of(plot: PlotId) -> Vec2 {
+  across = F32(plot % plot_columns) + shading.random(2 * plot)
+  down = F32(plot / plot_columns) + shading.random(2 * plot + 1)
+  vec2(scene.top_left.x + across * 2.6, horizon + 2 + down * 1.95)
+}
+
+// Nothing grows behind the comb, where the viewer couldn't see it.
+fn is_open(plot: PlotId) -> Bool { places.cell_at(place_of(plot)) is none }
+
+fn plots_where(is_wanted: fn(PlotId) -> Bool) -> List<PlotId> {
+  var found = List<PlotId>()
+  for plot in 0..plot_count {
+    if is_wanted(plot) { found.push(plot) }
+  }
+
+  found
+}
+
+pub fn Meadow.bare() -> Meadow { Meadow { plots: List.filled(plot_count, none) } }
+
+// Drifts of wild flowers. They're all inside `area`, so that none feeds the bees from off screen.
+pub fn Meadow.wild(area: Area) -> Meadow {
+  var chosen = plots_where(plot => area.has(place_of(plot)) and is_open(plot))
+  chosen.sort_by(plot => drift(plot, 1) + shading.random(plot) * 0.5)
+  chosen.truncate(wild_plant_count)
+
+  // Three in five give nectar, whatever the shape of the area.
+  chosen.sort_by(plot => drift(plot, 2))
+  var meadow = Meadow.bare()
+  for rank, plot in chosen {
+    flower = wild_flower(rank * 5 < chosen.size * 3, drift(plot, 3) < 0.68)
+    meadow.plots[plot] = Plant { flower }
+  }
+
+  meadow.list_plants()
+  meadow
+}
+
+table wild_flower(gives_nectar: Bool, is_common: Bool) -> Flower {
+  true  | true  => :sunflower
+  true  | false => :clover
+  false | true  => :poppy
+  false | false => :cornflower
+}
+
+// A number that changes slowly across the meadow, and differently for each seed.
+fn drift(plot: PlotId, seed: Int) -> F32 {
+  noise(place_of(plot) * vec2(0.07, 0.12) + F32(seed) * 17) + shading.random(plot * 7 + seed) * 0.15
+}
+
+// Fills a circle with one kind of flower, or mows it if `flower` is none.
+pub fn Meadow.paint(edit self, at: Vec2, radius: F32, flower: Flower?) {
+  for plot in plots_where(plot => (place_of(plot) - at).length() <= radius and is_open(plot)) {
+    if @plots[plot]?.flower != flower { @plots[plot] = flower.map(kind => Plant { flower: kind }) }
+  }
+
+  @list_plants()
+}
+
+fn Meadow.list_plants(edit self) { @planted = plots_where(plot => @plots[plot] is not none) }
+
+pub fn Meadow.count(self, kind: Food) -> Int {
+  @planted.count(plot => @plots[plot]?.flower.food == kind)
+}
+
+// Looks at a few flowers for one that has this food ready, and keeps its load for the bee who
+// asked.
+pub fn Meadow.reserve(edit self, wanted: Food, now: Int, edit rng: Rng) -> PlotId? {
+  for _ in 0..8 {
+    plot = try rng.choice(@planted)
+    if edit @plots[plot] is some(plant) and plant.flower.food == wanted and plant.ready_at <= now {
+      plant.ready_at = now + refill_ticks
+      return plot
+    }
+  }
+
+  none
+}
