@@ -55,6 +55,19 @@ pub fn steps(from: CellId, to: CellId) -> Int {
   max(max(across.abs(), down.abs()), (across + down).abs())
 }
 
+// Every cell within `reach` steps.
+pub fn around(center: CellId, reach: u8) -> List<CellId> {
+  var found = List<CellId>()
+  for down in -Int(reach)..=reach {
+    for across in -Int(reach)..=reach {
+      cell = crossing(diagonal(center) + across, row(center) + down) else continue
+      if (across + down).abs() <= reach { found.push(cell) }
+    }
+  }
+
+  found
+}
+
 // The nearest cell that suits, among those within `reach` steps. A tie goes to the cell that lies
 // ahead, since always taking the first would drag the whole pattern to one side.
 pub fn nearest(

@@ -24,3 +24,8 @@ test "a tie goes to the cell ahead, so that no direction is favored" (facing: He
 test "the heading to a neighbor is the one that leads there" (cell: CellId, heading: Heading) {
   if neighbor(cell, heading) is some(next) { expect heading_to(cell, next) == heading }
 }
+
+test "around lists the cells within reach" (center: CellId) {
+  expect around(center, 3)
+    == List.filled_by(cell_count, id => id).filter(id => steps(center, id) <= 3)
+}

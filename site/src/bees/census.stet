@@ -1,0 +1,43 @@
+// The little that every bee can tell about the whole hive: where it's warm, and what it's short of.
+import shading { Vec2 }
+import ../places { center_of }
+import ../rules/comb { Comb }
+import ../rules/grid { CellId }
+
+// How far from its warmest point the colony can keep an egg alive.
+const warm_radius: F32 = 15
+
+// The counts are of cells.
+pub data Census { young: Int = 0, pollen: Int = 0, honey: Int = 0, warmest: CellId = grid.middle }
+
+pub fn Census.of(cells: Comb) -> Census {
+  var census = Census {}, total = Vec2.zero()
+  for id, content in cells {
+    match content {
+      :young(_) => {
+        census.young += 1
+        total += center_of(id)
+      }
+      :stored(load) if load.food() == :pollen => census.pollen += 1
+      :stored(_) => census.honey += 1
+      :air | :empty => continue
+    }
+  }
+
+  // The young give off the heat, but the comb loses it at the edges.
+  if census.young > 0 {
+    warmest = (total / F32(census.young)).mix(center_of(grid.middle), 0.17)
+    census.warmest = places.cell_at(warmest) else grid.middle
+  }
+
+  census
+}
+
+// How far a cell is from the warmest one.
+pub fn Census.chill(self, cell: CellId) -> F32 { (center_of(cell) - center_of(@warmest)).length() }
+
+pub fn Census.is_warm(self, cell: CellId) -> Bool { @chill(cell) <= warm_radius }
+
+pub fn Census.needs_pollen(self) -> Bool { @pollen < 60 + @young * 4 / 5 }
+
+pub fn Census.is_famine(self) -> Bool { @pollen == 0 or @honey == 0 }

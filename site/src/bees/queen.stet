@@ -1,0 +1,35 @@
+// The queen's habit: she lays near the young that are already there.
+import random { Rng }
+import ../rules/comb { Comb, sensing_steps }
+import ../rules/grid { CellId }
+import ../rules/hive { Hive }
+import ./census { Census }
+import ./walker { Walker }
+
+pub data Queen { body: Walker }
+
+pub fn Queen.step(edit self, edit home: Hive, census: Census, edit rng: Rng) {
+  chosen = @choose_cell(home.cells, census) else {
+    @body.keep_warm(census, home.cells, edit rng)
+    return
+  }
+
+  @body.approach(chosen, home.cells)
+  if @body.can_touch(chosen) { home.lay(chosen) }
+}
+
+// Of the empty cells that she can sense near the young, she likes one that's both close and warm.
+fn Queen.choose_cell(self, cells: Comb, census: Census) -> CellId? {
+  if census.is_famine() { return none }
+
+  var best: CellId? = none, lowest = F32.infinity()
+  for id in grid.around(@body.at, sensing_steps) {
+    if cells[id] is not :empty or not census.is_warm(id) { continue }
+    effort = census.chill(id) + F32(grid.steps(@body.at, id))
+    if effort < lowest and (census.young == 0 or comb.is_near_young(cells, id)) {
+      (best, lowest) = (id, effort)
+    }
+  }
+
+  best
+}
