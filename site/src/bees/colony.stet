@@ -5,9 +5,11 @@ import ../rules/grid
 import ../rules/hive { Hive }
 import ../rules/young
 import ./census { Census }
+import ./nurse { Nurse }
 import ./queen { Queen }
 import ./walker { Walker }
 
+pub const nurse_count = 140
 pub const ticks_per_day = 60
 const growth_ticks = ticks_per_day * young.growth_hours / 24
 
@@ -15,16 +17,22 @@ pub type Colony {
   pub readonly hive: Hive,
   pub readonly census: Census,
   pub readonly queen: Queen,
+  pub readonly nurses: List<Nurse>,
   pub readonly ticks: Size = 0,
   rng: Rng,
 }
 
 pub fn Colony.new(cells: Comb, seed: Int) -> Colony {
-  rng = random.new(seed)
+  var rng = random.new(seed), nurses = List<Nurse>()
+  for id in 0..nurse_count {
+    nurses.push(Nurse(id, Walker.anywhere(cells, edit rng), edit rng))
+  }
+
   Colony {
     hive: Hive(cells),
     census: Census.of(cells),
     queen: Queen { body: Walker { at: grid.middle } },
+    nurses,
     rng,
   }
 }
@@ -34,6 +42,7 @@ pub fn Colony.step(edit self) {
   for id in @ticks % growth_ticks..grid.cell_count by growth_ticks { @hive.grow(id) }
 
   @queen.step(edit @hive, @census, edit @rng)
+  for edit bee in @nurses { bee.step(edit @hive, @census, edit @rng) }
 
   @ticks += 1
   if @ticks % growth_ticks == 0 { @census = Census.of(@hive.cells) }

@@ -1,4 +1,4 @@
-import ../rules/food { Flower, Load }
+import ../rules/food { Flower, Load, Tally }
 import ../rules/grid { middle }
 
 fn run(edit colony: Colony, days: Int) {
@@ -38,4 +38,31 @@ test "the queen doesn't lay while either food is missing" {
   var colony = Colony(stocked_with([each(Flower.clover, Flower.poppy)]), 1)
   run(edit colony, 1)
   expect colony.census.young == 0
+}
+
+test "nurses fetch a larva's four meals, and she's sealed in" {
+  var cells = stocked_with([:clover, :poppy, :poppy, :poppy])
+  cells[middle] = :young(:larva(0, 32))
+  var colony = Colony(cells, 1)
+  run(edit colony, 8)
+  expect colony.hive.cells[middle] is :young(:pupa(_))
+}
+
+test "a larva gets no further than her first meal on honey alone" {
+  var cells = stocked_with([:clover])
+  cells[middle] = :young(:larva(0, 32))
+  var colony = Colony(cells, 1)
+  run(edit colony, 5)
+  expect colony.hive.cells[middle].craving() == :pollen
+  run(edit colony, 4)
+  expect colony.hive.cells[middle] == :empty
+}
+
+test "nurses on their breaks eat the pollen that's far from the young, and leave the honey" {
+  var cells = comb.bare()
+  cells[middle + 33] = :stored(Load { flower: :poppy, portions: 4 })
+  cells[middle + 34] = :stored(Load { flower: :clover, portions: 4 })
+  var colony = Colony(cells, 1)
+  run(edit colony, 6)
+  expect colony.hive.eaten == Tally { pollen: 4 }
 }

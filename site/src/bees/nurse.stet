@@ -1,0 +1,106 @@
+// A nurse's habit: she takes food from the nearest cell that has it.
+//
+// Most of it goes to the larvae, who eat three times as much honey as pollen. So around the nursery
+// it's the pollen that gets left. But she eats pollen herself, wherever her breaks take her, so
+// farther out it's the honey that gets left.
+import random { Rng }
+import ../rules/comb { sensing_steps }
+import ../rules/food { Food }
+import ../rules/grid { CellId }
+import ../rules/hive { Hive, WorkerId }
+import ./census { Census }
+import ./walker { Walker }
+
+const mean_shift_moves = 130
+const most_search_moves = 40
+const handling_ticks = 3
+
+pub type Errand = tending | fetching(food: Food) | strolling(to: CellId) | dining
+
+// `moves_left` is how long it is until her next break, and `searched` is how many moves she has
+// made without sensing the food that she wants.
+pub data Nurse {
+  id: WorkerId,
+  body: Walker,
+  errand: Errand = :tending,
+  moves_left: Int,
+  searched: Int = 0,
+}
+
+pub fn Nurse.new(id: WorkerId, body: Walker, edit rng: Rng) -> Nurse {
+  Nurse { id, body, moves_left: rng.below(2 * mean_shift_moves) }
+}
+
+pub fn Nurse.step(edit self, edit home: Hive, census: Census, edit rng: Rng) {
+  if @body.rests() { return }
+  @body.rest_ticks = 1
+
+  match @errand {
+    :tending if @moves_left <= 0 => @start_break(edit home, edit rng)
+    :tending => @tend(edit home, census, edit rng)
+    :fetching(wanted) => {
+      @seek(wanted, edit home, edit rng)
+      if home.loads[@id] is not none { @errand = :tending }
+    }
+    :strolling(to) => {
+      @body.approach(to, home.cells)
+      if @body.can_touch(to) { (@errand, @searched) = (:dining, 0) }
+    }
+    :dining if home.loads[@id] is none => @seek(:pollen, edit home, edit rng)
+    :dining => {
+      home.eat(@id)
+      if home.loads[@id] is none { @errand = :tending }
+    }
+  }
+}
+
+// She finishes whatever she's carrying before she goes.
+fn Nurse.start_break(edit self, edit home: Hive, edit rng: Rng) {
+  home.eat(@id)
+  if home.loads[@id] is not none { return }
+  @errand = :strolling(walker.any_cell(home.cells, edit rng))
+  @moves_left = rng.below(2 * mean_shift_moves)
+}
+
+// Goes to the nearest hungry larva, and feeds it or finds out what to fetch.
+fn Nurse.tend(edit self, edit home: Hive, census: Census, edit rng: Rng) {
+  @moves_left -= 1
+  larva = @nearest_larva(home) else {
+    @body.keep_warm(census, home.cells, edit rng)
+    return
+  }
+
+  if not @body.can_touch(larva) {
+    @body.approach(larva, home.cells)
+  } else if home.loads[@id] is not none {
+    @body.face(larva)
+    home.feed(@id, larva)
+    @body.rest_ticks = handling_ticks
+  } else if home.cells[larva].craving() is some(wanted) {
+    (@errand, @searched) = (:fetching(wanted), 0)
+  }
+}
+
+// With a load, she ignores the larvae who want something else.
+fn Nurse.nearest_larva(self, home: Hive) -> CellId? {
+  offer = home.loads[@id]?.food()
+  grid.nearest(@body.at, @body.heading, sensing_steps, id => {
+    home.cells[id].craving() is some(wanted) and (offer is none or offer == wanted)
+  })
+}
+
+fn Nurse.seek(edit self, wanted: Food, edit home: Hive, edit rng: Rng) {
+  chosen = home.take_nearest(@id, @body.at, @body.heading, wanted) else {
+    @body.wander(home.cells, edit rng)
+    @searched += 1
+    if @searched > most_search_moves { @errand = :tending }
+    return
+  }
+
+  if home.loads[@id] is none {
+    @body.approach(chosen, home.cells)
+  } else {
+    @body.face(chosen)
+    @body.rest_ticks = handling_ticks
+  }
+}
