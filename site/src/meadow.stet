@@ -10,7 +10,7 @@ const plot_count = plot_columns * plot_rows
 const wild_plant_count = 560
 
 // After a visit, a flower takes this long to make another load.
-pub const refill_ticks = 200
+pub const refill_ticks = 120
 
 pub type PlotId = Int where 0 <= it < plot_count
 

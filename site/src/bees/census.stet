@@ -40,4 +40,5 @@ pub fn Census.is_warm(self, cell: CellId) -> Bool { @chill(cell) <= warm_radius 
 
 pub fn Census.needs_pollen(self) -> Bool { @pollen < 60 + @young * 4 / 5 }
 
-pub fn Census.is_famine(self) -> Bool { @pollen == 0 or @honey == 0 }
+// A few stray cells of food aren't enough to raise more young on.
+pub fn Census.is_famine(self) -> Bool { min(@pollen, @honey) < 10 + @young / 20 }

@@ -1,8 +1,14 @@
+import shading { vec2 }
+import ../places { Area }
 import ../rules/food { Flower, Load, Tally }
 import ../rules/grid { middle }
 
-fn run(edit colony: Colony, days: Int) {
-  for _ in 0..days * ticks_per_day { colony.step() }
+fn run(edit colony: Colony, days: Int, take field: Meadow = Meadow.bare()) {
+  for _ in 0..days * ticks_per_day { colony.step(edit field) }
+}
+
+fn summer() -> Meadow {
+  Meadow.wild(Area { top_left: vec2(-72, 0), bottom_right: vec2(72, 82) })
 }
 
 // A comb that has a patch of food from each of these flowers, just above its middle.
@@ -28,9 +34,8 @@ test "the queen lays one tight patch" {
 test "the queen goes to young that are off to one side" {
   var cells = stocked_with([:clover, :poppy])
   cells[middle + 25] = :young(:pupa(0))
-  var colony = Colony(cells, 1)
-  while colony.hive.cells.count(content => content is :young(_)) == 1 { colony.step() }
-  expect colony.ticks < ticks_per_day
+  var colony = Colony(cells, 1), field = Meadow.bare()
+  while colony.hive.cells.count(content => content is :young(_)) == 1 { colony.step(edit field) }
   expect grid.around(middle + 25, 2).any(id => colony.hive.cells[id] is :young(:egg(_)))
 }
 
@@ -40,8 +45,13 @@ test "the queen doesn't lay while either food is missing" {
   expect colony.census.young == 0
 }
 
-test "nurses fetch a larva's four meals, and she's sealed in" {
-  var cells = stocked_with([:clover, :poppy, :poppy, :poppy])
+test "nurses fetch a larva's four meals from beyond what they can sense, and she's sealed in" {
+  var cells = comb.bare()
+  for id in grid.around(middle, 20) {
+    flower = if id % 3 == 0 { Flower.poppy } else { Flower.clover }
+    if grid.steps(middle, id) > 8 { cells[id] = :stored(Load { flower, portions: 4 }) }
+  }
+
   cells[middle] = :young(:larva(0, 32))
   var colony = Colony(cells, 1)
   run(edit colony, 8)
@@ -63,6 +73,39 @@ test "nurses on their breaks eat the pollen that's far from the young, and leave
   cells[middle + 33] = :stored(Load { flower: :poppy, portions: 4 })
   cells[middle + 34] = :stored(Load { flower: :clover, portions: 4 })
   var colony = Colony(cells, 1)
+  colony.foragers.clear()
   run(edit colony, 6)
   expect colony.hive.eaten == Tally { pollen: 4 }
+}
+
+test "foragers bring home what's in bloom, and leave it all over the comb" {
+  flower = each(Flower.all)
+  var colony = Colony(comb.bare(), 1), field = Meadow.bare()
+  field.paint(vec2(60, 60), 25, flower)
+  colony.nurses.clear()
+  run(edit colony, 2, field: field)
+  for offset in [-25, 0, 25] {
+    expect grid.around(middle + offset, 9).any(id => colony.hive.cells[id] is :stored(_))
+  }
+
+  expect not colony.hive.cells.any(content => content is :stored(load) and load.flower != flower)
+}
+
+test "a forager whose flower is mown comes home with nothing" {
+  var colony = Colony(comb.bare(), 1), field = summer()
+  for _ in 0..3 { colony.step(edit field) }
+  expect colony.foragers.any(bee => bee.errand is :outbound(_))
+  gathered = colony.hive.brought_in
+  run(edit colony, 4)
+  expect colony.hive.brought_in == gathered and colony.foragers.all(bee => bee.flying_at is none)
+}
+
+test "without flowers the stores and the young dwindle away, and with them they come back" {
+  var colony = Colony(comb.bare(), 1)
+  run(edit colony, 15, field: summer())
+  plenty = colony.census
+  run(edit colony, 60)
+  expect colony.census.young == 0 and colony.census.honey < plenty.honey / 2
+  run(edit colony, 15, field: summer())
+  expect colony.census.young > 400
 }

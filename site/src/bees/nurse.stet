@@ -11,7 +11,7 @@ import ../rules/hive { Hive, WorkerId }
 import ./census { Census }
 import ./walker { Walker }
 
-const mean_shift_moves = 130
+const mean_shift_moves = 60
 const most_search_moves = 40
 const handling_ticks = 3
 

@@ -2,6 +2,7 @@
 import random { Rng }
 import ../rules/comb { Comb }
 import ../rules/grid { CellId, Heading }
+import ../rules/piece { Piece }
 import ./census { Census }
 
 // `goal` is the cell that she has in mind, if any.
@@ -47,6 +48,12 @@ pub fn Walker.approach(edit self, goal: CellId, cells: Comb) {
 pub fn Walker.keep_warm(edit self, census: Census, cells: Comb, edit rng: Rng) {
   if census.chill(@at) > 12 { @face(census.warmest) }
   @wander(cells, edit rng)
+}
+
+pub fn Walker.ride(edit self, cut: Piece) {
+  if cut.has(@at) {
+    (@at, @heading) = (cut.destination(@at), grid.turned(@heading, 1))
+  }
 }
 
 // Steps forward, or as nearly forward as the comb's edge allows.

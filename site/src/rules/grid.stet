@@ -10,7 +10,7 @@ pub type CellId = Int where 0 <= it < cell_count
 // The six ways out of a cell, counted clockwise from the right.
 pub type Heading = Int where 0 <= it < 6
 
-pub const middle: CellId = 32 * columns + 40
+pub const middle: CellId = 34 * columns + 40
 
 pub fn row(cell: CellId) -> Int { cell / columns }
 pub fn column(cell: CellId) -> Int { cell % columns }

@@ -1,0 +1,104 @@
+// A forager's habit: she lands anywhere on the comb, and unloads wherever there's room.
+import random { Rng }
+import shading { Vec2, direction, noise }
+import ../meadow { Meadow, PlotId }
+import ../places { center_of }
+import ../rules/hive { Hive, WorkerId }
+import ./census { Census }
+import ./walker { Walker }
+
+// In cells for each tick.
+const flying_speed: F32 = 2.1
+
+// While she looks for room, she eats a portion of her load once in this many moves.
+const moves_per_nibble = 50
+
+// While there are no flowers for her, she eats a cell of honey once in this many moves.
+const moves_per_snack = 100
+
+pub type Errand = idle | snacking | outbound(plot: PlotId) | homeward | unloading
+
+// While she flies, `body.at` is the cell that she left or will land on.
+pub data Forager { id: WorkerId, body: Walker, errand: Errand = :idle, flying_at: Vec2? = none }
+
+pub fn Forager.step(
+  edit self,
+  edit home: Hive,
+  edit field: Meadow,
+  census: Census,
+  now: Int,
+  edit rng: Rng,
+) {
+  if @body.rests() { return }
+
+  match @errand {
+    :idle => if choose_flower(edit field, census, now, edit rng) is some(plot) {
+      @errand = :outbound(plot)
+    } else {
+      @loiter(home, edit rng)
+    }
+    :snacking => @snack(edit home)
+    :outbound(plot) => if @fly_to(meadow.place_of(plot)) {
+      // The flower may have been mown while she was on her way.
+      if field.plots[plot] is some(plant) { home.gather(@id, plant.flower) }
+      @body = Walker { ..Walker.anywhere(home.cells, edit rng), rest_ticks: 6 }
+      @errand = :homeward
+    }
+    :homeward => if @fly_to(center_of(@body.at)) { (@errand, @flying_at) = (:unloading, none) }
+    :unloading => @unload(edit home, edit rng)
+  }
+}
+
+fn choose_flower(edit field: Meadow, census: Census, now: Int, edit rng: Rng) -> PlotId? {
+  if census.needs_pollen()
+      and rng.chance(0.7)
+      and field.reserve(:pollen, now, edit rng) is some(plot) {
+    return plot
+  }
+
+  field.reserve(:honey, now, edit rng)
+}
+
+// Flies on a winding path for one tick, and returns whether she has arrived.
+fn Forager.fly_to(edit self, goal: Vec2) -> Bool {
+  from = @flying_at else center_of(@body.at)
+  has_arrived = (goal - from).length() <= flying_speed
+  swerve = direction((noise(from * 0.09 + F32(@id)) - 0.5) * 2)
+  @flying_at = if has_arrived {
+    goal
+  } else {
+    from + (goal - from).normalize_or_zero().rotate(swerve) * flying_speed
+  }
+
+  has_arrived
+}
+
+fn Forager.unload(edit self, edit home: Hive, edit rng: Rng) {
+  @body.rest_ticks = 1
+  home.unload(@id, @body.at)
+  if home.loads[@id] is none {
+    @errand = :idle
+    return
+  }
+
+  @body.wander(home.cells, edit rng)
+  if rng.below(moves_per_nibble) == 0 { home.eat(@id) }
+}
+
+fn Forager.loiter(edit self, home: Hive, edit rng: Rng) {
+  @body.rest_ticks = 5
+  @body.wander(home.cells, edit rng)
+  if rng.below(moves_per_snack) == 0 { @errand = :snacking }
+}
+
+fn Forager.snack(edit self, edit home: Hive) {
+  @body.rest_ticks = 1
+  if home.loads[@id] is not none {
+    home.eat(@id)
+  } else if home.take_nearest(@id, @body.at, @body.heading, :honey) is some(chosen) {
+    @body.approach(chosen, home.cells)
+    return
+  }
+
+  if home.loads[@id] is none { (@errand, @body.goal) = (:idle, none) }
+}

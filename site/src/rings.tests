@@ -1,0 +1,44 @@
+import shading { vec2 }
+import ./bees/colony { Colony, ticks_per_day }
+import ./meadow { Meadow }
+import ./places { Area }
+import ./rules/food { Load }
+import ./rules/grid { middle }
+import ./rules/piece { Piece }
+
+fn run(edit bees: Colony, days: Int) {
+  var field = Meadow.wild(Area { top_left: vec2(-72, 0), bottom_right: vec2(72, 82) })
+  for _ in 0..days * ticks_per_day { bees.step(edit field) }
+}
+
+// Whether there's a nursery, edged with pollen and surrounded by honey.
+fn is_sorted(bees: Colony) -> Bool {
+  rings = measure(bees.hive.cells)
+  rings[4..14].sum(ring => ring.young) / 10.0 > 0.8
+    and rings[17..21].sum(ring => ring.pollen) / 4.0 > 0.55
+    and rings[25..].all(ring => ring.honey > 0.9)
+}
+
+test "a bare comb sorts itself into rings, which mend after a piece is turned around" {
+  set_time_limit(120s)
+  var bees = Colony(comb.bare(), each(1, 2, 3))
+  run(edit bees, 20)
+  expect not is_sorted(bees)
+  run(edit bees, 120)
+  expect is_sorted(bees)
+
+  for _ in 0..3 { bees.turn(Piece(middle + 16, 14)) }
+  expect not is_sorted(bees)
+  run(edit bees, 70)
+  expect is_sorted(bees)
+}
+
+test "each ring has the shares of its own cells" {
+  var cells = comb.bare()
+  cells[middle] = :young(:egg(0))
+  cells[middle + 1] = :stored(Load { flower: :poppy, portions: 1 })
+  cells[middle - 2] = :stored(Load { flower: :clover, portions: 4 })
+  rings = measure(cells)
+  expect rings[..3] == [Ring { young: 1.0 }, Ring { pollen: 1.0 / 6.0 }, Ring { honey: 1.0 / 12.0 }]
+  expect rings[3..].all(ring => ring == Ring {})
+}
