@@ -1,0 +1,72 @@
+import test_tabs { BrowserTab, TestColor, css, open_blank_tab, open_tab, wait }
+import ./places { center_of }
+import ./rules/cell { Cell }
+import ./rules/comb { Comb }
+import ./rules/food { Flower }
+
+with test_tabs
+
+// In a window of this size, a cell is ten pixels wide.
+fn open_world() -> BrowserTab {
+  tab = open_blank_tab()
+  tab.add_gpu()
+  tab.resize(1400, 940)
+  tab.set_gpu_drawing(false)
+  tab.visit("/")
+  wait(20ms)
+  tab
+}
+
+fn on_screen(at: Vec2) -> (F64, F64) { (700.0 + F64(at.x) * 10.0, 90.0 + F64(at.y) * 10.0) }
+
+// Drawing in software is slow, so it's only turned on when a test wants to look.
+fn redraw(tab: BrowserTab) {
+  tab.set_gpu_drawing(true)
+  wait(34ms)
+  tab.set_gpu_drawing(false)
+}
+
+fn color(tab: BrowserTab, at: Vec2) -> TestColor {
+  (x, y) = on_screen(at)
+  tab.color_at(css("canvas"), x, y)
+}
+
+// Looks at twelve of these spots. A few may have a bee in front of them.
+fn mostly(tab: BrowserTab, spots: [Vec2], looks_right: fn(TestColor) -> Bool) -> Bool {
+  List.filled_by(12, k => spots[k * spots.size / 12]).count(at => looks_right(color(tab, at))) >= 8
+}
+
+fn spots_with(cells: Comb, is_wanted: fn(Cell) -> Bool) -> List<Vec2> {
+  var spots = List<Vec2>()
+  for id, content in cells {
+    if is_wanted(content) { spots.push(center_of(id)) }
+  }
+
+  spots
+}
+
+fn is_from(content: Cell, flower: Flower) -> Bool {
+  content is :stored(load) and load.flower == flower
+}
+
+fn is_gold(c: TestColor) -> Bool { c.r > 190 and c.g > 110 and c.b < 80 }
+fn is_red(c: TestColor) -> Bool { c.r > 160 and c.g < 85 and c.b < 85 }
+fn is_violet(c: TestColor) -> Bool { c.b > 160 and c.g < 130 }
+fn is_tan(c: TestColor) -> Bool { c.r > 140 and c.r > c.g > c.b > 55 and c.g > 100 }
+fn is_white(c: TestColor) -> Bool { c.r > 165 and c.g > 150 and c.b > 130 }
+fn is_dark(c: TestColor) -> Bool { c.r < 100 and c.g < 70 and c.b < 60 }
+
+test "each cell shows what it holds" {
+  set_time_limit(120s)
+  (tab, cells) = (open_world(), opening.cells())
+  redraw(tab)
+  expect mostly(tab, spots_with(cells, c => c.portions(:honey) > 0), is_gold)
+  expect mostly(tab, spots_with(cells, c => is_from(c, :poppy)), is_red)
+  expect mostly(tab, spots_with(cells, c => is_from(c, :cornflower)), is_violet)
+  expect mostly(tab, spots_with(cells, c => c is :young(:pupa(_))), is_tan)
+  expect mostly(tab, spots_with(cells, c => c is :empty), is_dark)
+}
+
+test "a browser that has no GPU is told so" {
+  expect open_tab("/").is_visible("This page needs WebGPU.")
+}
