@@ -1,4 +1,5 @@
 import test_tabs { BrowserTab, TestColor, css, open_blank_tab, open_tab, wait }
+import ./meadow { Meadow }
 import ./places { center_of }
 import ./rules/cell { Cell }
 import ./rules/comb { Comb }
@@ -54,6 +55,7 @@ fn is_red(c: TestColor) -> Bool { c.r > 160 and c.g < 85 and c.b < 85 }
 fn is_violet(c: TestColor) -> Bool { c.b > 160 and c.g < 130 }
 fn is_tan(c: TestColor) -> Bool { c.r > 140 and c.r > c.g > c.b > 55 and c.g > 100 }
 fn is_white(c: TestColor) -> Bool { c.r > 165 and c.g > 150 and c.b > 130 }
+fn is_green(c: TestColor) -> Bool { c.g > c.r and c.g > c.b }
 fn is_dark(c: TestColor) -> Bool { c.r < 100 and c.g < 70 and c.b < 60 }
 
 test "each cell shows what it holds" {
@@ -65,6 +67,30 @@ test "each cell shows what it holds" {
   expect mostly(tab, spots_with(cells, c => is_from(c, :cornflower)), is_violet)
   expect mostly(tab, spots_with(cells, c => c is :young(:pupa(_))), is_tan)
   expect mostly(tab, spots_with(cells, c => c is :empty), is_dark)
+}
+
+// The world as the page begins it.
+fn first_world() -> World { World(opening.cells(), vec2(1400, 940)) }
+
+// A spot on a petal of each of the nearer flowers of one kind.
+fn petals(field: Meadow, flower: Flower) -> List<Vec2> {
+  plots = field.planted.filter(plot => field.plots[plot]?.flower == flower)
+  plots[plots.size / 2..].map(
+    plot => meadow.place_of(plot) - vec2(0, if flower == :sunflower { 0.85 } else { 0.45 })
+  )
+}
+
+test "the comb hangs from a leafy bough, over a meadow that has each kind of flower" {
+  set_time_limit(120s)
+  (tab, field) = (open_world(), first_world().meadow)
+  redraw(tab)
+  (bark, sky) = (color(tab, vec2(0, -2)), color(tab, vec2(55, 15)))
+  expect 140 > bark.r > bark.g > bark.b and sky.b > sky.r
+  expect mostly(tab, List.filled_by(12, k => vec2(F32(k) * 9 - 50, -7)), is_green)
+  expect mostly(tab, petals(field, :sunflower), is_gold)
+  expect mostly(tab, petals(field, :clover), is_white)
+  expect mostly(tab, petals(field, :poppy), is_red)
+  expect mostly(tab, petals(field, :cornflower), is_violet)
 }
 
 test "a browser that has no GPU is told so" {

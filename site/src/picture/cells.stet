@@ -79,11 +79,26 @@ pub fn Tile.color_at(self, pixel: Fragment, pen: Ink) -> Rgba {
   color.with_alpha(pen.cover(hexagon - 0.5 - pen.pixel * 0.5))
 }
 
-// Sunlight through moving leaves. Thick honey lets the red through, so the shade is amber.
+// Sunlight through moving leaves, which fades where the comb curves away at its edge. Thick honey
+// lets the red through, so the shade is amber.
 fn dapple(at: Vec2, seconds: F32) -> Rgb {
   sway = vec2(sin(seconds * 0.4), sin(seconds * 0.31)) * 0.2
-  light = noise(at * 0.09 + sway) * 0.45 + smoothstep(-3, 16, at.y) * 0.45 - at.x * 0.004
-  shading.rgb(0.66, 0.46, 0.4).mix(shading.rgb(1.14, 1.2, 1.2), light)
+  edge = smoothstep(-9, 3, beyond_edge(at - sunward * 2.5))
+  light = noise(at * 0.09 + sway) * 0.35 + smoothstep(-4, 12, at.y) * 0.65 - edge * 0.6
+  shading.rgb(0.5, 0.28, 0.2).mix(shading.rgb(1.12, 1.2, 1.2), max(light, 0))
+}
+
+// Roughly how far a place is outside the comb.
+fn beyond_edge(at: Vec2) -> F32 {
+  stretched = (at - vec2(0, 22.5)).abs() / vec2(39.5, if at.y > 22.5 { 39.4 } else { 36.4 }) + 1e-4
+  ((stretched.x.pow(2.3) + stretched.y.pow(2.3)).pow(1 / 2.3) - 1) * 39.5
+}
+
+// What's behind the cells: the comb's shadow, and the side of its thick slab of wax.
+pub fn backing(at: Vec2, pen: Ink) -> Rgba {
+  shadow = smoothstep(7, -4, beyond_edge(at - vec2(1.5, 4))) * smoothstep(28, 44, at.y)
+  side = pen.cover(max(beyond_edge(at + sunward * 0.5) - 0.7, -at.y - 2))
+  ink.over(shading.black.with_alpha(shadow * 0.8), nursery_wax * wax * 0.6, side)
 }
 
 // The bottom of a cell is made of three slanting faces.

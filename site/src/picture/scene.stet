@@ -4,8 +4,11 @@ import gpu
 import graphics { Frame, RenderPass }
 import shading { black }
 import ../world { World }
+import ./bough
 import ./cells { Tile }
+import ./flowers
 import ./ink { Ink }
+import ./landscape
 
 pub fn draw(shown: World, canvas: HTMLCanvasElement) {
   frame = Frame.new(canvas)
@@ -13,8 +16,32 @@ pub fn draw(shown: World, canvas: HTMLCanvasElement) {
   pen = Ink { pixel: lens.size.y / F32(frame.height), seconds: F32(shown.seconds) }
   frame.render_to_screen(black, (edit pass) => {
     pass.camera = lens
+    draw_outdoors(edit pass, shown, pen)
+    pass.fill_with_alpha(:premultiplied, pixel => cells.backing(pixel.position_2d(), pen))
     draw_tiles(edit pass, cells.tiles(shown.colony.hive.cells), pen)
+    pass.draw_quads(
+      gpu.Buffer.of([bough.strip]),
+      :alpha,
+      strip => strip,
+      (pixel, _) => bough.bark_at(pixel.position_2d(), pen),
+    )
   })
+}
+
+fn draw_outdoors(edit pass: RenderPass, shown: World, pen: Ink) {
+  pass.fill(pixel => landscape.color_at(pixel.position_2d(), pen))
+  pass.draw_quads(
+    gpu.Buffer.of(flowers.blooms(shown.meadow, pen.seconds)),
+    :premultiplied,
+    bloom => bloom.quad(),
+    (pixel, bloom) => bloom.color_at(pixel, pen),
+  )
+  pass.draw_quads(
+    gpu.Buffer.of(bough.leaves(pen.seconds)),
+    :alpha,
+    leaf => leaf.quad(),
+    (pixel, leaf) => leaf.color_at(pixel, pen),
+  )
 }
 
 fn draw_tiles(edit pass: RenderPass, tiles: List<Tile>, pen: Ink) {

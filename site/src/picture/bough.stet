@@ -1,0 +1,59 @@
+// The bough that the comb hangs from, and its leaves.
+import graphics { Fragment }
+import shading {
+  Quad, Rgba, Vec2, abs, direction, fract, noise, random, saturate, sin, smoothstep, srgb, vec2,
+}
+import ./ink { Ink, billow }
+import ./landscape { breeze }
+
+const dark_bark = srgb(0x2a1a12)
+const light_bark = srgb(0x87644a)
+const honey_glow = srgb(0xb8660e)
+const shaded_leaf = srgb(0x0f3a2a)
+const sunlit_leaf = srgb(0x7fae3c)
+
+// A strip that's wider than any window.
+pub const strip = Quad { center: vec2(0, -4), across: vec2(999, 0), down: vec2(0, 9) }
+
+// The height of the bough's center line, which is level where the comb is.
+fn spine(x: F32) -> F32 {
+  -2.5 + smoothstep(34, 70, abs(x)) * (sin(x * 0.045 + 3.4) * 2.5 - 1)
+}
+
+pub fn bark_at(at: Vec2, pen: Ink) -> Rgba {
+  radius = 2.75 - sin(at.x * 0.012) * 0.6 + noise(vec2(at.x * 0.22, at.y * 0.2)) * 0.55
+  across = (at.y - spine(at.x)) / radius
+  furrows = abs(billow(vec2(at.x * 0.16, across * 4)) - 0.5) * 4
+  bark = dark_bark.mix(light_bark, saturate(furrows + 0.15) * saturate(0.55 - across * 0.5))
+  glow = honey_glow * (smoothstep(0.3, 1.2, across) * smoothstep(42, 30, abs(at.x)) * 0.4)
+  (bark + glow).with_alpha(pen.cover((abs(across) - 1) * radius))
+}
+
+// `span` goes from the stalk to the tip, and `light` runs from 0 to 1.
+pub data Leaf { stalk: Vec2, span: Vec2, light: F32 }
+
+pub fn leaves(seconds: F32) -> List<Leaf> {
+  count = 1300
+  List.filled_by(count, index => {
+    x = random(index * 4) * 260 - 130
+    thickness = 7 + noise(vec2(x * 0.09, 3)) * 20
+    stalk = vec2(x, spine(x) + (0.28 - random(index * 4 + 1)) * thickness)
+    angle = random(index * 4 + 2) * 3.6 - 0.2 - breeze(stalk, seconds) * 0.13
+    light = (F32(index) / F32(count) * random(index * 4 + 3)).powi(2)
+    Leaf { stalk, span: direction(angle) * (3.8 + random(-index) * 2), light }
+  })
+}
+
+pub fn Leaf.quad(self) -> Quad {
+  Quad { center: @stalk + @span / 2, across: @span / 2, down: @span.perpendicular() * 0.3 }
+}
+
+pub fn Leaf.color_at(self, pixel: Fragment, pen: Ink) -> Rgba {
+  (along, across) = (pixel.uv.x, pixel.uv.y * 2 - 1)
+  half_width = along * (1 - along) * (4.4 - along * 2)
+  veins = smoothstep(0.07, 0, abs(across))
+    + smoothstep(0.2, 0, fract(along * 6 - abs(across) * 1.5)) * 0.4
+  fold: F32 = if across > 0 { 1 } else { 0.75 }
+  color = shaded_leaf.mix(sunlit_leaf, @light) * (fold + veins * 0.4)
+  color.with_alpha(pen.cover((abs(across) - half_width) * @span.length() * 0.3))
+}
