@@ -3,7 +3,6 @@ import browser
 import gpu
 import graphics
 import shading { Vec2, vec2 }
-import ./opening
 import ./picture/scene
 import ./world { World }
 
@@ -30,7 +29,7 @@ fn size_of(canvas: HTMLCanvasElement) -> Vec2 {
 task play {
   run while @has_gpu == true and @screen is some(canvas)
 
-  var shown = World(opening.cells(), size_of(canvas))
+  var shown = World(size_of(canvas))
   var last_frame = await Window.next_frame()
   loop {
     now = await Window.next_frame()

@@ -56,21 +56,25 @@ fn is_violet(c: TestColor) -> Bool { c.b > 160 and c.g < 130 }
 fn is_tan(c: TestColor) -> Bool { c.r > 140 and c.r > c.g > c.b > 55 and c.g > 100 }
 fn is_white(c: TestColor) -> Bool { c.r > 165 and c.g > 150 and c.b > 130 }
 fn is_green(c: TestColor) -> Bool { c.g > c.r and c.g > c.b }
+fn is_turquoise(c: TestColor) -> Bool { c.r < 130 and c.g > 190 and c.b > 190 }
 fn is_dark(c: TestColor) -> Bool { c.r < 100 and c.g < 70 and c.b < 60 }
 
 test "each cell shows what it holds" {
   set_time_limit(120s)
-  (tab, cells) = (open_world(), opening.cells())
+  (tab, cells) = (open_world(), first_world().colony.hive.cells)
   redraw(tab)
   expect mostly(tab, spots_with(cells, c => c.portions(:honey) > 0), is_gold)
   expect mostly(tab, spots_with(cells, c => is_from(c, :poppy)), is_red)
   expect mostly(tab, spots_with(cells, c => is_from(c, :cornflower)), is_violet)
   expect mostly(tab, spots_with(cells, c => c is :young(:pupa(_))), is_tan)
   expect mostly(tab, spots_with(cells, c => c is :empty), is_dark)
+
+  // An egg is about a pixel wide, so it only lightens the middle of its cell.
+  expect mostly(tab, spots_with(cells, c => c is :young(:egg(_))), c => c.b > 100)
 }
 
 // The world as the page begins it.
-fn first_world() -> World { World(opening.cells(), vec2(1400, 940)) }
+fn first_world() -> World { World(vec2(1400, 940)) }
 
 // A spot on a petal of each of the nearer flowers of one kind.
 fn petals(field: Meadow, flower: Flower) -> List<Vec2> {
@@ -91,6 +95,22 @@ test "the comb hangs from a leafy bough, over a meadow that has each kind of flo
   expect mostly(tab, petals(field, :clover), is_white)
   expect mostly(tab, petals(field, :poppy), is_red)
   expect mostly(tab, petals(field, :cornflower), is_violet)
+}
+
+test "nurses, flying foragers and the marked queen are drawn where they are" {
+  set_time_limit(120s)
+  (tab, start) = (open_world(), first_world())
+  redraw(tab)
+  fliers = start.colony.foragers.filter(bee => bee.flying_at is not none)
+  expect mostly(tab, start.colony.nurses.map(bee => back_of(start, bee.id, 0.22)), is_dark)
+  expect mostly(tab, fliers.map(bee => back_of(start, bee.id, 0.22)), is_dark)
+  expect is_turquoise(color(tab, back_of(start, world.queen_id, 0.38)))
+}
+
+// The spot that's this far ahead of a bee's waist, as of the first `redraw`.
+fn back_of(take start: World, bee: Int, ahead: F32) -> Vec2 {
+  start.advance(2.0 / 60.0)
+  start.pose(bee).at + start.pose(bee).facing * ahead
 }
 
 test "a browser that has no GPU is told so" {

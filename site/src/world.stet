@@ -1,31 +1,61 @@
 // The colony, its meadow and the viewer, moved on by the time between frames.
 import shading { Vec2 }
-import ./bees/colony { Colony }
+import ./bees/colony { Colony, ticks_per_day }
 import ./camera { Camera }
+import ./figure { Figure, Pose }
 import ./meadow { Meadow }
-import ./rules/comb { Comb }
+import ./opening
+import ./rules/hive { worker_count }
 
 const ticks_per_second = 12.0
+
+// The queen's figure comes after those of the workers.
+pub const queen_id = worker_count
 
 // `between_ticks` is how far it is from the last tick to the next, from 0 to 1.
 pub type World {
   pub readonly colony: Colony,
   pub readonly meadow: Meadow,
   pub camera: Camera,
+  figures: List<Figure>,
   pub readonly seconds: F64 = 0.0,
   pub readonly between_ticks: F64 = 0.0,
 }
 
-pub fn World.new(cells: Comb, window: Vec2) -> World {
+// The bees get a head start, so that the first picture finds them in the middle of their errands.
+pub fn World.new(window: Vec2) -> World {
   lens = Camera { window }
-  World { colony: Colony(cells, 1), meadow: Meadow.wild(lens.whole()), camera: lens }
+  bees = Colony(opening.cells(), 1)
+  var started = World {
+    colony: bees,
+    meadow: Meadow.wild(lens.whole()),
+    camera: lens,
+    figures: figures_of(bees),
+  }
+
+  for _ in 0..2 * ticks_per_day { started.tick() }
+  started
 }
+
+fn figures_of(bees: Colony) -> List<Figure> {
+  bodies = bees.nurses.map(bee => bee.body) + bees.foragers.map(bee => bee.body) + [bees.queen.body]
+  bodies.map(body => Figure(body))
+}
+
+pub fn World.pose(self, bee: Int) -> Pose { @figures[bee].pose(@between_ticks) }
 
 pub fn World.advance(edit self, seconds: F64) {
   @seconds += seconds
   @between_ticks += seconds * ticks_per_second
   while @between_ticks >= 1.0 {
-    @colony.step(edit @meadow)
+    @tick()
     @between_ticks -= 1.0
   }
+}
+
+fn World.tick(edit self) {
+  @colony.step(edit @meadow)
+  @figures[queen_id].follow(@colony.queen.body)
+  for bee in @colony.nurses { @figures[bee.id].follow(bee.body) }
+  for bee in @colony.foragers { @figures[bee.id].follow(bee.body, flying_at: bee.flying_at) }
 }

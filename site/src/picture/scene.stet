@@ -8,6 +8,7 @@ import ./bough
 import ./cells { Tile }
 import ./flowers
 import ./ink { Ink }
+import ./insects
 import ./landscape
 
 pub fn draw(shown: World, canvas: HTMLCanvasElement) {
@@ -24,6 +25,12 @@ pub fn draw(shown: World, canvas: HTMLCanvasElement) {
       :alpha,
       strip => strip,
       (pixel, _) => bough.bark_at(pixel.position_2d(), pen),
+    )
+    pass.draw_quads(
+      gpu.Buffer.of(insects.all(shown)),
+      :premultiplied,
+      insect => insect.quad(),
+      (pixel, insect) => insect.color_at(pixel, pen),
     )
   })
 }
