@@ -2,9 +2,9 @@
 import browser
 import gpu
 import graphics
-import shading { Vec2, vec2 }
-import ./picture/scene
-import ./world { World }
+import widgets/tooltips { Tooltips }
+import ./page/session
+import ./page/toolbar { Toolbar }
 
 var screen: HTMLCanvasElement? = none
 var has_gpu: Bool? = none
@@ -22,34 +22,39 @@ task find_gpu {
   }
 }
 
-fn size_of(canvas: HTMLCanvasElement) -> Vec2 {
-  vec2(F32(max(canvas.client_width, 1)), F32(max(canvas.client_height, 1)))
-}
-
 task play {
   run while @has_gpu == true and @screen is some(canvas)
 
-  var shown = World(size_of(canvas))
   var last_frame = await Window.next_frame()
   loop {
     now = await Window.next_frame()
-    shown.camera.window = size_of(canvas)
+    graphics.resize_to_display(canvas)
 
     // A hidden tab gets no frames, so the gap is limited.
-    shown.advance(min(now - last_frame, 100.0) / 1000.0)
+    session.show_frame(canvas, min(now - last_frame, 100.0) / 1000.0)
     last_frame = now
-    graphics.resize_to_display(canvas)
-    scene.draw(shown, canvas)
   }
 }
 
 view Page() {
-  <main>
+  <main class="dark">
     <canvas
       role="img"
       aria-label="A huge honeycomb hangs from a bough over a meadow."
       on.mount={@screen = element}
+      on.pointerdown={session.press(event)}
+      on.pointermove={session.move(event)}
+      on.pointerup={session.lift(event)}
+      on.pointercancel={session.leave(event)}
+      on.pointerleave={session.leave(event)}
     ></canvas>
-    if @has_gpu == false { <p>"This page needs WebGPU."</p> }
+    if @has_gpu == false {
+      <p class="panel no-gpu">"This page needs WebGPU."</p>
+    } else {
+      <div class="controls">
+        <Toolbar/>
+      </div>
+    }
+    <Tooltips/>
   </main>
 }

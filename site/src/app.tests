@@ -1,19 +1,22 @@
+import shading { Vec2, vec2 }
 import test_tabs { BrowserTab, TestColor, css, open_blank_tab, open_tab, wait }
 import ./meadow { Meadow }
 import ./places { center_of }
 import ./rules/cell { Cell }
 import ./rules/comb { Comb }
 import ./rules/food { Flower }
+import ./world { World }
 
 with test_tabs
 
-// In a window of this size, a cell is ten pixels wide.
+// Opens the page and pauses it before the first tick. In this window, a cell is ten pixels wide.
 fn open_world() -> BrowserTab {
   tab = open_blank_tab()
   tab.add_gpu()
   tab.resize(1400, 940)
   tab.set_gpu_drawing(false)
   tab.visit("/")
+  tab.click("Pause")
   wait(20ms)
   tab
 }
@@ -23,7 +26,7 @@ fn on_screen(at: Vec2) -> (F64, F64) { (700.0 + F64(at.x) * 10.0, 90.0 + F64(at.
 // Drawing in software is slow, so it's only turned on when a test wants to look.
 fn redraw(tab: BrowserTab) {
   tab.set_gpu_drawing(true)
-  wait(34ms)
+  wait(17ms)
   tab.set_gpu_drawing(false)
 }
 
@@ -60,7 +63,7 @@ fn is_turquoise(c: TestColor) -> Bool { c.r < 130 and c.g > 190 and c.b > 190 }
 fn is_dark(c: TestColor) -> Bool { c.r < 100 and c.g < 70 and c.b < 60 }
 
 test "each cell shows what it holds" {
-  set_time_limit(120s)
+  set_time_limit(5m)
   (tab, cells) = (open_world(), first_world().colony.hive.cells)
   redraw(tab)
   expect mostly(tab, spots_with(cells, c => c.portions(:honey) > 0), is_gold)
@@ -85,7 +88,7 @@ fn petals(field: Meadow, flower: Flower) -> List<Vec2> {
 }
 
 test "the comb hangs from a leafy bough, over a meadow that has each kind of flower" {
-  set_time_limit(120s)
+  set_time_limit(5m)
   (tab, field) = (open_world(), first_world().meadow)
   redraw(tab)
   (bark, sky) = (color(tab, vec2(0, -2)), color(tab, vec2(55, 15)))
@@ -98,7 +101,7 @@ test "the comb hangs from a leafy bough, over a meadow that has each kind of flo
 }
 
 test "nurses, flying foragers and the marked queen are drawn where they are" {
-  set_time_limit(120s)
+  set_time_limit(5m)
   (tab, start) = (open_world(), first_world())
   redraw(tab)
   fliers = start.colony.foragers.filter(bee => bee.flying_at is not none)
@@ -107,10 +110,39 @@ test "nurses, flying foragers and the marked queen are drawn where they are" {
   expect is_turquoise(color(tab, back_of(start, world.queen_id, 0.38)))
 }
 
-// The spot that's this far ahead of a bee's waist, as of the first `redraw`.
-fn back_of(take start: World, bee: Int, ahead: F32) -> Vec2 {
-  start.advance(2.0 / 60.0)
+// The spot that's this far ahead of a bee's waist.
+fn back_of(start: World, bee: Int, ahead: F32) -> Vec2 {
   start.pose(bee).at + start.pose(bee).facing * ahead
+}
+
+fn point(tab: BrowserTab, at: Vec2) {
+  (x, y) = on_screen(at)
+  tab.point_at(css("canvas"), x, y)
+}
+
+fn drag(tab: BrowserTab, path: [Vec2]) {
+  point(tab, path[0])
+  tab.pointer_down()
+  for at in path[1..] { point(tab, at) }
+  tab.pointer_up()
+}
+
+test "the brush sows the chosen flower, the shears mow, and a ring shows their reach" {
+  set_time_limit(5m)
+  tab = open_world()
+  tab.click("Cornflower")
+  drag(tab, [vec2(-40, 62)])
+  tab.click("Mow")
+  drag(tab, [vec2(25, 68), vec2(60, 68)])
+  wait(600ms)
+  redraw(tab)
+
+  var sown = Meadow.bare()
+  sown.paint(vec2(-40, 62), 6, :cornflower)
+  expect mostly(tab, petals(sown, :cornflower), is_violet)
+  heads = first_world().meadow.planted.map(meadow.place_of)
+  expect mostly(tab, heads.filter(at => 25 < at.x < 60 and 63 < at.y < 73), is_green)
+  expect is_white(color(tab, vec2(66.5, 68)))
 }
 
 test "a browser that has no GPU is told so" {

@@ -21,3 +21,5 @@ pub fn Camera.view(self) -> Camera2d {
 }
 
 pub fn Camera.to_window(self, at: Vec2) -> Vec2 { (at - @view().top_left) / @view().size * @window }
+
+pub fn Camera.to_scene(self, at: Vec2) -> Vec2 { @view().top_left + at / @window * @view().size }

@@ -14,7 +14,9 @@ pub const refill_ticks = 120
 
 pub type PlotId = Int where 0 <= it < plot_count
 
-pub data Plant { flower: Flower, ready_at: Int = 0 }
+// `ready_at` is a tick. `sown_at` is in the viewer's seconds, so a flower opens even during a
+// pause.
+pub data Plant { flower: Flower, ready_at: Int = 0, sown_at: F32 = -9 }
 
 // `planted` lists the plots that have a plant, from far to near.
 pub type Meadow { pub readonly plots: List<Plant?>, pub readonly planted: List<PlotId> = [] }
@@ -71,9 +73,11 @@ fn drift(plot: PlotId, seed: Int) -> F32 {
 }
 
 // Fills a circle with one kind of flower, or mows it if `flower` is none.
-pub fn Meadow.paint(edit self, at: Vec2, radius: F32, flower: Flower?) {
+pub fn Meadow.paint(edit self, at: Vec2, radius: F32, flower: Flower?, seconds: F32 = 0) {
   for plot in plots_where(plot => (place_of(plot) - at).length() <= radius and is_open(plot)) {
-    if @plots[plot]?.flower != flower { @plots[plot] = flower.map(kind => Plant { flower: kind }) }
+    if @plots[plot]?.flower != flower {
+      @plots[plot] = flower.map(kind => Plant { flower: kind, sown_at: seconds })
+    }
   }
 
   @list_plants()

@@ -5,19 +5,26 @@ import ./camera { Camera }
 import ./figure { Figure, Pose }
 import ./meadow { Meadow }
 import ./opening
+import ./places
+import ./rules/food { Flower }
 import ./rules/hive { worker_count }
+import ./tools { Pace, Tool, brush_radius }
 
-const ticks_per_second = 12.0
+// What a press of the pointer is doing. A brush that has no flower mows.
+pub type Grip = brushing(Flower?)
 
 // The queen's figure comes after those of the workers.
 pub const queen_id = worker_count
 
-// `between_ticks` is how far it is from the last tick to the next, from 0 to 1.
+// `between_ticks` is how far it is from the last tick to the next, from 0 to 1. `pointer` is in the
+// window's pixels.
 pub type World {
   pub readonly colony: Colony,
   pub readonly meadow: Meadow,
   pub camera: Camera,
   figures: List<Figure>,
+  pointer: Vec2? = none,
+  grip: Grip? = none,
   pub readonly seconds: F64 = 0.0,
   pub readonly between_ticks: F64 = 0.0,
 }
@@ -44,9 +51,9 @@ fn figures_of(bees: Colony) -> List<Figure> {
 
 pub fn World.pose(self, bee: Int) -> Pose { @figures[bee].pose(@between_ticks) }
 
-pub fn World.advance(edit self, seconds: F64) {
+pub fn World.advance(edit self, seconds: F64, pace: Pace) {
   @seconds += seconds
-  @between_ticks += seconds * ticks_per_second
+  @between_ticks += seconds * pace.ticks_per_second
   while @between_ticks >= 1.0 {
     @tick()
     @between_ticks -= 1.0
@@ -58,4 +65,39 @@ fn World.tick(edit self) {
   @figures[queen_id].follow(@colony.queen.body)
   for bee in @colony.nurses { @figures[bee.id].follow(bee.body) }
   for bee in @colony.foragers { @figures[bee.id].follow(bee.body, flying_at: bee.flying_at) }
+}
+
+// ## The pointer
+
+pub fn World.pointed_at(self) -> Vec2? { @pointer.map(at => @camera.to_scene(at)) }
+
+// What the pointer is doing, or else what it would do if it were pressed at this place.
+pub fn World.grip_at(self, at: Vec2, tool: Tool) -> Grip? {
+  if @grip is not none { return @grip }
+  if at.y > places.horizon and places.cell_at(at) is none { :brushing(tool.sows) } else { none }
+}
+
+pub fn World.press(edit self, in_window: Vec2, tool: Tool) {
+  @pointer = in_window
+  @grip = @grip_at(@camera.to_scene(in_window), tool)
+  @point(in_window)
+}
+
+pub fn World.point(edit self, in_window: Vec2) {
+  to = @camera.to_scene(in_window)
+  from = @pointed_at() else to
+  @pointer = in_window
+  if @grip is some(:brushing(flower)) { @brush(from, to, flower) }
+}
+
+pub fn World.release(edit self) { @grip = none }
+
+// The pointer has gone, without finishing what it was doing.
+pub fn World.let_go(edit self) { (@pointer, @grip) = (none, none) }
+
+fn World.brush(edit self, from: Vec2, to: Vec2, flower: Flower?) {
+  dabs = ((to - from).length() * 2 / brush_radius).ceil().to_int_clamped(1, 200)
+  for dab in 1..=dabs {
+    @meadow.paint(from.mix(to, F32(dab) / F32(dabs)), brush_radius, flower, seconds: F32(@seconds))
+  }
 }

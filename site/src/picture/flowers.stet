@@ -70,7 +70,8 @@ pub fn blooms(field: Meadow, seconds: F32) -> List<Bloom> {
     plant = try field.plots[plot]
     (place, shape, grain) = (meadow.place_of(plot), shape_of(plant.flower), random(-plot))
     nearness = 0.5 + saturate((place.y - horizon) / 45) * 1.15
-    radius = nearness * shape.size * (0.85 + grain * 0.3)
+    openness = 0.2 + smoothstep(0, 0.25 + grain * 0.3, seconds - plant.sown_at) * 0.8
+    radius = nearness * openness * shape.size * (0.85 + grain * 0.3)
     lean = breeze(place, seconds + grain) * 0.22
     Bloom { head: place + vec2(lean * radius, 0), radius, lean: lean + grain - 0.5, grain, shape }
   })

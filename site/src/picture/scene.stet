@@ -3,6 +3,7 @@ import browser
 import gpu
 import graphics { Frame, RenderPass }
 import shading { black }
+import ../tools { Tool }
 import ../world { World }
 import ./bough
 import ./cells { Tile }
@@ -10,8 +11,9 @@ import ./flowers
 import ./ink { Ink }
 import ./insects
 import ./landscape
+import ./marks
 
-pub fn draw(shown: World, canvas: HTMLCanvasElement) {
+pub fn draw(shown: World, tool: Tool, canvas: HTMLCanvasElement) {
   frame = Frame.new(canvas)
   lens = shown.camera.view()
   pen = Ink { pixel: lens.size.y / F32(frame.height), seconds: F32(shown.seconds) }
@@ -31,6 +33,12 @@ pub fn draw(shown: World, canvas: HTMLCanvasElement) {
       :premultiplied,
       insect => insect.quad(),
       (pixel, insect) => insect.color_at(pixel, pen),
+    )
+    pass.draw_quads(
+      gpu.Buffer.of(marks.all(shown, tool)),
+      :premultiplied,
+      mark => mark.quad(pen),
+      (pixel, mark) => mark.color_at(pixel, pen),
     )
   })
 }

@@ -1,0 +1,47 @@
+// The page's one World, and the ways that the viewer acts on it.
+import browser
+import shading { Vec2, vec2 }
+import extra/gestures
+import ../picture/scene
+import ../tools { Pace, Tool }
+import ../world { World }
+
+pub var tool = Tool.poppy
+pub var pace = Pace.normal
+
+var shown = World(window_size())
+var pointers = gestures.Pointers()
+
+fn window_size() -> Vec2 {
+  (width, height) = Window.size()
+  vec2(F32(max(width, 1)), F32(max(height, 1)))
+}
+
+pub fn show_frame(canvas: HTMLCanvasElement, seconds: F64) {
+  @shown.camera.window = window_size()
+  @shown.advance(seconds, @pace)
+  scene.draw(@shown, @tool, canvas)
+}
+
+pub fn choose_tool(chosen: Tool) { @tool = chosen }
+pub fn choose_pace(chosen: Pace) { @pace = chosen }
+
+fn position(event: PointerEvent) -> Vec2 { vec2(F32(event.x), F32(event.y)) }
+
+pub fn press(event: PointerEvent) {
+  if event.button != 0 { return }
+  @pointers.press(event)
+  if @pointers.count() == 1 { @shown.press(position(event), @tool) } else { @shown.let_go() }
+}
+
+pub fn move(event: PointerEvent) { @shown.point(position(event)) }
+
+pub fn lift(event: PointerEvent) {
+  @pointers.lift(event)
+  @shown.release()
+}
+
+pub fn leave(event: PointerEvent) {
+  @pointers.cancel(event)
+  @shown.let_go()
+}

@@ -1,0 +1,44 @@
+import icons { Drawing, Icon }
+import ../tools { Pace, Tool }
+import ./session
+
+table tool_icon(tool: Tool) -> Drawing {
+  :sunflower  => icons.sun
+  :clover     => icons.clover
+  :poppy      => icons.flower_2
+  :cornflower => icons.flower
+  :shears     => icons.scissors
+}
+
+table pace_icon(pace: Pace) -> Drawing {
+  :paused => icons.pause
+  :slow   => icons.snail
+  :normal => icons.play
+  :fast   => icons.fast_forward
+}
+
+pub view Toolbar() {
+  <div class="toolbar">
+    <div class="panel" role="group" aria-label="Tools">
+      for tool in Tool.all {
+        <button
+          class="tool-{tool.name}"
+          aria-pressed={session.tool == tool}
+          data-tip={tool.tip}
+          on.click={session.choose_tool(tool)}
+        >
+          <Icon name={tool_icon(tool)}/>
+          {tool.label}
+        </button>
+      }
+    </div>
+    <div class="panel" role="group" aria-label="Pace">
+      for pace in Pace.all {
+        <button aria-pressed={session.pace == pace} on.click={session.choose_pace(pace)}>
+          <Icon name={pace_icon(pace)}/>
+          {pace.label}
+        </button>
+      }
+    </div>
+  </div>
+}

@@ -1,0 +1,26 @@
+// Rings that are drawn over the scene, to show what the viewer is pointing at.
+import graphics { Fragment }
+import shading { Quad, Rgb, Rgba, Vec2, abs, black, white }
+import ../tools { Tool, brush_radius }
+import ../world { World }
+import ./ink { Ink, over }
+
+pub data Mark { center: Vec2, radius: F32, color: Rgb = white }
+
+pub fn all(shown: World, tool: Tool) -> List<Mark> {
+  var found = List<Mark>()
+  if shown.pointed_at() is some(at) and shown.grip_at(at, tool) is some(:brushing(_)) {
+    found.push(Mark { center: at, radius: brush_radius })
+  }
+
+  found
+}
+
+pub fn Mark.quad(self, pen: Ink) -> Quad { Quad.square(@center, @radius + pen.pixel * 5) }
+
+// A dark edge lets the ring show against pale things too.
+pub fn Mark.color_at(self, pixel: Fragment, pen: Ink) -> Rgba {
+  distance = abs((pixel.position_2d() - @center).length() - @radius)
+  edge = black.with_alpha(pen.cover(distance - pen.pixel * 2.6) * 0.6)
+  over(edge, @color, pen.cover(distance - pen.pixel * 1.2))
+}

@@ -1,0 +1,19 @@
+// What the viewer can choose between.
+import ./rules/food { Flower }
+
+pub const brush_radius: F32 = 6.5
+
+pub table Tool | label: Str   | sows: Flower? | tip: Str {
+  sunflower    | "Sunflower"  | :sunflower    | "Sow sunflowers, for deep golden honey"
+  clover       | "Clover"     | :clover       | "Sow clover, for pale honey"
+  poppy        | "Poppy"      | :poppy        | "Sow poppies, for red pollen"
+  cornflower   | "Cornflower" | :cornflower   | "Sow cornflowers, for violet pollen"
+  shears       | "Mow"        | none          | "Mow flowers, and see the bees live on their stores"
+}
+
+pub table Pace | label: Str | ticks_per_second: F64 {
+  paused       | "Pause"    | 0.0
+  slow         | "Slow"     | 4.0
+  normal       | "Normal"   | 15.0
+  fast         | "Fast"     | 150.0
+}
