@@ -60,3 +60,5 @@ canvas { position: fixed; inset: 0; width: 100%; height: 100%; touch-action: non
 .tool-clover svg { color: #ffdfe8; }
 .tool-poppy svg { color: #ff6450; }
 .tool-cornflower svg { color: #9ba2ff; }
+
+.zoom { position: fixed; right: 4px; bottom: 4px; width: 10rem; }

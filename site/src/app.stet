@@ -2,9 +2,10 @@
 import browser
 import gpu
 import graphics
+import extra/gestures
 import widgets/tooltips { Tooltips }
 import ./page/session
-import ./page/toolbar { Toolbar }
+import ./page/toolbar { Toolbar, ZoomButtons }
 
 var screen: HTMLCanvasElement? = none
 var has_gpu: Bool? = none
@@ -47,10 +48,14 @@ view Page() {
       on.pointerup={session.lift(event)}
       on.pointercancel={session.leave(event)}
       on.pointerleave={session.leave(event)}
+      on.wheel.prevent={session.move_camera(gestures.wheel(event, always_zooms: true))}
+      tabindex="0"
+      on.keydown={session.press_key(event)}
     ></canvas>
     if @has_gpu == false {
       <p class="panel no-gpu">"This page needs WebGPU."</p>
     } else {
+      <ZoomButtons/>
       <div class="controls">
         <Toolbar/>
       </div>

@@ -145,6 +145,26 @@ test "the brush sows the chosen flower, the shears mow, and a ring shows their r
   expect is_white(color(tab, vec2(66.5, 68)))
 }
 
+test "zooming in and dragging the comb shows the larvae up close" {
+  set_time_limit(5m)
+  (tab, start) = (open_world(), first_world())
+  tab.click("Zoom in")
+  tab.click("Zoom in")
+  drag(tab, [vec2(0, 30), vec2(0, 60)])
+  redraw(tab)
+
+  // The middle of the window was at (0, 38), and the drag has moved everything down by 30.
+  larvae = spots_with(start.colony.hive.cells, c => c is :young(:larva(1 | 2, _)))
+  expect mostly(
+    tab,
+    larvae.map(at => (at - vec2(0, 38.2)) * 4 + vec2(0, 68)).filter(at => 0 < at.y < 80),
+    is_white,
+  )
+  expect is_turquoise(
+    color(tab, (back_of(start, world.queen_id, 0.38) - vec2(0, 38)) * 4 + vec2(0, 68))
+  )
+}
+
 test "a browser that has no GPU is told so" {
   expect open_tab("/").is_visible("This page needs WebGPU.")
 }

@@ -11,7 +11,7 @@ import ./rules/hive { worker_count }
 import ./tools { Pace, Tool, brush_radius }
 
 // What a press of the pointer is doing. A brush that has no flower mows.
-pub type Grip = brushing(Flower?)
+pub type Grip = panning | brushing(Flower?)
 
 // The queen's figure comes after those of the workers.
 pub const queen_id = worker_count
@@ -24,7 +24,7 @@ pub type World {
   pub camera: Camera,
   figures: List<Figure>,
   pointer: Vec2? = none,
-  grip: Grip? = none,
+  pub readonly grip: Grip? = none,
   pub readonly seconds: F64 = 0.0,
   pub readonly between_ticks: F64 = 0.0,
 }
@@ -72,9 +72,9 @@ fn World.tick(edit self) {
 pub fn World.pointed_at(self) -> Vec2? { @pointer.map(at => @camera.to_scene(at)) }
 
 // What the pointer is doing, or else what it would do if it were pressed at this place.
-pub fn World.grip_at(self, at: Vec2, tool: Tool) -> Grip? {
-  if @grip is not none { return @grip }
-  if at.y > places.horizon and places.cell_at(at) is none { :brushing(tool.sows) } else { none }
+pub fn World.grip_at(self, at: Vec2, tool: Tool) -> Grip {
+  if @grip is some(held) { return held }
+  if at.y > places.horizon and places.cell_at(at) is none { :brushing(tool.sows) } else { :panning }
 }
 
 pub fn World.press(edit self, in_window: Vec2, tool: Tool) {

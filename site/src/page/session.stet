@@ -1,13 +1,14 @@
 // The page's one World, and the ways that the viewer acts on it.
 import browser
 import shading { Vec2, vec2 }
-import extra/gestures
+import extra/gestures { Motion }
 import ../picture/scene
 import ../tools { Pace, Tool }
 import ../world { World }
 
 pub var tool = Tool.poppy
 pub var pace = Pace.normal
+pub var magnification = 1.0
 
 var shown = World(window_size())
 var pointers = gestures.Pointers()
@@ -20,6 +21,7 @@ fn window_size() -> Vec2 {
 pub fn show_frame(canvas: HTMLCanvasElement, seconds: F64) {
   @shown.camera.window = window_size()
   @shown.advance(seconds, @pace)
+  @magnification = @shown.camera.zoom.scale
   scene.draw(@shown, @tool, canvas)
 }
 
@@ -34,7 +36,11 @@ pub fn press(event: PointerEvent) {
   if @pointers.count() == 1 { @shown.press(position(event), @tool) } else { @shown.let_go() }
 }
 
-pub fn move(event: PointerEvent) { @shown.point(position(event)) }
+pub fn move(event: PointerEvent) {
+  if @pointers.count() <= 1 { @shown.point(position(event)) }
+  motion = @pointers.move(event) else return
+  if @shown.grip is none | some(:panning) { move_camera(motion) }
+}
 
 pub fn lift(event: PointerEvent) {
   @pointers.lift(event)
@@ -44,4 +50,16 @@ pub fn lift(event: PointerEvent) {
 pub fn leave(event: PointerEvent) {
   @pointers.cancel(event)
   @shown.let_go()
+}
+
+pub fn move_camera(motion: Motion) { @shown.camera.move(motion) }
+
+pub fn magnify(scale: F64) {
+  middle = @shown.camera.window / 2
+  move_camera(Motion { x: middle.x, y: middle.y, scale })
+}
+
+pub fn press_key(event: KeyEvent) {
+  size = @shown.camera.window
+  if gestures.key(event, size.x, size.y) is some(motion) { move_camera(motion) }
 }

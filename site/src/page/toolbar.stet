@@ -1,4 +1,6 @@
 import icons { Drawing, Icon }
+import extra/zoomable/buttons { Buttons }
+import ../camera { most_zoom }
 import ../tools { Pace, Tool }
 import ./session
 
@@ -40,5 +42,15 @@ pub view Toolbar() {
         </button>
       }
     </div>
+  </div>
+}
+
+pub view ZoomButtons() {
+  <div class="zoom">
+    <Buttons
+      can_zoom_in={session.magnification < most_zoom}
+      can_zoom_out={session.magnification > 1.0}
+      on.zoom={session.magnify(value)}
+    />
   </div>
 }

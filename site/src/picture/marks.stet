@@ -9,7 +9,7 @@ pub data Mark { center: Vec2, radius: F32, color: Rgb = white }
 
 pub fn all(shown: World, tool: Tool) -> List<Mark> {
   var found = List<Mark>()
-  if shown.pointed_at() is some(at) and shown.grip_at(at, tool) is some(:brushing(_)) {
+  if shown.pointed_at() is some(at) and shown.grip_at(at, tool) is :brushing(_) {
     found.push(Mark { center: at, radius: brush_radius })
   }
 
