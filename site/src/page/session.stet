@@ -2,16 +2,19 @@
 import browser
 import shading { Vec2, vec2 }
 import extra/gestures { Motion }
+import ../hand { Hand }
 import ../picture/scene
 import ../tools { Pace, Tool }
 import ../world { World }
 
-pub var tool = Tool.poppy
 pub var pace = Pace.normal
 pub var magnification = 1.0
 
 var shown = World(window_size())
+var viewer = Hand { tool: :poppy }
 var pointers = gestures.Pointers()
+
+pub live tool = @viewer.tool
 
 fn window_size() -> Vec2 {
   (width, height) = Window.size()
@@ -22,10 +25,10 @@ pub fn show_frame(canvas: HTMLCanvasElement, seconds: F64) {
   @shown.camera.window = window_size()
   @shown.advance(seconds, @pace)
   @magnification = @shown.camera.zoom.scale
-  scene.draw(@shown, @tool, canvas)
+  scene.draw(@shown, @viewer, canvas)
 }
 
-pub fn choose_tool(chosen: Tool) { @tool = chosen }
+pub fn choose_tool(chosen: Tool) { @viewer.tool = chosen }
 pub fn choose_pace(chosen: Pace) { @pace = chosen }
 
 fn position(event: PointerEvent) -> Vec2 { vec2(F32(event.x), F32(event.y)) }
@@ -33,23 +36,23 @@ fn position(event: PointerEvent) -> Vec2 { vec2(F32(event.x), F32(event.y)) }
 pub fn press(event: PointerEvent) {
   if event.button != 0 { return }
   @pointers.press(event)
-  if @pointers.count() == 1 { @shown.press(position(event), @tool) } else { @shown.let_go() }
+  if @pointers.count() == 1 { @viewer.press(position(event), edit @shown) } else { @viewer.leave() }
 }
 
 pub fn move(event: PointerEvent) {
-  if @pointers.count() <= 1 { @shown.point(position(event)) }
+  if @pointers.count() <= 1 { @viewer.move(position(event), edit @shown) }
   motion = @pointers.move(event) else return
-  if @shown.grip is none | some(:panning) { move_camera(motion) }
+  if @viewer.grip is none | some(:panning) { move_camera(motion) }
 }
 
 pub fn lift(event: PointerEvent) {
   @pointers.lift(event)
-  @shown.release()
+  @viewer.release()
 }
 
 pub fn leave(event: PointerEvent) {
   @pointers.cancel(event)
-  @shown.let_go()
+  @viewer.leave()
 }
 
 pub fn move_camera(motion: Motion) { @shown.camera.move(motion) }

@@ -1,15 +1,16 @@
 // Rings that are drawn over the scene, to show what the viewer is pointing at.
 import graphics { Fragment }
 import shading { Quad, Rgb, Rgba, Vec2, abs, black, white }
-import ../tools { Tool, brush_radius }
+import ../hand { Hand }
+import ../tools { brush_radius }
 import ../world { World }
 import ./ink { Ink, over }
 
 pub data Mark { center: Vec2, radius: F32, color: Rgb = white }
 
-pub fn all(shown: World, tool: Tool) -> List<Mark> {
+pub fn all(shown: World, viewer: Hand) -> List<Mark> {
   var found = List<Mark>()
-  if shown.pointed_at() is some(at) and shown.grip_at(at, tool) is :brushing(_) {
+  if viewer.place(shown) is some(at) and viewer.intent(shown) == :brushing {
     found.push(Mark { center: at, radius: brush_radius })
   }
 

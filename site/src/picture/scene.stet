@@ -3,7 +3,7 @@ import browser
 import gpu
 import graphics { Frame, RenderPass }
 import shading { black }
-import ../tools { Tool }
+import ../hand { Hand }
 import ../world { World }
 import ./bough
 import ./cells { Tile }
@@ -13,7 +13,7 @@ import ./insects
 import ./landscape
 import ./marks
 
-pub fn draw(shown: World, tool: Tool, canvas: HTMLCanvasElement) {
+pub fn draw(shown: World, viewer: Hand, canvas: HTMLCanvasElement) {
   frame = Frame.new(canvas)
   lens = shown.camera.view()
   pen = Ink { pixel: lens.size.y / F32(frame.height), seconds: F32(shown.seconds) }
@@ -35,7 +35,7 @@ pub fn draw(shown: World, tool: Tool, canvas: HTMLCanvasElement) {
       (pixel, insect) => insect.color_at(pixel, pen),
     )
     pass.draw_quads(
-      gpu.Buffer.of(marks.all(shown, tool)),
+      gpu.Buffer.of(marks.all(shown, viewer)),
       :premultiplied,
       mark => mark.quad(pen),
       (pixel, mark) => mark.color_at(pixel, pen),
