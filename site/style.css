@@ -62,3 +62,6 @@ canvas { position: fixed; inset: 0; width: 100%; height: 100%; touch-action: non
 .tool-cornflower svg { color: #9ba2ff; }
 
 .zoom { position: fixed; right: 4px; bottom: 4px; width: 10rem; }
+
+.prompt { display: flex; flex-wrap: wrap; align-items: center; justify-content: center; gap: 4px 10px; padding: 5px 12px; }
+.prompt p { margin: 0; font-size: 13px; text-align: center; }

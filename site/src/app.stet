@@ -4,6 +4,7 @@ import gpu
 import graphics
 import extra/gestures
 import widgets/tooltips { Tooltips }
+import ./page/prompt { Prompt }
 import ./page/session
 import ./page/toolbar { Toolbar, ZoomButtons }
 
@@ -57,6 +58,7 @@ view Page() {
     } else {
       <ZoomButtons/>
       <div class="controls">
+        <Prompt/>
         <Toolbar/>
       </div>
     }

@@ -5,6 +5,7 @@ import ./places { center_of }
 import ./rules/cell { Cell }
 import ./rules/comb { Comb }
 import ./rules/food { Flower }
+import ./rules/grid
 import ./world { World }
 
 with test_tabs
@@ -163,6 +164,38 @@ test "zooming in and dragging the comb shows the larvae up close" {
   expect is_turquoise(
     color(tab, (back_of(start, world.queen_id, 0.38) - vec2(0, 38)) * 4 + vec2(0, 68))
   )
+}
+
+// A dozen cells in the middle row and those near it, about this far to the right of the middle.
+fn patch(right: Int) -> List<Vec2> { grid.around(grid.middle + right, 2).map(center_of) }
+
+test "a piece turns while it's dragged, and stays turned once it's back in the comb" {
+  set_time_limit(5m)
+  (tab, center) = (open_world(), center_of(grid.middle + 16))
+  tab.click("Knife")
+  drag(tab, [center])
+  point(tab, center + vec2(9, 0))
+  tab.pointer_down()
+  point(tab, center + vec2(0, 9))
+  wait(1s)
+  redraw(tab)
+
+  // After a quarter turn, which is between sixths, the lifted piece's pollen has moved with it.
+  poppies = spots_with(first_world().colony.hive.cells, c => is_from(c, :poppy))
+    .filter(at => (at - center).length() < 13)
+  expect mostly(
+    tab,
+    poppies.map(at => center + (at - center).perpendicular() - vec2(0.5, 0.9)),
+    is_red,
+  )
+  expect tab.is_visible("Drag the piece to turn it.")
+
+  point(tab, center + vec2(-9, 0))
+  tab.pointer_up()
+  wait(2s)
+  redraw(tab)
+  expect mostly(tab, patch(5), is_gold) and not mostly(tab, patch(27), is_gold)
+  expect not tab.is_visible("Drag the piece to turn it.")
 }
 
 test "a browser that has no GPU is told so" {

@@ -18,6 +18,13 @@ fn Pose.mix(self, other: Pose, amount: F32) -> Pose {
   }
 }
 
+pub fn Pose.is_flying(self) -> Bool { @lift > 0.3 }
+
+fn Pose.turned(self, center: Vec2, angle: F32) -> Pose {
+  turn = direction(angle)
+  Pose { ..self, at: center + (@at - center).rotate(turn), facing: @facing.rotate(turn) }
+}
+
 fn standing(body: Walker) -> Pose {
   Pose { at: center_of(body.at), facing: direction(F32(body.heading) * tau / 6) }
 }
@@ -41,3 +48,7 @@ pub fn Figure.follow(edit self, body: Walker, flying_at: Vec2? = none) {
 }
 
 pub fn Figure.pose(self, between_ticks: F64) -> Pose { @before.mix(@after, F32(between_ticks)) }
+
+pub fn Figure.turn(edit self, center: Vec2, angle: F32) {
+  (@before, @after) = (@before.turned(center, angle), @after.turned(center, angle))
+}

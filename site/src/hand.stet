@@ -1,11 +1,16 @@
 // What the viewer's pointer does to the world.
 import shading { Vec2 }
 import ./places
+import ./rules/grid { CellId }
+import ./rules/piece { Piece, Radius, max_radius, min_radius }
 import ./tools { Tool }
 import ./world { World }
 
+// The size of the piece that a click cuts.
+pub const usual_radius = 14
+
 // What a press of the pointer is doing.
-pub type Grip = panning | brushing
+pub type Grip = panning | brushing | cutting(center: CellId, radius: Radius) | turning
 
 // `pointer` is in the window's pixels, since the scene may move under it.
 pub data Hand { tool: Tool, pointer: Vec2? = none, grip: Grip? = none }
@@ -16,7 +21,13 @@ pub fn Hand.place(self, shown: World) -> Vec2? { @pointer.map(at => shown.camera
 pub fn Hand.intent(self, shown: World) -> Grip? {
   if @grip is not none { return @grip }
   at = try @place(shown)
-  if at.y > places.horizon and places.cell_at(at) is none { :brushing } else { :panning }
+  match (@tool, places.cell_at(at)) {
+    (:knife, _) if shown.cut?.is_held == true => :turning
+    (:knife, some(center)) if shown.cut is none => :cutting(center, usual_radius)
+    (:knife, _) => :panning
+    (_, none) if at.y > places.horizon => :brushing
+    else => :panning
+  }
 }
 
 pub fn Hand.press(edit self, in_window: Vec2, edit shown: World) {
@@ -29,10 +40,26 @@ pub fn Hand.move(edit self, in_window: Vec2, edit shown: World) {
   to = shown.camera.to_scene(in_window)
   from = @place(shown) else to
   @pointer = in_window
-  if @grip == :brushing { shown.brush(from, to, @tool.sows) }
+  match @grip {
+    some(:brushing) => shown.brush(from, to, @tool.sows)
+    some(:turning) => shown.drag_cut(from, to)
+    some(:cutting(center, _)) => {
+      reach = (to - places.center_of(center)).length().round().to_int_clamped(0, max_radius)
+      if reach >= min_radius { @grip = :cutting(center, reach) }
+    }
+    some(:panning) | none => return
+  }
 }
 
-pub fn Hand.release(edit self) { @grip = none }
+pub fn Hand.release(edit self, edit shown: World) {
+  match @grip.take() {
+    some(:cutting(center, radius)) => shown.cut_out(Piece(center, radius))
+    // A click, with no dragging, turns the piece halfway around.
+    some(:turning) =>
+      shown.put_back(more_sixths: if shown.cut?.is_untouched() == true { 3 } else { 0 })
+    some(:brushing | :panning) | none => return
+  }
+}
 
 // The pointer has gone, without finishing what it was doing.
 pub fn Hand.leave(edit self) { (@pointer, @grip) = (none, none) }

@@ -9,6 +9,7 @@ pub table Tool | label: Str   | sows: Flower? | tip: Str {
   poppy        | "Poppy"      | :poppy        | "Sow poppies, for red pollen"
   cornflower   | "Cornflower" | :cornflower   | "Sow cornflowers, for violet pollen"
   shears       | "Mow"        | none          | "Mow flowers, and see the bees live on their stores"
+  knife        | "Knife"      | none          | "Cut out a piece of the comb, and turn it around"
 }
 
 pub table Pace | label: Str | ticks_per_second: F64 {

@@ -2,11 +2,13 @@
 import shading { Vec2 }
 import ./bees/colony { Colony, ticks_per_day }
 import ./camera { Camera }
+import ./cut { Cut, sixth }
 import ./figure { Figure, Pose }
 import ./meadow { Meadow }
 import ./opening
 import ./rules/food { Flower }
 import ./rules/hive { worker_count }
+import ./rules/piece { Piece }
 import ./tools { Pace, brush_radius }
 
 // The queen's figure comes after those of the workers.
@@ -18,6 +20,7 @@ pub type World {
   pub readonly meadow: Meadow,
   pub camera: Camera,
   figures: List<Figure>,
+  pub readonly cut: Cut? = none,
   pub readonly seconds: F64 = 0.0,
   pub readonly between_ticks: F64 = 0.0,
 }
@@ -42,10 +45,18 @@ fn figures_of(bees: Colony) -> List<Figure> {
   bodies.map(body => Figure(body))
 }
 
-pub fn World.pose(self, bee: Int) -> Pose { @figures[bee].pose(@between_ticks) }
+pub fn World.pose(self, bee: Int) -> Pose {
+  pose = @figures[bee].pose(@between_ticks)
+  lifted = @cut else return pose
+  if not is_riding(pose, lifted) { return pose }
+  Pose { ..pose, at: lifted.carry(pose.at), facing: pose.facing.rotate(lifted.twist()) }
+}
+
+fn is_riding(pose: Pose, lifted: Cut) -> Bool { lifted.covers(pose.at) and not pose.is_flying() }
 
 pub fn World.advance(edit self, seconds: F64, pace: Pace) {
   @seconds += seconds
+  @move_cut(F32(seconds))
   @between_ticks += seconds * pace.ticks_per_second
   while @between_ticks >= 1.0 {
     @tick()
@@ -66,4 +77,31 @@ pub fn World.brush(edit self, from: Vec2, to: Vec2, flower: Flower?) {
   for dab in 1..=dabs {
     @meadow.paint(from.mix(to, F32(dab) / F32(dabs)), brush_radius, flower, seconds: F32(@seconds))
   }
+}
+
+// ## The knife
+
+// Only one piece can be out at a time.
+pub fn World.cut_out(edit self, part: Piece) {
+  if @cut is none { @cut = Cut(part) }
+}
+
+pub fn World.drag_cut(edit self, from: Vec2, to: Vec2) {
+  if edit @cut is some(lifted) and lifted.is_held { lifted.drag(from, to) }
+}
+
+pub fn World.put_back(edit self, more_sixths: Int = 0) {
+  if edit @cut is some(lifted) { lifted.put_back(more_sixths) }
+}
+
+fn World.move_cut(edit self, seconds: F32) {
+  var lifted = @cut else return
+  for _ in 0..lifted.advance(seconds) {
+    @colony.turn(lifted.piece)
+    for edit rider in @figures {
+      if is_riding(rider.pose(@between_ticks), lifted) { rider.turn(lifted.center(), sixth) }
+    }
+  }
+
+  @cut = if lifted.is_back() { none } else { lifted }
 }

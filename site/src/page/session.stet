@@ -4,11 +4,14 @@ import shading { Vec2, vec2 }
 import extra/gestures { Motion }
 import ../hand { Hand }
 import ../picture/scene
+import ../rules/grid
+import ../rules/piece { Piece }
 import ../tools { Pace, Tool }
 import ../world { World }
 
 pub var pace = Pace.normal
 pub var magnification = 1.0
+pub var is_holding_piece = false
 
 var shown = World(window_size())
 var viewer = Hand { tool: :poppy }
@@ -25,11 +28,21 @@ pub fn show_frame(canvas: HTMLCanvasElement, seconds: F64) {
   @shown.camera.window = window_size()
   @shown.advance(seconds, @pace)
   @magnification = @shown.camera.zoom.scale
+  @is_holding_piece = @shown.cut?.is_held == true
   scene.draw(@shown, @viewer, canvas)
 }
 
-pub fn choose_tool(chosen: Tool) { @viewer.tool = chosen }
+pub fn choose_tool(chosen: Tool) {
+  @viewer = Hand { tool: chosen }
+  @shown.put_back()
+}
+
 pub fn choose_pace(chosen: Pace) { @pace = chosen }
+
+// Cuts across all three rings, for someone who has no pointer or isn't sure where to begin.
+pub fn cut_a_piece() { @shown.cut_out(Piece(grid.middle + 16, hand.usual_radius)) }
+
+pub fn put_back(more_sixths: Int) { @shown.put_back(more_sixths: more_sixths) }
 
 fn position(event: PointerEvent) -> Vec2 { vec2(F32(event.x), F32(event.y)) }
 
@@ -47,7 +60,7 @@ pub fn move(event: PointerEvent) {
 
 pub fn lift(event: PointerEvent) {
   @pointers.lift(event)
-  @viewer.release()
+  @viewer.release(edit @shown)
 }
 
 pub fn leave(event: PointerEvent) {

@@ -10,6 +10,7 @@ table tool_icon(tool: Tool) -> Drawing {
   :poppy      => icons.flower_2
   :cornflower => icons.flower
   :shears     => icons.scissors
+  :knife      => icons.slice
 }
 
 table pace_icon(pace: Pace) -> Drawing {

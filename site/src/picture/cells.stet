@@ -5,12 +5,15 @@ import shading {
   Quad, Rgb, Rgba, Vec2, abs, direction, exp, floor, fract, mix, noise, random, sin, smoothstep,
   srgb, vec2, white,
 }
+import ../cut { Cut }
 import ../places { center_of }
 import ../rules/cell { Cell }
 import ../rules/comb { Comb }
 import ../rules/food { Flower, capacity }
+import ../rules/grid { CellId }
 import ../rules/young { pupa_hours }
 import ./ink { Ink, line, oval }
+import ./light { dapple, sunward }
 
 const wax = srgb(0xf6cf72)
 const nursery_wax = srgb(0x8a5a2c)
@@ -19,9 +22,6 @@ const pearl = srgb(0xfffaf0)
 const fresh_cap = srgb(0xe6c596)
 const old_cap = srgb(0xa87748)
 
-// Sunlight comes from the upper left.
-const sunward = vec2(-0.6, -0.8)
-
 const food_colors: [Rgb; 4] = [srgb(0xf09a0a), srgb(0xf7b828), srgb(0xdb3a30), srgb(0x7060dc)]
 
 pub fn food_color(flower: Flower) -> Rgb { food_colors[Int(flower)] }
@@ -29,13 +29,29 @@ pub fn food_color(flower: Flower) -> Rgb { food_colors[Int(flower)] }
 pub type Look = empty | honey | pollen | egg | larva | pupa
 
 // `amount` is how full or how grown it is, and `grain` makes it unlike its neighbors. Both run from
-// 0 to 1.
-pub data Tile { center: Vec2, look: Look, color: Rgb, amount: F32, grain: F32 }
+// 0 to 1. `twist` is the direction that its hexagon is turned to.
+pub data Tile {
+  center: Vec2,
+  look: Look,
+  color: Rgb,
+  amount: F32,
+  grain: F32,
+  twist: Vec2 = vec2(1, 0),
+}
 
-pub fn tiles(cells: Comb) -> List<Tile> {
+pub fn fixed_tiles(cells: Comb, lifted: Cut?) -> List<Tile> {
+  tiles(cells, id => lifted?.piece.has(id) != true)
+}
+
+pub fn lifted_tiles(cells: Comb, lifted: Cut) -> List<Tile> {
+  tiles(cells, id => lifted.piece.has(id))
+    .map(tile => Tile { ..tile, center: lifted.carry(tile.center), twist: lifted.twist() })
+}
+
+fn tiles(cells: Comb, is_wanted: fn(CellId) -> Bool) -> List<Tile> {
   var found = List<Tile>()
   for id, content in cells {
-    if content is :air { continue }
+    if content is :air or not is_wanted(id) { continue }
     (look, amount) = appearance(content)
     color = if content is :stored(load) { food_color(load.flower) } else { hollow }
     found.push(Tile { center: center_of(id), look, color, amount, grain: random(id) })
@@ -59,7 +75,8 @@ pub fn Tile.quad(self, pen: Ink) -> Quad { Quad.square(@center, 0.6 + pen.pixel)
 
 pub fn Tile.color_at(self, pixel: Fragment, pen: Ink) -> Rgba {
   at = pixel.position_2d() - @center
-  hexagon = max(abs(at.x), abs(at.x) * 0.5 + abs(at.y) * 0.866)
+  folded = at.rotate(@twist * vec2(1, -1)).abs()
+  hexagon = max(folded.x, folded.dot(vec2(0.5, 0.866)))
   inside = match @look {
     :empty => cell_floor(at)
     :honey => @honey(at, pen)
@@ -77,28 +94,6 @@ pub fn Tile.color_at(self, pixel: Fragment, pen: Ink) -> Rgba {
   // Tiles overlap by a pixel, so that the sky doesn't show between them.
   color = (wall * bevel).mix(inside, pen.cover(mouth)) * dapple(pixel.position_2d(), pen.seconds)
   color.with_alpha(pen.cover(hexagon - 0.5 - pen.pixel * 0.5))
-}
-
-// Sunlight through moving leaves, which fades where the comb curves away at its edge. Thick honey
-// lets the red through, so the shade is amber.
-fn dapple(at: Vec2, seconds: F32) -> Rgb {
-  sway = vec2(sin(seconds * 0.4), sin(seconds * 0.31)) * 0.2
-  edge = smoothstep(-9, 3, beyond_edge(at - sunward * 2.5))
-  light = noise(at * 0.09 + sway) * 0.35 + smoothstep(-4, 12, at.y) * 0.65 - edge * 0.6
-  shading.rgb(0.5, 0.28, 0.2).mix(shading.rgb(1.12, 1.2, 1.2), max(light, 0))
-}
-
-// Roughly how far a place is outside the comb.
-fn beyond_edge(at: Vec2) -> F32 {
-  stretched = (at - vec2(0, 22.5)).abs() / vec2(39.5, if at.y > 22.5 { 39.4 } else { 36.4 }) + 1e-4
-  ((stretched.x.pow(2.3) + stretched.y.pow(2.3)).pow(1 / 2.3) - 1) * 39.5
-}
-
-// What's behind the cells: the comb's shadow, and the side of its thick slab of wax.
-pub fn backing(at: Vec2, pen: Ink) -> Rgba {
-  shadow = smoothstep(7, -4, beyond_edge(at - vec2(1.5, 4))) * smoothstep(28, 44, at.y)
-  side = pen.cover(max(beyond_edge(at + sunward * 0.5) - 0.7, -at.y - 2))
-  ink.over(shading.black.with_alpha(shadow * 0.8), nursery_wax * wax * 0.6, side)
 }
 
 // The bottom of a cell is made of three slanting faces.
@@ -121,7 +116,8 @@ fn Tile.honey(self, at: Vec2, pen: Ink) -> Rgb {
 
 fn Tile.pollen(self, at: Vec2, pen: Ink) -> Rgb {
   crumbs = noise(at * 22 + @grain * 90) * 0.5 + noise(at * 7 + @grain * 50) * 0.5
-  packed = @color * (0.5 + crumbs * 0.7 + @grain * 0.3) * (1 - at.dot(sunward) * 0.6)
+  packed = @color * (0.5 + crumbs * 0.7 + @grain * 0.3)
+    * (1.1 - at.dot(sunward) * 0.7 - at.length_squared() * 2)
   cell_floor(at).mix(packed, pen.cover(at.length() - 0.1 - 0.32 * @amount - crumbs * 0.08))
 }
 

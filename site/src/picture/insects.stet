@@ -35,7 +35,7 @@ pub fn all(shown: World) -> List<Insect> {
   var found = List.filled_by(queen_id, id => worker(shown, id))
   pose = shown.pose(queen_id)
   found.push(Insect { pose, size: 1.5, gold: queen_gold, phase: stride(pose), is_queen: true })
-  found.sorted_by(insect => insect.pose.lift > 0.3)
+  found.sorted_by(insect => insect.pose.is_flying())
 }
 
 fn worker(shown: World, id: Int) -> Insect {
@@ -101,7 +101,11 @@ fn Insect.body(self, below: Rgba, at: Vec2, pen: Ink) -> Rgba {
 // Pollen is packed on the hind legs, and honey is a drop on the tongue.
 fn Insect.cargo(self, below: Rgba, at: Vec2, pen: Ink) -> Rgba {
   distance = (at - (if @has_pollen { vec2(-0.2, 0.5) } else { vec2(0.92, 0) })).length()
-  over(below, @load.rgb() * max(1.6 - distance * 5, 0), pen.cover(distance - 0.18) * @load.a)
+  over(
+    below,
+    @load.rgb() * max(1.6 - distance * 5, 0),
+    pen.cover(distance - (if @has_pollen { 0.18 } else { 0.13 })) * @load.a,
+  )
 }
 
 fn Insect.wings(self, below: Rgba, at: Vec2, pen: Ink) -> Rgba {

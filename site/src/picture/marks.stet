@@ -2,6 +2,8 @@
 import graphics { Fragment }
 import shading { Quad, Rgb, Rgba, Vec2, abs, black, white }
 import ../hand { Hand }
+import ../places { center_of }
+import ../rules/piece { Piece }
 import ../tools { brush_radius }
 import ../world { World }
 import ./ink { Ink, over }
@@ -12,6 +14,10 @@ pub fn all(shown: World, viewer: Hand) -> List<Mark> {
   var found = List<Mark>()
   if viewer.place(shown) is some(at) and viewer.intent(shown) == :brushing {
     found.push(Mark { center: at, radius: brush_radius })
+  }
+
+  if viewer.intent(shown) is some(:cutting(center, radius)) {
+    found.push(Mark { center: center_of(Piece(center, radius).center), radius: F32(radius) + 0.5 })
   }
 
   found

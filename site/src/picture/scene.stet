@@ -11,6 +11,7 @@ import ./flowers
 import ./ink { Ink }
 import ./insects
 import ./landscape
+import ./light
 import ./marks
 
 pub fn draw(shown: World, viewer: Hand, canvas: HTMLCanvasElement) {
@@ -20,14 +21,7 @@ pub fn draw(shown: World, viewer: Hand, canvas: HTMLCanvasElement) {
   frame.render_to_screen(black, (edit pass) => {
     pass.camera = lens
     draw_outdoors(edit pass, shown, pen)
-    pass.fill_with_alpha(:premultiplied, pixel => cells.backing(pixel.position_2d(), pen))
-    draw_tiles(edit pass, cells.tiles(shown.colony.hive.cells), pen)
-    pass.draw_quads(
-      gpu.Buffer.of([bough.strip]),
-      :alpha,
-      strip => strip,
-      (pixel, _) => bough.bark_at(pixel.position_2d(), pen),
-    )
+    draw_comb(edit pass, shown, pen)
     pass.draw_quads(
       gpu.Buffer.of(insects.all(shown)),
       :premultiplied,
@@ -57,6 +51,25 @@ fn draw_outdoors(edit pass: RenderPass, shown: World, pen: Ink) {
     leaf => leaf.quad(),
     (pixel, leaf) => leaf.color_at(pixel, pen),
   )
+}
+
+fn draw_comb(edit pass: RenderPass, shown: World, pen: Ink) {
+  pass.fill_with_alpha(:premultiplied, pixel => light.backing(pixel.position_2d(), pen))
+  draw_tiles(edit pass, cells.fixed_tiles(shown.colony.hive.cells, shown.cut), pen)
+  pass.draw_quads(
+    gpu.Buffer.of([bough.strip]),
+    :alpha,
+    strip => strip,
+    (pixel, _) => bough.bark_at(pixel.position_2d(), pen),
+  )
+
+  lifted = shown.cut else return
+  (center, radius, lift) = (lifted.center(), F32(lifted.piece.radius), lifted.lift)
+  pass.fill_with_alpha(
+    :alpha,
+    pixel => light.shadow_of_piece(pixel.position_2d() - center, radius, lift),
+  )
+  draw_tiles(edit pass, cells.lifted_tiles(shown.colony.hive.cells, lifted), pen)
 }
 
 fn draw_tiles(edit pass: RenderPass, tiles: List<Tile>, pen: Ink) {

@@ -16,7 +16,11 @@ pub fn bare() -> Comb {
   List.filled_by(cell_count, id => if is_in_outline(id) { Cell.empty } else { Cell.air })
 }
 
-pub fn is_in_outline(id: CellId) -> Bool {
+const outline: List<Bool> = List.filled_by(cell_count, id => is_in_rounded_oval(id))
+
+pub fn is_in_outline(id: CellId) -> Bool { outline[id] }
+
+fn is_in_rounded_oval(id: CellId) -> Bool {
   // Both are in half cells, measured from the middle of the widest row.
   across = 2 * grid.column(id) + grid.row(id) % 2 - grid.columns
   down = 2 * (grid.row(id) - 26)

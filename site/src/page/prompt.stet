@@ -1,0 +1,19 @@
+// The line above the toolbar, which says what the viewer can do next.
+import ./session
+
+pub view Prompt() {
+  <div class="panel prompt">
+    if session.is_holding_piece {
+      <p>"Drag the piece to turn it."</p>
+      <button class="small primary" autofocus on.click={session.put_back(3)}>
+        "Turn it around"
+      </button>
+      <button class="small" on.click={session.put_back(0)}>"Put it back"</button>
+    } else if session.tool == :knife {
+      <p>"Click or drag on the comb to cut across the rings. On Fast, you can watch them mend."</p>
+      <button class="small" on.click={session.cut_a_piece()}>"Cut for me"</button>
+    } else {
+      <p>"Brush the meadow to change what the bees bring home, or take the knife to the comb."</p>
+    }
+  </div>
+}
