@@ -7,7 +7,7 @@
   --font-size: 14px;
   --font-heading: "Iowan Old Style", Palatino, Georgia, serif;
   --honey: #f5a81c;
-  --pollen: #ee5444;
+  --pollen: #ff7564;
   --young: #f0dcb8;
 }
 
@@ -65,3 +65,9 @@ canvas { position: fixed; inset: 0; width: 100%; height: 100%; touch-action: non
 
 .prompt { display: flex; flex-wrap: wrap; align-items: center; justify-content: center; gap: 4px 10px; padding: 5px 12px; }
 .prompt p { margin: 0; font-size: 13px; text-align: center; }
+
+.note { display: grid; gap: 8px; font-size: 13px; line-height: 1.35; font-variant-numeric: tabular-nums; }
+.note :is(h1, h2) { margin: 0; font-size: 21px; font-weight: 500; line-height: 1.1; }
+.note p { margin: 0; }
+aside.note { position: fixed; top: 12px; width: 262px; padding: 14px; }
+aside.right { right: 12px; }

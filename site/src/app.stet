@@ -4,6 +4,7 @@ import gpu
 import graphics
 import extra/gestures
 import widgets/tooltips { Tooltips }
+import ./page/notebook { Notebook }
 import ./page/prompt { Prompt }
 import ./page/session
 import ./page/toolbar { Toolbar, ZoomButtons }
@@ -56,6 +57,9 @@ view Page() {
     if @has_gpu == false {
       <p class="panel no-gpu">"This page needs WebGPU."</p>
     } else {
+      if session.notes is some(notes) {
+        <aside class="panel note right"><Notebook notes={notes}/></aside>
+      }
       <ZoomButtons/>
       <div class="controls">
         <Prompt/>

@@ -198,6 +198,39 @@ test "a piece turns while it's dragged, and stays turned once it's back in the c
   expect not tab.is_visible("Drag the piece to turn it.")
 }
 
+fn ledger(tab: BrowserTab) -> List<Int> {
+  tab.texts(css(".ledger dd")).filter_map(text => text.replace(",", "").to_int())
+}
+
+test "the notebook counts the cells, and its ledger balances before and after a turn" {
+  set_time_limit(5m)
+  (tab, home) = (open_world(), first_world().colony.hive)
+  young = home.cells.count(c => c is :young(_))
+  (pollen, honey) =
+    (home.cells.count(c => c.portions(:pollen) > 0), home.cells.count(c => c.portions(:honey) > 0))
+  expect tab.texts(css(".counts li"))
+    == ["{young} young", "{pollen} pollen", "{honey.with_commas()} honey"]
+  expect tab.has_text(css(".remark"), "A nursery edged with pollen")
+  expect tab.attribute(css("figure rect.honey:last-child"), "height") == "1"
+  before = ledger(tab)
+  expect before[0] == home.cells.sum(c => c.portions(:honey) + c.portions(:pollen))
+  expect before[2] == home.eaten.honey + home.eaten.pollen and before[3] == before[..3].sum()
+
+  for button in ["Knife", "Cut for me", "Turn it around"] {
+    tab.click(button)
+    wait(1s)
+  }
+
+  expect ledger(tab) == before and tab.has_text(css(".remark"), "The rings are broken")
+
+  tab.click("Fast")
+  wait(1s)
+  tab.click("Pause")
+  wait(250ms)
+  later = ledger(tab)
+  expect tab.has_text(css("h2"), "Day 5") and later[3] == later[..3].sum() and later[3] > before[3]
+}
+
 test "a browser that has no GPU is told so" {
   expect open_tab("/").is_visible("This page needs WebGPU.")
 }

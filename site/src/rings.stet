@@ -24,3 +24,18 @@ pub fn measure(cells: Comb) -> List<Ring> {
 
   List.filled_by(ring_count, ring => totals[ring] / F64(max(sizes[ring], 1)))
 }
+
+// The average of three shares: of the young that are in the middle, of the pollen that's in a band
+// around them, and of the honey that's farther out. A comb that's filled at random scores about 40.
+pub fn percent_sorted(cells: Comb) -> Int {
+  counts = Census.of(cells)
+  var young = 0, pollen = 0, honey = 0
+  for id, content in cells {
+    distance = counts.chill(id)
+    if content is :young(_) and distance < 17 { young += 100 }
+    if content.portions(:pollen) > 0 and 13 < distance < 24 { pollen += 100 }
+    if content.portions(:honey) > 0 and distance > 17 { honey += 100 }
+  }
+
+  (young / max(counts.young, 1) + pollen / max(counts.pollen, 1) + honey / max(counts.honey, 1)) / 3
+}

@@ -42,3 +42,18 @@ test "each ring has the shares of its own cells" {
   expect rings[..3] == [Ring { young: 1.0 }, Ring { pollen: 1.0 / 6.0 }, Ring { honey: 1.0 / 12.0 }]
   expect rings[3..].all(ring => ring == Ring {})
 }
+
+test "a comb is sorted in so far as each thing is in its own ring" {
+  var cells = comb.bare()
+  expect percent_sorted(cells) == 0
+  cells[middle] = :young(:egg(0))
+  for offset in [5, 18] {
+    cells[middle + offset] = :stored(Load { flower: :poppy, portions: 1 })
+  }
+
+  for offset in [1, 2, 3, 30] {
+    cells[middle + offset] = :stored(Load { flower: :clover, portions: 1 })
+  }
+
+  expect percent_sorted(cells) == (100 + 50 + 25) / 3
+}

@@ -4,6 +4,7 @@ import shading { Vec2, vec2 }
 import extra/gestures { Motion }
 import ../hand { Hand }
 import ../picture/scene
+import ../report { Report }
 import ../rules/grid
 import ../rules/piece { Piece }
 import ../tools { Pace, Tool }
@@ -12,12 +13,21 @@ import ../world { World }
 pub var pace = Pace.normal
 pub var magnification = 1.0
 pub var is_holding_piece = false
+pub var notes: Report? = none
 
 var shown = World(window_size())
 var viewer = Hand { tool: :poppy }
 var pointers = gestures.Pointers()
 
 pub live tool = @viewer.tool
+
+// Figures that changed on every frame would be too quick to read.
+task take_notes {
+  loop {
+    @notes = Report.of(@shown.colony, @shown.meadow)
+    await sleep(250ms)
+  }
+}
 
 fn window_size() -> Vec2 {
   (width, height) = Window.size()

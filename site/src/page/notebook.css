@@ -1,0 +1,18 @@
+h2 { display: flex; align-items: baseline; justify-content: space-between; }
+h2 small { font: 13px var(--font-sans); color: var(--honey); }
+
+figure { margin: 0; }
+svg { display: block; width: 100%; height: 44px; fill: currentColor; }
+figcaption { display: flex; justify-content: space-between; margin: 1px 0 0; font-size: 11px; }
+
+.young { color: var(--young); }
+.pollen { color: var(--pollen); }
+.honey { color: var(--honey); }
+
+.counts { display: flex; justify-content: space-between; margin: 0; padding: 0; font-size: 12px; list-style: none; }
+.counts li { margin: 0; }
+
+.ledger { display: grid; grid-template-columns: 1fr auto; gap: 0; margin: 0; }
+.ledger > * { margin: 0; font: inherit; color: inherit; }
+.ledger dd { text-align: right; }
+.ledger > :nth-last-child(-n + 2) { border-top: 1px solid #fff4; font-weight: 600; }

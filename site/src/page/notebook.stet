@@ -1,0 +1,54 @@
+// The beekeeper's notebook: the state of the pattern, and where all the food has gone.
+import ../report { Ledger, Report }
+import ../rings { Ring, ring_count }
+
+pub view Notebook(notes: Report) {
+  <h2>"Day {notes.day}" <small>"{notes.percent_sorted}% sorted"</small></h2>
+  <p class="remark">{notes.remark.words}</p>
+  <Profile profile={notes.profile}/>
+  <ul class="counts" aria-label="Cells">
+    <li class="young"><b>{notes.counts.young.with_commas()}</b>" young"</li>
+    <li class="pollen"><b>{notes.counts.pollen.with_commas()}</b>" pollen"</li>
+    <li class="honey"><b>{notes.counts.honey.with_commas()}</b>" honey"</li>
+  </ul>
+  <Accounts ledger={notes.ledger}/>
+}
+
+view Profile(profile: [Ring]) {
+  <figure>
+    <svg
+      viewBox="0 0 {ring_count} 1"
+      preserveAspectRatio="none"
+      role="img"
+      aria-label="What the cells hold, from the middle of the nursery outward"
+    >
+      for x, ring in profile key x {
+        <rect class="young" x={x} y={1.0 - ring.young} width="0.8" height={ring.young}/>
+        <rect
+          class="pollen"
+          x={x}
+          y={1.0 - ring.young - ring.pollen}
+          width="0.8"
+          height={ring.pollen}
+        />
+        <rect
+          class="honey"
+          x={x}
+          y={1.0 - ring.young - ring.pollen - ring.honey}
+          width="0.8"
+          height={ring.honey}
+        />
+      }
+    </svg>
+    <figcaption><span>"middle"</span><span>"edge"</span></figcaption>
+  </figure>
+}
+
+view Accounts(ledger: Ledger) {
+  <dl class="ledger">
+    <dt>"Food stored"</dt><dd>{ledger.stored.with_commas()}</dd>
+    <dt>"+ carried"</dt><dd>{ledger.carried.with_commas()}</dd>
+    <dt>"+ eaten"</dt><dd>{ledger.eaten.with_commas()}</dd>
+    <dt>"= brought in"</dt><dd>{ledger.brought_in.with_commas()}</dd>
+  </dl>
+}

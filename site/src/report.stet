@@ -1,0 +1,62 @@
+// What the beekeeper's notebook says about the world at one moment.
+import ./bees/census { Census }
+import ./bees/colony { Colony, ticks_per_day }
+import ./meadow { Meadow }
+import ./rings { Ring }
+import ./rules/food { Food }
+import ./rules/hive { Hive, carried, stored }
+
+// With fewer plants than this for a food, the bees use it faster than they can gather it.
+const few_plants = 60
+
+// Portions of both foods together. Each figure is counted by itself, and not from the others.
+pub data Ledger { brought_in: Int, stored: Int, carried: Int, eaten: Int }
+
+fn Ledger.of(home: Hive) -> Ledger {
+  Ledger {
+    brought_in: Food.all.sum(kind => home.brought_in.of(kind)),
+    stored: Food.all.sum(kind => stored(home.cells, kind)),
+    carried: Food.all.sum(kind => carried(home.loads, kind)),
+    eaten: Food.all.sum(kind => home.eaten.of(kind)),
+  }
+}
+
+pub table Remark | words: Str {
+  famine         | "Food is short, so the queen isn't laying. She needs both honey and pollen."
+  no_flowers     | "Little is in bloom, so the bees are living on their stores."
+  no_nectar      | "Nectar is scarce. Sow sunflowers or clover before the honey runs out."
+  no_pollen      | "Pollen is scarce. Sow poppies or cornflowers, or the larvae will starve."
+  jumbled        | "The rings are broken. No bee knows it, but their habits are sorting it out."
+  sorted         | "A nursery edged with pollen and surrounded by honey. No bee planned it."
+}
+
+pub data Report {
+  day: Int,
+  counts: Census,
+  profile: List<Ring>,
+  percent_sorted: Int,
+  ledger: Ledger,
+  remark: Remark,
+}
+
+pub fn Report.of(bees: Colony, field: Meadow) -> Report {
+  (counts, percent_sorted) = (Census.of(bees.hive.cells), rings.percent_sorted(bees.hive.cells))
+  Report {
+    day: bees.ticks / ticks_per_day + 1,
+    counts,
+    profile: rings.measure(bees.hive.cells),
+    percent_sorted,
+    ledger: Ledger.of(bees.hive),
+    remark: remark_on(counts, field, percent_sorted),
+  }
+}
+
+fn remark_on(counts: Census, field: Meadow, percent_sorted: Int) -> Remark {
+  if counts.is_famine() { return :famine }
+  match (field.count(:honey) < few_plants, field.count(:pollen) < few_plants) {
+    (true, true) => :no_flowers
+    (true, false) => :no_nectar
+    (false, true) => :no_pollen
+    (false, false) => if percent_sorted < 90 { :jumbled } else { :sorted }
+  }
+}
