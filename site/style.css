@@ -18,7 +18,7 @@ canvas { position: fixed; inset: 0; width: 100%; height: 100%; touch-action: non
 .panel {
   border-radius: 14px;
   color: #fbf1dc;
-  background: rgb(30 21 12 / 0.86);
+  background: rgb(30 21 12 / 0.93);
   box-shadow: 0 4px 18px rgb(0 0 0 / 0.3);
   pointer-events: auto;
 }
@@ -67,7 +67,17 @@ canvas { position: fixed; inset: 0; width: 100%; height: 100%; touch-action: non
 .prompt p { margin: 0; font-size: 13px; text-align: center; }
 
 .note { display: grid; gap: 8px; font-size: 13px; line-height: 1.35; font-variant-numeric: tabular-nums; }
-.note :is(h1, h2) { margin: 0; font-size: 21px; font-weight: 500; line-height: 1.1; }
+.note :is(h1, h2) { margin: 0; font: 500 21px/1.1 var(--font-heading); }
 .note p { margin: 0; }
 aside.note { position: fixed; top: 12px; width: 262px; padding: 14px; }
 aside.right { right: 12px; }
+
+/* The button beside a caption has to stay still while the words change. */
+.prompt .changing { width: min(25rem, 90vw); }
+
+.habit { display: flex; align-items: center; gap: 10px; padding: 6px 10px; border-radius: 10px; background: #fff1; }
+.habit:hover { background: #f5a81c38; }
+.habit svg { flex: none; width: 18px; height: 18px; }
+.habit :is(svg, b) { color: var(--honey); }
+aside.left { left: 12px; }
+.note .remark { min-height: 3lh; }

@@ -4,6 +4,7 @@ import gpu
 import graphics
 import extra/gestures
 import widgets/tooltips { Tooltips }
+import ./page/habits { Habits }
 import ./page/notebook { Notebook }
 import ./page/prompt { Prompt }
 import ./page/session
@@ -57,6 +58,7 @@ view Page() {
     if @has_gpu == false {
       <p class="panel no-gpu">"This page needs WebGPU."</p>
     } else {
+      <aside class="panel note left"><Habits/></aside>
       if session.notes is some(notes) {
         <aside class="panel note right"><Notebook notes={notes}/></aside>
       }

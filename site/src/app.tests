@@ -231,6 +231,37 @@ test "the notebook counts the cells, and its ledger balances before and after a 
   expect tab.has_text(css("h2"), "Day 5") and later[3] == later[..3].sum() and later[3] > before[3]
 }
 
+test "a followed nurse is shown with what she senses, and the cell that she has chosen" {
+  set_time_limit(5m)
+  (tab, start) = (open_world(), first_world())
+  nurse = start.colony.nurses[start.example_of(:nurse)]
+  tab.click("Follow a nurse")
+  wait(4s)
+  redraw(tab)
+  expect tab.has_text(css(".prompt"), "This nurse is going to the nearest")
+
+  // She's in the middle of the window, at four times her usual size.
+  goal = center_of(nurse.body.goal else panic("she has no goal"))
+  expect is_turquoise(color(tab, vec2(0, 38) + (goal + vec2(0.6, 0) - start.pose(nurse.id).at) * 4))
+  expect mostly(tab, List.filled_by(12, k => vec2(F32(k) * 2 - 12, 38 - 22.5)), c => c.b > 240)
+  expect is_dark(color(tab, vec2(0, 38) + start.pose(nurse.id).facing * 0.9))
+
+  tab.click("Let her go")
+  wait(250ms)
+  expect tab.has_text(css(".prompt"), "Brush the meadow")
+}
+
+test "pointing at a cell describes it, and clicking on the queen follows her" {
+  set_time_limit(5m)
+  (tab, start) = (open_world(), first_world())
+  point(tab, spots_with(start.colony.hive.cells, c => is_from(c, :cornflower))[0])
+  wait(250ms)
+  expect tab.has_text(css(".prompt"), "A cell of cornflower pollen")
+  drag(tab, [start.pose(world.queen_id).at])
+  wait(250ms)
+  expect tab.has_text(css(".prompt"), "The queen is")
+}
+
 test "a browser that has no GPU is told so" {
   expect open_tab("/").is_visible("This page needs WebGPU.")
 }

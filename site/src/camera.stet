@@ -9,8 +9,9 @@ const essentials = vec2(86, 94)
 
 pub const most_zoom = 12.0
 
-// `window` is its size in CSS pixels.
-pub data Camera { window: Vec2, zoom: Zoom = Zoom() }
+// `window` is its size in CSS pixels. The zoom glides to `wanted_scale`, unless the viewer takes
+// over.
+pub data Camera { window: Vec2, zoom: Zoom = Zoom(), wanted_scale: F64? = none }
 
 // All that shows when the viewer isn't zoomed in.
 pub fn Camera.whole(self) -> Area {
@@ -28,6 +29,21 @@ pub fn Camera.view(self) -> Camera2d {
 }
 
 pub fn Camera.move(edit self, motion: Motion) {
+  @wanted_scale = none
+  @apply(motion)
+}
+
+// Eases toward the wanted scale, and toward having `subject` in the middle of the window.
+pub fn Camera.glide(edit self, subject: Vec2?, seconds: F64) {
+  if subject is none and @wanted_scale is none { return }
+  share = 1.0 - (seconds * -3.0).exp()
+  from = subject.map(at => @to_window(at)) else (@window / 2)
+  shift = (@window / 2 - from) * F32(share)
+  scale = ((@wanted_scale else @zoom.scale) / @zoom.scale).pow(share)
+  @apply(Motion { x: from.x + shift.x, y: from.y + shift.y, dx: shift.x, dy: shift.y, scale })
+}
+
+fn Camera.apply(edit self, motion: Motion) {
   @zoom.follow(motion, Extent(@window.x, @window.x), Extent(@window.y, @window.y), most_zoom)
 }
 

@@ -1,6 +1,7 @@
 // The colony, its meadow and the viewer, moved on by the time between frames.
 import shading { Vec2 }
-import ./bees/colony { Colony, ticks_per_day }
+import ./bees/colony { Colony, nurse_count, ticks_per_day }
+import ./bees/walker { Walker }
 import ./camera { Camera }
 import ./cut { Cut, sixth }
 import ./figure { Figure, Pose }
@@ -9,7 +10,7 @@ import ./opening
 import ./rules/food { Flower }
 import ./rules/hive { worker_count }
 import ./rules/piece { Piece }
-import ./tools { Pace, brush_radius }
+import ./tools { Caste, Pace, brush_radius }
 
 // The queen's figure comes after those of the workers.
 pub const queen_id = worker_count
@@ -21,6 +22,7 @@ pub type World {
   pub camera: Camera,
   figures: List<Figure>,
   pub readonly cut: Cut? = none,
+  pub readonly followed: Int? = none,
   pub readonly seconds: F64 = 0.0,
   pub readonly between_ticks: F64 = 0.0,
 }
@@ -41,8 +43,12 @@ pub fn World.new(window: Vec2) -> World {
 }
 
 fn figures_of(bees: Colony) -> List<Figure> {
-  bodies = bees.nurses.map(bee => bee.body) + bees.foragers.map(bee => bee.body) + [bees.queen.body]
-  bodies.map(body => Figure(body))
+  List.filled_by(queen_id + 1, bee => Figure(body_of(bees, bee)))
+}
+
+pub fn body_of(bees: Colony, bee: Int) -> Walker {
+  if bee == queen_id { return bees.queen.body }
+  if bee < nurse_count { bees.nurses[bee].body } else { bees.foragers[bee - nurse_count].body }
 }
 
 pub fn World.pose(self, bee: Int) -> Pose {
@@ -62,6 +68,8 @@ pub fn World.advance(edit self, seconds: F64, pace: Pace) {
     @tick()
     @between_ticks -= 1.0
   }
+
+  @camera.glide(@followed.map(bee => @pose(bee).at), seconds)
 }
 
 fn World.tick(edit self) {
@@ -104,4 +112,27 @@ fn World.move_cut(edit self, seconds: F32) {
   }
 
   @cut = if lifted.is_back() { none } else { lifted }
+}
+
+// ## Following a bee
+
+// Zooms in on a bee, or back out. It aims a little past all the way out, so that it gets there.
+pub fn World.follow(edit self, bee: Int?) {
+  @followed = bee
+  @camera.wanted_scale = if bee is none { 0.98 } else { 4.0 }
+}
+
+// A bee who's about to show her caste's habit.
+pub fn World.example_of(self, caste: Caste) -> Int {
+  match caste {
+    :queen => queen_id
+    :nurse => @colony.nurses.first_where(
+      bee => bee.errand is :fetching(_) and bee.body.goal is not none
+    )?.id else 0
+    :forager => @colony.foragers.first_where(bee => bee.errand is :outbound(_))?.id else nurse_count
+  }
+}
+
+pub fn World.bee_nearest(self, at: Vec2) -> Int? {
+  List.filled_by(@figures.size, bee => bee).min_by(bee => (@pose(bee).at - at).length())
 }

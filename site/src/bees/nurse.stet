@@ -77,7 +77,7 @@ fn Nurse.tend(edit self, edit home: Hive, census: Census, edit rng: Rng) {
     home.feed(@id, larva)
     @body.rest_ticks = handling_ticks
   } else if home.cells[larva].craving() is some(wanted) {
-    (@errand, @searched) = (:fetching(wanted), 0)
+    (@errand, @searched, @body.goal) = (:fetching(wanted), 0, none)
   }
 }
 

@@ -9,9 +9,14 @@ pub view Prompt() {
         "Turn it around"
       </button>
       <button class="small" on.click={session.put_back(0)}>"Put it back"</button>
+    } else if session.bee_caption is some(caption) {
+      <p class="changing">{caption}</p>
+      <button class="small" on.click={session.follow_bee(none)}>"Let her go"</button>
     } else if session.tool == :knife {
       <p>"Click or drag on the comb to cut across the rings. On Fast, you can watch them mend."</p>
       <button class="small" on.click={session.cut_a_piece()}>"Cut for me"</button>
+    } else if session.cell_caption is some(caption) {
+      <p class="changing">{caption}</p>
     } else {
       <p>"Brush the meadow to change what the bees bring home, or take the knife to the comb."</p>
     }

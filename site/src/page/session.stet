@@ -2,17 +2,21 @@
 import browser
 import shading { Vec2, vec2 }
 import extra/gestures { Motion }
+import ../captions
 import ../hand { Hand }
 import ../picture/scene
+import ../places
 import ../report { Report }
 import ../rules/grid
 import ../rules/piece { Piece }
-import ../tools { Pace, Tool }
+import ../tools { Caste, Pace, Tool }
 import ../world { World }
 
 pub var pace = Pace.normal
 pub var magnification = 1.0
 pub var is_holding_piece = false
+pub var bee_caption: Text? = none
+pub var cell_caption: Text? = none
 pub var notes: Report? = none
 
 var shown = World(window_size())
@@ -21,13 +25,17 @@ var pointers = gestures.Pointers()
 
 pub live tool = @viewer.tool
 
-// Figures that changed on every frame would be too quick to read.
+// Words and figures that changed on every frame would be too quick to read.
 task take_notes {
   loop {
     @notes = Report.of(@shown.colony, @shown.meadow)
+    @bee_caption = @shown.followed.map(bee => captions.of_bee(@shown.colony, bee))
+    @cell_caption = pointed_cell().map(id => captions.of_cell(@shown.colony.hive.cells[id]))
     await sleep(250ms)
   }
 }
+
+fn pointed_cell() -> grid.CellId? { places.cell_at(try @viewer.place(@shown)) }
 
 fn window_size() -> Vec2 {
   (width, height) = Window.size()
@@ -45,9 +53,20 @@ pub fn show_frame(canvas: HTMLCanvasElement, seconds: F64) {
 pub fn choose_tool(chosen: Tool) {
   @viewer = Hand { tool: chosen }
   @shown.put_back()
+  if @shown.followed is not none { follow_bee(none) }
 }
 
 pub fn choose_pace(chosen: Pace) { @pace = chosen }
+
+pub fn follow(caste: Caste) { follow_bee(@shown.example_of(caste)) }
+
+// One bee's errands are too quick to follow at any pace but the slowest.
+pub fn follow_bee(bee: Int?) {
+  @shown.follow(bee)
+  if @pace != :paused {
+    @pace = if bee is none { :normal } else { :slow }
+  }
+}
 
 // Cuts across all three rings, for someone who has no pointer or isn't sure where to begin.
 pub fn cut_a_piece() { @shown.cut_out(Piece(grid.middle + 16, hand.usual_radius)) }
@@ -69,7 +88,11 @@ pub fn move(event: PointerEvent) {
 }
 
 pub fn lift(event: PointerEvent) {
-  @pointers.lift(event)
+  is_click = @pointers.lift(event)
+  if is_click and @tool != :knife and @viewer.grip == :panning and pointed_cell() is some(id) {
+    follow_bee(@shown.bee_nearest(places.center_of(id)))
+  }
+
   @viewer.release(edit @shown)
 }
 

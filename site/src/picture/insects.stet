@@ -19,7 +19,7 @@ const queen_gold = srgb(0xe07818)
 // Beekeepers put a spot of paint on the queen, so that they can find her.
 const queen_spot = srgb(0x20e0e0)
 
-// `load` is clear if she isn't carrying anything.
+// `load` is clear if she isn't carrying anything. She's faint while the viewer follows another bee.
 pub data Insect {
   pose: Pose,
   size: F32,
@@ -28,6 +28,7 @@ pub data Insect {
   is_queen: Bool = false,
   load: Rgba = shading.transparent,
   has_pollen: Bool = false,
+  is_faint: Bool = false,
 }
 
 // They're in the order to draw them, with those in the air last.
@@ -35,7 +36,11 @@ pub fn all(shown: World) -> List<Insect> {
   var found = List.filled_by(queen_id, id => worker(shown, id))
   pose = shown.pose(queen_id)
   found.push(Insect { pose, size: 1.5, gold: queen_gold, phase: stride(pose), is_queen: true })
-  found.sorted_by(insect => insect.pose.is_flying())
+  if shown.followed is some(star) {
+    for bee in 0..found.size { found[bee].is_faint = bee != star }
+  }
+
+  found.sorted_by(insect => (not insect.is_faint, insect.pose.is_flying()))
 }
 
 fn worker(shown: World, id: Int) -> Insect {
@@ -65,7 +70,7 @@ pub fn Insect.color_at(self, pixel: Fragment, scene_pen: Ink) -> Rgba {
   at = offset.rotate(unturn)
   half = vec2(at.x, abs(at.y))
   legs = over(black.with_alpha(shadow), shell, limbs(half, sin(@phase) * shading.sign(at.y), pen))
-  @wings(@cargo(@body(legs, half, pen), half, pen), half, pen)
+  @wings(@cargo(@body(legs, half, pen), half, pen), half, pen) * (if @is_faint { 0.3 } else { 1 })
 }
 
 // How much of a pixel the legs and feelers cover.

@@ -12,7 +12,7 @@ const near_hill = srgb(0x2e6a55)
 const far_grass = srgb(0x7ba652)
 const near_grass = srgb(0x1c5236)
 const sunlit_grass = srgb(0x5d9440)
-const sun = vec2(-52, 19)
+const sun = vec2(-47, 22)
 
 // How far the breeze pushes things to the right. It rolls across the meadow in waves.
 pub fn breeze(at: Vec2, seconds: F32) -> F32 {

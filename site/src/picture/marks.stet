@@ -1,14 +1,18 @@
-// Rings that are drawn over the scene, to show what the viewer is pointing at.
+// Rings that are drawn over the scene, to show what the viewer is pointing at or following.
 import graphics { Fragment }
-import shading { Quad, Rgb, Rgba, Vec2, abs, black, white }
+import shading { Quad, Rgb, Rgba, Vec2, abs, black, srgb, vec2, white }
+import ../bees/colony { nurse_count }
 import ../hand { Hand }
-import ../places { center_of }
+import ../places { center_of, row_height }
+import ../rules/comb { sensing_steps }
 import ../rules/piece { Piece }
 import ../tools { brush_radius }
 import ../world { World }
 import ./ink { Ink, over }
 
-pub data Mark { center: Vec2, radius: F32, color: Rgb = white }
+const turquoise = srgb(0x20e0e0)
+
+pub data Mark { center: Vec2, radius: F32, color: Rgb = white, is_hexagon: Bool = false }
 
 pub fn all(shown: World, viewer: Hand) -> List<Mark> {
   var found = List<Mark>()
@@ -20,14 +24,26 @@ pub fn all(shown: World, viewer: Hand) -> List<Mark> {
     found.push(Mark { center: center_of(Piece(center, radius).center), radius: F32(radius) + 0.5 })
   }
 
+  if shown.followed is some(bee) { found.extend(around_bee(shown, bee)) }
   found
 }
 
-pub fn Mark.quad(self, pen: Ink) -> Quad { Quad.square(@center, @radius + pen.pixel * 5) }
+// The cells that she can sense make a hexagon, and the one that she has chosen gets a ring.
+fn around_bee(shown: World, bee: Int) -> List<Mark> {
+  center = shown.pose(bee).at
+  if nurse_count <= bee < world.queen_id { return [Mark { center, radius: 1.8 }] }
+  sensed = Mark { center, radius: (F32(sensing_steps) + 0.5) * row_height, is_hexagon: true }
+  goal = world.body_of(shown.colony, bee).goal else return [sensed]
+  [sensed, Mark { center: center_of(goal), radius: 0.6, color: turquoise }]
+}
+
+pub fn Mark.quad(self, pen: Ink) -> Quad { Quad.square(@center, @radius * 1.16 + pen.pixel * 5) }
 
 // A dark edge lets the ring show against pale things too.
 pub fn Mark.color_at(self, pixel: Fragment, pen: Ink) -> Rgba {
-  distance = abs((pixel.position_2d() - @center).length() - @radius)
-  edge = black.with_alpha(pen.cover(distance - pen.pixel * 2.6) * 0.6)
-  over(edge, @color, pen.cover(distance - pen.pixel * 1.2))
+  at = (pixel.position_2d() - @center).abs()
+  from_center = if @is_hexagon { max(at.y, at.dot(vec2(0.866, 0.5))) } else { at.length() }
+  distance = abs(from_center - @radius)
+  edge = black.with_alpha(pen.cover(distance - pen.pixel * 3) * 0.6)
+  over(edge, @color, pen.cover(distance - pen.pixel * 1.5))
 }

@@ -1,0 +1,60 @@
+// Words for a beginner about one cell or one bee.
+import ./bees/colony { Colony, nurse_count }
+import ./bees/forager { Forager }
+import ./bees/nurse { Nurse }
+import ./rules/cell { Cell }
+import ./rules/food { Load, capacity }
+import ./rules/young { egg_hours, pupa_hours }
+import ./world { queen_id }
+
+pub fn of_cell(content: Cell) -> Text {
+  if content.craving() is some(wanted) { return "A larva, begging for {wanted.name}." }
+  match content {
+    :air | :empty => "An empty cell, with room for food or an egg."
+    :stored(load) =>
+      "A cell of {load.flower.name} {load.food().name}: {load.portions} of {capacity} portions."
+    :young(:egg(hours)) => "An egg, which hatches in {days(egg_hours - hours)}."
+    :young(:larva(meals, _)) => "A larva, who has had {meals} of her 4 meals."
+    :young(:pupa(hours)) => "A pupa under her cap, who comes out in {days(pupa_hours - hours)}."
+  }
+}
+
+fn days(hours: Int) -> Text { hours.ceil_div(24).with_noun("day", "days") }
+
+pub fn of_bee(bees: Colony, id: Int) -> Text {
+  if id < nurse_count {
+    "This nurse is {nurse_errand(bees.nurses[id], bees.hive.loads[id])}."
+  } else if id < queen_id {
+    "This forager is {forager_errand(bees.foragers[id - nurse_count], bees.hive.loads[id])}."
+  } else if bees.census.is_famine() {
+    "The queen is waiting until there's enough food to lay again."
+  } else if bees.queen.body.goal is none {
+    "The queen is looking for a warm, empty cell near the young."
+  } else {
+    "The queen is laying near the young."
+  }
+}
+
+fn nurse_errand(bee: Nurse, load: Load?) -> Text {
+  match (bee.errand, load) {
+    (:tending, some(held)) => "bringing {held.food().name} to the larvae"
+    (:tending, none) => "looking for a hungry larva"
+    (:fetching(wanted), _) if bee.body.goal is none =>
+      "searching for {wanted.name}, and senses none"
+    (:fetching(wanted), _) => "going to the nearest {wanted.name} that she senses"
+    (:strolling(_), _) => "strolling off for her break"
+    (:dining, none) => "looking for some pollen for herself"
+    (:dining, some(_)) => "eating pollen"
+  }
+}
+
+fn forager_errand(bee: Forager, load: Load?) -> Text {
+  match (bee.errand, load) {
+    (:outbound(_), _) => "flying to a flower"
+    (:homeward, some(held)) => "bringing home {held.flower.name} {held.food().name}"
+    (:homeward, none) => "coming home with nothing"
+    (:unloading, some(held)) => "looking for any cell that has room for {held.food().name}"
+    (:snacking, _) => "living on the stores"
+    (:idle, _) | (:unloading, none) => "waiting for a flower"
+  }
+}
