@@ -262,6 +262,22 @@ test "pointing at a cell describes it, and clicking on the queen follows her" {
   expect tab.has_text(css(".prompt"), "The queen is")
 }
 
+test "the notebook tells of a jumble, a frost and a new comb" {
+  set_time_limit(5m)
+  tab = open_world()
+  for (button, remark) in [
+    ("Jumble", "The rings are broken"),
+    ("Frost", "Little is in bloom"),
+    ("New comb", "Food is short"),
+  ] {
+    tab.click(button)
+    wait(250ms)
+    expect tab.has_text(css(".remark"), remark)
+  }
+
+  expect ledger(tab) == [0, 0, 0, 0] and tab.is_visible("0% sorted")
+}
+
 test "a browser that has no GPU is told so" {
   expect open_tab("/").is_visible("This page needs WebGPU.")
 }

@@ -1,6 +1,7 @@
 import shading { vec2 }
 import ./bees/colony { Colony, ticks_per_day }
 import ./meadow { Meadow }
+import ./opening
 import ./places { Area }
 import ./rules/food { Load }
 import ./rules/grid { middle }
@@ -30,6 +31,16 @@ test "a bare comb sorts itself into rings, which mend after a piece is turned ar
   for _ in 0..3 { bees.turn(Piece(middle + 16, 14)) }
   expect not is_sorted(bees)
   run(edit bees, 70)
+  expect is_sorted(bees)
+}
+
+test "a comb whose cells have all been shuffled sorts itself again" {
+  set_time_limit(120s)
+  var bees = Colony(opening.cells(), 1)
+  bees.jumble()
+  expect 35 < percent_sorted(bees.hive.cells) < 45
+  for id, content in bees.hive.cells { expect (content is not :air) == comb.is_in_outline(id) }
+  run(edit bees, 150)
   expect is_sorted(bees)
 }
 

@@ -24,3 +24,9 @@ pub table Caste | label: Str  | title: Str  | habit: Str {
   forager       | "a forager" | "Foragers"  | "unload wherever they find room."
   nurse         | "a nurse"   | "Nurses"    | "take food from the nearest cell that has it."
 }
+
+pub table Upset | label: Str | tip: Str {
+  jumble        | "Jumble"   | "Shuffle every cell, and let the bees sort them again"
+  frost         | "Frost"    | "Kill every flower in the meadow"
+  new_comb      | "New comb" | "Start again from an empty comb and a wild meadow"
+}

@@ -7,10 +7,11 @@ import ./cut { Cut, sixth }
 import ./figure { Figure, Pose }
 import ./meadow { Meadow }
 import ./opening
+import ./rules/comb
 import ./rules/food { Flower }
 import ./rules/hive { worker_count }
 import ./rules/piece { Piece }
-import ./tools { Caste, Pace, brush_radius }
+import ./tools { Caste, Pace, Upset, brush_radius }
 
 // The queen's figure comes after those of the workers.
 pub const queen_id = worker_count
@@ -84,6 +85,18 @@ pub fn World.brush(edit self, from: Vec2, to: Vec2, flower: Flower?) {
   dabs = ((to - from).length() * 2 / brush_radius).ceil().to_int_clamped(1, 200)
   for dab in 1..=dabs {
     @meadow.paint(from.mix(to, F32(dab) / F32(dabs)), brush_radius, flower, seconds: F32(@seconds))
+  }
+}
+
+pub fn World.upset(edit self, how: Upset) {
+  match how {
+    :jumble => @colony.jumble()
+    :frost => @meadow = Meadow.bare()
+    :new_comb => {
+      @colony = Colony(comb.bare(), @colony.ticks)
+      @meadow = Meadow.wild(@camera.whole())
+      (@figures, @cut) = (figures_of(@colony), none)
+    }
   }
 }
 

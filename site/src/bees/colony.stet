@@ -67,3 +67,7 @@ pub fn Colony.turn(edit self, cut: Piece) {
     if bee.flying_at is none { bee.body.ride(cut) }
   }
 }
+
+pub fn Colony.jumble(edit self) {
+  for id in 0..grid.cell_count { @hive.swap(id, walker.any_cell(@hive.cells, edit @rng)) }
+}

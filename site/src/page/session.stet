@@ -9,7 +9,7 @@ import ../places
 import ../report { Report }
 import ../rules/grid
 import ../rules/piece { Piece }
-import ../tools { Caste, Pace, Tool }
+import ../tools { Caste, Pace, Tool, Upset }
 import ../world { World }
 
 pub var pace = Pace.normal
@@ -57,6 +57,8 @@ pub fn choose_tool(chosen: Tool) {
 }
 
 pub fn choose_pace(chosen: Pace) { @pace = chosen }
+
+pub fn upset(how: Upset) { @shown.upset(how) }
 
 pub fn follow(caste: Caste) { follow_bee(@shown.example_of(caste)) }
 

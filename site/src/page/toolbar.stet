@@ -1,7 +1,7 @@
 import icons { Drawing, Icon }
 import extra/zoomable/buttons { Buttons }
 import ../camera { most_zoom }
-import ../tools { Pace, Tool }
+import ../tools { Pace, Tool, Upset }
 import ./session
 
 table tool_icon(tool: Tool) -> Drawing {
@@ -18,6 +18,12 @@ table pace_icon(pace: Pace) -> Drawing {
   :slow   => icons.snail
   :normal => icons.play
   :fast   => icons.fast_forward
+}
+
+table upset_icon(upset: Upset) -> Drawing {
+  :jumble   => icons.shuffle
+  :frost    => icons.snowflake
+  :new_comb => icons.hexagon
 }
 
 pub view Toolbar() {
@@ -40,6 +46,14 @@ pub view Toolbar() {
         <button aria-pressed={session.pace == pace} on.click={session.choose_pace(pace)}>
           <Icon name={pace_icon(pace)}/>
           {pace.label}
+        </button>
+      }
+    </div>
+    <div class="panel" role="group" aria-label="Experiments">
+      for upset in Upset.all {
+        <button data-tip={upset.tip} on.click={session.upset(upset)}>
+          <Icon name={upset_icon(upset)}/>
+          {upset.label}
         </button>
       }
     </div>

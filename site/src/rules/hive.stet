@@ -132,3 +132,10 @@ pub fn Hive.turn(edit self, cut: Piece) {
 
   cut.turn(edit @cells)
 }
+
+pub fn Hive.swap(edit self, one: CellId, other: CellId) {
+  claim is_permutation(@cells, old @cells)
+  claim @loads == old @loads and @brought_in == old @brought_in and @eaten == old @eaten
+
+  if @cells[one] is not :air and @cells[other] is not :air { @cells.swap(one, other) }
+}
