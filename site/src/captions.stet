@@ -43,8 +43,8 @@ fn nurse_errand(bee: Nurse, load: Load?) -> Text {
       "searching for {wanted.name}, and senses none"
     (:fetching(wanted), _) => "going to the nearest {wanted.name} that she senses"
     (:strolling(_), _) => "strolling off for her break"
-    (:dining, none) => "looking for some pollen for herself"
-    (:dining, some(_)) => "eating pollen"
+    (:dining(wanted), none) => "looking for some {wanted.name} for herself"
+    (:dining(_), some(held)) => "eating {held.food().name}"
   }
 }
 

@@ -23,8 +23,8 @@ fn Ledger.of(home: Hive) -> Ledger {
 
 pub table Remark | words: Str {
   famine         | "Food is short, so the queen isn't laying. She needs both honey and pollen."
-  no_flowers     | "Little is in bloom, so the bees are living on their stores."
-  no_nectar      | "Nectar is scarce. Sow sunflowers or clover before the honey runs out."
+  no_flowers     | "Little is in bloom, so the bees have only their stores to live on."
+  no_nectar      | "Nectar is scarce. Sow sunflowers or clover to keep the bees in honey."
   no_pollen      | "Pollen is scarce. Sow poppies or cornflowers, or the larvae will starve."
   jumbled        | "The rings are broken. No bee knows it, but their habits are sorting it out."
   sorted         | "A nursery edged with pollen and surrounded by honey. No bee planned it."
@@ -52,11 +52,11 @@ pub fn Report.of(bees: Colony, field: Meadow) -> Report {
 }
 
 fn remark_on(counts: Census, field: Meadow, percent_sorted: Int) -> Remark {
-  if counts.is_famine() { return :famine }
   match (field.count(:honey) < few_plants, field.count(:pollen) < few_plants) {
     (true, true) => :no_flowers
     (true, false) => :no_nectar
     (false, true) => :no_pollen
-    (false, false) => if percent_sorted < 90 { :jumbled } else { :sorted }
+    _ if counts.is_famine() => :famine
+    _ => if percent_sorted < 90 { :jumbled } else { :sorted }
   }
 }

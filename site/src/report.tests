@@ -27,6 +27,7 @@ test "the remark names what's missing" {
   expect Report.of(bees, field_of(:poppy, :cornflower)).remark == :no_nectar
   expect Report.of(bees, field_of(:clover, :sunflower)).remark == :no_pollen
   expect Report.of(Colony(comb.bare(), 1), field_of(:clover, :poppy)).remark == :famine
+  expect Report.of(Colony(comb.bare(), 1), field_of(:clover, none)).remark == :no_pollen
 }
 
 test "the remark notices a turned piece" {

@@ -38,6 +38,8 @@ pub fn Census.chill(self, cell: CellId) -> F32 { (center_of(cell) - center_of(@w
 
 pub fn Census.is_warm(self, cell: CellId) -> Bool { @chill(cell) <= warm_radius }
 
+pub fn Census.needs_heating(self, cell: CellId) -> Bool { @young < 200 and @chill(cell) < 4 }
+
 pub fn Census.needs_pollen(self) -> Bool { @pollen < 60 + @young * 4 / 5 }
 
 // A few stray cells of food aren't enough to raise more young on.

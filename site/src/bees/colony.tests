@@ -70,6 +70,7 @@ test "a larva gets no further than her first meal on honey alone" {
 
 test "nurses on their breaks eat the pollen that's far from the young, and leave the honey" {
   var cells = comb.bare()
+  for id in grid.around(middle, 9) { cells[id] = :young(:pupa(0)) }
   cells[middle + 33] = :stored(Load { flower: :poppy, portions: 4 })
   cells[middle + 34] = :stored(Load { flower: :clover, portions: 4 })
   var colony = Colony(cells, 1)
@@ -107,5 +108,13 @@ test "without flowers the stores and the young dwindle away, and with them they 
   run(edit colony, 60)
   expect colony.census.young == 0 and colony.census.honey < plenty.honey / 2
   run(edit colony, 15, field: summer())
+  expect colony.census.young > 400
+}
+
+test "a comb that's choked with honey gets its nursery back" {
+  var cells = comb.bare()
+  for edit content in cells { _ = content.fill(Load { flower: :clover, portions: 4 }) }
+  var colony = Colony(cells, 1)
+  run(edit colony, 60, field: summer())
   expect colony.census.young > 400
 }

@@ -15,7 +15,7 @@ const mean_shift_moves = 60
 const most_search_moves = 40
 const handling_ticks = 3
 
-pub type Errand = tending | fetching(food: Food) | strolling(to: CellId) | dining
+pub type Errand = tending | fetching(food: Food) | strolling(to: CellId) | dining(food: Food)
 
 // `moves_left` is how long it is until her next break, and `searched` is how many moves she has
 // made without sensing the food that she wants.
@@ -44,10 +44,10 @@ pub fn Nurse.step(edit self, edit home: Hive, census: Census, edit rng: Rng) {
     }
     :strolling(to) => {
       @body.approach(to, home.cells)
-      if @body.can_touch(to) { (@errand, @searched) = (:dining, 0) }
+      if @body.can_touch(to) { (@errand, @searched) = (:dining(:pollen), 0) }
     }
-    :dining if home.loads[@id] is none => @seek(:pollen, edit home, edit rng)
-    :dining => {
+    :dining(wanted) if home.loads[@id] is none => @seek(wanted, edit home, edit rng)
+    :dining(_) => {
       home.eat(@id)
       if home.loads[@id] is none { @errand = :tending }
     }
@@ -66,7 +66,7 @@ fn Nurse.start_break(edit self, edit home: Hive, edit rng: Rng) {
 fn Nurse.tend(edit self, edit home: Hive, census: Census, edit rng: Rng) {
   @moves_left -= 1
   larva = @nearest_larva(home) else {
-    @body.keep_warm(census, home.cells, edit rng)
+    @idle(home, census, edit rng)
     return
   }
 
@@ -79,6 +79,13 @@ fn Nurse.tend(edit self, edit home: Hive, census: Census, edit rng: Rng) {
   } else if home.cells[larva].craving() is some(wanted) {
     (@errand, @searched, @body.goal) = (:fetching(wanted), 0, none)
   }
+}
+
+// When there are too few young to warm the nursery, she burns honey to do it. That also makes room
+// in a comb that's so full of honey that the queen has nowhere to lay.
+fn Nurse.idle(edit self, home: Hive, census: Census, edit rng: Rng) {
+  @body.keep_warm(census, home.cells, edit rng)
+  if census.needs_heating(@body.at) { (@errand, @searched) = (:dining(:honey), 0) }
 }
 
 // With a load, she ignores the larvae who want something else.
