@@ -68,16 +68,36 @@ canvas { position: fixed; inset: 0; width: 100%; height: 100%; touch-action: non
 
 .note { display: grid; gap: 8px; font-size: 13px; line-height: 1.35; font-variant-numeric: tabular-nums; }
 .note :is(h1, h2) { margin: 0; font: 500 21px/1.1 var(--font-heading); }
-.note p { margin: 0; }
+.note > * { margin: 0; }
 aside.note { position: fixed; top: 12px; width: 262px; padding: 14px; }
 aside.right { right: 12px; }
 
 /* The button beside a caption has to stay still while the words change. */
 .prompt .changing { width: min(25rem, 90vw); }
 
-.habit { display: flex; align-items: center; gap: 10px; padding: 6px 10px; border-radius: 10px; background: #fff1; }
+.habit { display: flex; justify-content: start; align-items: center; gap: 10px; padding: 6px 10px; border-radius: 10px; background: #fff1; }
 .habit:hover { background: #f5a81c38; }
 .habit svg { flex: none; width: 18px; height: 18px; }
 .habit :is(svg, b) { color: var(--honey); }
 aside.left { left: 12px; }
 .note .remark { min-height: 3lh; }
+
+.open-notes { display: none; position: fixed; top: 12px; left: 12px; }
+
+@media (max-aspect-ratio: 7/5), (max-width: 1060px), (max-height: 480px) {
+  aside.note { display: none; }
+  .open-notes { display: inline-flex; }
+  .zoom { top: 52px; bottom: auto; }
+}
+
+@media (max-width: 480px) {
+  .toolbar { gap: 4px; }
+  .toolbar > div > button { min-width: 42px; padding-inline: 5px; }
+}
+
+/* A phone on its side needs its height for the meadow. */
+@media (max-height: 480px) {
+  .controls { bottom: 4px; gap: 3px; }
+  .toolbar svg { display: none; }
+  .prompt { padding-block: 1px; }
+}

@@ -4,8 +4,7 @@ import gpu
 import graphics
 import extra/gestures
 import widgets/tooltips { Tooltips }
-import ./page/habits { Habits }
-import ./page/notebook { Notebook }
+import ./page/panels { Panels }
 import ./page/prompt { Prompt }
 import ./page/session
 import ./page/toolbar { Toolbar, ZoomButtons }
@@ -58,10 +57,7 @@ view Page() {
     if @has_gpu == false {
       <p class="panel no-gpu">"This page needs WebGPU."</p>
     } else {
-      <aside class="panel note left"><Habits/></aside>
-      if session.notes is some(notes) {
-        <aside class="panel note right"><Notebook notes={notes}/></aside>
-      }
+      if session.notes is some(notes) { <Panels notes={notes}/> }
       <ZoomButtons/>
       <div class="controls">
         <Prompt/>

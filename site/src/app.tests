@@ -3,7 +3,6 @@ import test_tabs { BrowserTab, TestColor, css, open_blank_tab, open_tab, wait }
 import ./meadow { Meadow }
 import ./places { center_of }
 import ./rules/cell { Cell }
-import ./rules/comb { Comb }
 import ./rules/food { Flower }
 import ./rules/grid
 import ./world { World }
@@ -41,10 +40,14 @@ fn mostly(tab: BrowserTab, spots: [Vec2], looks_right: fn(TestColor) -> Bool) ->
   List.filled_by(12, k => spots[k * spots.size / 12]).count(at => looks_right(color(tab, at))) >= 8
 }
 
-fn spots_with(cells: Comb, is_wanted: fn(Cell) -> Bool) -> List<Vec2> {
+// The centers of the wanted cells, leaving out those that a bee is standing over.
+fn spots_with(start: World, is_wanted: fn(Cell) -> Bool) -> List<Vec2> {
+  bees = List.filled_by(world.queen_id + 1, bee => start.pose(bee).at)
   var spots = List<Vec2>()
-  for id, content in cells {
-    if is_wanted(content) { spots.push(center_of(id)) }
+  for id, content in start.colony.hive.cells {
+    if is_wanted(content) and bees.all(at => (at - center_of(id)).length() > 1.5) {
+      spots.push(center_of(id))
+    }
   }
 
   spots
@@ -65,16 +68,16 @@ fn is_dark(c: TestColor) -> Bool { c.r < 100 and c.g < 70 and c.b < 60 }
 
 test "each cell shows what it holds" {
   set_time_limit(5m)
-  (tab, cells) = (open_world(), first_world().colony.hive.cells)
+  (tab, start) = (open_world(), first_world())
   redraw(tab)
-  expect mostly(tab, spots_with(cells, c => c.portions(:honey) > 0), is_gold)
-  expect mostly(tab, spots_with(cells, c => is_from(c, :poppy)), is_red)
-  expect mostly(tab, spots_with(cells, c => is_from(c, :cornflower)), is_violet)
-  expect mostly(tab, spots_with(cells, c => c is :young(:pupa(_))), is_tan)
-  expect mostly(tab, spots_with(cells, c => c is :empty), is_dark)
+  expect mostly(tab, spots_with(start, c => c.portions(:honey) > 0), is_gold)
+  expect mostly(tab, spots_with(start, c => is_from(c, :poppy)), is_red)
+  expect mostly(tab, spots_with(start, c => is_from(c, :cornflower)), is_violet)
+  expect mostly(tab, spots_with(start, c => c is :young(:pupa(_))), is_tan)
+  expect mostly(tab, spots_with(start, c => c is :empty), is_dark)
 
   // An egg is about a pixel wide, so it only lightens the middle of its cell.
-  expect mostly(tab, spots_with(cells, c => c is :young(:egg(_))), c => c.b > 100)
+  expect mostly(tab, spots_with(start, c => c is :young(:egg(_))), c => c.b > 100)
 }
 
 // The world as the page begins it.
@@ -155,7 +158,7 @@ test "zooming in and dragging the comb shows the larvae up close" {
   redraw(tab)
 
   // The middle of the window was at (0, 38), and the drag has moved everything down by 30.
-  larvae = spots_with(start.colony.hive.cells, c => c is :young(:larva(1 | 2, _)))
+  larvae = spots_with(start, c => c is :young(:larva(1 | 2, _)))
   expect mostly(
     tab,
     larvae.map(at => (at - vec2(0, 38.2)) * 4 + vec2(0, 68)).filter(at => 0 < at.y < 80),
@@ -181,8 +184,8 @@ test "a piece turns while it's dragged, and stays turned once it's back in the c
   redraw(tab)
 
   // After a quarter turn, which is between sixths, the lifted piece's pollen has moved with it.
-  poppies = spots_with(first_world().colony.hive.cells, c => is_from(c, :poppy))
-    .filter(at => (at - center).length() < 13)
+  poppies =
+    spots_with(first_world(), c => is_from(c, :poppy)).filter(at => (at - center).length() < 13)
   expect mostly(
     tab,
     poppies.map(at => center + (at - center).perpendicular() - vec2(0.5, 0.9)),
@@ -254,7 +257,7 @@ test "a followed nurse is shown with what she senses, and the cell that she has 
 test "pointing at a cell describes it, and clicking on the queen follows her" {
   set_time_limit(5m)
   (tab, start) = (open_world(), first_world())
-  point(tab, spots_with(start.colony.hive.cells, c => is_from(c, :cornflower))[0])
+  point(tab, spots_with(start, c => is_from(c, :cornflower))[0])
   wait(250ms)
   expect tab.has_text(css(".prompt"), "A cell of cornflower pollen")
   drag(tab, [start.pose(world.queen_id).at])
@@ -276,6 +279,28 @@ test "the notebook tells of a jumble, a frost and a new comb" {
   }
 
   expect ledger(tab) == [0, 0, 0, 0] and tab.is_visible("0% sorted")
+}
+
+test "on a phone, the notebook opens in a dialog, which closes to follow a bee" {
+  set_time_limit(5m)
+  tab = open_world()
+  tab.resize(390, 800)
+  expect not tab.is_visible("Food stored")
+  tab.click("Notebook")
+  expect tab.is_visible("Food stored")
+  tab.click("Follow a forager")
+  wait(250ms)
+  expect not tab.is_visible("Food stored") and tab.is_visible("This forager is flying to a flower.")
+}
+
+test "the viewer's comb is still there after the browser takes its GPU away" {
+  set_time_limit(5m)
+  tab = open_world()
+  tab.click("New comb")
+  tab.lose_gpu(missing_for: 1s)
+  wait(2100ms)
+  redraw(tab)
+  expect mostly(tab, patch(30), c => is_dark(c) and c.r > 30)
 }
 
 test "a browser that has no GPU is told so" {

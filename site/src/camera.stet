@@ -16,7 +16,7 @@ pub data Camera { window: Vec2, zoom: Zoom = Zoom(), wanted_scale: F64? = none }
 // All that shows when the viewer isn't zoomed in.
 pub fn Camera.whole(self) -> Area {
   size = @window * max(essentials.x / @window.x, essentials.y / @window.y)
-  top_left = vec2(size.x / -2, -9 - (size.y - essentials.y) * 0.3)
+  top_left = vec2(size.x / -2, -9 - (size.y - essentials.y) * 0.15)
   Area { top_left, bottom_right: top_left + size }
 }
 

@@ -1,7 +1,7 @@
 // The flowers outside. The ground is divided into plots, and each has room for one plant.
 import random { Rng }
 import shading { Vec2, noise, vec2 }
-import ./places { Area, horizon, scene }
+import ./places { Area, horizon }
 import ./rules/food { Flower, Food }
 
 const plot_columns = 96
@@ -23,9 +23,9 @@ pub type Meadow { pub readonly plots: List<Plant?>, pub readonly planted: List<P
 
 // Where the head of a plot's flower is.
 pub fn place_of(plot: PlotId) -> Vec2 {
-  across = F32(plot % plot_columns) + shading.random(2 * plot)
+  across = F32(plot % plot_columns - plot_columns / 2) + shading.random(2 * plot)
   down = F32(plot / plot_columns) + shading.random(2 * plot + 1)
-  vec2(scene.top_left.x + across * 2.6, horizon + 2 + down * 1.95)
+  vec2(across * 2.6, horizon + 2 + down * 1.95)
 }
 
 // Nothing grows behind the comb, where the viewer couldn't see it.

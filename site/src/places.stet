@@ -9,9 +9,6 @@ pub const horizon: F32 = 31
 
 pub data Area { top_left: Vec2, bottom_right: Vec2 }
 
-// All that the viewer can ever see.
-pub const scene = Area { top_left: vec2(-125, -45), bottom_right: vec2(125, 155) }
-
 pub fn Area.has(self, at: Vec2) -> Bool {
   @top_left.x <= at.x <= @bottom_right.x and @top_left.y <= at.y <= @bottom_right.y
 }

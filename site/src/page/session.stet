@@ -91,11 +91,14 @@ pub fn move(event: PointerEvent) {
 
 pub fn lift(event: PointerEvent) {
   is_click = @pointers.lift(event)
-  if is_click and @tool != :knife and @viewer.grip == :panning and pointed_cell() is some(id) {
-    follow_bee(@shown.bee_nearest(places.center_of(id)))
-  }
+  if is_click and @tool != :knife and @viewer.grip == :panning { follow_pointed_bee() }
 
   @viewer.release(edit @shown)
+}
+
+fn follow_pointed_bee() {
+  at = @viewer.place(@shown) else return
+  if places.cell_at(at) is not none { follow_bee(@shown.bee_nearest(at)) }
 }
 
 pub fn leave(event: PointerEvent) {

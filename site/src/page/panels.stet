@@ -1,0 +1,30 @@
+// A wide window has a panel on each side of the comb, and a narrow one keeps both in a dialog.
+import icons { Icon }
+import widgets/dialog { Dialog }
+import ../report { Report }
+import ./habits { Habits }
+import ./notebook { Notebook }
+import ./session
+
+pub view Panels(notes: Report) {
+  var is_open = false
+
+  <aside class="panel note left"><Habits on.follow={session.follow(value)}/></aside>
+  <aside class="panel note right"><Notebook notes={notes}/></aside>
+  <button class="panel open-notes" on.click={@is_open = true}>
+    <Icon name={icons.book_open}/>
+    "Notebook"
+  </button>
+  if @is_open {
+    <Dialog class="panel note" aria-label="Notebook" on.close={@is_open = false}>
+      <Habits
+        on.follow={
+          session.follow(value)
+          @is_open = false
+        }
+      />
+      <Notebook notes={notes}/>
+      <button on.click={@is_open = false}>"Close"</button>
+    </Dialog>
+  }
+}
