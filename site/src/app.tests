@@ -112,6 +112,14 @@ test "nurses, flying foragers and the marked queen are drawn where they are" {
   expect mostly(tab, start.colony.nurses.map(bee => back_of(start, bee.id, 0.22)), is_dark)
   expect mostly(tab, fliers.map(bee => back_of(start, bee.id, 0.22)), is_dark)
   expect is_turquoise(color(tab, back_of(start, world.queen_id, 0.38)))
+
+  laden = start.colony.foragers.filter(
+    bee => bee.flying_at is none and start.colony.hive.loads[bee.id]?.flower == :cornflower
+  )
+  baskets = laden.map(
+    bee => back_of(start, bee.id, -0.18) + start.pose(bee.id).facing.perpendicular() * 0.45
+  )
+  expect mostly(tab, baskets, is_violet)
 }
 
 // The spot that's this far ahead of a bee's waist.

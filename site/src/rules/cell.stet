@@ -11,6 +11,7 @@ pub fn Cell.holding(load: Load?) -> Cell {
 
 pub fn Cell.portions(self, food: Food) -> Int {
   claim 0 <= result <= capacity
+  claim (result > 0) == (self is :stored(held) and held.flower.food == food)
 
   if self is :stored(load) and load.food() == food { load.portions } else { 0 }
 }

@@ -23,6 +23,12 @@ pub type Hive {
 pub fn stored(cells: [Cell], kind: Food) -> Int { cells.sum(content => content.portions(kind)) }
 pub fn carried(loads: [Load?], kind: Food) -> Int { loads.sum(load => portions_in(load, kind)) }
 
+spec fn keeps_all_food(before: Comb, after: Comb) -> Bool {
+  every id in 0..cell_count {
+    every kind: Food { after[id].portions(kind) >= before[id].portions(kind) }
+  }
+}
+
 // Any food that's already in the cells counts as brought in.
 pub fn Hive.new(take cells: Comb) -> Hive {
   brought_in = Tally { honey: stored(cells, :honey), pollen: stored(cells, :pollen) }
@@ -31,6 +37,8 @@ pub fn Hive.new(take cells: Comb) -> Hive {
 
 // A bee who has no load fills up at a flower. This is the only way that food comes in.
 pub fn Hive.gather(edit self, bee: WorkerId, flower: Flower) {
+  claim @cells == old @cells and @eaten == old @eaten
+
   if @loads[bee] is not none { return }
   @loads[bee] = Load { flower, portions: capacity }
   @brought_in.add(flower.food, capacity)
@@ -39,6 +47,7 @@ pub fn Hive.gather(edit self, bee: WorkerId, flower: Flower) {
 // A bee puts as much of her load in a cell as there's room for.
 pub fn Hive.unload(edit self, bee: WorkerId, at: CellId) {
   claim @brought_in == old @brought_in and @eaten == old @eaten
+  claim keeps_all_food(old @cells, @cells)
 
   load = @loads[bee] else return
   @loads[bee] = @cells[at].fill(load)
@@ -86,6 +95,8 @@ pub fn Hive.take_nearest(
 
 // A bee eats one portion of her own load.
 pub fn Hive.eat(edit self, bee: WorkerId) {
+  claim @cells == old @cells and @brought_in == old @brought_in
+
   load = @loads[bee] else return
   @loads[bee] = load.less(1)
   @eaten.add(load.food(), 1)
@@ -93,6 +104,8 @@ pub fn Hive.eat(edit self, bee: WorkerId) {
 
 // A bee gives a larva one portion, if it's begging for the food that she has.
 pub fn Hive.feed(edit self, bee: WorkerId, at: CellId) {
+  claim keeps_all_food(old @cells, @cells) and @brought_in == old @brought_in
+
   load = @loads[bee] else return
   :young(larva) = @cells[at] else return
   if larva.craving() != load.food() { return }
@@ -121,6 +134,8 @@ pub fn Hive.lay(edit self, at: CellId) {
 
 // Makes the young one in a cell one step older.
 pub fn Hive.grow(edit self, at: CellId) {
+  claim keeps_all_food(old @cells, @cells)
+
   :young(occupant) = @cells[at] else return
   @cells[at] = if occupant.older() is some(older) { :young(older) } else { :empty }
 }
