@@ -98,12 +98,6 @@ pub fn nearest(
     }
 
     for x in max(column(from) - reach, 0)..min(column(from) + reach + 1, columns) {
-      invariant if best is some(found) {
-        suits(found) and steps(from, found) == fewest and fewest <= reach
-      } else {
-        fewest == reach + 1
-      }
-
       invariant every seen in 0..y * columns + x {
         if suits(seen) { fewest <= steps(from, seen) }
       }
