@@ -37,7 +37,7 @@ These are **only tested**:
 - A turn is a true rotation, by as much as the viewer asked for, and bees ride along on it.
 - The brush, the camera, the notebook's figures and the picture. The page's tests run the shaders, and look at pixels for each kind of cell, bee and flower.
 
-It has only been run on Chromium's software GPU, so its frame rate on a real one is unknown. Pinching has no test.
+It has only been run on Chromium's software GPU, so its frame rate on a real one is unknown.
 
 ## The code
 

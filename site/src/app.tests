@@ -2,6 +2,7 @@ import shading { Vec2, vec2 }
 import test_tabs { BrowserTab, TestColor, css, open_blank_tab, open_tab, wait }
 import ./meadow { Meadow }
 import ./places { center_of }
+import ./rings
 import ./rules/cell { Cell }
 import ./rules/food { Flower }
 import ./rules/grid
@@ -78,6 +79,11 @@ test "each cell shows what it holds" {
 
   // An egg is about a pixel wide, so it only lightens the middle of its cell.
   expect mostly(tab, spots_with(start, c => c is :young(:egg(_))), c => c.b > 100)
+  expect mostly(
+    tab,
+    spots_with(start, c => c is :young(:egg(_))).map(at => at + vec2(0.25, 0)),
+    c => c.b < 100,
+  )
 }
 
 // The world as the page begins it.
@@ -222,6 +228,15 @@ test "the notebook counts the cells, and its ledger balances before and after a 
   expect tab.texts(css(".counts li"))
     == ["{young} young", "{pollen} pollen", "{honey.with_commas()} honey"]
   expect tab.has_text(css(".remark"), "A nursery edged with pollen")
+  profile = rings.measure(home.cells)
+  for (bar, share) in [
+    (3 * 8, profile[8].young),
+    (3 * 19 + 1, profile[19].pollen),
+    (3 * 21 + 2, profile[21].honey),
+  ] {
+    expect tab.attribute(css("figure rect:nth-child({bar + 1})"), "height")?.to_float() == share
+  }
+
   expect tab.attribute(css("figure rect.honey:last-child"), "height") == "1"
   before = ledger(tab)
   expect before[0] == home.cells.sum(c => c.portions(:honey) + c.portions(:pollen))
@@ -309,6 +324,29 @@ test "the viewer's comb is still there after the browser takes its GPU away" {
   wait(2100ms)
   redraw(tab)
   expect mostly(tab, patch(30), c => is_dark(c) and c.r > 30)
+}
+
+test "the wheel, a key and a pinch each zoom in, and a pinch cuts nothing" {
+  set_time_limit(5m)
+  (tab, canvas) = (open_world(), css("canvas"))
+  tab.click("Knife")
+  for way in 0..3 {
+    expect tab.is_disabled("Show all")
+    if way == 0 { tab.scroll_by(canvas, 0.0, -100.0) }
+    if way == 1 { tab.press_in(canvas, "=") }
+    if way == 2 {
+      tab.finger_down(canvas, 600.0, 300.0)
+      tab.finger_down(canvas, 700.0, 300.0, finger: 2)
+      tab.finger_move(canvas, 800.0, 300.0, finger: 2)
+      tab.finger_up(finger: 2)
+      tab.finger_up()
+    }
+
+    wait(20ms)
+    expect not tab.is_disabled("Show all") and tab.is_visible("Cut for me")
+    tab.click("Show all")
+    wait(20ms)
+  }
 }
 
 test "a browser that has no GPU is told so" {
