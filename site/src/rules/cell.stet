@@ -21,6 +21,8 @@ pub fn Cell.craving(self) -> Food? {
 }
 
 pub fn Cell.room_for(self, food: Food) -> Int {
+  claim if self is :empty or @portions(food) > 0 { @portions(food) + result == 4 } else { result == 0 }
+
   match self {
     :empty => capacity
     :stored(load) if load.food() == food => capacity - load.portions

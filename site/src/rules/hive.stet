@@ -29,6 +29,17 @@ spec fn keeps_all_food(before: Comb, after: Comb) -> Bool {
   }
 }
 
+// Every egg, larva and pupa is still in her cell, just as she was.
+pub spec fn spares_the_young(before: Comb, after: Comb) -> Bool {
+  every id in 0..cell_count {
+    if before[id] is :young(_) { after[id] == before[id] }
+  }
+}
+
+pub spec fn differs_only_at<T: Equal>(before: [T], after: [T], at: Int) -> Bool {
+  after.size == before.size and every id in 0..before.size { id == at or after[id] == before[id] }
+}
+
 // Any food that's already in the cells counts as brought in.
 pub fn Hive.new(take cells: Comb) -> Hive {
   brought_in = Tally { honey: stored(cells, :honey), pollen: stored(cells, :pollen) }
@@ -47,7 +58,10 @@ pub fn Hive.gather(edit self, bee: WorkerId, flower: Flower) {
 // A bee puts as much of her load in a cell as there's room for.
 pub fn Hive.unload(edit self, bee: WorkerId, at: CellId) {
   claim @brought_in == old @brought_in and @eaten == old @eaten
-  claim keeps_all_food(old @cells, @cells)
+  claim keeps_all_food(old @cells, @cells) and spares_the_young(old @cells, @cells)
+  claim differs_only_at(old @cells, @cells, at) and differs_only_at(old @loads, @loads, bee)
+  claim @cells[at] == old @cells[at] or @cells[at] is :stored(_)
+  claim if @loads[bee] is some(rest) { @cells[at].room_for(rest.food()) == 0 }
 
   load = @loads[bee] else return
   @loads[bee] = @cells[at].fill(load)
@@ -105,6 +119,12 @@ pub fn Hive.eat(edit self, bee: WorkerId) {
 // A bee gives a larva one portion, if it's begging for the food that she has.
 pub fn Hive.feed(edit self, bee: WorkerId, at: CellId) {
   claim keeps_all_food(old @cells, @cells) and @brought_in == old @brought_in
+  claim differs_only_at(old @cells, @cells, at) and differs_only_at(old @loads, @loads, bee)
+  claim match (old @loads[bee], old @cells[at]) {
+    (some(meal), :young(hungry)) if hungry.craving() == meal.food() =>
+      @cells[at] == :young(hungry.fed()) and @loads[bee] == meal.less(1)
+    else => identical(self, old self)
+  }
 
   load = @loads[bee] else return
   :young(larva) = @cells[at] else return
@@ -124,7 +144,8 @@ pub fn Hive.lay(edit self, at: CellId) {
   spec is_first = every content in before { content is not :young(_) }
   claim @cells[at]
     == (if before[at] is :empty and (is_near or is_first) { :young(:egg(0)) } else { before[at] })
-  claim every id in 0..cell_count { id == at or @cells[id] == before[id] }
+  claim differs_only_at(before, @cells, at)
+  claim @loads == old @loads and @brought_in == old @brought_in and @eaten == old @eaten
 
   if @cells[at] is not :empty { return }
   if comb.is_near_young(@cells, at) or not @cells.any(content => content is :young(_)) {
@@ -132,9 +153,15 @@ pub fn Hive.lay(edit self, at: CellId) {
   }
 }
 
-// Makes the young one in a cell one step older.
+// Makes the young one in a cell one step older. If she leaves it, it's empty and can be used again.
 pub fn Hive.grow(edit self, at: CellId) {
-  claim keeps_all_food(old @cells, @cells)
+  claim keeps_all_food(old @cells, @cells) and differs_only_at(old @cells, @cells, at)
+  claim @loads == old @loads and @brought_in == old @brought_in and @eaten == old @eaten
+  claim match (old @cells[at], @cells[at]) {
+    (:young(was), :young(now)) => was.older() == now
+    (:young(was), :empty) => was.is_due_to_leave()
+    (was, now) => now == was
+  }
 
   :young(occupant) = @cells[at] else return
   @cells[at] = if occupant.older() is some(older) { :young(older) } else { :empty }

@@ -1,4 +1,5 @@
 import ./grid { middle }
+import ./young { Young }
 
 const honey = Load { flower: :sunflower, portions: 3 }
 const pollen = Load { flower: :poppy, portions: 2 }
@@ -52,4 +53,18 @@ test "three turns take food to the other side of a piece" {
   var hive = hive_with([(2, :stored(honey)), (5, :stored(pollen))])
   for _ in 0..3 { hive.turn(Piece(middle, 4)) }
   expect hive.cells == hive_with([(-2, :stored(honey)), (5, :stored(pollen))]).cells
+}
+
+test "a forager can't unload on the young, however new" {
+  young = each(Young.egg(0), Young.larva(0, 32), Young.pupa(0))
+  var hive = hive_with([(0, :young(young))])
+  hive.gather(0, :clover)
+  hive.unload(0, middle)
+  expect hive.cells[middle] == :young(young) and carried(hive.loads, :honey) == 4
+}
+
+test "a cell can be used again once its bee has come out, or its larva has starved" {
+  var hive = hive_with([(0, :young(each(Young.pupa(13 * 24 - 4), Young.larva(2, 7 * 24 - 4))))])
+  hive.grow(middle)
+  expect hive.cells == comb.bare()
 }

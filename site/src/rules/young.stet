@@ -27,8 +27,19 @@ pub fn Young.fed(self) -> Young {
   if meals + 1 < menu.size { :larva(meals + 1, 0) } else { :pupa(0) }
 }
 
+// Whether one more step will see her fully grown, or starved.
+pub spec fn Young.is_due_to_leave(self) -> Bool {
+  match self {
+    :egg(_) => false
+    :larva(_, unfed_hours) => unfed_hours + growth_hours >= 7 * 24
+    :pupa(sealed_hours) => sealed_hours + growth_hours >= 13 * 24
+  }
+}
+
 // What she is one step later. It's none once she has left her cell, either grown or starved.
 pub fn Young.older(self) -> Young? {
+  claim (result is none) == @is_due_to_leave()
+
   match self {
     :egg(hours) if hours < egg_hours - growth_hours => :egg(hours + growth_hours)
     :egg(_) => :larva(0, 0)
