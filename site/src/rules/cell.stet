@@ -21,7 +21,11 @@ pub fn Cell.craving(self) -> Food? {
 }
 
 pub fn Cell.room_for(self, food: Food) -> Int {
-  claim if self is :empty or @portions(food) > 0 { @portions(food) + result == 4 } else { result == 0 }
+  claim if self is :empty or @portions(food) > 0 {
+    @portions(food) + result == 4
+  } else {
+    result == 0
+  }
 
   match self {
     :empty => capacity

@@ -21,6 +21,11 @@ pub fn diagonal(cell: CellId) -> Int { column(cell) - row(cell) / 2 }
 
 // The cell where a diagonal crosses a row, or none if that's off the grid.
 pub fn crossing(in_diagonal: Int, in_row: Int) -> CellId? {
+  claim if result is some(cell) { diagonal(cell) == in_diagonal and row(cell) == in_row }
+  claim every cell in 0..cell_count {
+    if diagonal(cell) == in_diagonal and row(cell) == in_row { result == cell }
+  }
+
   if not 0 <= in_row < rows { return none }
   in_column = in_diagonal + in_row / 2
   if 0 <= in_column < columns { in_row * columns + in_column } else { none }

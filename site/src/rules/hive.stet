@@ -170,6 +170,8 @@ pub fn Hive.grow(edit self, at: CellId) {
 // Turns a piece of the comb a sixth of the way around.
 pub fn Hive.turn(edit self, cut: Piece) {
   claim is_permutation(@cells, old @cells)
+  claim every id in 0..cell_count { cut.has(id) or @cells[id] == old @cells[id] }
+  claim every id in 0..cell_count { @cells[cut.destination(id)] == old @cells[id] }
   claim @loads == old @loads and @brought_in == old @brought_in and @eaten == old @eaten
 
   cut.turn(edit @cells)

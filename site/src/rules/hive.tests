@@ -55,6 +55,21 @@ test "three turns take food to the other side of a piece" {
   expect hive.cells == hive_with([(-2, :stored(honey)), (5, :stored(pollen))]).cells
 }
 
+test "a turn of any size leaves the cells outside the piece alone" {
+  piece = Piece(middle + 16, each(3..29))
+  before: Comb = List.filled_by(cell_count, id => if comb.is_in_outline(id) {
+    Cell.young(:egg(id))
+  } else {
+    Cell.air
+  })
+
+  var hive = Hive(before)
+  hive.turn(piece)
+  for id in 0..cell_count {
+    expect (hive.cells[id] != before[id]) == (piece.has(id) and id != piece.center)
+  }
+}
+
 test "a forager can't unload on the young, however new" {
   young = each(Young.egg(0), Young.larva(0, 32), Young.pupa(0))
   var hive = hive_with([(0, :young(young))])

@@ -8,70 +8,137 @@ pub const max_radius = 28
 pub type Radius = Int where min_radius <= it <= max_radius
 
 pub type Piece { pub readonly center: CellId, pub readonly radius: Radius }
+  // No part of it overhangs the comb's edge.
+  claim is_on_the_comb(@center, @radius)
+
+spec fn is_on_the_comb(center: CellId, radius: Radius) -> Bool {
+  every down in -2 * radius..2 * radius + 1 {
+    every across in -2 * radius..2 * radius + 1 {
+      if is_in_circle(radius, across, down) {
+        any id in 0..cell_count {
+          diagonal(id) == diagonal(center) + across
+            and row(id) == row(center) + down
+            and comb.is_in_outline(id)
+        }
+      }
+    }
+  }
+}
+
+// By Pythagoras, in half cells. The knife passes half a cell beyond the radius.
+spec fn is_in_circle(radius: Radius, across: Int, down: Int) -> Bool {
+  (right, reach) = (2 * across + down, 2 * radius + 1)
+  right * right + 3 * down * down <= reach * reach
+}
 
 // A piece that would overhang the comb's edge is moved toward the middle until it doesn't.
 pub fn Piece.new(center: CellId, radius: Radius) -> Piece {
-  var piece = Piece { center, radius }
-  while not piece.fits() and piece.center != grid.middle {
-    piece.center =
-      grid.neighbor(piece.center, grid.heading_to(piece.center, grid.middle)) else grid.middle
+  claim result.radius == radius
+  claim if is_on_the_comb(center, radius) { result.center == center }
+
+  var at = center
+  while not fits(at, radius) {
+    if at == grid.middle { panic("the comb is too small for the largest piece") }
+    at = grid.neighbor(at, grid.heading_to(at, grid.middle)) else grid.middle
   }
 
-  piece
+  Piece { center: at, radius }
 }
 
-fn Piece.fits(self) -> Bool {
-  for down in -2 * @radius..=2 * @radius {
-    for across in -2 * @radius..=2 * @radius {
-      if not @reaches(across, down) { continue }
-      if not (@offset(across, down) is some(id) and comb.is_in_outline(id)) { return false }
+fn fits(center: CellId, radius: Radius) -> Bool {
+  claim result == is_on_the_comb(center, radius)
+
+  for down in -2 * radius..2 * radius + 1 {
+    for across in -2 * radius..2 * radius + 1 {
+      if not reaches(radius, across, down) { continue }
+      if not (offset(center, across, down) is some(id) and comb.is_in_outline(id)) { return false }
     }
   }
 
   true
 }
 
-fn Piece.offset(self, across: Int, down: Int) -> CellId? {
-  grid.crossing(diagonal(@center) + across, row(@center) + down)
+fn offset(center: CellId, across: Int, down: Int) -> CellId? {
+  grid.crossing(diagonal(center) + across, row(center) + down)
 }
 
-fn Piece.reaches(self, across: Int, down: Int) -> Bool {
-  across * across + across * down + down * down <= @radius * (@radius + 1)
+fn reaches(radius: Radius, across: Int, down: Int) -> Bool {
+  claim result == is_in_circle(radius, across, down)
+
+  across * across + across * down + down * down <= radius * (radius + 1)
+}
+
+// How many diagonals and rows a cell is from the center.
+fn Piece.place(self, id: CellId) -> (Int, Int) {
+  (diagonal(id) - diagonal(@center), row(id) - row(@center))
 }
 
 pub fn Piece.has(self, id: CellId) -> Bool {
-  @reaches(diagonal(id) - diagonal(@center), row(id) - row(@center))
+  claim result == is_in_circle(@radius, diagonal(id) - diagonal(@center), row(id) - row(@center))
+
+  (across, down) = @place(id)
+  reaches(@radius, across, down)
 }
 
 // Two lines through the center, 30 degrees apart. Reflecting in one and then the other is a turn of
 // 60 degrees, and a reflection only swaps pairs of cells, so it can't lose or copy any.
 type Mirror = level | slanted
 
+fn Mirror.image(self, across: Int, down: Int) -> (Int, Int) {
+  match self {
+    :level => (across + down, -down)
+    :slanted => (down, across)
+  }
+}
+
+proof fn stays_near(radius: Radius, across: Int, down: Int) {
+  require is_in_circle(radius, across, down)
+  claim -2 * radius <= across <= 2 * radius and -2 * radius <= down <= 2 * radius
+}
+
 fn Piece.reflected(self, id: CellId, mirror: Mirror) -> CellId {
   claim if @has(id) { @has(result) } else { result == id }
+  claim if @has(id) { @place(result) == mirror.image(@place(id).0, @place(id).1) }
 
   if not @has(id) { return id }
-  (across, down) = (diagonal(id) - diagonal(@center), row(id) - row(@center))
-  match mirror {
-    :level => @offset(across + down, -down) else id
-    :slanted => @offset(down, across) else id
-  }
+  (across, down) = mirror.image(@place(id).0, @place(id).1)
+  prove reaches(@radius, across, down)
+  proof stays_near(@radius, across, down)
+  prove offset(@center, across, down) is not none
+  offset(@center, across, down) else id
 }
 
 fn Piece.reflect(self, edit cells: Comb, mirror: Mirror) {
   claim is_permutation(cells, old cells)
   claim every id in 0..cell_count { @has(id) or cells[id] == (old cells)[id] }
+  claim every id in 0..cell_count { cells[@reflected(id, mirror)] == (old cells)[id] }
+
+  prove every id in 0..cell_count { @reflected(@reflected(id, mirror), mirror) == id } by {
+    reflects_back(self, id, mirror)
+  }
 
   for id in 0..cell_count {
+    invariant every other in 0..cell_count {
+      cells[other]
+        == (old cells)[
+          if min(other, @reflected(other, mirror)) < id { @reflected(other, mirror) } else { other }
+        ]
+    }
+
     opposite = @reflected(id, mirror)
     if id < opposite { cells.swap(id, opposite) }
   }
+}
+
+proof fn reflects_back(piece: Piece, id: CellId, mirror: Mirror) {
+  claim piece.reflected(piece.reflected(id, mirror), mirror) == id
 }
 
 // Turns the piece a sixth of the way around, clockwise.
 pub fn Piece.turn(self, edit cells: Comb) {
   claim is_permutation(cells, old cells)
   claim every id in 0..cell_count { @has(id) or cells[id] == (old cells)[id] }
+  claim every id in 0..cell_count { cells[@destination(id)] == (old cells)[id] }
 
   @reflect(edit cells, :level)
   @reflect(edit cells, :slanted)
@@ -79,5 +146,13 @@ pub fn Piece.turn(self, edit cells: Comb) {
 
 // Where `turn` takes a cell.
 pub fn Piece.destination(self, id: CellId) -> CellId {
+  claim if @has(id) { @has(result) } else { result == id }
+
+  // A step to the right of the center becomes one down and to the right, and that becomes one down
+  // and to the left.
+  claim if @has(id) {
+    @place(result) == (-@place(id).1, @place(id).0 + @place(id).1)
+  }
+
   @reflected(@reflected(id, :level), :slanted)
 }

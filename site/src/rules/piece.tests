@@ -36,3 +36,7 @@ test "six turns put everything back" {
 }
 
 expect Piece(middle + 11, 14).center == middle + 11
+
+test "a piece of any size fits in the middle, so there's always somewhere to move it" {
+  expect Piece(middle, each(min_radius..max_radius + 1)).center == middle
+}
