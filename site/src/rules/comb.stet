@@ -13,12 +13,25 @@ pub const laying_steps = 2
 
 // A comb with nothing in it. It hangs by its top edge, and is rounded below.
 pub fn bare() -> Comb {
+  claim is_whole(result)
+
   List.filled_by(cell_count, id => if is_in_outline(id) { Cell.empty } else { Cell.air })
 }
 
 const outline: List<Bool> = List.filled_by(cell_count, id => is_in_rounded_oval(id))
 
 pub fn is_in_outline(id: CellId) -> Bool { outline[id] }
+
+// Whether there are cells all through the outline, and nowhere else.
+pub fn is_whole(cells: Comb) -> Bool {
+  claim result == every id in 0..cell_count { (cells[id] is not :air) == is_in_outline(id) }
+
+  for id, content in cells {
+    if (content is :air) == is_in_outline(id) { return false }
+  }
+
+  true
+}
 
 fn is_in_rounded_oval(id: CellId) -> Bool {
   // Both are in half cells, measured from the middle of the widest row.

@@ -19,6 +19,8 @@ pub type Hive {
   // Food brought in equals food stored, carried and eaten.
   claim @brought_in.honey == stored(@cells, :honey) + carried(@loads, :honey) + @eaten.honey
   claim @brought_in.pollen == stored(@cells, :pollen) + carried(@loads, :pollen) + @eaten.pollen
+  // The comb never gets a hole, or a cell outside its outline.
+  claim every id in 0..cell_count { (@cells[id] is not :air) == comb.is_in_outline(id) }
 
 pub fn stored(cells: [Cell], kind: Food) -> Int { cells.sum(content => content.portions(kind)) }
 pub fn carried(loads: [Load?], kind: Food) -> Int { loads.sum(load => portions_in(load, kind)) }
@@ -42,6 +44,8 @@ pub spec fn differs_only_at<T: Equal>(before: [T], after: [T], at: Int) -> Bool 
 
 // Any food that's already in the cells counts as brought in.
 pub fn Hive.new(take cells: Comb) -> Hive {
+  require comb.is_whole(cells)
+
   brought_in = Tally { honey: stored(cells, :honey), pollen: stored(cells, :pollen) }
   Hive { cells, loads: List.filled(worker_count, none), brought_in }
 }
@@ -179,6 +183,11 @@ pub fn Hive.turn(edit self, cut: Piece) {
 
 pub fn Hive.swap(edit self, one: CellId, other: CellId) {
   claim is_permutation(@cells, old @cells)
+  claim every id in 0..cell_count { id == one or id == other or @cells[id] == old @cells[id] }
+  claim if comb.is_in_outline(one) and comb.is_in_outline(other) {
+    @cells[one] == old @cells[other] and @cells[other] == old @cells[one]
+  }
+
   claim @loads == old @loads and @brought_in == old @brought_in and @eaten == old @eaten
 
   if @cells[one] is not :air and @cells[other] is not :air { @cells.swap(one, other) }

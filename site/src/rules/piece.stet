@@ -99,6 +99,7 @@ proof fn stays_near(radius: Radius, across: Int, down: Int) {
 fn Piece.reflected(self, id: CellId, mirror: Mirror) -> CellId {
   claim if @has(id) { @has(result) } else { result == id }
   claim if @has(id) { @place(result) == mirror.image(@place(id).0, @place(id).1) }
+  claim if @has(id) { comb.is_in_outline(result) }
 
   if not @has(id) { return id }
   (across, down) = mirror.image(@place(id).0, @place(id).1)
@@ -112,6 +113,7 @@ fn Piece.reflect(self, edit cells: Comb, mirror: Mirror) {
   claim is_permutation(cells, old cells)
   claim every id in 0..cell_count { @has(id) or cells[id] == (old cells)[id] }
   claim every id in 0..cell_count { cells[@reflected(id, mirror)] == (old cells)[id] }
+  claim if comb.is_whole(old cells) { comb.is_whole(cells) }
 
   prove every id in 0..cell_count { @reflected(@reflected(id, mirror), mirror) == id } by {
     reflects_back(self, id, mirror)
@@ -139,6 +141,7 @@ pub fn Piece.turn(self, edit cells: Comb) {
   claim is_permutation(cells, old cells)
   claim every id in 0..cell_count { @has(id) or cells[id] == (old cells)[id] }
   claim every id in 0..cell_count { cells[@destination(id)] == (old cells)[id] }
+  claim if comb.is_whole(old cells) { comb.is_whole(cells) }
 
   @reflect(edit cells, :level)
   @reflect(edit cells, :slanted)
