@@ -40,6 +40,13 @@ pub data Report {
 }
 
 pub fn Report.of(bees: Colony, field: Meadow) -> Report {
+  spec home = bees.hive
+  spec shown = result.ledger
+  claim shown.brought_in == shown.stored + shown.carried + shown.eaten
+  claim shown.stored == stored(home.cells, :honey) + stored(home.cells, :pollen)
+  claim shown.carried == carried(home.loads, :honey) + carried(home.loads, :pollen)
+  claim shown.eaten == home.eaten.honey + home.eaten.pollen
+
   (counts, percent_sorted) = (Census.of(bees.hive.cells), rings.percent_sorted(bees.hive.cells))
   Report {
     day: bees.ticks / ticks_per_day + 1,

@@ -12,6 +12,7 @@ pub fn Cell.holding(load: Load?) -> Cell {
 pub fn Cell.portions(self, food: Food) -> Int {
   claim 0 <= result <= capacity
   claim (result > 0) == (self is :stored(held) and held.flower.food == food)
+  claim result == 0 or (self is :stored(held) and result == held.portions)
 
   if self is :stored(load) and load.food() == food { load.portions } else { 0 }
 }

@@ -22,10 +22,16 @@ pub fn Load.food(self) -> Food { @flower.food }
 
 // What's left after some portions are taken away.
 pub fn Load.less(self, portions: Portions) -> Load? {
+  claim (result is none) == (portions >= @portions)
+  claim if result is some(rest) { rest.flower == @flower and rest.portions + portions == @portions }
+
   if portions < @portions { Load { ..self, portions: @portions - portions } } else { none }
 }
 
 pub fn portions_in(load: Load?, food: Food) -> Int {
+  claim (result > 0) == (load?.flower.food == food)
+  claim result == 0 or result == load?.portions
+
   if load is some(held) and held.food() == food { held.portions } else { 0 }
 }
 

@@ -45,6 +45,8 @@ pub spec fn differs_only_at<T: Equal>(before: [T], after: [T], at: Int) -> Bool 
 // Any food that's already in the cells counts as brought in.
 pub fn Hive.new(take cells: Comb) -> Hive {
   require comb.is_whole(cells)
+  claim result.cells == old cells and result.eaten == Tally {}
+  claim every load in result.loads { load is none }
 
   brought_in = Tally { honey: stored(cells, :honey), pollen: stored(cells, :pollen) }
   Hive { cells, loads: List.filled(worker_count, none), brought_in }
@@ -53,6 +55,8 @@ pub fn Hive.new(take cells: Comb) -> Hive {
 // A bee who has no load fills up at a flower. This is the only way that food comes in.
 pub fn Hive.gather(edit self, bee: WorkerId, flower: Flower) {
   claim @cells == old @cells and @eaten == old @eaten
+  claim differs_only_at(old @loads, @loads, bee)
+  claim @loads[bee] == (old @loads[bee] else Load { flower, portions: 4 })
 
   if @loads[bee] is not none { return }
   @loads[bee] = Load { flower, portions: capacity }
@@ -99,8 +103,10 @@ pub fn Hive.take_nearest(
     identical(self, old self)
   }
 
-  // No other cell is touched.
+  // Nothing else is touched.
   claim every id in 0..cell_count { result == id or @cells[id] == before[id] }
+  claim differs_only_at(old @loads, @loads, bee)
+  claim @brought_in == old @brought_in and @eaten == old @eaten
 
   chosen = try comb.nearest_food(@cells, from, facing, wanted)
   if steps(from, chosen) <= 1 and @loads[bee] is none and @cells[chosen] is :stored(load) {
@@ -114,6 +120,10 @@ pub fn Hive.take_nearest(
 // A bee eats one portion of her own load.
 pub fn Hive.eat(edit self, bee: WorkerId) {
   claim @cells == old @cells and @brought_in == old @brought_in
+  claim differs_only_at(old @loads, @loads, bee)
+  claim every kind: Food {
+    @eaten.of(kind) == old @eaten.of(kind) + min(portions_in(old @loads[bee], kind), 1)
+  }
 
   load = @loads[bee] else return
   @loads[bee] = load.less(1)
