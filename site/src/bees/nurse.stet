@@ -4,10 +4,11 @@
 // it's the pollen that gets left. But she eats pollen herself, wherever her breaks take her, so
 // farther out it's the honey that gets left.
 import random { Rng }
-import ../rules/comb { sensing_steps }
+import ../rules/cell { Cell }
+import ../rules/comb { is_nearest, senses, sensing_steps }
 import ../rules/food { Food }
-import ../rules/grid { CellId }
-import ../rules/hive { Hive, WorkerId }
+import ../rules/grid { CellId, cell_count, steps }
+import ../rules/hive { Hive, WorkerId, differs_only_at }
 import ./census { Census }
 import ./walker { Walker }
 
@@ -31,7 +32,43 @@ pub fn Nurse.new(id: WorkerId, body: Walker, edit rng: Rng) -> Nurse {
   Nurse { id, body, moves_left: rng.below(2 * mean_shift_moves) }
 }
 
+// The food that she'll look for on this tick, if any.
+pub spec fn Nurse.sought(self, home: Hive) -> Food? {
+  if @body.rest_ticks > 0 or home.loads[@id] is not none { return none }
+  if @errand is :fetching(wanted) | :dining(wanted) { wanted } else { none }
+}
+
 pub fn Nurse.step(edit self, edit home: Hive, census: Census, edit rng: Rng) {
+  spec before = old home.cells
+  spec stood = old @body.at
+  spec sought = (old self).sought(old home)
+
+  // She makes for the nearest cell to where she stands, and finds one if she can sense any.
+  claim if sought is some(wanted) {
+    match @body.goal {
+      some(chosen) => is_nearest(before, stood, wanted, chosen)
+      none => every id in 0..cell_count { not senses(before, stood, wanted, id) }
+    }
+  }
+
+  claim if sought is not none and @body.goal is some(chosen) and steps(stood, chosen) <= 1 {
+    home.cells[chosen] == :empty and Cell.holding(home.loads[@id]) == before[chosen]
+  }
+
+  // She only changes a cell that she can touch, and only to take from it like that or feed a larva.
+  claim every id in 0..cell_count {
+    if home.cells[id] != before[id] {
+      steps(stood, id) <= 1 and @body.goal == id and match before[id] {
+        :young(larva) => larva.craving() is not none and home.cells[id] == :young(larva.fed())
+        else => sought is not none
+      }
+    }
+  }
+
+  claim steps(stood, @body.at) <= 1
+  claim @id == old @id and differs_only_at(old home.loads, home.loads, @id)
+  claim home.brought_in == old home.brought_in
+
   if @body.rests() { return }
   @body.rest_ticks = 1
 

@@ -41,6 +41,17 @@ fn is_in_rounded_oval(id: CellId) -> Bool {
   (F64(across) / 78.9).abs().pow(2.3) + (F64(down) / half_height).abs().pow(2.3) < 1.0
 }
 
+// Whether a bee who stands at `from` can sense this food in a cell.
+pub spec fn senses(cells: Comb, from: CellId, wanted: Food, id: CellId) -> Bool {
+  cells[id].portions(wanted) > 0 and steps(from, id) <= 6
+}
+
+pub spec fn is_nearest(cells: Comb, from: CellId, wanted: Food, chosen: CellId) -> Bool {
+  senses(cells, from, wanted, chosen) and every id in 0..cell_count {
+    if senses(cells, from, wanted, id) { steps(from, chosen) <= steps(from, id) }
+  }
+}
+
 pub fn nearest_food(cells: Comb, from: CellId, facing: Heading, wanted: Food) -> CellId? {
   grid.nearest(from, facing, sensing_steps, id => cells[id].portions(wanted) > 0)
 }

@@ -23,7 +23,9 @@ pub fn Load.food(self) -> Food { @flower.food }
 // What's left after some portions are taken away.
 pub fn Load.less(self, portions: Portions) -> Load? {
   claim (result is none) == (portions >= @portions)
-  claim if result is some(rest) { rest.flower == @flower and rest.portions + portions == @portions }
+  claim if result is some(rest) {
+    rest.flower == @flower and rest.portions + portions == @portions
+  }
 
   if portions < @portions { Load { ..self, portions: @portions - portions } } else { none }
 }
