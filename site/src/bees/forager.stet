@@ -3,7 +3,10 @@ import random { Rng }
 import shading { Vec2, direction, noise }
 import ../meadow { Meadow, PlotId }
 import ../places { center_of }
-import ../rules/hive { Hive, WorkerId }
+import ../rules/comb { is_nearest }
+import ../rules/food { Food, portions_in }
+import ../rules/grid { cell_count, steps }
+import ../rules/hive { Hive, WorkerId, differs_only_at, spares_the_young }
 import ./census { Census }
 import ./walker { Walker }
 
@@ -29,6 +32,35 @@ pub fn Forager.step(
   now: Int,
   edit rng: Rng,
 ) {
+  spec before = old home.cells
+  spec stood = old @body.at
+
+  // She doesn't choose a place for her load. Whatever fits goes in the cell that she's standing on.
+  claim if old @errand is :unloading and old @body.rest_ticks == 0 {
+    every kind: Food {
+      home.cells[stood].portions(kind) - before[stood].portions(kind)
+        == min(portions_in(old home.loads[@id], kind), before[stood].room_for(kind))
+    }
+  }
+
+  // The only other cell that she changes is the nearest one of honey, for a snack.
+  claim every id in 0..cell_count {
+    home.cells[id] == before[id] or match old @errand {
+      :unloading => id == stood
+      :snacking => is_nearest(before, stood, :honey, id) and steps(stood, id) <= 1
+      else => false
+    }
+  }
+
+  // Food only comes in from the flower that she flew to, if it's still there.
+  claim home.brought_in == old home.brought_in
+    or (old @errand is :outbound(plot)
+      and old field.plots[plot] is some(plant)
+      and home.loads[@id]?.flower == plant.flower)
+
+  claim spares_the_young(before, home.cells)
+  claim @id == old @id and differs_only_at(old home.loads, home.loads, @id)
+
   if @body.rests() { return }
 
   match @errand {

@@ -1,7 +1,7 @@
 // The queen's habit: she lays near the young that are already there.
 import random { Rng }
 import ../rules/comb { Comb, sensing_steps }
-import ../rules/grid { CellId }
+import ../rules/grid { CellId, cell_count, steps }
 import ../rules/hive { Hive }
 import ./census { Census }
 import ./walker { Walker }
@@ -9,6 +9,23 @@ import ./walker { Walker }
 pub data Queen { body: Walker }
 
 pub fn Queen.step(edit self, edit home: Hive, census: Census, edit rng: Rng) {
+  spec before = old home.cells
+  spec is_first = every content in before { content is not :young(_) }
+  claim every id in 0..cell_count {
+    if home.cells[id] != before[id] {
+      before[id] is :empty and home.cells[id] == :young(:egg(0)) and steps(@body.at, id) <= 1
+    }
+  }
+
+  claim every id in 0..cell_count {
+    if home.cells[id] != before[id] and not is_first {
+      any other in 0..cell_count { before[other] is :young(_) and steps(id, other) <= 2 }
+    }
+  }
+
+  claim home.loads == old home.loads
+  claim home.brought_in == old home.brought_in and home.eaten == old home.eaten
+
   chosen = @choose_cell(home.cells, census) else {
     @body.keep_warm(census, home.cells, edit rng)
     return
@@ -25,7 +42,7 @@ fn Queen.choose_cell(self, cells: Comb, census: Census) -> CellId? {
   var best: CellId? = none, lowest = F32.infinity()
   for id in grid.around(@body.at, sensing_steps) {
     if cells[id] is not :empty or not census.is_warm(id) { continue }
-    effort = census.chill(id) + F32(grid.steps(@body.at, id))
+    effort = census.chill(id) + F32(steps(@body.at, id))
     if effort < lowest and (census.young == 0 or comb.is_near_young(cells, id)) {
       (best, lowest) = (id, effort)
     }
