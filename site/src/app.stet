@@ -4,10 +4,32 @@ import gpu
 import graphics
 import extra/gestures
 import widgets/tooltips { Tooltips }
+import ./bees/colony { Colony }
+import ./bees/forager { Forager }
+import ./bees/nurse { Nurse }
+import ./bees/queen { Queen }
 import ./page/panels { Panels }
 import ./page/prompt { Prompt }
 import ./page/session
 import ./page/toolbar { Toolbar, ZoomButtons }
+import ./rules/hive { Hive }
+import ./world { World }
+
+// Each kind of change to the hive is made only by the code whose claims say when it may be, so no
+// handler or task can go around those.
+claim never uses Hive.take_nearest except [Nurse.step, Forager.step]
+claim never uses Hive.eat except [Nurse.step, Forager.step]
+claim never uses Hive.feed except [Nurse.step]
+claim never uses Hive.gather except [Forager.step]
+claim never uses Hive.unload except [Forager.step]
+claim never uses Hive.lay except [Queen.step]
+claim never uses Hive.grow except [Colony.step]
+claim never uses Hive.turn except [Colony.turn]
+claim never uses Hive.swap except [World.upset]
+claim never uses Hive.new except [World.new, World.upset]
+claim never uses Queen.step except [Colony.step]
+claim never uses Nurse.step except [Colony.step]
+claim never uses Forager.step except [Colony.step]
 
 var screen: HTMLCanvasElement? = none
 var has_gpu: Bool? = none

@@ -89,6 +89,9 @@ pub fn World.brush(edit self, from: Vec2, to: Vec2, flower: Flower?) {
 }
 
 pub fn World.upset(edit self, how: Upset) {
+  claim how == :new_comb or @colony.hive.is_rearranged(old @colony.hive)
+  claim if how == :frost { @colony.hive == old @colony.hive }
+
   match how {
     :jumble => @colony.jumble()
     :frost => @meadow = Meadow.bare()
@@ -116,6 +119,11 @@ pub fn World.put_back(edit self, more_sixths: Int = 0) {
 }
 
 fn World.move_cut(edit self, seconds: F32) {
+  claim @colony.hive.is_rearranged(old @colony.hive)
+  claim every id, content in old @colony.hive.cells {
+    @colony.hive.cells[id] == content or (old @cut is some(out) and out.piece.has(id))
+  }
+
   var lifted = @cut else return
   for _ in 0..lifted.advance(seconds) {
     @colony.turn(lifted.piece)

@@ -25,6 +25,9 @@ pub type Colony {
   pub readonly ticks: Size = 0,
   rng: Rng,
 }
+  // No two bees share a load.
+  claim every index, bee in @nurses { bee.id == index and index < nurse_count }
+  claim every index, bee in @foragers { bee.id == nurse_count + index }
 
 pub fn Colony.new(cells: Comb, seed: Int) -> Colony {
   var rng = random.new(seed), nurses = List<Nurse>(), foragers = List<Forager>()
@@ -46,13 +49,41 @@ pub fn Colony.new(cells: Comb, seed: Int) -> Colony {
   }
 }
 
+// Each of the young is still in her cell, unless she has grown up or starved.
+spec fn loses_no_young(before: Comb, after: Comb) -> Bool {
+  every id in 0..grid.cell_count {
+    if before[id] is :young(was) and not was.is_due_to_leave() { after[id] is :young(_) }
+  }
+}
+
 pub fn Colony.step(edit self, edit field: Meadow) {
+  claim loses_no_young(old @hive.cells, @hive.cells)
+
+  // Each bee acts from where she really is.
+  claim before Queen.step(bee) { bee == old @queen }
+  claim before Nurse.step(bee) { (old @nurses).get(bee.id) == bee }
+  claim before Forager.step(bee) { (old @foragers).get(bee.id - nurse_count)?.body == bee.body }
+
   // The cells take turns, so that the young don't all change in the same instant.
-  for id in @ticks % growth_ticks..grid.cell_count by growth_ticks { @hive.grow(id) }
+  for id in @ticks % growth_ticks..grid.cell_count by growth_ticks {
+    invariant loses_no_young(old @hive.cells, @hive.cells)
+    invariant every later in id..grid.cell_count { @hive.cells[later] == old @hive.cells[later] }
+
+    @hive.grow(id)
+  }
 
   @queen.step(edit @hive, @census, edit @rng)
-  for edit bee in @nurses { bee.step(edit @hive, @census, edit @rng) }
-  for edit bee in @foragers { bee.step(edit @hive, edit field, @census, @ticks, edit @rng) }
+  for edit bee in @nurses {
+    invariant loses_no_young(old @hive.cells, @hive.cells)
+
+    bee.step(edit @hive, @census, edit @rng)
+  }
+
+  for edit bee in @foragers {
+    invariant loses_no_young(old @hive.cells, @hive.cells)
+
+    bee.step(edit @hive, edit field, @census, @ticks, edit @rng)
+  }
 
   @ticks += 1
   if @ticks % growth_ticks == 0 { @census = Census.of(@hive.cells) }
@@ -60,6 +91,16 @@ pub fn Colony.step(edit self, edit field: Meadow) {
 
 // Turns a piece a sixth of the way around, along with the bees who are standing on it.
 pub fn Colony.turn(edit self, cut: Piece) {
+  claim @hive.is_rearranged(old @hive)
+  claim every id in 0..grid.cell_count { @hive.cells[cut.destination(id)] == old @hive.cells[id] }
+  claim @queen.body.at == cut.destination(old @queen.body.at)
+  claim @nurses.size == old @nurses.size and @foragers.size == old @foragers.size
+  claim every index, bee in old @nurses { @nurses[index].body.at == cut.destination(bee.body.at) }
+  claim every index, bee in old @foragers {
+    @foragers[index].body.at
+      == (if bee.flying_at is none { cut.destination(bee.body.at) } else { bee.body.at })
+  }
+
   @hive.turn(cut)
   @queen.body.ride(cut)
   for edit bee in @nurses { bee.body.ride(cut) }
@@ -69,5 +110,7 @@ pub fn Colony.turn(edit self, cut: Piece) {
 }
 
 pub fn Colony.jumble(edit self) {
+  claim @hive.is_rearranged(old @hive)
+
   for id in 0..grid.cell_count { @hive.swap(id, walker.any_cell(@hive.cells, edit @rng)) }
 }

@@ -42,6 +42,13 @@ pub spec fn differs_only_at<T: Equal>(before: [T], after: [T], at: Int) -> Bool 
   after.size == before.size and every id in 0..before.size { id == at or after[id] == before[id] }
 }
 
+pub spec fn Hive.is_rearranged(self, before: Hive) -> Bool {
+  is_permutation(@cells, before.cells)
+    and @loads == before.loads
+    and @brought_in == before.brought_in
+    and @eaten == before.eaten
+}
+
 // Any food that's already in the cells counts as brought in.
 pub fn Hive.new(take cells: Comb) -> Hive {
   require comb.is_whole(cells)
