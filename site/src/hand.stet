@@ -56,7 +56,7 @@ pub fn Hand.release(edit self, edit shown: World) {
     some(:cutting(center, radius)) => shown.cut_out(Piece(center, radius))
     // A click, with no dragging, turns the piece halfway around.
     some(:turning) =>
-      shown.put_back(more_sixths: if shown.cut?.is_untouched() == true { 3 } else { 0 })
+      shown.put_back(more_sixths: if shown.cut?.was_dragged == false { 3 } else { 0 })
     some(:brushing | :panning) | none => return
   }
 }

@@ -41,8 +41,9 @@ test "a piece is cut to the size of one drag, and turned by the next to the near
     (near_target(4, 6), 1),
     (near_target(-4, -6), 4),
     (near_target(7, 2), 0),
-    // This one is a click.
+    // These are a click, and an unsteady one.
     (near_target(7, 0), 3),
+    (near_target(7, 0.3), 3),
   )
   var shown = new_world(), hand = Hand { tool: :knife }
   var expected: Comb = copy shown.colony.hive.cells
@@ -70,3 +71,40 @@ test "the knife leaves the meadow alone, and the brush leaves the comb alone" {
   hand.drag(edit shown, [at])
   expect shown.cut is none and shown.meadow.plots == new_world().meadow.plots
 }
+
+// Each is a part of one drag, in twelfths of a turn clockwise.
+type Sweep = Int where -18 <= it <= 18
+type Sweeps = List<Sweep> where it.size <= 4
+
+// Drags a piece one sixth around and then by each sweep, with frames in between, and lets go a
+// little to one side of the last whole sixth.
+fn expect_turn_to_follow(sweeps: [Sweep]) {
+  var shown = new_world(), hand = Hand { tool: :knife }, twelfths = 0
+  var expected: Comb = copy shown.colony.hive.cells
+  hand.drag(edit shown, [near_target(0, 0)])
+  hand.press(around_target(shown, 0), edit shown)
+  for sweep in [2] + sweeps {
+    for _ in 0..sweep.abs() {
+      twelfths += sweep.clamp(-1, 1)
+      hand.move(around_target(shown, twelfths * 30), edit shown)
+      shown.advance(1.0 / 60.0, :paused)
+    }
+  }
+
+  sixths = twelfths.floor_div(2)
+  hand.move(around_target(shown, sixths * 60 + twelfths.floor_mod(2) * 25), edit shown)
+  hand.release(edit shown)
+  settle(edit shown)
+  for _ in 0..sixths.floor_mod(6) { Piece(target, usual_radius).turn(edit expected) }
+  expect shown.cut is none and shown.colony.hive.cells == expected
+}
+
+fn around_target(shown: World, degrees: Int) -> Vec2 {
+  shown.camera.to_window(near_target(0, 0) + shading.direction(F32(degrees).to_radians()) * 7)
+}
+
+test "a piece ends up where it's dragged to, however far and whichever way" (sweeps: Sweeps) {
+  expect_turn_to_follow(sweeps)
+}
+
+test "a piece that's dragged around and back again isn't turned" { expect_turn_to_follow([-2]) }
