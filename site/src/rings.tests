@@ -1,14 +1,20 @@
 import shading { vec2 }
 import ./bees/colony { Colony, ticks_per_day }
+import ./hand
 import ./meadow { Meadow }
 import ./opening
 import ./places { Area }
 import ./rules/food { Load }
-import ./rules/grid { middle }
-import ./rules/piece { Piece }
+import ./rules/grid { CellId, middle }
+import ./rules/piece { Piece, max_radius }
+import ./tools { Pace }
+
+fn summer() -> Meadow {
+  Meadow.wild(Area { top_left: vec2(-72, 0), bottom_right: vec2(72, 82) })
+}
 
 fn run(edit bees: Colony, days: Int) {
-  var field = Meadow.wild(Area { top_left: vec2(-72, 0), bottom_right: vec2(72, 82) })
+  var field = summer()
   for _ in 0..days * ticks_per_day { bees.step(edit field) }
 }
 
@@ -32,6 +38,54 @@ test "a bare comb sorts itself into rings, which mend after a piece is turned ar
   expect not is_sorted(bees)
   run(edit bees, 70)
   expect is_sorted(bees)
+}
+
+fn days_on_fast(seconds: Int) -> Int {
+  seconds * Pace.fast.ticks_per_second.to_int_clamped() / ticks_per_day
+}
+
+fn opening_after_turn(cut: Piece, sixths: Int, seed: Int = 1) -> Colony {
+  var bees = Colony(opening.cells(), seed)
+  for _ in 0..sixths { bees.turn(cut) }
+  bees
+}
+
+// After `days`, the notebook has to call the comb sorted for 100 days running. One look wouldn't
+// do, since a large piece carries the rings off whole, and they only break as the nursery creeps
+// back.
+fn expect_to_mend(take bees: Colony, days: Int) {
+  var field = summer(), clean_days = 0
+  for day in 1..days + 100 {
+    for _ in 0..ticks_per_day { bees.step(edit field) }
+    if day >= days { expect percent_sorted(bees.hive.cells) >= 90 }
+
+    // The last stray pollen in the honey takes longer to go. And even a comb that's left alone has
+    // days when it doesn't meet `is_sorted`.
+    if day >= days + 50 and is_sorted(bees) { clean_days += 1 }
+  }
+
+  expect clean_days > 25 and grid.steps(middle, bees.census.warmest) <= 6
+}
+
+// Right, left, above and below, where a piece cuts across all three rings.
+const cutting_places: [CellId; 4] = [
+  middle + 16,
+  middle - 16,
+  middle - 18 * grid.columns,
+  middle + 18 * grid.columns,
+]
+
+test "a piece of the usual size mends in half a minute on Fast, however far it's turned" {
+  set_time_limit(120s)
+  bees = opening_after_turn(Piece(each(cutting_places), hand.usual_radius), each(1..6))
+  expect not is_sorted(bees)
+  expect_to_mend(bees, days_on_fast(30))
+}
+
+test "a larger piece that's turned halfway around mends in four minutes on Fast" {
+  set_time_limit(120s)
+  bees = opening_after_turn(Piece(each(cutting_places), each(18, 22, 25, max_radius)), 3)
+  expect_to_mend(bees, days_on_fast(4 * 60))
 }
 
 test "a comb whose cells have all been shuffled sorts itself again" {
