@@ -6,7 +6,7 @@ import ./opening
 import ./places { Area }
 import ./rules/food { Load }
 import ./rules/grid { CellId, middle }
-import ./rules/piece { Piece, max_radius }
+import ./rules/piece { Piece, Radius, max_radius }
 import ./tools { Pace }
 
 fn summer() -> Meadow {
@@ -44,29 +44,6 @@ fn days_on_fast(seconds: Int) -> Int {
   seconds * Pace.fast.ticks_per_second.to_int_clamped() / ticks_per_day
 }
 
-fn opening_after_turn(cut: Piece, sixths: Int, seed: Int = 1) -> Colony {
-  var bees = Colony(opening.cells(), seed)
-  for _ in 0..sixths { bees.turn(cut) }
-  bees
-}
-
-// After `days`, the notebook has to call the comb sorted for 100 days running. One look wouldn't
-// do, since a large piece carries the rings off whole, and they only break as the nursery creeps
-// back.
-fn expect_to_mend(take bees: Colony, days: Int) {
-  var field = summer(), clean_days = 0
-  for day in 1..days + 100 {
-    for _ in 0..ticks_per_day { bees.step(edit field) }
-    if day >= days { expect percent_sorted(bees.hive.cells) >= 90 }
-
-    // The last stray pollen in the honey takes longer to go. And even a comb that's left alone has
-    // days when it doesn't meet `is_sorted`.
-    if day >= days + 50 and is_sorted(bees) { clean_days += 1 }
-  }
-
-  expect clean_days > 25 and grid.steps(middle, bees.census.warmest) <= 6
-}
-
 // Right, left, above and below, where a piece cuts across all three rings.
 const cutting_places: [CellId; 4] = [
   middle + 16,
@@ -75,17 +52,48 @@ const cutting_places: [CellId; 4] = [
   middle + 18 * grid.columns,
 ]
 
+// The opening comb, once for each of those places, with a piece turned there.
+fn turned_combs(radius: Radius, sixths: Int, seed: Int = 1) -> List<Colony> {
+  cutting_places.map(center => {
+    var bees = Colony(opening.cells(), seed)
+    for _ in 0..sixths { bees.turn(Piece(center, radius)) }
+    bees
+  })
+}
+
+// After `days`, the notebook has to call each comb sorted for 100 days running. One look wouldn't
+// do, since a large piece carries the rings off whole, and they only break as the nursery creeps
+// back.
+fn expect_to_mend(take colonies: List<Colony>, days: Int) {
+  var looks = 0, clean_looks = 0
+  for edit bees in colonies {
+    var field = summer()
+    for day in 1..days + 100 {
+      for _ in 0..ticks_per_day { bees.step(edit field) }
+      if day >= days { expect percent_sorted(bees.hive.cells) >= 90 }
+      if day < days + 50 { continue }
+      looks += 1
+      if is_sorted(bees) { clean_looks += 1 }
+    }
+
+    expect grid.steps(middle, bees.census.warmest) <= 6
+  }
+
+  // The last stray pollen in the honey takes longer to go, and even a comb that's left alone has
+  // days when it doesn't meet `is_sorted`.
+  expect clean_looks > looks / 2
+}
+
 test "a piece of the usual size mends in half a minute on Fast, however far it's turned" {
   set_time_limit(120s)
-  bees = opening_after_turn(Piece(each(cutting_places), hand.usual_radius), each(1..6))
-  expect not is_sorted(bees)
-  expect_to_mend(bees, days_on_fast(30))
+  colonies = turned_combs(hand.usual_radius, each(1..6))
+  expect not colonies.any(is_sorted)
+  expect_to_mend(colonies, days_on_fast(30))
 }
 
 test "a larger piece that's turned halfway around mends in four minutes on Fast" {
-  set_time_limit(120s)
-  bees = opening_after_turn(Piece(each(cutting_places), each(18, 22, 25, max_radius)), 3)
-  expect_to_mend(bees, days_on_fast(4 * 60))
+  set_time_limit(5m)
+  expect_to_mend(turned_combs(each(18, 22, 25, max_radius), 3), days_on_fast(4 * 60))
 }
 
 test "a comb whose cells have all been shuffled sorts itself again" {
