@@ -118,3 +118,31 @@ test "a comb that's choked with honey gets its nursery back" {
   run(edit colony, 60, field: summer())
   expect colony.census.young > 400
 }
+
+test "an egg hatches after three days, wherever it is on the comb" {
+  cells: Comb = comb.bare().map(content => if content is :air { content } else { :young(:egg(0)) })
+  var colony = Colony(cells, 1)
+  run(edit colony, 3)
+  expect colony.hive.cells.all(content => content is :air | :young(:larva(0, 0)))
+}
+
+test "the queen fills the cells within 15 of the warmest, and no others" {
+  var home = Hive(comb.bare()), bee = Queen { body: Walker { at: middle } }, rng = random.new(1)
+  home.lay(middle)
+  for _ in 0..20_000 {
+    bee.step(edit home, Census { young: 1, pollen: 99, honey: 99 }, edit rng)
+  }
+
+  for id, content in home.cells {
+    distance = (places.center_of(id) - places.center_of(middle)).length()
+    expect (content is :young(_)) == (distance <= 15)
+  }
+}
+
+test "foragers leave the poppies alone while there's plenty of pollen" {
+  var colony = Colony(stocked_with([:poppy, :cornflower]), 1)
+  colony.nurses.clear()
+  before = colony.hive.brought_in
+  run(edit colony, 2, field: summer())
+  expect colony.hive.brought_in.pollen == before.pollen and colony.hive.brought_in.honey > 0
+}

@@ -31,3 +31,11 @@ test "a nurse fetches what a larva begs for, though the other food is nearer" {
   expect home.cells == hive_with([(3, :young(:larva(meals + 1, 0))), (1, :stored(other))]).cells
   expect home.loads[7] == Load { ..wanted, portions: wanted.portions - 1 }
 }
+
+test "a nurse who has honey passes a larva that wants pollen, and feeds the next" {
+  var home = hive_with([(1, :young(:larva(1, 32))), (4, :young(:larva(0, 32)))])
+  var bee = nurse_in_the_middle(0, :tending), rng = random.new(1)
+  home.gather(7, :clover)
+  for _ in 0..7 { bee.step(edit home, Census {}, edit rng) }
+  expect home.cells == hive_with([(1, :young(:larva(1, 32))), (4, :young(:larva(1, 0)))]).cells
+}

@@ -51,6 +51,8 @@ pub fn Walker.keep_warm(edit self, census: Census, cells: Comb, edit rng: Rng) {
 }
 
 pub fn Walker.ride(edit self, cut: Piece) {
+  claim @heading == (if cut.has(old @at) { (old @heading + 1) % 6 } else { old @heading })
+
   if cut.has(@at) {
     (@at, @heading) = (cut.destination(@at), grid.turned(@heading, 1))
   }
