@@ -108,3 +108,10 @@ test "a piece ends up where it's dragged to, however far and whichever way" (swe
 }
 
 test "a piece that's dragged around and back again isn't turned" { expect_turn_to_follow([-2]) }
+
+test "a drag cuts a piece as large as it reaches, up to the largest that fits" {
+  (reach, radius) = each((2, 14), (3, 3), (27, 27), (40, 28))
+  var shown = new_world(), hand = Hand { tool: :knife }
+  hand.drag(edit shown, [near_target(0, 0), near_target(F32(-reach), 0)])
+  expect shown.cut?.piece.radius == radius
+}
