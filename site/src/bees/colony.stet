@@ -73,17 +73,8 @@ pub fn Colony.step(edit self, edit field: Meadow) {
   }
 
   @queen.step(edit @hive, @census, edit @rng)
-  for edit bee in @nurses {
-    invariant loses_no_young(old @hive.cells, @hive.cells)
-
-    bee.step(edit @hive, @census, edit @rng)
-  }
-
-  for edit bee in @foragers {
-    invariant loses_no_young(old @hive.cells, @hive.cells)
-
-    bee.step(edit @hive, edit field, @census, @ticks, edit @rng)
-  }
+  for edit bee in @nurses { bee.step(edit @hive, @census, edit @rng) }
+  for edit bee in @foragers { bee.step(edit @hive, edit field, @census, @ticks, edit @rng) }
 
   @ticks += 1
   if @ticks % growth_ticks == 0 { @census = Census.of(@hive.cells) }

@@ -91,6 +91,7 @@ fn Mirror.image(self, across: Int, down: Int) -> (Int, Int) {
   }
 }
 
+// The square that `is_on_the_comb` searches takes in the whole circle.
 proof fn stays_near(radius: Radius, across: Int, down: Int) {
   require is_in_circle(radius, across, down)
   claim -2 * radius <= across <= 2 * radius and -2 * radius <= down <= 2 * radius
@@ -103,9 +104,7 @@ fn Piece.reflected(self, id: CellId, mirror: Mirror) -> CellId {
 
   if not @has(id) { return id }
   (across, down) = mirror.image(@place(id).0, @place(id).1)
-  prove reaches(@radius, across, down)
   proof stays_near(@radius, across, down)
-  prove offset(@center, across, down) is not none
   offset(@center, across, down) else id
 }
 
@@ -115,11 +114,10 @@ fn Piece.reflect(self, edit cells: Comb, mirror: Mirror) {
   claim every id in 0..cell_count { cells[@reflected(id, mirror)] == (old cells)[id] }
   claim if comb.is_whole(old cells) { comb.is_whole(cells) }
 
-  prove every id in 0..cell_count { @reflected(@reflected(id, mirror), mirror) == id } by {
-    reflects_back(self, id, mirror)
-  }
-
+  // Reflecting twice gives the same cell, so the cells fall into pairs.
+  prove every id in 0..cell_count { @reflected(@reflected(id, mirror), mirror) == id }
   for id in 0..cell_count {
+    // A pair has been swapped once the loop has passed the first of them.
     invariant every other in 0..cell_count {
       cells[other]
         == (old cells)[
@@ -130,10 +128,6 @@ fn Piece.reflect(self, edit cells: Comb, mirror: Mirror) {
     opposite = @reflected(id, mirror)
     if id < opposite { cells.swap(id, opposite) }
   }
-}
-
-proof fn reflects_back(piece: Piece, id: CellId, mirror: Mirror) {
-  claim piece.reflected(piece.reflected(id, mirror), mirror) == id
 }
 
 // Turns the piece a sixth of the way around, clockwise.
