@@ -30,6 +30,7 @@ claim never uses Hive.new except [World.new, World.upset]
 claim never uses Queen.step except [Colony.step]
 claim never uses Nurse.step except [Colony.step]
 claim never uses Forager.step except [Colony.step]
+claim never uses Colony.turn except [World.move_cut]
 
 var screen: HTMLCanvasElement? = none
 var has_gpu: Bool? = none

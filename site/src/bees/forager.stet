@@ -3,7 +3,7 @@ import random { Rng }
 import shading { Vec2, direction, noise }
 import ../meadow { Meadow, PlotId }
 import ../places { center_of }
-import ../rules/comb { is_nearest }
+import ../rules/comb { is_nearest, senses }
 import ../rules/food { Food, portions_in }
 import ../rules/grid { cell_count, steps }
 import ../rules/hive { Hive, WorkerId, differs_only_at, spares_the_young }
@@ -49,6 +49,13 @@ pub fn Forager.step(
       :unloading => id == stood
       :snacking => is_nearest(before, stood, :honey, id) and steps(stood, id) <= 1
       else => false
+    }
+  }
+
+  claim if old @errand is :snacking and old @body.rest_ticks == 0 and old home.loads[@id] is none {
+    match @body.goal {
+      some(chosen) => is_nearest(before, stood, :honey, chosen)
+      none => every id in 0..cell_count { not senses(before, stood, :honey, id) }
     }
   }
 
