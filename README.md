@@ -3,7 +3,7 @@
 One huge honeycomb hangs over a meadow. The queen lays near the young, foragers unload wherever there's room, and nurses take food from the nearest cell. No bee has a plan, but the comb sorts itself into a nursery that's edged with pollen and surrounded by honey. It's written in Stet, and drawn by WebGPU.
 
 - **Brush the meadow.** Sunflowers and clover give honey, and poppies and cornflowers give pollen. Each flower's food has its own color, so you can see where it ends up. Mow them, and the bees live on their stores.
-- **Cut out a piece** with the knife, drag it around, and let go. On Fast, the rings mend in about half a minute.
+- **Cut out a piece** with the knife, drag it around, and let go. On Fast, a piece of the size that a click cuts mends within half a minute, which is 75 days. A larger one can take up to four minutes, since it carries the nursery away, and that has to creep back.
 - **Follow a bee.** Click on one, or on one of the three habits, to see what she senses and where she's going. Point at a cell to learn what's in it.
 - **Try something drastic:** jumble every cell, send a frost, or begin with an empty comb.
 - **Zoom** by wheel, pinch or buttons. Drag the comb to look around, unless you're holding the knife.
@@ -22,20 +22,27 @@ Besides what they sense nearby, bees know how many young there are, how much foo
 
 ## The rules
 
-These are **proved**, in site/src/rules. Other code can change a hive only through the methods there.
+These are **proved**. The claims in site/src/rules say what each change to a hive does, and those in bees/ and world.stet say when a bee or the viewer makes it. Those in app.stet stop the page from changing a hive any other way.
 
-- A cell holds one kind of content, and at most four portions of food. Unloading never buries the young.
-- For honey and for pollen, what's been brought in equals what's stored, carried and eaten. Food that a comb starts with counts as brought in.
-- Turning a piece or swapping two cells only rearranges the cells, and leaves the bees' loads and the totals as they were. A turn changes nothing outside the piece.
-- A bee who fetches food chooses the nearest cell that has it, within the six steps that she can sense, and finds one whenever there is one. She takes from that cell alone, once she's beside it and has no load. Nothing else takes food out of a cell.
-- An egg goes only in an empty cell that's within two steps of other young, unless there are no young at all.
+- **Cells.** A cell holds one kind of content, and at most four portions of food. The comb never gets a hole, or a cell outside its outline.
+- **The young.** None is lost, except by growing up or starving, which leaves her cell empty. Unloading never buries one. The queen lays only in an empty cell that she can touch, within two steps of other young unless there are none at all.
+- **The ledger.** For honey and for pollen, what's been brought in equals what's stored, carried and eaten, and those are the figures that the notebook is given. Food that a comb starts with counts as brought in, and the rest comes from a flower that a forager flew to. A meal is one portion of the bee's own load, and a larva only gets the food that she's begging for.
+- **Fetching.** A bee who fetches food chooses the nearest cell that has it, within six steps of where she stands, and finds one whenever there is one. She takes from that cell alone, once she's beside it and has no load. Nothing else takes food out of a cell.
+- **Unloading.** A forager who's unloading puts all that fits in the cell that she's standing on.
+- **Rearranging.** A turn or a jumble only rearranges the cells, and leaves the bees' loads and the totals as they were. A piece lies wholly on the comb. Each sixth of a turn rotates its cells by 60 degrees, with the bees who stand on them, and changes no cell outside it.
+
+The proofs are about one tick or one turn at a time. They don't say that a bee ever sets out or arrives, or that the code never panics.
+
+These are **checked at run time**, and panic if they fail: that a comb has the right outline when a hive is made from it, and that a piece fits if it has to be moved all the way to the middle. The tests try both of the page's combs, and every size of piece.
 
 These are **only tested**:
 
-- Rings form on a bare comb, and mend after a turn or a jumble. The colony recovers from a famine, and from a comb that's choked with honey. These are tendencies, and are tried with one to three seeds.
-- The bees use those rules sensibly: a nurse fetches what a larva wants, a meal is one portion, and foragers bring what's in bloom.
-- A turn is a true rotation, by as much as the viewer asked for, and bees ride along on it.
-- The brush, the camera, the notebook's figures and the picture. The page's tests run the shaders, and look at pixels for each kind of cell, bee and flower.
+- Rings form on a bare comb, and mend after a turn or a jumble. The colony recovers from a famine, and from a comb that's choked with honey. These are tendencies, and are tried with one to three seeds, in a wild meadow.
+- The times to mend, which are tried on four sides of the nursery: for a radius of 14 at every angle, and for 18, 22, 25 and 28 at a half turn. Mended means that the notebook then shows at least 90% sorted for 100 days running. Some stray pollen can stay in the honey for longer. After the largest turns, the rings look whole at first, and get worse before they mend.
+- The bees use those rules sensibly: a nurse walks to her chosen cell and fetches what a larva wants, the queen lays where it's warm, and foragers bring what's in bloom, and pollen only while it's short.
+- What the claims take as given: that a count of steps is the shortest walk between two cells, which food each flower gives, and how the young age and what they beg for.
+- A piece is cut as large, and turned as far, as the viewer asked.
+- The brush, the camera, the notebook's other figures, and all that's drawn. The page's tests run the shaders, and look at pixels for each kind of cell, bee and flower.
 
 It has only been run on Chromium's software GPU, so its frame rate on a real one is unknown.
 
