@@ -22,11 +22,11 @@ Besides what they sense nearby, bees know how many young there are, how much foo
 
 ## The rules
 
-These are **proved**. The claims in site/src/rules say what each change to a hive does, and those in bees/ and world.stet say when a bee or the viewer makes it. Those in app.stet stop the page from changing a hive any other way.
+These are **proved**. The claims in site/src/rules say what each change to a hive does, and those in bees/ and world.stet say when a bee or the viewer makes it. Those in app.stet list who may call each of a hive's methods, so a new method needs a line there.
 
 - **Cells.** A cell holds one kind of content, and at most four portions of food. The comb never gets a hole, or a cell outside its outline.
 - **The young.** None is lost, except by growing up or starving, which leaves her cell empty. Unloading never buries one. The queen lays only in an empty cell that she can touch, within two steps of other young unless there are none at all.
-- **The ledger.** For honey and for pollen, what's been brought in equals what's stored, carried and eaten, and those are the figures that the notebook is given. Food that a comb starts with counts as brought in, and the rest comes from a flower that a forager flew to. A meal is one portion of the bee's own load, and a larva only gets the food that she's begging for.
+- **The ledger.** For honey and for pollen, what's been brought in equals what's stored, carried and eaten, and the notebook is given their true totals. Food that a comb starts with counts as brought in, and the rest comes from a flower that a forager flew to. A meal is one portion of the bee's own load, and a larva only gets the food that she's begging for.
 - **Fetching.** A bee who fetches food chooses the nearest cell that has it, within six steps of where she stands, and finds one whenever there is one. She takes from that cell alone, once she's beside it and has no load. Nothing else takes food out of a cell.
 - **Unloading.** A forager who's unloading puts all that fits in the cell that she's standing on.
 - **Rearranging.** A turn or a jumble only rearranges the cells, and leaves the bees' loads and the totals as they were. A piece lies wholly on the comb. Each sixth of a turn rotates its cells by 60 degrees, with the bees who stand on them, and changes no cell outside it.
