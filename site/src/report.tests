@@ -36,3 +36,22 @@ test "the remark notices a turned piece" {
   for _ in 0..3 { bees.turn(Piece(grid.middle + 16, 14)) }
   expect Report.of(bees, field_of(:clover, :poppy)).remark == :jumbled
 }
+
+// This many plants of clover and of poppies, mixed together as near to the comb as they'll go.
+fn meadow_with(clover: Int, poppies: Int) -> Meadow {
+  var field = Meadow.bare()
+  field.paint(vec2(0, 0), 999, :clover)
+  plots = field.planted.sorted_by(plot => meadow.place_of(plot).length())
+  field = Meadow.bare()
+  for rank, plot in plots[..clover + poppies].sorted_by(plot => shading.random(plot)) {
+    field.paint(meadow.place_of(plot), 0, if rank < clover { :clover } else { :poppy })
+  }
+
+  field
+}
+
+test "the remark warns of a meadow that's too thin or too lopsided to keep the rings" {
+  (clover, poppies, remark) =
+    each((80, 224, Remark.no_nectar), (336, 80, Remark.no_pollen), (1200, 180, Remark.no_pollen))
+  expect Report.of(Colony(opening.cells(), 1), meadow_with(clover, poppies)).remark == remark
+}
