@@ -55,3 +55,24 @@ test "the remark warns of a meadow that's too thin or too lopsided to keep the r
     each((80, 224, Remark.no_nectar), (336, 80, Remark.no_pollen), (1200, 180, Remark.no_pollen))
   expect Report.of(Colony(opening.cells(), 1), meadow_with(clover, poppies)).remark == remark
 }
+
+// Sows a little more of whatever the notebook asks for, until it stops asking.
+fn advised_meadow(bees: Colony, clover: Int, poppies: Int) -> Meadow {
+  (field, more) = (meadow_with(clover, poppies), 5 + (clover + poppies) / 100)
+  match Report.of(bees, field).remark {
+    :no_flowers | :no_nectar => advised_meadow(bees, clover + more, poppies)
+    :no_pollen => advised_meadow(bees, clover, poppies + more)
+    :famine | :jumbled | :sorted => field
+  }
+}
+
+test "whatever was in the meadow, sowing what the notebook asks for is enough to keep the rings" {
+  set_time_limit(5m)
+  (clover, poppies) = each((0, 0), (0, 450), (0, 4000), (336, 0), (1200, 0), (4000, 0))
+  var bees = Colony(opening.cells(), 1), field = advised_meadow(bees, clover, poppies)
+  for _ in 0..50 {
+    for _ in 0..10 * ticks_per_day { bees.step(edit field) }
+    notes = Report.of(bees, field)
+    expect notes.remark == :sorted and notes.counts.pollen > notes.counts.young / 3
+  }
+}
