@@ -6,9 +6,6 @@ import ./rings { Ring }
 import ./rules/food { Food }
 import ./rules/hive { Hive, carried, stored }
 
-// With fewer plants than this for a food, the bees use it faster than they can gather it.
-const few_plants = 60
-
 // Portions of both foods together. Each figure is counted by itself, and not from the others.
 pub data Ledger { brought_in: Int, stored: Int, carried: Int, eaten: Int }
 
@@ -23,9 +20,9 @@ fn Ledger.of(home: Hive) -> Ledger {
 
 pub table Remark | words: Str {
   famine         | "Food is short, so the queen isn't laying. She needs both honey and pollen."
-  no_flowers     | "Little is in bloom, so the bees have only their stores to live on."
+  no_flowers     | "Little is in bloom, so the bees may have to live on their stores."
   no_nectar      | "Nectar is scarce. Sow sunflowers or clover to keep the bees in honey."
-  no_pollen      | "Pollen is scarce. Sow poppies or cornflowers, or the larvae will starve."
+  no_pollen      | "Pollen is scarce. Sow poppies or cornflowers, or the larvae may starve."
   jumbled        | "The rings are broken. No bee knows it, but their habits are sorting it out."
   sorted         | "A nursery edged with pollen and surrounded by honey. No bee planned it."
 }
@@ -59,11 +56,20 @@ pub fn Report.of(bees: Colony, field: Meadow) -> Report {
 }
 
 fn remark_on(counts: Census, field: Meadow, percent_sorted: Int) -> Remark {
-  match (field.count(:honey) < few_plants, field.count(:pollen) < few_plants) {
+  match (is_scarce(:honey, field), is_scarce(:pollen, field)) {
     (true, true) => :no_flowers
     (true, false) => :no_nectar
     (false, true) => :no_pollen
     _ if counts.is_famine() => :famine
     _ => if percent_sorted < 90 { :jumbled } else { :sorted }
+  }
+}
+
+// Whether a food has too few plants to be sure of keeping its ring. A forager only looks at a few
+// flowers, so it takes more among a crowd of the other kind. The numbers come from long runs.
+fn is_scarce(kind: Food, field: Meadow) -> Bool {
+  match kind {
+    :honey => field.count(:honey) < 110 + field.count(:pollen) / 20
+    :pollen => field.count(:pollen) < 110 + field.count(:honey) / 6
   }
 }

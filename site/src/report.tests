@@ -1,4 +1,5 @@
 import shading { vec2 }
+import ./camera { Camera }
 import ./opening
 import ./rules/comb
 import ./rules/food { Flower }
@@ -75,4 +76,9 @@ test "whatever was in the meadow, sowing what the notebook asks for is enough to
     notes = Report.of(bees, field)
     expect notes.remark == :sorted and notes.counts.pollen > notes.counts.young / 3
   }
+}
+
+test "the notebook asks for nothing more in the wild meadow of any window" {
+  lens = Camera { window: each(vec2(860, 940), vec2(390, 844), vec2(2560, 900)) }
+  expect Report.of(Colony(opening.cells(), 1), Meadow.wild(lens.whole())).remark == :sorted
 }
