@@ -1,7 +1,14 @@
+import random
+import shading { vec2 }
 import ./bees/walker { Walker }
+import ./hand { Hand }
 import ./meadow { Meadow }
+import ./picture/marks
+import ./places { center_of }
 import ./rules/comb
 import ./rules/grid
+import ./tools { Pace }
+import ./world { World }
 
 expect of_cell(:stored(Load { flower: :poppy, portions: 3 }))
   == "A cell of poppy pollen: 3 of 4 portions."
@@ -26,5 +33,31 @@ test "a nurse who has just learned what to fetch isn't said to sense none, when 
   while not bees.nurses.any(bee => bee.errand is :fetching(_)) { bees.step(edit field) }
   for bee in bees.nurses.filter(bee => bee.errand is :fetching(_)) {
     expect of_bee(bees, bee.id) == "This nurse is going to the nearest honey that she senses."
+  }
+}
+
+test "a followed nurse's caption and ring tell what she really does next" (
+  ticks: u8,
+  jumbles: Bool,
+) {
+  var shown = World(vec2(1400, 940)), rng = random.new(1)
+  shown.advance(F64(ticks) / Pace.slow.ticks_per_second, :slow)
+  if jumbles { shown.upset(:jumble) }
+  before = copy shown.colony
+  for bee in before.nurses {
+    var home = copy before.hive
+    var rested = Nurse { ..bee, body: Walker { ..bee.body, rest_ticks: 0 } }
+    rested.step(edit home, before.census, edit rng)
+    words = of_bee(before, bee.id)
+    has_eaten = home.eaten != before.hive.eaten and home.cells == before.hive.cells
+    expect words.contains("is eating") == has_eaten
+    if bee.errand is :fetching(_) {
+      expect words.contains("senses none") == (rested.body.goal is none)
+    }
+
+    if bee.errand is not :fetching(_) | :dining(_) or has_eaten { continue }
+    shown.follow(bee.id)
+    rings = marks.all(shown, Hand { tool: :poppy }).filter(mark => not mark.is_hexagon)
+    expect rings.first()?.center == rested.body.goal.map(center_of)
   }
 }
