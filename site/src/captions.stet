@@ -4,6 +4,7 @@ import ./bees/forager { Forager }
 import ./bees/nurse { Nurse }
 import ./rules/cell { Cell }
 import ./rules/food { Load, capacity }
+import ./rules/hive { Hive }
 import ./rules/young { egg_hours, pupa_hours }
 import ./world { queen_id }
 
@@ -23,7 +24,7 @@ fn days(hours: Int) -> Text { hours.ceil_div(24).with_noun("day", "days") }
 
 pub fn of_bee(bees: Colony, id: Int) -> Text {
   if id < nurse_count {
-    "This nurse is {nurse_errand(bees.nurses[id], bees.hive.loads[id])}."
+    "This nurse is {nurse_errand(bees.nurses[id], bees.hive)}."
   } else if id < queen_id {
     "This forager is {forager_errand(bees.foragers[id - nurse_count], bees.hive.loads[id])}."
   } else if bees.census.is_famine() {
@@ -35,11 +36,13 @@ pub fn of_bee(bees: Colony, id: Int) -> Text {
   }
 }
 
-fn nurse_errand(bee: Nurse, load: Load?) -> Text {
-  match (bee.errand, load) {
+fn nurse_errand(bee: Nurse, home: Hive) -> Text {
+  match (bee.errand, home.loads[bee.id]) {
+    (:tending, some(held)) if bee.is_due_a_break() =>
+      "eating her leftover {held.food().name} before a break"
     (:tending, some(held)) => "bringing {held.food().name} to the larvae"
     (:tending, none) => "looking for a hungry larva"
-    (:fetching(wanted), _) if bee.body.goal is none =>
+    (:fetching(wanted), _) if bee.destination(home) is none =>
       "searching for {wanted.name}, and senses none"
     (:fetching(wanted), _) => "going to the nearest {wanted.name} that she senses"
     (:strolling(_), _) => "strolling off for her break"

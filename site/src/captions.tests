@@ -19,10 +19,11 @@ expect of_cell(:young(:larva(1, 4))) == "A larva, who has had 1 of her 4 meals."
 expect of_cell(:young(:pupa(24))) == "A pupa under her cap, who comes out in 12 days."
 
 test "a nurse's caption tells whether she has sensed her food" {
-  var bee = Nurse { id: 0, body: Walker { at: 0 }, errand: :fetching(:honey), moves_left: 9 }
-  expect nurse_errand(bee, none) == "searching for honey, and senses none"
-  bee.body.goal = 3
-  expect nurse_errand(bee, none) == "going to the nearest honey that she senses"
+  bee = Nurse { id: 0, body: Walker { at: grid.middle }, errand: :fetching(:honey), moves_left: 9 }
+  var cells = comb.bare()
+  expect nurse_errand(bee, Hive(cells)) == "searching for honey, and senses none"
+  cells[grid.middle + 3] = :stored(Load { flower: :clover, portions: 1 })
+  expect nurse_errand(bee, Hive(cells)) == "going to the nearest honey that she senses"
 }
 
 test "a nurse who has just learned what to fetch isn't said to sense none, when it's beside her" {

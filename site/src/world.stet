@@ -47,7 +47,7 @@ fn figures_of(bees: Colony) -> List<Figure> {
   List.filled_by(queen_id + 1, bee => Figure(body_of(bees, bee)))
 }
 
-pub fn body_of(bees: Colony, bee: Int) -> Walker {
+fn body_of(bees: Colony, bee: Int) -> Walker {
   if bee == queen_id { return bees.queen.body }
   if bee < nurse_count { bees.nurses[bee].body } else { bees.foragers[bee - nurse_count].body }
 }
@@ -148,7 +148,7 @@ pub fn World.example_of(self, caste: Caste) -> Int {
   match caste {
     :queen => queen_id
     :nurse => @colony.nurses.first_where(
-      bee => bee.errand is :fetching(_) and bee.body.goal is not none
+      bee => bee.errand is :fetching(_) and bee.destination(@colony.hive) is not none
     )?.id else 0
     :forager => @colony.foragers.first_where(bee => bee.errand is :outbound(_))?.id else nurse_count
   }

@@ -38,6 +38,18 @@ pub spec fn Nurse.sought(self, home: Hive) -> Food? {
   if @errand is :fetching(wanted) | :dining(wanted) { wanted } else { none }
 }
 
+// The cell that she's making for. When it's food that she wants, she chooses afresh on each move, so
+// `body.goal` can be out of date.
+pub fn Nurse.destination(self, home: Hive) -> CellId? {
+  if @errand is :fetching(wanted) | :dining(wanted) and home.loads[@id] is none {
+    comb.nearest_food(home.cells, @body.at, @body.heading, wanted)
+  } else {
+    @body.goal
+  }
+}
+
+pub fn Nurse.is_due_a_break(self) -> Bool { @moves_left <= 0 }
+
 pub fn Nurse.step(edit self, edit home: Hive, census: Census, edit rng: Rng) {
   spec before = old home.cells
   spec stood = old @body.at
@@ -73,7 +85,7 @@ pub fn Nurse.step(edit self, edit home: Hive, census: Census, edit rng: Rng) {
   @body.rest_ticks = 1
 
   match @errand {
-    :tending if @moves_left <= 0 => @start_break(edit home, edit rng)
+    :tending if @is_due_a_break() => @start_break(edit home, edit rng)
     :tending => @tend(edit home, census, edit rng)
     :fetching(wanted) => {
       @seek(wanted, edit home, edit rng)

@@ -1,10 +1,11 @@
 // Rings that are drawn over the scene, to show what the viewer is pointing at or following.
 import graphics { Fragment }
 import shading { Quad, Rgb, Rgba, Vec2, abs, black, srgb, vec2, white }
-import ../bees/colony { nurse_count }
+import ../bees/colony { Colony, nurse_count }
 import ../hand { Hand }
 import ../places { center_of, row_height }
 import ../rules/comb { sensing_steps }
+import ../rules/grid { CellId }
 import ../rules/piece { Piece }
 import ../tools { brush_radius }
 import ../world { World }
@@ -33,8 +34,12 @@ fn around_bee(shown: World, bee: Int) -> List<Mark> {
   center = shown.pose(bee).at
   if nurse_count <= bee < world.queen_id { return [Mark { center, radius: 1.8 }] }
   sensed = Mark { center, radius: (F32(sensing_steps) + 0.5) * row_height, is_hexagon: true }
-  goal = world.body_of(shown.colony, bee).goal else return [sensed]
+  goal = chosen_cell(shown.colony, bee) else return [sensed]
   [sensed, Mark { center: center_of(goal), radius: 0.6, color: turquoise }]
+}
+
+fn chosen_cell(bees: Colony, bee: Int) -> CellId? {
+  if bee == world.queen_id { bees.queen.body.goal } else { bees.nurses[bee].destination(bees.hive) }
 }
 
 pub fn Mark.quad(self, pen: Ink) -> Quad { Quad.square(@center, @radius * 1.16 + pen.pixel * 5) }
