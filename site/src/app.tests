@@ -249,10 +249,7 @@ test "the notebook counts the cells, and its ledger balances before and after a 
 
   expect ledger(tab) == before and tab.has_text(css(".remark"), "The rings are broken")
 
-  tab.click("Fast")
-  wait(1s)
-  tab.click("Pause")
-  wait(250ms)
+  run_on_fast(tab)
   later = ledger(tab)
   expect tab.has_text(css("h2"), "Day 5") and later[3] == later[..3].sum() and later[3] > before[3]
 }
@@ -347,6 +344,32 @@ test "the wheel, a key and a pinch each zoom in, and a pinch cuts nothing" {
     tab.click("Show all")
     wait(20ms)
   }
+}
+
+fn run_on_fast(tab: BrowserTab) {
+  tab.click("Fast")
+  wait(1s)
+  tab.click("Pause")
+  wait(250ms)
+}
+
+test "a pinch over the meadow sows nothing, though a tap does" {
+  set_time_limit(5m)
+  (tab, canvas) = (open_world(), css("canvas"))
+  tab.click("New comb")
+  tab.click("Frost")
+  tab.finger_down(canvas, 200.0, 700.0)
+  tab.finger_down(canvas, 300.0, 700.0, finger: 2)
+  tab.finger_move(canvas, 350.0, 700.0, finger: 2)
+  tab.finger_up(finger: 2)
+  tab.finger_up()
+  run_on_fast(tab)
+  expect ledger(tab) == [0, 0, 0, 0]
+
+  tab.finger_down(canvas, 200.0, 700.0)
+  tab.finger_up()
+  run_on_fast(tab)
+  expect ledger(tab)[3] > 0
 }
 
 test "a browser that has no GPU is told so" {
