@@ -115,3 +115,26 @@ test "a drag cuts a piece as large as it reaches, up to the largest that fits" {
   hand.drag(edit shown, [near_target(0, 0), near_target(F32(-reach), 0)])
   expect shown.cut?.piece.radius == radius
 }
+
+type Percent = Int where 0 <= it <= 100
+
+// How many pixels a finger that's meant to be still may slip.
+type Slip = Int where -5 <= it <= 5
+
+fn in_window(across: Percent, down: Percent) -> Vec2 { vec2(F32(across) * 14, F32(down) * 9.4) }
+
+test "a press that becomes a pinch changes nothing" (
+  tool: Tool,
+  x: Percent,
+  y: Percent,
+  slip: Slip,
+) {
+  var shown = new_world(), hand = Hand { tool }
+  if each(false, true) { shown.cut_out(Piece(target, usual_radius)) }
+  before = copy shown
+  hand.press(in_window(x, y), edit shown)
+  hand.move(in_window(x, y) + F32(slip), edit shown)
+  hand.leave()
+  hand.release(edit shown)
+  expect shown.meadow == before.meadow and shown.cut == before.cut
+}
