@@ -9,11 +9,15 @@ import ./world { World }
 // The size of the piece that a click cuts.
 pub const usual_radius = 14
 
+// A press becomes a drag once it has moved this many pixels.
+const slack: F32 = 10
+
 // What a press of the pointer is doing.
 pub type Grip = panning | brushing | cutting(center: CellId, radius: Radius) | turning
 
-// `pointer` is in the window's pixels, since the scene may move under it.
-pub data Hand { tool: Tool, pointer: Vec2? = none, grip: Grip? = none }
+// `pointer` is in the window's pixels, since the scene may move under it. `pressed_at` is where a
+// press began, for as long as it may still turn out to be a click or the start of a pinch.
+pub data Hand { tool: Tool, pointer: Vec2? = none, grip: Grip? = none, pressed_at: Vec2? = none }
 
 pub fn Hand.place(self, shown: World) -> Vec2? { @pointer.map(at => shown.camera.to_scene(at)) }
 
@@ -30,16 +34,17 @@ pub fn Hand.intent(self, shown: World) -> Grip? {
   }
 }
 
-pub fn Hand.press(edit self, in_window: Vec2, edit shown: World) {
-  @pointer = in_window
+pub fn Hand.press(edit self, in_window: Vec2, shown: World) {
+  (@pointer, @pressed_at) = (in_window, in_window)
   @grip = @intent(shown)
-  @move(in_window, edit shown)
 }
 
 pub fn Hand.move(edit self, in_window: Vec2, edit shown: World) {
+  last = replace(edit @pointer, in_window) else in_window
+  if @pressed_at is some(start) and (in_window - start).length() < slack { return }
+
+  from = shown.camera.to_scene(@pressed_at.take() else last)
   to = shown.camera.to_scene(in_window)
-  from = @place(shown) else to
-  @pointer = in_window
   match @grip {
     some(:brushing) => shown.brush(from, to, @tool.sows)
     some(:turning) => shown.drag_cut(from, to)
@@ -52,14 +57,16 @@ pub fn Hand.move(edit self, in_window: Vec2, edit shown: World) {
 }
 
 pub fn Hand.release(edit self, edit shown: World) {
+  click = @pressed_at.take().map(at => shown.camera.to_scene(at))
   match @grip.take() {
+    some(:brushing) => if click is some(at) { shown.brush(at, at, @tool.sows) }
     some(:cutting(center, radius)) => shown.cut_out(Piece(center, radius))
     // A click, with no dragging, turns the piece halfway around.
     some(:turning) =>
       shown.put_back(more_sixths: if shown.cut?.was_dragged == false { 3 } else { 0 })
-    some(:brushing | :panning) | none => return
+    some(:panning) | none => return
   }
 }
 
 // The pointer has gone, without finishing what it was doing.
-pub fn Hand.leave(edit self) { (@pointer, @grip) = (none, none) }
+pub fn Hand.leave(edit self) { self = Hand { tool: @tool } }

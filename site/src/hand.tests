@@ -6,7 +6,7 @@ fn new_world() -> World { World(vec2(1400, 940)) }
 
 // Presses at the first of these places in the scene, and lets go at the last.
 fn Hand.drag(edit self, edit shown: World, path: [Vec2]) {
-  @press(shown.camera.to_window(path[0]), edit shown)
+  @press(shown.camera.to_window(path[0]), shown)
   for at in path[1..] { @move(shown.camera.to_window(at), edit shown) }
   @release(edit shown)
 }
@@ -82,7 +82,7 @@ fn expect_turn_to_follow(sweeps: [Sweep]) {
   var shown = new_world(), hand = Hand { tool: :knife }, twelfths = 0
   var expected: Comb = copy shown.colony.hive.cells
   hand.drag(edit shown, [near_target(0, 0)])
-  hand.press(around_target(shown, 0), edit shown)
+  hand.press(around_target(shown, 0), shown)
   for sweep in [2] + sweeps {
     for _ in 0..sweep.abs() {
       twelfths += sweep.clamp(-1, 1)
@@ -132,7 +132,7 @@ test "a press that becomes a pinch changes nothing" (
   var shown = new_world(), hand = Hand { tool }
   if each(false, true) { shown.cut_out(Piece(target, usual_radius)) }
   before = copy shown
-  hand.press(in_window(x, y), edit shown)
+  hand.press(in_window(x, y), shown)
   hand.move(in_window(x, y) + F32(slip), edit shown)
   hand.leave()
   hand.release(edit shown)

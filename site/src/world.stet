@@ -83,7 +83,7 @@ fn World.tick(edit self) {
 // Sows along a line, or mows if `flower` is none.
 pub fn World.brush(edit self, from: Vec2, to: Vec2, flower: Flower?) {
   dabs = ((to - from).length() * 2 / brush_radius).ceil().to_int_clamped(1, 200)
-  for dab in 1..=dabs {
+  for dab in 0..=dabs {
     @meadow.paint(from.mix(to, F32(dab) / F32(dabs)), brush_radius, flower, seconds: F32(@seconds))
   }
 }

@@ -80,7 +80,7 @@ fn position(event: PointerEvent) -> Vec2 { vec2(F32(event.x), F32(event.y)) }
 pub fn press(event: PointerEvent) {
   if event.button != 0 { return }
   @pointers.press(event)
-  if @pointers.count() == 1 { @viewer.press(position(event), edit @shown) } else { @viewer.leave() }
+  if @pointers.count() == 1 { @viewer.press(position(event), @shown) } else { @viewer.leave() }
 }
 
 pub fn move(event: PointerEvent) {
