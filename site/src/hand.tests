@@ -138,3 +138,11 @@ test "a press that becomes a pinch changes nothing" (
   hand.release(edit shown)
   expect shown.meadow == before.meadow and shown.cut == before.cut
 }
+
+test "a piece that's pulled straight out from its center isn't turned" {
+  var shown = new_world(), hand = Hand { tool: :knife }
+  hand.drag(edit shown, [near_target(0, 0)])
+  hand.drag(edit shown, [near_target(0, 0), near_target(6, 0), near_target(12, 0)])
+  settle(edit shown)
+  expect shown.cut is none and shown.colony.hive.cells == new_world().colony.hive.cells
+}
