@@ -146,3 +146,31 @@ test "a piece that's pulled straight out from its center isn't turned" {
   settle(edit shown)
   expect shown.cut is none and shown.colony.hive.cells == new_world().colony.hive.cells
 }
+
+// In cells. Few enough that a path often runs straight toward the center, or through it.
+type Offset = Int where -4 <= it <= 4
+type Spot { x: Offset, y: Offset }
+type Stroke = List<Spot> where it.size <= 3
+
+test "after any drag, a piece settles as near as it can to how it looked" (
+  first: Spot,
+  rest: Stroke,
+) {
+  var shown = new_world(), hand = Hand { tool: :knife }
+  shown.cut_out(Piece(shown.colony.queen.body.at + 5, usual_radius))
+  center = shown.cut?.center() else panic("no piece is out")
+  path = ([first] + rest).map(
+    spot => shown.camera.to_window(center + vec2(F32(spot.x), F32(spot.y)) * 2)
+  )
+  hand.press(path[0], shown)
+  for at in path { hand.move(at, edit shown) }
+
+  // The queen rides on the piece, so she shows how far it has turned.
+  settle(edit shown)
+  held = (shown.pose(world.queen_id).at - center + vec2(0.5, 0.9)).normalize_or_zero()
+  hand.release(edit shown)
+  settle(edit shown)
+  cosine = held.dot((shown.pose(world.queen_id).at - center).normalize_or_zero())
+  is_click = rest.all(spot => spot == first)
+  expect if is_click { cosine < -0.999 } else { cosine > F32(30.1).to_radians().cos() }
+}
