@@ -13,7 +13,6 @@ pub type Cut {
   pub readonly piece: Piece,
   pub readonly lift: F32 = 0,
   pub readonly is_held: Bool = true,
-  pub readonly was_dragged: Bool = false,
   angle: F32 = 0,
   wanted_angle: F32 = 0,
   sixths: Int = 0,
@@ -30,9 +29,6 @@ pub fn Cut.drag(edit self, from: Vec2, to: Vec2) {
   (start, end) = (from - @center(), to - @center())
   leverage = min(min(start.length(), end.length()) / 2, 1)
   @wanted_angle += start.cross(end).atan2(start.dot(end)) * leverage
-
-  // Any less than this is just an unsteady click.
-  if abs(@wanted_angle) >= 0.1 { @was_dragged = true }
 }
 
 // Lets the piece settle back in, at the nearest angle where it fits, after any further turning.

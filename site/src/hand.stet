@@ -62,8 +62,7 @@ pub fn Hand.release(edit self, edit shown: World) {
     some(:brushing) => if click is some(at) { shown.brush(at, at, @tool.sows) }
     some(:cutting(center, radius)) => shown.cut_out(Piece(center, radius))
     // A click, with no dragging, turns the piece halfway around.
-    some(:turning) =>
-      shown.put_back(more_sixths: if shown.cut?.was_dragged == false { 3 } else { 0 })
+    some(:turning) => shown.put_back(more_sixths: if click is none { 0 } else { 3 })
     some(:panning) | none => return
   }
 }
