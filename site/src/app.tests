@@ -372,6 +372,18 @@ test "a pinch over the meadow sows nothing, though a tap does" {
   expect ledger(tab)[3] > 0
 }
 
+test "the meadow can be sown by keyboard" {
+  set_time_limit(5m)
+  tab = open_world()
+  tab.click("New comb")
+  tab.click("Frost")
+  tab.focus(css("canvas"))
+  for _ in 0..7 { tab.press("shift+down") }
+  tab.press("space")
+  run_on_fast(tab)
+  expect ledger(tab)[3] > 0
+}
+
 test "a browser that has no GPU is told so" {
   expect open_tab("/").is_visible("This page needs WebGPU.")
 }
