@@ -384,6 +384,51 @@ test "the meadow can be sown by keyboard" {
   expect ledger(tab)[3] > 0
 }
 
+// What the page says as a tool is dragged twice on the comb and once on the meadow, and then
+// clicked on the comb. It starts in the middle of the window, and each move is of five cells.
+fn tour(tool: Str, by_keys: Bool) -> List<Text> {
+  tab = open_world()
+  tab.click(tool)
+  if by_keys { tab.focus(css("canvas")) }
+  var at = vec2(0, 38), said = List<Text>()
+  for leg in [
+    "up up press right right lift",
+    "press down down left lift",
+    "down down down down down down down press right right right right lift",
+    "up up up up up up up up press lift",
+  ] {
+    for act in leg.split(' ') {
+      match act {
+        "press" => if by_keys { tab.key_down("space") } else { tab.pointer_down() }
+        "lift" => if by_keys { tab.key_up("space") } else { tab.pointer_up() }
+        else => {
+          at += way_of(act) * 5
+          if by_keys { tab.press("shift+{act}") } else { point(tab, at) }
+        }
+      }
+    }
+
+    run_on_fast(tab)
+    said.append(tab.texts(css(".prompt, h2, .ledger")))
+  }
+
+  tab.close()
+  said
+}
+
+table way_of(arrow: Str) -> Vec2 {
+  "left"  => vec2(-1, 0)
+  "right" => vec2(1, 0)
+  "up"    => vec2(0, -1)
+  else    => vec2(0, 1)
+}
+
+test "the keyboard does all that the mouse does, with each kind of tool" {
+  set_time_limit(5m)
+  tool = each("Poppy", "Mow", "Knife")
+  expect tour(tool, true) == tour(tool, false)
+}
+
 test "a browser that has no GPU is told so" {
   expect open_tab("/").is_visible("This page needs WebGPU.")
 }
