@@ -7,6 +7,7 @@ One huge honeycomb hangs over a meadow. The queen lays near the young, foragers 
 - **Follow a bee.** Click on one, or on one of the three habits, to see what she senses and where she's going. Point at a cell to learn what's in it.
 - **Try something drastic:** jumble every cell, send a frost, or begin with an empty comb.
 - **Zoom** by wheel, pinch or buttons. Drag the comb to look around, unless you're holding the knife.
+- **By keyboard,** Tab to the scene. The arrows move a pointer, faster with Shift, and move the view at its edge. Space clicks, or drags while it's held, and +, - and 0 zoom.
 
 To run it:
 
@@ -50,4 +51,4 @@ It has only been run on Chromium's software GPU, so its frame rate on a real one
 
 In site/src, rules/ has the grid, the cells and the hive, and bees/ has a file for each habit. world.stet joins them to the meadow, the camera and the knife's cut, and hand.stet is the pointer. picture/ has the shaders, and page/ has the controls. The page opens on opening.txt, which is a sketch of a comb that these bees sorted.
 
-The page uses Stet's look, icons, dialog and tooltips, extra/gestures, and the zoom rules and buttons of extra/zoomable. It leaves out the `Zoomable` view, which takes every drag for itself and enlarges markup, where this canvas has to be drawn again at each scale. It also leaves out shortcuts, since its only keys are those of extra/gestures, and toasts, since its remarks last as long as they're true.
+The page uses Stet's look, icons, dialog and tooltips, extra/gestures, and the zoom rules and buttons of extra/zoomable. It leaves out the `Zoomable` view, which takes every drag for itself and enlarges markup, where this canvas has to be drawn again at each scale. It also leaves out shortcuts, since its keys steer a pointer and aren't commands, and toasts, since its remarks last as long as they're true.

@@ -66,6 +66,11 @@ canvas { position: fixed; inset: 0; width: 100%; height: 100%; touch-action: non
 .prompt { display: flex; flex-wrap: wrap; align-items: center; justify-content: center; gap: 4px 10px; padding: 5px 12px; }
 .prompt p { margin: 0; font-size: 13px; text-align: center; }
 
+/* The keys are explained to someone who has reached the scene with them. */
+.keys { display: none; margin: 0; padding: 5px 12px; font-size: 13px; text-align: center; pointer-events: none; }
+canvas:focus-visible { outline-offset: -3px; }
+canvas:focus-visible ~ .controls .keys { display: block; }
+
 .note { display: grid; gap: 8px; font-size: 13px; line-height: 1.35; font-variant-numeric: tabular-nums; }
 .note :is(h1, h2) { margin: 0; font: 500 21px/1.1 var(--font-heading); }
 .note > * { margin: 0; }

@@ -76,6 +76,8 @@ view Page() {
       on.wheel.prevent={session.move_camera(gestures.wheel(event, always_zooms: true))}
       tabindex="0"
       on.keydown={session.press_key(event)}
+      on.keyup={session.lift_key(event)}
+      on.blur={session.lose_focus()}
     ></canvas>
     if @has_gpu == false {
       <p class="panel no-gpu">"This page needs WebGPU."</p>

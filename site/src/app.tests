@@ -389,7 +389,6 @@ test "the meadow can be sown by keyboard" {
 fn tour(tool: Str, by_keys: Bool) -> List<Text> {
   tab = open_world()
   tab.click(tool)
-  if by_keys { tab.focus(css("canvas")) }
   var at = vec2(0, 38), said = List<Text>()
   for leg in [
     "up up press right right lift",
@@ -397,6 +396,7 @@ fn tour(tool: Str, by_keys: Bool) -> List<Text> {
     "down down down down down down down press right right right right lift",
     "up up up up up up up up press lift",
   ] {
+    if by_keys { tab.focus(css("canvas")) } else { point(tab, at) }
     for act in leg.split(' ') {
       match act {
         "press" => if by_keys { tab.key_down("space") } else { tab.pointer_down() }
@@ -408,8 +408,10 @@ fn tour(tool: Str, by_keys: Bool) -> List<Text> {
       }
     }
 
+    wait(250ms)
+    said.append(tab.texts(css(".prompt")))
     run_on_fast(tab)
-    said.append(tab.texts(css(".prompt, h2, .ledger")))
+    said.append(tab.texts(css("h2, .ledger")))
   }
 
   tab.close()
@@ -427,6 +429,34 @@ test "the keyboard does all that the mouse does, with each kind of tool" {
   set_time_limit(5m)
   tool = each("Poppy", "Mow", "Knife")
   expect tour(tool, true) == tour(tool, false)
+}
+
+test "the keys are explained while the scene has the focus, and a drag ends when it loses it" {
+  set_time_limit(5m)
+  tab = open_world()
+  tab.click("Knife")
+  tab.press_in(css("canvas"), "left")
+  expect tab.is_visible(css(".keys"))
+  tab.key_down("space")
+  tab.press("tab")
+  expect not tab.is_visible(css(".keys"))
+  tab.press("shift+tab")
+  tab.key_up("space")
+  wait(250ms)
+  expect tab.is_visible("Cut for me")
+
+  // A cut leaves the focus on the scene, so that the keys can go on to turn the piece.
+  tab.press("space")
+  wait(250ms)
+  expect tab.is_visible("Turn it around") and tab.is_focused(css("canvas"))
+
+  // One that's made by the button passes the focus on to the next button.
+  for button in ["Put it back", "Cut for me"] {
+    tab.press_in(button, "enter")
+    wait(500ms)
+  }
+
+  expect tab.is_focused("Turn it around")
 }
 
 test "a browser that has no GPU is told so" {

@@ -1,5 +1,6 @@
 // What the viewer's pointer does to the world.
 import shading { Vec2 }
+import extra/gestures { Motion }
 import ./places
 import ./rules/grid { CellId }
 import ./rules/piece { Piece, Radius, max_radius, min_radius }
@@ -12,12 +13,21 @@ pub const usual_radius = 14
 // A press becomes a drag once it has moved this many pixels.
 const slack: F32 = 10
 
+// The keys keep the pointer this many pixels inside the window, where it can be seen.
+const margin: F32 = 10
+
 // What a press of the pointer is doing.
 pub type Grip = panning | brushing | cutting(center: CellId, radius: Radius) | turning
 
 // `pointer` is in the window's pixels, since the scene may move under it. `pressed_at` is where a
 // press began, for as long as it may still turn out to be a click or the start of a pinch.
-pub data Hand { tool: Tool, pointer: Vec2? = none, grip: Grip? = none, pressed_at: Vec2? = none }
+pub data Hand {
+  tool: Tool,
+  pointer: Vec2? = none,
+  grip: Grip? = none,
+  pressed_at: Vec2? = none,
+  is_on_keys: Bool = false,
+}
 
 pub fn Hand.place(self, shown: World) -> Vec2? { @pointer.map(at => shown.camera.to_scene(at)) }
 
@@ -40,6 +50,7 @@ pub fn Hand.press(edit self, in_window: Vec2, shown: World) {
 }
 
 pub fn Hand.move(edit self, in_window: Vec2, edit shown: World) {
+  @is_on_keys = false
   last = replace(edit @pointer, in_window) else in_window
   if @pressed_at is some(start) and (in_window - start).length() < slack { return }
 
@@ -56,6 +67,20 @@ pub fn Hand.move(edit self, in_window: Vec2, edit shown: World) {
   }
 }
 
+// Moves the pointer by some cells, for someone who has only keys. It starts in the middle of the
+// window, and at an edge it moves the view instead.
+pub fn Hand.nudge(edit self, cells: Vec2, edit shown: World) {
+  window = shown.camera.window
+  wanted = (@pointer else (window / 2)) + cells * window / shown.camera.view().size
+  at = wanted.min(window - margin).max(Vec2.zero() + margin)
+  if at != wanted {
+    shown.camera.move(Motion { x: at.x, y: at.y, dx: at.x - wanted.x, dy: at.y - wanted.y })
+  }
+
+  @move(at, edit shown)
+  @is_on_keys = true
+}
+
 pub fn Hand.release(edit self, edit shown: World) {
   click = @pressed_at.take().map(at => shown.camera.to_scene(at))
   match @grip.take() {
@@ -67,5 +92,7 @@ pub fn Hand.release(edit self, edit shown: World) {
   }
 }
 
-// The pointer has gone, without finishing what it was doing.
+// Ends a press without finishing what it was doing.
+pub fn Hand.cancel(edit self) { (@grip, @pressed_at) = (none, none) }
+
 pub fn Hand.leave(edit self) { self = Hand { tool: @tool } }

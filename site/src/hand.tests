@@ -1,5 +1,6 @@
 import shading { vec2 }
 import ./meadow
+import ./picture/marks
 import ./rules/comb { Comb }
 
 fn new_world() -> World { World(vec2(1400, 940)) }
@@ -173,4 +174,14 @@ test "after any drag, a piece settles as near as it can to how it looked" (
   cosine = held.dot((shown.pose(world.queen_id).at - center).normalize_or_zero())
   is_click = rest.all(spot => spot == first)
   expect if is_click { cosine < -0.999 } else { cosine > F32(30.1).to_radians().cos() }
+}
+
+test "the keys can point anywhere on the comb at any zoom, and a ring shows where" (cell: CellId) {
+  var shown = new_world(), hand = Hand { tool: :poppy }
+  shown.camera.move(Motion { x: 700.0, y: 470.0, scale: each(1.0, 12.0) })
+  way = places.center_of(cell) - vec2(0, 38)
+  for _ in 0..20 { hand.nudge(way / 20, edit shown) }
+  ring = marks.all(shown, hand).last() else panic("there's no ring")
+  expect (ring.center - places.center_of(cell)).length() < 0.01
+  expect hand.pointer is some(at) and 0 < at.x < 1400 and 0 < at.y < 940
 }

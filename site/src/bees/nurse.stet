@@ -38,8 +38,8 @@ pub spec fn Nurse.sought(self, home: Hive) -> Food? {
   if @errand is :fetching(wanted) | :dining(wanted) { wanted } else { none }
 }
 
-// The cell that she's making for. When it's food that she wants, she chooses afresh on each move, so
-// `body.goal` can be out of date.
+// The cell that she's making for. When it's food that she wants, she chooses afresh on each move,
+// so `body.goal` can be out of date.
 pub fn Nurse.destination(self, home: Hive) -> CellId? {
   if @errand is :fetching(wanted) | :dining(wanted) and home.loads[@id] is none {
     comb.nearest_food(home.cells, @body.at, @body.heading, wanted)

@@ -2,10 +2,17 @@
 import ./session
 
 pub view Prompt() {
+  <p class="panel keys">
+    "Arrows point, faster with Shift. Space clicks, or drags while it's held. + and − zoom."
+  </p>
   <div class="panel prompt">
     if session.is_holding_piece {
       <p>"Drag the piece to turn it."</p>
-      <button class="small primary" autofocus on.click={session.put_back(3)}>
+      <button
+        class="small primary"
+        autofocus={not session.is_on_keys}
+        on.click={session.put_back(3)}
+      >
         "Turn it around"
       </button>
       <button class="small" on.click={session.put_back(0)}>"Put it back"</button>

@@ -24,6 +24,7 @@ var viewer = Hand { tool: :poppy }
 var pointers = gestures.Pointers()
 
 pub live tool = @viewer.tool
+pub live is_on_keys = @viewer.is_on_keys
 
 // Words and figures that changed on every frame would be too quick to read.
 task take_notes {
@@ -51,7 +52,8 @@ pub fn show_frame(canvas: HTMLCanvasElement, seconds: F64) {
 }
 
 pub fn choose_tool(chosen: Tool) {
-  @viewer = Hand { tool: chosen }
+  @viewer.cancel()
+  @viewer.tool = chosen
   @shown.put_back()
   if @shown.followed is not none { follow_bee(none) }
 }
@@ -70,8 +72,11 @@ pub fn follow_bee(bee: Int?) {
   }
 }
 
-// Cuts across all three rings, for someone who has no pointer or isn't sure where to begin.
-pub fn cut_a_piece() { @shown.cut_out(Piece(grid.middle + 16, hand.usual_radius)) }
+// Cuts across all three rings, for someone who isn't sure where to begin.
+pub fn cut_a_piece() {
+  @viewer.leave()
+  @shown.cut_out(Piece(grid.middle + 16, hand.usual_radius))
+}
 
 pub fn put_back(more_sixths: Int) { @shown.put_back(more_sixths: more_sixths) }
 
@@ -89,8 +94,9 @@ pub fn move(event: PointerEvent) {
   if @viewer.grip is none | some(:panning) { move_camera(motion) }
 }
 
-pub fn lift(event: PointerEvent) {
-  is_click = @pointers.lift(event)
+pub fn lift(event: PointerEvent) { let_go(@pointers.lift(event)) }
+
+fn let_go(is_click: Bool) {
   if is_click and @tool != :knife and @viewer.grip == :panning { follow_pointed_bee() }
 
   @viewer.release(edit @shown)
@@ -113,7 +119,42 @@ pub fn magnify(scale: F64) {
   move_camera(Motion { x: middle.x, y: middle.y, scale })
 }
 
+// ## The keyboard
+
+table way_of(key: Str) -> Vec2? {
+  "ArrowLeft"  => vec2(-1, 0)
+  "ArrowRight" => vec2(1, 0)
+  "ArrowUp"    => vec2(0, -1)
+  "ArrowDown"  => vec2(0, 1)
+  else         => none
+}
+
+// In cells. The short step is short enough to miss none.
+const short_step: F32 = 0.7
+const long_step: F32 = 5
+
+// The arrows move the pointer, and Space is its button.
 pub fn press_key(event: KeyEvent) {
+  if event.ctrl or event.alt or event.meta { return }
   size = @shown.camera.window
-  if gestures.key(event, size.x, size.y) is some(motion) { move_camera(motion) }
+  if way_of(event.key) is some(way) {
+    event.prevent_default()
+    @viewer.nudge(way * (if event.shift { long_step } else { short_step }), edit @shown)
+  } else if event.key == " " {
+    event.prevent_default()
+    if event.repeat { return }
+    @viewer.nudge(Vec2.zero(), edit @shown)
+    if @viewer.pointer is some(at) { @viewer.press(at, @shown) }
+  } else if gestures.key(event, size.x, size.y) is some(motion) {
+    move_camera(motion)
+  }
+}
+
+pub fn lift_key(event: KeyEvent) {
+  if event.key == " " { let_go(@viewer.pressed_at is not none) }
+}
+
+// A key that's let go after the focus has left is never reported.
+pub fn lose_focus() {
+  if @is_on_keys { @viewer.cancel() }
 }
