@@ -59,11 +59,16 @@ pub fn Forager.step(
     }
   }
 
-  // Food only comes in from the flower that she flew to, if it's still there.
+  // Food only comes in from the flower that she set out for, once she's at it, if it's still there.
   claim home.brought_in == old home.brought_in
     or (old @errand is :outbound(plot)
+      and identical(@flying_at, some(meadow.place_of(plot)))
       and old field.plots[plot] is some(plant)
       and home.loads[@id]?.flower == plant.flower)
+
+  // She eats nothing on her way home, and only gets across the comb by walking.
+  claim home.eaten == old home.eaten or old @errand is :unloading | :snacking
+  claim steps(stood, @body.at) <= 1 or @flying_at is not none
 
   claim spares_the_young(before, home.cells)
   claim @id == old @id and differs_only_at(old home.loads, home.loads, @id)

@@ -77,6 +77,16 @@ pub fn Nurse.step(edit self, edit home: Hive, census: Census, edit rng: Rng) {
     }
   }
 
+  // She sets out to fetch only what a larva beside her is begging for.
+  claim if @errand is :fetching(wanted) and @errand != old @errand {
+    any id in 0..cell_count { steps(stood, id) <= 1 and before[id].craving() == wanted }
+  }
+
+  // Until her break, what she has fetched is eaten by nobody but a larva.
+  claim if home.eaten != old home.eaten and old @errand is not :dining(_) and old @moves_left > 0 {
+    @body.goal is some(fed) and before[fed] is :young(_) and home.cells[fed] != before[fed]
+  }
+
   claim steps(stood, @body.at) <= 1
   claim @id == old @id and differs_only_at(old home.loads, home.loads, @id)
   claim home.brought_in == old home.brought_in

@@ -23,6 +23,12 @@ pub fn Queen.step(edit self, edit home: Hive, census: Census, edit rng: Rng) {
     }
   }
 
+  // She does lay in the cell that she has chosen, once she can touch it, if it's near the young.
+  claim if @body.goal is some(chosen) and steps(@body.at, chosen) <= 1 {
+    home.cells[chosen] == :young(:egg(0)) or not (is_first or comb.is_near_young(before, chosen))
+  }
+
+  claim steps(old @body.at, @body.at) <= 1
   claim home.loads == old home.loads
   claim home.brought_in == old home.brought_in and home.eaten == old home.eaten
 
@@ -37,6 +43,8 @@ pub fn Queen.step(edit self, edit home: Hive, census: Census, edit rng: Rng) {
 
 // Of the empty cells that she can sense near the young, she likes one that's both close and warm.
 fn Queen.choose_cell(self, cells: Comb, census: Census) -> CellId? {
+  claim if result is some(chosen) { cells[chosen] is :empty }
+
   if census.is_famine() { return none }
 
   var best: CellId? = none, lowest = F32.infinity()
