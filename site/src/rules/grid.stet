@@ -60,6 +60,17 @@ pub fn steps(from: CellId, to: CellId) -> Int {
   max(max(across.abs(), down.abs()), (across + down).abs())
 }
 
+// It's the length of the shortest walk, since no step gains more than one, and some step gains one.
+pub proof fn steps_are_shortest(from: CellId, to: CellId) {
+  claim every heading in 0..6 {
+    if neighbor(from, heading) is some(next) { steps(next, to) >= steps(from, to) - 1 }
+  }
+
+  claim from == to or any heading in 0..6 {
+    neighbor(from, heading) is some(next) and steps(next, to) == steps(from, to) - 1
+  }
+}
+
 // Every cell within `reach` steps.
 pub fn around(center: CellId, reach: u8) -> List<CellId> {
   var found = List<CellId>()
