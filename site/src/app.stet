@@ -32,6 +32,10 @@ claim never uses Nurse.step except [Colony.step]
 claim never uses Forager.step except [Colony.step]
 claim never uses Colony.turn except [World.move_cut]
 
+// The comb is only thrown away, or jumbled, from the toolbar.
+claim never uses World.new except [session.shown]
+claim never uses World.upset except [Toolbar]
+
 var screen: HTMLCanvasElement? = none
 var has_gpu: Bool? = none
 
