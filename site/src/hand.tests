@@ -1,7 +1,9 @@
 import shading { vec2 }
 import ./meadow
+import ./picture/insects
 import ./picture/marks
 import ./rules/comb { Comb }
+import ./tools { Caste, Pace, Upset }
 
 fn new_world() -> World { World(vec2(1400, 940)) }
 
@@ -184,4 +186,51 @@ test "the keys can point anywhere on the comb at any zoom, and a ring shows wher
   ring = marks.all(shown, hand).last() else panic("there's no ring")
   expect (ring.center - places.center_of(cell)).length() < 0.01
   expect hand.pointer is some(at) and 0 < at.x < 1400 and 0 < at.y < 940
+}
+
+// These reach well outside the window, as a drag can.
+type Pixels = Int where -500 <= it <= 2000
+type Side = Int where 1 <= it <= 4000
+
+type Deed =
+  | choose(Tool)
+  | press(Pixels, Pixels)
+  | move(Pixels, Pixels)
+  | nudge(Offset, Offset)
+  | release
+  | leave
+  | cut(CellId, Radius)
+  | upset(Upset)
+  | follow(Caste)
+  | zoom(Percent)
+  | resize(Side, Side)
+  | wait(Pace)
+
+type Deeds = List<Deed> where it.size <= 40
+
+test "nothing that the viewer does, in any order, panics or leaves a piece stuck" (deeds: Deeds) {
+  var shown = new_world(), hand = Hand { tool: :knife }
+  for deed in deeds {
+    match deed {
+      :choose(tool) => hand.tool = tool
+      :press(x, y) => hand.press(vec2(F32(x), F32(y)), shown)
+      :move(x, y) => hand.move(vec2(F32(x), F32(y)), edit shown)
+      :nudge(x, y) => hand.nudge(vec2(F32(x), F32(y)), edit shown)
+      :release => hand.release(edit shown)
+      :leave => hand.leave()
+      :cut(center, radius) => shown.cut_out(Piece(center, radius))
+      :upset(how) => shown.upset(how)
+      :follow(caste) => shown.follow(shown.example_of(caste))
+      :zoom(amount) => shown.camera.move(Motion { x: 0.0, y: 0.0, scale: F64(amount) / 20.0 })
+      :resize(width, height) => shown.camera.window = vec2(F32(width), F32(height))
+      :wait(pace) => shown.advance(0.1, pace)
+    }
+
+    expect marks.all(shown, hand).all(mark => mark.center.length().is_finite())
+    expect insects.all(shown).all(bee => bee.pose.at.length().is_finite())
+  }
+
+  shown.put_back()
+  settle(edit shown)
+  expect shown.cut is none
 }
