@@ -11,7 +11,7 @@ import ./bees/queen { Queen }
 import ./page/panels { Panels }
 import ./page/prompt { Prompt }
 import ./page/session
-import ./page/toolbar { Toolbar, ZoomButtons }
+import ./page/toolbar { Experiments, Toolbar, ZoomButtons }
 import ./rules/hive { Hive }
 import ./world { World }
 
@@ -32,9 +32,10 @@ claim never uses Nurse.step except [Colony.step]
 claim never uses Forager.step except [Colony.step]
 claim never uses Colony.turn except [World.move_cut]
 
-// The comb is only thrown away, or jumbled, from the toolbar.
+// The comb is only thrown away, or jumbled, by the buttons for that.
 claim never uses World.new except [session.shown]
-claim never uses World.upset except [Toolbar]
+claim never uses World.upset except [session.upset]
+claim never uses session.upset except [Experiments]
 
 var screen: HTMLCanvasElement? = none
 var has_gpu: Bool? = none

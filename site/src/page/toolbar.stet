@@ -49,14 +49,18 @@ pub view Toolbar() {
         </button>
       }
     </div>
-    <div class="panel" role="group" aria-label="Experiments">
-      for upset in Upset.all {
-        <button data-tip={upset.tip} on.click={session.upset(upset)}>
-          <Icon name={upset_icon(upset)}/>
-          {upset.label}
-        </button>
-      }
-    </div>
+    <Experiments/>
+  </div>
+}
+
+pub view Experiments() {
+  <div class="panel" role="group" aria-label="Experiments">
+    for upset in Upset.all {
+      <button data-tip={upset.tip} on.click={session.upset(upset)}>
+        <Icon name={upset_icon(upset)}/>
+        {upset.label}
+      </button>
+    }
   </div>
 }
 
