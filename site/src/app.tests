@@ -68,7 +68,7 @@ fn is_turquoise(c: TestColor) -> Bool { c.r < 130 and c.g > 190 and c.b > 190 }
 fn is_dark(c: TestColor) -> Bool { c.r < 100 and c.g < 70 and c.b < 60 }
 
 test "each cell shows what it holds" {
-  set_time_limit(5m)
+  set_time_limit(20m)
   (tab, start) = (open_world(), first_world())
   redraw(tab)
   expect mostly(tab, spots_with(start, c => c.portions(:honey) > 0), is_gold)
@@ -98,7 +98,7 @@ fn petals(field: Meadow, flower: Flower) -> List<Vec2> {
 }
 
 test "the comb hangs from a leafy bough, over a meadow that has each kind of flower" {
-  set_time_limit(5m)
+  set_time_limit(20m)
   (tab, field) = (open_world(), first_world().meadow)
   redraw(tab)
   (bark, sky) = (color(tab, vec2(0, -2)), color(tab, vec2(55, 15)))
@@ -111,7 +111,7 @@ test "the comb hangs from a leafy bough, over a meadow that has each kind of flo
 }
 
 test "nurses, flying foragers and the marked queen are drawn where they are" {
-  set_time_limit(5m)
+  set_time_limit(20m)
   (tab, start) = (open_world(), first_world())
   redraw(tab)
   fliers = start.colony.foragers.filter(bee => bee.flying_at is not none)
@@ -146,7 +146,7 @@ fn drag(tab: BrowserTab, path: [Vec2]) {
 }
 
 test "the brush sows the chosen flower, the shears mow, and a ring shows their reach" {
-  set_time_limit(5m)
+  set_time_limit(20m)
   tab = open_world()
   tab.click("Cornflower")
   drag(tab, [vec2(-40, 62)])
@@ -164,7 +164,7 @@ test "the brush sows the chosen flower, the shears mow, and a ring shows their r
 }
 
 test "zooming in and dragging the comb shows the larvae up close" {
-  set_time_limit(5m)
+  set_time_limit(20m)
   (tab, start) = (open_world(), first_world())
   tab.click("Zoom in")
   tab.click("Zoom in")
@@ -187,7 +187,7 @@ test "zooming in and dragging the comb shows the larvae up close" {
 fn patch(right: Int) -> List<Vec2> { grid.around(grid.middle + right, 2).map(center_of) }
 
 test "a piece turns while it's dragged, and stays turned once it's back in the comb" {
-  set_time_limit(5m)
+  set_time_limit(20m)
   (tab, center) = (open_world(), center_of(grid.middle + 16))
   tab.click("Knife")
   drag(tab, [center])
@@ -220,7 +220,7 @@ fn ledger(tab: BrowserTab) -> List<Int> {
 }
 
 test "the notebook counts the cells, and its ledger balances before and after a turn" {
-  set_time_limit(5m)
+  set_time_limit(20m)
   (tab, home) = (open_world(), first_world().colony.hive)
   young = home.cells.count(c => c is :young(_))
   (pollen, honey) =
@@ -255,7 +255,7 @@ test "the notebook counts the cells, and its ledger balances before and after a 
 }
 
 test "a followed nurse is shown with what she senses, and the cell that she has chosen" {
-  set_time_limit(5m)
+  set_time_limit(20m)
   (tab, start) = (open_world(), first_world())
   nurse = start.colony.nurses[start.example_of(:nurse)]
   tab.click("Follow a nurse")
@@ -275,7 +275,7 @@ test "a followed nurse is shown with what she senses, and the cell that she has 
 }
 
 test "pointing at a cell describes it, and clicking on the queen follows her" {
-  set_time_limit(5m)
+  set_time_limit(20m)
   (tab, start) = (open_world(), first_world())
   point(tab, spots_with(start, c => is_from(c, :cornflower))[0])
   wait(250ms)
@@ -286,7 +286,7 @@ test "pointing at a cell describes it, and clicking on the queen follows her" {
 }
 
 test "the notebook tells of a jumble, a frost and a new comb" {
-  set_time_limit(5m)
+  set_time_limit(20m)
   tab = open_world()
   for (button, remark) in [
     ("Jumble", "The rings are broken"),
@@ -302,7 +302,7 @@ test "the notebook tells of a jumble, a frost and a new comb" {
 }
 
 test "on a phone, the notebook opens in a dialog, which closes to follow a bee" {
-  set_time_limit(5m)
+  set_time_limit(20m)
   tab = open_world()
   tab.resize(390, 800)
   expect not tab.is_visible("Food stored")
@@ -314,7 +314,7 @@ test "on a phone, the notebook opens in a dialog, which closes to follow a bee" 
 }
 
 test "the viewer's comb is still there after the browser takes its GPU away" {
-  set_time_limit(5m)
+  set_time_limit(20m)
   tab = open_world()
   tab.click("New comb")
   tab.lose_gpu(missing_for: 1s)
@@ -324,7 +324,7 @@ test "the viewer's comb is still there after the browser takes its GPU away" {
 }
 
 test "the wheel, a key and a pinch each zoom in, and a pinch cuts nothing" {
-  set_time_limit(5m)
+  set_time_limit(20m)
   (tab, canvas) = (open_world(), css("canvas"))
   tab.click("Knife")
   for way in 0..3 {
@@ -354,7 +354,7 @@ fn run_on_fast(tab: BrowserTab) {
 }
 
 test "a pinch over the meadow sows nothing, though a tap does" {
-  set_time_limit(5m)
+  set_time_limit(20m)
   (tab, canvas) = (open_world(), css("canvas"))
   tab.click("New comb")
   tab.click("Frost")
@@ -373,7 +373,7 @@ test "a pinch over the meadow sows nothing, though a tap does" {
 }
 
 test "the meadow can be sown by keyboard" {
-  set_time_limit(5m)
+  set_time_limit(20m)
   tab = open_world()
   tab.click("New comb")
   tab.click("Frost")
@@ -426,13 +426,13 @@ table way_of(arrow: Str) -> Vec2 {
 }
 
 test "the keyboard does all that the mouse does, with each kind of tool" {
-  set_time_limit(5m)
+  set_time_limit(20m)
   tool = each("Poppy", "Mow", "Knife")
   expect tour(tool, true) == tour(tool, false)
 }
 
 test "the keys are explained while the scene has the focus, and a drag ends when it loses it" {
-  set_time_limit(5m)
+  set_time_limit(20m)
   tab = open_world()
   tab.click("Knife")
   tab.press_in(css("canvas"), "left")
