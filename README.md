@@ -15,6 +15,13 @@ To run it:
     stet prove
     stet test     # the tests that look at pictures need Chromium, and take a few minutes
 
+## Open questions for the owner
+
+- **Should flowers outside the window feed the bees?** They do now. The wild meadow is laid out for the first window, so turning a phone hides two thirds of it, and mowing all that shows then leaves the bees fed. Frost reaches them all. If only those in view counted, narrowing the window could starve the colony instead.
+- **Should too much nectar starve the colony of pollen?** It does now: 224 poppies keep the pollen ring among 600 clovers, but not among 1,200, since a forager only looks at a few flowers. The notebook warns of it. She could instead search until she found pollen.
+- **Is this still "without a plan"?** The bees know a few things about the whole hive, which the next section lists, and the nursery's size and place come from those. They're also why a large piece mends slowly. Bees who knew only their own surroundings would need other habits.
+- **Should the comb and the meadow be saved?** A reload starts again, and Jumble, Frost and New comb don't ask first, and can't be undone.
+
 ## Why rings form
 
 Larvae eat three times as much honey as pollen, so around the nursery it's pollen that gets left. Nurses eat pollen on their breaks, all over the comb, so farther out it's honey that gets left. No bee is told where food belongs.
@@ -23,16 +30,17 @@ Besides what they sense nearby, bees know how many young there are, how much foo
 
 ## The rules
 
-These are **proved**. The claims in site/src/rules say what each change to a hive does, and those in bees/ and world.stet say when a bee or the viewer makes it. Those in app.stet list who may call each of a hive's methods, so a new method needs a line there.
+These are **proved**. The claims in site/src/rules say what each change to a hive does, and those in bees/ and world.stet say when a bee or the viewer makes it. Those in app.stet list who may call each of a hive's methods, so a new method needs a line there, and let only the three experiments' buttons replace or jumble the comb.
 
 - **Cells.** A cell holds one kind of content, and at most four portions of food. The comb never gets a hole, or a cell outside its outline.
-- **The young.** None is lost, except by growing up or starving, which leaves her cell empty. Unloading never buries one. The queen lays only in an empty cell that she can touch, within two steps of other young unless there are none at all.
-- **The ledger.** For honey and for pollen, what's been brought in equals what's stored, carried and eaten, and the notebook is given their true totals. Food that a comb starts with counts as brought in, and the rest comes from a flower that a forager flew to. A meal is one portion of the bee's own load, and a larva only gets the food that she's begging for.
-- **Fetching.** A bee who fetches food chooses the nearest cell that has it, within six steps of where she stands, and finds one whenever there is one. She takes from that cell alone, once she's beside it and has no load. Nothing else takes food out of a cell.
+- **The young.** None is lost, except by growing up or starving, which leaves her cell empty. Unloading never buries one. The queen lays only in an empty cell that she can touch, within two steps of other young unless there are none at all. Once she has chosen such a cell and reached it, she does lay there.
+- **The ledger.** For honey and for pollen, what's been brought in equals what's stored, carried and eaten, and the notebook is given their true totals. Food that a comb starts with counts as brought in, and the rest is gathered by a forager who's at the flower that she set out for. A meal is one portion of the bee's own load, and a larva only gets the food that she's begging for. A forager eats nothing on her way home, and nor does a nurse who's tending or fetching, until she's due a break.
+- **Fetching.** A bee who fetches food chooses the nearest cell that has it, within six steps of where she stands, and finds one whenever there is one. She takes from that cell alone, once she's beside it and has no load. Nothing else takes food out of a cell. What a nurse sets out to fetch is what a larva beside her is begging for.
+- **Walking.** A bee on the comb walks at most one step in a tick, and a count of steps is the shortest walk across the grid.
 - **Unloading.** A forager who's unloading puts all that fits in the cell that she's standing on.
 - **Rearranging.** A turn or a jumble only rearranges the cells, and leaves the bees' loads and the totals as they were. A piece lies wholly on the comb. Each sixth of a turn rotates its cells by 60 degrees, with the bees who stand on them, and changes no cell outside it.
 
-The proofs are about one tick or one turn at a time. They don't say that a bee ever sets out or arrives, or that the code never panics.
+The proofs are about one tick or one turn at a time. They don't say that a bee ever sets out or arrives, that the queen ever chooses a cell, how fast a forager flies, or that the code never panics.
 
 These are **checked at run time**, and panic if they fail: that a comb has the right outline when a hive is made from it, and that a piece fits if it has to be moved all the way to the middle. The tests try both of the page's combs, and every size of piece.
 
@@ -40,10 +48,12 @@ These are **only tested**:
 
 - Rings form on a bare comb, and mend after a turn or a jumble. The colony recovers from a famine, and from a comb that's choked with honey. These are tendencies, and are tried with one to three seeds, in a wild meadow.
 - The times to mend, which are tried on four sides of the nursery: for a radius of 14 at every angle, and for 18, 22, 25 and 28 at a half turn. Mended means that the notebook then shows at least 90% sorted for 100 days running. Some stray pollen can stay in the honey for longer. After the largest turns, the rings look whole at first, and get worse before they mend.
-- The bees use those rules sensibly: a nurse walks to her chosen cell and fetches what a larva wants, the queen lays where it's warm, and foragers bring what's in bloom, and pollen only while it's short.
-- What the claims take as given: that a count of steps is the shortest walk between two cells, which food each flower gives, and how the young age and what they beg for.
+- Sowing what the notebook asks for is enough to keep the rings for 500 days, which is tried from six meadows, with one seed.
+- The bees use those rules sensibly: a nurse walks to her chosen cell by a shortest way, the queen lays where it's warm, and foragers bring what's in bloom, and pollen only while it's short.
+- What the claims take as given: which cells are neighbors, which food each flower gives, and how the young age and what they beg for.
 - A piece is cut as large, and turned as far, as the viewer asked.
-- The brush, the camera, the notebook's other figures, and all that's drawn. The page's tests run the shaders, and look at pixels for each kind of cell, bee and flower.
+- Nothing panics, whatever order the viewer does things in.
+- The brush, the keys, the camera, the captions, the notebook's other figures, and all that's drawn. The page's tests run the shaders, and look at pixels for each kind of cell, bee and flower.
 
 It has only been run on Chromium's software GPU, so its frame rate on a real one is unknown.
 

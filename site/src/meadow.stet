@@ -42,7 +42,7 @@ fn plots_where(is_wanted: fn(PlotId) -> Bool) -> List<PlotId> {
 
 pub fn Meadow.bare() -> Meadow { Meadow { plots: List.filled(plot_count, none) } }
 
-// Drifts of wild flowers. They're all inside `area`, so that none feeds the bees from off screen.
+// Drifts of wild flowers. They're all inside `area`, so that none starts out off screen.
 pub fn Meadow.wild(area: Area) -> Meadow {
   var chosen = plots_where(plot => area.has(place_of(plot)) and is_open(plot))
   chosen.sort_by(plot => drift(plot, 1) + shading.random(plot) * 0.5)
