@@ -36,7 +36,7 @@ These are **proved**. The claims in site/src/rules say what each change to a hiv
 - **The young.** None is lost, except by growing up or starving, which leaves her cell empty. Unloading never buries one. The queen lays only in an empty cell that she can touch, within two steps of other young unless there are none at all. Once she has chosen such a cell and reached it, she does lay there.
 - **The ledger.** For honey and for pollen, what's been brought in equals what's stored, carried and eaten, and the notebook is given their true totals. Food that a comb starts with counts as brought in, and the rest is gathered by a forager who's at the flower that she set out for. A meal is one portion of the bee's own load, and a larva only gets the food that she's begging for. A forager eats nothing on her way home, and nor does a nurse who's tending or fetching, until she's due a break.
 - **Fetching.** A bee who fetches food chooses the nearest cell that has it, within six steps of where she stands, and finds one whenever there is one. She takes from that cell alone, once she's beside it and has no load. Nothing else takes food out of a cell. What a nurse sets out to fetch is what a larva beside her is begging for.
-- **Walking.** A bee on the comb walks at most one step in a tick, and a count of steps is the shortest walk across the grid.
+- **Walking.** Each move that a bee makes by herself on the comb is at most one step, and a count of steps is the shortest walk across the grid.
 - **Unloading.** A forager who's unloading puts all that fits in the cell that she's standing on.
 - **Rearranging.** A turn or a jumble only rearranges the cells, and leaves the bees' loads and the totals as they were. A piece lies wholly on the comb. Each sixth of a turn rotates its cells by 60 degrees, with the bees who stand on them, and changes no cell outside it.
 

@@ -87,6 +87,7 @@ pub fn Nurse.step(edit self, edit home: Hive, census: Census, edit rng: Rng) {
     @body.goal is some(fed) and before[fed] is :young(_) and home.cells[fed] != before[fed]
   }
 
+  claim home.eaten.honey + home.eaten.pollen <= old home.eaten.honey + old home.eaten.pollen + 1
   claim steps(stood, @body.at) <= 1
   claim @id == old @id and differs_only_at(old home.loads, home.loads, @id)
   claim home.brought_in == old home.brought_in
