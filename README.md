@@ -15,12 +15,12 @@ To run it:
     stet prove
     stet test     # the tests that look at pictures need Chromium, and take a few minutes
 
-## Open questions for the owner
+## What the owner has settled
 
-- **Should flowers outside the window feed the bees?** They do now. The wild meadow is laid out for the first window, so turning a phone hides two thirds of it, and mowing all that shows then leaves the bees fed. Frost reaches them all. If only those in view counted, narrowing the window could starve the colony instead.
-- **Should too much nectar starve the colony of pollen?** It does now: 224 poppies keep the pollen ring among 600 clovers, but not among 1,200, since a forager only looks at a few flowers. The notebook warns of it. She could instead search until she found pollen.
-- **Is this still "without a plan"?** The bees know a few things about the whole hive, which the next section lists, and the nursery's size and place come from those. They're also why a large piece mends slowly. Bees who knew only their own surroundings would need other habits.
-- **Should the comb and the meadow be saved?** A reload starts again, and Jumble, Frost and New comb don't ask first, and can't be undone.
+- **Every plant feeds the bees,** whether or not it's in the window, and stays where it is.
+- **A glut of nectar may starve the colony of pollen,** and the notebook warns of it. A forager only looks at a few flowers, so 224 poppies keep the pollen ring among 600 clovers, but not among 1,200.
+- **Bees may know the hive's warmth and its needs.** That's still "without a plan", since none knows where food belongs. So the largest pieces may mend as slowly as they do.
+- **Nothing is saved.** A reload starts again, and Jumble, Frost and New comb don't ask first.
 
 ## Why rings form
 
