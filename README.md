@@ -2,7 +2,7 @@
 
 One huge honeycomb hangs over a meadow. The queen lays near the young, foragers unload wherever there's room, and nurses take food from the nearest cell. No bee has a plan, but the comb sorts itself into a nursery that's edged with pollen and surrounded by honey. It's written in Stet, and drawn by WebGPU.
 
-- **Brush the meadow.** Sunflowers and clover give honey, and poppies and cornflowers give pollen. Each flower's food has its own color, so you can see where it ends up. Mow them, and the bees live on their stores.
+- **Brush the meadow.** Sunflowers and clover give honey, and poppies and cornflowers give pollen. Each flower's food has its own color, so you can see where it ends up. Mow them, and the bees live on their stores. The notebook counts the nectar plants and the pollen plants.
 - **Cut out a piece** with the knife, drag it around, and let go. On Fast, a piece of the size that a click cuts mends within half a minute, which is 75 days. A larger one can take up to four minutes, since it carries the nursery away, and that has to creep back.
 - **Follow a bee.** Click on one, or on one of the three habits, to see what she senses and where she's going. Point at a cell to learn what's in it.
 - **Try something drastic:** jumble every cell, send a frost, or begin with an empty comb.

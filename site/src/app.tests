@@ -11,10 +11,12 @@ import ./world { World }
 with test_tabs
 
 // Opens the page and pauses it before the first tick. In this window, a cell is ten pixels wide.
-fn open_world() -> BrowserTab {
+fn open_world() -> BrowserTab { open_window(1400, 940) }
+
+fn open_window(width: Int, height: Int) -> BrowserTab {
   tab = open_blank_tab()
   tab.add_gpu()
-  tab.resize(1400, 940)
+  tab.resize(width, height)
   tab.set_gpu_drawing(false)
   tab.visit("/")
   tab.click("Pause")
@@ -299,6 +301,27 @@ test "the notebook tells of a jumble, a frost and a new comb" {
   }
 
   expect ledger(tab) == [0, 0, 0, 0] and tab.is_visible("0% sorted")
+}
+
+// What the notebook says of the meadow. On a phone it has to be opened first.
+fn plant_counts(tab: BrowserTab) -> List<Text> {
+  wait(250ms)
+  if not tab.is_visible("Notebook") { return tab.texts(css(".plants li")) }
+  tab.click("Notebook")
+  counts = tab.texts(css("dialog .plants li"))
+  tab.click("Close")
+  counts
+}
+
+const wild_counts: List<Text> = ["336 nectar plants", "224 pollen plants"]
+const no_plants: List<Text> = ["0 nectar plants", "0 pollen plants"]
+
+test "the notebook counts the nectar plants and the pollen plants" {
+  set_time_limit(20m)
+  tab = open_window(each(390, 1280), 800)
+  expect plant_counts(tab) == wild_counts
+  tab.click("Frost")
+  expect plant_counts(tab) == no_plants
 }
 
 test "on a phone, the notebook opens in a dialog, which closes to follow a bee" {

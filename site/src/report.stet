@@ -30,6 +30,8 @@ pub table Remark | words: Str {
 pub data Report {
   day: Int,
   counts: Census,
+  nectar_plants: Int,
+  pollen_plants: Int,
   profile: List<Ring>,
   percent_sorted: Int,
   ledger: Ledger,
@@ -48,6 +50,8 @@ pub fn Report.of(bees: Colony, field: Meadow) -> Report {
   Report {
     day: bees.ticks / ticks_per_day + 1,
     counts,
+    nectar_plants: field.count(:honey),
+    pollen_plants: field.count(:pollen),
     profile: rings.measure(bees.hive.cells),
     percent_sorted,
     ledger: Ledger.of(bees.hive),

@@ -9,8 +9,8 @@ figcaption { display: flex; justify-content: space-between; margin: 1px 0 0; fon
 .pollen { color: var(--pollen); }
 .honey { color: var(--honey); }
 
-.counts { display: flex; justify-content: space-between; margin: 0; padding: 0; font-size: 12px; list-style: none; }
-.counts li { margin: 0; }
+ul { display: flex; justify-content: space-between; margin: 0; padding: 0; font-size: 12px; list-style: none; }
+li { margin: 0; }
 
 .ledger { display: grid; grid-template-columns: 1fr auto; gap: 0; margin: 0; }
 .ledger > * { margin: 0; font: inherit; color: inherit; }

@@ -11,6 +11,10 @@ pub view Notebook(notes: Report) {
     <li class="pollen"><b>{notes.counts.pollen.with_commas()}</b>" pollen"</li>
     <li class="honey"><b>{notes.counts.honey.with_commas()}</b>" honey"</li>
   </ul>
+  <ul class="plants" aria-label="Plants">
+    <li class="honey">{notes.nectar_plants.with_noun("nectar plant")}</li>
+    <li class="pollen">{notes.pollen_plants.with_noun("pollen plant")}</li>
+  </ul>
   <Accounts ledger={notes.ledger}/>
 }
 
