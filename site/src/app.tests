@@ -324,6 +324,76 @@ test "the notebook counts the nectar plants and the pollen plants" {
   expect plant_counts(tab) == no_plants
 }
 
+// Drags through these pixels of the window.
+fn stroke(tab: BrowserTab, path: [(F64, F64)]) {
+  for index, (x, y) in path {
+    tab.point_at(css("canvas"), x, y)
+    if index == 0 { tab.pointer_down() }
+  }
+
+  tab.pointer_up()
+}
+
+// Goes to and fro across all of an 800 by 390 window that's above the controls.
+fn mow_what_shows(tab: BrowserTab) {
+  stroke(
+    tab,
+    List.filled_by(32, k => (if k % 4 is 0 | 3 { 2.0 } else { 798.0 }, F64(310 - k / 2 * 16))),
+  )
+}
+
+// Ten frames a second are the fewest at which the bees keep their pace.
+fn run_days(tab: BrowserTab, days: Int) {
+  tab.set_frame_rate(10)
+  tab.click("Fast")
+  wait(400ms * days)
+  tab.click("Pause")
+  wait(250ms)
+}
+
+test "after a phone is turned, every plant can be mown, and then the colony starves" {
+  set_time_limit(20m)
+  tab = open_window(390, 800)
+  tab.resize(800, 390)
+  expect plant_counts(tab) == wild_counts
+  tab.click("Mow")
+  mow_what_shows(tab)
+
+  // The rest lie under the controls, until the comb is dragged up.
+  expect plant_counts(tab) != no_plants
+  stroke(tab, [(400.0, 150.0), (400.0, 70.0)])
+  mow_what_shows(tab)
+  expect plant_counts(tab) == no_plants
+
+  run_days(tab, 100)
+  tab.click("Notebook")
+  expect tab.texts(css("dialog .counts li"))[..2] == ["0 young", "0 pollen"]
+}
+
+test "Show all brings back the poppies that a narrowed window lost, and keys can mow them" {
+  set_time_limit(20m)
+  (tab, canvas) = (open_window(1280, 800), css("canvas"))
+  tab.click("Frost")
+  stroke(tab, [(2.0, 500.0)])
+  expect plant_counts(tab) != no_plants
+  tab.point_at(canvas, 580.0, 340.0)
+  tab.scroll_by(canvas, 0.0, -300.0)
+  tab.resize(640, 800)
+  wait(20ms)
+  expect tab.is_enabled("Zoom out")
+
+  tab.press_in("Mow", "enter")
+  tab.press_in("Show all", "enter")
+  tab.focus(canvas)
+
+  // The pointer starts in the middle, and stops short of the edge, so the view stays still.
+  for key in ["up", "up", "up", "up"] + List.filled(15, "left") { tab.press("shift+{key}") }
+  tab.key_down("space")
+  for key in ["up", "up"] { tab.press("shift+{key}") }
+  tab.key_up("space")
+  expect plant_counts(tab) == no_plants and tab.is_disabled("Show all")
+}
+
 test "on a phone, the notebook opens in a dialog, which closes to follow a bee" {
   set_time_limit(20m)
   tab = open_world()
