@@ -1,5 +1,5 @@
 import shading { vec2 }
-import ./meadow
+import ./meadow { PlotId }
 import ./picture/insects
 import ./picture/marks
 import ./rules/comb { Comb }
@@ -199,33 +199,46 @@ type Deed =
   | nudge(Offset, Offset)
   | release
   | leave
+  | sow(PlotId)
   | cut(CellId, Radius)
   | upset(Upset)
   | follow(Caste)
+  | let_her_go
   | zoom(Percent)
+  | pan(Pixels, Pixels)
   | resize(Side, Side)
   | wait(Pace)
 
 type Deeds = List<Deed> where it.size <= 40
 
+fn Hand.perform(edit self, deed: Deed, edit shown: World) {
+  match deed {
+    :choose(tool) => @tool = tool
+    :press(x, y) => @press(vec2(F32(x), F32(y)), shown)
+    :move(x, y) => @move(vec2(F32(x), F32(y)), edit shown)
+    :nudge(x, y) => @nudge(vec2(F32(x), F32(y)), edit shown)
+    :release => @release(edit shown)
+    :leave => @leave()
+    :sow(plot) => shown.brush(meadow.place_of(plot), meadow.place_of(plot), :poppy)
+    :cut(center, radius) => shown.cut_out(Piece(center, radius))
+    :upset(how) => shown.upset(how)
+    :follow(caste) => shown.follow(shown.example_of(caste))
+    :let_her_go => shown.follow(none)
+    :zoom(amount) => shown.camera.move(Motion { x: 0.0, y: 0.0, scale: F64(amount) / 20.0 })
+    :pan(x, y) => pan(edit shown, vec2(F32(x), F32(y)))
+    :resize(width, height) => shown.camera.window = vec2(F32(width), F32(height))
+    :wait(pace) => shown.advance(0.1, pace)
+  }
+}
+
+fn pan(edit shown: World, way: Vec2) {
+  shown.camera.move(Motion { x: 0.0, y: 0.0, dx: way.x, dy: way.y, pointer_count: 1 })
+}
+
 test "nothing that the viewer does, in any order, panics or leaves a piece stuck" (deeds: Deeds) {
   var shown = new_world(), hand = Hand { tool: :knife }
   for deed in deeds {
-    match deed {
-      :choose(tool) => hand.tool = tool
-      :press(x, y) => hand.press(vec2(F32(x), F32(y)), shown)
-      :move(x, y) => hand.move(vec2(F32(x), F32(y)), edit shown)
-      :nudge(x, y) => hand.nudge(vec2(F32(x), F32(y)), edit shown)
-      :release => hand.release(edit shown)
-      :leave => hand.leave()
-      :cut(center, radius) => shown.cut_out(Piece(center, radius))
-      :upset(how) => shown.upset(how)
-      :follow(caste) => shown.follow(shown.example_of(caste))
-      :zoom(amount) => shown.camera.move(Motion { x: 0.0, y: 0.0, scale: F64(amount) / 20.0 })
-      :resize(width, height) => shown.camera.window = vec2(F32(width), F32(height))
-      :wait(pace) => shown.advance(0.1, pace)
-    }
-
+    hand.perform(deed, edit shown)
     expect marks.all(shown, hand).all(mark => mark.center.length().is_finite())
     expect insects.all(shown).all(bee => bee.pose.at.length().is_finite())
   }
@@ -233,4 +246,49 @@ test "nothing that the viewer does, in any order, panics or leaves a piece stuck
   shown.put_back()
   settle(edit shown)
   expect shown.cut is none
+}
+
+// Whether every cell and every plant is in the window.
+fn is_all_in_window(shown: World) -> Bool {
+  window = places.Area { top_left: Vec2.zero(), bottom_right: shown.camera.window }
+  cells = grid.around(grid.middle, 60).filter(comb.is_in_outline).map(places.center_of)
+  plants = shown.meadow.planted.map(meadow.place_of)
+  (cells + plants).all(at => window.has(shown.camera.to_window(at)))
+}
+
+test "Show all takes in everything, and so does a new window unless the viewer has zoomed in" (
+  deeds: Deeds,
+  width: Side,
+  height: Side,
+) {
+  var shown = new_world(), hand = Hand { tool: :poppy }
+  for deed in deeds + [:resize(width, height), :zoom(0)] {
+    scale = shown.camera.zoom.scale
+    hand.perform(deed, edit shown)
+    if deed is :zoom(0) or (deed is :resize(_, _) and scale == 1.0) {
+      expect is_all_in_window(shown)
+    }
+
+    if deed is :resize(_, _) and scale > 1.01 { expect shown.camera.zoom.scale > 1.0 }
+  }
+}
+
+test "after Show all, any plant can be dragged to the middle, clear of the panels, and mown" (
+  deeds: Deeds,
+  plot: PlotId,
+) {
+  var shown = new_world(), hand = Hand { tool: :poppy }
+  for deed in deeds + [:sow(plot), :zoom(0), :zoom(each(20, 100))] {
+    hand.perform(deed, edit shown)
+  }
+
+  if shown.meadow.plots[plot] is none { return }  // It's behind the comb.
+
+  middle = shown.camera.window / 2
+  pan(edit shown, middle - shown.camera.to_window(meadow.place_of(plot)))
+  expect (shown.camera.to_window(meadow.place_of(plot)) - middle).length() < 1
+
+  hand = Hand { tool: :shears }
+  hand.drag(edit shown, [meadow.place_of(plot)])
+  expect shown.meadow.plots[plot] is none
 }
