@@ -6,7 +6,8 @@ One huge honeycomb hangs over a meadow. The queen lays near the young, foragers 
 - **Cut out a piece** with the knife, drag it around, and let go. On Fast, a piece of the size that a click cuts mends within half a minute, which is 75 days. A larger one can take up to four minutes, since it carries the nursery away, and that has to creep back.
 - **Follow a bee.** Click on one, or on one of the three habits, to see what she senses and where she's going. Point at a cell to learn what's in it.
 - **Try something drastic:** jumble every cell, send a frost, or begin with an empty comb.
-- **Zoom** by wheel, pinch or buttons. Drag the comb to look around, unless you're holding the knife.
+- **Zoom** by wheel, pinch or buttons. Drag the comb or the sky to look around, or with the knife in hand, the meadow or the sky. That works at any zoom, and brings flowers out from under the panels.
+- **Show all** takes in the whole comb and every plant. So does a change in the window's size, unless you've zoomed in, when the view stays on the same spot. Brushing never changes the zoom, so what you sow past the window's edge comes into view once you pan or zoom out.
 - **By keyboard,** Tab to the scene. The arrows move a pointer, faster with Shift, and move the view at its edge. Space clicks, or drags while it's held, and +, - and 0 zoom.
 
 To run it:

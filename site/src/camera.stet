@@ -1,50 +1,139 @@
 // Which part of the scene the window shows.
-import shading { Camera2d, Vec2, vec2 }
+import shading { Camera2d, Vec2, abs, vec2 }
 import extra/gestures { Motion }
 import extra/zoomable/zoom { Extent, Zoom }
+import ./meadow { Meadow }
 import ./places { Area }
 
-// The comb with its bough and a strip of meadow, which any window has room for.
+// The comb with its bough and a strip of meadow, which any window has room for. Its size is
+// measured down from `top`, and equally to each side of the comb.
 const essentials = vec2(86, 94)
+const top: F32 = -9
 
-pub const most_zoom = 12.0
+// A plant that the view widens for gets this much room, so that its whole head shows.
+const plant_room: F32 = 2.5
 
-// `window` is its size in CSS pixels. The zoom glides to `wanted_scale`, unless the viewer takes
-// over.
-pub data Camera { window: Vec2, zoom: Zoom = Zoom(), wanted_scale: F64? = none }
+// These are how many times larger the comb is than at home.
+const most_zoom = 12.0
+const close_up_zoom = 4.0
 
-// All that shows when the viewer isn't zoomed in.
-pub fn Camera.whole(self) -> Area {
-  size = @window * max(essentials.x / @window.x, essentials.y / @window.y)
-  top_left = vec2(size.x / -2, -9 - (size.y - essentials.y) * 0.15)
+// Where the zoom glides to, until the viewer takes over.
+pub type Aim = close_up | all_the_way_out
+
+// `window` is its size in CSS pixels. `must_show` is the essentials, widened to hold the plants
+// that there were when the view last took everything in. It lags behind the meadow so that
+// brushing never changes the zoom.
+pub type Camera {
+  pub readonly window: Vec2,
+  pub readonly zoom: Zoom = Zoom(),
+  pub aim: Aim? = none,
+  must_show: Vec2 = essentials,
+}
+
+pub fn Camera.new(window: Vec2) -> Camera { Camera { window } }
+
+// What a page that was opened in this window would show.
+pub fn Camera.home(self) -> Area { @frame(essentials) }
+
+// All that shows when the viewer hasn't zoomed in or panned. It has all of home's meadow.
+fn Camera.whole(self) -> Area { @frame(@must_show) }
+
+fn Camera.frame(self, needed: Vec2) -> Area {
+  size = @window * max(needed.x / @window.x, needed.y / @window.y)
+  top_left = vec2(size.x / -2, top - (size.y - needed.y) * 0.15)
   Area { top_left, bottom_right: top_left + size }
 }
 
+// The zoom's scale at which the comb is as large as at home.
+fn Camera.home_scale(self) -> F64 { F64(@whole().size().x / @home().size().x) }
+
 pub fn Camera.view(self) -> Camera2d {
   whole = @whole()
-  whole_size = whole.bottom_right - whole.top_left
-  size = whole_size / F32(@zoom.scale)
-  center = whole.top_left + whole_size * vec2(F32(@zoom.x), F32(@zoom.y))
+  size = whole.size() / F32(@zoom.scale)
+  center = whole.top_left + whole.size() * vec2(F32(@zoom.x), F32(@zoom.y))
   Camera2d { top_left: center - size / 2, size }
 }
 
-pub fn Camera.move(edit self, motion: Motion) {
-  @wanted_scale = none
-  @apply(motion)
+pub fn Camera.can_zoom_in(self) -> Bool { @zoom.scale < most_zoom * @home_scale() }
+
+// Whether the viewer has zoomed in or panned, or has sown beyond the window's edge.
+pub fn Camera.can_zoom_out(self, field: Meadow) -> Bool {
+  whole = @whole()
+  @zoom != Zoom() or field.heads().any(at => not whole.has(at))
 }
 
-// Eases toward the wanted scale, and toward having `subject` in the middle of the window.
+// A viewer who has zoomed in stays zoomed in, on the same spot. Any other is shown everything.
+pub fn Camera.resize(edit self, window: Vec2, field: Meadow) {
+  (center, old_scale, old_home_scale) = (@to_scene(@window / 2), @zoom.scale, @home_scale())
+  @window = window
+  (@must_show, @zoom) = (@room_for(field), Zoom())
+  if not is_zoomed_in(old_scale) { return }
+
+  same_size = old_scale / old_home_scale * @home_scale()
+  at = (center - @whole().top_left) / @whole().size()
+  scale = if is_zoomed_in(same_size) { same_size } else { old_scale }
+  @zoom = Zoom(scale, F64(at.x), F64(at.y))
+}
+
+// Turning the wheel in and out again can leave a rounding error.
+fn is_zoomed_in(scale: F64) -> Bool { scale > 1.001 }
+
+// The size that holds the essentials and every plant.
+fn Camera.room_for(self, field: Meadow) -> Vec2 {
+  home = @home()
+  var needed = essentials
+  for at in field.heads() {
+    if home.has(at) { continue }
+    needed = needed.max(vec2(2 * (abs(at.x) + plant_room), at.y + plant_room - top))
+  }
+
+  needed
+}
+
+// A drag, a pinch or an arrow key can bring any spot to the middle of the window, and so out from
+// under a panel. Zooming out by wheel, key or button leads back to the view of everything.
+pub fn Camera.move(edit self, motion: Motion, field: Meadow) {
+  @aim = none
+  if motion.scale >= 1.0 or motion.pointer_count > 0 {
+    @apply(motion, kept_full: vec2(1, 1))
+    return
+  }
+
+  @apply(motion, kept_full: @window)
+  if is_zoomed_in(@zoom.scale) { return }
+
+  // Show all is a scale of 0. Only that closes in again where the far plants have been mown.
+  needed = @room_for(field)
+  (@must_show, @zoom) = (if motion.scale == 0.0 { needed } else { needed.max(@must_show) }, Zoom())
+}
+
+// Eases toward its aim, and toward having `subject` in the middle of the window.
 pub fn Camera.glide(edit self, subject: Vec2?, seconds: F64) {
-  if subject is none and @wanted_scale is none { return }
+  if subject is none and @aim is none { return }
+  wanted_scale = match @aim {
+    some(:close_up) => close_up_zoom * @home_scale()
+    // It aims a little past all the way out, so that it gets there.
+    some(:all_the_way_out) => 0.98
+    none => @zoom.scale
+  }
+
   share = 1.0 - (seconds * -3.0).exp()
   from = subject.map(at => @to_window(at)) else (@window / 2)
   shift = (@window / 2 - from) * F32(share)
-  scale = ((@wanted_scale else @zoom.scale) / @zoom.scale).pow(share)
-  @apply(Motion { x: from.x + shift.x, y: from.y + shift.y, dx: shift.x, dy: shift.y, scale })
+  scale = (wanted_scale / @zoom.scale).pow(share)
+  motion = Motion { x: from.x + shift.x, y: from.y + shift.y, dx: shift.x, dy: shift.y, scale }
+  @apply(motion, kept_full: @window)
 }
 
-fn Camera.apply(edit self, motion: Motion) {
-  @zoom.follow(motion, Extent(@window.x, @window.x), Extent(@window.y, @window.y), most_zoom)
+// `kept_full` is the size of the part in the middle of the window that has to stay within `whole`.
+fn Camera.apply(edit self, motion: Motion, kept_full: Vec2) {
+  corner = (@window - kept_full) / 2
+  @zoom.follow(
+    Motion { ..motion, x: motion.x - F64(corner.x), y: motion.y - F64(corner.y) },
+    Extent(kept_full.x, @window.x),
+    Extent(kept_full.y, @window.y),
+    most_zoom * @home_scale(),
+  )
 }
 
 pub fn Camera.to_window(self, at: Vec2) -> Vec2 { (at - @view().top_left) / @view().size * @window }

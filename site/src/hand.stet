@@ -68,13 +68,15 @@ pub fn Hand.move(edit self, in_window: Vec2, edit shown: World) {
 }
 
 // Moves the pointer by some cells, for someone who has only keys. It starts in the middle of the
-// window, and at an edge it moves the view instead.
+// window, and at an edge it moves the view instead. It drags the view as a mouse does.
 pub fn Hand.nudge(edit self, cells: Vec2, edit shown: World) {
   window = shown.camera.window
-  wanted = (@pointer else (window / 2)) + cells * window / shown.camera.view().size
+  step = cells * window / shown.camera.view().size
+  wanted = (@pointer else (window / 2)) + step
   at = wanted.min(window - margin).max(Vec2.zero() + margin)
-  if at != wanted {
-    shown.camera.move(Motion { x: at.x, y: at.y, dx: at.x - wanted.x, dy: at.y - wanted.y })
+  shift = if @grip == :panning { step } else { at - wanted }
+  if shift != Vec2.zero() {
+    shown.move_camera(Motion { x: at.x, y: at.y, dx: shift.x, dy: shift.y })
   }
 
   @move(at, edit shown)

@@ -180,7 +180,7 @@ test "after any drag, a piece settles as near as it can to how it looked" (
 
 test "the keys can point anywhere on the comb at any zoom, and a ring shows where" (cell: CellId) {
   var shown = new_world(), hand = Hand { tool: :poppy }
-  shown.camera.move(Motion { x: 700.0, y: 470.0, scale: each(1.0, 12.0) })
+  shown.move_camera(Motion { x: 700.0, y: 470.0, scale: each(1.0, 12.0) })
   way = places.center_of(cell) - vec2(0, 38)
   for _ in 0..20 { hand.nudge(way / 20, edit shown) }
   ring = marks.all(shown, hand).last() else panic("there's no ring")
@@ -224,15 +224,15 @@ fn Hand.perform(edit self, deed: Deed, edit shown: World) {
     :upset(how) => shown.upset(how)
     :follow(caste) => shown.follow(shown.example_of(caste))
     :let_her_go => shown.follow(none)
-    :zoom(amount) => shown.camera.move(Motion { x: 0.0, y: 0.0, scale: F64(amount) / 20.0 })
+    :zoom(amount) => shown.move_camera(Motion { x: 0.0, y: 0.0, scale: F64(amount) / 20.0 })
     :pan(x, y) => pan(edit shown, vec2(F32(x), F32(y)))
-    :resize(width, height) => shown.camera.window = vec2(F32(width), F32(height))
+    :resize(width, height) => shown.resize(vec2(F32(width), F32(height)))
     :wait(pace) => shown.advance(0.1, pace)
   }
 }
 
 fn pan(edit shown: World, way: Vec2) {
-  shown.camera.move(Motion { x: 0.0, y: 0.0, dx: way.x, dy: way.y, pointer_count: 1 })
+  shown.move_camera(Motion { x: 0.0, y: 0.0, dx: way.x, dy: way.y, pointer_count: 1 })
 }
 
 test "nothing that the viewer does, in any order, panics or leaves a piece stuck" (deeds: Deeds) {

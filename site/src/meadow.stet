@@ -85,6 +85,9 @@ pub fn Meadow.paint(edit self, at: Vec2, radius: F32, flower: Flower?, seconds: 
 
 fn Meadow.list_plants(edit self) { @planted = plots_where(plot => @plots[plot] is not none) }
 
+// Where the head of each plant is.
+pub fn Meadow.heads(self) -> List<Vec2> { @planted.map(place_of) }
+
 pub fn Meadow.count(self, kind: Food) -> Int {
   @planted.count(plot => @plots[plot]?.flower.food == kind)
 }

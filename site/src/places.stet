@@ -9,6 +9,8 @@ pub const horizon: F32 = 31
 
 pub data Area { top_left: Vec2, bottom_right: Vec2 }
 
+pub fn Area.size(self) -> Vec2 { @bottom_right - @top_left }
+
 pub fn Area.has(self, at: Vec2) -> Bool {
   @top_left.x <= at.x <= @bottom_right.x and @top_left.y <= at.y <= @bottom_right.y
 }

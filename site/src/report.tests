@@ -79,6 +79,6 @@ test "whatever was in the meadow, sowing what the notebook asks for is enough to
 }
 
 test "the notebook asks for nothing more in the wild meadow of any window" {
-  lens = Camera { window: each(vec2(860, 940), vec2(390, 844), vec2(2560, 900)) }
-  expect Report.of(Colony(opening.cells(), 1), Meadow.wild(lens.whole())).remark == :sorted
+  lens = Camera(each(vec2(860, 940), vec2(390, 844), vec2(2560, 900)))
+  expect Report.of(Colony(opening.cells(), 1), Meadow.wild(lens.home())).remark == :sorted
 }

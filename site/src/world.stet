@@ -1,5 +1,6 @@
 // The colony, its meadow and the viewer, moved on by the time between frames.
 import shading { Vec2 }
+import extra/gestures { Motion }
 import ./bees/colony { Colony, nurse_count, ticks_per_day }
 import ./bees/walker { Walker }
 import ./camera { Camera }
@@ -20,7 +21,7 @@ pub const queen_id = worker_count
 pub type World {
   pub readonly colony: Colony,
   pub readonly meadow: Meadow,
-  pub camera: Camera,
+  pub readonly camera: Camera,
   figures: List<Figure>,
   pub readonly cut: Cut? = none,
   pub readonly followed: Int? = none,
@@ -30,11 +31,11 @@ pub type World {
 
 // The bees get a head start, so that the first picture finds them in the middle of their errands.
 pub fn World.new(window: Vec2) -> World {
-  lens = Camera { window }
+  lens = Camera(window)
   bees = Colony(opening.cells(), 1)
   var started = World {
     colony: bees,
-    meadow: Meadow.wild(lens.whole()),
+    meadow: Meadow.wild(lens.home()),
     camera: lens,
     figures: figures_of(bees),
   }
@@ -97,11 +98,17 @@ pub fn World.upset(edit self, how: Upset) {
     :frost => @meadow = Meadow.bare()
     :new_comb => {
       @colony = Colony(comb.bare(), @colony.ticks)
-      @meadow = Meadow.wild(@camera.whole())
+      @meadow = Meadow.wild(@camera.home())
       (@figures, @cut) = (figures_of(@colony), none)
     }
   }
 }
+
+// ## The view
+
+pub fn World.resize(edit self, window: Vec2) { @camera.resize(window, @meadow) }
+
+pub fn World.move_camera(edit self, motion: Motion) { @camera.move(motion, @meadow) }
 
 // ## The knife
 
@@ -137,10 +144,10 @@ fn World.move_cut(edit self, seconds: F32) {
 
 // ## Following a bee
 
-// Zooms in on a bee, or back out. It aims a little past all the way out, so that it gets there.
+// Zooms in on a bee, or back out.
 pub fn World.follow(edit self, bee: Int?) {
   @followed = bee
-  @camera.wanted_scale = if bee is none { 0.98 } else { 4.0 }
+  @camera.aim = if bee is none { :all_the_way_out } else { :close_up }
 }
 
 // A bee who's about to show her caste's habit.

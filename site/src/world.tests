@@ -1,4 +1,5 @@
 import shading { vec2 }
+import ./places
 import ./rules/grid { middle }
 
 fn new_world() -> World { World(vec2(1400, 940)) }
@@ -43,4 +44,86 @@ test "a new comb has no piece out of it" {
   shown.cut_out(Piece(middle, 14))
   shown.upset(:new_comb)
   expect shown.cut is none and shown.colony.hive.cells == comb.bare()
+}
+
+fn is_in_window(shown: World, at: Vec2) -> Bool {
+  places.Area { top_left: Vec2.zero(), bottom_right: shown.camera.window }.has(
+    shown.camera.to_window(at)
+  )
+}
+
+fn zoom(edit shown: World, scale: F64) { shown.move_camera(Motion { x: 300.0, y: 200.0, scale }) }
+
+test "a phone that's turned shows all 560 plants, and turning it back puts each where it was" {
+  var shown = World(vec2(390, 800))
+  before = copy shown
+  shown.resize(vec2(800, 390))
+  expect shown.meadow.heads().count(at => is_in_window(shown, at)) == 560
+  expect is_in_window(shown, vec2(-40, -3)) and is_in_window(shown, vec2(40, 63))
+  expect not shown.camera.can_zoom_out(shown.meadow)
+
+  shown.resize(vec2(390, 800))
+  expect shown.camera.view() == before.camera.view() and shown.meadow == before.meadow
+}
+
+test "the page opens with the comb as large as the window allows, and Show all returns to that" {
+  (window, cell_pixels) = each((vec2(1280, 800), F32(800) / 94), (vec2(390, 800), F32(390) / 86))
+  var shown = World(window)
+  opening_view = shown.camera.view()
+  expect (window.x / opening_view.size.x - cell_pixels).abs() < 0.001
+  zoom(edit shown, 3.0)
+  zoom(edit shown, 0.0)
+  expect shown.camera.view() == opening_view
+}
+
+test "a viewer who has zoomed in on the queen still has her, as close, in a narrower window" {
+  var shown = World(vec2(1280, 800))
+  queen = shown.pose(queen_id).at
+  at = shown.camera.to_window(queen)
+  shown.move_camera(Motion { x: at.x, y: at.y, scale: 4.0 })
+  center = shown.camera.to_scene(vec2(640, 400))
+  shown.resize(vec2(640, 800))
+  expect (shown.camera.to_scene(vec2(320, 400)) - center).length() < 0.01
+  expect (shown.camera.view().size.x - 21.5).abs() < 0.01 and is_in_window(shown, queen)
+}
+
+test "sowing past the window's edge leaves the view alone, until the viewer zooms out" {
+  var shown = World(vec2(1280, 800))
+  shown.follow(none)
+  shown.brush(vec2(-75, 50), vec2(-75, 50), :poppy)
+  shown.advance(0.1, :paused)
+  expect shown.camera.view() == World(vec2(1280, 800)).camera.view()
+  expect shown.camera.can_zoom_out(shown.meadow)
+
+  zoom(edit shown, each(0.0, 0.5, 0.95))
+  expect shown.meadow.heads().all(at => is_in_window(shown, at))
+  expect not shown.camera.can_zoom_out(shown.meadow)
+}
+
+test "once the far plants are gone, Show all closes in again, but zooming out doesn't" {
+  var shown = World(vec2(390, 800))
+  shown.resize(vec2(800, 390))
+  wide = shown.camera.view()
+  shown.upset(:frost)
+  zoom(edit shown, 0.5)
+  expect shown.camera.view() == wide
+  zoom(edit shown, 0.0)
+  expect shown.camera.view() == World(vec2(800, 390)).camera.view()
+}
+
+test "a widened view still zooms in as close on a bee, or by hand" {
+  var shown = World(vec2(390, 800))
+  shown.resize(vec2(800, 390))
+  shown.follow(queen_id)
+  for _ in 0..60 { shown.advance(0.1, :paused) }
+  expect (shown.camera.view().size.y - 23.5).abs() < 0.01 and shown.camera.can_zoom_in()
+  zoom(edit shown, 99.0)
+  expect (shown.camera.view().size.y * 12 - 94).abs() < 0.01 and not shown.camera.can_zoom_in()
+}
+
+test "a wheel that's turned in and back out doesn't count as zoomed in" {
+  var shown = World(vec2(390, 800))
+  for scale in [1.1, 1.1, 1.0 / 1.1, 1.0 / 1.1] { zoom(edit shown, scale) }
+  shown.resize(vec2(800, 390))
+  expect shown.meadow.heads().all(at => is_in_window(shown, at))
 }

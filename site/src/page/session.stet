@@ -13,7 +13,8 @@ import ../tools { Caste, Pace, Tool, Upset }
 import ../world { World }
 
 pub var pace = Pace.normal
-pub var magnification = 1.0
+pub var can_zoom_in = true
+pub var can_zoom_out = false
 pub var is_holding_piece = false
 pub var bee_caption: Text? = none
 pub var cell_caption: Text? = none
@@ -44,9 +45,15 @@ fn window_size() -> Vec2 {
 }
 
 pub fn show_frame(canvas: HTMLCanvasElement, seconds: F64) {
-  @shown.camera.window = window_size()
+  if window_size() != @shown.camera.window {
+    // The pointer is now over some other place, so a stroke mustn't go on from there.
+    @viewer.leave()
+    @shown.resize(window_size())
+  }
+
   @shown.advance(seconds, @pace)
-  @magnification = @shown.camera.zoom.scale
+  @can_zoom_in = @shown.camera.can_zoom_in()
+  @can_zoom_out = @shown.camera.can_zoom_out(@shown.meadow)
   @is_holding_piece = @shown.cut?.is_held == true
   scene.draw(@shown, @viewer, canvas)
 }
@@ -112,7 +119,7 @@ pub fn leave(event: PointerEvent) {
   @viewer.leave()
 }
 
-pub fn move_camera(motion: Motion) { @shown.camera.move(motion) }
+pub fn move_camera(motion: Motion) { @shown.move_camera(motion) }
 
 pub fn magnify(scale: F64) {
   middle = @shown.camera.window / 2

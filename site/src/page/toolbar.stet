@@ -1,6 +1,5 @@
 import icons { Drawing, Icon }
 import extra/zoomable/buttons { Buttons }
-import ../camera { most_zoom }
 import ../tools { Pace, Tool, Upset }
 import ./session
 
@@ -67,8 +66,8 @@ pub view Experiments() {
 pub view ZoomButtons() {
   <div class="zoom">
     <Buttons
-      can_zoom_in={session.magnification < most_zoom}
-      can_zoom_out={session.magnification > 1.0}
+      can_zoom_in={session.can_zoom_in}
+      can_zoom_out={session.can_zoom_out}
       on.zoom={session.magnify(value)}
     />
   </div>
