@@ -40,6 +40,7 @@ These are **proved**. The claims in site/src/rules say what each change to a hiv
 - **Walking.** Each move that a bee makes by herself on the comb is at most one step, and a count of steps is the shortest walk across the grid.
 - **Unloading.** A forager who's unloading puts all that fits in the cell that she's standing on.
 - **Rearranging.** A turn or a jumble only rearranges the cells, and leaves the bees' loads and the totals as they were. A piece lies wholly on the comb. Each sixth of a turn rotates its cells by 60 degrees, with the bees who stand on them, and changes no cell outside it.
+- **The view.** Resizing, zooming, panning and choosing a bee to follow change no plant and no cell. Sowing and mowing change only the meadow, so never the zoom.
 
 The proofs are about one tick or one turn at a time. They don't say that a bee ever sets out or arrives, that the queen ever chooses a cell, how fast a forager flies, or that the code never panics.
 
@@ -53,6 +54,7 @@ These are **only tested**:
 - The bees use those rules sensibly: a nurse walks to her chosen cell by a shortest way, the queen lays where it's warm, and foragers bring what's in bloom, and pollen only while it's short.
 - What the claims take as given: which cells are neighbors, which food each flower gives, and how the young age and what they beg for.
 - A piece is cut as large, and turned as far, as the viewer asked.
+- Show all, or a new window, takes in every cell and plant, and any plant can then be dragged to the middle and mown. That's tried after random sessions, in windows of up to 4,000 pixels each way.
 - Nothing panics, whatever order the viewer does things in.
 - The brush, the keys, the camera, the captions, the notebook's other figures, and all that's drawn. The page's tests run the shaders, and look at pixels for each kind of cell, bee and flower.
 

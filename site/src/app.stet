@@ -8,6 +8,8 @@ import ./bees/colony { Colony }
 import ./bees/forager { Forager }
 import ./bees/nurse { Nurse }
 import ./bees/queen { Queen }
+import ./hand { Hand }
+import ./meadow { Meadow }
 import ./page/panels { Panels }
 import ./page/prompt { Prompt }
 import ./page/session
@@ -36,6 +38,12 @@ claim never uses Colony.turn except [World.move_cut]
 claim never uses World.new except [session.shown]
 claim never uses World.upset except [session.upset]
 claim never uses session.upset except [Experiments]
+
+// Plants are only sown or killed by the viewer's brush, or by those buttons.
+claim never uses Meadow.paint except [World.brush]
+claim never uses Meadow.wild except [World.new, World.upset]
+claim never uses Meadow.bare except [World.new, World.upset]
+claim never uses World.brush except [Hand.move, Hand.release]
 
 var screen: HTMLCanvasElement? = none
 var has_gpu: Bool? = none

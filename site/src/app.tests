@@ -394,6 +394,19 @@ test "Show all brings back the poppies that a narrowed window lost, and keys can
   expect plant_counts(tab) == no_plants and tab.is_disabled("Show all")
 }
 
+test "a window that changes size in the middle of a press mows nothing" {
+  set_time_limit(20m)
+  tab = open_window(390, 800)
+  tab.click("Mow")
+  tab.point_at(css("canvas"), 300.0, 500.0)
+  tab.pointer_down()
+  tab.resize(800, 700)
+  wait(20ms)
+  tab.point_at(css("canvas"), 450.0, 500.0)
+  tab.pointer_up()
+  expect plant_counts(tab) == wild_counts
+}
+
 test "on a phone, the notebook opens in a dialog, which closes to follow a bee" {
   set_time_limit(20m)
   tab = open_world()

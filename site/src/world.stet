@@ -83,6 +83,8 @@ fn World.tick(edit self) {
 
 // Sows along a line, or mows if `flower` is none.
 pub fn World.brush(edit self, from: Vec2, to: Vec2, flower: Flower?) {
+  claim identical(self, World { ..old self, meadow: @meadow })
+
   dabs = ((to - from).length() * 2 / brush_radius).ceil().to_int_clamped(1, 200)
   for dab in 0..=dabs {
     @meadow.paint(from.mix(to, F32(dab) / F32(dabs)), brush_radius, flower, seconds: F32(@seconds))
@@ -106,9 +108,17 @@ pub fn World.upset(edit self, how: Upset) {
 
 // ## The view
 
-pub fn World.resize(edit self, window: Vec2) { @camera.resize(window, @meadow) }
+pub fn World.resize(edit self, window: Vec2) {
+  claim identical(self, World { ..old self, camera: @camera })
 
-pub fn World.move_camera(edit self, motion: Motion) { @camera.move(motion, @meadow) }
+  @camera.resize(window, @meadow)
+}
+
+pub fn World.move_camera(edit self, motion: Motion) {
+  claim identical(self, World { ..old self, camera: @camera })
+
+  @camera.move(motion, @meadow)
+}
 
 // ## The knife
 
@@ -146,6 +156,8 @@ fn World.move_cut(edit self, seconds: F32) {
 
 // Zooms in on a bee, or back out.
 pub fn World.follow(edit self, bee: Int?) {
+  claim identical(self, World { ..old self, camera: @camera, followed: bee })
+
   @followed = bee
   @camera.aim = if bee is none { :all_the_way_out } else { :close_up }
 }
