@@ -65,6 +65,7 @@ fn is_red(c: TestColor) -> Bool { c.r > 160 and c.g < 85 and c.b < 85 }
 fn is_violet(c: TestColor) -> Bool { c.b > 160 and c.g < 130 }
 fn is_tan(c: TestColor) -> Bool { c.r > 140 and c.r > c.g > c.b > 55 and c.g > 100 }
 fn is_white(c: TestColor) -> Bool { c.r > 165 and c.g > 150 and c.b > 130 }
+fn is_bark(c: TestColor) -> Bool { 140 > c.r > c.g > c.b }
 fn is_green(c: TestColor) -> Bool { c.g > c.r and c.g > c.b }
 fn is_turquoise(c: TestColor) -> Bool { c.r < 130 and c.g > 190 and c.b > 190 }
 fn is_dark(c: TestColor) -> Bool { c.r < 100 and c.g < 70 and c.b < 60 }
@@ -104,7 +105,7 @@ test "the comb hangs from a leafy bough, over a meadow that has each kind of flo
   (tab, field) = (open_world(), first_world().meadow)
   redraw(tab)
   (bark, sky) = (color(tab, vec2(0, -2)), color(tab, vec2(55, 15)))
-  expect 140 > bark.r > bark.g > bark.b and sky.b > sky.r
+  expect is_bark(bark) and sky.b > sky.r
   expect mostly(tab, List.filled_by(12, k => vec2(F32(k) * 9 - 50, -7)), is_green)
   expect mostly(tab, petals(field, :sunflower), is_gold)
   expect mostly(tab, petals(field, :clover), is_white)
@@ -368,6 +369,22 @@ test "after a phone is turned, every plant can be mown, and then the colony star
   run_days(tab, 100)
   tab.click("Notebook")
   expect tab.texts(css("dialog .counts li"))[..2] == ["0 young", "0 pollen"]
+}
+
+test "the bough, its leaves and the grass reach both ends of a phone that's been turned" {
+  set_time_limit(20m)
+  tab = open_window(390, 800)
+  tab.resize(800, 390)
+  wait(20ms)
+  redraw(tab)
+  for left in [2.0, 740.0] {
+    row = List.filled_by(12, k => left + F64(k) * 5.0)
+    expect row.count(x => is_green(tab.color_at(css("canvas"), x, 1.0))) >= 6
+    expect row.all(x => is_green(tab.color_at(css("canvas"), x, 388.0)))
+
+    // The bough bends, so it's looked for at a few heights.
+    expect row.all(x => [8.0, 13.0, 18.0].any(y => is_bark(tab.color_at(css("canvas"), x, y))))
+  }
 }
 
 test "Show all brings back the poppies that a narrowed window lost, and keys can mow them" {

@@ -1,7 +1,8 @@
 // The bough that the comb hangs from, and its leaves.
 import graphics { Fragment }
 import shading {
-  Quad, Rgba, Vec2, abs, direction, fract, noise, random, saturate, sin, smoothstep, srgb, vec2,
+  Camera2d, Quad, Rgba, Vec2, abs, direction, fract, noise, random, saturate, sin, smoothstep, srgb,
+  vec2,
 }
 import ./ink { Ink, billow }
 import ./landscape { breeze }
@@ -12,8 +13,15 @@ const honey_glow = srgb(0xb8660e)
 const shaded_leaf = srgb(0x0f3a2a)
 const sunlit_leaf = srgb(0x7fae3c)
 
-// A strip that's wider than any window.
-pub const strip = Quad { center: vec2(0, -4), across: vec2(999, 0), down: vec2(0, 9) }
+// The leaves are laid out a stretch at a time, and none is longer than `longest_leaf`.
+const stretch_width: F32 = 260
+const leaves_per_stretch = 1300
+const longest_leaf: F32 = 6
+
+// The strip of the view that the bough crosses.
+pub fn strip(lens: Camera2d) -> Quad {
+  Quad.rectangle(vec2(lens.top_left.x + lens.size.x / 2, -4), vec2(lens.size.x, 18), 0)
+}
 
 // The height of the bough's center line, which is level where the comb is.
 fn spine(x: F32) -> F32 {
@@ -32,16 +40,29 @@ pub fn bark_at(at: Vec2, pen: Ink) -> Rgba {
 // `span` goes from the stalk to the tip, and `light` runs from 0 to 1.
 pub data Leaf { stalk: Vec2, span: Vec2, light: F32 }
 
-pub fn leaves(seconds: F32) -> List<Leaf> {
-  count = 1300
-  List.filled_by(count, index => {
-    x = random(index * 4) * 260 - 130
-    thickness = 7 + noise(vec2(x * 0.09, 3)) * 20
-    stalk = vec2(x, spine(x) + (0.28 - random(index * 4 + 1)) * thickness)
-    angle = random(index * 4 + 2) * 3.6 - 0.2 - breeze(stalk, seconds) * 0.13
-    light = (F32(index) / F32(count) * random(index * 4 + 3)).powi(2)
-    Leaf { stalk, span: direction(angle) * (3.8 + random(-index) * 2), light }
-  })
+// The leaves that reach into the view, from back to front.
+pub fn leaves(lens: Camera2d, seconds: F32) -> List<Leaf> {
+  (left, right) = (lens.top_left.x - longest_leaf, lens.top_left.x + lens.size.x + longest_leaf)
+  var found = List<Leaf>()
+  for index in 0..leaves_per_stretch {
+    for stretch in stretch_at(left)..=stretch_at(right) {
+      x = (F32(stretch) + random(index * 4) - 0.5) * stretch_width
+      if left < x < right { found.push(leaf_at(x, index, seconds)) }
+    }
+  }
+
+  found
+}
+
+// The limit keeps a window that's only a few pixels high from asking for millions of leaves.
+fn stretch_at(x: F32) -> Int { (x / stretch_width).round().to_int_clamped(-20, 20) }
+
+fn leaf_at(x: F32, index: Int, seconds: F32) -> Leaf {
+  thickness = 7 + noise(vec2(x * 0.09, 3)) * 20
+  stalk = vec2(x, spine(x) + (0.28 - random(index * 4 + 1)) * thickness)
+  angle = random(index * 4 + 2) * 3.6 - 0.2 - breeze(stalk, seconds) * 0.13
+  light = (F32(index) / leaves_per_stretch * random(index * 4 + 3)).powi(2)
+  Leaf { stalk, span: direction(angle) * (3.8 + random(-index) * 2), light }
 }
 
 pub fn Leaf.quad(self) -> Quad {

@@ -46,7 +46,7 @@ fn draw_outdoors(edit pass: RenderPass, shown: World, pen: Ink) {
     (pixel, bloom) => bloom.color_at(pixel, pen),
   )
   pass.draw_quads(
-    gpu.Buffer.of(bough.leaves(pen.seconds)),
+    gpu.Buffer.of(bough.leaves(shown.camera.view(), pen.seconds)),
     :alpha,
     leaf => leaf.quad(),
     (pixel, leaf) => leaf.color_at(pixel, pen),
@@ -57,7 +57,7 @@ fn draw_comb(edit pass: RenderPass, shown: World, pen: Ink) {
   pass.fill_with_alpha(:premultiplied, pixel => light.backing(pixel.position_2d(), pen))
   draw_tiles(edit pass, cells.fixed_tiles(shown.colony.hive.cells, shown.cut), pen)
   pass.draw_quads(
-    gpu.Buffer.of([bough.strip]),
+    gpu.Buffer.of([bough.strip(shown.camera.view())]),
     :alpha,
     strip => strip,
     (pixel, _) => bough.bark_at(pixel.position_2d(), pen),
