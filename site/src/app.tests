@@ -166,6 +166,25 @@ test "the brush sows the chosen flower, the shears mow, and a ring shows their r
   expect is_white(color(tab, vec2(66.5, 68)))
 }
 
+test "every flower that can grow along the comb's edge can be seen" {
+  set_time_limit(20m)
+  tab = open_world()
+  tab.click("Clover")
+  drag(
+    tab,
+    List.filled_by(13, k => vec2(0, 32) + shading.direction(F32(k) * 0.2618) * vec2(43, 33)),
+  )
+  wait(600ms)
+  redraw(tab)
+
+  // Some are in the comb's shadow, where white clover is gray.
+  var sown = Meadow.bare()
+  sown.paint(vec2(0, 32), 50, :clover)
+  edge = sown.heads().filter(at => places.cell_at(at.mix(vec2(0, 32), 0.04)) is not none)
+  expect edge.size > 20
+  expect edge.filter(at => color(tab, at).b < 70) == []
+}
+
 test "zooming in and dragging the comb shows the larvae up close" {
   set_time_limit(20m)
   (tab, start) = (open_world(), first_world())
