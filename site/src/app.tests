@@ -182,7 +182,10 @@ test "every flower that can grow along the comb's edge can be seen" {
   sown.paint(vec2(0, 32), 50, :clover)
   edge = sown.heads().filter(at => places.cell_at(at.mix(vec2(0, 32), 0.04)) is not none)
   expect edge.size > 20
-  expect edge.filter(at => color(tab, at).b < 70) == []
+
+  // A head may be half under a cell or a bee, so this looks at its middle and just outward of it.
+  expect edge.filter(at => [at, at.mix(vec2(0, 32), -0.004)].all(spot => color(tab, spot).b < 70))
+    == []
 }
 
 test "zooming in and dragging the comb shows the larvae up close" {

@@ -4,7 +4,7 @@ import shading {
   Quad, Rgb, Rgba, Vec2, abs, cos, noise, random, saturate, sin, smoothstep, srgb, transparent,
   vec2,
 }
-import ../meadow { Meadow }
+import ../meadow { Meadow, PlotId }
 import ../places { horizon }
 import ../rules/food { Flower }
 import ./ink { Ink, oval, over }
@@ -65,8 +65,8 @@ table shape_of(flower: Flower) -> Shape {
 // `lean` is how far the breeze has pushed the head from above the root.
 pub data Bloom { head: Vec2, radius: F32, lean: F32, grain: F32, shape: Shape }
 
-pub fn blooms(field: Meadow, seconds: F32) -> List<Bloom> {
-  field.planted.filter_map(plot => {
+pub fn blooms(field: Meadow, plots: [PlotId], seconds: F32) -> List<Bloom> {
+  plots.filter_map(plot => {
     plant = try field.plots[plot]
     (place, shape, grain) = (meadow.place_of(plot), shape_of(plant.flower), random(-plot))
     nearness = 0.5 + saturate((place.y - horizon) / 45) * 1.15

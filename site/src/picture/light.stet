@@ -24,9 +24,11 @@ fn beyond_edge(at: Vec2) -> F32 {
 // What's behind the cells: the comb's shadow, and the side of its thick slab of wax.
 pub fn backing(at: Vec2, pen: Ink) -> Rgba {
   shadow = smoothstep(7, -4, beyond_edge(at - vec2(1.5, 4))) * smoothstep(28, 44, at.y)
-  side = pen.cover(max(beyond_edge(at + sunward * 0.5) - 0.7, -at.y - 2))
-  over(black.with_alpha(shadow * 0.8), old_wax, side)
+  over(black.with_alpha(shadow * 0.8), old_wax, pen.cover(beyond_slab(at)))
 }
+
+// Roughly how far a place is outside that slab.
+pub fn beyond_slab(at: Vec2) -> F32 { max(beyond_edge(at + sunward * 0.5) - 0.7, -at.y - 2) }
 
 pub fn shadow_of_piece(from_center: Vec2, radius: F32, lift: F32) -> Rgba {
   outside = (from_center + sunward * lift).length() - radius

@@ -4,10 +4,11 @@ import gpu
 import graphics { Frame, RenderPass }
 import shading { black }
 import ../hand { Hand }
+import ../meadow
 import ../world { World }
 import ./bough
 import ./cells { Tile }
-import ./flowers
+import ./flowers { Bloom }
 import ./ink { Ink }
 import ./insects
 import ./landscape
@@ -39,12 +40,7 @@ pub fn draw(shown: World, viewer: Hand, canvas: HTMLCanvasElement) {
 
 fn draw_outdoors(edit pass: RenderPass, shown: World, pen: Ink) {
   pass.fill(pixel => landscape.color_at(pixel.position_2d(), pen))
-  pass.draw_quads(
-    gpu.Buffer.of(flowers.blooms(shown.meadow, pen.seconds)),
-    :premultiplied,
-    bloom => bloom.quad(),
-    (pixel, bloom) => bloom.color_at(pixel, pen),
-  )
+  draw_blooms(edit pass, flowers.blooms(shown.meadow, shown.meadow.planted, pen.seconds), pen)
   pass.draw_quads(
     gpu.Buffer.of(bough.leaves(shown.camera.view(), pen.seconds)),
     :alpha,
@@ -55,6 +51,10 @@ fn draw_outdoors(edit pass: RenderPass, shown: World, pen: Ink) {
 
 fn draw_comb(edit pass: RenderPass, shown: World, pen: Ink) {
   pass.fill_with_alpha(:premultiplied, pixel => light.backing(pixel.position_2d(), pen))
+
+  // The flowers that the slab's side would hide are drawn again in front of it.
+  hidden = shown.meadow.planted.filter(plot => light.beyond_slab(meadow.place_of(plot)) < 0)
+  draw_blooms(edit pass, flowers.blooms(shown.meadow, hidden, pen.seconds), pen)
   draw_tiles(edit pass, cells.fixed_tiles(shown.colony.hive.cells, shown.cut), pen)
   pass.draw_quads(
     gpu.Buffer.of([bough.strip(shown.camera.view())]),
@@ -70,6 +70,15 @@ fn draw_comb(edit pass: RenderPass, shown: World, pen: Ink) {
     pixel => light.shadow_of_piece(pixel.position_2d() - center, radius, lift),
   )
   draw_tiles(edit pass, cells.lifted_tiles(shown.colony.hive.cells, lifted), pen)
+}
+
+fn draw_blooms(edit pass: RenderPass, blooms: List<Bloom>, pen: Ink) {
+  pass.draw_quads(
+    gpu.Buffer.of(blooms),
+    :premultiplied,
+    bloom => bloom.quad(),
+    (pixel, bloom) => bloom.color_at(pixel, pen),
+  )
 }
 
 fn draw_tiles(edit pass: RenderPass, tiles: List<Tile>, pen: Ink) {
