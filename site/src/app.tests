@@ -313,14 +313,14 @@ test "pointing at a cell describes it, and clicking on the queen follows her" {
 test "the notebook tells of a jumble, a frost and a new comb" {
   set_time_limit(20m)
   tab = open_world()
-  for (button, remark) in [
+  for (button, words) in [
     ("Jumble", "The rings are broken"),
     ("Frost", "Little is in bloom"),
     ("New comb", "Food is short"),
   ] {
     tab.click(button)
     wait(250ms)
-    expect tab.has_text(css(".remark"), remark)
+    expect tab.has_text(css(".remark"), words)
   }
 
   expect ledger(tab) == [0, 0, 0, 0] and tab.is_visible("0% sorted")
@@ -372,6 +372,41 @@ fn run_days(tab: BrowserTab, days: Int) {
   wait(400ms * days)
   tab.click("Pause")
   wait(250ms)
+}
+
+// What's beside the day: a percentage, or the rings that are missing.
+fn score(tab: BrowserTab) -> Text { tab.texts(css("h2 small")).join(" ") }
+
+fn remark(tab: BrowserTab) -> Text { tab.texts(css(".remark")).join(" ") }
+
+test "after a frost, the notebook names each ring as it goes missing, and gives no percentage" {
+  set_time_limit(20m)
+  tab = open_window(1280, 800)
+  tab.click("Frost")
+  run_days(tab, 30)
+  expect plant_counts(tab) == no_plants and remark(tab).starts_with("Little is in bloom")
+  expect score(tab) == "Missing ring: pollen"
+  run_days(tab, 30)
+  expect score(tab) == "Missing rings: young, pollen"
+}
+
+test "a new comb's rings are missing, then forming, then sorted, and only then can be broken" {
+  set_time_limit(20m)
+  tab = open_window(1280, 800)
+  tab.click("New comb")
+  wait(250ms)
+  expect score(tab) == "Missing rings: young, pollen, honey"
+  expect remark(tab).starts_with("Food is short")
+
+  run_days(tab, 20)
+  expect score(tab).strip_suffix("% sorted")?.to_int() is some(percent) and percent < 90
+  expect remark(tab).starts_with("The rings are forming")
+
+  run_days(tab, 130)
+  expect remark(tab) == "A nursery edged with pollen and surrounded by honey. No bee planned it."
+  tab.click("Jumble")
+  wait(250ms)
+  expect remark(tab).starts_with("The rings are broken")
 }
 
 test "after a phone is turned, every plant can be mown, and then the colony starves" {
