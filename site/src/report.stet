@@ -3,6 +3,7 @@ import ./bees/census { Census }
 import ./bees/colony { Colony, ticks_per_day }
 import ./meadow { Meadow }
 import ./rings { Ring }
+import ./rules/comb { Comb }
 import ./rules/food { Food }
 import ./rules/hive { Hive, carried, stored }
 
@@ -33,9 +34,15 @@ pub data Report {
   nectar_plants: Int,
   pollen_plants: Int,
   profile: List<Ring>,
-  percent_sorted: Int,
+  percent_sorted: Int?,
   ledger: Ledger,
   remark: Remark,
+}
+
+spec fn has_all_rings(cells: Comb) -> Bool {
+  cells.count(content => content is :young(_)) >= 100
+    and cells.count(content => content.portions(:pollen) > 0) >= 100
+    and cells.count(content => content.portions(:honey) > 0) >= 100
 }
 
 pub fn Report.of(bees: Colony, field: Meadow) -> Report {
@@ -45,6 +52,10 @@ pub fn Report.of(bees: Colony, field: Meadow) -> Report {
   claim shown.stored == stored(home.cells, :honey) + stored(home.cells, :pollen)
   claim shown.carried == carried(home.loads, :honey) + carried(home.loads, :pollen)
   claim shown.eaten == home.eaten.honey + home.eaten.pollen
+
+  // The rings are scored just when they're all there, and never judged while one is missing.
+  claim (result.percent_sorted is not none) == has_all_rings(home.cells)
+  claim has_all_rings(home.cells) or result.remark is not :sorted | :jumbled
 
   (counts, percent_sorted) = (Census.of(bees.hive.cells), rings.percent_sorted(bees.hive.cells))
   Report {

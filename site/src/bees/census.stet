@@ -1,6 +1,7 @@
 // The little that every bee can tell about the whole hive: where it's warm, and what it's short of.
 import shading { Vec2 }
 import ../places { center_of }
+import ../rules/cell { Cell }
 import ../rules/comb { Comb }
 import ../rules/grid { CellId }
 
@@ -10,9 +11,19 @@ const warm_radius: F32 = 15
 // The counts are of cells.
 pub data Census { young: Int = 0, pollen: Int = 0, honey: Int = 0, warmest: CellId = grid.middle }
 
+spec fn Census.is_count_of(self, cells: [Cell]) -> Bool {
+  @young == cells.count(content => content is :young(_))
+    and @pollen == cells.count(content => content.portions(:pollen) > 0)
+    and @honey == cells.count(content => content.portions(:honey) > 0)
+}
+
 pub fn Census.of(cells: Comb) -> Census {
+  claim result.is_count_of(cells)
+
   var census = Census {}, total = Vec2.zero()
   for id, content in cells {
+    invariant census.is_count_of(cells[..id])
+
     match content {
       :young(_) => {
         census.young += 1

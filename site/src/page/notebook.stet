@@ -3,7 +3,10 @@ import ../report { Ledger, Report }
 import ../rings { Ring, ring_count }
 
 pub view Notebook(notes: Report) {
-  <h2>"Day {notes.day}" <small>"{notes.percent_sorted}% sorted"</small></h2>
+  <h2>
+    "Day {notes.day}"
+    if notes.percent_sorted is some(percent) { <small>"{percent}% sorted"</small> }
+  </h2>
   <p class="remark">{notes.remark.words}</p>
   <Profile profile={notes.profile}/>
   <ul class="counts" aria-label="Cells">
