@@ -5,6 +5,7 @@ One huge honeycomb hangs over a meadow. The queen lays near the young, foragers 
 - **Brush the meadow.** Sunflowers and clover give honey, and poppies and cornflowers give pollen. Each flower's food has its own color, so you can see where it ends up. Mow them, and the bees live on their stores. The notebook counts the nectar plants and the pollen plants.
 - **Cut out a piece** with the knife, drag it around, and let go. On Fast, a piece of the size that a click cuts mends within half a minute, which is 75 days. A larger one can take up to four minutes, since it carries the nursery away, and that has to creep back.
 - **Follow a bee.** Click on one, or on one of the three habits, to see what she senses and where she's going. Point at a cell to learn what's in it.
+- **Read the notebook.** It scores the rings only while at least 100 cells hold each of young, pollen and honey, and otherwise names those that are missing. From then until it has seen all three, at least 90% sorted, it says that they're forming. Its warnings about the meadow and famine come first.
 - **Try something drastic:** jumble every cell, send a frost, or begin with an empty comb.
 - **Zoom** by wheel, pinch or buttons. Drag the comb or the sky to look around, or with the knife in hand, the meadow or the sky. That works at any zoom, and brings flowers out from under the panels.
 - **Show all** takes in the whole comb and every plant. So does a change in the window's size, unless you've zoomed in, when the view stays on the same spot. Brushing never changes the zoom, so what you sow past the window's edge comes into view once you pan or zoom out.
@@ -40,6 +41,7 @@ These are **proved**. The claims in site/src/rules say what each change to a hiv
 - **Walking.** Each move that a bee makes by herself on the comb is at most one step, and a count of steps is the shortest walk across the grid.
 - **Unloading.** A forager who's unloading puts all that fits in the cell that she's standing on.
 - **Rearranging.** A turn or a jumble only rearranges the cells, and leaves the bees' loads and the totals as they were. A piece lies wholly on the comb. Each sixth of a turn rotates its cells by 60 degrees, with the bees who stand on them, and changes no cell outside it.
+- **The notebook's score.** A report has a percentage just when all three rings are there, and lists exactly those that aren't. It calls the rings sorted only at 90% or more, and broken only below that, and never broken while they're forming. Working out the percentage, and passing each report on to the next and to the screen, are only tested.
 - **The view.** Resizing, zooming, panning and choosing a bee to follow change no plant and no cell. Sowing and mowing change only the meadow, so never the zoom.
 
 The proofs are about one tick or one turn at a time. They don't say that a bee ever sets out or arrives, that the queen ever chooses a cell, how fast a forager flies, or that the code never panics.

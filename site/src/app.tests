@@ -323,7 +323,7 @@ test "the notebook tells of a jumble, a frost and a new comb" {
     expect tab.has_text(css(".remark"), words)
   }
 
-  expect ledger(tab) == [0, 0, 0, 0] and tab.is_visible("0% sorted")
+  expect ledger(tab) == [0, 0, 0, 0] and tab.is_visible("Missing rings: young, pollen, honey")
 }
 
 // What the notebook says of the meadow. On a phone it has to be opened first.
@@ -394,7 +394,6 @@ test "a new comb's rings are missing, then forming, then sorted, and only then c
   set_time_limit(20m)
   tab = open_window(1280, 800)
   tab.click("New comb")
-  wait(250ms)
   expect score(tab) == "Missing rings: young, pollen, honey"
   expect remark(tab).starts_with("Food is short")
 

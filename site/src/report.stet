@@ -24,28 +24,44 @@ pub table Remark | words: Str {
   no_flowers     | "Little is in bloom, so the bees may have to live on their stores."
   no_nectar      | "Nectar is scarce. Sow sunflowers or clover to keep the bees in honey."
   no_pollen      | "Pollen is scarce. Sow poppies or cornflowers, or the larvae may starve."
+  forming        | "The rings are forming, a cell at a time. No bee knows what she's building."
   jumbled        | "The rings are broken. No bee knows it, but their habits are sorting it out."
   sorted         | "A nursery edged with pollen and surrounded by honey. No bee planned it."
 }
 
+// What each ring is made of.
+pub type Content = young | pollen | honey
+
+// A ring is missing while fewer cells than this hold its content.
+const least_ring_cells = 100
+
+// A comb counts as sorted from this percentage up.
+const least_sorted_percent = 90
+
+// The rings are forming from when one is missing until all are there and sorted.
 pub data Report {
   day: Int,
   counts: Census,
   nectar_plants: Int,
   pollen_plants: Int,
   profile: List<Ring>,
+  missing_rings: List<Content>,
   percent_sorted: Int?,
+  is_forming: Bool,
   ledger: Ledger,
   remark: Remark,
 }
 
-spec fn has_all_rings(cells: Comb) -> Bool {
-  cells.count(content => content is :young(_)) >= 100
-    and cells.count(content => content.portions(:pollen) > 0) >= 100
-    and cells.count(content => content.portions(:honey) > 0) >= 100
+spec fn has_ring(cells: Comb, kind: Content) -> Bool {
+  match kind {
+    :young => cells.count(content => content is :young(_)) >= 100
+    :pollen => cells.count(content => content.portions(:pollen) > 0) >= 100
+    :honey => cells.count(content => content.portions(:honey) > 0) >= 100
+  }
 }
 
-pub fn Report.of(bees: Colony, field: Meadow) -> Report {
+// `was_forming` is from the report before this one.
+pub fn Report.of(bees: Colony, field: Meadow, was_forming: Bool = false) -> Report {
   spec home = bees.hive
   spec shown = result.ledger
   claim shown.brought_in == shown.stored + shown.carried + shown.eaten
@@ -54,29 +70,67 @@ pub fn Report.of(bees: Colony, field: Meadow) -> Report {
   claim shown.eaten == home.eaten.honey + home.eaten.pollen
 
   // The rings are scored just when they're all there, and never judged while one is missing.
-  claim (result.percent_sorted is not none) == has_all_rings(home.cells)
-  claim has_all_rings(home.cells) or result.remark is not :sorted | :jumbled
+  spec has_all_rings = every kind: Content { has_ring(home.cells, kind) }
+  claim (result.percent_sorted is not none) == has_all_rings
+  claim has_all_rings or result.remark is not :sorted | :jumbled
+  claim every kind: Content { result.missing_rings.has(kind) != has_ring(home.cells, kind) }
 
-  (counts, percent_sorted) = (Census.of(bees.hive.cells), rings.percent_sorted(bees.hive.cells))
+  // Rings that were missing can't be called broken until they've been sorted.
+  spec is_sorted = result.percent_sorted is some(percent) and percent >= 90
+  claim result.is_forming == (not has_all_rings or (was_forming and not is_sorted))
+  claim match result.remark {
+    :forming => result.is_forming
+    :jumbled => not result.is_forming and not is_sorted
+    :sorted => is_sorted
+    :famine | :no_flowers | :no_nectar | :no_pollen => true
+  }
+
+  counts = Census.of(bees.hive.cells)
+  missing_rings = Content.all.filter(kind => cells_with(kind, counts) < least_ring_cells)
+  percent_sorted = if missing_rings.is_empty() {
+    some(rings.percent_sorted(bees.hive.cells))
+  } else {
+    none
+  }
+
+  pattern = remark_on_rings(percent_sorted, was_forming)
   Report {
     day: bees.ticks / ticks_per_day + 1,
     counts,
     nectar_plants: field.count(:honey),
     pollen_plants: field.count(:pollen),
     profile: rings.measure(bees.hive.cells),
+    missing_rings,
     percent_sorted,
+    is_forming: pattern == :forming,
     ledger: Ledger.of(bees.hive),
-    remark: remark_on(counts, field, percent_sorted),
+    remark: warning(counts, field) else pattern,
   }
 }
 
-fn remark_on(counts: Census, field: Meadow, percent_sorted: Int) -> Remark {
+fn cells_with(kind: Content, counts: Census) -> Int {
+  match kind {
+    :young => counts.young
+    :pollen => counts.pollen
+    :honey => counts.honey
+  }
+}
+
+fn remark_on_rings(percent_sorted: Int?, was_forming: Bool) -> Remark {
+  match percent_sorted {
+    none => :forming
+    some(percent) if percent >= least_sorted_percent => :sorted
+    some(_) => if was_forming { :forming } else { :jumbled }
+  }
+}
+
+fn warning(counts: Census, field: Meadow) -> Remark? {
   match (is_scarce(:honey, field), is_scarce(:pollen, field)) {
     (true, true) => :no_flowers
     (true, false) => :no_nectar
     (false, true) => :no_pollen
     _ if counts.is_famine() => :famine
-    _ => if percent_sorted < 90 { :jumbled } else { :sorted }
+    _ => none
   }
 }
 

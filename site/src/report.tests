@@ -2,7 +2,7 @@ import shading { vec2 }
 import ./camera { Camera }
 import ./opening
 import ./rules/comb
-import ./rules/food { Flower }
+import ./rules/food { Flower, Load }
 import ./rules/grid
 import ./rules/piece { Piece }
 
@@ -38,6 +38,60 @@ test "the remark notices a turned piece" {
   expect Report.of(bees, field_of(:clover, :poppy)).remark == :jumbled
 }
 
+// A comb with this many cells of each, filled in order from the middle out.
+fn colony_with(young: Int, pollen: Int, honey: Int) -> Colony {
+  var cells = comb.bare()
+  for rank, id in grid.around(grid.middle, 20).sorted_by(id => grid.steps(grid.middle, id)) {
+    if rank < young {
+      cells[id] = :young(:egg(0))
+    } else if rank < young + pollen + honey {
+      flower: Flower = if rank < young + pollen { :poppy } else { :clover }
+      cells[id] = :stored(Load { flower, portions: 1 })
+    }
+  }
+
+  Colony(cells, 1)
+}
+
+test "100 cells of each get a percentage, and with 99 of one it's named in its place" {
+  field = field_of(:clover, :poppy)
+  whole = Report.of(colony_with(100, 100, 100), field)
+
+  // Only the young are where they belong.
+  expect whole.percent_sorted == 33 and whole.missing_rings == []
+
+  (young, pollen, honey, missing) = each(
+    (99, 100, 100, Content.young),
+    (100, 99, 100, Content.pollen),
+    (100, 100, 99, Content.honey),
+  )
+  notes = Report.of(colony_with(young, pollen, honey), field)
+  expect notes.percent_sorted is none and notes.missing_rings == [missing]
+  expect notes.remark == :forming
+}
+
+test "rings that went missing under a warning are forming once it's lifted, until they're sorted" {
+  (bare, blooming) = (Meadow.bare(), field_of(:clover, :poppy))
+  (thin, unsorted, sorted) =
+    (colony_with(100, 99, 100), colony_with(100, 100, 100), Colony(opening.cells(), 1))
+  var was_forming = false
+  for (bees, field, remark) in [
+    (unsorted, blooming, Remark.jumbled),
+    (thin, bare, Remark.no_flowers),
+    (unsorted, bare, Remark.no_flowers),
+    (unsorted, blooming, Remark.forming),
+    (sorted, bare, Remark.no_flowers),
+    (unsorted, blooming, Remark.jumbled),
+    (colony_with(100, 5, 100), blooming, Remark.famine),
+    (unsorted, blooming, Remark.forming),
+    (sorted, blooming, Remark.sorted),
+  ] {
+    notes = Report.of(bees, field, was_forming: was_forming)
+    expect notes.remark == remark
+    was_forming = notes.is_forming
+  }
+}
+
 // This many plants of clover and of poppies, mixed together as near to the comb as they'll go.
 fn meadow_with(clover: Int, poppies: Int) -> Meadow {
   var field = Meadow.bare()
@@ -63,7 +117,7 @@ fn advised_meadow(bees: Colony, clover: Int, poppies: Int) -> Meadow {
   match Report.of(bees, field).remark {
     :no_flowers | :no_nectar => advised_meadow(bees, clover + more, poppies)
     :no_pollen => advised_meadow(bees, clover, poppies + more)
-    :famine | :jumbled | :sorted => field
+    :famine | :forming | :jumbled | :sorted => field
   }
 }
 

@@ -3,10 +3,7 @@ import ../report { Ledger, Report }
 import ../rings { Ring, ring_count }
 
 pub view Notebook(notes: Report) {
-  <h2>
-    "Day {notes.day}"
-    if notes.percent_sorted is some(percent) { <small>"{percent}% sorted"</small> }
-  </h2>
+  <h2>"Day {notes.day}" <small>{score(notes)}</small></h2>
   <p class="remark">{notes.remark.words}</p>
   <Profile profile={notes.profile}/>
   <ul class="counts" aria-label="Cells">
@@ -19,6 +16,12 @@ pub view Notebook(notes: Report) {
     <li class="pollen">{notes.pollen_plants.with_noun("pollen plant")}</li>
   </ul>
   <Accounts ledger={notes.ledger}/>
+}
+
+fn score(notes: Report) -> Text {
+  if notes.percent_sorted is some(percent) { return "{percent}% sorted" }
+  names = notes.missing_rings.map(kind => kind.name).join(", ")
+  if notes.missing_rings.size == 1 { "Missing ring: {names}" } else { "Missing rings: {names}" }
 }
 
 view Profile(profile: [Ring]) {

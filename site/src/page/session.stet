@@ -30,11 +30,15 @@ pub live is_on_keys = @viewer.is_on_keys
 // Words and figures that changed on every frame would be too quick to read.
 task take_notes {
   loop {
-    @notes = Report.of(@shown.colony, @shown.meadow)
+    write_report()
     @bee_caption = @shown.followed.map(bee => captions.of_bee(@shown.colony, bee))
     @cell_caption = pointed_cell().map(id => captions.of_cell(@shown.colony.hive.cells[id]))
     await sleep(250ms)
   }
+}
+
+fn write_report() {
+  @notes = Report.of(@shown.colony, @shown.meadow, was_forming: @notes?.is_forming == true)
 }
 
 fn pointed_cell() -> grid.CellId? { places.cell_at(try @viewer.place(@shown)) }
@@ -67,7 +71,11 @@ pub fn choose_tool(chosen: Tool) {
 
 pub fn choose_pace(chosen: Pace) { @pace = chosen }
 
-pub fn upset(how: Upset) { @shown.upset(how) }
+// The report is written at once, so that a new comb never has the old one's score.
+pub fn upset(how: Upset) {
+  @shown.upset(how)
+  write_report()
+}
 
 pub fn follow(caste: Caste) { follow_bee(@shown.example_of(caste)) }
 
