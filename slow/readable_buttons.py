@@ -10,8 +10,8 @@ import subprocess
 import sys
 import zlib
 
-WINDOWS = [(1280, 800)]
-BUTTONS = ".zoom button"
+WINDOWS = [(1280, 800), (390, 800), (800, 390)]
+BUTTONS = "button"
 
 # Out of 255. The panels let 7% of the scene through.
 MOST_SHOWING_THROUGH = 20
