@@ -63,6 +63,9 @@ canvas { position: fixed; inset: 0; width: 100%; height: 100%; touch-action: non
 
 .zoom { position: fixed; right: 4px; bottom: 4px; width: 10rem; }
 
+/* A disabled button dims only its sign, since the scene would show through a faded one. */
+.zoom button[aria-disabled="true"] { opacity: 1; color: #a89c88; background: rgb(30 21 12); }
+
 .prompt { display: flex; flex-wrap: wrap; align-items: center; justify-content: center; gap: 4px 10px; padding: 5px 12px; }
 .prompt p { margin: 0; font-size: 13px; text-align: center; }
 
