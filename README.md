@@ -4,7 +4,7 @@ One huge honeycomb hangs over a meadow. The queen lays near the young, foragers 
 
 - **Brush the meadow.** Sunflowers and clover give honey, and poppies and cornflowers give pollen. Each flower's food has its own color, so you can see where it ends up. Mow them, and the bees live on their stores. The notebook counts the nectar plants and the pollen plants.
 - **Cut out a piece** with the knife, drag it around, and let go. On Fast, a piece of the size that a click cuts mends within half a minute, which is 75 days. A larger one can take up to four minutes, since it carries the nursery away, and that has to creep back.
-- **Follow a bee.** Click on one, or on one of the three habits, to see what she senses and where she's going. Point at a cell to learn what's in it.
+- **Follow a bee.** Click on one, or on one of the three habits, to see what she senses and where she's going. Point at a cell to learn what's in it, or look at the key, which on a phone is in the notebook.
 - **Read the notebook.** It scores the rings only while at least 100 cells hold each of young, pollen and honey, and otherwise names those that are missing. From then until it has seen all three, at least 90% sorted, it says that they're forming. Its warnings about the meadow and famine come first.
 - **Try something drastic:** jumble every cell, send a frost, or begin with an empty comb.
 - **Zoom** by wheel, pinch or buttons. Drag the comb or the sky to look around, or with the knife in hand, the meadow or the sky. That works at any zoom, and brings flowers out from under the panels.

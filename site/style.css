@@ -80,6 +80,11 @@ canvas:focus-visible ~ .controls .keys { display: block; }
 aside.note { position: fixed; top: 12px; width: 262px; padding: 14px; }
 aside.right { right: 12px; }
 
+/* The key is a narrow column, since the comb can reach under the panels above it. */
+aside.key { inset: auto auto 10px 12px; width: auto; padding: 8px 12px 8px 8px; }
+aside.key ul { display: grid; }
+aside.key li { grid-template-columns: 44px auto; align-items: center; justify-content: start; gap: 6px; }
+
 /* The button beside a caption has to stay still while the words change. */
 .prompt .changing { width: min(25rem, 90vw); }
 

@@ -492,6 +492,33 @@ test "on a phone, the notebook opens in a dialog, which closes to follow a bee" 
   expect not tab.is_visible("Food stored") and tab.is_visible("This forager is flying to a flower.")
 }
 
+const key_labels: List<Text> = ["Egg", "Larva", "Capped pupa", "Pollen", "Honey"]
+
+// The second window is the narrowest and squarest that has panels.
+test "the key shows its five samples, clear of the comb and the other panels" {
+  set_time_limit(20m)
+  (width, height) = each((1280, 800), (1061, 757), (1061, 481))
+  tab = open_window(width, height)
+  expect tab.texts(css(".key li")) == key_labels and tab.count(css(".key svg")) == 6
+  key = tab.bounding_box(css(".key"))
+  expect key.x + key.width
+    < F64(World(vec2(F32(width), F32(height))).camera.to_window(vec2(-41, 0)).x)
+  expect not tab.bounding_boxes(css(".panel:not(.key)")).any(panel => panel.overlaps(key))
+}
+
+test "on a phone, either way up, the key is one tap away" {
+  set_time_limit(20m)
+  (width, height) = each((390, 800), (800, 390))
+  tab = open_window(width, height)
+  expect not tab.is_visible("Capped pupa")
+  tab.tap("Notebook")
+  wait(500ms)
+  list = "dialog [aria-label='Key to the cells']"
+  expect tab.texts(css("{list} li")) == key_labels
+  (key, dialog) = (tab.bounding_box(css(list)), tab.bounding_box(css("dialog")))
+  expect dialog.y < key.y and key.y + key.height < dialog.y + dialog.height <= F64(height)
+}
+
 test "the viewer's comb is still there after the browser takes its GPU away" {
   set_time_limit(20m)
   tab = open_world()

@@ -1,7 +1,8 @@
-// A wide window has a panel on each side of the comb, and a narrow one keeps both in a dialog.
+// A wide window has its panels beside the comb, and a narrow one keeps them in a dialog.
 import icons { Icon }
 import widgets/dialog { Dialog }
 import ../report { Report }
+import ./cell_key { CellKey }
 import ./habits { Habits }
 import ./notebook { Notebook }
 import ./session
@@ -11,6 +12,7 @@ pub view Panels(notes: Report) {
 
   <aside class="panel note left"><Habits on.follow={session.follow(value)}/></aside>
   <aside class="panel note right"><Notebook notes={notes}/></aside>
+  <aside class="panel note key"><CellKey/></aside>
   <button class="panel open-notes" on.click={@is_open = true}>
     <Icon name={icons.book_open}/>
     "Notebook"
@@ -23,6 +25,7 @@ pub view Panels(notes: Report) {
           @is_open = false
         }
       />
+      <CellKey/>
       <Notebook notes={notes}/>
       <button on.click={@is_open = false}>"Close"</button>
     </Dialog>
