@@ -427,6 +427,35 @@ test "after a phone is turned, every plant can be mown, and then the colony star
   expect tab.texts(css("dialog .counts li"))[..2] == ["0 young", "0 pollen"]
 }
 
+test "two fingers bring the plants out from under a phone's toolbar, and a tap mows them" {
+  set_time_limit(20m)
+  (tab, canvas) = (open_window(390, 800), css("canvas"))
+  tab.click("Mow")
+
+  // A second tap on the same spot finds nothing to mow, but a third does once the view has moved.
+  var counts = List<List<Text>>()
+  for is_moving in [false, false, true] {
+    if is_moving {
+      tab.finger_down(canvas, 100.0, 600.0)
+      tab.finger_down(canvas, 290.0, 600.0, finger: 2)
+      for step in 1..=8 {
+        tab.finger_move(canvas, 100.0, F64(600 - step * 20))
+        tab.finger_move(canvas, 290.0, F64(600 - step * 20), finger: 2)
+      }
+
+      tab.finger_up(finger: 2)
+      tab.finger_up()
+      expect plant_counts(tab) == counts[1]
+    }
+
+    tab.finger_down(canvas, 300.0, 580.0)
+    tab.finger_up()
+    counts.push(plant_counts(tab))
+  }
+
+  expect counts[0] == counts[1] and counts[2] != counts[1]
+}
+
 test "the bough, its leaves and the grass reach both ends of a phone that's been turned" {
   set_time_limit(20m)
   tab = open_window(390, 800)
@@ -617,7 +646,7 @@ fn tour(tool: Str, by_keys: Bool) -> List<Text> {
     wait(250ms)
     said.append(tab.texts(css(".prompt")))
     run_on_fast(tab)
-    said.append(tab.texts(css("h2, .ledger")))
+    said.append(tab.texts(css("h2, .plants, .ledger")))
   }
 
   tab.close()

@@ -94,17 +94,14 @@ fn Camera.room_for(self, field: Meadow) -> Vec2 {
 // under a panel. Zooming out by wheel, key or button leads back to the view of everything.
 pub fn Camera.move(edit self, motion: Motion, field: Meadow) {
   @aim = none
-  if motion.scale >= 1.0 or motion.pointer_count > 0 {
-    @apply(motion, kept_full: vec2(1, 1))
-    return
-  }
-
-  @apply(motion, kept_full: @window)
-  if is_zoomed_in(@zoom.scale) { return }
+  is_leading_back = motion.scale < 1.0 and motion.pointer_count == 0
+  @apply(motion, kept_full: if is_leading_back { @window } else { vec2(1, 1) })
+  if motion.scale >= 1.0 or is_zoomed_in(@zoom.scale) { return }
 
   // Show all is a scale of 0. Only that closes in again where the far plants have been mown.
   needed = @room_for(field)
-  (@must_show, @zoom) = (if motion.scale == 0.0 { needed } else { needed.max(@must_show) }, Zoom())
+  @must_show = if motion.scale == 0.0 { needed } else { needed.max(@must_show) }
+  if is_leading_back { @zoom = Zoom() }
 }
 
 // Eases toward its aim, and toward having `subject` in the middle of the window.

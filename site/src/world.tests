@@ -95,7 +95,9 @@ test "sowing past the window's edge leaves the view alone, until the viewer zoom
   expect shown.camera.view() == World(vec2(1280, 800)).camera.view()
   expect shown.camera.can_zoom_out(shown.meadow)
 
-  zoom(edit shown, each(0.0, 0.5, 0.95))
+  // These are Show all, the button, the wheel and a pinch.
+  (scale, pointer_count) = each((0.0, 0), (0.5, 0), (0.95, 0), (0.95, 2))
+  shown.move_camera(Motion { x: 640.0, y: 400.0, scale, pointer_count })
   expect shown.meadow.heads().all(at => is_in_window(shown, at))
   expect not shown.camera.can_zoom_out(shown.meadow)
 }
