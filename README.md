@@ -2,7 +2,7 @@
 
 One huge honeycomb hangs over a meadow. The queen lays near the young, foragers unload wherever there's room, and nurses take food from the nearest cell. No bee has a plan, but the comb sorts itself into a nursery that's edged with pollen and surrounded by honey. It's written in Stet, and drawn by WebGPU.
 
-- **Brush the meadow.** Sunflowers and clover give honey, and poppies and cornflowers give pollen. Each flower's food has its own color, so you can see where it ends up. Mow them, and the bees live on their stores. The notebook counts the nectar plants and the pollen plants.
+- **Brush the meadow.** Sunflowers and clover give honey, and poppies and cornflowers give pollen. Each flower's food has its own color, so you can see where it ends up. Mow them, and the bees live on their stores. The notebook counts the nectar plants and the pollen plants. Flowers grow up to about three combs' widths across and two deep, and beyond that there's only grass.
 - **Cut out a piece** with the knife, drag it around, and let go. On Fast, a piece of the size that a click cuts mends within half a minute, which is 75 days. A larger one can take up to four minutes, since it carries the nursery away, and that has to creep back.
 - **Follow a bee.** Click on one, or on one of the three habits, to see what she senses and where she's going. Point at a cell to learn what's in it, or look at the key, which on a phone is in the notebook.
 - **Read the notebook.** It scores the rings only while at least 100 cells hold each of young, pollen and honey, and otherwise names those that are missing. From then until it has seen all three, at least 90% sorted, it says that they're forming. Its warnings about the meadow and famine come first.
@@ -16,6 +16,7 @@ To run it:
     stet run      # serves it at http://127.0.0.1:8080
     stet prove
     stet test     # the tests that look at pictures need Chromium, and take a few minutes
+    slow/readable_buttons.py   # checks by screenshots that no button is see-through; the gate doesn't run it
 
 ## What the owner has settled
 
@@ -32,7 +33,7 @@ Besides what they sense nearby, bees know how many young there are, how much foo
 
 ## The rules
 
-These are **proved**. The claims in site/src/rules say what each change to a hive does, and those in bees/ and world.stet say when a bee or the viewer makes it. Those in app.stet list who may call each of a hive's methods, so a new method needs a line there, and let only the three experiments' buttons replace or jumble the comb.
+These are **proved**. The claims in site/src/rules say what each change to a hive does, and those in bees/ and world.stet say when a bee or the viewer makes it. Those in app.stet list who may call each of a hive's methods, so a new method needs a line there, and let only the three experiments' buttons replace or jumble the comb, and only those and the brush sow or kill a plant.
 
 - **Cells.** A cell holds one kind of content, and at most four portions of food. The comb never gets a hole, or a cell outside its outline.
 - **The young.** None is lost, except by growing up or starving, which leaves her cell empty. Unloading never buries one. The queen lays only in an empty cell that she can touch, within two steps of other young unless there are none at all. Once she has chosen such a cell and reached it, she does lay there.
@@ -41,7 +42,7 @@ These are **proved**. The claims in site/src/rules say what each change to a hiv
 - **Walking.** Each move that a bee makes by herself on the comb is at most one step, and a count of steps is the shortest walk across the grid.
 - **Unloading.** A forager who's unloading puts all that fits in the cell that she's standing on.
 - **Rearranging.** A turn or a jumble only rearranges the cells, and leaves the bees' loads and the totals as they were. A piece lies wholly on the comb. Each sixth of a turn rotates its cells by 60 degrees, with the bees who stand on them, and changes no cell outside it.
-- **The notebook's score.** A report has a percentage just when all three rings are there, and lists exactly those that aren't. It calls the rings sorted only at 90% or more, and broken only below that, and never broken while they're forming. Working out the percentage, and passing each report on to the next and to the screen, are only tested.
+- **The notebook's score.** A report has a percentage just when all three rings are there, and lists exactly those that aren't. It calls the rings sorted only at 90% or more, and broken only below that, and never broken while they're forming. Working out the percentage, putting the warnings first, and passing each report on to the next and to the screen, are only tested.
 - **The view.** Resizing, zooming, panning and choosing a bee to follow change no plant and no cell. Sowing and mowing change only the meadow, so never the zoom.
 
 The proofs are about one tick or one turn at a time. They don't say that a bee ever sets out or arrives, that the queen ever chooses a cell, how fast a forager flies, or that the code never panics.
@@ -58,7 +59,9 @@ These are **only tested**:
 - A piece is cut as large, and turned as far, as the viewer asked.
 - Show all, or a new window, takes in every cell and plant, and any plant can then be dragged to the middle and mown. That's tried after random sessions, in windows of up to 4,000 pixels each way.
 - Nothing panics, whatever order the viewer does things in.
-- The brush, the keys, the camera, the captions, the notebook's other figures, and all that's drawn. The page's tests run the shaders, and look at pixels for each kind of cell, bee and flower.
+- The rest of the brush and the camera, the keys, the captions, the notebook's other figures, and all that's drawn. The page's tests run the shaders, and look at pixels for each kind of cell, bee and flower.
+
+The key's samples are drawn apart from the cells, in SVG, and have only been compared with them by eye.
 
 It has only been run on Chromium's software GPU, so its frame rate on a real one is unknown.
 
