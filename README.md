@@ -2,12 +2,14 @@
 
 One huge honeycomb hangs over a meadow. The queen lays near the young, foragers unload wherever there's room, and nurses take food from the nearest cell. No bee has a plan, but the comb sorts itself into a nursery that's edged with pollen and surrounded by honey. It's written in Stet, and drawn by WebGPU.
 
-- **Brush the meadow.** Sunflowers and clover give honey, and poppies and cornflowers give pollen. Each flower's food has its own color, so you can see where it ends up. Mow them, and the bees live on their stores. The notebook counts the nectar plants and the pollen plants. Flowers grow up to about three combs' widths across and two deep, and beyond that there's only grass.
+- **Brush the meadow.** Sunflowers and clover give honey, and poppies and cornflowers give pollen. Each flower's food has its own color, so you can see where it ends up. Mow them, and the bees live on their stores. The notebook counts the nectar plants and the pollen plants. Flowers grow up to about three combs' widths across and two deep, and beyond that there's only grass. Point a flower's tool there, and the page says that nothing grows.
+- **Harvest** takes food out of cells. On the comb it empties every honey cell under the brush, even during a pause, into jars of 200 portions. A part-filled jar is kept. It leaves pollen, the young and the bees' loads alone, and takes nothing while a cut piece is out.
+- **Turn on Seasons,** and see whether you've left the bees enough. A colony can now die: see [the beekeeper's year](#the-beekeepers-year).
 - **Cut out a piece** with the knife, drag it around, and let go. On Fast, a piece of the size that a click cuts mends within half a minute, which is 75 days. A larger one can take up to four minutes, since it carries the nursery away, and that has to creep back.
 - **Follow a bee.** Click on one, or on one of the three habits, to see what she senses and where she's going. Point at a cell to learn what's in it, or look at the key, which on a phone is in the notebook.
-- **Read the notebook.** It scores the rings only while at least 100 cells hold each of young, pollen and honey, and otherwise names those that are missing. From then until it has seen all three, at least 90% sorted, it says that they're forming. Its warnings about the meadow and famine come first.
+- **Read the notebook.** It scores the rings only while at least 100 cells hold each of young, pollen and honey, and otherwise names those that are missing. From then until it has seen all three, at least 90% sorted, it says that they're forming. Its warnings come first. It splits the food that's stored into comb and jars, and shows the comb's honey in whole jars, and the portions of honey that were gathered and eaten on the last full day.
 - **Try something drastic:** jumble every cell, send a frost, or begin with an empty comb.
-- **Zoom** by wheel, pinch or buttons. Drag the comb or the sky to look around, or with the knife in hand, the meadow or the sky. That works at any zoom, and brings flowers out from under the panels.
+- **Zoom** by wheel, pinch or buttons. Drag the comb or the sky to look around, or with the knife or Harvest in hand, the meadow or the sky. That works at any zoom, and brings flowers out from under the panels.
 - **Show all** takes in the whole comb and every plant. So does a change in the window's size, unless you've zoomed in, when the view stays on the same spot. Brushing never changes the zoom, so what you sow past the window's edge comes into view once you pan or zoom out.
 - **By keyboard,** Tab to the scene. The arrows move a pointer, faster with Shift, and move the view at its edge. Space clicks, or drags while it's held, and +, - and 0 zoom.
 
@@ -18,9 +20,26 @@ To run it:
     stet test     # the tests that look at pictures need Chromium, and take a few minutes
     slow/readable_buttons.py   # checks by screenshots that no button is see-through; the gate doesn't run it
 
+## The beekeeper's year
+
+Seasons is off when the page opens, and then it's always summer. Turning it on makes today the first day of summer. Each season lasts 90 days, and they repeat.
+
+| Season | In bloom |
+|-|-|
+| Summer, or Seasons off | Everything |
+| Autumn | Clover and cornflowers |
+| Winter | Nothing |
+| Spring | Clover and poppies |
+
+- **A plant that's out of bloom** stays where it is, and can be seen, sown and mown. Foragers act as if it weren't there, and one who arrives to find that her flower has faded comes home empty.
+- **The colony starves** if a winter's day ends with fewer than 100 cells of honey. Honey in jars doesn't count, and nothing else kills it. The bees then lie still on the comb, and the young and the calendar stop on that day. The tools still work, and what you harvest afterward adds to the jars that the page says you took.
+- **Only New comb revives it.** That also empties the jars, and with Seasons on begins at the first day of summer. Frost, Jumble and the knife leave the jars and the calendar alone.
+- **The notebook's remark** is the first of these that applies: the colony has starved; it's winter; it's autumn and the comb holds less than 55 jars of honey, which is light for winter; and then its other remarks, which count only the plants in bloom and suggest only flowers that bloom now.
+- **The 55 jars are a guide and no promise,** since it also matters where the honey lies.
+
 ## What the owner has settled
 
-- **Every plant feeds the bees,** whether or not it's in the window, and stays where it is.
+- **Every plant in bloom feeds the bees,** whether or not it's in the window, and stays where it is.
 - **A glut of nectar may starve the colony of pollen,** and the notebook warns of it. A forager only looks at a few flowers, so 224 poppies keep the pollen ring among 600 clovers, but not among 1,200.
 - **Bees may know the hive's warmth and its needs.** That's still "without a plan", since none knows where food belongs. So the largest pieces may mend as slowly as they do.
 - **Nothing is saved.** A reload starts again, and Jumble, Frost and New comb don't ask first.
@@ -29,7 +48,7 @@ To run it:
 
 Larvae eat three times as much honey as pollen, so around the nursery it's pollen that gets left. Nurses eat pollen on their breaks, all over the comb, so farther out it's honey that gets left. No bee is told where food belongs.
 
-Besides what they sense nearby, bees know how many young there are, how much food there is, and where the comb is warmest. That's the middle of the young, pulled a little toward the middle of the comb. The queen lays within 15 cells of it, which sets the nursery's size, and foragers gather pollen only while it's short. The young can starve, but the 420 workers and their queen never die, and new bees don't add to their number. The colors of pollen are chosen to be easy to tell apart, and aren't true to life.
+Besides what they sense nearby, bees know how many young there are, how much food there is, and where the comb is warmest. That's the middle of the young, pulled a little toward the middle of the comb. The queen lays within 15 cells of it, which sets the nursery's size, and foragers gather pollen only while it's short. The young can starve one by one, but the 420 workers and their queen only die all together, in winter, and new bees don't add to their number. The colors of pollen are chosen to be easy to tell apart, and aren't true to life.
 
 ## The rules
 
