@@ -60,6 +60,7 @@ canvas { position: fixed; inset: 0; width: 100%; height: 100%; touch-action: non
 .tool-clover svg { color: #ffdfe8; }
 .tool-poppy svg { color: #ff6450; }
 .tool-cornflower svg { color: #9ba2ff; }
+.tool-harvest svg { color: var(--honey); }
 
 .zoom { position: fixed; right: 4px; bottom: 4px; width: 10rem; }
 
@@ -103,9 +104,14 @@ aside.left { left: 12px; }
   .zoom { top: 52px; bottom: auto; }
 }
 
-@media (max-width: 480px) {
+/* Any wider, and the toolbar would reach the key, or need a second row on a phone that's on its side. */
+@media (max-width: 1120px) {
   .toolbar { gap: 4px; }
   .toolbar > div > button { min-width: 42px; padding-inline: 5px; }
+}
+
+@media (max-width: 370px) {
+  .toolbar > div > button { min-width: 34px; padding-inline: 2px; }
 }
 
 /* A phone on its side needs its height for the meadow. */

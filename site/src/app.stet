@@ -27,12 +27,14 @@ claim never uses Hive.unload except [Forager.step]
 claim never uses Hive.lay except [Queen.step]
 claim never uses Hive.grow except [Colony.step]
 claim never uses Hive.turn except [Colony.turn]
+claim never uses Hive.harvest except [World.harvest]
 claim never uses Hive.swap except [World.upset]
 claim never uses Hive.new except [World.new, World.upset]
 claim never uses Queen.step except [Colony.step]
 claim never uses Nurse.step except [Colony.step]
 claim never uses Forager.step except [Colony.step]
 claim never uses Colony.turn except [World.move_cut]
+claim never uses World.harvest except [Hand.move, Hand.release]
 
 // The comb is only thrown away, or jumbled, by the buttons for that.
 claim never uses World.new except [session.shown]

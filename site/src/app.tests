@@ -265,7 +265,7 @@ test "the notebook counts the cells, and its ledger balances before and after a 
   expect tab.attribute(css("figure rect.honey:last-child"), "height") == "1"
   before = ledger(tab)
   expect before[0] == home.cells.sum(c => c.portions(:honey) + c.portions(:pollen))
-  expect before[2] == home.eaten.honey + home.eaten.pollen and before[3] == before[..3].sum()
+  expect before[3] == home.eaten.honey + home.eaten.pollen and before[4] == before[..4].sum()
 
   for button in ["Knife", "Cut for me", "Turn it around"] {
     tab.click(button)
@@ -276,7 +276,7 @@ test "the notebook counts the cells, and its ledger balances before and after a 
 
   run_on_fast(tab)
   later = ledger(tab)
-  expect tab.has_text(css("h2"), "Day 5") and later[3] == later[..3].sum() and later[3] > before[3]
+  expect tab.has_text(css("h2"), "Day 5") and later[4] == later[..4].sum() and later[4] > before[4]
 }
 
 test "a followed nurse is shown with what she senses, and the cell that she has chosen" {
@@ -323,7 +323,7 @@ test "the notebook tells of a jumble, a frost and a new comb" {
     expect tab.has_text(css(".remark"), words)
   }
 
-  expect ledger(tab) == [0, 0, 0, 0] and tab.is_visible("Missing rings: young, pollen, honey")
+  expect ledger(tab) == [0, 0, 0, 0, 0] and tab.is_visible("Missing rings: young, pollen, honey")
 }
 
 // What the notebook says of the meadow. On a phone it has to be opened first.
@@ -513,12 +513,13 @@ test "on a phone, the notebook opens in a dialog, which closes to follow a bee" 
   set_time_limit(20m)
   tab = open_world()
   tab.resize(390, 800)
-  expect not tab.is_visible("Food stored")
+  expect not tab.is_visible("Food stored in the comb")
   tab.click("Notebook")
-  expect tab.is_visible("Food stored")
+  expect tab.is_visible("Food stored in the comb")
   tab.click("Follow a forager")
   wait(250ms)
-  expect not tab.is_visible("Food stored") and tab.is_visible("This forager is flying to a flower.")
+  expect not tab.is_visible("Food stored in the comb")
+    and tab.is_visible("This forager is flying to a flower.")
 }
 
 const key_labels: List<Text> = ["Egg", "Larva", "Capped pupa", "Pollen", "Honey"]
@@ -599,12 +600,12 @@ test "a pinch over the meadow sows nothing, though a tap does" {
   tab.finger_up(finger: 2)
   tab.finger_up()
   run_on_fast(tab)
-  expect ledger(tab) == [0, 0, 0, 0]
+  expect ledger(tab) == [0, 0, 0, 0, 0]
 
   tab.finger_down(canvas, 200.0, 700.0)
   tab.finger_up()
   run_on_fast(tab)
-  expect ledger(tab)[3] > 0
+  expect ledger(tab)[4] > 0
 }
 
 test "the meadow can be sown by keyboard" {
@@ -616,7 +617,7 @@ test "the meadow can be sown by keyboard" {
   for _ in 0..7 { tab.press("shift+down") }
   tab.press("space")
   run_on_fast(tab)
-  expect ledger(tab)[3] > 0
+  expect ledger(tab)[4] > 0
 }
 
 // What the page says as a tool is dragged twice on the comb and once on the meadow, and then
@@ -662,7 +663,7 @@ table way_of(arrow: Str) -> Vec2 {
 
 test "the keyboard does all that the mouse does, with each kind of tool" {
   set_time_limit(20m)
-  tool = each("Poppy", "Mow", "Knife")
+  tool = each("Poppy", "Mow", "Knife", "Harvest")
   expect tour(tool, true) == tour(tool, false)
 }
 
@@ -696,4 +697,30 @@ test "the keys are explained while the scene has the focus, and a drag ends when
 
 test "a browser that has no GPU is told so" {
   expect open_tab("/").is_visible("This page needs WebGPU.")
+}
+
+// ## Harvest
+
+// Goes to and fro across the whole comb, in a window of 1280 by 800.
+fn harvest_everything(tab: BrowserTab) {
+  tab.click("Harvest")
+  rows = List.filled_by(14, k => (if k % 4 is 0 | 3 { 290.0 } else { 990.0 }, F64(90 + k / 2 * 85)))
+  stroke(tab, [(640.0, 90.0)] + rows)
+  wait(250ms)
+}
+
+test "harvesting the whole comb takes just its honey, and only New comb empties the jars" {
+  set_time_limit(20m)
+  tab = open_window(1280, 800)
+  for _ in 0..2 {
+    harvest_everything(tab)
+    expect ledger(tab) == [2570, 12_760, 943, 403, 16_676]
+    expect tab.texts(css(".counts li")) == ["762 young", "646 pollen", "0 honey"]
+    expect score(tab) == "Missing ring: honey"
+  }
+
+  for button in ["Jumble", "Frost"] { tab.click(button) }
+  expect ledger(tab)[1] == 12_760
+  tab.click("New comb")
+  expect ledger(tab)[1] == 0
 }

@@ -17,7 +17,7 @@ const slack: F32 = 10
 const margin: F32 = 10
 
 // What a press of the pointer is doing.
-pub type Grip = panning | brushing | cutting(center: CellId, radius: Radius) | turning
+pub type Grip = panning | brushing | harvesting | cutting(center: CellId, radius: Radius) | turning
 
 // `pointer` is in the window's pixels, since the scene may move under it. `pressed_at` is where a
 // press began, for as long as it may still turn out to be a click or the start of a pinch.
@@ -38,7 +38,8 @@ pub fn Hand.intent(self, shown: World) -> Grip? {
   match (@tool, places.cell_at(at)) {
     (:knife, _) if shown.cut?.is_held == true => :turning
     (:knife, some(center)) if shown.cut is none => :cutting(center, usual_radius)
-    (:knife, _) => :panning
+    (:harvest, some(_)) => :harvesting
+    (:knife | :harvest, _) => :panning
     (_, none) if at.y > places.horizon => :brushing
     else => :panning
   }
@@ -58,6 +59,7 @@ pub fn Hand.move(edit self, in_window: Vec2, edit shown: World) {
   to = shown.camera.to_scene(in_window)
   match @grip {
     some(:brushing) => shown.brush(from, to, @tool.sows)
+    some(:harvesting) => shown.harvest(from, to)
     some(:turning) => shown.drag_cut(from, to)
     some(:cutting(center, _)) => {
       reach = (to - places.center_of(center)).length().round().to_int_clamped(0, max_radius)
@@ -87,6 +89,7 @@ pub fn Hand.release(edit self, edit shown: World) {
   click = @pressed_at.take().map(at => shown.camera.to_scene(at))
   match @grip.take() {
     some(:brushing) => if click is some(at) { shown.brush(at, at, @tool.sows) }
+    some(:harvesting) => if click is some(at) { shown.harvest(at, at) }
     some(:cutting(center, radius)) => shown.cut_out(Piece(center, radius))
     // A click, with no dragging, turns the piece halfway around.
     some(:turning) => shown.put_back(more_sixths: if click is none { 0 } else { 3 })

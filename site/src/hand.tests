@@ -31,6 +31,46 @@ test "the brush does nothing unless it's held down" {
   expect shown.meadow.plots == before
 }
 
+test "Harvest empties each honey cell under a tap or a quick stroke, and no other cell" {
+  (left, right) = each((F32(30), F32(30)), (F32(-18), F32(-18)), (F32(-30), F32(60)))
+  var shown = new_world(), hand = Hand { tool: :harvest }, taken = 0
+  before = copy shown.colony.hive
+  hand.drag(edit shown, [vec2(left, 30), vec2(right, 30)])
+  for id, was in before.cells {
+    at = places.center_of(id)
+    is_under = (at - vec2(at.x.clamp(left, right), 30)).length() <= 6.5
+    honey = if is_under { was.portions(:honey) } else { 0 }
+    expect shown.colony.hive.cells[id] == (if honey > 0 { :empty } else { was })
+    taken += honey
+  }
+
+  expect shown.colony.hive.jarred == taken and taken > 0 and shown.colony.hive.loads == before.loads
+}
+
+test "off the comb, Harvest pans, and takes no honey or flowers even if it then crosses them" {
+  var shown = new_world(), hand = Hand { tool: :harvest }
+  start = each(vec2(42, 10), vec2(50, 60))
+  hand.move(shown.camera.to_window(start), edit shown)
+  expect hand.intent(shown) == :panning
+  hand.drag(edit shown, [start, vec2(30, 30)])
+  expect shown.colony.hive.jarred == 0 and shown.meadow == new_world().meadow
+}
+
+test "Harvest takes nothing until a cut piece is back in the comb" {
+  var shown = new_world(), hand = Hand { tool: :harvest }
+  shown.cut_out(Piece(target, usual_radius))
+  shown.advance(0.1, :paused)
+  for _ in 0..2 {
+    hand.drag(edit shown, [vec2(-30, 30), vec2(30, 30)])
+    expect shown.colony.hive.jarred == 0
+    shown.put_back()
+  }
+
+  settle(edit shown)
+  hand.drag(edit shown, [vec2(-30, 30), vec2(30, 30)])
+  expect shown.colony.hive.jarred > 0
+}
+
 const target = grid.middle + 16
 
 fn near_target(x: F32, y: F32) -> Vec2 { places.center_of(target) + vec2(x, y) }
@@ -140,6 +180,7 @@ test "a press that becomes a pinch changes nothing" (
   hand.leave()
   hand.release(edit shown)
   expect shown.meadow == before.meadow and shown.cut == before.cut
+  expect shown.colony.hive == before.colony.hive
 }
 
 test "a piece that's pulled straight out from its center isn't turned" {

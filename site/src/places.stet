@@ -31,3 +31,16 @@ pub fn cell_at(at: Vec2) -> CellId? {
   cell = try candidates.min_by(id => (center_of(id) - at).length())
   if comb.is_in_outline(cell) and (center_of(cell) - at).length() < 0.6 { cell } else { none }
 }
+
+// The cells whose centers a round brush passes over, as it's drawn along a line.
+pub fn cells_along(from: Vec2, to: Vec2, radius: F32) -> List<CellId> {
+  way = to - from
+  var swept = List<CellId>()
+  for id in 0..grid.cell_count {
+    offset = center_of(id) - from
+    along = shading.saturate(offset.dot(way) / max(way.length_squared(), 1e-6))
+    if (offset - way * along).length() <= radius { swept.push(id) }
+  }
+
+  swept
+}

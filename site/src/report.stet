@@ -8,12 +8,13 @@ import ./rules/food { Food }
 import ./rules/hive { Hive, carried, stored }
 
 // Portions of both foods together. Each figure is counted by itself, and not from the others.
-pub data Ledger { brought_in: Int, stored: Int, carried: Int, eaten: Int }
+pub data Ledger { brought_in: Int, in_comb: Int, in_jars: Int, carried: Int, eaten: Int }
 
 fn Ledger.of(home: Hive) -> Ledger {
   Ledger {
     brought_in: Food.all.sum(kind => home.brought_in.of(kind)),
-    stored: Food.all.sum(kind => stored(home.cells, kind)),
+    in_comb: Food.all.sum(kind => stored(home.cells, kind)),
+    in_jars: home.jarred,
     carried: Food.all.sum(kind => carried(home.loads, kind)),
     eaten: Food.all.sum(kind => home.eaten.of(kind)),
   }
@@ -64,8 +65,9 @@ spec fn has_ring(cells: Comb, kind: Content) -> Bool {
 pub fn Report.of(bees: Colony, field: Meadow, was_forming: Bool = false) -> Report {
   spec home = bees.hive
   spec shown = result.ledger
-  claim shown.brought_in == shown.stored + shown.carried + shown.eaten
-  claim shown.stored == stored(home.cells, :honey) + stored(home.cells, :pollen)
+  claim shown.brought_in == shown.in_comb + shown.in_jars + shown.carried + shown.eaten
+  claim shown.in_comb == stored(home.cells, :honey) + stored(home.cells, :pollen)
+  claim shown.in_jars == home.jarred
   claim shown.carried == carried(home.loads, :honey) + carried(home.loads, :pollen)
   claim shown.eaten == home.eaten.honey + home.eaten.pollen
 

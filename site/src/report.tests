@@ -19,7 +19,9 @@ test "the ledger counts both foods" {
   home.unload(0, grid.middle)
   home.unload(1, grid.middle + 1)
   home.eat(2)
-  expect Ledger.of(home) == Ledger { brought_in: 12, stored: 8, carried: 3, eaten: 1 }
+  expect Ledger.of(home) == Ledger { brought_in: 12, in_comb: 8, in_jars: 0, carried: 3, eaten: 1 }
+  for id in [grid.middle, grid.middle + 1] { home.harvest(id) }
+  expect Ledger.of(home) == Ledger { brought_in: 12, in_comb: 4, in_jars: 4, carried: 3, eaten: 1 }
 }
 
 test "the remark names what's missing" {

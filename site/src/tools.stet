@@ -10,6 +10,7 @@ pub table Tool | label: Str   | sows: Flower? | tip: Str {
   cornflower   | "Cornflower" | :cornflower   | "Sow cornflowers, for violet pollen"
   shears       | "Mow"        | none          | "Mow flowers, and see the bees live on their stores"
   knife        | "Knife"      | none          | "Cut out a piece of the comb, and turn it around"
+  harvest      | "Harvest"    | none          | "Take honey from the comb, and put it in jars"
 }
 
 pub table Pace | label: Str | ticks_per_second: F64 {

@@ -8,6 +8,7 @@ import ./cut { Cut, sixth }
 import ./figure { Figure, Pose }
 import ./meadow { Meadow }
 import ./opening
+import ./places
 import ./rules/comb
 import ./rules/food { Flower }
 import ./rules/hive { worker_count }
@@ -89,6 +90,15 @@ pub fn World.brush(edit self, from: Vec2, to: Vec2, flower: Flower?) {
   for dab in 0..=dabs {
     @meadow.paint(from.mix(to, F32(dab) / F32(dabs)), brush_radius, flower, seconds: F32(@seconds))
   }
+}
+
+// Takes the honey along a line.
+pub fn World.harvest(edit self, from: Vec2, to: Vec2) {
+  claim @colony.hive.is_harvested_from(old @colony.hive)
+  claim identical(self, World { ..old self, colony: @colony })
+  claim if @cut is not none { identical(self, old self) }
+
+  if @cut is none { @colony.harvest(places.cells_along(from, to, brush_radius)) }
 }
 
 pub fn World.upset(edit self, how: Upset) {

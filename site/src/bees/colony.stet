@@ -2,7 +2,7 @@
 import random { Rng }
 import ../meadow { Meadow }
 import ../rules/comb { Comb }
-import ../rules/grid
+import ../rules/grid { CellId }
 import ../rules/hive { Hive, worker_count }
 import ../rules/piece { Piece }
 import ../rules/young
@@ -98,6 +98,20 @@ pub fn Colony.turn(edit self, cut: Piece) {
   for edit bee in @foragers {
     if bee.flying_at is none { bee.body.ride(cut) }
   }
+}
+
+// Empties those of these cells that hold honey.
+pub fn Colony.harvest(edit self, swept: [CellId]) {
+  spec before = old @hive.cells
+  claim every id in 0..grid.cell_count {
+    @hive.cells[id]
+      == (if swept.has(id) and before[id].portions(:honey) > 0 { :empty } else { before[id] })
+  }
+
+  claim @hive.is_harvested_from(old @hive)
+  claim identical(self, Colony { ..old self, hive: @hive })
+
+  for id in swept { @hive.harvest(id) }
 }
 
 pub fn Colony.jumble(edit self) {

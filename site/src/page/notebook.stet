@@ -56,7 +56,8 @@ view Profile(profile: [Ring]) {
 
 view Accounts(ledger: Ledger) {
   <dl class="ledger">
-    <dt>"Food stored"</dt><dd>{ledger.stored.with_commas()}</dd>
+    <dt>"Food stored in the comb"</dt><dd>{ledger.in_comb.with_commas()}</dd>
+    <dt>"+ stored in jars"</dt><dd>{ledger.in_jars.with_commas()}</dd>
     <dt>"+ carried"</dt><dd>{ledger.carried.with_commas()}</dd>
     <dt>"+ eaten"</dt><dd>{ledger.eaten.with_commas()}</dd>
     <dt>"= brought in"</dt><dd>{ledger.brought_in.with_commas()}</dd>

@@ -24,6 +24,8 @@ pub view Prompt() {
       <button class="small" on.click={session.cut_a_piece()}>"Cut for me"</button>
     } else if session.cell_caption is some(caption) {
       <p class="changing">{caption}</p>
+    } else if session.tool == :harvest {
+      <p>"Brush the comb to put its honey in jars. Leave the bees enough to live on."</p>
     } else {
       <p>"Brush the meadow to change what the bees bring home, or take the knife to the comb."</p>
     }

@@ -10,6 +10,7 @@ table tool_icon(tool: Tool) -> Drawing {
   :cornflower => icons.flower
   :shears     => icons.scissors
   :knife      => icons.slice
+  :harvest    => icons.amphora
 }
 
 table pace_icon(pace: Pace) -> Drawing {

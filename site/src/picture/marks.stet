@@ -17,7 +17,7 @@ pub data Mark { center: Vec2, radius: F32, color: Rgb = white, is_hexagon: Bool 
 
 pub fn all(shown: World, viewer: Hand) -> List<Mark> {
   var found = List<Mark>()
-  if viewer.place(shown) is some(at) and viewer.intent(shown) == :brushing {
+  if viewer.place(shown) is some(at) and viewer.intent(shown) is some(:brushing | :harvesting) {
     found.push(Mark { center: at, radius: brush_radius })
   }
 

@@ -1,5 +1,6 @@
-// Everything that holds food: the comb's cells and the bees' loads. Other modules can only change a
-// Hive through these methods, so its rules hold whatever the bees and the viewer do.
+// Everything that holds food: the comb's cells, the bees' loads and the viewer's jars. Other
+// modules can only change a Hive through these methods, so its rules hold whatever the bees and the
+// viewer do.
 import ./cell { Cell }
 import ./comb { Comb, laying_steps, sensing_steps }
 import ./food { Flower, Food, Load, Tally, capacity, portions_in }
@@ -10,17 +11,21 @@ pub const worker_count = 420
 
 pub type WorkerId = Int where 0 <= it < worker_count
 
+// `jarred` is how many portions of honey the viewer has harvested.
 pub type Hive {
   pub readonly cells: Comb,
   pub readonly loads: List<Load?>,
   pub readonly brought_in: Tally,
   pub readonly eaten: Tally = Tally {},
+  pub readonly jarred: Int = 0,
 } where loads.size == worker_count
   // Food brought in equals food stored, carried and eaten.
-  claim @brought_in.honey == stored(@cells, :honey) + carried(@loads, :honey) + @eaten.honey
+  claim @brought_in.honey
+    == stored(@cells, :honey) + @jarred + carried(@loads, :honey) + @eaten.honey
   claim @brought_in.pollen == stored(@cells, :pollen) + carried(@loads, :pollen) + @eaten.pollen
   // The comb never gets a hole, or a cell outside its outline.
   claim every id in 0..cell_count { (@cells[id] is not :air) == comb.is_in_outline(id) }
+  claim every method except [harvest] { @jarred == old @jarred }
 
 pub fn stored(cells: [Cell], kind: Food) -> Int { cells.sum(content => content.portions(kind)) }
 pub fn carried(loads: [Load?], kind: Food) -> Int { loads.sum(load => portions_in(load, kind)) }
@@ -47,12 +52,25 @@ pub spec fn Hive.is_rearranged(self, before: Hive) -> Bool {
     and @loads == before.loads
     and @brought_in == before.brought_in
     and @eaten == before.eaten
+    and @jarred == before.jarred
+}
+
+// Nothing has changed but for honey, which has gone from the cells to the jars.
+pub spec fn Hive.is_harvested_from(self, before: Hive) -> Bool {
+  @jarred + stored(@cells, :honey) == before.jarred + stored(before.cells, :honey)
+    and @loads == before.loads
+    and @brought_in == before.brought_in
+    and @eaten == before.eaten
+    and every id in 0..cell_count {
+      @cells[id] == before.cells[id]
+        or (@cells[id] is :empty and before.cells[id].portions(:honey) > 0)
+    }
 }
 
 // Any food that's already in the cells counts as brought in.
 pub fn Hive.new(take cells: Comb) -> Hive {
   require comb.is_whole(cells)
-  claim result.cells == old cells and result.eaten == Tally {}
+  claim result.cells == old cells and result.eaten == Tally {} and result.jarred == 0
   claim every load in result.loads { load is none }
 
   brought_in = Tally { honey: stored(cells, :honey), pollen: stored(cells, :pollen) }
@@ -83,7 +101,7 @@ pub fn Hive.unload(edit self, bee: WorkerId, at: CellId) {
 }
 
 // Returns the nearest cell with this food that a bee can sense. If it's within a step of her and
-// she has no load, she takes what's in it. This is the only way that food leaves a cell.
+// she has no load, she takes what's in it. No bee gets food out of a cell in any other way.
 pub fn Hive.take_nearest(
   edit self,
   bee: WorkerId,
@@ -122,6 +140,19 @@ pub fn Hive.take_nearest(
   }
 
   chosen
+}
+
+// Empties a cell into the jars, if it holds honey.
+pub fn Hive.harvest(edit self, at: CellId) {
+  claim @cells[at] == (if old @cells[at].portions(:honey) > 0 { :empty } else { old @cells[at] })
+  claim @jarred == old @jarred + old @cells[at].portions(:honey)
+  claim differs_only_at(old @cells, @cells, at)
+  claim @loads == old @loads and @brought_in == old @brought_in and @eaten == old @eaten
+
+  portions = @cells[at].portions(:honey)
+  if portions == 0 { return }
+  @cells[at] = :empty
+  @jarred += portions
 }
 
 // A bee eats one portion of her own load.
