@@ -70,6 +70,19 @@ canvas { position: fixed; inset: 0; width: 100%; height: 100%; touch-action: non
 .prompt { display: flex; flex-wrap: wrap; align-items: center; justify-content: center; gap: 4px 10px; padding: 5px 12px; }
 .prompt p { margin: 0; font-size: 13px; text-align: center; }
 
+/* It lies along the bough, clear of the comb, except on a phone. */
+.almanac {
+  position: fixed;
+  top: 4px;
+  display: flex;
+  gap: 6px 12px;
+  padding: 4px 10px;
+  font-size: 12px;
+  line-height: 1.2;
+  font-variant-numeric: tabular-nums;
+  white-space: nowrap;
+}
+
 /* The keys are explained to someone who has reached the scene with them. */
 .keys { display: none; margin: 0; padding: 5px 12px; font-size: 13px; text-align: center; pointer-events: none; }
 canvas:focus-visible { outline-offset: -3px; }
@@ -79,7 +92,7 @@ canvas:focus-visible ~ .controls .keys { display: block; }
 .note :is(h1, h2) { margin: 0; font: 500 21px/1.1 var(--font-heading); }
 .note > * { margin: 0; }
 aside.note { position: fixed; top: 12px; width: 262px; padding: 14px; }
-aside.right { right: 12px; }
+aside.right { right: 12px; max-height: calc(100% - 124px); overflow-y: auto; }
 
 /* The key is a narrow column, since the comb can reach under the panels above it. */
 aside.key { inset: auto auto 10px 12px; width: auto; padding: 8px 12px 8px 8px; }
@@ -110,6 +123,10 @@ aside.left { left: 12px; }
   .toolbar > div > button { min-width: 42px; padding-inline: 5px; }
 }
 
+@media (max-width: 540px) {
+  .almanac { position: static; }
+}
+
 @media (max-width: 370px) {
   .toolbar > div > button { min-width: 34px; padding-inline: 2px; }
 }
@@ -119,4 +136,5 @@ aside.left { left: 12px; }
   .controls { bottom: 4px; gap: 3px; }
   .toolbar svg { display: none; }
   .prompt { padding-block: 1px; }
+  .almanac { position: fixed; top: 50px; left: 12px; flex-direction: column; padding: 6px 8px; }
 }

@@ -10,6 +10,7 @@ import ./bees/nurse { Nurse }
 import ./bees/queen { Queen }
 import ./hand { Hand }
 import ./meadow { Meadow }
+import ./page/almanac { Almanac }
 import ./page/panels { Panels }
 import ./page/prompt { Prompt }
 import ./page/session
@@ -101,6 +102,7 @@ view Page() {
       <ZoomButtons/>
       <div class="controls">
         <Prompt/>
+        if session.notes is some(notes) { <Almanac notes={notes}/> }
         <Toolbar/>
       </div>
     }

@@ -1,6 +1,8 @@
 import shading { Vec2, vec2 }
 import test_tabs { BrowserTab, TestColor, css, open_blank_tab, open_tab, wait }
+import ./camera { Camera }
 import ./meadow { Meadow }
+import ./opening
 import ./places { center_of }
 import ./rings
 import ./rules/cell { Cell }
@@ -709,6 +711,26 @@ fn harvest_everything(tab: BrowserTab) {
   wait(250ms)
 }
 
+fn jars(tab: BrowserTab) -> List<Text> { tab.texts(css(".jars b, .jars small")) }
+
+fn honey_notes(tab: BrowserTab) -> List<Text> { tab.texts(css(".honey-notes dd")) }
+
+test "the notebook has the comb's honey in jars, and what was gathered and eaten on day 2" {
+  set_time_limit(20m)
+  tab = open_window(1280, 800)
+  var bees = Colony(opening.cells(), 1), field = Meadow.wild(Camera(vec2(1280, 800)).home())
+  for _ in 0..60 { bees.step(edit field) }
+  before = copy bees.hive
+  for _ in 0..60 { bees.step(edit field) }
+  gathered = bees.hive.brought_in.honey - before.brought_in.honey
+  eaten = bees.hive.eaten.honey - before.eaten.honey
+  expect honey_notes(tab) == ["63 jars", "{gathered}", "{eaten}"] and gathered != eaten
+
+  // A new comb hasn't had a full day.
+  tab.click("New comb")
+  expect honey_notes(tab) == ["0 jars"]
+}
+
 test "harvesting the whole comb takes just its honey, and only New comb empties the jars" {
   set_time_limit(20m)
   tab = open_window(1280, 800)
@@ -716,11 +738,13 @@ test "harvesting the whole comb takes just its honey, and only New comb empties 
     harvest_everything(tab)
     expect ledger(tab) == [2570, 12_760, 943, 403, 16_676]
     expect tab.texts(css(".counts li")) == ["762 young", "646 pollen", "0 honey"]
-    expect score(tab) == "Missing ring: honey"
+    expect score(tab) == "Missing ring: honey" and honey_notes(tab)[0] == "0 jars"
+    expect jars(tab) == ["63 full jars", "160 of 200 in the next"]
+    expect tab.attribute(css(".jar .level"), "style")?.contains("height: 80%") == true
   }
 
   for button in ["Jumble", "Frost"] { tab.click(button) }
-  expect ledger(tab)[1] == 12_760
+  expect ledger(tab)[1] == 12_760 and jars(tab)[0] == "63 full jars"
   tab.click("New comb")
-  expect ledger(tab)[1] == 0
+  expect ledger(tab)[1] == 0 and jars(tab) == ["0 full jars", "0 of 200 in the next"]
 }

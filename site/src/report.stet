@@ -1,11 +1,13 @@
 // What the beekeeper's notebook says about the world at one moment.
 import ./bees/census { Census }
-import ./bees/colony { Colony, ticks_per_day }
+import ./bees/colony { Colony, HoneyFlow, ticks_per_day }
 import ./meadow { Meadow }
 import ./rings { Ring }
 import ./rules/comb { Comb }
 import ./rules/food { Food }
 import ./rules/hive { Hive, carried, stored }
+
+pub const jar_portions = 200
 
 // Portions of both foods together. Each figure is counted by itself, and not from the others.
 pub data Ledger { brought_in: Int, in_comb: Int, in_jars: Int, carried: Int, eaten: Int }
@@ -39,7 +41,8 @@ const least_ring_cells = 100
 // A comb counts as sorted from this percentage up.
 const least_sorted_percent = 90
 
-// The rings are forming from when one is missing until all are there and sorted.
+// The rings are forming from when one is missing until all are there and sorted. `jars_in_comb` is
+// how many whole jars the comb's honey would fill.
 pub data Report {
   day: Int,
   counts: Census,
@@ -50,6 +53,10 @@ pub data Report {
   percent_sorted: Int?,
   is_forming: Bool,
   ledger: Ledger,
+  full_jars: Int,
+  in_next_jar: Int,
+  jars_in_comb: Int,
+  last_full_day: HoneyFlow?,
   remark: Remark,
 }
 
@@ -70,6 +77,10 @@ pub fn Report.of(bees: Colony, field: Meadow, was_forming: Bool = false) -> Repo
   claim shown.in_jars == home.jarred
   claim shown.carried == carried(home.loads, :honey) + carried(home.loads, :pollen)
   claim shown.eaten == home.eaten.honey + home.eaten.pollen
+
+  // A part-filled jar is kept, but only whole ones are counted.
+  claim result.full_jars * 200 + result.in_next_jar == home.jarred and 0 <= result.in_next_jar < 200
+  claim 0 <= stored(home.cells, :honey) - result.jars_in_comb * 200 < 200
 
   // The rings are scored just when they're all there, and never judged while one is missing.
   spec has_all_rings = every kind: Content { has_ring(home.cells, kind) }
@@ -106,6 +117,10 @@ pub fn Report.of(bees: Colony, field: Meadow, was_forming: Bool = false) -> Repo
     percent_sorted,
     is_forming: pattern == :forming,
     ledger: Ledger.of(bees.hive),
+    full_jars: bees.hive.jarred / jar_portions,
+    in_next_jar: bees.hive.jarred % jar_portions,
+    jars_in_comb: stored(bees.hive.cells, :honey) / jar_portions,
+    last_full_day: bees.last_full_day,
     remark: warning(counts, field) else pattern,
   }
 }

@@ -16,6 +16,14 @@ pub const nurse_count = 140
 pub const ticks_per_day = 60
 const growth_ticks = ticks_per_day * young.growth_hours / 24
 
+// Portions of honey.
+pub data HoneyFlow { gathered: Int, eaten: Int }
+
+fn HoneyFlow.so_far(home: Hive) -> HoneyFlow {
+  HoneyFlow { gathered: home.brought_in.honey, eaten: home.eaten.honey }
+}
+
+// `last_full_day` is none until a day has ended.
 pub type Colony {
   pub readonly hive: Hive,
   pub readonly census: Census,
@@ -23,6 +31,8 @@ pub type Colony {
   pub readonly nurses: List<Nurse>,
   pub readonly foragers: List<Forager>,
   pub readonly ticks: Size = 0,
+  pub readonly last_full_day: HoneyFlow? = none,
+  before_today: HoneyFlow,
   rng: Rng,
 }
   // No two bees share a load.
@@ -39,8 +49,10 @@ pub fn Colony.new(cells: Comb, seed: Int) -> Colony {
     foragers.push(Forager { id, body: Walker.anywhere(cells, edit rng) })
   }
 
+  home = Hive(cells)
   Colony {
-    hive: Hive(cells),
+    before_today: HoneyFlow.so_far(home),
+    hive: home,
     census: Census.of(cells),
     queen: Queen { body: Walker { at: grid.middle } },
     nurses,
@@ -78,6 +90,17 @@ pub fn Colony.step(edit self, edit field: Meadow) {
 
   @ticks += 1
   if @ticks % growth_ticks == 0 { @census = Census.of(@hive.cells) }
+  if @ticks % ticks_per_day == 0 { @end_day() }
+}
+
+fn Colony.end_day(edit self) {
+  totals = HoneyFlow.so_far(@hive)
+  @last_full_day = HoneyFlow {
+    gathered: totals.gathered - @before_today.gathered,
+    eaten: totals.eaten - @before_today.eaten,
+  }
+
+  @before_today = totals
 }
 
 // Turns a piece a sixth of the way around, along with the bees who are standing on it.

@@ -146,3 +146,21 @@ test "foragers leave the poppies alone while there's plenty of pollen" {
   run(edit colony, 2, field: summer())
   expect colony.hive.brought_in.pollen == before.pollen and colony.hive.brought_in.honey > 0
 }
+
+test "each day's honey is counted by itself, without the pollen, the harvest or the first stores" {
+  var colony = Colony(stocked_with([:clover, :poppy]), 1), field = summer()
+  for _ in 0..4 {
+    before = copy colony
+    for _ in 1..ticks_per_day { colony.step(edit field) }
+    colony.harvest(grid.around(middle, 9))
+    expect colony.last_full_day == before.last_full_day
+    colony.step(edit field)
+    expect colony.last_full_day == HoneyFlow {
+      gathered: colony.hive.brought_in.honey - before.hive.brought_in.honey,
+      eaten: colony.hive.eaten.honey - before.hive.eaten.honey,
+    }
+  }
+
+  expect colony.hive.jarred > 0 and colony.hive.eaten.pollen > 0
+  expect colony.last_full_day is some(flow) and flow.gathered > 0 and flow.eaten > 0
+}

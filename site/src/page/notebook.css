@@ -12,7 +12,8 @@ figcaption { display: flex; justify-content: space-between; margin: 1px 0 0; fon
 ul { display: flex; justify-content: space-between; margin: 0; padding: 0; font-size: 12px; list-style: none; }
 li { margin: 0; }
 
-.ledger { display: grid; grid-template-columns: 1fr auto; gap: 0; margin: 0; }
-.ledger > * { margin: 0; font: inherit; color: inherit; }
-.ledger dd { text-align: right; }
+dl { display: grid; grid-template-columns: 1fr auto; gap: 0; margin: 0; }
+dl > * { margin: 0; font: inherit; color: inherit; }
+dd { text-align: right; }
+.honey-notes { color: var(--honey); }
 .ledger > :nth-last-child(-n + 2) { border-top: 1px solid #fff4; font-weight: 600; }

@@ -15,6 +15,13 @@ pub view Notebook(notes: Report) {
     <li class="honey">{notes.nectar_plants.with_noun("nectar plant")}</li>
     <li class="pollen">{notes.pollen_plants.with_noun("pollen plant")}</li>
   </ul>
+  <dl class="honey-notes">
+    <dt>"Honey in the comb"</dt><dd>{notes.jars_in_comb.with_noun("jar")}</dd>
+    if notes.last_full_day is some(flow) {
+      <dt>"Honey gathered, last full day"</dt><dd>{flow.gathered.with_commas()}</dd>
+      <dt>"Honey eaten, last full day"</dt><dd>{flow.eaten.with_commas()}</dd>
+    }
+  </dl>
   <Accounts ledger={notes.ledger}/>
 }
 

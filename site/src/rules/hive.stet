@@ -17,7 +17,7 @@ pub type Hive {
   pub readonly loads: List<Load?>,
   pub readonly brought_in: Tally,
   pub readonly eaten: Tally = Tally {},
-  pub readonly jarred: Int = 0,
+  pub readonly jarred: Size = 0,
 } where loads.size == worker_count
   // Food brought in equals food stored, carried and eaten.
   claim @brought_in.honey

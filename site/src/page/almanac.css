@@ -1,0 +1,10 @@
+p { display: grid; margin: 0; }
+b { font-weight: 600; }
+small { font-size: 11px; color: inherit; }
+
+.jars { display: flex; align-items: center; gap: 6px; }
+.jars p { min-width: 9.4em; }
+
+/* The thick top border is the lid. */
+.jar { display: flex; align-items: end; width: 20px; height: 27px; overflow: hidden; border: 1.5px solid #fbf1dc; border-top-width: 4px; border-radius: 4px 4px 7px 7px; }
+.level { width: 100%; background: var(--honey); transition: height 250ms linear; }

@@ -1,0 +1,20 @@
+// What's on screen in any window, without opening the notebook.
+import ../report { Report, jar_portions }
+
+pub view Almanac(notes: Report) {
+  <div class="panel almanac">
+    <Jars full={notes.full_jars} in_next={notes.in_next_jar}/>
+  </div>
+}
+
+// The picture is of the jar that's being filled.
+view Jars(full: Int, in_next: Int) {
+  <div class="jars">
+    <div class="jar" aria-hidden="true">
+      <div class="level" style.height="{F64(in_next) * 100.0 / F64(jar_portions)}%"></div>
+    </div>
+    <p>
+      <b>{full.with_noun("full jar")}</b><small>"{in_next} of {jar_portions} in the next"</small>
+    </p>
+  </div>
+}
