@@ -243,6 +243,7 @@ type Deed =
   | sow(PlotId)
   | cut(CellId, Radius)
   | upset(Upset)
+  | set_seasons(Bool)
   | follow(Caste)
   | let_her_go
   | zoom(Percent)
@@ -263,6 +264,7 @@ fn Hand.perform(edit self, deed: Deed, edit shown: World) {
     :sow(plot) => shown.brush(meadow.place_of(plot), meadow.place_of(plot), :poppy)
     :cut(center, radius) => shown.cut_out(Piece(center, radius))
     :upset(how) => shown.upset(how)
+    :set_seasons(is_on) => shown.set_seasons(is_on)
     :follow(caste) => shown.follow(shown.example_of(caste))
     :let_her_go => shown.follow(none)
     :zoom(amount) => shown.move_camera(Motion { x: 0.0, y: 0.0, scale: F64(amount) / 20.0 })

@@ -3,6 +3,7 @@ import random { Rng }
 import shading { Vec2, noise, vec2 }
 import ./places { Area, horizon }
 import ./rules/food { Flower, Food }
+import ./rules/season { Season, blooms }
 
 const plot_columns = 96
 const plot_rows = 62
@@ -18,8 +19,20 @@ pub type PlotId = Int where 0 <= it < plot_count
 // pause.
 pub data Plant { flower: Flower, ready_at: Int = 0, sown_at: F32 = -9 }
 
-// `planted` lists the plots that have a plant, from far to near.
-pub type Meadow { pub readonly plots: List<Plant?>, pub readonly planted: List<PlotId> = [] }
+// `planted` lists the plots that have a plant, from far to near. `in_bloom` has a list for each
+// season, of those whose plant blooms then.
+pub type Meadow {
+  pub readonly plots: List<Plant?>,
+  pub readonly planted: List<PlotId> = [],
+  in_bloom: List<List<PlotId>> = Season.all.map(_ => List<PlotId>()),
+}
+
+// Each plot has the same kind of plant as before, or still has none.
+pub spec fn Meadow.has_plants_of(self, before: Meadow) -> Bool {
+  @planted == before.planted
+    and @plots.size == before.plots.size
+    and every plot in 0..@plots.size { @plots[plot]?.flower == before.plots[plot]?.flower }
+}
 
 // Where the head of a plot's flower is.
 pub fn place_of(plot: PlotId) -> Vec2 {
@@ -83,7 +96,16 @@ pub fn Meadow.paint(edit self, at: Vec2, radius: F32, flower: Flower?, seconds: 
   @list_plants()
 }
 
-fn Meadow.list_plants(edit self) { @planted = plots_where(plot => @plots[plot] is not none) }
+fn Meadow.list_plants(edit self) {
+  @planted = plots_where(plot => @plots[plot] is not none)
+  @in_bloom = Season.all.map(when => @planted.filter(plot => @flower_at(plot, when) is not none))
+}
+
+// It's none unless the plot has a plant that's in bloom.
+pub fn Meadow.flower_at(self, plot: PlotId, when: Season) -> Flower? {
+  plant = try @plots[plot]
+  if blooms(plant.flower, when) { plant.flower } else { none }
+}
 
 // Where the head of each plant is.
 pub fn Meadow.heads(self) -> List<Vec2> { @planted.map(place_of) }
@@ -92,11 +114,15 @@ pub fn Meadow.count(self, kind: Food) -> Int {
   @planted.count(plot => @plots[plot]?.flower.food == kind)
 }
 
+pub fn Meadow.count_in_bloom(self, kind: Food, when: Season) -> Int {
+  @planted.count(plot => @flower_at(plot, when)?.food == kind)
+}
+
 // Looks at a few flowers for one that has this food ready, and keeps its load for the bee who
-// asked.
-pub fn Meadow.reserve(edit self, wanted: Food, now: Int, edit rng: Rng) -> PlotId? {
+// asked. A plant that's out of bloom doesn't use up any of her looks.
+pub fn Meadow.reserve(edit self, wanted: Food, when: Season, now: Int, edit rng: Rng) -> PlotId? {
   for _ in 0..8 {
-    plot = try rng.choice(@planted)
+    plot = try rng.choice(@in_bloom[Int(when)])
     if edit @plots[plot] is some(plant) and plant.flower.food == wanted and plant.ready_at <= now {
       plant.ready_at = now + refill_ticks
       return plot

@@ -26,10 +26,10 @@ test "nothing grows in the sky or behind the comb" {
 test "a flower gives only its own food, and takes time to refill" {
   var meadow = Meadow.bare(), rng = random.new(1)
   meadow.paint(place_of(5), 0.01, :poppy)
-  expect meadow.reserve(:honey, 0, edit rng) is none
-  expect meadow.reserve(:pollen, 0, edit rng) == 5
+  expect meadow.reserve(:honey, :summer, 0, edit rng) is none
+  expect meadow.reserve(:pollen, :summer, 0, edit rng) == 5
 
   meadow.paint(place_of(5), 0.01, :poppy)
-  expect meadow.reserve(:pollen, refill_ticks - 1, edit rng) is none
-  expect meadow.reserve(:pollen, refill_ticks, edit rng) == 5
+  expect meadow.reserve(:pollen, :summer, refill_ticks - 1, edit rng) is none
+  expect meadow.reserve(:pollen, :summer, refill_ticks, edit rng) == 5
 }

@@ -1,11 +1,12 @@
 // What the beekeeper's notebook says about the world at one moment.
 import ./bees/census { Census }
-import ./bees/colony { Colony, HoneyFlow, ticks_per_day }
+import ./bees/colony { Colony, HoneyFlow }
 import ./meadow { Meadow }
 import ./rings { Ring }
 import ./rules/comb { Comb }
 import ./rules/food { Food }
 import ./rules/hive { Hive, carried, stored }
+import ./rules/season { Date }
 
 pub const jar_portions = 200
 
@@ -45,9 +46,12 @@ const least_sorted_percent = 90
 // how many whole jars the comb's honey would fill.
 pub data Report {
   day: Int,
+  date: Date?,
   counts: Census,
   nectar_plants: Int,
   pollen_plants: Int,
+  nectar_in_bloom: Int,
+  pollen_in_bloom: Int,
   profile: List<Ring>,
   missing_rings: List<Content>,
   percent_sorted: Int?,
@@ -108,10 +112,13 @@ pub fn Report.of(bees: Colony, field: Meadow, was_forming: Bool = false) -> Repo
 
   pattern = remark_on_rings(percent_sorted, was_forming)
   Report {
-    day: bees.ticks / ticks_per_day + 1,
+    day: bees.day(),
+    date: bees.date(),
     counts,
     nectar_plants: field.count(:honey),
     pollen_plants: field.count(:pollen),
+    nectar_in_bloom: field.count_in_bloom(:honey, bees.season()),
+    pollen_in_bloom: field.count_in_bloom(:pollen, bees.season()),
     profile: rings.measure(bees.hive.cells),
     missing_rings,
     percent_sorted,

@@ -1,4 +1,5 @@
 import shading { vec2 }
+import ./bees/colony { ticks_per_day }
 import ./camera { Camera }
 import ./opening
 import ./rules/comb

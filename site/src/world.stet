@@ -13,6 +13,7 @@ import ./rules/comb
 import ./rules/food { Flower }
 import ./rules/hive { worker_count }
 import ./rules/piece { Piece }
+import ./rules/season { Date }
 import ./tools { Caste, Pace, Upset, brush_radius }
 
 // The queen's figure comes after those of the workers.
@@ -101,15 +102,29 @@ pub fn World.harvest(edit self, from: Vec2, to: Vec2) {
   if @cut is none { @colony.harvest(places.cells_along(from, to, brush_radius)) }
 }
 
+pub fn World.set_seasons(edit self, is_on: Bool) {
+  claim identical(self, World { ..old self, colony: @colony }) and @colony.hive == old @colony.hive
+
+  @colony.set_seasons(is_on)
+}
+
 pub fn World.upset(edit self, how: Upset) {
   claim how == :new_comb or @colony.hive.is_rearranged(old @colony.hive)
   claim if how == :frost { @colony.hive == old @colony.hive }
+  claim if how == :new_comb {
+    @colony.hive.jarred == 0
+      and @colony.date() == (old @colony).date().map(_ => Date { season: :summer, day: 1 })
+  } else {
+    @colony.ticks == old @colony.ticks and @colony.date() == (old @colony).date()
+  }
 
   match how {
     :jumble => @colony.jumble()
     :frost => @meadow = Meadow.bare()
     :new_comb => {
+      has_seasons = @colony.date() is not none
       @colony = Colony(comb.bare(), @colony.ticks)
+      @colony.set_seasons(has_seasons)
       @meadow = Meadow.wild(@camera.home())
       (@figures, @cut) = (figures_of(@colony), none)
     }

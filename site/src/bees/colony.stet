@@ -5,6 +5,7 @@ import ../rules/comb { Comb }
 import ../rules/grid { CellId }
 import ../rules/hive { Hive, worker_count }
 import ../rules/piece { Piece }
+import ../rules/season { Date, Season }
 import ../rules/young
 import ./census { Census }
 import ./forager { Forager }
@@ -23,7 +24,8 @@ fn HoneyFlow.so_far(home: Hive) -> HoneyFlow {
   HoneyFlow { gathered: home.brought_in.honey, eaten: home.eaten.honey }
 }
 
-// `last_full_day` is none until a day has ended.
+// `last_full_day` is none until a day has ended. `seasons_since` is the day that Seasons was turned
+// on, and is none while it's off.
 pub type Colony {
   pub readonly hive: Hive,
   pub readonly census: Census,
@@ -32,12 +34,14 @@ pub type Colony {
   pub readonly foragers: List<Forager>,
   pub readonly ticks: Size = 0,
   pub readonly last_full_day: HoneyFlow? = none,
+  pub readonly seasons_since: Int? = none,
   before_today: HoneyFlow,
   rng: Rng,
 }
   // No two bees share a load.
   claim every index, bee in @nurses { bee.id == index and index < nurse_count }
   claim every index, bee in @foragers { bee.id == nurse_count + index }
+  claim every method except [set_seasons] { @seasons_since == old @seasons_since }
 
 pub fn Colony.new(cells: Comb, seed: Int) -> Colony {
   var rng = random.new(seed), nurses = List<Nurse>(), foragers = List<Forager>()
@@ -61,6 +65,20 @@ pub fn Colony.new(cells: Comb, seed: Int) -> Colony {
   }
 }
 
+pub fn Colony.day(self) -> Int { @ticks / ticks_per_day + 1 }
+
+pub fn Colony.date(self) -> Date? { Date.after(@day() - try @seasons_since) }
+
+// Without seasons, it's always summer.
+pub fn Colony.season(self) -> Season { @date()?.season else :summer }
+
+pub fn Colony.set_seasons(edit self, is_on: Bool) {
+  claim @date() == (if is_on { some(Date { season: :summer, day: 1 }) } else { none })
+  claim identical(self, Colony { ..old self, seasons_since: @seasons_since })
+
+  @seasons_since = if is_on { @day() } else { none }
+}
+
 // Each of the young is still in her cell, unless she has grown up or starved.
 spec fn loses_no_young(before: Comb, after: Comb) -> Bool {
   every id in 0..grid.cell_count {
@@ -71,10 +89,17 @@ spec fn loses_no_young(before: Comb, after: Comb) -> Bool {
 pub fn Colony.step(edit self, edit field: Meadow) {
   claim loses_no_young(old @hive.cells, @hive.cells)
 
+  // Foragers go by today's season, and no season adds, kills or moves a plant.
+  claim before Forager.step(when: told) { told == (old self).season() }
+  claim if (old self).season() == :winter { @hive.brought_in == old @hive.brought_in }
+  claim field.has_plants_of(old field)
+
   // Each bee acts from where she really is.
   claim before Queen.step(bee) { bee == old @queen }
   claim before Nurse.step(bee) { (old @nurses).get(bee.id) == bee }
   claim before Forager.step(bee) { (old @foragers).get(bee.id - nurse_count)?.body == bee.body }
+
+  when = @season()
 
   // The cells take turns, so that the young don't all change in the same instant.
   for id in @ticks % growth_ticks..grid.cell_count by growth_ticks {
@@ -86,7 +111,9 @@ pub fn Colony.step(edit self, edit field: Meadow) {
 
   @queen.step(edit @hive, @census, edit @rng)
   for edit bee in @nurses { bee.step(edit @hive, @census, edit @rng) }
-  for edit bee in @foragers { bee.step(edit @hive, edit field, @census, @ticks, edit @rng) }
+  for edit bee in @foragers {
+    bee.step(edit @hive, edit field, @census, when, @ticks, edit @rng)
+  }
 
   @ticks += 1
   if @ticks % growth_ticks == 0 { @census = Census.of(@hive.cells) }

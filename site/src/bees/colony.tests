@@ -164,3 +164,43 @@ test "each day's honey is counted by itself, without the pollen, the harvest or 
   expect colony.hive.jarred > 0 and colony.hive.eaten.pollen > 0
   expect colony.last_full_day is some(flow) and flow.gathered > 0 and flow.eaten > 0
 }
+
+// Moves the calendar to the start of a day, counted from the first of summer, and leaves the rest.
+fn skip_to(edit colony: Colony, day: Int) {
+  colony.seasons_since = 1
+  colony.ticks = (day - 1) * ticks_per_day
+}
+
+test "bees in a season's meadow do just what they would if only its blooming plants were there" {
+  (day, faded) = each(
+    (1, ""),
+    (91, "sunflower poppy"),
+    (181, "sunflower clover poppy cornflower"),
+    (271, "sunflower cornflower"),
+  )
+  var seasonal = Colony(stocked_with([:clover, :sunflower]), 1), thinned = summer()
+  skip_to(edit seasonal, day)
+  var plain = Colony { ..seasonal, seasons_since: none }
+  for plot in copy thinned.planted {
+    if thinned.plots[plot] is some(plant) and faded.contains(plant.flower.name) {
+      thinned.paint(meadow.place_of(plot), 0, none)
+    }
+  }
+
+  run(edit seasonal, 3, field: summer())
+  run(edit plain, 3, field: thinned)
+  expect seasonal.hive == plain.hive and seasonal.foragers == plain.foragers
+}
+
+test "a forager whose flower fades during her flight comes home with nothing" {
+  (flower, stays_in_bloom) = each((Flower.sunflower, false), (Flower.clover, true))
+  var colony = Colony(comb.bare(), 1), field = Meadow.bare()
+  field.paint(vec2(100, 100), 15, flower)
+  skip_to(edit colony, 91)
+  colony.ticks -= 8
+  for _ in 0..8 { colony.step(edit field) }
+  expect colony.foragers.any(bee => bee.errand is :outbound(_))
+  run(edit colony, 4, field: field)
+  expect (colony.hive.brought_in.honey > 0) == stays_in_bloom
+  expect stays_in_bloom or colony.foragers.all(bee => bee.flying_at is none)
+}

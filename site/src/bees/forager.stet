@@ -7,6 +7,7 @@ import ../rules/comb { is_nearest, senses }
 import ../rules/food { Food, portions_in }
 import ../rules/grid { cell_count, steps }
 import ../rules/hive { Hive, WorkerId, differs_only_at, spares_the_young }
+import ../rules/season { Season, blooms }
 import ./census { Census }
 import ./walker { Walker }
 
@@ -29,6 +30,7 @@ pub fn Forager.step(
   edit home: Hive,
   edit field: Meadow,
   census: Census,
+  when: Season,
   now: Int,
   edit rng: Rng,
 ) {
@@ -59,11 +61,13 @@ pub fn Forager.step(
     }
   }
 
-  // Food only comes in from the flower that she set out for, once she's at it, if it's still there.
+  // Food only comes in from the flower that she set out for, once she's at it, if it's still there
+  // and in bloom.
   claim home.brought_in == old home.brought_in
     or (old @errand is :outbound(plot)
       and identical(@flying_at, some(meadow.place_of(plot)))
       and old field.plots[plot] is some(plant)
+      and blooms(plant.flower, when)
       and home.loads[@id]?.flower == plant.flower)
 
   // She eats nothing on her way home, and only gets across the comb by walking.
@@ -76,15 +80,15 @@ pub fn Forager.step(
   if @body.rests() { return }
 
   match @errand {
-    :idle => if choose_flower(edit field, census, now, edit rng) is some(plot) {
+    :idle => if choose_flower(edit field, census, when, now, edit rng) is some(plot) {
       @errand = :outbound(plot)
     } else {
       @loiter(home, edit rng)
     }
     :snacking => @snack(edit home)
     :outbound(plot) => if @fly_to(meadow.place_of(plot)) {
-      // The flower may have been mown while she was on her way.
-      if field.plots[plot] is some(plant) { home.gather(@id, plant.flower) }
+      // The flower may have faded, or been mown, while she was on her way.
+      if field.flower_at(plot, when) is some(flower) { home.gather(@id, flower) }
       @body = Walker { ..Walker.anywhere(home.cells, edit rng), rest_ticks: 6 }
       @errand = :homeward
     }
@@ -93,14 +97,20 @@ pub fn Forager.step(
   }
 }
 
-fn choose_flower(edit field: Meadow, census: Census, now: Int, edit rng: Rng) -> PlotId? {
+fn choose_flower(
+  edit field: Meadow,
+  census: Census,
+  when: Season,
+  now: Int,
+  edit rng: Rng,
+) -> PlotId? {
   if census.needs_pollen()
       and rng.chance(0.7)
-      and field.reserve(:pollen, now, edit rng) is some(plot) {
+      and field.reserve(:pollen, when, now, edit rng) is some(plot) {
     return plot
   }
 
-  field.reserve(:honey, now, edit rng)
+  field.reserve(:honey, when, now, edit rng)
 }
 
 // Flies on a winding path for one tick, and returns whether she has arrived.
