@@ -123,7 +123,7 @@ aside.left { left: 12px; }
   .toolbar > div > button { min-width: 42px; padding-inline: 5px; }
 }
 
-@media (max-width: 540px) {
+@media (max-width: 560px) {
   .almanac { position: static; }
 }
 
@@ -136,5 +136,5 @@ aside.left { left: 12px; }
   .controls { bottom: 4px; gap: 3px; }
   .toolbar svg { display: none; }
   .prompt { padding-block: 1px; }
-  .almanac { position: fixed; top: 50px; left: 12px; flex-direction: column; padding: 6px 8px; }
+  .almanac { position: fixed; top: 50px; left: 4px; flex-direction: column; padding: 6px; }
 }

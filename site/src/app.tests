@@ -1,5 +1,5 @@
 import shading { Vec2, vec2 }
-import test_tabs { BrowserTab, TestColor, css, open_blank_tab, open_tab, wait }
+import test_tabs { BoundingBox, BrowserTab, TestColor, css, open_blank_tab, open_tab, wait }
 import ./camera { Camera }
 import ./meadow { Meadow }
 import ./opening
@@ -438,11 +438,11 @@ test "two fingers bring the plants out from under a phone's toolbar, and a tap m
   var counts = List<List<Text>>()
   for is_moving in [false, false, true] {
     if is_moving {
-      tab.finger_down(canvas, 100.0, 600.0)
-      tab.finger_down(canvas, 290.0, 600.0, finger: 2)
+      tab.finger_down(canvas, 100.0, 560.0)
+      tab.finger_down(canvas, 290.0, 560.0, finger: 2)
       for step in 1..=8 {
-        tab.finger_move(canvas, 100.0, F64(600 - step * 20))
-        tab.finger_move(canvas, 290.0, F64(600 - step * 20), finger: 2)
+        tab.finger_move(canvas, 100.0, F64(560 - step * 20))
+        tab.finger_move(canvas, 290.0, F64(560 - step * 20), finger: 2)
       }
 
       tab.finger_up(finger: 2)
@@ -450,7 +450,7 @@ test "two fingers bring the plants out from under a phone's toolbar, and a tap m
       expect plant_counts(tab) == counts[1]
     }
 
-    tab.finger_down(canvas, 300.0, 580.0)
+    tab.finger_down(canvas, 300.0, 540.0)
     tab.finger_up()
     counts.push(plant_counts(tab))
   }
@@ -747,4 +747,99 @@ test "harvesting the whole comb takes just its honey, and only New comb empties 
   expect ledger(tab)[1] == 12_760 and jars(tab)[0] == "63 full jars"
   tab.click("New comb")
   expect ledger(tab)[1] == 0 and jars(tab) == ["0 full jars", "0 of 200 in the next"]
+}
+
+// ## Seasons
+
+fn date(tab: BrowserTab) -> Text { tab.texts(css("#date")).join(" ") }
+
+fn in_bloom(tab: BrowserTab) -> List<Text> { tab.texts(css(".in-bloom li")) }
+
+test "Seasons is off at first, and once it's on the page follows the calendar" {
+  set_time_limit(20m)
+  tab = open_window(1280, 800)
+  expect not tab.is_checked("Seasons") and date(tab) == "Off"
+  tab.click("Seasons")
+  expect tab.is_checked("Seasons") and date(tab) == "Summer, day 1"
+  run_days(tab, 91)
+  expect tab.has_text(css("h2"), "Day 94") and date(tab) == "Autumn, day 2"
+  expect plant_counts(tab) == wild_counts and in_bloom(tab) == ["94 in bloom", "72 in bloom"]
+
+  tab.click("Seasons")
+  expect date(tab) == "Off" and in_bloom(tab) == ["336 in bloom", "224 in bloom"]
+  tab.press_in("Seasons", "space")
+  expect date(tab) == "Summer, day 1"
+}
+
+test "each flower's tool says when it blooms" {
+  set_time_limit(20m)
+  tab = open_window(390, 800)
+  tab.click("Seasons")
+  for (tool, words) in [
+    ("Sunflower", "Sunflower blooms only in summer."),
+    ("Clover", "Clover blooms in spring, summer and autumn."),
+    ("Poppy", "Poppy blooms in spring and summer."),
+    ("Cornflower", "Cornflower blooms in summer and autumn."),
+  ] {
+    tab.tap(tool)
+    expect tab.attribute(tool, "data-tip")?.ends_with(words) == true
+    expect tab.has_text(css(".prompt"), words)
+  }
+}
+
+test "on a phone, either way up, a tap reaches Seasons and Harvest, and a pinch harvests nothing" {
+  set_time_limit(20m)
+  (width, height) = each((390, 800), (800, 390))
+  (tab, canvas) = (open_window(width, height), css("canvas"))
+  tab.tap("Seasons")
+  tab.tap("Harvest")
+  expect date(tab) == "Summer, day 1" and jars(tab) == ["0 full jars", "0 of 200 in the next"]
+
+  lens = Camera(vec2(F32(width), F32(height)))
+  (honey, other) = (lens.to_window(vec2(-30, 20)), lens.to_window(vec2(25, 20)))
+  tab.finger_down(canvas, F64(honey.x), F64(honey.y))
+  tab.finger_down(canvas, F64(other.x), F64(other.y), finger: 2)
+  tab.finger_move(canvas, F64(honey.x) - 15.0, F64(honey.y))
+  tab.finger_up(finger: 2)
+  tab.finger_move(canvas, F64(honey.x), F64(honey.y) + 30.0)
+  tab.finger_up()
+  wait(250ms)
+  expect jars(tab) == ["0 full jars", "0 of 200 in the next"]
+
+  // The brush covers about 150 cells. A tap with any other tool would follow a bee.
+  tab.tap("Show all")
+  tab.finger_down(canvas, F64(honey.x), F64(honey.y))
+  tab.finger_up()
+  wait(250ms)
+  expect jars(tab)[0] == "3 full jars" and not tab.is_visible("Let her go")
+}
+
+fn expect_controls_in_the_clear(tab: BrowserTab, width: Int, height: Int) {
+  lens = Camera(vec2(F32(width), F32(height)))
+  (corner, far) = (lens.to_window(vec2(-40, -0.6)), lens.to_window(vec2(40, 62)))
+  comb = BoundingBox {
+    x: F64(corner.x),
+    y: F64(corner.y),
+    width: F64(far.x - corner.x),
+    height: F64(far.y - corner.y),
+  }
+
+  for name in [".almanac", "[aria-label=Tools]"] {
+    box = tab.bounding_box(css(name))
+    expect 0.0 <= box.x and box.x + box.width <= F64(width) and box.y + box.height <= F64(height)
+    others = tab.bounding_boxes(css(".panel:not({name}), .zoom button"))
+    expect not box.overlaps(comb) and not others.any(other => other.overlaps(box))
+  }
+}
+
+test "the calendar, the jars and the tools are in the window, clear of the comb and each other" {
+  set_time_limit(20m)
+  tab = open_window(390, 800)
+  for (width, height) in [
+    (1280, 800), (1061, 481), (561, 600), (390, 800), (360, 640), (800, 390), (667, 375),
+    (640, 360),
+  ] {
+    tab.resize(width, height)
+    expect_controls_in_the_clear(tab, width, height)
+  }
 }

@@ -1,5 +1,6 @@
 // What the viewer can choose between.
 import ./rules/food { Flower }
+import ./rules/season { Season, blooms }
 
 pub const brush_radius: F32 = 6.5
 
@@ -11,6 +12,17 @@ pub table Tool | label: Str   | sows: Flower? | tip: Str {
   shears       | "Mow"        | none          | "Mow flowers, and see the bees live on their stores"
   knife        | "Knife"      | none          | "Cut out a piece of the comb, and turn it around"
   harvest      | "Harvest"    | none          | "Take honey from the comb, and put it in jars"
+}
+
+// It's none for a tool that doesn't sow.
+pub fn Tool.when_it_blooms(self) -> Text? {
+  flower = try @sows
+  names = [Season.spring, :summer, :autumn, :winter]
+    .filter(when => blooms(flower, when))
+    .map(when => when.name)
+  [.., last] = names else return none
+  if names.size == 1 { return "{@label} blooms only in {last}." }
+  "{@label} blooms in {names[..names.size - 1].join(", ")} and {last}."
 }
 
 pub table Pace | label: Str | ticks_per_second: F64 {

@@ -1,10 +1,32 @@
 // What's on screen in any window, without opening the notebook.
 import ../report { Report, jar_portions }
+import ../rules/season { Date }
+import ./session
 
 pub view Almanac(notes: Report) {
   <div class="panel almanac">
+    <Calendar date={notes.date}/>
     <Jars full={notes.full_jars} in_next={notes.in_next_jar}/>
   </div>
+}
+
+view Calendar(date: Date?) {
+  <label class="calendar">
+    <input
+      type="checkbox"
+      role="switch"
+      aria-label="Seasons"
+      aria-describedby="date"
+      checked={date is not none}
+      on.change={session.set_seasons(checked)}
+    />
+    <span>
+      <small>"Seasons"</small>
+      <b id="date">
+        if date is some(today) { "{today.season.label}, day {today.day}" } else { "Off" }
+      </b>
+    </span>
+  </label>
 }
 
 // The picture is of the jar that's being filled.

@@ -11,6 +11,7 @@ figcaption { display: flex; justify-content: space-between; margin: 1px 0 0; fon
 
 ul { display: flex; justify-content: space-between; margin: 0; padding: 0; font-size: 12px; list-style: none; }
 li { margin: 0; }
+.in-bloom { margin-top: -8px; }
 
 dl { display: grid; grid-template-columns: 1fr auto; gap: 0; margin: 0; }
 dl > * { margin: 0; font: inherit; color: inherit; }

@@ -15,6 +15,10 @@ pub view Notebook(notes: Report) {
     <li class="honey">{notes.nectar_plants.with_noun("nectar plant")}</li>
     <li class="pollen">{notes.pollen_plants.with_noun("pollen plant")}</li>
   </ul>
+  <ul class="in-bloom" aria-label="Plants in bloom">
+    <li class="honey">"{notes.nectar_in_bloom} in bloom"</li>
+    <li class="pollen">"{notes.pollen_in_bloom} in bloom"</li>
+  </ul>
   <dl class="honey-notes">
     <dt>"Honey in the comb"</dt><dd>{notes.jars_in_comb.with_noun("jar")}</dd>
     if notes.last_full_day is some(flow) {

@@ -26,6 +26,9 @@ pub view Prompt() {
       <p class="changing">{caption}</p>
     } else if session.tool == :harvest {
       <p>"Brush the comb to put its honey in jars. Leave the bees enough to live on."</p>
+    } else if session.has_seasons and session.tool.when_it_blooms() is some(words) {
+      // A finger gets no tooltip.
+      <p>"{words} Brush the meadow to sow it."</p>
     } else {
       <p>"Brush the meadow to change what the bees bring home, or take the knife to the comb."</p>
     }

@@ -25,6 +25,7 @@ var viewer = Hand { tool: :poppy }
 var pointers = gestures.Pointers()
 
 pub live tool = @viewer.tool
+pub live has_seasons = @notes?.date is not none
 pub live is_on_keys = @viewer.is_on_keys
 
 // Words and figures that changed on every frame would be too quick to read.
@@ -70,6 +71,11 @@ pub fn choose_tool(chosen: Tool) {
 }
 
 pub fn choose_pace(chosen: Pace) { @pace = chosen }
+
+pub fn set_seasons(is_on: Bool) {
+  @shown.set_seasons(is_on)
+  write_report()
+}
 
 // The report is written at once, so that a new comb never has the old one's score.
 pub fn upset(how: Upset) {

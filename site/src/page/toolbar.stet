@@ -26,6 +26,10 @@ table upset_icon(upset: Upset) -> Drawing {
   :new_comb => icons.hexagon
 }
 
+fn tip_of(tool: Tool) -> Text {
+  if tool.when_it_blooms() is some(words) { "{tool.tip}. {words}" } else { tool.tip }
+}
+
 pub view Toolbar() {
   <div class="toolbar">
     <div class="panel" role="group" aria-label="Tools">
@@ -33,7 +37,7 @@ pub view Toolbar() {
         <button
           class="tool-{tool.name}"
           aria-pressed={session.tool == tool}
-          data-tip={tool.tip}
+          data-tip={tip_of(tool)}
           on.click={session.choose_tool(tool)}
         >
           <Icon name={tool_icon(tool)}/>
