@@ -10,7 +10,7 @@ import ./bees/nurse { Nurse }
 import ./bees/queen { Queen }
 import ./hand { Hand }
 import ./meadow { Meadow }
-import ./page/almanac { Almanac }
+import ./page/almanac { Almanac, Obituary }
 import ./page/panels { Panels }
 import ./page/prompt { Prompt }
 import ./page/session
@@ -34,6 +34,7 @@ claim never uses Hive.new except [World.new, World.upset]
 claim never uses Queen.step except [Colony.step]
 claim never uses Nurse.step except [Colony.step]
 claim never uses Forager.step except [Colony.step]
+claim never uses Colony.step except [World.tick]
 claim never uses Colony.turn except [World.move_cut]
 claim never uses World.harvest except [Hand.move, Hand.release]
 
@@ -101,6 +102,7 @@ view Page() {
       if session.notes is some(notes) { <Panels notes={notes}/> }
       <ZoomButtons/>
       <div class="controls">
+        if session.notes is some(notes) and notes.has_starved { <Obituary notes={notes}/> }
         <Prompt/>
         if session.notes is some(notes) { <Almanac notes={notes}/> }
         <Toolbar/>

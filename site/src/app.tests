@@ -1,5 +1,5 @@
 import shading { Vec2, vec2 }
-import test_tabs { BoundingBox, BrowserTab, TestColor, css, open_blank_tab, open_tab, wait }
+import test_tabs { BoundingBox, BrowserTab, TestColor, css, open_blank_tab, open_tab, role, wait }
 import ./camera { Camera }
 import ./meadow { Meadow }
 import ./opening
@@ -842,4 +842,36 @@ test "the calendar, the jars and the tools are in the window, clear of the comb 
     tab.resize(width, height)
     expect_controls_in_the_clear(tab, width, height)
   }
+}
+
+test "the page says when the colony starved and how many jars were taken, until New comb" {
+  set_time_limit(20m)
+  tab = open_window(1280, 800)
+  tab.click("Seasons")
+  run_days(tab, 90)
+  harvest_everything(tab)
+  expect tab.has_text(css("h2"), "Day 93") and not tab.is_visible(role(:alert))
+  run_days(tab, 180)
+
+  var twin = World(vec2(1280, 800))
+  twin.set_seasons(true)
+  twin.advance(36.0, :fast)
+  for y in 0..70 by 10 { twin.harvest(vec2(-40, F32(y)), vec2(40, F32(y))) }
+  twin.advance(72.0, :fast)
+  (day, taken) = (twin.colony.day(), twin.colony.hive.jarred / 200)
+  obituary = "The bees starved on day {day}. You took {taken} jars."
+  expect tab.has_text(role(:alert), obituary) and date(tab) == "Winter, day {day - 182}"
+
+  before = tab.texts(css("h2, .counts, .honey-notes, .ledger"))
+  tab.click("Seasons")
+  run_days(tab, 5)
+  expect tab.texts(css("h2, .counts, .honey-notes, .ledger")) == before
+  tab.resize(390, 800)
+  expect tab.has_text(role(:alert), obituary)
+
+  tab.resize(1280, 800)
+  tab.click("Seasons")
+  tab.click("New comb")
+  run_days(tab, 2)
+  expect not tab.is_visible(role(:alert)) and ledger(tab)[4] > 0
 }

@@ -8,7 +8,11 @@ import ./rules/hive { Hive }
 import ./rules/young { egg_hours, pupa_hours }
 import ./world { queen_id }
 
-pub fn of_cell(content: Cell) -> Text {
+pub fn of_cell(content: Cell, has_starved: Bool = false) -> Text {
+  if has_starved and content is :young(_) {
+    return "One of the young, who stopped growing when the colony starved."
+  }
+
   if content.craving() is some(wanted) { return "A larva, begging for {wanted.name}." }
   match content {
     :air | :empty => "An empty cell, with room for food or an egg."
@@ -23,7 +27,9 @@ pub fn of_cell(content: Cell) -> Text {
 fn days(hours: Int) -> Text { hours.ceil_div(24).with_noun("day", "days") }
 
 pub fn of_bee(bees: Colony, id: Int) -> Text {
-  if id < nurse_count {
+  if bees.has_starved {
+    "This bee has starved."
+  } else if id < nurse_count {
     "This nurse is {nurse_errand(bees.nurses[id], bees.hive)}."
   } else if id < queen_id {
     "This forager is {forager_errand(bees.foragers[id - nurse_count], bees.hive.loads[id])}."

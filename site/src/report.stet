@@ -47,6 +47,7 @@ const least_sorted_percent = 90
 pub data Report {
   day: Int,
   date: Date?,
+  has_starved: Bool,
   counts: Census,
   nectar_plants: Int,
   pollen_plants: Int,
@@ -114,6 +115,7 @@ pub fn Report.of(bees: Colony, field: Meadow, was_forming: Bool = false) -> Repo
   Report {
     day: bees.day(),
     date: bees.date(),
+    has_starved: bees.has_starved,
     counts,
     nectar_plants: field.count(:honey),
     pollen_plants: field.count(:pollen),

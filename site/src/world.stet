@@ -30,6 +30,7 @@ pub type World {
   pub readonly seconds: F64 = 0.0,
   pub readonly between_ticks: F64 = 0.0,
 }
+  claim every method except [upset] { @colony.has_starved or not old @colony.has_starved }
 
 // The bees get a head start, so that the first picture finds them in the middle of their errands.
 pub fn World.new(window: Vec2) -> World {
@@ -78,6 +79,11 @@ pub fn World.advance(edit self, seconds: F64, pace: Pace) {
 
 fn World.tick(edit self) {
   @colony.step(edit @meadow)
+  if @colony.has_starved {
+    @figures = figures_of(@colony)
+    return
+  }
+
   @figures[queen_id].follow(@colony.queen.body)
   for bee in @colony.nurses { @figures[bee.id].follow(bee.body) }
   for bee in @colony.foragers { @figures[bee.id].follow(bee.body, flying_at: bee.flying_at) }
@@ -111,6 +117,7 @@ pub fn World.set_seasons(edit self, is_on: Bool) {
 pub fn World.upset(edit self, how: Upset) {
   claim how == :new_comb or @colony.hive.is_rearranged(old @colony.hive)
   claim if how == :frost { @colony.hive == old @colony.hive }
+  claim @colony.has_starved == (old @colony.has_starved and how != :new_comb)
   claim if how == :new_comb {
     @colony.hive.jarred == 0
       and @colony.date() == (old @colony).date().map(_ => Date { season: :summer, day: 1 })

@@ -1,8 +1,12 @@
 // Whole years of the world as the page opens it, on day 3.
 import shading { vec2 }
 import ./bees/colony { ticks_per_day }
+import ./captions
+import ./figure { Pose }
+import ./places
 import ./report { Report }
 import ./rules/season { Date, Season }
+import ./tools { Upset }
 import ./world { World }
 
 fn opened_with_seasons() -> World {
@@ -84,4 +88,86 @@ test "sunflowers that are sown in winter don't bloom until Seasons is turned off
   expect shown.colony.foragers.any(
     bee => bee.errand is :homeward and shown.colony.hive.loads[bee.id]?.flower == :sunflower
   )
+}
+
+fn harvest_everything(edit shown: World) {
+  for y in 0..70 by 10 { shown.harvest(vec2(-40, F32(y)), vec2(40, F32(y))) }
+  expect notes(shown).counts.honey == 0
+}
+
+test "left alone, the bees survive three winters with no young left, and sort the comb each year" {
+  set_time_limit(5m)
+  var shown = opened_with_seasons()
+  for first_day in [3, 363, 723] {
+    var best_percent = 0
+    for day in first_day + 1..=first_day + 360 {
+      run_until(edit shown, day)
+      best_percent = max(best_percent, notes(shown).percent_sorted else 0)
+      if day == first_day + 270 { expect notes(shown).counts.young == 0 }
+    }
+
+    expect not shown.colony.has_starved and best_percent >= 90
+  }
+}
+
+test "the bees refill a comb that's harvested on the first day of summer, and survive the winter" {
+  set_time_limit(5m)
+  var shown = opened_with_seasons()
+  harvest_everything(edit shown)
+  run_until(edit shown, 93)
+  expect notes(shown).jars_in_comb >= 55
+  run_until(edit shown, 273)
+  expect not shown.colony.has_starved and notes(shown).full_jars == 63
+}
+
+test "a harvest on the first day of autumn starves the colony, unless clover is sown" {
+  set_time_limit(5m)
+  sows_clover = each(false, true)
+  var shown = opened_with_seasons(), at = vec2(-70, 72)
+  run_until(edit shown, 93)
+  harvest_everything(edit shown)
+  while sows_clover and notes(shown).nectar_in_bloom < 300 {
+    shown.brush(at, at, :clover)
+    at += vec2(1, 0)
+  }
+
+  run_until(edit shown, 273)
+  expect shown.colony.has_starved != sows_clover
+  expect notes(shown).date?.season == (if sows_clover { Season.spring } else { :winter })
+}
+
+fn poses(shown: World) -> List<Pose> { List.filled_by(world.queen_id + 1, bee => shown.pose(bee)) }
+
+test "a starved colony lies still whatever is done to it, until there's a new comb" {
+  set_time_limit(5m)
+  var shown = opened_with_seasons()
+  run_until(edit shown, 100)
+
+  // This clover is so far off that its foragers are still out when winter's first day ends.
+  shown.brush(vec2(-120, 150), vec2(120, 150), :clover)
+  run_until(edit shown, 183)
+  for _ in 1..ticks_per_day { shown.advance(0.25, :slow) }
+  expect poses(shown).any(pose => pose.is_flying())
+  harvest_everything(edit shown)
+  shown.advance(0.25, :slow)
+  expect shown.colony.has_starved and notes(shown).day == 183
+  expect poses(shown).all(pose => pose.lift == 0 and places.cell_at(pose.at) is not none)
+  expect captions.of_bee(shown.colony, 0) == "This bee has starved."
+
+  dead = copy shown
+  for is_on in [false, true, false] {
+    shown.set_seasons(is_on)
+    shown.advance(1.01, :fast)
+    expect shown.colony.hive == dead.colony.hive and notes(shown).day == 183
+    for bee, pose in poses(dead) { expect (shown.pose(bee).at - pose.at).length() < 0.001 }
+  }
+
+  for how in [Upset.jumble, :frost] { shown.upset(how) }
+  shown.brush(vec2(60, 60), vec2(60, 60), :poppy)
+  expect shown.colony.hive.cells != dead.colony.hive.cells and notes(shown).pollen_plants > 0
+  expect shown.colony.has_starved
+
+  shown.upset(:new_comb)
+  run_until(edit shown, 3)
+  expect notes(shown).day == 3 and notes(shown).ledger.in_comb > 0 and notes(shown).full_jars == 0
 }

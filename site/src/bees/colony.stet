@@ -17,6 +17,9 @@ pub const nurse_count = 140
 pub const ticks_per_day = 60
 const growth_ticks = ticks_per_day * young.growth_hours / 24
 
+// The colony starves if a winter's day ends with fewer cells of honey than this.
+const least_winter_cells = 100
+
 // Portions of honey.
 pub data HoneyFlow { gathered: Int, eaten: Int }
 
@@ -35,6 +38,7 @@ pub type Colony {
   pub readonly ticks: Size = 0,
   pub readonly last_full_day: HoneyFlow? = none,
   pub readonly seasons_since: Int? = none,
+  pub readonly has_starved: Bool = false,
   before_today: HoneyFlow,
   rng: Rng,
 }
@@ -42,6 +46,7 @@ pub type Colony {
   claim every index, bee in @nurses { bee.id == index and index < nurse_count }
   claim every index, bee in @foragers { bee.id == nurse_count + index }
   claim every method except [set_seasons] { @seasons_since == old @seasons_since }
+  claim every pub method except [step] { @has_starved == old @has_starved and @ticks == old @ticks }
 
 pub fn Colony.new(cells: Comb, seed: Int) -> Colony {
   var rng = random.new(seed), nurses = List<Nurse>(), foragers = List<Forager>()
@@ -86,8 +91,16 @@ spec fn loses_no_young(before: Comb, after: Comb) -> Bool {
   }
 }
 
+spec fn honey_cells(cells: Comb) -> Int { cells.count(content => content.portions(:honey) > 0) }
+
 pub fn Colony.step(edit self, edit field: Meadow) {
   claim loses_no_young(old @hive.cells, @hive.cells)
+
+  // The winter rule. After that, nothing changes.
+  spec ends_winter_day = (old self).season() == :winter and (old @ticks + 1) % 60 == 0
+  claim @has_starved == (old @has_starved or (ends_winter_day and honey_cells(@hive.cells) < 100))
+  claim @ticks == old @ticks + (if @has_starved { 0 } else { 1 })
+  claim if old @has_starved { identical(self, old self) and identical(field, old field) }
 
   // Foragers go by today's season, and no season adds, kills or moves a plant.
   claim before Forager.step(when: told) { told == (old self).season() }
@@ -99,6 +112,7 @@ pub fn Colony.step(edit self, edit field: Meadow) {
   claim before Nurse.step(bee) { (old @nurses).get(bee.id) == bee }
   claim before Forager.step(bee) { (old @foragers).get(bee.id - nurse_count)?.body == bee.body }
 
+  if @has_starved { return }
   when = @season()
 
   // The cells take turns, so that the young don't all change in the same instant.
@@ -115,9 +129,12 @@ pub fn Colony.step(edit self, edit field: Meadow) {
     bee.step(edit @hive, edit field, @census, when, @ticks, edit @rng)
   }
 
-  @ticks += 1
-  if @ticks % growth_ticks == 0 { @census = Census.of(@hive.cells) }
-  if @ticks % ticks_per_day == 0 { @end_day() }
+  next = @ticks + 1
+  if next % growth_ticks == 0 { @census = Census.of(@hive.cells) }
+  if next % ticks_per_day == 0 { @end_day() }
+
+  // The calendar stops on the day that they starved, and not at the start of the next.
+  if not @has_starved { @ticks = next }
 }
 
 fn Colony.end_day(edit self) {
@@ -128,6 +145,11 @@ fn Colony.end_day(edit self) {
   }
 
   @before_today = totals
+  if @season() != :winter or @census.honey >= least_winter_cells { return }
+  @has_starved = true
+
+  // None is left hanging in the air.
+  for edit bee in @foragers { bee.flying_at = none }
 }
 
 // Turns a piece a sixth of the way around, along with the bees who are standing on it.

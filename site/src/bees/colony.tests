@@ -178,7 +178,10 @@ test "bees in a season's meadow do just what they would if only its blooming pla
     (181, "sunflower clover poppy cornflower"),
     (271, "sunflower cornflower"),
   )
-  var seasonal = Colony(stocked_with([:clover, :sunflower]), 1), thinned = summer()
+
+  // It has enough honey for three days of winter.
+  var seasonal = Colony(stocked_with([:clover, :sunflower, :clover, :sunflower]), 1)
+  var thinned = summer()
   skip_to(edit seasonal, day)
   var plain = Colony { ..seasonal, seasons_since: none }
   for plot in copy thinned.planted {
@@ -203,4 +206,42 @@ test "a forager whose flower fades during her flight comes home with nothing" {
   run(edit colony, 4, field: field)
   expect (colony.hive.brought_in.honey > 0) == stays_in_bloom
   expect stays_in_bloom or colony.foragers.all(bee => bee.flying_at is none)
+}
+
+// A colony at the start of a day, with this many cells of honey left after a harvest. It has no
+// workers to eat any.
+fn left_with(honey_cells: Int, day: Int) -> Colony {
+  var cells = comb.bare()
+  stocked = grid.around(middle, 15)
+  for id in stocked {
+    cells[id] = :stored(Load { flower: :clover, portions: id % 4 + 1 })
+  }
+
+  var colony = Colony(cells, 1)
+  colony.nurses.clear()
+  colony.foragers.clear()
+  colony.harvest(stocked[honey_cells..])
+  skip_to(edit colony, day)
+  colony
+}
+
+test "a winter's day that ends with 99 cells of honey is fatal, but not 100, or any other day" {
+  (day, is_winter) =
+    each((1, false), (180, false), (181, true), (270, true), (271, false), (541, true))
+  (honey_cells, has_seasons) = (each(99, 100), each(true, false))
+  var colony = left_with(honey_cells, day), field = Meadow.bare()
+  if not has_seasons { colony.set_seasons(false) }
+  for _ in 1..ticks_per_day { colony.step(edit field) }
+  expect not colony.has_starved and colony.hive.jarred > 1000
+  colony.step(edit field)
+  expect colony.has_starved == (is_winter and has_seasons and honey_cells == 99)
+  expect colony.day() == (if colony.has_starved { day } else { day + 1 })
+}
+
+test "a harvest in a winter day's last moment counts" {
+  var colony = left_with(100, 181), field = Meadow.bare()
+  for _ in 1..ticks_per_day { colony.step(edit field) }
+  colony.harvest(grid.around(middle, 15)[..1])
+  colony.step(edit field)
+  expect colony.has_starved
 }

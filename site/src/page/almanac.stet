@@ -10,6 +10,13 @@ pub view Almanac(notes: Report) {
   </div>
 }
 
+pub view Obituary(notes: Report) {
+  <p class="panel obituary" role="alert">
+    <b>"The bees starved on day {notes.day}. You took {notes.full_jars.with_noun("jar")}."</b>
+    "Press New comb to start again."
+  </p>
+}
+
 view Calendar(date: Date?) {
   <label class="calendar">
     <input

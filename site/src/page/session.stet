@@ -33,7 +33,9 @@ task take_notes {
   loop {
     write_report()
     @bee_caption = @shown.followed.map(bee => captions.of_bee(@shown.colony, bee))
-    @cell_caption = pointed_cell().map(id => captions.of_cell(@shown.colony.hive.cells[id]))
+    @cell_caption = pointed_cell().map(
+      id => captions.of_cell(@shown.colony.hive.cells[id], has_starved: @shown.colony.has_starved)
+    )
     await sleep(250ms)
   }
 }

@@ -73,7 +73,7 @@ fn appearance(content: Cell) -> (Look, F32) {
 
 pub fn Tile.quad(self, pen: Ink) -> Quad { Quad.square(@center, 0.6 + pen.pixel) }
 
-pub fn Tile.color_at(self, pixel: Fragment, pen: Ink) -> Rgba {
+pub fn Tile.color_at(self, pixel: Fragment, pen: Ink, is_still: Bool) -> Rgba {
   at = pixel.position_2d() - @center
   folded = at.rotate(@twist * vec2(1, -1)).abs()
   hexagon = max(folded.x, folded.dot(vec2(0.5, 0.866)))
@@ -82,7 +82,7 @@ pub fn Tile.color_at(self, pixel: Fragment, pen: Ink) -> Rgba {
     :honey => @honey(at, pen)
     :pollen => @pollen(at, pen)
     :egg => @egg(at, pen)
-    :larva => @larva(at, pen)
+    :larva => @larva(at, if is_still { Ink { ..pen, seconds: 0 } } else { pen })
     :pupa => @cap(at)
   }
 

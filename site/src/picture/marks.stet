@@ -36,7 +36,10 @@ pub fn all(shown: World, viewer: Hand) -> List<Mark> {
 // The cells that she can sense make a hexagon, and the one that she has chosen gets a ring.
 fn around_bee(shown: World, bee: Int) -> List<Mark> {
   center = shown.pose(bee).at
-  if nurse_count <= bee < world.queen_id { return [Mark { center, radius: 1.8 }] }
+  if nurse_count <= bee < world.queen_id or shown.colony.has_starved {
+    return [Mark { center, radius: 1.8 }]
+  }
+
   sensed = Mark { center, radius: (F32(sensing_steps) + 0.5) * row_height, is_hexagon: true }
   goal = chosen_cell(shown.colony, bee) else return [sensed]
   [sensed, Mark { center: center_of(goal), radius: 0.6, color: turquoise }]

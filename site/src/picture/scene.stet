@@ -50,12 +50,13 @@ fn draw_outdoors(edit pass: RenderPass, shown: World, pen: Ink) {
 }
 
 fn draw_comb(edit pass: RenderPass, shown: World, pen: Ink) {
+  is_still = shown.colony.has_starved
   pass.fill_with_alpha(:premultiplied, pixel => light.backing(pixel.position_2d(), pen))
 
   // The flowers that the slab's side would hide are drawn again in front of it.
   hidden = shown.meadow.planted.filter(plot => light.beyond_slab(meadow.place_of(plot)) < 0)
   draw_blooms(edit pass, flowers.blooms(shown.meadow, hidden, pen.seconds), pen)
-  draw_tiles(edit pass, cells.fixed_tiles(shown.colony.hive.cells, shown.cut), pen)
+  draw_tiles(edit pass, cells.fixed_tiles(shown.colony.hive.cells, shown.cut), pen, is_still)
   pass.draw_quads(
     gpu.Buffer.of([bough.strip(shown.camera.view())]),
     :alpha,
@@ -69,7 +70,7 @@ fn draw_comb(edit pass: RenderPass, shown: World, pen: Ink) {
     :alpha,
     pixel => light.shadow_of_piece(pixel.position_2d() - center, radius, lift),
   )
-  draw_tiles(edit pass, cells.lifted_tiles(shown.colony.hive.cells, lifted), pen)
+  draw_tiles(edit pass, cells.lifted_tiles(shown.colony.hive.cells, lifted), pen, is_still)
 }
 
 fn draw_blooms(edit pass: RenderPass, blooms: List<Bloom>, pen: Ink) {
@@ -81,11 +82,11 @@ fn draw_blooms(edit pass: RenderPass, blooms: List<Bloom>, pen: Ink) {
   )
 }
 
-fn draw_tiles(edit pass: RenderPass, tiles: List<Tile>, pen: Ink) {
+fn draw_tiles(edit pass: RenderPass, tiles: List<Tile>, pen: Ink, is_still: Bool) {
   pass.draw_quads(
     gpu.Buffer.of(tiles),
     :alpha,
     tile => tile.quad(pen),
-    (pixel, tile) => tile.color_at(pixel, pen),
+    (pixel, tile) => tile.color_at(pixel, pen, is_still),
   )
 }
