@@ -851,7 +851,9 @@ test "the page says when the colony starved and how many jars were taken, until 
   run_days(tab, 90)
   harvest_everything(tab)
   expect tab.has_text(css("h2"), "Day 93") and not tab.is_visible(role(:alert))
+  expect remark(tab).contains("light for winter")
   run_days(tab, 180)
+  expect remark(tab).starts_with("The colony has starved")
 
   var twin = World(vec2(1280, 800))
   twin.set_seasons(true)

@@ -4,9 +4,9 @@ import ./bees/colony { Colony, HoneyFlow }
 import ./meadow { Meadow }
 import ./rings { Ring }
 import ./rules/comb { Comb }
-import ./rules/food { Food }
+import ./rules/food { Flower, Food }
 import ./rules/hive { Hive, carried, stored }
-import ./rules/season { Date }
+import ./rules/season { Date, Season, blooms }
 
 pub const jar_portions = 200
 
@@ -23,14 +23,48 @@ fn Ledger.of(home: Hive) -> Ledger {
   }
 }
 
-pub table Remark | words: Str {
-  famine         | "Food is short, so the queen isn't laying. She needs both honey and pollen."
-  no_flowers     | "Little is in bloom, so the bees may have to live on their stores."
-  no_nectar      | "Nectar is scarce. Sow sunflowers or clover to keep the bees in honey."
-  no_pollen      | "Pollen is scarce. Sow poppies or cornflowers, or the larvae may starve."
-  forming        | "The rings are forming, a cell at a time. No bee knows what she's building."
-  jumbled        | "The rings are broken. No bee knows it, but their habits are sorting it out."
-  sorted         | "A nursery edged with pollen and surrounded by honey. No bee planned it."
+// The comb is light for winter with fewer jars' worth of honey than this.
+const jars_for_winter = 55
+
+pub type Remark =
+  | starved
+  | wintering
+  | light_for_winter
+  | famine
+  | no_flowers
+  | no_nectar
+  | no_pollen
+  | forming
+  | jumbled
+  | sorted
+
+fn Remark.words(self, when: Season) -> Text {
+  match self {
+    :starved => "The colony has starved. Only New comb brings the bees back."
+    :wintering => "It's winter, and the bees are living on their stores."
+    :light_for_winter => "The comb holds less than {jars_for_winter} jars of honey. That's light for winter, and clover would help."
+    :famine => "Food is short, so the queen isn't laying. She needs both honey and pollen."
+    :no_flowers => "Little is in bloom, so the bees may have to live on their stores."
+    :no_nectar => "Nectar is scarce. Sow {flowers_for(:honey, when)} to keep the bees in honey."
+    :no_pollen => "Pollen is scarce. Sow {flowers_for(:pollen, when)}, or the larvae may starve."
+    :forming => "The rings are forming, a cell at a time. No bee knows what she's building."
+    :jumbled => "The rings are broken. No bee knows it, but their habits are sorting it out."
+    :sorted => "A nursery edged with pollen and surrounded by honey. No bee planned it."
+  }
+}
+
+table plural(flower: Flower) -> Str {
+  :sunflower  => "sunflowers"
+  :clover     => "clover"
+  :poppy      => "poppies"
+  :cornflower => "cornflowers"
+}
+
+fn flowers_for(kind: Food, when: Season) -> Text {
+  Flower.all
+    .filter(flower => flower.food == kind and blooms(flower, when))
+    .map(flower => "{plural(flower)}")
+    .join(" or ")
 }
 
 // What each ring is made of.
@@ -100,8 +134,15 @@ pub fn Report.of(bees: Colony, field: Meadow, was_forming: Bool = false) -> Repo
     :forming => result.is_forming
     :jumbled => not result.is_forming and not is_sorted
     :sorted => is_sorted
-    :famine | :no_flowers | :no_nectar | :no_pollen => true
+    :starved | :wintering | :light_for_winter | :famine | :no_flowers | :no_nectar | :no_pollen =>
+      true
   }
+
+  // These three come before any other remark, in this order.
+  spec is_light = bees.season() == :autumn and stored(home.cells, :honey) < 11_000
+  claim (result.remark == :starved) == bees.has_starved
+  claim (result.remark == :wintering) == (not bees.has_starved and bees.season() == :winter)
+  claim (result.remark == :light_for_winter) == (not bees.has_starved and is_light)
 
   counts = Census.of(bees.hive.cells)
   missing_rings = Content.all.filter(kind => cells_with(kind, counts) < least_ring_cells)
@@ -111,6 +152,8 @@ pub fn Report.of(bees: Colony, field: Meadow, was_forming: Bool = false) -> Repo
     none
   }
 
+  nectar_in_bloom = field.count_in_bloom(:honey, bees.season())
+  pollen_in_bloom = field.count_in_bloom(:pollen, bees.season())
   pattern = remark_on_rings(percent_sorted, was_forming)
   Report {
     day: bees.day(),
@@ -119,8 +162,8 @@ pub fn Report.of(bees: Colony, field: Meadow, was_forming: Bool = false) -> Repo
     counts,
     nectar_plants: field.count(:honey),
     pollen_plants: field.count(:pollen),
-    nectar_in_bloom: field.count_in_bloom(:honey, bees.season()),
-    pollen_in_bloom: field.count_in_bloom(:pollen, bees.season()),
+    nectar_in_bloom,
+    pollen_in_bloom,
     profile: rings.measure(bees.hive.cells),
     missing_rings,
     percent_sorted,
@@ -130,7 +173,7 @@ pub fn Report.of(bees: Colony, field: Meadow, was_forming: Bool = false) -> Repo
     in_next_jar: bees.hive.jarred % jar_portions,
     jars_in_comb: stored(bees.hive.cells, :honey) / jar_portions,
     last_full_day: bees.last_full_day,
-    remark: warning(counts, field) else pattern,
+    remark: warning(bees, counts, nectar_in_bloom, pollen_in_bloom) else pattern,
   }
 }
 
@@ -150,8 +193,19 @@ fn remark_on_rings(percent_sorted: Int?, was_forming: Bool) -> Remark {
   }
 }
 
-fn warning(counts: Census, field: Meadow) -> Remark? {
-  match (is_scarce(:honey, field), is_scarce(:pollen, field)) {
+fn warning(bees: Colony, counts: Census, nectar_in_bloom: Int, pollen_in_bloom: Int) -> Remark? {
+  if bees.has_starved { return :starved }
+  if bees.season() == :winter { return :wintering }
+  if bees.season() == :autumn and stored(bees.hive.cells, :honey) < jars_for_winter * jar_portions {
+    return :light_for_winter
+  }
+
+  // A food is scarce if it has too few plants to be sure of keeping its ring. A forager only looks
+  // at a few flowers, so it takes more among a crowd of the other kind. The numbers come from long
+  // runs.
+  is_nectar_scarce = nectar_in_bloom < 110 + pollen_in_bloom / 20
+  is_pollen_scarce = pollen_in_bloom < 110 + nectar_in_bloom / 6
+  match (is_nectar_scarce, is_pollen_scarce) {
     (true, true) => :no_flowers
     (true, false) => :no_nectar
     (false, true) => :no_pollen
@@ -160,11 +214,4 @@ fn warning(counts: Census, field: Meadow) -> Remark? {
   }
 }
 
-// Whether a food has too few plants to be sure of keeping its ring. A forager only looks at a few
-// flowers, so it takes more among a crowd of the other kind. The numbers come from long runs.
-fn is_scarce(kind: Food, field: Meadow) -> Bool {
-  match kind {
-    :honey => field.count(:honey) < 110 + field.count(:pollen) / 20
-    :pollen => field.count(:pollen) < 110 + field.count(:honey) / 6
-  }
-}
+pub fn Report.advice(self) -> Text { @remark.words(@date?.season else :summer) }

@@ -120,6 +120,7 @@ fn advised_meadow(bees: Colony, clover: Int, poppies: Int) -> Meadow {
   match Report.of(bees, field).remark {
     :no_flowers | :no_nectar => advised_meadow(bees, clover + more, poppies)
     :no_pollen => advised_meadow(bees, clover, poppies + more)
+    :starved | :wintering | :light_for_winter => panic("Seasons is off")
     :famine | :forming | :jumbled | :sorted => field
   }
 }

@@ -3,8 +3,11 @@ import shading { vec2 }
 import ./bees/colony { ticks_per_day }
 import ./captions
 import ./figure { Pose }
+import ./meadow { Meadow }
 import ./places
 import ./report { Report }
+import ./rules/food { Flower }
+import ./rules/hive
 import ./rules/season { Date, Season }
 import ./tools { Upset }
 import ./world { World }
@@ -126,6 +129,7 @@ test "a harvest on the first day of autumn starves the colony, unless clover is 
   var shown = opened_with_seasons(), at = vec2(-70, 72)
   run_until(edit shown, 93)
   harvest_everything(edit shown)
+  expect notes(shown).advice().ends_with("That's light for winter, and clover would help.")
   while sows_clover and notes(shown).nectar_in_bloom < 300 {
     shown.brush(at, at, :clover)
     at += vec2(1, 0)
@@ -133,6 +137,7 @@ test "a harvest on the first day of autumn starves the colony, unless clover is 
 
   run_until(edit shown, 273)
   expect shown.colony.has_starved != sows_clover
+  expect notes(shown).advice().starts_with("The colony has starved.") != sows_clover
   expect notes(shown).date?.season == (if sows_clover { Season.spring } else { :winter })
 }
 
@@ -159,6 +164,7 @@ test "a starved colony lies still whatever is done to it, until there's a new co
     shown.set_seasons(is_on)
     shown.advance(1.01, :fast)
     expect shown.colony.hive == dead.colony.hive and notes(shown).day == 183
+    expect notes(shown).remark == :starved
     for bee, pose in poses(dead) { expect (shown.pose(bee).at - pose.at).length() < 0.001 }
   }
 
@@ -170,4 +176,56 @@ test "a starved colony lies still whatever is done to it, until there's a new co
   shown.upset(:new_comb)
   run_until(edit shown, 3)
   expect notes(shown).day == 3 and notes(shown).ledger.in_comb > 0 and notes(shown).full_jars == 0
+}
+
+// What the notebook would say if the meadow had a wide patch of each of these.
+fn advice_among(shown: World, flowers: [Flower]) -> Text {
+  var field = Meadow.bare()
+  for index, flower in flowers { field.paint(vec2(F32(index) * 50 - 80, 100), 20, flower) }
+  Report.of(shown.colony, field).advice()
+}
+
+test "the advice counts only what's in bloom, and suggests only what blooms now" {
+  set_time_limit(5m)
+  var shown = opened_with_seasons()
+  expect advice_among(shown, [:poppy]).contains("Nectar is scarce. Sow sunflowers or clover to")
+  expect advice_among(shown, [:clover]).contains("Pollen is scarce. Sow poppies or cornflowers, or")
+
+  run_until(edit shown, 93)
+  expect advice_among(shown, [:sunflower, :poppy]).starts_with("Little is in bloom")
+  expect advice_among(shown, [:sunflower, :cornflower]).contains("Sow clover to")
+  expect advice_among(shown, [:clover, :poppy]).contains("Sow cornflowers, or")
+  expect advice_among(shown, [:clover, :cornflower]).starts_with("A nursery edged")
+
+  run_until(edit shown, 183)
+  expect notes(shown).advice() == "It's winter, and the bees are living on their stores."
+
+  run_until(edit shown, 273)
+  expect notes(shown).advice() == "Nectar is scarce. Sow clover to keep the bees in honey."
+  expect advice_among(shown, [:clover, :cornflower]).contains("Sow poppies, or")
+}
+
+test "in autumn, 10,999 portions of honey are light for winter, and 11,000 aren't" {
+  set_time_limit(5m)
+  var shown = opened_with_seasons()
+  run_until(edit shown, 93)
+  for portions in [10_999, 11_000] {
+    // Full cells go first, and then part-filled ones make up the odd portions.
+    var bees = copy shown.colony
+    for size in reverse 1..=4 {
+      for id, content in shown.colony.hive.cells {
+        if content.portions(:honey) == size
+            and hive.stored(bees.hive.cells, :honey) - size >= portions {
+          bees.harvest([id])
+        }
+      }
+    }
+
+    expect hive.stored(bees.hive.cells, :honey) == portions
+    today = Report.of(bees, shown.meadow)
+    expect (today.remark == :light_for_winter) == (portions == 10_999)
+    expect today.jars_in_comb == (if portions == 10_999 { 54 } else { 55 })
+    bees.set_seasons(false)
+    expect Report.of(bees, shown.meadow).remark != :light_for_winter
+  }
 }

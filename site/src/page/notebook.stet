@@ -4,7 +4,7 @@ import ../rings { Ring, ring_count }
 
 pub view Notebook(notes: Report) {
   <h2>"Day {notes.day}" <small>{score(notes)}</small></h2>
-  <p class="remark">{notes.remark.words}</p>
+  <p class="remark">{notes.advice()}</p>
   <Profile profile={notes.profile}/>
   <ul class="counts" aria-label="Cells">
     <li class="young"><b>{notes.counts.young.with_commas()}</b>" young"</li>
