@@ -877,3 +877,47 @@ test "the page says when the colony starved and how many jars were taken, until 
   run_days(tab, 2)
   expect not tab.is_visible(role(:alert)) and ledger(tab)[4] > 0
 }
+
+fn run_days_and_redraw(tab: BrowserTab, days: Int) {
+  run_days(tab, days)
+  tab.set_frame_rate(60)
+  wait(200ms)
+  redraw(tab)
+}
+
+// These are beside the comb, where little grows.
+fn open_ground() -> List<Vec2> { List.filled_by(12, k => vec2(F32(k) * 2 - 68, 32)) }
+
+fn canopy() -> List<Vec2> { List.filled_by(12, k => vec2(F32(k) * 9 - 50, -8)) }
+
+// The middle of the head of each of the nearer plants of one kind.
+fn heads(field: Meadow, flower: Flower) -> List<Vec2> {
+  plots = field.planted.filter(plot => field.plots[plot]?.flower == flower)
+  plots[plots.size / 2..].map(meadow.place_of)
+}
+
+fn is_russet(c: TestColor) -> Bool { c.r > c.g + 40 and c.b < 70 }
+fn is_straw(c: TestColor) -> Bool { c.r > c.g > c.b + 40 }
+fn is_snow(c: TestColor) -> Bool { c.b >= c.g >= c.r > 170 }
+fn is_pink(c: TestColor) -> Bool { c.r > 190 and c.r > c.b > c.g }
+
+test "each season has its own scenery, where only the plants in bloom have flowers" {
+  set_time_limit(20m)
+  (tab, field) = (open_world(), first_world().meadow)
+  tab.click("Seasons")
+  run_days_and_redraw(tab, 92)
+  expect mostly(tab, open_ground(), is_straw) and mostly(tab, canopy(), is_russet)
+  expect mostly(tab, petals(field, :cornflower), is_violet)
+  expect mostly(tab, heads(field, :clover), is_white)
+  expect mostly(tab, petals(field, :sunflower), c => not is_gold(c))
+  expect mostly(tab, petals(field, :poppy), c => not is_red(c))
+
+  run_days_and_redraw(tab, 90)
+  expect mostly(tab, open_ground(), is_snow) and mostly(tab, canopy(), c => c.b > c.r)
+  for flower in Flower.all { expect mostly(tab, heads(field, flower), is_dark) }
+
+  run_days_and_redraw(tab, 90)
+  expect mostly(tab, open_ground(), is_green) and canopy().count(at => is_pink(color(tab, at))) >= 3
+  expect mostly(tab, petals(field, :poppy), is_red)
+  expect mostly(tab, heads(field, :cornflower), is_dark)
+}

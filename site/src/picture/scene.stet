@@ -4,16 +4,17 @@ import gpu
 import graphics { Frame, RenderPass }
 import shading { black }
 import ../hand { Hand }
-import ../meadow
+import ../meadow { PlotId }
 import ../world { World }
 import ./bough
 import ./cells { Tile }
-import ./flowers { Bloom }
+import ./flowers
 import ./ink { Ink }
 import ./insects
 import ./landscape
 import ./light
 import ./marks
+import ./scenery
 
 pub fn draw(shown: World, viewer: Hand, canvas: HTMLCanvasElement) {
   frame = Frame.new(canvas)
@@ -39,10 +40,11 @@ pub fn draw(shown: World, viewer: Hand, canvas: HTMLCanvasElement) {
 }
 
 fn draw_outdoors(edit pass: RenderPass, shown: World, pen: Ink) {
-  pass.fill(pixel => landscape.color_at(pixel.position_2d(), pen))
-  draw_blooms(edit pass, flowers.blooms(shown.meadow, shown.meadow.planted, pen.seconds), pen)
+  look = scenery.of(shown.colony.season())
+  pass.fill(pixel => landscape.color_at(pixel.position_2d(), pen, look))
+  draw_blooms(edit pass, shown, shown.meadow.planted, pen)
   pass.draw_quads(
-    gpu.Buffer.of(bough.leaves(shown.camera.view(), pen.seconds)),
+    gpu.Buffer.of(bough.leaves(shown.camera.view(), pen.seconds, look)),
     :alpha,
     leaf => leaf.quad(),
     (pixel, leaf) => leaf.color_at(pixel, pen),
@@ -50,18 +52,18 @@ fn draw_outdoors(edit pass: RenderPass, shown: World, pen: Ink) {
 }
 
 fn draw_comb(edit pass: RenderPass, shown: World, pen: Ink) {
-  is_still = shown.colony.has_starved
+  (is_still, look) = (shown.colony.has_starved, scenery.of(shown.colony.season()))
   pass.fill_with_alpha(:premultiplied, pixel => light.backing(pixel.position_2d(), pen))
 
   // The flowers that the slab's side would hide are drawn again in front of it.
   hidden = shown.meadow.planted.filter(plot => light.beyond_slab(meadow.place_of(plot)) < 0)
-  draw_blooms(edit pass, flowers.blooms(shown.meadow, hidden, pen.seconds), pen)
+  draw_blooms(edit pass, shown, hidden, pen)
   draw_tiles(edit pass, cells.fixed_tiles(shown.colony.hive.cells, shown.cut), pen, is_still)
   pass.draw_quads(
     gpu.Buffer.of([bough.strip(shown.camera.view())]),
     :alpha,
     strip => strip,
-    (pixel, _) => bough.bark_at(pixel.position_2d(), pen),
+    (pixel, _) => bough.bark_at(pixel.position_2d(), pen, look),
   )
 
   lifted = shown.cut else return
@@ -73,9 +75,9 @@ fn draw_comb(edit pass: RenderPass, shown: World, pen: Ink) {
   draw_tiles(edit pass, cells.lifted_tiles(shown.colony.hive.cells, lifted), pen, is_still)
 }
 
-fn draw_blooms(edit pass: RenderPass, blooms: List<Bloom>, pen: Ink) {
+fn draw_blooms(edit pass: RenderPass, shown: World, plots: [PlotId], pen: Ink) {
   pass.draw_quads(
-    gpu.Buffer.of(blooms),
+    gpu.Buffer.of(flowers.blooms(shown.meadow, plots, shown.colony.season(), pen.seconds)),
     :premultiplied,
     bloom => bloom.quad(),
     (pixel, bloom) => bloom.color_at(pixel, pen),
