@@ -921,3 +921,32 @@ test "each season has its own scenery, where only the plants in bloom have flowe
   expect mostly(tab, petals(field, :poppy), is_red)
   expect mostly(tab, heads(field, :cornflower), is_dark)
 }
+
+// ## The grass beyond the meadow
+
+const nothing_grows = "Nothing grows there. Sow nearer the comb."
+
+test "a flower's tool that points past the meadow is told that nothing grows there" {
+  set_time_limit(20m)
+  (tab, canvas) = (open_window(1280, 800), css("canvas"))
+
+  // Now the meadow ends about 500 pixels down.
+  tab.resize(390, 800)
+  wait(20ms)
+  for (tool, y, is_told) in [
+    ("Poppy", 480.0, false), ("Poppy", 510.0, true), ("Mow", 510.0, false),
+  ] {
+    tab.click(tool)
+    tab.point_at(canvas, 200.0, y)
+    expect tab.is_visible(nothing_grows) == is_told
+  }
+
+  // A tap's answer stays for long enough to read, or until a tap where things do grow.
+  tab.tap("Clover")
+  for (y, time, is_told) in [(550.0, 2s, true), (400.0, 20ms, false), (550.0, 4s, false)] {
+    tab.finger_down(canvas, 200.0, y)
+    tab.finger_up()
+    wait(time)
+    expect tab.is_visible(nothing_grows) == is_told
+  }
+}

@@ -1,6 +1,7 @@
 // What the viewer's pointer does to the world.
 import shading { Vec2 }
 import extra/gestures { Motion }
+import ./meadow
 import ./places
 import ./rules/grid { CellId }
 import ./rules/piece { Piece, Radius, max_radius, min_radius }
@@ -30,6 +31,10 @@ pub data Hand {
 }
 
 pub fn Hand.place(self, shown: World) -> Vec2? { @pointer.map(at => shown.camera.to_scene(at)) }
+
+pub fn Hand.is_sowing_in_vain(self, shown: World) -> Bool {
+  @tool.sows is not none and @place(shown) is some(at) and meadow.is_beyond(at)
+}
 
 // What the pointer is doing, or else what it would do if it were pressed.
 pub fn Hand.intent(self, shown: World) -> Grip? {

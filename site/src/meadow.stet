@@ -8,6 +8,8 @@ import ./rules/season { Season, blooms }
 const plot_columns = 96
 const plot_rows = 62
 const plot_count = plot_columns * plot_rows
+const plot_size = vec2(2.6, 1.95)
+const far_edge = horizon + 2
 const wild_plant_count = 560
 
 // After a visit, a flower takes this long to make another load.
@@ -38,7 +40,13 @@ pub spec fn Meadow.has_plants_of(self, before: Meadow) -> Bool {
 pub fn place_of(plot: PlotId) -> Vec2 {
   across = F32(plot % plot_columns - plot_columns / 2) + shading.random(2 * plot)
   down = F32(plot / plot_columns) + shading.random(2 * plot + 1)
-  vec2(across * 2.6, horizon + 2 + down * 1.95)
+  vec2(across * plot_size.x, far_edge + down * plot_size.y)
+}
+
+// Whether a place is on the grass that lies beside the plots, or in front of them.
+pub fn is_beyond(at: Vec2) -> Bool {
+  at.y > horizon
+    and (at.x.abs() > plot_size.x * plot_columns / 2 or at.y > far_edge + plot_size.y * plot_rows)
 }
 
 // Nothing grows behind the comb, where the viewer couldn't see it.

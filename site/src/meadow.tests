@@ -33,3 +33,12 @@ test "a flower gives only its own food, and takes time to refill" {
   expect meadow.reserve(:pollen, :summer, refill_ticks - 1, edit rng) is none
   expect meadow.reserve(:pollen, :summer, refill_ticks, edit rng) == 5
 }
+
+test "the grass beyond the meadow starts just past the outermost plants" {
+  var meadow = Meadow.bare()
+  meadow.paint(vec2(0, 0), 999, :clover)
+  expect not meadow.heads().any(is_beyond)
+  way = each(vec2(-1, 0), vec2(1, 0), vec2(0, 1))
+  expect meadow.heads().any(at => is_beyond(at + way * 0.1))
+  expect not is_beyond(vec2(200, 20))
+}

@@ -5,6 +5,9 @@ pub view Prompt() {
   <p class="panel keys">
     "Arrows point, faster with Shift. Space clicks, or drags while it's held. + and − zoom."
   </p>
+  if session.is_on_barren_ground {
+    <p class="panel barren" role="status">"Nothing grows there. Sow nearer the comb."</p>
+  }
   <div class="panel prompt">
     if session.is_holding_piece {
       <p>"Drag the piece to turn it."</p>

@@ -28,6 +28,16 @@ pub live tool = @viewer.tool
 pub live has_seasons = @notes?.date is not none
 pub live is_on_keys = @viewer.is_on_keys
 
+pub live is_on_barren_ground =
+  @viewer.is_sowing_in_vain(@shown) or (@viewer.pointer is none and linger.running)
+
+// A finger stops pointing as it lifts, so what its tap found has to stay up for a while.
+action linger() {
+  restart if running
+
+  await sleep(3s)
+}
+
 // Words and figures that changed on every frame would be too quick to read.
 task take_notes {
   loop {
@@ -67,6 +77,7 @@ pub fn show_frame(canvas: HTMLCanvasElement, seconds: F64) {
 
 pub fn choose_tool(chosen: Tool) {
   @viewer.cancel()
+  linger.stop()
   @viewer.tool = chosen
   @shown.put_back()
   if @shown.followed is not none { follow_bee(none) }
@@ -117,7 +128,10 @@ pub fn move(event: PointerEvent) {
   if @viewer.grip is none | some(:panning) { move_camera(motion) }
 }
 
-pub fn lift(event: PointerEvent) { let_go(@pointers.lift(event)) }
+pub fn lift(event: PointerEvent) {
+  if @viewer.is_sowing_in_vain(@shown) { linger() } else { linger.stop() }
+  let_go(@pointers.lift(event))
+}
 
 fn let_go(is_click: Bool) {
   if is_click and @tool != :knife and @viewer.grip == :panning { follow_pointed_bee() }
