@@ -38,6 +38,10 @@ claim never uses Colony.step except [World.tick]
 claim never uses Colony.turn except [World.move_cut]
 claim never uses World.harvest except [Hand.move, Hand.release]
 
+// Only the switch and New comb set the calendar.
+claim never uses Colony.set_seasons except [World.set_seasons, World.upset]
+claim never uses World.set_seasons except [session.set_seasons]
+
 // The comb is only thrown away, or jumbled, by the buttons for that.
 claim never uses World.new except [session.shown]
 claim never uses World.upset except [session.upset]

@@ -749,6 +749,18 @@ test "harvesting the whole comb takes just its honey, and only New comb empties 
   expect ledger(tab)[1] == 0 and jars(tab) == ["0 full jars", "0 of 200 in the next"]
 }
 
+test "the keys harvest as they drag" {
+  set_time_limit(20m)
+  tab = open_window(1280, 800)
+  tab.press_in("Harvest", "enter")
+  tab.focus(css("canvas"))
+  tab.key_down("space")
+  for _ in 0..6 { tab.press("shift+left") }
+  tab.key_up("space")
+  wait(250ms)
+  expect ledger(tab)[1] > 400 and ledger(tab)[..2].sum() == 15_330
+}
+
 // ## Seasons
 
 fn date(tab: BrowserTab) -> Text { tab.texts(css("#date")).join(" ") }

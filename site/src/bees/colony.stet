@@ -45,6 +45,7 @@ pub type Colony {
   // No two bees share a load.
   claim every index, bee in @nurses { bee.id == index and index < nurse_count }
   claim every index, bee in @foragers { bee.id == nurse_count + index }
+  claim if @seasons_since is some(first) { first <= @ticks / ticks_per_day + 1 }
   claim every method except [set_seasons] { @seasons_since == old @seasons_since }
   claim every pub method except [step] { @has_starved == old @has_starved and @ticks == old @ticks }
 
@@ -75,7 +76,14 @@ pub fn Colony.day(self) -> Int { @ticks / ticks_per_day + 1 }
 pub fn Colony.date(self) -> Date? { Date.after(@day() - try @seasons_since) }
 
 // Without seasons, it's always summer.
-pub fn Colony.season(self) -> Season { @date()?.season else :summer }
+pub fn Colony.season(self) -> Season {
+  claim match @seasons_since {
+    some(first) => Int(result) == (@ticks / 60 + 1 - first) / 90 % 4
+    none => result == :summer
+  }
+
+  @date()?.season else :summer
+}
 
 pub fn Colony.set_seasons(edit self, is_on: Bool) {
   claim @date() == (if is_on { some(Date { season: :summer, day: 1 }) } else { none })

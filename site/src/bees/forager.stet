@@ -74,7 +74,7 @@ pub fn Forager.step(
   claim home.eaten == old home.eaten or old @errand is :unloading | :snacking
   claim steps(stood, @body.at) <= 1 or @flying_at is not none
 
-  claim spares_the_young(before, home.cells)
+  claim spares_the_young(before, home.cells) and field.has_plants_of(old field)
   claim @id == old @id and differs_only_at(old home.loads, home.loads, @id)
 
   if @body.rests() { return }

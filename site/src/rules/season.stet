@@ -17,6 +17,13 @@ pub table blooms(flower: Flower, season: Season) -> Bool {
   _                      | _       => false
 }
 
+claim every flower: Flower {
+  blooms(flower, :summer)
+    and blooms(flower, :autumn) == (flower is :clover | :cornflower)
+    and not blooms(flower, :winter)
+    and blooms(flower, :spring) == (flower is :clover | :poppy)
+}
+
 // `day` counts from 1 in each season.
 pub data Date { season: Season, day: Int }
 
