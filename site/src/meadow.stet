@@ -95,13 +95,13 @@ fn drift(plot: PlotId, seed: Int) -> F32 {
 
 // Fills a circle with one kind of flower, or mows it if `flower` is none.
 pub fn Meadow.paint(edit self, at: Vec2, radius: F32, flower: Flower?, seconds: F32 = 0) {
-  for plot in plots_where(plot => (place_of(plot) - at).length() <= radius and is_open(plot)) {
-    if @plots[plot]?.flower != flower {
-      @plots[plot] = flower.map(kind => Plant { flower: kind, sown_at: seconds })
-    }
+  under = plots_where(plot => (place_of(plot) - at).length() <= radius and is_open(plot))
+  changed = under.filter(plot => @plots[plot]?.flower != flower)
+  for plot in changed {
+    @plots[plot] = flower.map(kind => Plant { flower: kind, sown_at: seconds })
   }
 
-  @list_plants()
+  if not changed.is_empty() { @list_plants() }
 }
 
 fn Meadow.list_plants(edit self) {
