@@ -174,7 +174,7 @@ test "every flower that can grow along the comb's edge can be seen" {
   tab.click("Clover")
   drag(
     tab,
-    List.filled_by(13, k => vec2(0, 32) + shading.direction(F32(k) * 0.2618) * vec2(43, 33)),
+    List.filled_by(13, k => vec2(0, 32) + shading.direction(F32(k) * 0.2618) * vec2(42, 33)),
   )
   wait(600ms)
   redraw(tab)
