@@ -4,6 +4,9 @@ One huge honeycomb hangs over a meadow. The queen lays near the young, foragers 
 
 - **Brush the meadow.** Sunflowers and clover give honey, and poppies and cornflowers give pollen. Each flower's food has its own color, so you can see where it ends up. Mow them, and the bees live on their stores. The notebook counts the nectar plants and the pollen plants. Flowers grow up to about three combs' widths across and two deep, and beyond that there's only grass. Point a flower's tool there, and the page says that nothing grows.
 - **Harvest** takes food out of cells. On the comb it empties every honey cell under the brush, even during a pause, into jars of 200 portions. A part-filled jar is kept. It leaves pollen, the young and the bees' loads alone, and takes nothing while a cut piece is out.
+- **Give a jar back** pours one full jar into the 50 empty cells that are nearest the middle of the comb, by straight line. It works at once, in any season and during a pause. Hold it down, by mouse, finger, Enter or Space, for about five jars a second. It's disabled while you have no full jar, or a cut piece is out, and a part-filled jar stays with you.
+  - Jars don't remember their flowers, so it all goes back as sunflower honey.
+  - A jar goes back whole or not at all. If fewer than 50 cells are empty, you keep it, and the page says that there's no room.
 - **Turn on Seasons,** and see whether you've left the bees enough. A colony can now die: see [the beekeeper's year](#the-beekeepers-year).
 - **Cut out a piece** with the knife, drag it around, and let go. On Fast, a piece of the size that a click cuts mends within half a minute, which is 75 days. A larger one can take up to four minutes, since it carries the nursery away, and that has to creep back.
 - **Follow a bee.** Click on one, or on one of the three habits, to see what she senses and where she's going. Point at a cell to learn what's in it, or look at the key, which on a phone is in the notebook.
@@ -31,10 +34,10 @@ Seasons is off when the page opens, and then it's always summer. Turning it on m
 | Winter | Nothing |
 | Spring | Clover and poppies |
 
-- **A plant that's out of bloom** stays where it is, and can be seen, sown and mown. Foragers act as if it weren't there, and one who arrives to find that her flower has faded comes home empty.
-- **The colony starves** if a winter's day ends with fewer than 100 cells of honey. Honey in jars doesn't count, and nothing else kills it. The bees then lie still on the comb, and the young and the calendar stop on that day. The tools still work, and what you harvest afterward adds to the jars that the page says you took.
+- **A plant that's out of bloom** stays where it is, and can be seen, sown and mown. Each kind has its own look: a sunflower is a dark seed head, clover is green leaves, a poppy is a gray pod, and a cornflower is a fork of straw. Foragers act as if it weren't there, and one who arrives to find that her flower has faded comes home empty.
+- **The colony starves** if a winter's day ends with fewer than 100 cells of honey. Honey in jars doesn't count, and nothing else kills it. The bees then lie still on the comb, and the young and the calendar stop on that day. The tools still work, but no prompt speaks as if the bees were alive. The jars that the page says you took are the full ones that you have now, so Harvest adds to them, and giving one back takes from them.
 - **Only New comb revives it.** That also empties the jars, and with Seasons on begins at the first day of summer. Frost, Jumble and the knife leave the jars and the calendar alone.
-- **The notebook's remark** is the first of these that applies: the colony has starved; it's winter; it's autumn and the comb holds less than 55 jars of honey, which is light for winter; and then its other remarks, which count only the plants in bloom and suggest only flowers that bloom now.
+- **The notebook's remark** is the first of these that applies: the colony has starved; it's winter; it's autumn and the comb holds less than 55 jars of honey, which is light for winter; and then its other remarks, which count only the plants in bloom and suggest only flowers that bloom now. While you have a full jar, the remarks on winter and on a light comb also say that you can give one back.
 - **The 55 jars are a guide and no promise,** since it also matters where the honey lies.
 
 ## What the owner has settled
