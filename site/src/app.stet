@@ -29,6 +29,7 @@ claim never uses Hive.lay except [Queen.step]
 claim never uses Hive.grow except [Colony.step]
 claim never uses Hive.turn except [Colony.turn]
 claim never uses Hive.harvest except [World.harvest]
+claim never uses Hive.give_jar_back except [World.give_jar_back]
 claim never uses Hive.swap except [World.upset]
 claim never uses Hive.new except [World.new, World.upset]
 claim never uses Queen.step except [Colony.step]

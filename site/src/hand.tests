@@ -244,6 +244,8 @@ type Deed =
   | cut(CellId, Radius)
   | upset(Upset)
   | set_seasons(Bool)
+  | harvest(CellId)
+  | give_jar_back
   | follow(Caste)
   | let_her_go
   | zoom(Percent)
@@ -265,6 +267,8 @@ fn Hand.perform(edit self, deed: Deed, edit shown: World) {
     :cut(center, radius) => shown.cut_out(Piece(center, radius))
     :upset(how) => shown.upset(how)
     :set_seasons(is_on) => shown.set_seasons(is_on)
+    :harvest(cell) => shown.harvest(places.center_of(cell), places.center_of(grid.middle))
+    :give_jar_back => _ = shown.give_jar_back()
     :follow(caste) => shown.follow(shown.example_of(caste))
     :let_her_go => shown.follow(none)
     :zoom(amount) => shown.move_camera(Motion { x: 0.0, y: 0.0, scale: F64(amount) / 20.0 })

@@ -5,10 +5,8 @@ import ./meadow { Meadow }
 import ./rings { Ring }
 import ./rules/comb { Comb }
 import ./rules/food { Flower, Food }
-import ./rules/hive { Hive, carried, stored }
+import ./rules/hive { Hive, carried, jar_portions, stored }
 import ./rules/season { Date, Season, blooms }
-
-pub const jar_portions = 200
 
 // Portions of both foods together. Each figure is counted by itself, and not from the others.
 pub data Ledger { brought_in: Int, in_comb: Int, in_jars: Int, carried: Int, eaten: Int }

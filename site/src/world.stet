@@ -11,7 +11,7 @@ import ./opening
 import ./places
 import ./rules/comb
 import ./rules/food { Flower }
-import ./rules/hive { worker_count }
+import ./rules/hive { jar_portions, worker_count }
 import ./rules/piece { Piece }
 import ./rules/season { Date }
 import ./tools { Caste, Pace, Upset, brush_radius }
@@ -106,6 +106,26 @@ pub fn World.harvest(edit self, from: Vec2, to: Vec2) {
   claim if @cut is not none { identical(self, old self) }
 
   if @cut is none { @colony.harvest(places.cells_along(from, to, brush_radius)) }
+}
+
+pub fn World.can_offer_a_jar(self) -> Bool {
+  claim result == (@colony.hive.jarred >= 200 and @cut is none)
+
+  @colony.hive.jarred >= jar_portions and @cut is none
+}
+
+// Returns whether a jar went back.
+pub fn World.give_jar_back(edit self) -> Bool {
+  claim result == (old @cut is none and (old @colony.hive).has_jar_and_room())
+  claim if result {
+    @colony.hive.has_a_jar_back(old @colony.hive)
+  } else {
+    identical(self, old self)
+  }
+
+  claim identical(self, World { ..old self, colony: @colony })
+
+  @can_offer_a_jar() and @colony.give_jar_back()
 }
 
 pub fn World.set_seasons(edit self, is_on: Bool) {

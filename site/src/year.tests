@@ -5,9 +5,11 @@ import ./captions
 import ./figure { Pose }
 import ./meadow { Meadow }
 import ./places
-import ./report { Report }
-import ./rules/food { Flower }
+import ./report { Ledger, Report }
+import ./rules/food { Flower, Load }
+import ./rules/grid
 import ./rules/hive
+import ./rules/piece { Piece }
 import ./rules/season { Date, Season }
 import ./tools { Upset }
 import ./world { World }
@@ -228,4 +230,90 @@ test "in autumn, 10,999 portions of honey are light for winter, and 11,000 aren'
     bees.set_seasons(false)
     expect Report.of(bees, shown.meadow).remark != :light_for_winter
   }
+}
+
+// ## Giving jars back
+
+fn give_back(edit shown: World, jars: Int) {
+  for _ in 0..jars { expect shown.give_jar_back() }
+}
+
+// It's measured in the scene, and not as the hive works it out.
+fn from_the_middle(id: grid.CellId) -> F32 {
+  (places.center_of(id) - places.center_of(grid.middle)).length()
+}
+
+test "each jar fills the 50 empty cells nearest the middle with sunflower honey, and no other" {
+  var shown = World(vec2(1280, 800))
+  harvest_everything(edit shown)
+  if each(false, true) { shown.upset(:jumble) }
+  for jars_left in reverse 0..63 {
+    before = copy shown.colony.hive.cells
+    give_back(edit shown, 1)
+    var filled = List<F32>(), still_empty = List<F32>()
+    for id, content in shown.colony.hive.cells {
+      if content is :empty { still_empty.push(from_the_middle(id)) }
+      if content == before[id] { continue }
+      expect before[id] is :empty and content == :stored(Load { flower: :sunflower, portions: 4 })
+      filled.push(from_the_middle(id))
+    }
+
+    expect filled.size == 50 and shown.colony.hive.jarred == jars_left * 200 + 160
+    expect filled.max() is some(farthest) and still_empty.all(other => other > farthest - 0.001)
+  }
+
+  expect not shown.give_jar_back() and shown.colony.hive.jarred == 160
+}
+
+test "no jar goes back until a cut piece has settled into the comb" {
+  var shown = World(vec2(1280, 800))
+  harvest_everything(edit shown)
+  shown.cut_out(Piece(grid.middle, 14))
+  shown.advance(0.1, :paused)
+  for _ in 0..2 {
+    expect not shown.give_jar_back() and notes(shown).full_jars == 63
+    shown.put_back()
+  }
+
+  shown.advance(1.0, :paused)
+  expect shown.give_jar_back()
+}
+
+test "an autumn's harvest that's all given back on day 200 sees the colony through to spring" {
+  set_time_limit(5m)
+  var shown = opened_with_seasons()
+  run_until(edit shown, 93)
+  harvest_everything(edit shown)
+  expect notes(shown).full_jars == 62
+  run_until(edit shown, 200)
+  give_back(edit shown, 62)
+  run_until(edit shown, 273)
+  expect not shown.colony.has_starved and notes(shown).date == Date { season: :spring, day: 1 }
+}
+
+test "ten jars of an autumn's harvest aren't enough, and the rest come too late once they've starved" {
+  set_time_limit(5m)
+  var shown = opened_with_seasons()
+  run_until(edit shown, 93)
+  harvest_everything(edit shown)
+  give_back(edit shown, 10)
+  run_until(edit shown, 273)
+  dead = notes(shown)
+  expect dead.has_starved and dead.date?.season == :winter and dead.full_jars == 52
+
+  give_back(edit shown, 52)
+  shown.advance(1.0, :fast)
+  expect notes(shown).has_starved and notes(shown).day == dead.day and notes(shown).full_jars == 0
+}
+
+// The figures are from the program as it was before a jar could be given back.
+test "if no jar is given back, a year goes just as it used to" {
+  set_time_limit(5m)
+  var shown = opened_with_seasons(), weighed_by_place = 0
+  harvest_everything(edit shown)
+  run_until(edit shown, 363)
+  for id, content in shown.colony.hive.cells { weighed_by_place += id * content.portions(:honey) }
+  expect weighed_by_place == 8_290_497
+  expect notes(shown).ledger
+    == Ledger { brought_in: 125_740, in_comb: 6190, in_jars: 12_760, carried: 313, eaten: 106_477 }
 }

@@ -194,6 +194,14 @@ pub fn Colony.harvest(edit self, swept: [CellId]) {
   for id in swept { @hive.harvest(id) }
 }
 
+pub fn Colony.give_jar_back(edit self) -> Bool {
+  claim result == (old @hive).has_jar_and_room()
+  claim if result { @hive.has_a_jar_back(old @hive) } else { identical(self, old self) }
+  claim identical(self, Colony { ..old self, hive: @hive })
+
+  @hive.give_jar_back()
+}
+
 pub fn Colony.jumble(edit self) {
   claim @hive.is_rearranged(old @hive)
 

@@ -1,5 +1,6 @@
 // What's on screen in any window, without opening the notebook.
-import ../report { Report, jar_portions }
+import ../report { Report }
+import ../rules/hive { jar_portions }
 import ../rules/season { Date }
 import ./session
 

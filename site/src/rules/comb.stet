@@ -1,7 +1,7 @@
 // The whole sheet of cells, and what a bee can tell about the part that's around her.
 import ./cell { Cell }
 import ./food { Food }
-import ./grid { CellId, Heading, cell_count, steps }
+import ./grid { CellId, Heading, cell_count, remoteness, steps }
 
 pub type Comb = List<Cell> where it.size == cell_count
 
@@ -61,4 +61,21 @@ pub fn is_near_young(cells: Comb, at: CellId) -> Bool {
     == any id in 0..cell_count { cells[id] is :young(_) and steps(at, id) <= laying_steps }
 
   grid.nearest(at, 0, laying_steps, id => cells[id] is :young(_)) is not none
+}
+
+// The empty cell that's nearest the middle.
+pub fn innermost_empty(cells: Comb) -> CellId? {
+  claim if result is some(found) { cells[found] is :empty }
+  claim every id in 0..cell_count {
+    if cells[id] is :empty { result is some(found) and remoteness(found) <= remoteness(id) }
+  }
+
+  var best: CellId? = none
+  for id, content in cells {
+    if content is not :empty { continue }
+    if best is some(rival) and remoteness(rival) <= remoteness(id) { continue }
+    best = id
+  }
+
+  best
 }

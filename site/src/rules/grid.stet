@@ -71,6 +71,13 @@ pub proof fn steps_are_shortest(from: CellId, to: CellId) {
   }
 }
 
+// The square of a cell's distance from the middle, by straight line, in half cells.
+pub fn remoteness(cell: CellId) -> Int {
+  down = row(cell) - row(middle)
+  right = 2 * (diagonal(cell) - diagonal(middle)) + down
+  right * right + 3 * down * down
+}
+
 // Every cell within `reach` steps.
 pub fn around(center: CellId, reach: u8) -> List<CellId> {
   var found = List<CellId>()

@@ -4,14 +4,16 @@
 import ./cell { Cell }
 import ./comb { Comb, laying_steps, sensing_steps }
 import ./food { Flower, Food, Load, Tally, capacity, portions_in }
-import ./grid { CellId, Heading, cell_count, steps }
+import ./grid { CellId, Heading, cell_count, remoteness, steps }
 import ./piece { Piece }
 
 pub const worker_count = 420
+pub const jar_portions = 200
+const cells_per_jar = jar_portions / capacity
 
 pub type WorkerId = Int where 0 <= it < worker_count
 
-// `jarred` is how many portions of honey the viewer has harvested.
+// `jarred` is how many portions of honey the viewer has harvested, and not given back.
 pub type Hive {
   pub readonly cells: Comb,
   pub readonly loads: List<Load?>,
@@ -25,7 +27,7 @@ pub type Hive {
   claim @brought_in.pollen == stored(@cells, :pollen) + carried(@loads, :pollen) + @eaten.pollen
   // The comb never gets a hole, or a cell outside its outline.
   claim every id in 0..cell_count { (@cells[id] is not :air) == comb.is_in_outline(id) }
-  claim every method except [harvest] { @jarred == old @jarred }
+  claim every method except [harvest, give_jar_back] { @jarred == old @jarred }
 
 pub fn stored(cells: [Cell], kind: Food) -> Int { cells.sum(content => content.portions(kind)) }
 pub fn carried(loads: [Load?], kind: Food) -> Int { loads.sum(load => portions_in(load, kind)) }
@@ -65,6 +67,32 @@ pub spec fn Hive.is_harvested_from(self, before: Hive) -> Bool {
       @cells[id] == before.cells[id]
         or (@cells[id] is :empty and before.cells[id].portions(:honey) > 0)
     }
+}
+
+pub spec fn Hive.has_jar_and_room(self) -> Bool {
+  @jarred >= 200 and @cells.count(content => content is :empty) >= 50
+}
+
+// Nothing has changed but for one jar, which has filled the empty cells nearest the middle.
+pub spec fn Hive.has_a_jar_back(self, before: Hive) -> Bool {
+  @jarred == before.jarred - 200
+    and stored(@cells, :honey) == stored(before.cells, :honey) + 200
+    and @loads == before.loads
+    and @brought_in == before.brought_in
+    and @eaten == before.eaten
+    and is_filled_from_the_middle(before.cells, @cells)
+}
+
+spec fn is_filled_from_the_middle(before: Comb, after: Comb) -> Bool {
+  every id in 0..cell_count {
+    if after[id] != before[id] {
+      before[id] is :empty
+        and after[id] == :stored(Load { flower: :sunflower, portions: 4 })
+        and every other in 0..cell_count {
+          if after[other] is :empty { remoteness(id) <= remoteness(other) }
+        }
+    }
+  }
 }
 
 // Any food that's already in the cells counts as brought in.
@@ -153,6 +181,28 @@ pub fn Hive.harvest(edit self, at: CellId) {
   if portions == 0 { return }
   @cells[at] = :empty
   @jarred += portions
+}
+
+// Pours a full jar into the comb, if there's room for all of it, and returns whether it did.
+pub fn Hive.give_jar_back(edit self) -> Bool {
+  claim result == (old self).has_jar_and_room()
+  claim if result { @has_a_jar_back(old self) } else { identical(self, old self) }
+
+  // Feeding the bees never costs them their young or their food, or the viewer a part-filled jar.
+  claim spares_the_young(old @cells, @cells) and keeps_all_food(old @cells, @cells)
+  claim @jarred % 200 == old @jarred % 200
+
+  if @jarred < jar_portions or @cells.count(content => content is :empty) < cells_per_jar {
+    return false
+  }
+
+  for _ in 0..cells_per_jar {
+    at = comb.innermost_empty(@cells) else panic("the empty cells were miscounted")
+    @cells[at] = :stored(Load { flower: :sunflower, portions: capacity })
+    @jarred -= capacity
+  }
+
+  true
 }
 
 // A bee eats one portion of her own load.

@@ -83,3 +83,28 @@ test "a cell can be used again once its bee has come out, or its larva has starv
   hive.grow(middle)
   expect hive.cells == comb.bare()
 }
+
+// Every cell is full of pollen, apart from this many empty ones along the top.
+fn hive_with_room(empty_cells: Int, jarred: Int) -> Hive {
+  var cells = comb.bare()
+  ids = List.filled_by(cell_count, id => id).filter(id => comb.is_in_outline(id))
+  for id in ids[empty_cells..] { cells[id] = :stored(pollen) }
+  Hive {
+    ..Hive(cells),
+    jarred,
+    brought_in: Tally { honey: jarred, pollen: stored(cells, :pollen) },
+  }
+}
+
+test "a jar goes back only if it's full, and there's room for all of it" {
+  (empty_cells, jarred) = (each(0, 49, 50, 51), each(0, 199, 200, 399))
+  var hive = hive_with_room(empty_cells, jarred)
+  before = copy hive
+  if empty_cells >= 50 and jarred >= 200 {
+    expect hive.give_jar_back() and hive.jarred == jarred - 200
+    expect stored(hive.cells, :honey) == 200
+      and stored(hive.cells, :pollen) == before.brought_in.pollen
+  } else {
+    expect not hive.give_jar_back() and hive == before
+  }
+}
