@@ -83,7 +83,7 @@ canvas { position: fixed; inset: 0; width: 100%; height: 100%; touch-action: non
   white-space: nowrap;
 }
 
-.barren { margin: 0; padding: 5px 12px; font-size: 13px; color: var(--honey); pointer-events: none; }
+.in-vain { margin: 0; padding: 5px 12px; font-size: 13px; color: var(--honey); pointer-events: none; }
 
 /* The keys are explained to someone who has reached the scene with them. */
 .keys { display: none; margin: 0; padding: 5px 12px; font-size: 13px; text-align: center; pointer-events: none; }
@@ -125,8 +125,12 @@ aside.left { left: 12px; }
   .toolbar > div > button { min-width: 42px; padding-inline: 5px; }
 }
 
+@media (max-width: 680px) {
+  .almanac { column-gap: 4px; padding-inline: 6px 2px; }
+}
+
 @media (max-width: 560px) {
-  .almanac { position: static; }
+  .almanac { position: static; flex-wrap: wrap; justify-content: center; }
 }
 
 @media (max-width: 370px) {

@@ -10,7 +10,7 @@ import ./bees/nurse { Nurse }
 import ./bees/queen { Queen }
 import ./hand { Hand }
 import ./meadow { Meadow }
-import ./page/almanac { Almanac, Obituary }
+import ./page/almanac { Almanac, GiveBackButton, Obituary }
 import ./page/panels { Panels }
 import ./page/prompt { Prompt }
 import ./page/session
@@ -38,6 +38,10 @@ claim never uses Forager.step except [Colony.step]
 claim never uses Colony.step except [World.tick]
 claim never uses Colony.turn except [World.move_cut]
 claim never uses World.harvest except [Hand.move, Hand.release]
+
+// Only its button gives a jar back.
+claim never uses World.give_jar_back except [session.give_jar_back]
+claim never uses session.give_jar_back except [GiveBackButton]
 
 // Only the switch and New comb set the calendar.
 claim never uses Colony.set_seasons except [World.set_seasons, World.upset]

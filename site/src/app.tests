@@ -849,10 +849,13 @@ test "the calendar, the jars and the tools are in the window, clear of the comb 
   tab = open_window(390, 800)
   for (width, height) in [
     (1280, 800), (1061, 481), (561, 600), (390, 800), (360, 640), (800, 390), (667, 375),
-    (640, 360),
+    (640, 360), (601, 600), (681, 600),
   ] {
     tab.resize(width, height)
     expect_controls_in_the_clear(tab, width, height)
+    (panel, button) = (tab.bounding_box(css(".almanac")), tab.bounding_box(give_back))
+    expect panel.x <= button.x and button.x + button.width <= panel.x + panel.width
+    expect panel.y <= button.y and button.y + button.height <= panel.y + panel.height
   }
 }
 
@@ -961,4 +964,99 @@ test "a flower's tool that points past the meadow is told that nothing grows the
     wait(time)
     expect tab.is_visible(nothing_grows) == is_told
   }
+}
+
+// ## Giving a jar back
+
+const give_back = "Give a jar back"
+
+fn honey_cells(tab: BrowserTab) -> Text { tab.texts(css(".counts .honey")).join(" ") }
+
+test "a press gives one jar back during a pause, and the jars and the notebook show it at once" {
+  set_time_limit(20m)
+  tab = open_window(1280, 800)
+  expect tab.is_disabled(give_back)
+  harvest_everything(tab)
+  tab.click(give_back)
+  expect jars(tab) == ["62 full jars", "160 of 200 in the next"] and honey_cells(tab) == "50 honey"
+  expect ledger(tab) == [2770, 12_560, 943, 403, 16_676] and score(tab) == "Missing ring: honey"
+  tab.click(give_back)
+  expect jars(tab)[0] == "61 full jars" and honey_cells(tab) == "100 honey"
+  expect score(tab).ends_with("% sorted")
+}
+
+test "the honey that's given back is drawn, and described as sunflower honey" {
+  set_time_limit(20m)
+  tab = open_world()
+  var twin = first_world()
+  tab.click("Harvest")
+  drag(tab, [vec2(-30, 10), vec2(-30, 30)])
+  twin.harvest(vec2(-30, 10), vec2(-30, 30))
+  was_empty = spots_with(twin, c => c is :empty)
+  tab.click(give_back)
+  expect twin.give_jar_back()
+  filled = spots_with(twin, c => c is :stored(_)).filter(at => was_empty.has(at))
+  redraw(tab)
+  expect mostly(tab, filled, is_gold)
+  for at in filled {
+    point(tab, at)
+    wait(250ms)
+    expect tab.texts(css(".prompt")) == ["A cell of sunflower honey: 4 of 4 portions."]
+  }
+}
+
+test "the button is disabled until a cut piece is back" {
+  set_time_limit(20m)
+  tab = open_window(1280, 800)
+  harvest_everything(tab)
+  expect tab.is_enabled(give_back)
+  for button in ["Knife", "Cut for me", "Put it back"] {
+    tab.click(button)
+    expect tab.is_disabled(give_back) == (button != "Knife")
+    wait(100ms)
+  }
+
+  wait(1s)
+  expect tab.is_enabled(give_back) and jars(tab)[0] == "63 full jars"
+}
+
+test "on a phone, either way up, one tap, Enter or Space gives exactly one jar back" {
+  set_time_limit(20m)
+  (width, height) = each((390, 800), (800, 390))
+  tab = open_window(width, height)
+  tab.tap("Harvest")
+  honey = Camera(vec2(F32(width), F32(height))).to_window(vec2(-30, 20))
+  tab.finger_down(css("canvas"), F64(honey.x), F64(honey.y))
+  tab.finger_up()
+  wait(250ms)
+  expect jars(tab)[0] == "3 full jars"
+
+  for (way, left) in [("tap", "2 full jars"), ("enter", "1 full jar"), ("space", "0 full jars")] {
+    if way == "tap" { tab.tap(give_back) } else { tab.press_in(give_back, way) }
+    wait(1s)
+    expect jars(tab)[0] == left
+  }
+
+  expect tab.is_disabled(give_back) and tab.is_focused(give_back)
+}
+
+const no_room = "The comb has no room for a whole jar."
+
+test "once the bees have refilled the comb, a jar that won't fit is kept, and the page says why" {
+  set_time_limit(20m)
+  tab = open_window(1280, 800)
+  harvest_everything(tab)
+  run_days(tab, 60)
+  var presses = 0
+  while not tab.is_visible(no_room) and presses < 63 {
+    tab.click(give_back)
+    presses += 1
+  }
+
+  expect tab.is_visible(no_room) and jars(tab)[0] == "{64 - presses} full jars"
+  cells = tab.texts(css(".counts b")).filter_map(text => text.replace(",", "").to_int()).sum()
+  expect opening.cells().count(c => c is not :air) - cells < 50
+  expect ledger(tab)[4] == ledger(tab)[..4].sum()
+  wait(4s)
+  expect not tab.is_visible(no_room)
 }

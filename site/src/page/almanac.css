@@ -13,8 +13,27 @@ small { font-size: 11px; color: inherit; }
 .jar { display: flex; align-items: end; width: 20px; height: 27px; overflow: hidden; border: 1.5px solid #fbf1dc; border-top-width: 4px; border-radius: 4px 4px 7px 7px; }
 .level { width: 100%; background: var(--honey); transition: height 250ms linear; }
 
+/* It's taller than the words beside it, without making the panel any taller. */
+.give-back { height: auto; min-height: 32px; margin-block: -2px; padding: 0 8px; border: 0; border-radius: 10px; font-size: 12px; line-height: 1.1; color: #2a1a08; background: var(--honey); }
+.give-back:hover { background: #ffc04a; }
+.give-back[aria-disabled="true"] { opacity: 1; color: #b8ac98; background: #3a3026; }
+
 /* It lets the brush through, since the tools still work. */
 .obituary { padding: 5px 12px; border: 1.5px solid var(--pollen); font-size: 13px; text-align: center; pointer-events: none; }
+
+/* In a narrow window, its words take two lines. */
+@media (max-width: 680px) and (min-height: 481px) {
+  .give-back { width: 52px; padding: 0 4px; font-size: 11px; white-space: normal; }
+}
+
+/* Here the panel has to fit between the notebook's button and the zoom's. */
+@media (min-width: 561px) and (max-width: 600px) and (min-height: 481px) {
+  .jar { display: none; }
+}
+
+@media (max-width: 560px), (max-height: 480px) {
+  .give-back { min-height: 38px; }
+}
 
 /* A small phone on its side has little room beside the comb. */
 @media (max-height: 480px) and (max-width: 660px) {

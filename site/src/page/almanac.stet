@@ -8,6 +8,7 @@ pub view Almanac(notes: Report) {
   <div class="panel almanac">
     <Calendar date={notes.date}/>
     <Jars full={notes.full_jars} in_next={notes.in_next_jar}/>
+    <GiveBackButton/>
   </div>
 }
 
@@ -47,4 +48,15 @@ view Jars(full: Int, in_next: Int) {
       <b>{full.with_noun("full jar")}</b><small>"{in_next} of {jar_portions} in the next"</small>
     </p>
   </div>
+}
+
+// It's only marked as disabled, so that it keeps the focus when the last jar has gone.
+pub view GiveBackButton() {
+  <button
+    class="give-back"
+    aria-disabled={not session.can_offer_a_jar}
+    on.click={session.give_jar_back()}
+  >
+    "Give a jar back"
+  </button>
 }

@@ -6,7 +6,10 @@ pub view Prompt() {
     "Arrows point, faster with Shift. Space clicks, or drags while it's held. + and − zoom."
   </p>
   if session.is_on_barren_ground {
-    <p class="panel barren" role="status">"Nothing grows there. Sow nearer the comb."</p>
+    <p class="panel in-vain" role="status">"Nothing grows there. Sow nearer the comb."</p>
+  }
+  if session.had_no_room {
+    <p class="panel in-vain" role="status">"The comb has no room for a whole jar."</p>
   }
   <div class="panel prompt">
     if session.is_holding_piece {

@@ -27,6 +27,8 @@ var pointers = gestures.Pointers()
 pub live tool = @viewer.tool
 pub live has_seasons = @notes?.date is not none
 pub live is_on_keys = @viewer.is_on_keys
+pub live can_offer_a_jar = @shown.can_offer_a_jar()
+pub live had_no_room = tell_of_no_room.running
 
 pub live is_on_barren_ground =
   @viewer.is_sowing_in_vain(@shown) or (@viewer.pointer is none and linger.running)
@@ -94,6 +96,18 @@ pub fn set_seasons(is_on: Bool) {
 pub fn upset(how: Upset) {
   @shown.upset(how)
   write_report()
+}
+
+pub fn give_jar_back() {
+  if not @can_offer_a_jar { return }
+  if @shown.give_jar_back() { tell_of_no_room.stop() } else { tell_of_no_room() }
+  write_report()
+}
+
+action tell_of_no_room() {
+  restart if running
+
+  await sleep(3s)
 }
 
 pub fn follow(caste: Caste) { follow_bee(@shown.example_of(caste)) }

@@ -67,7 +67,9 @@ pub fn is_near_young(cells: Comb, at: CellId) -> Bool {
 pub fn innermost_empty(cells: Comb) -> CellId? {
   claim if result is some(found) { cells[found] is :empty }
   claim every id in 0..cell_count {
-    if cells[id] is :empty { result is some(found) and remoteness(found) <= remoteness(id) }
+    if cells[id] is :empty {
+      result is some(found) and remoteness(found) <= remoteness(id)
+    }
   }
 
   var best: CellId? = none
