@@ -1040,6 +1040,94 @@ test "on a phone, either way up, one tap, Enter or Space gives exactly one jar b
   expect tab.is_disabled(give_back) and tab.is_focused(give_back)
 }
 
+type Holder = mouse | finger | enter | space
+
+fn hold(tab: BrowserTab, holder: Holder) {
+  match holder {
+    :mouse => {
+      tab.hover(give_back)
+      tab.pointer_down()
+    }
+    :finger => tab.finger_down(give_back, 20.0, 15.0)
+    :enter | :space => {
+      tab.focus(give_back)
+      tab.key_down(holder.name)
+
+      // The keyboard's own repeats mustn't add to the button's.
+      for _ in 0..5 { tab.key_repeat(holder.name) }
+    }
+  }
+}
+
+fn let_go(tab: BrowserTab, holder: Holder) {
+  match holder {
+    :mouse => tab.pointer_up()
+    :finger => tab.finger_up()
+    :enter | :space => tab.key_up(holder.name)
+  }
+}
+
+test "holding the button gives five jars a second until it's let go, or no full jar is left" {
+  set_time_limit(20m)
+  (tab, holder) = (open_window(1280, 800), each(Holder.mouse, :finger, :enter, :space))
+  tab.set_frame_rate(10)
+  harvest_everything(tab)
+  hold(tab, holder)
+  wait(2s)
+  expect jars(tab)[0] == "53 full jars"
+  let_go(tab, holder)
+  wait(2s)
+  expect jars(tab)[0] == "53 full jars"
+
+  hold(tab, holder)
+  wait(12s)
+  expect jars(tab) == ["0 full jars", "160 of 200 in the next"] and tab.is_disabled(give_back)
+  expect honey_cells(tab) == "3,150 honey" and not tab.is_visible(no_room)
+  let_go(tab, holder)
+  harvest_everything(tab)
+  wait(1s)
+  expect jars(tab) == ["63 full jars", "160 of 200 in the next"]
+}
+
+test "a hold ends however it's let go, and a slow tap or a bare click gives just one jar" {
+  set_time_limit(20m)
+  tab = open_window(1280, 800)
+  tab.set_frame_rate(10)
+  harvest_everything(tab)
+  for done, ending in ["lift", "slide off", "cancel", "tab away", "leave the window"] {
+    holder: Holder = match ending {
+      "lift" | "cancel" => :finger
+      "tab away" => :space
+      else => :mouse
+    }
+
+    hold(tab, holder)
+    wait(300ms)
+    match ending {
+      "slide off" => tab.point_at(css("canvas"), 640.0, 300.0)
+      "cancel" => tab.cancel_touch()
+      "tab away" => tab.press("tab")
+      "leave the window" => {
+        tab.hide()
+        wait(1s)
+        tab.show()
+      }
+      else => wait(20ms)
+    }
+
+    if ending != "cancel" { let_go(tab, holder) }
+    wait(1s)
+    expect jars(tab)[0] == "{62 - done} full jars"
+  }
+
+  tab.right_click(give_back)
+  wait(1s)
+  expect jars(tab)[0] == "58 full jars"
+  tab.fire_event(give_back, "click")
+  wait(1s)
+  expect jars(tab)[0] == "57 full jars"
+}
+
 const no_room = "The comb has no room for a whole jar."
 
 test "once the bees have refilled the comb, a jar that won't fit is kept, and the page says why" {

@@ -15,6 +15,9 @@ small { font-size: 11px; color: inherit; }
 
 /* It's taller than the words beside it, without making the panel any taller. */
 .give-back { height: auto; min-height: 32px; margin-block: -2px; padding: 0 8px; border: 0; border-radius: 10px; font-size: 12px; line-height: 1.1; color: #2a1a08; background: var(--honey); }
+
+/* A finger that holds it mustn't scroll, or select its words. */
+.give-back { touch-action: none; -webkit-user-select: none; user-select: none; }
 .give-back:hover { background: #ffc04a; }
 .give-back[aria-disabled="true"] { opacity: 1; color: #b8ac98; background: #3a3026; }
 

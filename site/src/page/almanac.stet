@@ -50,13 +50,65 @@ view Jars(full: Int, in_next: Int) {
   </div>
 }
 
-// It's only marked as disabled, so that it keeps the focus when the last jar has gone.
+// It's only marked as disabled, so that it keeps the focus, and hears the press end, when the last
+// jar has gone.
 pub view GiveBackButton() {
+  var is_held = false
+  var lifted_at: F64? = none
+
+  fn press() {
+    @is_held = session.can_offer_a_jar
+    session.give_jar_back()
+  }
+
+  // The first wait is longer, so that a slow tap gives just one.
+  task repeat {
+    run while @is_held
+
+    await sleep(350ms)
+    loop {
+      session.give_jar_back()
+      await sleep(200ms)
+    }
+  }
+
+  // A press that ends in another window is never reported.
+  task let_go_on_leaving {
+    loop {
+      await Window.wait_for(["blur"])
+      @is_held = false
+    }
+  }
+
   <button
     class="give-back"
     aria-disabled={not session.can_offer_a_jar}
-    on.click={session.give_jar_back()}
+    data-tip="Pour a full jar into the middle of the comb. Hold it down to give more"
+    on.pointerdown={if event.button == 0 { press() }}
+    // With this handler, the button hears the pointer lift even if it has slid off.
+    on.pointermove={}
+    on.pointerup={(@is_held, @lifted_at) = (false, event.time_stamp)}
+    on.pointercancel={@is_held = false}
+    on.contextmenu.prevent={}
+    on.keydown={
+      if not presses_a_button(event) { return }
+      event.prevent_default()
+      if not event.repeat { press() }
+    }
+    on.keyup={
+      if not presses_a_button(event) { return }
+      event.prevent_default()
+      @is_held = false
+    }
+    on.blur={@is_held = false}
+    // A press has already given its jar, but a screen reader can click without one.
+    on.click={
+      ends_a_press = @lifted_at is some(at) and event.time_stamp - at < 500.0
+      if not ends_a_press { session.give_jar_back() }
+    }
   >
     "Give a jar back"
   </button>
 }
+
+fn presses_a_button(event: KeyEvent) -> Bool { event.key is "Enter" | " " }
