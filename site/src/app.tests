@@ -1148,3 +1148,22 @@ test "once the bees have refilled the comb, a jar that won't fit is kept, and th
   wait(4s)
   expect not tab.is_visible(no_room)
 }
+
+test "the notebook suggests a jar in autumn and winter, until all have been given back" {
+  set_time_limit(20m)
+  tab = open_window(1280, 800)
+  tab.click("Seasons")
+  run_days(tab, 90)
+  harvest_everything(tab)
+  expect tab.has_text(css("h2"), "Day 93") and jars(tab)[0] == "62 full jars"
+  expect remark(tab).ends_with("light for winter, and clover would help. You can give a jar back.")
+  run_days(tab, 107)
+  winter = "It's winter, and the bees are living on their stores."
+  expect tab.has_text(css("h2"), "Day 200") and remark(tab) == "{winter} You can give a jar back."
+  hold(tab, :mouse)
+  wait(13s)
+  let_go(tab, :mouse)
+  expect jars(tab)[0] == "0 full jars" and remark(tab) == winter
+  run_days(tab, 74)
+  expect date(tab).starts_with("Spring") and not tab.is_visible(role(:alert))
+}

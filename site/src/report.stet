@@ -212,4 +212,8 @@ fn warning(bees: Colony, counts: Census, nectar_in_bloom: Int, pollen_in_bloom: 
   }
 }
 
-pub fn Report.advice(self) -> Text { @remark.words(@date?.season else :summer) }
+pub fn Report.advice(self) -> Text {
+  words = @remark.words(@date?.season else :summer)
+  suggests_a_jar = @full_jars > 0 and @remark is :wintering | :light_for_winter
+  if suggests_a_jar { "{words} You can give a jar back." } else { words }
+}

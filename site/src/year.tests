@@ -5,7 +5,7 @@ import ./captions
 import ./figure { Pose }
 import ./meadow { Meadow }
 import ./places
-import ./report { Ledger, Report }
+import ./report { Ledger, Remark, Report }
 import ./rules/food { Flower, Load }
 import ./rules/grid
 import ./rules/hive
@@ -131,7 +131,9 @@ test "a harvest on the first day of autumn starves the colony, unless clover is 
   var shown = opened_with_seasons(), at = vec2(-70, 72)
   run_until(edit shown, 93)
   harvest_everything(edit shown)
-  expect notes(shown).advice().ends_with("That's light for winter, and clover would help.")
+  expect notes(shown)
+    .advice()
+    .ends_with("That's light for winter, and clover would help. You can give a jar back.")
   while sows_clover and notes(shown).nectar_in_bloom < 300 {
     shown.brush(at, at, :clover)
     at += vec2(1, 0)
@@ -286,7 +288,13 @@ test "an autumn's harvest that's all given back on day 200 sees the colony throu
   harvest_everything(edit shown)
   expect notes(shown).full_jars == 62
   run_until(edit shown, 200)
-  give_back(edit shown, 62)
+  winter = "It's winter, and the bees are living on their stores."
+  for jars in [61, 1] {
+    expect notes(shown).advice() == "{winter} You can give a jar back."
+    give_back(edit shown, jars)
+  }
+
+  expect notes(shown).advice() == winter and notes(shown).in_next_jar > 0
   run_until(edit shown, 273)
   expect not shown.colony.has_starved and notes(shown).date == Date { season: :spring, day: 1 }
 }
@@ -304,6 +312,13 @@ test "ten jars of an autumn's harvest aren't enough, and the rest come too late 
   give_back(edit shown, 52)
   shown.advance(1.0, :fast)
   expect notes(shown).has_starved and notes(shown).day == dead.day and notes(shown).full_jars == 0
+}
+
+test "only the remarks on winter and a light comb suggest a jar, and only with a full one" {
+  today = Report { ..notes(opened_with_seasons()), remark: each(Remark.all), in_next_jar: 199 }
+  is_about_winter = today.remark == :wintering or today.remark == :light_for_winter
+  expect not today.advice().contains("jar back")
+  expect Report { ..today, full_jars: 1 }.advice().contains("jar back") == is_about_winter
 }
 
 // The figures are from the program as it was before a jar could be given back.
