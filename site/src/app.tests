@@ -1167,3 +1167,50 @@ test "the notebook suggests a jar in autumn and winter, until all have been give
   run_days(tab, 74)
   expect date(tab).starts_with("Spring") and not tab.is_visible(role(:alert))
 }
+
+// The prompt with each kind of tool in hand, and then the tips that speak of the bees.
+fn prompts(tab: BrowserTab) -> List<Text> {
+  var said = List<Text>()
+  for tool in ["Harvest", "Knife", "Mow"] {
+    tab.click(tool)
+    wait(250ms)
+    said.append(tab.texts(css(".prompt p")))
+  }
+
+  said + ["Mow", "Jumble"].filter_map(button => tab.attribute(button, "data-tip"))
+}
+
+test "once they've starved, jars given back don't count as taken, and no prompt has them alive" {
+  set_time_limit(20m)
+  tab = open_window(1280, 800)
+  while_alive: List<Text> = [
+    "Brush the comb to put its honey in jars. Leave the bees enough to live on.",
+    "Click or drag on the comb to cut across the rings. On Fast, you can watch them mend.",
+    "Brush the meadow to change what the bees bring home, or take the knife to the comb.",
+    "Mow flowers, and see the bees live on their stores",
+    "Shuffle every cell, and let the bees sort them again",
+  ]
+
+  tab.click("Seasons")
+  run_days(tab, 90)
+  harvest_everything(tab)
+  for _ in 0..10 { tab.click(give_back) }
+  expect prompts(tab) == while_alive
+  run_days(tab, 180)
+  expect date(tab).starts_with("Winter") and tab.has_text(role(:alert), "You took 52 jars.")
+  expect prompts(tab) == [
+    "Brush the comb to put its honey in jars.",
+    "Click or drag on the comb to cut across the rings.",
+    "Brush the meadow to sow or mow it, or take the knife to the comb.",
+    "Mow flowers",
+    "Shuffle every cell",
+  ]
+
+  tab.click("Follow a nurse")
+  wait(250ms)
+  expect tab.texts(css(".prompt > *")) == ["This bee has starved.", "Look away"]
+  tab.click(give_back)
+  expect tab.has_text(role(:alert), "You took 51 jars.")
+  tab.click("New comb")
+  expect prompts(tab) == while_alive
+}

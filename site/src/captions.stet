@@ -15,6 +15,7 @@ pub fn of_cell(content: Cell, has_starved: Bool = false) -> Text {
 
   if content.craving() is some(wanted) { return "A larva, begging for {wanted.name}." }
   match content {
+    :air | :empty if has_starved => "An empty cell."
     :air | :empty => "An empty cell, with room for food or an egg."
     :stored(load) =>
       "A cell of {load.flower.name} {load.food().name}: {load.portions} of {capacity} portions."

@@ -18,6 +18,8 @@ expect of_cell(:young(:larva(1, 32))) == "A larva, begging for pollen."
 expect of_cell(:young(:larva(1, 4))) == "A larva, who has had 1 of her 4 meals."
 expect of_cell(:young(:pupa(24))) == "A pupa under her cap, who comes out in 12 days."
 expect of_cell(:young(:pupa(24)), has_starved: true).contains("stopped growing")
+expect of_cell(:empty) == "An empty cell, with room for food or an egg."
+expect of_cell(:empty, has_starved: true) == "An empty cell."
 
 test "a nurse's caption tells whether she has sensed her food" {
   bee = Nurse { id: 0, body: Walker { at: grid.middle }, errand: :fetching(:honey), moves_left: 9 }

@@ -24,17 +24,27 @@ pub view Prompt() {
       <button class="small" on.click={session.put_back(0)}>"Put it back"</button>
     } else if session.bee_caption is some(caption) {
       <p class="changing">{caption}</p>
-      <button class="small" on.click={session.follow_bee(none)}>"Let her go"</button>
+      <button class="small" on.click={session.follow_bee(none)}>
+        if session.has_starved { "Look away" } else { "Let her go" }
+      </button>
     } else if session.tool == :knife {
-      <p>"Click or drag on the comb to cut across the rings. On Fast, you can watch them mend."</p>
+      <p>
+        "Click or drag on the comb to cut across the rings."
+        if not session.has_starved { " On Fast, you can watch them mend." }
+      </p>
       <button class="small" on.click={session.cut_a_piece()}>"Cut for me"</button>
     } else if session.cell_caption is some(caption) {
       <p class="changing">{caption}</p>
     } else if session.tool == :harvest {
-      <p>"Brush the comb to put its honey in jars. Leave the bees enough to live on."</p>
+      <p>
+        "Brush the comb to put its honey in jars."
+        if not session.has_starved { " Leave the bees enough to live on." }
+      </p>
     } else if session.has_seasons and session.tool.when_it_blooms() is some(words) {
       // A finger gets no tooltip.
       <p>"{words} Brush the meadow to sow it."</p>
+    } else if session.has_starved {
+      <p>"Brush the meadow to sow or mow it, or take the knife to the comb."</p>
     } else {
       <p>"Brush the meadow to change what the bees bring home, or take the knife to the comb."</p>
     }

@@ -26,6 +26,7 @@ var pointers = gestures.Pointers()
 
 pub live tool = @viewer.tool
 pub live has_seasons = @notes?.date is not none
+pub live has_starved = @notes?.has_starved == true
 pub live is_on_keys = @viewer.is_on_keys
 pub live can_offer_a_jar = @shown.can_offer_a_jar()
 pub live had_no_room = tell_of_no_room.running

@@ -26,8 +26,13 @@ table upset_icon(upset: Upset) -> Drawing {
   :new_comb => icons.hexagon
 }
 
-fn tip_of(tool: Tool) -> Text {
+fn tool_tip(tool: Tool, has_starved: Bool) -> Text {
+  if has_starved and tool == :shears { return "Mow flowers" }
   if tool.when_it_blooms() is some(words) { "{tool.tip}. {words}" } else { tool.tip }
+}
+
+fn upset_tip(upset: Upset, has_starved: Bool) -> Text {
+  if has_starved and upset == :jumble { "Shuffle every cell" } else { upset.tip }
 }
 
 pub view Toolbar() {
@@ -37,7 +42,7 @@ pub view Toolbar() {
         <button
           class="tool-{tool.name}"
           aria-pressed={session.tool == tool}
-          data-tip={tip_of(tool)}
+          data-tip={tool_tip(tool, session.has_starved)}
           on.click={session.choose_tool(tool)}
         >
           <Icon name={tool_icon(tool)}/>
@@ -60,7 +65,7 @@ pub view Toolbar() {
 pub view Experiments() {
   <div class="panel" role="group" aria-label="Experiments">
     for upset in Upset.all {
-      <button data-tip={upset.tip} on.click={session.upset(upset)}>
+      <button data-tip={upset_tip(upset, session.has_starved)} on.click={session.upset(upset)}>
         <Icon name={upset_icon(upset)}/>
         {upset.label}
       </button>
