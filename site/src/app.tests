@@ -8,6 +8,7 @@ import ./rings
 import ./rules/cell { Cell }
 import ./rules/food { Flower }
 import ./rules/grid
+import ./tools { Tool }
 import ./world { World }
 
 with test_tabs
@@ -929,12 +930,14 @@ test "each season has its own scenery, where only the plants in bloom have flowe
 
   run_days_and_redraw(tab, 90)
   expect mostly(tab, open_ground(), is_snow) and mostly(tab, canopy(), c => c.b > c.r)
-  for flower in Flower.all { expect mostly(tab, heads(field, flower), is_dark) }
+  for flower in Flower.all {
+    expect mostly(tab, heads(field, flower), c => looks_out_of_bloom(flower, c))
+  }
 
   run_days_and_redraw(tab, 90)
   expect mostly(tab, open_ground(), is_green) and canopy().count(at => is_pink(color(tab, at))) >= 3
   expect mostly(tab, petals(field, :poppy), is_red)
-  expect mostly(tab, heads(field, :cornflower), is_dark)
+  expect mostly(tab, heads(field, :cornflower), is_dry_straw)
 }
 
 // ## The grass beyond the meadow
@@ -1213,4 +1216,62 @@ test "once they've starved, jars given back don't count as taken, and no prompt 
   expect tab.has_text(role(:alert), "You took 51 jars.")
   tab.click("New comb")
   expect prompts(tab) == while_alive
+}
+
+// ## Plants out of bloom
+
+fn is_seed_brown(c: TestColor) -> Bool { is_dark(c) and c.r > c.g }
+fn is_leaf_green(c: TestColor) -> Bool { 140 > c.g > max(c.r, c.b) + 25 }
+
+fn is_pod_gray(c: TestColor) -> Bool {
+  100 < c.g < 160 and (c.r - c.g).abs() < 15 and (c.b - c.g).abs() < 15
+}
+
+fn is_dry_straw(c: TestColor) -> Bool { is_tan(c) and c.r < 200 and c.b < 110 }
+
+fn looks_out_of_bloom(flower: Flower, c: TestColor) -> Bool {
+  match flower {
+    :sunflower => is_seed_brown(c)
+    :clover => is_leaf_green(c)
+    :poppy => is_pod_gray(c)
+    :cornflower => is_dry_straw(c)
+  }
+}
+
+test "four patches that are sown in winter each have their own look, and no flowers" {
+  set_time_limit(20m)
+  (tab, lens) = (open_window(1280, 800), Camera(vec2(1280, 800)))
+  patches = [
+    (Tool.sunflower, vec2(-48, 60)),
+    (Tool.clover, vec2(-32, 64)),
+    (Tool.poppy, vec2(34, 64)),
+    (Tool.cornflower, vec2(52, 60)),
+  ]
+
+  tab.click("Seasons")
+  run_days(tab, 180)
+  tab.click("Frost")
+  for (tool, at) in patches {
+    tab.click(tool.label)
+    stroke(tab, [(F64(lens.to_window(at).x), F64(lens.to_window(at).y))])
+  }
+
+  tab.set_frame_rate(60)
+  wait(700ms)
+  redraw(tab)
+  expect date(tab) == "Winter, day 1"
+  for (tool, at) in patches {
+    var sown = Meadow.bare()
+    sown.paint(at, 6, tool.sows)
+    colors = sown.heads()
+      .map(head => lens.to_window(head))
+      .map(head => tab.color_at(css("canvas"), F64(head.x), F64(head.y)))
+    for flower in Flower.all {
+      is_like = colors.count(c => looks_out_of_bloom(flower, c)) * 2 > colors.size
+      expect is_like == (flower == tool.sows)
+    }
+
+    // A laden bee may be passing in front of one.
+    expect colors.count(c => is_gold(c) or is_red(c) or is_violet(c)) <= 1
+  }
 }

@@ -8,7 +8,7 @@ import ../meadow { Meadow, PlotId }
 import ../places { horizon }
 import ../rules/food { Flower }
 import ../rules/season { Season }
-import ./ink { Ink, oval, over }
+import ./ink { Ink, line, oval, over }
 import ./landscape { breeze }
 
 const stem_green = srgb(0x4f8f3c)
@@ -56,9 +56,12 @@ const cornflower = Shape {
   eye: srgb(0x381c78),
 }
 
-// A plant that's out of bloom is only a dry husk on its stalk.
-const husk = srgb(0x4a3018)
-const husk_rim = srgb(0xb09868)
+// Out of bloom, each plant has its own outline and its own dull color, since from far off only the
+// color shows.
+const seed_brown = srgb(0x3c2412)
+const leaf_green = srgb(0x3a7a40)
+const pod_gray = srgb(0x808584)
+const straw = srgb(0xc09a5c)
 const dry_stem = srgb(0x5e4c28)
 
 table shape_of(flower: Flower) -> Shape {
@@ -69,7 +72,15 @@ table shape_of(flower: Flower) -> Shape {
 }
 
 // `lean` is how far the breeze has pushed the head from above the root.
-pub data Bloom { head: Vec2, radius: F32, lean: F32, grain: F32, shape: Shape, has_flower: Bool }
+pub data Bloom {
+  head: Vec2,
+  radius: F32,
+  lean: F32,
+  grain: F32,
+  kind: Flower,
+  shape: Shape,
+  has_flower: Bool,
+}
 
 pub fn blooms(field: Meadow, plots: [PlotId], when: Season, seconds: F32) -> List<Bloom> {
   plots.filter_map(plot => {
@@ -84,6 +95,7 @@ pub fn blooms(field: Meadow, plots: [PlotId], when: Season, seconds: F32) -> Lis
       radius,
       lean: lean + grain - 0.5,
       grain,
+      kind: plant.flower,
       shape,
       has_flower: field.flower_at(plot, when) is not none,
     }
@@ -96,7 +108,7 @@ pub fn Bloom.quad(self) -> Quad {
 
 pub fn Bloom.color_at(self, pixel: Fragment, scene_pen: Ink) -> Rgba {
   (at, pen) = ((pixel.position_2d() - @head) / @radius, scene_pen.scaled(@radius))
-  if not @has_flower { return @bare_stalk(at, pen) }
+  if not @has_flower { return @out_of_bloom(at, pen) }
 
   // The head is tilted up toward the sky, so it looks oval.
   on_head = at.rotate(shading.direction(@lean * -0.7)) / vec2(1, 0.85)
@@ -109,11 +121,36 @@ pub fn Bloom.color_at(self, pixel: Fragment, scene_pen: Ink) -> Rgba {
   over(flower, eye, pen.cover(distance - @shape.eye_radius))
 }
 
-// The pale rim shows against dark ground, and the dark middle against snow.
-fn Bloom.bare_stalk(self, at: Vec2, pen: Ink) -> Rgba {
-  outside = oval(at, vec2(0.3, 0.44))
-  rimmed = over(@stem(at, pen, dry_stem), husk_rim, pen.cover(outside - 0.08))
-  over(rimmed, husk, pen.cover(outside))
+// A dark edge lets the paler ones show against snow.
+fn Bloom.out_of_bloom(self, at: Vec2, pen: Ink) -> Rgba {
+  (outside, color) = match @kind {
+    :sunflower => (seed_head(at), seed_brown * (0.5 + noise(at * 9 + @grain * 30)))
+    :clover => (trefoil(at), leaf_green)
+    :poppy => (pod(at), pod_gray)
+    :cornflower => (fork(at), straw)
+  }
+
+  stalk = @stem(at, pen, if @kind == :clover { leaf_green * 0.6 } else { dry_stem })
+  over(over(stalk, color * 0.25, pen.cover(outside - 0.06)), color, pen.cover(outside))
+}
+
+// Each of these four gives how far outside its shape a point is.
+fn seed_head(at: Vec2) -> F32 { oval(at.rotate(vec2(0.87, 0.5)), vec2(0.58, 0.42)) }
+
+fn trefoil(at: Vec2) -> F32 {
+  to_side_leaf = (vec2(abs(at.x), at.y) - vec2(0.48, 0.3)).length()
+  min(to_side_leaf, (at - vec2(0, -0.42)).length()) - 0.42
+}
+
+// It has a flat crown.
+fn pod(at: Vec2) -> F32 {
+  min(oval(at, vec2(0.36, 0.44)), line(at, vec2(-0.28, -0.54), vec2(0.28, -0.54)) - 0.06)
+}
+
+fn fork(at: Vec2) -> F32 {
+  crotch = vec2(0, 0.9)
+  to_side_twig = line(vec2(abs(at.x), at.y), crotch, vec2(0.62, -0.3))
+  min(to_side_twig, line(at, crotch, vec2(0, -0.7))) - 0.11
 }
 
 fn Bloom.stem(self, at: Vec2, pen: Ink, color: Rgb) -> Rgba {
