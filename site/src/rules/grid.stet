@@ -73,6 +73,10 @@ pub proof fn steps_are_shortest(from: CellId, to: CellId) {
 
 // The square of a cell's distance from the middle, by straight line, in half cells.
 pub fn remoteness(cell: CellId) -> Int {
+  // By Pythagoras. Odd rows sit half a cell to the right, and rows are √3 half cells apart.
+  spec across = 2 * (column(cell) - 40) + row(cell) % 2
+  claim result == across * across + 3 * (row(cell) - 34) * (row(cell) - 34)
+
   down = row(cell) - row(middle)
   right = 2 * (diagonal(cell) - diagonal(middle)) + down
   right * right + 3 * down * down
