@@ -55,13 +55,14 @@ Besides what they sense nearby, bees know how many young there are, how much foo
 
 ## The rules
 
-These are **proved**. The claims in site/src/rules say what each change to a hive does, and those in bees/ and world.stet say when a bee or the viewer makes it. Those in app.stet list who may call each of a hive's methods, so a new method needs a line there, and let only the three experiments' buttons replace or jumble the comb, only those and the brush sow or kill a plant, and only the pointer harvest.
+These are **proved**. The claims in site/src/rules say what each change to a hive does, and those in bees/ and world.stet say when a bee or the viewer makes it. Those in app.stet list who may call each of a hive's methods, so a new method needs a line there, and let only the three experiments' buttons replace or jumble the comb, only those and the brush sow or kill a plant, only the pointer harvest, and only its button give a jar back.
 
 - **Cells.** A cell holds one kind of content, and at most four portions of food. The comb never gets a hole, or a cell outside its outline.
 - **The young.** None is lost, except by growing up or starving, which leaves her cell empty. Unloading never buries one. The queen lays only in an empty cell that she can touch, within two steps of other young unless there are none at all. Once she has chosen such a cell and reached it, she does lay there.
 - **The ledger.** For honey and for pollen, what's been brought in equals what's stored in the comb and the jars, carried and eaten, and the notebook is given their true totals. Food that a comb starts with counts as brought in, and the rest is gathered by a forager who's at the flower that she set out for. A meal is one portion of the bee's own load, and a larva only gets the food that she's begging for. A forager eats nothing on her way home, and nor does a nurse who's tending or fetching, until she's due a break.
 - **Fetching.** A bee who fetches food chooses the nearest cell that has it, within six steps of where she stands, and finds one whenever there is one. She takes from that cell alone, once she's beside it and has no load. Nothing else takes food out of a cell, except Harvest. What a nurse sets out to fetch is what a larva beside her is begging for.
-- **Harvest.** It empties each honey cell that the brush was found to cover, and no other cell, and all of that honey goes into the jars. It changes no load, and takes nothing while a piece is out. Nothing else adds to the jars, and only New comb empties them. The notebook is given the true number of whole jars, taken and in the comb. Finding the cells under the brush is only tested.
+- **Harvest.** It empties each honey cell that the brush was found to cover, and no other cell, and all of that honey goes into the jars. It changes no load, and takes nothing while a piece is out. Nothing else adds to the jars, and only giving one back or New comb takes from them. The notebook is given the true number of whole jars, taken and in the comb. Finding the cells under the brush is only tested.
+- **Giving a jar back.** A jar goes back just when you have a full one, no piece is out and at least 50 cells are empty. Otherwise nothing changes. Its 200 portions fill empty cells with sunflower honey, four to a cell, and no cell that's left empty is nearer the middle. It changes no other cell, no bee, load or date, and doesn't revive a colony. How many jars a press or a hold asks for, and showing the button as disabled, are only tested.
 - **Seasons.** Each lasts 90 days, in order, from the day that the switch is turned on. Frost and Jumble leave the calendar alone, and New comb starts it again. No food comes from a plant that's out of bloom, so none comes in winter. Neither a tick nor the switch adds, kills or moves a plant.
 - **Winter.** The colony starves just when a winter's day ends with fewer than 100 cells of honey. After that a tick changes no bee, cell or date, and it stays starved until New comb.
 - **Walking.** Each move that a bee makes by herself on the comb is at most one step, and a count of steps is the shortest walk across the grid.
@@ -79,15 +80,16 @@ These are **only tested**:
 - Rings form on a bare comb, and mend after a turn or a jumble. The colony recovers from a famine, and from a comb that's choked with honey. These are tendencies, and are tried with one to three seeds, in a wild meadow.
 - The times to mend, which are tried on four sides of the nursery: for a radius of 14 at every angle, and for 18, 22, 25 and 28 at a half turn. Mended means that the notebook then shows at least 90% sorted for 100 days running. Some stray pollen can stay in the honey for longer. After the largest turns, the rings look whole at first, and get worse before they mend.
 - Sowing what the notebook asks for is enough to keep the rings for 500 days, which is tried from six meadows, with one seed.
-- In the wild meadow of a 1280 by 800 window, with one seed: a colony that's left alone survives three winters, and one that's harvested on summer's first day survives the next. A full harvest on autumn's first day starves them, unless clover is sown.
+- In the wild meadow of a 1280 by 800 window, with one seed: a colony that's left alone survives three winters, and one that's harvested on summer's first day survives the next. A full harvest on autumn's first day starves them, unless clover is sown, or it's all given back on day 200. Ten jars back aren't enough. With no jar given back, a year ends with the same ledger as it did before there was a button.
+- The two remarks suggest a jar only while there's a full one, and the prompts change once the bees have starved.
 - Foragers act just as they would if the plants that are out of bloom weren't there. The notebook counts the plants in bloom, suggests only those flowers, and gives the last full day's honey.
 - The bees use those rules sensibly: a nurse walks to her chosen cell by a shortest way, the queen lays where it's warm, and foragers bring what's in bloom, and pollen only while it's short.
 - What the claims take as given: which cells are neighbors, which food each flower gives, and how the young age and what they beg for.
 - A piece is cut as large, and turned as far, as the viewer asked.
 - Show all, or a new window, takes in every cell and plant, and any plant can then be dragged to the middle and mown. That's tried after random sessions, in windows of up to 4,000 pixels each way.
-- The calendar, the jars and the tools are clear of the comb, which is tried in eight windows.
+- The calendar, the jars, their button and the tools are clear of the comb, which is tried in ten windows.
 - Nothing panics, whatever order the viewer does things in.
-- The rest of the brush and the camera, the keys, the captions, the notebook's other figures, and all that's drawn. The page's tests run the shaders, and look at pixels for each kind of cell, bee and flower, and each season.
+- The rest of the brush and the camera, the keys, the captions, the notebook's other figures, and all that's drawn. The page's tests run the shaders, and look at pixels for each kind of cell, bee and flower, in bloom and out of it, and each season.
 
 The key's samples are drawn apart from the cells, in SVG, and have only been compared with them by eye.
 
@@ -97,4 +99,4 @@ It has only been run on Chromium's software GPU, so its frame rate on a real one
 
 In site/src, rules/ has the grid, the cells, the hive and the seasons. bees/ has a file for each habit, and colony.stet there keeps the calendar and the winter rule. world.stet joins them to the meadow, the camera and the knife's cut, and hand.stet is the pointer. picture/ has the shaders, and page/ has the controls. The page opens on opening.txt, which is a sketch of a comb that these bees sorted.
 
-The page uses Stet's look, icons, dialog and tooltips, extra/gestures, and the zoom rules and buttons of extra/zoomable. It leaves out the `Zoomable` view, which takes every drag for itself and enlarges markup, where this canvas has to be drawn again at each scale. It also leaves out shortcuts, since its keys steer a pointer and aren't commands, and toasts, since its remarks last as long as they're true. The one that nothing grows there follows the pointer in that way too, and only stays for three seconds more after a tap.
+The page uses Stet's look, icons, dialog and tooltips, extra/gestures, and the zoom rules and buttons of extra/zoomable. It leaves out the `Zoomable` view, which takes every drag for itself and enlarges markup, where this canvas has to be drawn again at each scale. It also leaves out shortcuts, since its keys steer a pointer and aren't commands, and toasts, since its remarks last as long as they're true. The one that nothing grows there follows the pointer in that way too, and only stays for three seconds more after a tap. The one that there's no room for a jar shares its place and its three seconds, since a toast would lie over the toolbar, and a held button would send five a second.
