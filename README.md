@@ -55,21 +55,26 @@ Besides what they sense nearby, bees know how many young there are, how much foo
 
 ## The rules
 
-These are **proved**. The claims in site/src/rules say what each change to a hive does, and those in bees/ and world.stet say when a bee or the viewer makes it. Those in app.stet list who may call each of a hive's methods, so a new method needs a line there, and let only the three experiments' buttons replace or jumble the comb, only those and the brush sow or kill a plant, only the pointer harvest, and only its button give a jar back.
+The proofs cover what happens to the comb, the bees and the meadow once the page asks for a change. Two jobs around that are only tested:
+
+- **Working out what you asked for:** which change a button, the switch, a key or a gesture makes, which cells are under the brush, and how many jars a press or a hold gives back.
+- **Showing the result:** what's drawn, the date, the words and figures on screen, and whether a button looks disabled.
+
+New comb throws the old comb away, with its young and its food, and starts a new ledger. Apart from that, these rules are **proved**:
 
 - **Cells.** A cell holds one kind of content, and at most four portions of food. The comb never gets a hole, or a cell outside its outline.
-- **The young.** None is lost, except by growing up or starving, which leaves her cell empty. Unloading never buries one. The queen lays only in an empty cell that she can touch, within two steps of other young unless there are none at all. Once she has chosen such a cell and reached it, she does lay there.
-- **The ledger.** For honey and for pollen, what's been brought in equals what's stored in the comb and the jars, carried and eaten, and the notebook is given their true totals. Food that a comb starts with counts as brought in, and the rest is gathered by a forager who's at the flower that she set out for. A meal is one portion of the bee's own load, and a larva only gets the food that she's begging for. A forager eats nothing on her way home, and nor does a nurse who's tending or fetching, until she's due a break.
+- **The young.** None is lost, except by growing up or by going unfed for seven days, which leaves her cell empty. Unloading never buries one. The queen lays only in an empty cell that she can touch, within two steps of other young unless there are none at all. Once she has chosen such a cell and reached it, she does lay there.
+- **The ledger.** For honey and for pollen, what's been brought in equals what's stored in the comb and the jars, carried and eaten, and the notebook is given their true totals. Food that a comb starts with counts as brought in, and the rest is gathered by a forager who's at the flower that she set out for. A meal is one portion of the bee's own load, and a larva only gets the food that she's begging for. A forager eats nothing while she flies home. A nurse who's tending or fetching eats nothing until she's due a break.
 - **Fetching.** A bee who fetches food chooses the nearest cell that has it, within six steps of where she stands, and finds one whenever there is one. She takes from that cell alone, once she's beside it and has no load. Nothing else takes food out of a cell, except Harvest. What a nurse sets out to fetch is what a larva beside her is begging for.
-- **Harvest.** It empties each honey cell that the brush was found to cover, and no other cell, and all of that honey goes into the jars. It changes no load, and takes nothing while a piece is out. Nothing else adds to the jars, and only giving one back or New comb takes from them. The notebook is given the true number of whole jars, taken and in the comb. Finding the cells under the brush is only tested.
-- **Giving a jar back.** A jar goes back just when you have a full one, no piece is out and at least 50 cells are empty. Otherwise nothing changes. Its 200 portions fill empty cells with sunflower honey, four to a cell, and no cell that's left empty is nearer the middle. It changes no other cell, no bee, load or date, and doesn't revive a colony. How many jars a press or a hold asks for, and showing the button as disabled, are only tested.
+- **Harvest.** It empties each honey cell that the page finds under the brush, and no other cell, and all of that honey goes into the jars. It changes no load, and takes nothing while a piece is out. Nothing else adds to the jars, and only giving one back or New comb takes from them. The notebook is given the true number of whole jars, taken and in the comb.
+- **Giving a jar back.** A jar goes back just when you have a full one, no piece is out and at least 50 cells are empty. Otherwise nothing changes. Its 200 portions fill empty cells with sunflower honey, four to a cell, and no cell that's left empty is nearer the middle. It changes no other cell, no bee, load or date, and doesn't revive a colony.
 - **Seasons.** Each lasts 90 days, in order, from the day that the switch is turned on. Frost and Jumble leave the calendar alone, and New comb starts it again. No food comes from a plant that's out of bloom, so none comes in winter. Neither a tick nor the switch adds, kills or moves a plant.
 - **Winter.** The colony starves just when a winter's day ends with fewer than 100 cells of honey. After that a tick changes no bee, cell or date, and it stays starved until New comb.
 - **Walking.** Each move that a bee makes by herself on the comb is at most one step, and a count of steps is the shortest walk across the grid.
 - **Unloading.** A forager who's unloading puts all that fits in the cell that she's standing on.
 - **Rearranging.** A turn or a jumble only rearranges the cells, and leaves the bees' loads and the totals as they were. A piece lies wholly on the comb. Each sixth of a turn rotates its cells by 60 degrees, with the bees who stand on them, and changes no cell outside it.
-- **The notebook's score.** A report has a percentage just when all three rings are there, and lists exactly those that aren't. It calls the rings sorted only at 90% or more, and broken only below that, and never broken while they're forming. Its remark is about starving, winter or a light comb just when those apply, in that order. Working out the percentage, putting the other warnings first, and passing each report on to the next and to the screen, are only tested.
-- **The view.** Resizing, zooming, panning and choosing a bee to follow change no plant and no cell. Sowing and mowing change only the meadow, so never the zoom.
+- **The notebook's score.** It has a percentage just when all three rings are there, and otherwise names exactly those that are missing. It calls the rings sorted only at 90% or more, and broken only below that, and never broken while they're forming. Its remark is about starving, winter or a light comb just when those apply, in that order. Working out the percentage, putting the other warnings first, and remembering that the rings were forming, are only tested.
+- **The view.** Resizing, zooming, panning and choosing a bee to follow change no plant and no cell. Sowing and mowing change only the meadow, so never the zoom. Telling a pinch or a pan from a stroke is only tested, and a pinch begins as a stroke if one finger slides 10 pixels before the other lands.
 
 The proofs are about one tick or one turn at a time. They don't say that a bee ever sets out or arrives, that the queen ever chooses a cell, how fast a forager flies, or that the code never panics.
 
@@ -98,5 +103,11 @@ It has only been run on Chromium's software GPU, so its frame rate on a real one
 ## The code
 
 In site/src, rules/ has the grid, the cells, the hive and the seasons. bees/ has a file for each habit, and colony.stet there keeps the calendar and the winter rule. world.stet joins them to the meadow, the camera and the knife's cut, and hand.stet is the pointer. picture/ has the shaders, and page/ has the controls. The page opens on opening.txt, which is a sketch of a comb that these bees sorted.
+
+The claims in rules/ say what each change to a hive does, and those in bees/ and world.stet say when a bee or the viewer makes it. Those in app.stet list who may call each of a hive's methods, so a new method needs a line there. They also say that:
+
+- only Jumble, Frost and New comb may replace or jumble the comb;
+- only those buttons and the brush may sow or kill a plant;
+- only the pointer may harvest, and only its own button may give a jar back.
 
 The page uses Stet's look, icons, dialog and tooltips, extra/gestures, and the zoom rules and buttons of extra/zoomable. It leaves out the `Zoomable` view, which takes every drag for itself and enlarges markup, where this canvas has to be drawn again at each scale. It also leaves out shortcuts, since its keys steer a pointer and aren't commands, and toasts, since its remarks last as long as they're true. The one that nothing grows there follows the pointer in that way too, and only stays for three seconds more after a tap. The one that there's no room for a jar shares its place and its three seconds, since a toast would lie over the toolbar, and a held button would send five a second.
