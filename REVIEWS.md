@@ -29,3 +29,44 @@ I read the rules, the bees and the controls, and tried the page in Chromium, wit
 - **Is the panel of three habits a prompt?** After the bees have starved, it still says "Bees who each see a few cells sort thousands of them. Watch how:".
 - **Should the page name the plants that are out of bloom?** The four are easy to tell apart, but only README.md says that a gray pod is a poppy, or a fork of straw a cornflower.
 - **Should a jar that won't fit be poured in part?** Harvest everything on day 93, and on day 182 only 59 of the 62 jars go back. The comb is then full, and the colony lives, so I saw no harm in it.
+
+## 2027-01-08, a second look, at 11634b9
+
+I looked where the review above didn't: the knife, following a bee, flowers far from the comb, and two pointers at once. The page ran in Chromium, with its software GPU, and with touch, a pen and high contrast emulated. I didn't try that review's two bugs again, and the code hasn't changed since.
+
+- **The knife's proved rules held on the page.** A half turn reversed a row of cells, and a second one put it back. Two whole turns backward changed nothing. The counts and the ledger stayed the same through a Jumble and a resize with a piece out.
+- **Mending,** run without the page: 41 pieces of a click's size, in five windows, and 48 with a radius of 19 to 26. All mended in the time that README.md gives. The slowest of each took 20 and 329 days.
+- **Long runs,** also without the page: 2,900 days left alone, with Seasons on and with it off, 500 days in six other windows, and 12 single clicks of Harvest in autumn. No colony starved, and with Seasons off none fell below 95% sorted.
+- **Extremes:** windows from 1 by 1 to 9,000 by 300, and 3,822 plants on Fast. Nothing panicked or stalled.
+
+### Bugs
+
+**1. With flowers far from the comb, the notebook says that the rings are being sorted out while they get worse, and asks for nothing.**
+- Input: at 1280 by 800, pause on day 3 and press Frost. With the Knife, drag the meadow from (1100, 600) to (300, 100). Brush sunflowers from (700, 660) to (1100, 660). Brush poppies from (700, 550) to (1100, 550), and from (900, 440) to (1100, 440). That's 123 nectar plants and 183 pollen plants, and the notebook asks for no more. Choose Fast.
+- Right answer: the rings last, or the notebook says what they need. README.md says that "sowing what the notebook asks for is enough to keep the rings for 500 days", though it was only tried from six meadows.
+- What it did: on day 90 it said "The rings are broken. No bee knows it, but their habits are sorting it out." It still said so on day 508, by when the score had sunk from 89% to 79%, and a wide band of empty cells lay between the young and the pollen. It never warned of anything. Without the page, five of nine meadows that were sown until the notebook stopped asking ended below 90%. The four nearest the comb kept their rings.
+
+**2. Following a forager loses her, if her flower is outside the opening view.**
+- Input: press Frost, drag the meadow and sow the sunflowers as in bug 1. Run on Normal for three seconds, and click the Foragers habit. Pause when the caption changes to "bringing home sunflower honey".
+- Right answer: she's in view, at her flower. README.md says that you follow a bee "to see what she senses and where she's going". She is in view if you press Show all after sowing.
+- What it did: the view stopped at the corner of the opening view, and she flew on out of the window. It showed grass and other bees, with neither her nor any flower, while the caption went on describing her.
+
+**3. On a small phone, a followed bee is hidden behind her own caption.**
+- Input: open the page by touch at 667 by 300, which is about what a 375 by 667 phone on its side has left under its browser's bars. Pause, tap Notebook, and tap the Nurses habit.
+- Right answer: she can be seen, as she can at 390 by 800. Seeing her is what following is for.
+- What it did: it put her in the middle of the window, under the panel that says "This nurse is going to the nearest honey that she senses". Only the top half of her hexagon showed. The panel covers the middle at 640 by 280, 568 by 260 and, upright, 360 by 512 too. It didn't in eight other phone windows.
+
+**4. If a mouse or a pen moves while a finger is down, the tool sweeps the whole line between them.**
+- Input: at 1280 by 800 on a touch screen, pause and choose Harvest. Rest the mouse at (950, 200). Put a finger on the nursery at (640, 330), move the mouse by one pixel with no button down, and lift the finger.
+- Right answer: the jars stay empty, since the finger never left the nursery and the mouse was never pressed. They do stay empty if the mouse moves after the finger lifts.
+- What it did: it took 6 full jars and 18 portions. A hovering pen does the same. With Mow, a finger at (100, 560) and the mouse at (1150, 600), it mowed 90 plants, where the tap alone mows 8.
+
+**5. In a light high-contrast theme, the chosen tool and pace can't be read.**
+- Input: open the page with forced colors on and a light color scheme, and choose Harvest and Pause.
+- Right answer: their labels can be read, as all the other buttons' can.
+- What it did: both are nearly white on pale cream, and all but vanish. A dark theme is fine.
+
+### For the owner to decide
+
+- **Should the meadow and the sky turn a piece that's out?** Press Cut for me, and click once on the sky at (150, 300). The piece turns halfway around and goes back in, and the score falls from 99% to 78%. Dragging the meadow turns it too. README.md says that with the knife in hand, dragging the meadow or the sky looks around, and the prompt only says "Drag the piece to turn it."
+- **Should letting a bee go bring back the pace that you chose?** Follow a bee, choose Fast, and then choose Clover. That lets her go, and the pace drops to Normal. README.md doesn't say that following changes the pace.
