@@ -1275,3 +1275,37 @@ test "four patches that are sown in winter each have their own look, and no flow
     expect colors.count(c => is_gold(c) or is_red(c) or is_violet(c)) <= 1
   }
 }
+
+// ## Flowers that are far from the comb
+
+const too_far = "The flowers are too far away to keep the rings. Sow nearer the comb"
+
+fn percent(tab: BrowserTab) -> Int? { score(tab).strip_suffix("% sorted")?.to_int() }
+
+test "the notebook says when the flowers are too far to keep the rings, until nearer ones are sown" {
+  set_time_limit(20m)
+  tab = open_window(1280, 800)
+  for button in ["Frost", "Knife"] { tab.click(button) }
+  stroke(tab, [(1100.0, 600.0), (300.0, 100.0)])
+  tab.click("Sunflower")
+  stroke(tab, [(700.0, 660.0), (1100.0, 660.0)])
+  tab.click("Poppy")
+  stroke(tab, [(700.0, 550.0), (1100.0, 550.0)])
+  stroke(tab, [(900.0, 440.0), (1100.0, 440.0)])
+  expect plant_counts(tab) == ["123 nectar plants", "183 pollen plants"]
+  expect remark(tab).starts_with(too_far)
+  run_days(tab, 300)
+  expect tab.has_text(css("h2"), "Day 303") and percent(tab) == 82
+  expect remark(tab).starts_with(too_far)
+
+  for button in ["Frost", "Show all", "Sunflower"] { tab.click(button) }
+  stroke(tab, [(520.0, 660.0), (330.0, 600.0), (240.0, 450.0)])
+  tab.click("Poppy")
+  stroke(tab, [(740.0, 660.0), (950.0, 600.0), (1040.0, 450.0)])
+  expect plant_counts(tab) == ["129 nectar plants", "141 pollen plants"]
+  expect remark(tab).starts_with("The rings are broken")
+  run_days(tab, 200)
+  expect percent(tab) is some(sorted)
+    and sorted >= 90
+    and remark(tab).starts_with("A nursery edged")
+}
