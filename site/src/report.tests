@@ -1,4 +1,4 @@
-import shading { vec2 }
+import shading { Vec2, vec2 }
 import ./bees/colony { ticks_per_day }
 import ./camera { Camera }
 import ./opening
@@ -139,4 +139,33 @@ test "whatever was in the meadow, sowing what the notebook asks for is enough to
 test "the notebook asks for nothing more in the wild meadow of any window" {
   lens = Camera(each(vec2(860, 940), vec2(390, 844), vec2(2560, 900)))
   expect Report.of(Colony(opening.cells(), 1), Meadow.wild(lens.home())).remark == :sorted
+}
+
+// From just beside the comb to a far corner of the meadow.
+const sowing_places: [Vec2; 3] = [vec2(50, 50), vec2(75, 105), vec2(115, 140)]
+
+// Grows a patch of clover on one side and of poppies on the other, until the notebook stops asking.
+fn advised_patches(bees: Colony, clover_at: Vec2, poppies_at: Vec2) -> Meadow {
+  var field = Meadow.bare(), clover_reach: F32 = 0, poppy_reach: F32 = 0
+  loop {
+    match Report.of(bees, field).remark {
+      :no_flowers | :no_nectar => clover_reach += 0.5
+      :no_pollen => poppy_reach += 0.5
+      :starved | :wintering | :light_for_winter => panic("Seasons is off")
+      :famine | :forming | :jumbled | :sorted => return field
+    }
+
+    field.paint(clover_at, clover_reach, :clover)
+    field.paint(poppies_at * vec2(-1, 1), poppy_reach, :poppy)
+  }
+}
+
+test "wherever the flowers are sown, doing what the notebook asks for is enough to keep the rings" {
+  set_time_limit(10m)
+  var bees = Colony(opening.cells(), 1)
+  var field = advised_patches(bees, each(sowing_places), each(sowing_places))
+  for _ in 0..10 {
+    for _ in 0..50 * ticks_per_day { bees.step(edit field) }
+    expect Report.of(bees, field).remark == :sorted
+  }
 }
