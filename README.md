@@ -23,6 +23,12 @@ To run it:
     stet test     # the tests that look at pictures need Chromium, and take a few minutes
     slow/readable_buttons.py   # checks by screenshots that no button is see-through; the gate doesn't run it
 
+## Flowers that are too far away
+
+The notebook says that the flowers are too far away, and to sow nearer the comb, while the nectar plants in bloom, or the pollen plants in bloom, are on average more than 100 cells from the comb's middle. The comb is about 80 cells wide. The warning follows the meadow at once, even during a pause, so sowing that food nearer lifts it, as does mowing the farthest. It comes after the other warnings, and before any remark on the rings. A wild meadow never gets it.
+
+The rule is a guide that errs toward warning, and it doesn't look at the comb. It was chosen from 700 random meadows, each run for 500 days with Seasons off. All 124 that it passed ended at least 90% sorted, though two dipped below that on the way. More than half of the others kept their rings in spite of the warning, as they often do when only one food is far, or both are just past the limit.
+
 ## The beekeeper's year
 
 Seasons is off when the page opens, and then it's always summer. Turning it on makes today the first day of summer. Each season lasts 90 days, and they repeat.
@@ -73,7 +79,7 @@ New comb throws the old comb away, with its young and its food, and starts a new
 - **Walking.** Each move that a bee makes by herself on the comb is at most one step, and a count of steps is the shortest walk across the grid.
 - **Unloading.** A forager who's unloading puts all that fits in the cell that she's standing on.
 - **Rearranging.** A turn or a jumble only rearranges the cells, and leaves the bees' loads and the totals as they were. A piece lies wholly on the comb. Each sixth of a turn rotates its cells by 60 degrees, with the bees who stand on them, and changes no cell outside it.
-- **The notebook's score.** It has a percentage just when all three rings are there, and otherwise names exactly those that are missing. It calls the rings sorted only at 90% or more, and broken only below that, and never broken while they're forming. Its remark is about starving, winter or a light comb just when those apply, in that order. Working out the percentage, putting the other warnings first, and remembering that the rings were forming, are only tested.
+- **The notebook's score.** It has a percentage just when all three rings are there, and otherwise names exactly those that are missing. It calls the rings sorted only at 90% or more, and broken only below that, and never broken while they're forming. Its remark is about starving, winter or a light comb just when those apply, in that order. It says that the flowers are too far only when its rule finds them so, and then never remarks on the rings. That rule, working out the percentage, putting the other warnings first, and remembering that the rings were forming, are only tested.
 - **The view.** Resizing, zooming, panning and choosing a bee to follow change no plant and no cell. Sowing and mowing change only the meadow, so never the zoom. Telling a pinch or a pan from a stroke is only tested, and a pinch begins as a stroke if one finger slides 10 pixels before the other lands.
 
 The proofs are about one tick or one turn at a time. They don't say that a bee ever sets out or arrives, that the queen ever chooses a cell, how fast a forager flies, or that the code never panics.
@@ -84,7 +90,7 @@ These are **only tested**:
 
 - Rings form on a bare comb, and mend after a turn or a jumble. The colony recovers from a famine, and from a comb that's choked with honey. These are tendencies, and are tried with one to three seeds, in a wild meadow.
 - The times to mend, which are tried on four sides of the nursery: for a radius of 14 at every angle, and for 18, 22, 25 and 28 at a half turn. Mended means that the notebook then shows at least 90% sorted for 100 days running. Some stray pollen can stay in the honey for longer. After the largest turns, the rings look whole at first, and get worse before they mend.
-- Sowing what the notebook asks for is enough to keep the rings for 500 days, which is tried from six meadows, with one seed.
+- Sowing what the notebook asks for is enough to keep the rings for 500 days, which is tried with one seed, from six meadows beside the comb and nine whose patches are near, far or in between. No wild meadow is too far away in any season, which is tried in random windows.
 - In the wild meadow of a 1280 by 800 window, with one seed: a colony that's left alone survives three winters, and one that's harvested on summer's first day survives the next. A full harvest on autumn's first day starves them, unless clover is sown, or it's all given back on day 200. Ten jars back aren't enough. With no jar given back, a year ends with the same ledger as it did before there was a button.
 - The two remarks suggest a jar only while there's a full one, and the prompts change once the bees have starved.
 - Foragers act just as they would if the plants that are out of bloom weren't there. The notebook counts the plants in bloom, suggests only those flowers, and gives the last full day's honey.

@@ -3,6 +3,7 @@ import random { Rng }
 import shading { Vec2, noise, vec2 }
 import ./places { Area, horizon }
 import ./rules/food { Flower, Food }
+import ./rules/grid
 import ./rules/season { Season, blooms }
 
 const plot_columns = 96
@@ -124,6 +125,13 @@ pub fn Meadow.count(self, kind: Food) -> Int {
 
 pub fn Meadow.count_in_bloom(self, kind: Food, when: Season) -> Int {
   @planted.count(plot => @flower_at(plot, when)?.food == kind)
+}
+
+// How far this food's plants in bloom are from the middle of the comb, on average, in cells.
+pub fn Meadow.mean_distance(self, kind: Food, when: Season) -> F32? {
+  plots = @planted.filter(plot => @flower_at(plot, when)?.food == kind)
+  if plots.is_empty() { return none }
+  plots.sum(plot => (place_of(plot) - places.center_of(grid.middle)).length()) / F32(plots.size)
 }
 
 // Looks at a few flowers for one that has this food ready, and keeps its load for the bee who

@@ -24,6 +24,9 @@ fn Ledger.of(home: Hive) -> Ledger {
 // The comb is light for winter with fewer jars' worth of honey than this.
 const jars_for_winter = 55
 
+// In cells. Long runs show that the rings may decay when a food's flowers are farther than this.
+const farthest_flowers: F32 = 100
+
 pub type Remark =
   | starved
   | wintering
@@ -32,6 +35,7 @@ pub type Remark =
   | no_flowers
   | no_nectar
   | no_pollen
+  | too_far
   | forming
   | jumbled
   | sorted
@@ -45,6 +49,8 @@ fn Remark.words(self, when: Season) -> Text {
     :no_flowers => "Little is in bloom, so the bees may have to live on their stores."
     :no_nectar => "Nectar is scarce. Sow {flowers_for(:honey, when)} to keep the bees in honey."
     :no_pollen => "Pollen is scarce. Sow {flowers_for(:pollen, when)}, or the larvae may starve."
+    :too_far =>
+      "The flowers are too far away to keep the rings. Sow nearer the comb, or mow the farthest."
     :forming => "The rings are forming, a cell at a time. No bee knows what she's building."
     :jumbled => "The rings are broken. No bee knows it, but their habits are sorting it out."
     :sorted => "A nursery edged with pollen and surrounded by honey. No bee planned it."
@@ -134,7 +140,11 @@ pub fn Report.of(bees: Colony, field: Meadow, was_forming: Bool = false) -> Repo
     :sorted => is_sorted
     :starved | :wintering | :light_for_winter | :famine | :no_flowers | :no_nectar | :no_pollen =>
       true
+    :too_far => are_too_far(field, bees.season())
   }
+
+  // Nothing is said of the rings while the flowers are too far away to keep them.
+  claim if are_too_far(field, bees.season()) { result.remark is not :forming | :jumbled | :sorted }
 
   // These three come before any other remark, in this order.
   spec is_light = bees.season() == :autumn and stored(home.cells, :honey) < 11_000
@@ -171,7 +181,7 @@ pub fn Report.of(bees: Colony, field: Meadow, was_forming: Bool = false) -> Repo
     in_next_jar: bees.hive.jarred % jar_portions,
     jars_in_comb: stored(bees.hive.cells, :honey) / jar_portions,
     last_full_day: bees.last_full_day,
-    remark: warning(bees, counts, nectar_in_bloom, pollen_in_bloom) else pattern,
+    remark: warning(bees, field, counts, nectar_in_bloom, pollen_in_bloom) else pattern,
   }
 }
 
@@ -191,7 +201,13 @@ fn remark_on_rings(percent_sorted: Int?, was_forming: Bool) -> Remark {
   }
 }
 
-fn warning(bees: Colony, counts: Census, nectar_in_bloom: Int, pollen_in_bloom: Int) -> Remark? {
+fn warning(
+  bees: Colony,
+  field: Meadow,
+  counts: Census,
+  nectar_in_bloom: Int,
+  pollen_in_bloom: Int,
+) -> Remark? {
   if bees.has_starved { return :starved }
   if bees.season() == :winter { return :wintering }
   if bees.season() == :autumn and stored(bees.hive.cells, :honey) < jars_for_winter * jar_portions {
@@ -208,8 +224,15 @@ fn warning(bees: Colony, counts: Census, nectar_in_bloom: Int, pollen_in_bloom: 
     (true, false) => :no_nectar
     (false, true) => :no_pollen
     _ if counts.is_famine() => :famine
+    _ if are_too_far(field, bees.season()) => :too_far
     _ => none
   }
+}
+
+// A forager picks among all the flowers of the food that she wants, near or far, so it's their
+// average that counts. The rings need both foods.
+fn are_too_far(field: Meadow, when: Season) -> Bool {
+  Food.all.any(kind => field.mean_distance(kind, when) is some(cells) and cells > farthest_flowers)
 }
 
 pub fn Report.advice(self) -> Text {

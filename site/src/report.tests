@@ -6,6 +6,7 @@ import ./rules/comb
 import ./rules/food { Flower, Load }
 import ./rules/grid
 import ./rules/piece { Piece }
+import ./places
 
 fn field_of(left: Flower?, right: Flower?) -> Meadow {
   var field = Meadow.bare()
@@ -120,6 +121,7 @@ fn advised_meadow(bees: Colony, clover: Int, poppies: Int) -> Meadow {
   match Report.of(bees, field).remark {
     :no_flowers | :no_nectar => advised_meadow(bees, clover + more, poppies)
     :no_pollen => advised_meadow(bees, clover, poppies + more)
+    :too_far => panic("they're as near as they'll go")
     :starved | :wintering | :light_for_winter => panic("Seasons is off")
     :famine | :forming | :jumbled | :sorted => field
   }
@@ -145,18 +147,22 @@ test "the notebook asks for nothing more in the wild meadow of any window" {
 const sowing_places: [Vec2; 3] = [vec2(50, 50), vec2(75, 105), vec2(115, 140)]
 
 // Grows a patch of clover on one side and of poppies on the other, until the notebook stops asking.
+// When it asks for nearer flowers, it gets some of each beside the comb.
 fn advised_patches(bees: Colony, clover_at: Vec2, poppies_at: Vec2) -> Meadow {
-  var field = Meadow.bare(), clover_reach: F32 = 0, poppy_reach: F32 = 0
+  var field = Meadow.bare(), clover_reach: F32 = 0, poppy_reach: F32 = 0, near_reach: F32 = 0
   loop {
     match Report.of(bees, field).remark {
       :no_flowers | :no_nectar => clover_reach += 0.5
       :no_pollen => poppy_reach += 0.5
+      :too_far => near_reach += 0.5
       :starved | :wintering | :light_for_winter => panic("Seasons is off")
       :famine | :forming | :jumbled | :sorted => return field
     }
 
     field.paint(clover_at, clover_reach, :clover)
     field.paint(poppies_at * vec2(-1, 1), poppy_reach, :poppy)
+    field.paint(vec2(50, 50), near_reach, :clover)
+    field.paint(vec2(-50, 50), near_reach, :poppy)
   }
 }
 
@@ -168,4 +174,49 @@ test "wherever the flowers are sown, doing what the notebook asks for is enough 
     for _ in 0..50 * ticks_per_day { bees.step(edit field) }
     expect Report.of(bees, field).remark == :sorted
   }
+}
+
+// A patch of clover and one of poppies, whose centers are this many cells from the comb's middle.
+fn patches_at(clover: F32, poppies: F32, poppy_radius: F32 = 16) -> Meadow {
+  var field = Meadow.bare()
+  field.paint(places.center_of(grid.middle) + vec2(0.6, 0.8) * clover, 16, :clover)
+  field.paint(places.center_of(grid.middle) + vec2(-0.6, 0.8) * poppies, poppy_radius, :poppy)
+  field
+}
+
+test "the flowers are too far once either food's are more than 100 cells away on average" {
+  (clover, poppies, poppy_radius, remark) = each(
+    (99, 99, 16, Remark.sorted),
+    (101, 99, 16, Remark.too_far),
+    (60, 101, 16, Remark.too_far),
+    // A crowd of near poppies doesn't make up for far clover.
+    (101, 70, 30, Remark.too_far),
+  )
+
+  field = patches_at(F32(clover), F32(poppies), poppy_radius: F32(poppy_radius))
+  expect Report.of(Colony(opening.cells(), 1), field).remark == remark
+}
+
+test "far flowers are remarked on after the other warnings, and before the rings" {
+  (far, sorted) = (patches_at(120, 120), Colony(opening.cells(), 1))
+  for bees in [sorted, colony_with(100, 100, 100), colony_with(100, 99, 100)] {
+    expect Report.of(bees, far).remark == :too_far
+  }
+
+  expect Report.of(Colony(comb.bare(), 1), far).remark == :famine
+  expect Report.of(sorted, patches_at(120, 120, poppy_radius: 8)).remark == :no_pollen
+}
+
+test "only the plants in bloom count toward how far away the flowers are" {
+  var field = patches_at(120, 120)
+  field.paint(vec2(55, 50), 25, :sunflower)
+  field.paint(vec2(-55, 50), 25, :cornflower)
+  expect not are_too_far(field, :summer) and are_too_far(field, :spring)
+}
+
+type Side = Int where 1 <= it <= 9000
+
+test "no window's wild meadow is too far away, in any season" (width: Side, height: Side) {
+  field = Meadow.wild(Camera(vec2(F32(width), F32(height))).home())
+  expect not Season.all.any(when => are_too_far(field, when))
 }
