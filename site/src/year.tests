@@ -1,5 +1,5 @@
 // Whole years of the world as the page opens it, on day 3.
-import shading { vec2 }
+import shading { Vec2, vec2 }
 import ./bees/colony { ticks_per_day }
 import ./captions
 import ./figure { Pose }
@@ -331,4 +331,47 @@ test "if no jar is given back, a year goes just as it used to" {
   expect weighed_by_place == 8_290_497
   expect notes(shown).ledger
     == Ledger { brought_in: 125_740, in_comb: 6190, in_jars: 12_760, carried: 313, eaten: 106_477 }
+}
+
+// ## Other windows
+
+fn expect_to_survive_three_winters(window: Vec2) {
+  var shown = World(window)
+  expect notes(shown).remark == :sorted
+  shown.set_seasons(true)
+  for day in 13..=993 by 10 {
+    run_until(edit shown, day)
+    expect not shown.colony.has_starved and notes(shown).remark != :too_far
+  }
+
+  expect notes(shown).day == 993
+}
+
+test "left alone on a tablet, a phone or a wide screen, the bees survive three winters" {
+  set_time_limit(10m)
+  expect_to_survive_three_winters(
+    each(
+      vec2(768, 954),
+      vec2(768, 1024),
+      vec2(810, 1010),
+      vec2(1024, 1292),
+      vec2(640, 800),
+      vec2(390, 800),
+      vec2(2560, 900),
+    )
+  )
+}
+
+// The figures are from the program as it was before every window had the same mix of flowers.
+test "at 1280 by 800, the wild meadow and its autumn's honey are just as they used to be" {
+  set_time_limit(5m)
+  var shown = opened_with_seasons(), weighed_by_place = 0
+  for plot, plant in shown.meadow.plots {
+    if plant is some(growing) { weighed_by_place += plot * plot * (Int(growing.flower) + 1) }
+  }
+
+  expect weighed_by_place == 3_444_018_654
+  expect shown.meadow.plots.count(plant => plant?.flower == :clover) == 94
+  run_until(edit shown, 182)
+  expect notes(shown).jars_in_comb == 58
 }
