@@ -375,3 +375,13 @@ test "at 1280 by 800, the wild meadow and its autumn's honey are just as they us
   run_until(edit shown, 182)
   expect notes(shown).jars_in_comb == 58
 }
+
+// A wild meadow depends only on the window's shape. Luck moves a winter's last honey by up to about
+// 100 cells, so with this much to spare, the shapes between these are safe too.
+test "in any shape of window, a colony that's left alone ends the winter with honey to spare" {
+  set_time_limit(10m)
+  var shown = World(vec2(1200 * F32(3).pow(F32(each(-16..=16)) / 16), 1200))
+  shown.set_seasons(true)
+  run_until(edit shown, 273)
+  expect not shown.colony.has_starved and notes(shown).counts.honey >= 300
+}
