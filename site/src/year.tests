@@ -185,7 +185,7 @@ test "a starved colony lies still whatever is done to it, until there's a new co
 // What the notebook would say if the meadow had a wide patch of each of these.
 fn advice_among(shown: World, flowers: [Flower]) -> Text {
   var field = Meadow.bare()
-  for index, flower in flowers { field.paint(vec2(F32(index) * 50 - 80, 100), 20, flower) }
+  for index, flower in flowers { field.paint(vec2(F32(index) * 50 - 50, 100), 20, flower) }
   Report.of(shown.colony, field).advice()
 }
 
