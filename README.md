@@ -40,6 +40,7 @@ Seasons is off when the page opens, and then it's always summer. Turning it on m
 | Winter | Nothing |
 | Spring | Clover and poppies |
 
+- **A wild meadow** is laid out to fit the window, but always has 94 clovers and 72 cornflowers. So a colony that's left alone winters about as well in one window as in another.
 - **A plant that's out of bloom** stays where it is, and can be seen, sown and mown. Each kind has its own look: a sunflower is a dark seed head, clover is green leaves, a poppy is a gray pod, and a cornflower is a fork of straw. Foragers act as if it weren't there, and one who arrives to find that her flower has faded comes home empty.
 - **The colony starves** if a winter's day ends with fewer than 100 cells of honey. Honey in jars doesn't count, and nothing else kills it. The bees then lie still on the comb, and the young and the calendar stop on that day. The tools still work, but no prompt speaks as if the bees were alive. The jars that the page says you took are the full ones that you have now, so Harvest adds to them, and giving one back takes from them.
 - **Only New comb revives it.** That also empties the jars, and with Seasons on begins at the first day of summer. Frost, Jumble and the knife leave the jars and the calendar alone.
@@ -91,6 +92,7 @@ These are **only tested**:
 - Rings form on a bare comb, and mend after a turn or a jumble. The colony recovers from a famine, and from a comb that's choked with honey. These are tendencies, and are tried with one to three seeds, in a wild meadow.
 - The times to mend, which are tried on four sides of the nursery: for a radius of 14 at every angle, and for 18, 22, 25 and 28 at a half turn. Mended means that the notebook then shows at least 90% sorted for 100 days running. Some stray pollen can stay in the honey for longer. After the largest turns, the rings look whole at first, and get worse before they mend.
 - Sowing what the notebook asks for is enough to keep the rings for 500 days, which is tried with one seed, from six meadows beside the comb and nine whose patches are near, far or in between. No wild meadow is too far away in any season, which is tried in random windows.
+- With one seed, a colony that's left alone survives three winters in seven other windows than the one below. In 33 shapes, up to three times as wide as tall or as tall as wide, it ends its first winter with at least 300 cells of honey.
 - In the wild meadow of a 1280 by 800 window, with one seed: a colony that's left alone survives three winters, and one that's harvested on summer's first day survives the next. A full harvest on autumn's first day starves them, unless clover is sown, or it's all given back on day 200. Ten jars back aren't enough. With no jar given back, a year ends with the same ledger as it did before there was a button.
 - The two remarks suggest a jar only while there's a full one, and the prompts change once the bees have starved.
 - Foragers act just as they would if the plants that are out of bloom weren't there. The notebook counts the plants in bloom, suggests only those flowers, and gives the last full day's honey.

@@ -784,6 +784,18 @@ test "Seasons is off at first, and once it's on the page follows the calendar" {
   expect date(tab) == "Summer, day 1"
 }
 
+test "an upright tablet's meadow needs nothing, and has as much in bloom in autumn" {
+  set_time_limit(20m)
+  tab = open_window(768, 954)
+  tab.click("Seasons")
+  tab.click("Notebook")
+  expect remark(tab).starts_with("A nursery edged")
+  tab.click("Close")
+  run_days(tab, 91)
+  tab.click("Notebook")
+  expect in_bloom(tab) == ["94 in bloom", "72 in bloom"]
+}
+
 test "each flower's tool says when it blooms" {
   set_time_limit(20m)
   tab = open_window(390, 800)

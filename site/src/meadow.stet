@@ -13,6 +13,10 @@ const plot_size = vec2(2.6, 1.95)
 const far_edge = horizon + 2
 const wild_plant_count = 560
 
+// These two bloom in autumn, so they decide how much honey the bees have for winter.
+const wild_clover_count = 94
+const wild_cornflower_count = 72
+
 // After a visit, a flower takes this long to make another load.
 pub const refill_ticks = 120
 
@@ -72,21 +76,19 @@ pub fn Meadow.wild(area: Area) -> Meadow {
 
   // Three in five give nectar, whatever the shape of the area.
   chosen.sort_by(plot => drift(plot, 2))
+  nectar_count = (chosen.size * 3).ceil_div(5)
   var meadow = Meadow.bare()
-  for rank, plot in chosen {
-    flower = wild_flower(rank * 5 < chosen.size * 3, drift(plot, 3) < 0.68)
-    meadow.plots[plot] = Plant { flower }
-  }
-
+  meadow.sow_wild(chosen[..nectar_count], :sunflower, :clover, wild_clover_count)
+  meadow.sow_wild(chosen[nectar_count..], :poppy, :cornflower, wild_cornflower_count)
   meadow.list_plants()
   meadow
 }
 
-table wild_flower(gives_nectar: Bool, is_common: Bool) -> Flower {
-  true  | true  => :sunflower
-  true  | false => :clover
-  false | true  => :poppy
-  false | false => :cornflower
+// Fills these plots with the common flower, apart from drifts of the rare one.
+fn Meadow.sow_wild(edit self, plots: [PlotId], common: Flower, rare: Flower, rare_count: Int) {
+  for rank, plot in plots.sorted_by(plot => -drift(plot, 3)) {
+    @plots[plot] = Plant { flower: if rank < rare_count { rare } else { common } }
+  }
 }
 
 // A number that changes slowly across the meadow, and differently for each seed.

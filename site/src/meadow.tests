@@ -1,3 +1,5 @@
+import ./camera { Camera }
+
 test "a wild meadow has every flower, all in view, on a wide screen or a tall one" {
   corner = each(vec2(72, 82), vec2(44, 150))
   area = Area { top_left: vec2(-corner.x, 0), bottom_right: corner }
@@ -7,6 +9,14 @@ test "a wild meadow has every flower, all in view, on a wide screen or a tall on
   for flower in Flower.all {
     expect meadow.plots.count(plant => plant?.flower == flower) > 30
   }
+}
+
+type Side = Int where 1 <= it <= 4000
+
+test "every window's wild meadow has 94 clovers and 72 cornflowers" (width: Side, height: Side) {
+  meadow = Meadow.wild(Camera(vec2(F32(width), F32(height))).home())
+  expect meadow.count_in_bloom(:honey, :autumn) == 94
+  expect meadow.count_in_bloom(:pollen, :autumn) == 72
 }
 
 test "the brush sows and mows only what's under it" {
