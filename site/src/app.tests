@@ -1321,3 +1321,26 @@ test "the notebook says when the flowers are too far to keep the rings, until ne
     and sorted >= 90
     and remark(tab).starts_with("A nursery edged")
 }
+
+// ## Whose stroke it is
+
+const empty_jars: List<Text> = ["0 full jars", "0 of 200 in the next"]
+
+fn nudge_the_mouse_during_a_tap(tab: BrowserTab, mouse: (F64, F64), finger: (F64, F64)) {
+  tab.point_at(css("canvas"), mouse.0, mouse.1)
+  tab.finger_down(css("canvas"), finger.0, finger.1)
+  tab.point_at(css("canvas"), mouse.0 + 1.0, mouse.1)
+  tab.finger_up()
+  wait(250ms)
+}
+
+test "a mouse that moves while a finger is down harvests and mows nothing" {
+  set_time_limit(20m)
+  tab = open_window(1280, 800)
+  tab.click("Harvest")
+  nudge_the_mouse_during_a_tap(tab, (950.0, 200.0), (640.0, 330.0))
+  expect jars(tab) == empty_jars
+  tab.click("Mow")
+  nudge_the_mouse_during_a_tap(tab, (1150.0, 600.0), (100.0, 560.0))
+  expect plant_counts(tab) == ["331 nectar plants", "221 pollen plants"]
+}
