@@ -1344,3 +1344,26 @@ test "a mouse that moves while a finger is down harvests and mows nothing" {
   nudge_the_mouse_during_a_tap(tab, (1150.0, 600.0), (100.0, 560.0))
   expect plant_counts(tab) == ["331 nectar plants", "221 pollen plants"]
 }
+
+test "Harvest doesn't stick on if the mouse moves while Space is held, and then the focus leaves" {
+  set_time_limit(20m)
+  (tab, canvas) = (open_window(1280, 800), css("canvas"))
+  tab.click("Harvest")
+  tab.focus(canvas)
+  tab.point_at(canvas, 640.0, 330.0)
+  tab.key_down("space")
+  tab.point_at(canvas, 641.0, 330.0)
+  if each("press Tab", "go to another tab") == "press Tab" {
+    tab.press("tab")
+    tab.key_up("space")
+  } else {
+    // The page never hears Space being let go.
+    tab.hide()
+    wait(1s)
+    tab.show()
+  }
+
+  for x in [400.0, 900.0] { tab.point_at(canvas, x, 200.0) }
+  wait(250ms)
+  expect jars(tab) == empty_jars
+}
