@@ -1367,3 +1367,101 @@ test "Harvest doesn't stick on if the mouse moves while Space is held, and then 
   wait(250ms)
   expect jars(tab) == empty_jars
 }
+
+// Presses near the left end of a fresh meadow, with Mow in hand.
+fn begin_to_mow(tab: BrowserTab, holder: Holder) {
+  for button in ["New comb", "Mow"] { tab.click(button) }
+  tab.focus(css("canvas"))
+  tab.point_at(css("canvas"), 200.0, 560.0)
+  match holder {
+    :mouse => tab.pointer_down()
+    :finger => tab.finger_down(css("canvas"), 200.0, 560.0)
+    :enter | :space => tab.key_down(holder.name)
+  }
+}
+
+fn mow_on(tab: BrowserTab, holder: Holder) {
+  match holder {
+    :mouse => tab.point_at(css("canvas"), 300.0, 600.0)
+    :finger => tab.finger_move(css("canvas"), 300.0, 600.0)
+    :enter | :space => tab.press("shift+right")
+  }
+}
+
+type Meddling = move_mouse | move_mouse_off | right_click | click | tap | arrows | space
+
+// A second press by a mouse or a finger is left out, since that makes a pinch.
+table meddlings_with(holder: Holder) -> List<Meddling> {
+  :mouse  => [:arrows, :space]
+  :finger => [:move_mouse, :move_mouse_off, :right_click, :arrows, :space]
+  else    => [:move_mouse, :move_mouse_off, :right_click, :click, :tap]
+}
+
+fn meddle(tab: BrowserTab, how: Meddling) {
+  if how is :move_mouse | :right_click | :click { tab.point_at(css("canvas"), 1150.0, 620.0) }
+  match how {
+    :move_mouse => return
+    :move_mouse_off => tab.hover("Pause")
+    :right_click => tab.right_click(css("canvas"))
+    :click => tab.click(css("canvas"))
+    :tap => {
+      tab.finger_down(css("canvas"), 1150.0, 620.0)
+      tab.finger_up()
+    }
+    :arrows => for _ in 0..3 { tab.press("shift+up") }
+    :space => tab.press("space")
+  }
+}
+
+test "a stroke mows just the same, whatever the mouse, a finger or the keys do meanwhile" {
+  set_time_limit(20m)
+  (tab, holder) = (open_window(1280, 800), each(Holder.mouse, :finger, :space))
+  tab.set_frame_rate(4)
+  begin_to_mow(tab, holder)
+  mow_on(tab, holder)
+  let_go(tab, holder)
+  undisturbed = plant_counts(tab)
+  expect undisturbed != wild_counts
+  for how in meddlings_with(holder) {
+    begin_to_mow(tab, holder)
+    meddle(tab, how)
+    mow_on(tab, holder)
+    meddle(tab, how)
+    let_go(tab, holder)
+    expect (how, plant_counts(tab)) == (how, undisturbed)
+  }
+}
+
+test "however a stroke ends, and whatever happened during it, nothing is mown afterward" {
+  set_time_limit(20m)
+  (holder, ending) = each(
+    (Holder.mouse, "let go"),
+    (Holder.finger, "let go"),
+    (Holder.space, "let go"),
+    (Holder.space, "tab away"),
+    (Holder.space, "leave the window"),
+  )
+
+  tab = open_window(1280, 800)
+  tab.set_frame_rate(4)
+  for how in meddlings_with(holder) {
+    begin_to_mow(tab, holder)
+    mow_on(tab, holder)
+    meddle(tab, how)
+    match ending {
+      "tab away" => tab.press("tab")
+      "leave the window" => {
+        tab.hide()
+        wait(1s)
+        tab.show()
+      }
+      else => let_go(tab, holder)
+    }
+
+    mown = plant_counts(tab)
+    tab.focus(css("canvas"))
+    for after in [Meddling.arrows, :move_mouse, :arrows] { meddle(tab, after) }
+    if ending != "let go" { let_go(tab, holder) }
+    expect (how, plant_counts(tab)) == (how, mown)
+  }
+}
