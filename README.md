@@ -15,6 +15,7 @@ One huge honeycomb hangs over a meadow. The queen lays near the young, foragers 
 - **Zoom** by wheel, pinch or buttons. Drag the comb or the sky to look around, or with the knife or Harvest in hand, the meadow or the sky. That works at any zoom, and brings flowers out from under the panels.
 - **Show all** takes in the whole comb and every plant. So does a change in the window's size, unless you've zoomed in, when the view stays on the same spot. Brushing never changes the zoom, so what you sow past the window's edge comes into view once you pan or zoom out.
 - **By keyboard,** Tab to the scene. The arrows move a pointer, faster with Shift, and move the view at its edge. Space clicks, or drags while it's held, and +, - and 0 zoom.
+- **A stroke** follows only the finger, pen, mouse or keys that began it, and ends when you let go. The others are ignored until then, except that two fingers, or a finger and a pressed mouse, make a pinch. One that's begun with Space also ends when the scene loses the focus, or you leave the tab.
 
 To run it:
 
@@ -81,6 +82,7 @@ New comb throws the old comb away, with its young and its food, and starts a new
 - **Unloading.** A forager who's unloading puts all that fits in the cell that she's standing on.
 - **Rearranging.** A turn or a jumble only rearranges the cells, and leaves the bees' loads and the totals as they were. A piece lies wholly on the comb. Each sixth of a turn rotates its cells by 60 degrees, with the bees who stand on them, and changes no cell outside it.
 - **The notebook's score.** It has a percentage just when all three rings are there, and otherwise names exactly those that are missing. It calls the rings sorted only at 90% or more, and broken only below that, and never broken while they're forming. Its remark is about starving, winter or a light comb just when those apply, in that order. It says that the flowers are too far only when its rule finds them so, and then never remarks on the rings. That rule, working out the percentage, putting the other warnings first, and remembering that the rings were forming, are only tested.
+- **Strokes.** Moving or lifting a pointer changes nothing in the world unless it's the one that's pressing. The arrow keys change no plant or cell unless they're pressing. No other device's move, press or lift changes a stroke, and its own lift ends it. Telling which device an event came from, and ending a stroke when the focus goes, are only tested.
 - **The view.** Resizing, zooming, panning and choosing a bee to follow change no plant and no cell. Sowing and mowing change only the meadow, so never the zoom. Telling a pinch or a pan from a stroke is only tested, and a pinch begins as a stroke if one finger slides 10 pixels before the other lands.
 
 The proofs are about one tick or one turn at a time. They don't say that a bee ever sets out or arrives, that the queen ever chooses a cell, how fast a forager flies, or that the code never panics.

@@ -20,14 +20,29 @@ const margin: F32 = 10
 // What a press of the pointer is doing.
 pub type Grip = panning | brushing | harvesting | cutting(center: CellId, radius: Radius) | turning
 
-// `pointer` is in the window's pixels, since the scene may move under it. `pressed_at` is where a
-// press began, for as long as it may still turn out to be a click or the start of a pinch.
+// The browser gives the mouse, and each finger or pen, an id of its own.
+pub type Device = keys | pointer(id: Int)
+
+// `pointer` is in the window's pixels, since the scene may move under it, and `device` is what put
+// it there. `pressed_at` is where a press began, for as long as it may still turn out to be a click
+// or the start of a pinch.
 pub data Hand {
   tool: Tool,
   pointer: Vec2? = none,
+  device: Device? = none,
   grip: Grip? = none,
   pressed_at: Vec2? = none,
-  is_on_keys: Bool = false,
+}
+
+pub fn Hand.is_on_keys(self) -> Bool { @device == :keys }
+
+pub fn Hand.is_pressed_by(self, source: Device) -> Bool { @grip is not none and @device == source }
+
+// A press belongs to the device that began it, and the others are ignored until it's over.
+fn Hand.ignores(self, source: Device) -> Bool {
+  claim result == (@grip is not none and @device != source)
+
+  @grip is not none and not @is_pressed_by(source)
 }
 
 pub fn Hand.place(self, shown: World) -> Vec2? { @pointer.map(at => shown.camera.to_scene(at)) }
@@ -50,13 +65,30 @@ pub fn Hand.intent(self, shown: World) -> Grip? {
   }
 }
 
-pub fn Hand.press(edit self, in_window: Vec2, shown: World) {
-  (@pointer, @pressed_at) = (in_window, in_window)
+// Only the device that's pressing can change the world, or its own press, and none begins one.
+spec fn is_only_for(source: Device, before: Hand, after: Hand, was: World, now: World) -> Bool {
+  if before.grip is none {
+    identical(now, was) and after.grip is none
+  } else if before.device == source {
+    after.device == source
+  } else {
+    identical(now, was) and identical(after, before)
+  }
+}
+
+pub fn Hand.press(edit self, source: Device, in_window: Vec2, shown: World) {
+  claim if (old self).ignores(source) { identical(self, old self) } else { @device == source }
+
+  if @ignores(source) { return }
+  self = Hand { tool: @tool, pointer: in_window, device: source, pressed_at: in_window }
   @grip = @intent(shown)
 }
 
-pub fn Hand.move(edit self, in_window: Vec2, edit shown: World) {
-  @is_on_keys = false
+pub fn Hand.move(edit self, source: Device, in_window: Vec2, edit shown: World) {
+  claim is_only_for(source, old self, self, old shown, shown)
+
+  if @ignores(source) { return }
+  @device = source
   last = replace(edit @pointer, in_window) else in_window
   if @pressed_at is some(start) and (in_window - start).length() < slack { return }
 
@@ -77,6 +109,14 @@ pub fn Hand.move(edit self, in_window: Vec2, edit shown: World) {
 // Moves the pointer by some cells, for someone who has only keys. It starts in the middle of the
 // window, and at an edge it moves the view instead. It drags the view as a mouse does.
 pub fn Hand.nudge(edit self, cells: Vec2, edit shown: World) {
+  claim if (old self).ignores(:keys) { identical(self, old self) and identical(shown, old shown) }
+  claim if old @grip is none {
+    @grip is none
+      and identical(shown.colony, old shown.colony)
+      and identical(shown.meadow, old shown.meadow)
+  }
+
+  if @ignores(:keys) { return }
   window = shown.camera.window
   step = cells * window / shown.camera.view().size
   wanted = (@pointer else (window / 2)) + step
@@ -86,11 +126,14 @@ pub fn Hand.nudge(edit self, cells: Vec2, edit shown: World) {
     shown.move_camera(Motion { x: at.x, y: at.y, dx: shift.x, dy: shift.y })
   }
 
-  @move(at, edit shown)
-  @is_on_keys = true
+  @move(:keys, at, edit shown)
 }
 
-pub fn Hand.release(edit self, edit shown: World) {
+pub fn Hand.release(edit self, source: Device, edit shown: World) {
+  claim is_only_for(source, old self, self, old shown, shown)
+  claim @grip is none or @device != source
+
+  if @ignores(source) { return }
   click = @pressed_at.take().map(at => shown.camera.to_scene(at))
   match @grip.take() {
     some(:brushing) => if click is some(at) { shown.brush(at, at, @tool.sows) }
@@ -106,3 +149,10 @@ pub fn Hand.release(edit self, edit shown: World) {
 pub fn Hand.cancel(edit self) { (@grip, @pressed_at) = (none, none) }
 
 pub fn Hand.leave(edit self) { self = Hand { tool: @tool } }
+
+// The device has left the scene, or been interrupted.
+pub fn Hand.lose(edit self, source: Device) {
+  claim if (old self).ignores(source) { identical(self, old self) } else { @grip is none }
+
+  if not @ignores(source) { @leave() }
+}

@@ -5,13 +5,15 @@ import ./picture/marks
 import ./rules/comb { Comb }
 import ./tools { Caste, Pace, Upset }
 
+const mouse = Device.pointer(1)
+
 fn new_world() -> World { World(vec2(1400, 940)) }
 
 // Presses at the first of these places in the scene, and lets go at the last.
 fn Hand.drag(edit self, edit shown: World, path: [Vec2]) {
-  @press(shown.camera.to_window(path[0]), shown)
-  for at in path[1..] { @move(shown.camera.to_window(at), edit shown) }
-  @release(edit shown)
+  @press(mouse, shown.camera.to_window(path[0]), shown)
+  for at in path[1..] { @move(mouse, shown.camera.to_window(at), edit shown) }
+  @release(mouse, edit shown)
 }
 
 test "a quick stroke of the brush leaves no gaps" {
@@ -27,7 +29,7 @@ test "the brush does nothing unless it's held down" {
   var shown = new_world(), hand = Hand { tool: :shears }
   hand.drag(edit shown, [vec2(-50, 75)])
   before = shown.meadow.plots
-  hand.move(shown.camera.to_window(vec2(50, 75)), edit shown)
+  hand.move(mouse, shown.camera.to_window(vec2(50, 75)), edit shown)
   expect shown.meadow.plots == before
 }
 
@@ -50,7 +52,7 @@ test "Harvest empties each honey cell under a tap or a quick stroke, and no othe
 test "off the comb, Harvest pans, and takes no honey or flowers even if it then crosses them" {
   var shown = new_world(), hand = Hand { tool: :harvest }
   start = each(vec2(42, 10), vec2(50, 60))
-  hand.move(shown.camera.to_window(start), edit shown)
+  hand.move(mouse, shown.camera.to_window(start), edit shown)
   expect hand.intent(shown) == :panning
   hand.drag(edit shown, [start, vec2(30, 30)])
   expect shown.colony.hive.jarred == 0 and shown.meadow == new_world().meadow
@@ -125,18 +127,18 @@ fn expect_turn_to_follow(sweeps: [Sweep]) {
   var shown = new_world(), hand = Hand { tool: :knife }, twelfths = 0
   var expected: Comb = copy shown.colony.hive.cells
   hand.drag(edit shown, [near_target(0, 0)])
-  hand.press(around_target(shown, 0), shown)
+  hand.press(mouse, around_target(shown, 0), shown)
   for sweep in [2] + sweeps {
     for _ in 0..sweep.abs() {
       twelfths += sweep.clamp(-1, 1)
-      hand.move(around_target(shown, twelfths * 30), edit shown)
+      hand.move(mouse, around_target(shown, twelfths * 30), edit shown)
       shown.advance(1.0 / 60.0, :paused)
     }
   }
 
   sixths = twelfths.floor_div(2)
-  hand.move(around_target(shown, sixths * 60 + twelfths.floor_mod(2) * 25), edit shown)
-  hand.release(edit shown)
+  hand.move(mouse, around_target(shown, sixths * 60 + twelfths.floor_mod(2) * 25), edit shown)
+  hand.release(mouse, edit shown)
   settle(edit shown)
   for _ in 0..sixths.floor_mod(6) { Piece(target, usual_radius).turn(edit expected) }
   expect shown.cut is none and shown.colony.hive.cells == expected
@@ -175,10 +177,10 @@ test "a press that becomes a pinch changes nothing" (
   var shown = new_world(), hand = Hand { tool }
   if each(false, true) { shown.cut_out(Piece(target, usual_radius)) }
   before = copy shown
-  hand.press(in_window(x, y), shown)
-  hand.move(in_window(x, y) + F32(slip), edit shown)
+  hand.press(mouse, in_window(x, y), shown)
+  hand.move(mouse, in_window(x, y) + F32(slip), edit shown)
   hand.leave()
-  hand.release(edit shown)
+  hand.release(mouse, edit shown)
   expect shown.meadow == before.meadow and shown.cut == before.cut
   expect shown.colony.hive == before.colony.hive
 }
@@ -206,13 +208,13 @@ test "after any drag, a piece settles as near as it can to how it looked" (
   path = ([first] + rest).map(
     spot => shown.camera.to_window(center + vec2(F32(spot.x), F32(spot.y)) * 2)
   )
-  hand.press(path[0], shown)
-  for at in path { hand.move(at, edit shown) }
+  hand.press(mouse, path[0], shown)
+  for at in path { hand.move(mouse, at, edit shown) }
 
   // The queen rides on the piece, so she shows how far it has turned.
   settle(edit shown)
   held = (shown.pose(world.queen_id).at - center + vec2(0.5, 0.9)).normalize_or_zero()
-  hand.release(edit shown)
+  hand.release(mouse, edit shown)
   settle(edit shown)
   cosine = held.dot((shown.pose(world.queen_id).at - center).normalize_or_zero())
   is_click = rest.all(spot => spot == first)
@@ -238,6 +240,7 @@ type Deed =
   | press(Pixels, Pixels)
   | move(Pixels, Pixels)
   | nudge(Offset, Offset)
+  | press_space
   | release
   | leave
   | sow(PlotId)
@@ -258,10 +261,11 @@ type Deeds = List<Deed> where it.size <= 40
 fn Hand.perform(edit self, deed: Deed, edit shown: World) {
   match deed {
     :choose(tool) => @tool = tool
-    :press(x, y) => @press(vec2(F32(x), F32(y)), shown)
-    :move(x, y) => @move(vec2(F32(x), F32(y)), edit shown)
+    :press(x, y) => @press(mouse, vec2(F32(x), F32(y)), shown)
+    :move(x, y) => @move(mouse, vec2(F32(x), F32(y)), edit shown)
     :nudge(x, y) => @nudge(vec2(F32(x), F32(y)), edit shown)
-    :release => @release(edit shown)
+    :press_space => if @pointer is some(at) { @press(:keys, at, shown) }
+    :release => for source in [mouse, :keys] { @release(source, edit shown) }
     :leave => @leave()
     :sow(plot) => shown.brush(meadow.place_of(plot), meadow.place_of(plot), :poppy)
     :cut(center, radius) => shown.cut_out(Piece(center, radius))

@@ -3,7 +3,7 @@ import browser
 import shading { Vec2, vec2 }
 import extra/gestures { Motion }
 import ../captions
-import ../hand { Hand }
+import ../hand { Device, Hand }
 import ../picture/scene
 import ../places
 import ../report { Report }
@@ -27,7 +27,7 @@ var pointers = gestures.Pointers()
 pub live tool = @viewer.tool
 pub live has_seasons = @notes?.date is not none
 pub live has_starved = @notes?.has_starved == true
-pub live is_on_keys = @viewer.is_on_keys
+pub live is_on_keys = @viewer.is_on_keys()
 pub live can_offer_a_jar = @shown.can_offer_a_jar()
 pub live had_no_room = tell_of_no_room.running
 
@@ -131,27 +131,34 @@ pub fn put_back(more_sixths: Int) { @shown.put_back(more_sixths: more_sixths) }
 
 fn position(event: PointerEvent) -> Vec2 { vec2(F32(event.x), F32(event.y)) }
 
+fn device(event: PointerEvent) -> Device { :pointer(event.id) }
+
 pub fn press(event: PointerEvent) {
   if event.button != 0 { return }
   @pointers.press(event)
-  if @pointers.count() == 1 { @viewer.press(position(event), @shown) } else { @viewer.leave() }
+  if @pointers.count() == 1 {
+    @viewer.press(device(event), position(event), @shown)
+  } else {
+    @viewer.leave()
+  }
 }
 
 pub fn move(event: PointerEvent) {
-  if @pointers.count() <= 1 { @viewer.move(position(event), edit @shown) }
+  if @pointers.count() <= 1 { @viewer.move(device(event), position(event), edit @shown) }
   motion = @pointers.move(event) else return
   if @viewer.grip is none | some(:panning) { move_camera(motion) }
 }
 
 pub fn lift(event: PointerEvent) {
   if @viewer.is_sowing_in_vain(@shown) { linger() } else { linger.stop() }
-  let_go(@pointers.lift(event))
+  let_go(device(event), @pointers.lift(event))
 }
 
-fn let_go(is_click: Bool) {
+fn let_go(source: Device, is_click: Bool) {
+  if not @viewer.is_pressed_by(source) { return }
   if is_click and @tool != :knife and @viewer.grip == :panning { follow_pointed_bee() }
 
-  @viewer.release(edit @shown)
+  @viewer.release(source, edit @shown)
 }
 
 fn follow_pointed_bee() {
@@ -161,7 +168,7 @@ fn follow_pointed_bee() {
 
 pub fn leave(event: PointerEvent) {
   @pointers.cancel(event)
-  @viewer.leave()
+  @viewer.lose(device(event))
 }
 
 pub fn move_camera(motion: Motion) { @shown.move_camera(motion) }
@@ -196,17 +203,25 @@ pub fn press_key(event: KeyEvent) {
     event.prevent_default()
     if event.repeat { return }
     @viewer.nudge(Vec2.zero(), edit @shown)
-    if @viewer.pointer is some(at) { @viewer.press(at, @shown) }
+    if @viewer.pointer is some(at) { @viewer.press(:keys, at, @shown) }
   } else if gestures.key(event, size.x, size.y) is some(motion) {
     move_camera(motion)
   }
 }
 
 pub fn lift_key(event: KeyEvent) {
-  if event.key == " " { let_go(@viewer.pressed_at is not none) }
+  if event.key == " " { let_go(:keys, @viewer.pressed_at is not none) }
 }
 
 // A key that's let go after the focus has left is never reported.
 pub fn lose_focus() {
   if @is_on_keys { @viewer.cancel() }
+}
+
+// The scene may not be told that it has lost the focus when the whole tab does.
+task notice_leaving {
+  loop {
+    await Window.wait_for(["blur", "visibilitychange"])
+    lose_focus()
+  }
 }

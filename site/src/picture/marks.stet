@@ -25,7 +25,7 @@ pub fn all(shown: World, viewer: Hand) -> List<Mark> {
     found.push(Mark { center: center_of(Piece(center, radius).center), radius: F32(radius) + 0.5 })
   }
 
-  if viewer.is_on_keys and viewer.place(shown) is some(at) {
+  if viewer.is_on_keys() and viewer.place(shown) is some(at) {
     found.push(Mark { center: at, radius: 0.6 })
   }
 
