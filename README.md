@@ -23,6 +23,7 @@ To run it:
     stet prove
     stet test     # the tests that look at pictures need Chromium, and take a few minutes
     slow/readable_buttons.py   # checks by screenshots that no button is see-through; the gate doesn't run it
+    slow/two_buttons.py        # checks a stroke with two mouse buttons held; nor this one
 
 ## Flowers that are too far away
 

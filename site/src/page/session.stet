@@ -143,7 +143,14 @@ pub fn press(event: PointerEvent) {
   }
 }
 
+// A mouse sends no pointerup until all of its buttons are up.
+fn is_main_button_up(event: PointerEvent) -> Bool {
+  if event.touch or event.pen { return false }
+  browser.event_of(event.handle)?.as<MouseEvent>() is some(mouse) and mouse.buttons % 2 == 0
+}
+
 pub fn move(event: PointerEvent) {
+  if @viewer.is_pressed_by(device(event)) and is_main_button_up(event) { leave(event) }
   if @pointers.count() <= 1 { @viewer.move(device(event), position(event), edit @shown) }
   motion = @pointers.move(event) else return
   if @viewer.grip is none | some(:panning) { move_camera(motion) }
