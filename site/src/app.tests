@@ -1,14 +1,16 @@
 import shading { Vec2, vec2 }
 import test_tabs { BoundingBox, BrowserTab, TestColor, css, open_blank_tab, open_tab, role, wait }
 import ./camera { Camera }
+import ./hand { Hand }
 import ./meadow { Meadow }
 import ./opening
+import ./picture/marks
 import ./places { center_of }
 import ./rings
 import ./rules/cell { Cell }
 import ./rules/food { Flower }
 import ./rules/grid
-import ./tools { Tool }
+import ./tools { Caste, Tool }
 import ./world { World }
 
 with test_tabs
@@ -16,8 +18,9 @@ with test_tabs
 // Opens the page and pauses it before the first tick. In this window, a cell is ten pixels wide.
 fn open_world() -> BrowserTab { open_window(1400, 940) }
 
-fn open_window(width: Int, height: Int) -> BrowserTab {
+fn open_window(width: Int, height: Int, by_touch: Bool = false) -> BrowserTab {
   tab = open_blank_tab()
+  if by_touch { tab.add_touch_screen() }
   tab.add_gpu()
   tab.resize(width, height)
   tab.set_gpu_drawing(false)
@@ -1464,4 +1467,53 @@ test "however a stroke ends, and whatever happened during it, nothing is mown af
     if ending != "let go" { let_go(tab, holder) }
     expect (how, plant_counts(tab)) == (how, mown)
   }
+}
+
+// ## Seeing the bee that's followed
+
+fn follow_from_the_notebook(tab: BrowserTab, caste: Caste) {
+  has_dialog = tab.is_visible("Notebook")
+  if has_dialog { tab.tap("Notebook") }
+  tab.tap("Follow {caste.label}")
+  wait(3s)
+}
+
+fn is_inside(box: BoundingBox, window: Vec2) -> Bool {
+  0.0 <= box.x <= F64(window.x) - box.width and 0.0 <= box.y <= F64(window.y) - box.height
+}
+
+// The twin has had the same things done to it as the page, and says where to look for her.
+fn expect_to_see_her(tab: BrowserTab, edit twin: World) {
+  panels = tab.bounding_boxes(css(".panel, .zoom button"))
+  for _ in 0..30 { twin.advance(0.1, :paused) }
+  ring = marks.all(twin, Hand { tool: :poppy })[0]
+  edge = twin.camera.to_window(ring.center + vec2(0, ring.radius))
+  redraw(tab)
+  expect tab.color_at(css("canvas"), F64(edge.x), F64(edge.y)).b > 240
+
+  (corner, far) = (twin.camera.to_window(ring.center - 1), twin.camera.to_window(ring.center + 1))
+  size = F64(far.x - corner.x)
+  her = BoundingBox { x: F64(corner.x), y: F64(corner.y), width: size, height: size }
+  expect is_inside(her, twin.camera.window) and not panels.any(panel => panel.overlaps(her))
+
+  // The only panel that her caption or its button touches is their own.
+  for box in [tab.bounding_box(css(".changing")), tab.bounding_box("Let her go")] {
+    expect is_inside(box, twin.camera.window) and panels.count(panel => panel.overlaps(box)) == 1
+  }
+}
+
+test "on a small phone, a followed bee, her caption and Let her go are under no panel" {
+  set_time_limit(20m)
+  (width, height) = each((667, 300), (568, 260), (360, 512), (320, 454))
+  tab = open_window(width, height, by_touch: true)
+  var twin = World(vec2(F32(width), F32(height)))
+  for caste in [Caste.nurse, :queen, :forager] {
+    follow_from_the_notebook(tab, caste)
+    twin.follow(twin.example_of(caste))
+    expect_to_see_her(tab, edit twin)
+  }
+
+  tab.tap("Let her go")
+  wait(250ms)
+  expect tab.has_text(css(".prompt"), "Brush the meadow")
 }
