@@ -12,6 +12,7 @@ import ./rules/food { Flower }
 import ./rules/grid
 import ./tools { Caste, Tool }
 import ./world { World }
+import ./rules/piece
 
 with test_tabs
 
@@ -1488,7 +1489,10 @@ fn expect_to_see_her(tab: BrowserTab, edit twin: World) {
   for _ in 0..30 { twin.advance(0.1, :paused) }
   ring = marks.all(twin, Hand { tool: :poppy })[0]
   edge = twin.camera.to_window(ring.center + vec2(0, ring.radius))
+  tab.set_frame_rate(60)
+  wait(100ms)
   redraw(tab)
+  tab.set_frame_rate(10)
   expect tab.color_at(css("canvas"), F64(edge.x), F64(edge.y)).b > 240
 
   (corner, far) = (twin.camera.to_window(ring.center - 1), twin.camera.to_window(ring.center + 1))
@@ -1516,4 +1520,28 @@ test "on a small phone, a followed bee, her caption and Let her go are under no 
   tab.tap("Let her go")
   wait(250ms)
   expect tab.has_text(css(".prompt"), "Brush the meadow")
+}
+
+// They're on either side of each size at which the panels are laid out differently.
+test "a followed bee and her caption are under no panel in any window, even with a piece out" {
+  set_time_limit(20m)
+  tab = open_window(390, 800, by_touch: true)
+  var twin = World(vec2(390, 800))
+  tab.set_frame_rate(10)
+  if each(false, true) {
+    for button in ["Knife", "Cut for me"] { tab.tap(button) }
+    twin.cut_out(piece.Piece(grid.middle + 16, hand.usual_radius))
+  }
+
+  follow_from_the_notebook(tab, :forager)
+  twin.follow(twin.example_of(:forager))
+  for (width, height) in [
+    (568, 260), (661, 260), (900, 260), (568, 291), (667, 300), (568, 480), (320, 454),
+    (320, 481), (371, 481), (560, 481), (561, 481), (1061, 481), (768, 954),
+  ] {
+    tab.resize(width, height)
+    twin.resize(vec2(F32(width), F32(height)))
+    wait(3s)
+    expect_to_see_her(tab, edit twin)
+  }
 }

@@ -129,3 +129,31 @@ test "a wheel that's turned in and back out doesn't count as zoomed in" {
   shown.resize(vec2(800, 390))
   expect shown.meadow.heads().all(at => is_in_window(shown, at))
 }
+
+type Width = Int where 320 <= it <= 4000
+type Height = Int where 260 <= it <= 4000
+
+test "once the view has glided to a bee, she stays in sight wherever she goes, at any pace" (
+  width: Width,
+  height: Height,
+  caste: Caste,
+  pace: Pace,
+  plot: meadow.PlotId,
+) {
+  set_time_limit(5m)
+  var shown = World(vec2(F32(width), F32(height)))
+  shown.upset(:frost)
+  shown.brush(meadow.place_of(plot), meadow.place_of(plot), :clover)
+  shown.advance(0.1, :fast)
+
+  // A forager who's bound for the new flowers goes farthest.
+  bound = shown.colony.foragers.first_where(
+    bee => bee.errand is :outbound(to) and shown.meadow.plots[to] is not none
+  )
+  bee = if caste == :forager and bound is some(found) { found.id } else { shown.example_of(caste) }
+  shown.follow(bee)
+  for frame in 0..40 {
+    shown.advance(0.1, if frame < 25 { :slow } else { pace })
+    if frame >= 25 { expect is_in_window(shown, shown.pose(bee).at) }
+  }
+}
