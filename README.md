@@ -10,6 +10,8 @@ One huge honeycomb hangs over a meadow. The queen lays near the young, foragers 
 - **Turn on Seasons,** and see whether you've left the bees enough. A colony can now die: see [the beekeeper's year](#the-beekeepers-year).
 - **Cut out a piece** with the knife, drag it around, and let go. On Fast, a piece of the size that a click cuts mends within half a minute, which is 75 days. A larger one can take up to four minutes, since it carries the nursery away, and that has to creep back.
 - **Follow a bee.** Click on one, or on one of the three habits, to see what she senses and where she's going. Point at a cell to learn what's in it, or look at the key, which on a phone is in the notebook.
+  - Once the view has glided to her, it keeps her in the window and clear of the panels, wherever she goes and at any pace. Her caption and "Let her go" stay in view. That holds from 568 by 260 on its side, and 320 by 454 upright.
+  - If you pan or zoom, the view glides back to her at your zoom, unless you've zoomed all the way out.
 - **Read the notebook.** It scores the rings only while at least 100 cells hold each of young, pollen and honey, and otherwise names those that are missing. From then until it has seen all three, at least 90% sorted, it says that they're forming. Its warnings come first. It splits the food that's stored into comb and jars, and shows the comb's honey in whole jars, and the portions of honey that were gathered and eaten on the last full day.
 - **Try something drastic:** jumble every cell, send a frost, or begin with an empty comb.
 - **Zoom** by wheel, pinch or buttons. Drag the comb or the sky to look around, or with the knife or Harvest in hand, the meadow or the sky. That works at any zoom, and brings flowers out from under the panels.
@@ -103,6 +105,7 @@ These are **only tested**:
 - What the claims take as given: which cells are neighbors, which food each flower gives, and how the young age and what they beg for.
 - A piece is cut as large, and turned as far, as the viewer asked.
 - Show all, or a new window, takes in every cell and plant, and any plant can then be dragged to the middle and mown. That's tried after random sessions, in windows of up to 4,000 pixels each way.
+- A followed bee stays in the window and clear of the panels, which is tried with random windows, paces and flowers. She, her caption and "Let her go" are clear of the page's real panels in fourteen windows, during a pause.
 - The calendar, the jars, their button and the tools are clear of the comb, which is tried in ten windows.
 - Nothing panics, whatever order the viewer does things in.
 - The rest of the brush and the camera, the keys, the captions, the notebook's other figures, and all that's drawn. The page's tests run the shaders, and look at pixels for each kind of cell, bee and flower, in bloom and out of it, and each season.

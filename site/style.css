@@ -144,3 +144,10 @@ aside.left { left: 12px; }
   .prompt { padding-block: 1px; }
   .almanac { position: fixed; top: 50px; left: 4px; flex-direction: column; padding: 6px; }
 }
+
+/* Here the prompt is level with the calendar and the jars, so it goes beside them. */
+@media (min-width: 561px) and (max-height: 330px) {
+  .prompt { flex-wrap: nowrap; margin-left: 152px; }
+  .prompt button { flex: none; }
+  .prompt .changing { width: min(25rem, 100vw - 290px); }
+}

@@ -12,7 +12,7 @@ import ./rules/food { Flower }
 import ./rules/grid
 import ./tools { Caste, Tool }
 import ./world { World }
-import ./rules/piece
+import ./rules/piece { Piece }
 
 with test_tabs
 
@@ -1486,7 +1486,12 @@ fn is_inside(box: BoundingBox, window: Vec2) -> Bool {
 // The twin has had the same things done to it as the page, and says where to look for her.
 fn expect_to_see_her(tab: BrowserTab, edit twin: World) {
   panels = tab.bounding_boxes(css(".panel, .zoom button"))
-  for _ in 0..30 { twin.advance(0.1, :paused) }
+  areas = panels.map(box => places.Area {
+    top_left: vec2(F32(box.x), F32(box.y)),
+    bottom_right: vec2(F32(box.x + box.width), F32(box.y + box.height)),
+  })
+
+  for _ in 0..30 { twin.advance(0.1, :paused, panels: areas) }
   ring = marks.all(twin, Hand { tool: :poppy })[0]
   edge = twin.camera.to_window(ring.center + vec2(0, ring.radius))
   tab.set_frame_rate(60)
@@ -1530,13 +1535,13 @@ test "a followed bee and her caption are under no panel in any window, even with
   tab.set_frame_rate(10)
   if each(false, true) {
     for button in ["Knife", "Cut for me"] { tab.tap(button) }
-    twin.cut_out(piece.Piece(grid.middle + 16, hand.usual_radius))
+    twin.cut_out(Piece(grid.middle + 16, hand.usual_radius))
   }
 
   follow_from_the_notebook(tab, :forager)
   twin.follow(twin.example_of(:forager))
   for (width, height) in [
-    (568, 260), (661, 260), (900, 260), (568, 291), (667, 300), (568, 480), (320, 454),
+    (568, 260), (661, 260), (900, 260), (568, 331), (667, 300), (568, 480), (320, 454),
     (320, 481), (371, 481), (560, 481), (561, 481), (1061, 481), (768, 954),
   ] {
     tab.resize(width, height)

@@ -2,6 +2,7 @@
 import shading { Camera2d, Vec2, abs, vec2 }
 import extra/gestures { Motion }
 import extra/zoomable/zoom { Extent, Zoom }
+import ./clearing { Clearing }
 import ./meadow { Meadow }
 import ./places { Area }
 
@@ -17,17 +18,24 @@ const plant_room: F32 = 2.5
 const most_zoom = 12.0
 const close_up_zoom = 4.0
 
+// In a close-up, the cells that a bee senses reach about this share of the window's shorter side.
+const subject_room: F32 = 0.28
+
 // Where the zoom glides to, until the viewer takes over.
 pub type Aim = close_up | all_the_way_out
 
 // `window` is its size in CSS pixels. `must_show` is the essentials, widened to hold the plants
 // that there were when the view last took everything in. It lags behind the meadow so that
-// brushing never changes the zoom.
+// brushing never changes the zoom. `overshoot` is how many cells the view has followed a subject
+// past the limits of `zoom`, and `leash` is how many pixels she may be from her place in the
+// window.
 pub type Camera {
   pub readonly window: Vec2,
   pub readonly zoom: Zoom = Zoom(),
-  pub aim: Aim? = none,
+  aim: Aim? = none,
   must_show: Vec2 = essentials,
+  overshoot: Vec2 = Vec2.zero(),
+  leash: F32? = none,
 }
 
 pub fn Camera.new(window: Vec2) -> Camera { Camera { window } }
@@ -50,7 +58,7 @@ fn Camera.home_scale(self) -> F64 { F64(@whole().size().x / @home().size().x) }
 pub fn Camera.view(self) -> Camera2d {
   whole = @whole()
   size = whole.size() / F32(@zoom.scale)
-  center = whole.top_left + whole.size() * vec2(F32(@zoom.x), F32(@zoom.y))
+  center = whole.top_left + whole.size() * vec2(F32(@zoom.x), F32(@zoom.y)) + @overshoot
   Camera2d { top_left: center - size / 2, size }
 }
 
@@ -66,7 +74,7 @@ pub fn Camera.can_zoom_out(self, field: Meadow) -> Bool {
 pub fn Camera.resize(edit self, window: Vec2, field: Meadow) {
   (center, old_scale, old_home_scale) = (@to_scene(@window / 2), @zoom.scale, @home_scale())
   @window = window
-  (@must_show, @zoom) = (@room_for(field), Zoom())
+  (@must_show, @zoom, @overshoot) = (@room_for(field), Zoom(), Vec2.zero())
   if not is_zoomed_in(old_scale) { return }
 
   same_size = old_scale / old_home_scale * @home_scale()
@@ -93,7 +101,7 @@ fn Camera.room_for(self, field: Meadow) -> Vec2 {
 // A drag, a pinch or an arrow key can bring any spot to the middle of the window, and so out from
 // under a panel. Zooming out by wheel, key or button leads back to the view of everything.
 pub fn Camera.move(edit self, motion: Motion, field: Meadow) {
-  @aim = none
+  @aim_for(none)
   is_leading_back = motion.scale < 1.0 and motion.pointer_count == 0
   @apply(motion, kept_full: if is_leading_back { @window } else { vec2(1, 1) })
   if motion.scale >= 1.0 or is_zoomed_in(@zoom.scale) { return }
@@ -101,11 +109,15 @@ pub fn Camera.move(edit self, motion: Motion, field: Meadow) {
   // Show all is a scale of 0. Only that closes in again where the far plants have been mown.
   needed = @room_for(field)
   @must_show = if motion.scale == 0.0 { needed } else { needed.max(@must_show) }
-  if is_leading_back { @zoom = Zoom() }
+  if is_leading_back { (@zoom, @overshoot) = (Zoom(), Vec2.zero()) }
 }
 
-// Eases toward its aim, and toward having `subject` in the middle of the window.
-pub fn Camera.glide(edit self, subject: Vec2?, seconds: F64) {
+// Starts a new glide, from wherever the view is.
+pub fn Camera.aim_for(edit self, aim: Aim?) { (@aim, @leash) = (aim, none) }
+
+// Eases toward its aim, and toward having `subject` in the middle of the window, or as near there
+// as the panels allow.
+pub fn Camera.glide(edit self, subject: Vec2?, panels: [Area], seconds: F64) {
   if subject is none and @aim is none { return }
   wanted_scale = match @aim {
     some(:close_up) => close_up_zoom * @home_scale()
@@ -115,22 +127,42 @@ pub fn Camera.glide(edit self, subject: Vec2?, seconds: F64) {
   }
 
   share = 1.0 - (seconds * -3.0).exp()
-  from = subject.map(at => @to_window(at)) else (@window / 2)
-  shift = (@window / 2 - from) * F32(share)
   scale = (wanted_scale / @zoom.scale).pow(share)
-  motion = Motion { x: from.x + shift.x, y: from.y + shift.y, dx: shift.x, dy: shift.y, scale }
-  @apply(motion, kept_full: @window)
+  at = subject else {
+    @apply(Motion { x: @window.x / 2, y: @window.y / 2, scale }, kept_full: @window)
+    return
+  }
+
+  to = @draw_in(@to_window(at), panels, F32(1.0 - share))
+  @overshoot = Vec2.zero()
+  shift = to - @to_window(at)
+  @apply(Motion { x: to.x, y: to.y, dx: shift.x, dy: shift.y, scale }, kept_full: @window)
+  if is_zoomed_in(@zoom.scale) { @overshoot = at - @to_scene(to) }
+}
+
+// Where in the window to show a subject who's now at `from`, with this share of the way left to go.
+// Easing alone would fall behind a quick one, so she's also kept on a leash, which shortens until
+// it holds her well inside the clearing.
+fn Camera.draw_in(edit self, from: Vec2, panels: [Area], share_left: F32) -> Vec2 {
+  clear = Clearing.among(panels, @window, min(@window.x, @window.y) * subject_room)
+  gap = from - clear.center
+  leash = max((@leash else gap.length()) * share_left, clear.radius / 2)
+  @leash = leash
+  clear.center + gap.normalize_or_zero() * min(gap.length() * share_left, leash)
 }
 
 // `kept_full` is the size of the part in the middle of the window that has to stay within `whole`.
 fn Camera.apply(edit self, motion: Motion, kept_full: Vec2) {
-  corner = (@window - kept_full) / 2
+  (corner, old_scale) = ((@window - kept_full) / 2, @zoom.scale)
   @zoom.follow(
     Motion { ..motion, x: motion.x - F64(corner.x), y: motion.y - F64(corner.y) },
     Extent(kept_full.x, @window.x),
     Extent(kept_full.y, @window.y),
     most_zoom * @home_scale(),
   )
+
+  // Zooming out takes the overshoot back in step, so that none is left at the end.
+  if @zoom.scale < old_scale { @overshoot *= F32((@zoom.scale - 1.0) / (old_scale - 1.0)) }
 }
 
 pub fn Camera.to_window(self, at: Vec2) -> Vec2 { (at - @view().top_left) / @view().size * @window }

@@ -15,6 +15,11 @@ pub fn Area.has(self, at: Vec2) -> Bool {
   @top_left.x <= at.x <= @bottom_right.x and @top_left.y <= at.y <= @bottom_right.y
 }
 
+// It's 0 inside the area.
+pub fn Area.distance_to(self, at: Vec2) -> F32 {
+  (at - at.max(@top_left).min(@bottom_right)).length()
+}
+
 pub fn center_of(cell: CellId) -> Vec2 {
   half_cells = 2 * grid.column(cell) + grid.row(cell) % 2 - grid.columns
   vec2(F32(half_cells) / 2, F32(grid.row(cell)) * row_height)

@@ -8,7 +8,7 @@ import ./cut { Cut, sixth }
 import ./figure { Figure, Pose }
 import ./meadow { Meadow }
 import ./opening
-import ./places
+import ./places { Area }
 import ./rules/comb
 import ./rules/food { Flower }
 import ./rules/hive { jar_portions, worker_count }
@@ -65,7 +65,8 @@ pub fn World.pose(self, bee: Int) -> Pose {
 
 fn is_riding(pose: Pose, lifted: Cut) -> Bool { lifted.covers(pose.at) and not pose.is_flying() }
 
-pub fn World.advance(edit self, seconds: F64, pace: Pace) {
+// `panels` are the parts of the window that a followed bee has to be kept out of.
+pub fn World.advance(edit self, seconds: F64, pace: Pace, panels: [Area] = []) {
   @seconds += seconds
   @move_cut(F32(seconds))
   @between_ticks += seconds * pace.ticks_per_second
@@ -74,7 +75,7 @@ pub fn World.advance(edit self, seconds: F64, pace: Pace) {
     @between_ticks -= 1.0
   }
 
-  @camera.glide(@followed.map(bee => @pose(bee).at), seconds)
+  @camera.glide(@followed.map(bee => @pose(bee).at), panels, seconds)
 }
 
 fn World.tick(edit self) {
@@ -211,7 +212,7 @@ pub fn World.follow(edit self, bee: Int?) {
   claim identical(self, World { ..old self, camera: @camera, followed: bee })
 
   @followed = bee
-  @camera.aim = if bee is none { :all_the_way_out } else { :close_up }
+  @camera.aim_for(if bee is none { :all_the_way_out } else { :close_up })
 }
 
 // A bee who's about to show her caste's habit.

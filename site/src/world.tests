@@ -152,8 +152,66 @@ test "once the view has glided to a bee, she stays in sight wherever she goes, a
   )
   bee = if caste == :forager and bound is some(found) { found.id } else { shown.example_of(caste) }
   shown.follow(bee)
+
+  // One panel covers the lower half of the window, and its middle, and another runs down its side.
+  window = shown.camera.window
+  panels = [
+    Area { top_left: window * vec2(0, 0.45), bottom_right: window },
+    Area { top_left: Vec2.zero(), bottom_right: window * vec2(0.3, 1) },
+  ]
+
   for frame in 0..40 {
-    shown.advance(0.1, if frame < 25 { :slow } else { pace })
-    if frame >= 25 { expect is_in_window(shown, shown.pose(bee).at) }
+    shown.advance(0.1, if frame < 25 { :slow } else { pace }, panels: panels)
+    if frame < 25 { continue }
+    at = shown.camera.to_window(shown.pose(bee).at)
+    expect is_in_window(shown, shown.pose(bee).at)
+      and panels.all(panel => panel.distance_to(at) > 20)
   }
+}
+
+// It's following a forager who has flown far beyond the opening view.
+fn following_far_out() -> World {
+  var shown = World(vec2(1280, 800))
+  shown.upset(:frost)
+  shown.brush(vec2(115, 145), vec2(115, 145), :clover)
+  shown.advance(0.2, :fast)
+  bee = shown.colony.foragers.first_where(
+    bee => bee.errand is :outbound(to) and shown.meadow.plots[to] is not none
+  )?.id else panic("none has set out")
+  shown.follow(bee)
+  while shown.pose(bee).at.y < 135 { shown.advance(0.1, :normal) }
+  expect is_in_window(shown, shown.pose(bee).at)
+  shown
+}
+
+test "letting her go far out in the meadow glides back to the opening view, with no jump" {
+  var shown = following_far_out()
+  shown.follow(none)
+  for _ in 0..240 {
+    before = shown.camera.to_scene(vec2(640, 400))
+    shown.advance(1.0 / 60.0, :paused)
+    expect (shown.camera.to_scene(vec2(640, 400)) - before).length() < 10
+  }
+
+  expect shown.camera.view() == World(vec2(1280, 800)).camera.view()
+}
+
+test "a viewer can drag the view off a followed bee, or show all, and it doesn't snap back" {
+  var shown = following_far_out()
+  her = shown.pose(shown.followed else panic("she was let go")).at
+  shown.move_camera(Motion { x: 0.0, y: 0.0, dx: 2000.0, pointer_count: 1 })
+  shown.advance(1.0 / 60.0, :paused)
+  expect not is_in_window(shown, her)
+
+  zoom(edit shown, 0.0)
+  everything = shown.camera.view()
+  shown.advance(0.1, :paused)
+  expect shown.camera.view() == everything and is_in_window(shown, vec2(-40, -3))
+}
+
+test "a followed bee is still in sight just after a new comb, or a phone is turned" {
+  var shown = following_far_out()
+  if each(false, true) { shown.upset(:new_comb) } else { shown.resize(vec2(390, 800)) }
+  shown.advance(1.0 / 60.0, :paused)
+  expect shown.followed is some(bee) and is_in_window(shown, shown.pose(bee).at)
 }

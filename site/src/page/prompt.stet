@@ -11,8 +11,8 @@ pub view Prompt() {
   if session.had_no_room {
     <p class="panel in-vain" role="status">"The comb has no room for a whole jar."</p>
   }
-  <div class="panel prompt">
-    if session.is_holding_piece {
+  if session.is_holding_piece {
+    <div class="panel prompt">
       <p>"Drag the piece to turn it."</p>
       <button
         class="small primary"
@@ -22,12 +22,23 @@ pub view Prompt() {
         "Turn it around"
       </button>
       <button class="small" on.click={session.put_back(0)}>"Put it back"</button>
-    } else if session.bee_caption is some(caption) {
+    </div>
+  }
+  if session.bee_caption is some(caption) {
+    <div class="panel prompt">
       <p class="changing">{caption}</p>
       <button class="small" on.click={session.follow_bee(none)}>
         if session.has_starved { "Look away" } else { "Let her go" }
       </button>
-    } else if session.tool == :knife {
+    </div>
+  } else if not session.is_holding_piece {
+    <ToolPrompt/>
+  }
+}
+
+view ToolPrompt() {
+  <div class="panel prompt">
+    if session.tool == :knife {
       <p>
         "Click or drag on the comb to cut across the rings."
         if not session.has_starved { " On Fast, you can watch them mend." }

@@ -5,7 +5,7 @@ import extra/gestures { Motion }
 import ../captions
 import ../hand { Device, Hand }
 import ../picture/scene
-import ../places
+import ../places { Area }
 import ../report { Report }
 import ../rules/grid
 import ../rules/piece { Piece }
@@ -64,6 +64,17 @@ fn window_size() -> Vec2 {
   vec2(F32(max(width, 1)), F32(max(height, 1)))
 }
 
+// The notebook's dialog is left out, since it's opened to be read in place of the scene.
+fn measure_panels() -> List<Area> {
+  document.query_selector_all(".panel:not(dialog), .zoom button")
+    .map(panel => panel.get_bounding_client_rect())
+    .filter(box => box.width > 0.0)
+    .map(box => Area {
+      top_left: vec2(F32(box.left), F32(box.top)),
+      bottom_right: vec2(F32(box.right), F32(box.bottom)),
+    })
+}
+
 pub fn show_frame(canvas: HTMLCanvasElement, seconds: F64) {
   if window_size() != @shown.camera.window {
     // The pointer is now over some other place, so a stroke mustn't go on from there.
@@ -71,7 +82,8 @@ pub fn show_frame(canvas: HTMLCanvasElement, seconds: F64) {
     @shown.resize(window_size())
   }
 
-  @shown.advance(seconds, @pace)
+  panels = if @shown.followed is none { List<Area>() } else { measure_panels() }
+  @shown.advance(seconds, @pace, panels: panels)
   @can_zoom_in = @shown.camera.can_zoom_in()
   @can_zoom_out = @shown.camera.can_zoom_out(@shown.meadow)
   @is_holding_piece = @shown.cut?.is_held == true
