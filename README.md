@@ -57,6 +57,16 @@ Seasons is off when the page opens, and then it's always summer. Turning it on m
 - **A glut of nectar may starve the colony of pollen,** and the notebook warns of it. A forager only looks at a few flowers, so 224 poppies keep the pollen ring among 600 clovers, but not among 1,200.
 - **Bees may know the hive's warmth and its needs.** That's still "without a plan", since none knows where food belongs. So the largest pieces may mend as slowly as they do.
 - **Nothing is saved.** A reload starts again, and Jumble, Frost and New comb don't ask first.
+- **Giving jars back doesn't undo a harvest,** since the honey then lies elsewhere. The bees may still starve.
+- **A pinch whose first finger slides early begins as a stroke.**
+- **While a piece is out, a click or drag anywhere in the scene turns it.**
+- **Following a bee chooses Slow,** and letting her go chooses Normal, unless you've paused.
+- **The habits' panel keeps its words after the bees starve,** and the page doesn't name the plants that are out of bloom.
+
+## Known limits
+
+- **In a small window, the calendar and the jars cover part of the comb,** with Give a jar back, as at 320 by 454, 412 by 400 or 500 by 500. On a touch screen of 568 by 260, they also touch the top of the toolbar.
+- **In a light high-contrast theme,** the labels of the chosen tool and pace can't be read.
 
 ## Why rings form
 
