@@ -17,7 +17,7 @@ One huge honeycomb hangs over a meadow. The queen lays near the young, foragers 
 - **Zoom** by wheel, pinch or buttons. Drag the comb or the sky to look around, or with the knife or Harvest in hand, the meadow or the sky. That works at any zoom, and brings flowers out from under the panels.
 - **Show all** takes in the whole comb and every plant. So does a change in the window's size, unless you've zoomed in, when the view stays on the same spot. Brushing never changes the zoom, so what you sow past the window's edge comes into view once you pan or zoom out.
 - **By keyboard,** Tab to the scene. The arrows move a pointer, faster with Shift, and move the view at its edge. Space clicks, or drags while it's held, and +, - and 0 zoom.
-- **A stroke** follows only the finger, pen, mouse or keys that began it, and ends when you let go. The others are ignored until then, except that two fingers, or a finger and a pressed mouse, make a pinch. One that's begun with Space also ends when the scene loses the focus, or you leave the tab.
+- **A stroke** follows only the finger, pen, mouse or keys that began it, and ends when you let go. The others are ignored until then, except that any two fingers, pens or mice that are pressed together make a pinch. One that's begun with Space also ends when the scene loses the focus, or you leave the tab.
 
 To run it:
 
@@ -95,7 +95,7 @@ New comb throws the old comb away, with its young and its food, and starts a new
 - **Unloading.** A forager who's unloading puts all that fits in the cell that she's standing on.
 - **Rearranging.** A turn or a jumble only rearranges the cells, and leaves the bees' loads and the totals as they were. A piece lies wholly on the comb. Each sixth of a turn rotates its cells by 60 degrees, with the bees who stand on them, and changes no cell outside it.
 - **The notebook's score.** It has a percentage just when all three rings are there, and otherwise names exactly those that are missing. It calls the rings sorted only at 90% or more, and broken only below that, and never broken while they're forming. Its remark is about starving, winter or a light comb just when those apply, in that order. It says that the flowers are too far only when its rule finds them so, and then never remarks on the rings. That rule, working out the percentage, putting the other warnings first, and remembering that the rings were forming, are only tested.
-- **Strokes.** Moving or lifting a pointer changes nothing in the world unless it's the one that's pressing. The arrow keys change no plant or cell unless they're pressing. No other device's move, press or lift changes a stroke, and its own lift ends it. Telling which device an event came from, and ending a stroke when the focus goes, are only tested.
+- **Strokes.** Moving or lifting a pointer, or pressing an arrow key, changes no plant or cell unless that same device is pressing. Apart from a pinch, no other device's move, press or lift changes a stroke, and its own lift ends it. That a stroke acts along its own path, telling which device an event came from, and ending a stroke when the focus goes, are only tested.
 - **The view.** Resizing, zooming, panning and choosing a bee to follow change no plant and no cell. Sowing and mowing change only the meadow, so never the zoom. Telling a pinch or a pan from a stroke is only tested, and a pinch begins as a stroke if one finger slides 10 pixels before the other lands.
 
 The proofs are about one tick or one turn at a time. They don't say that a bee ever sets out or arrives, that the queen ever chooses a cell, how fast a forager flies, or that the code never panics.
@@ -107,7 +107,7 @@ These are **only tested**:
 - Rings form on a bare comb, and mend after a turn or a jumble. The colony recovers from a famine, and from a comb that's choked with honey. These are tendencies, and are tried with one to three seeds, in a wild meadow.
 - The times to mend, which are tried on four sides of the nursery: for a radius of 14 at every angle, and for 18, 22, 25 and 28 at a half turn. Mended means that the notebook then shows at least 90% sorted for 100 days running. Some stray pollen can stay in the honey for longer. After the largest turns, the rings look whole at first, and get worse before they mend.
 - Sowing what the notebook asks for is enough to keep the rings for 500 days, which is tried with one seed, from six meadows beside the comb and nine whose patches are near, far or in between. No wild meadow is too far away in any season, which is tried in random windows.
-- With one seed, a colony that's left alone survives three winters in seven other windows than the one below. In 33 shapes, up to three times as wide as tall or as tall as wide, it ends its first winter with at least 300 cells of honey.
+- A colony that's left alone survives three winters in any window up to three times as wide as tall, or as tall as wide. That's tried in eight windows, with one seed. In 33 shapes across that range, it ends its first winter with at least 300 cells of honey.
 - In the wild meadow of a 1280 by 800 window, with one seed: a colony that's left alone survives three winters, and one that's harvested on summer's first day survives the next. A full harvest on autumn's first day starves them, unless clover is sown, or it's all given back on day 200. Ten jars back aren't enough. With no jar given back, a year ends with the same ledger as it did before there was a button.
 - The two remarks suggest a jar only while there's a full one, and the prompts change once the bees have starved.
 - Foragers act just as they would if the plants that are out of bloom weren't there. The notebook counts the plants in bloom, suggests only those flowers, and gives the last full day's honey.
@@ -126,7 +126,7 @@ It has only been run on Chromium's software GPU, so its frame rate on a real one
 
 ## The code
 
-In site/src, rules/ has the grid, the cells, the hive and the seasons. bees/ has a file for each habit, and colony.stet there keeps the calendar and the winter rule. world.stet joins them to the meadow, the camera and the knife's cut, and hand.stet is the pointer. picture/ has the shaders, and page/ has the controls. The page opens on opening.txt, which is a sketch of a comb that these bees sorted.
+In site/src, rules/ has the grid, the cells, the hive and the seasons. bees/ has a file for each habit, and colony.stet there keeps the calendar and the winter rule. world.stet joins them to the meadow, the camera and the knife's cut, hand.stet is the pointer, and clearing.stet finds room among the panels for a followed bee. picture/ has the shaders, and page/ has the controls. The page opens on opening.txt, which is a sketch of a comb that these bees sorted.
 
 The claims in rules/ say what each change to a hive does, and those in bees/ and world.stet say when a bee or the viewer makes it. Those in app.stet list who may call each of a hive's methods, so a new method needs a line there. They also say that:
 
