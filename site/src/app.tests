@@ -45,9 +45,15 @@ fn color(tab: BrowserTab, at: Vec2) -> TestColor {
   tab.color_at(css("canvas"), x, y)
 }
 
-// Looks at twelve of these spots. A few may have a bee in front of them.
-fn mostly(tab: BrowserTab, spots: [Vec2], looks_right: fn(TestColor) -> Bool) -> Bool {
-  List.filled_by(12, k => spots[k * spots.size / 12]).count(at => looks_right(color(tab, at))) >= 8
+// Looks at some of these spots, and wants two in three. A few may have a bee in front of them.
+fn mostly(
+  tab: BrowserTab,
+  spots: [Vec2],
+  looks_right: fn(TestColor) -> Bool,
+  looks: Int = 12,
+) -> Bool {
+  chosen = List.filled_by(looks, k => spots[k * spots.size / looks])
+  chosen.count(at => looks_right(color(tab, at))) * 3 >= looks * 2
 }
 
 // The centers of the wanted cells, leaving out those that a bee is standing over.
@@ -114,7 +120,10 @@ test "the comb hangs from a leafy bough, over a meadow that has each kind of flo
   (bark, sky) = (color(tab, vec2(0, -2)), color(tab, vec2(55, 15)))
   expect is_bark(bark) and sky.b > sky.r
   expect mostly(tab, List.filled_by(12, k => vec2(F32(k) * 9 - 50, -7)), is_green)
-  expect mostly(tab, petals(field, :sunflower), is_gold)
+
+  // One in five is in the comb's shadow or behind another flower, so twelve looks are too few.
+  sunflowers = petals(field, :sunflower)
+  expect mostly(tab, sunflowers, is_gold, looks: sunflowers.size)
   expect mostly(tab, petals(field, :clover), is_white)
   expect mostly(tab, petals(field, :poppy), is_red)
   expect mostly(tab, petals(field, :cornflower), is_violet)
