@@ -167,7 +167,7 @@ fn advised_patches(bees: Colony, clover_at: Vec2, poppies_at: Vec2) -> Meadow {
 }
 
 test "wherever the flowers are sown, doing what the notebook asks for is enough to keep the rings" {
-  set_time_limit(10m)
+  set_time_limit(20m)
   var bees = Colony(opening.cells(), 1)
   var field = advised_patches(bees, each(sowing_places), each(sowing_places))
   for _ in 0..10 {

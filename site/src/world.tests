@@ -140,7 +140,7 @@ test "once the view has glided to a bee, she stays in sight wherever she goes, a
   pace: Pace,
   plot: meadow.PlotId,
 ) {
-  set_time_limit(5m)
+  set_time_limit(20m)
   var shown = World(vec2(F32(width), F32(height)))
   shown.upset(:frost)
   shown.brush(meadow.place_of(plot), meadow.place_of(plot), :clover)

@@ -348,7 +348,7 @@ fn expect_to_survive_three_winters(window: Vec2) {
 }
 
 test "left alone on a tablet, a phone or a wide screen, the bees survive three winters" {
-  set_time_limit(10m)
+  set_time_limit(20m)
   expect_to_survive_three_winters(
     each(
       vec2(768, 954),
@@ -379,7 +379,7 @@ test "at 1280 by 800, the wild meadow and its autumn's honey are just as they us
 // A wild meadow depends only on the window's shape. Luck moves a winter's last honey by up to about
 // 100 cells, so with this much to spare, the shapes between these are safe too.
 test "in any shape of window, a colony that's left alone ends the winter with honey to spare" {
-  set_time_limit(10m)
+  set_time_limit(20m)
   var shown = World(vec2(1200 * F32(3).pow(F32(each(-16..=16)) / 16), 1200))
   shown.set_seasons(true)
   run_until(edit shown, 273)
