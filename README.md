@@ -107,7 +107,7 @@ These are **only tested**:
 - Rings form on a bare comb, and mend after a turn or a jumble. The colony recovers from a famine, and from a comb that's choked with honey. These are tendencies, and are tried with one to three seeds, in a wild meadow.
 - The times to mend, which are tried on four sides of the nursery: for a radius of 14 at every angle, and for 18, 22, 25 and 28 at a half turn. Mended means that the notebook then shows at least 90% sorted for 100 days running. Some stray pollen can stay in the honey for longer. After the largest turns, the rings look whole at first, and get worse before they mend.
 - Sowing what the notebook asks for is enough to keep the rings for 500 days, which is tried with one seed, from six meadows beside the comb and nine whose patches are near, far or in between. No wild meadow is too far away in any season, which is tried in random windows.
-- A colony that's left alone survives three winters in any window up to three times as wide as tall, or as tall as wide. That's tried in eight windows, with one seed. In 33 shapes across that range, it ends its first winter with at least 300 cells of honey.
+- A colony that's left alone survives three winters in any window up to three times as wide as tall, or as tall as wide. That's tried in eight windows, with one seed. In 33 shapes across that range, it ends its first winter with at least 300 cells of honey. A single run outside the tests tried 1,406 different wild meadows in that range, and none fell below 322 cells in three winters.
 - In the wild meadow of a 1280 by 800 window, with one seed: a colony that's left alone survives three winters, and one that's harvested on summer's first day survives the next. A full harvest on autumn's first day starves them, unless clover is sown, or it's all given back on day 200. Ten jars back aren't enough. With no jar given back, a year ends with the same ledger as it did before there was a button.
 - The two remarks suggest a jar only while there's a full one, and the prompts change once the bees have starved.
 - Foragers act just as they would if the plants that are out of bloom weren't there. The notebook counts the plants in bloom, suggests only those flowers, and gives the last full day's honey.
