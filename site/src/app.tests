@@ -1,6 +1,7 @@
 import shading { Vec2, vec2 }
 import test_tabs { BoundingBox, BrowserTab, TestColor, css, open_blank_tab, open_tab, role, wait }
 import ./camera { Camera }
+import ./fixtures { new_world, poses }
 import ./hand { Hand }
 import ./meadow { Meadow }
 import ./opening
@@ -58,7 +59,7 @@ fn mostly(
 
 // The centers of the wanted cells, leaving out those that a bee is standing over.
 fn spots_with(start: World, is_wanted: fn(Cell) -> Bool) -> List<Vec2> {
-  bees = List.filled_by(world.queen_id + 1, bee => start.pose(bee).at)
+  bees = poses(start).map(pose => pose.at)
   var spots = List<Vec2>()
   for id, content in start.colony.hive.cells {
     if is_wanted(content) and bees.all(at => (at - center_of(id)).length() > 1.5) {
@@ -85,7 +86,7 @@ fn is_dark(c: TestColor) -> Bool { c.r < 100 and c.g < 70 and c.b < 60 }
 
 test "each cell shows what it holds" {
   set_time_limit(20m)
-  (tab, start) = (open_world(), first_world())
+  (tab, start) = (open_world(), new_world())
   redraw(tab)
   expect mostly(tab, spots_with(start, c => c.portions(:honey) > 0), is_gold)
   expect mostly(tab, spots_with(start, c => is_from(c, :poppy)), is_red)
@@ -102,9 +103,6 @@ test "each cell shows what it holds" {
   )
 }
 
-// The world as the page begins it.
-fn first_world() -> World { World(vec2(1400, 940)) }
-
 // A spot on a petal of each of the nearer flowers of one kind.
 fn petals(field: Meadow, flower: Flower) -> List<Vec2> {
   plots = field.planted.filter(plot => field.plots[plot]?.flower == flower)
@@ -115,7 +113,7 @@ fn petals(field: Meadow, flower: Flower) -> List<Vec2> {
 
 test "the comb hangs from a leafy bough, over a meadow that has each kind of flower" {
   set_time_limit(20m)
-  (tab, field) = (open_world(), first_world().meadow)
+  (tab, field) = (open_world(), new_world().meadow)
   redraw(tab)
   (bark, sky) = (color(tab, vec2(0, -2)), color(tab, vec2(55, 15)))
   expect is_bark(bark) and sky.b > sky.r
@@ -131,7 +129,7 @@ test "the comb hangs from a leafy bough, over a meadow that has each kind of flo
 
 test "nurses, flying foragers and the marked queen are drawn where they are" {
   set_time_limit(20m)
-  (tab, start) = (open_world(), first_world())
+  (tab, start) = (open_world(), new_world())
   redraw(tab)
   fliers = start.colony.foragers.filter(bee => bee.flying_at is not none)
   expect mostly(tab, start.colony.nurses.map(bee => back_of(start, bee.id, 0.22)), is_dark)
@@ -177,7 +175,7 @@ test "the brush sows the chosen flower, the shears mow, and a ring shows their r
   var sown = Meadow.bare()
   sown.paint(vec2(-40, 62), 6, :cornflower)
   expect mostly(tab, petals(sown, :cornflower), is_violet)
-  heads = first_world().meadow.planted.map(meadow.place_of)
+  heads = new_world().meadow.planted.map(meadow.place_of)
   expect mostly(tab, heads.filter(at => 25 < at.x < 60 and 63 < at.y < 73), is_green)
   expect is_white(color(tab, vec2(66.5, 68)))
 }
@@ -206,7 +204,7 @@ test "every flower that can grow along the comb's edge can be seen" {
 
 test "zooming in and dragging the comb shows the larvae up close" {
   set_time_limit(20m)
-  (tab, start) = (open_world(), first_world())
+  (tab, start) = (open_world(), new_world())
   tab.click("Zoom in")
   tab.click("Zoom in")
   drag(tab, [vec2(0, 30), vec2(0, 60)])
@@ -240,7 +238,7 @@ test "a piece turns while it's dragged, and stays turned once it's back in the c
 
   // After a quarter turn, which is between sixths, the lifted piece's pollen has moved with it.
   poppies =
-    spots_with(first_world(), c => is_from(c, :poppy)).filter(at => (at - center).length() < 13)
+    spots_with(new_world(), c => is_from(c, :poppy)).filter(at => (at - center).length() < 13)
   expect mostly(
     tab,
     poppies.map(at => center + (at - center).perpendicular() - vec2(0.5, 0.9)),
@@ -262,7 +260,7 @@ fn ledger(tab: BrowserTab) -> List<Int> {
 
 test "the notebook counts the cells, and its ledger balances before and after a turn" {
   set_time_limit(20m)
-  (tab, home) = (open_world(), first_world().colony.hive)
+  (tab, home) = (open_world(), new_world().colony.hive)
   young = home.cells.count(c => c is :young(_))
   (pollen, honey) =
     (home.cells.count(c => c.portions(:pollen) > 0), home.cells.count(c => c.portions(:honey) > 0))
@@ -297,7 +295,7 @@ test "the notebook counts the cells, and its ledger balances before and after a 
 
 test "a followed nurse is shown with what she senses, and the cell that she has chosen" {
   set_time_limit(20m)
-  (tab, start) = (open_world(), first_world())
+  (tab, start) = (open_world(), new_world())
   nurse = start.colony.nurses[start.example_of(:nurse)]
   tab.click("Follow a nurse")
   wait(4s)
@@ -317,7 +315,7 @@ test "a followed nurse is shown with what she senses, and the cell that she has 
 
 test "pointing at a cell describes it, and clicking on the queen follows her" {
   set_time_limit(20m)
-  (tab, start) = (open_world(), first_world())
+  (tab, start) = (open_world(), new_world())
   point(tab, spots_with(start, c => is_from(c, :cornflower))[0])
   wait(250ms)
   expect tab.has_text(css(".prompt"), "A cell of cornflower pollen")
@@ -899,7 +897,7 @@ test "the page says when the colony starved and how many jars were taken, until 
   var twin = World(vec2(1280, 800))
   twin.set_seasons(true)
   twin.advance(36.0, :fast)
-  for y in 0..70 by 10 { twin.harvest(vec2(-40, F32(y)), vec2(40, F32(y))) }
+  fixtures.harvest_everything(edit twin)
   twin.advance(72.0, :fast)
   (day, taken) = (twin.colony.day(), twin.colony.hive.jarred / 200)
   obituary = "The bees starved on day {day}. You took {taken} jars."
@@ -944,7 +942,7 @@ fn is_pink(c: TestColor) -> Bool { c.r > 190 and c.r > c.b > c.g }
 
 test "each season has its own scenery, where only the plants in bloom have flowers" {
   set_time_limit(20m)
-  (tab, field) = (open_world(), first_world().meadow)
+  (tab, field) = (open_world(), new_world().meadow)
   tab.click("Seasons")
   run_days_and_redraw(tab, 92)
   expect mostly(tab, open_ground(), is_straw) and mostly(tab, canopy(), is_russet)
@@ -1016,7 +1014,7 @@ test "a press gives one jar back during a pause, and the jars and the notebook s
 test "the honey that's given back is drawn, and described as sunflower honey" {
   set_time_limit(20m)
   tab = open_world()
-  var twin = first_world()
+  var twin = new_world()
   tab.click("Harvest")
   drag(tab, [vec2(-30, 10), vec2(-30, 30)])
   twin.harvest(vec2(-30, 10), vec2(-30, 30))

@@ -1,6 +1,6 @@
 import random
-import shading { vec2 }
 import ./bees/walker { Walker }
+import ./fixtures { new_world }
 import ./hand { Hand }
 import ./meadow { Meadow }
 import ./picture/marks
@@ -8,7 +8,6 @@ import ./places { center_of }
 import ./rules/comb
 import ./rules/grid
 import ./tools { Pace }
-import ./world { World }
 
 expect of_cell(:stored(Load { flower: :poppy, portions: 3 }))
   == "A cell of poppy pollen: 3 of 4 portions."
@@ -44,7 +43,7 @@ test "a followed nurse's caption and ring tell what she really does next" (
   ticks: u8,
   jumbles: Bool,
 ) {
-  var shown = World(vec2(1400, 940)), rng = random.new(1)
+  var shown = new_world(), rng = random.new(1)
   shown.advance(F64(ticks) / Pace.slow.ticks_per_second, :slow)
   if jumbles { shown.upset(:jumble) }
   before = copy shown.colony

@@ -1,4 +1,5 @@
 import shading { vec2 }
+import ./fixtures { is_in_window, new_world }
 import ./meadow { PlotId }
 import ./picture/insects
 import ./picture/marks
@@ -6,8 +7,6 @@ import ./rules/comb { Comb }
 import ./tools { Caste, Pace, Upset }
 
 const mouse = Device.pointer(1)
-
-fn new_world() -> World { World(vec2(1400, 940)) }
 
 // Presses at the first of these places in the scene, and lets go at the last.
 fn Hand.drag(edit self, edit shown: World, path: [Vec2]) {
@@ -301,10 +300,9 @@ test "nothing that the viewer does, in any order, panics or leaves a piece stuck
 
 // Whether every cell and every plant is in the window.
 fn is_all_in_window(shown: World) -> Bool {
-  window = places.Area { top_left: Vec2.zero(), bottom_right: shown.camera.window }
   cells = grid.around(grid.middle, 60).filter(comb.is_in_outline).map(places.center_of)
   plants = shown.meadow.planted.map(meadow.place_of)
-  (cells + plants).all(at => window.has(shown.camera.to_window(at)))
+  (cells + plants).all(at => is_in_window(shown, at))
 }
 
 test "Show all takes in everything, and so does a new window unless the viewer has zoomed in" (

@@ -1,7 +1,5 @@
-import shading { vec2 }
-import ./bees/colony { Colony, ticks_per_day }
-import ./meadow { Meadow }
-import ./places { Area }
+import ./bees/colony { Colony }
+import ./fixtures { run, wild_meadow }
 
 fn to_letter(content: Cell) -> u8 {
   match content {
@@ -22,8 +20,7 @@ fn sketch_of(contents: Comb) -> Text {
 
 fn grown_sketch(seed: Int) -> Text {
   var bees = Colony(comb.bare(), seed)
-  var field = Meadow.wild(Area { top_left: vec2(-72, 0), bottom_right: vec2(72, 82) })
-  for _ in 0..150 * ticks_per_day { bees.step(edit field) }
+  run(edit bees, 150, field: wild_meadow())
   sketch_of(bees.hive.cells)
 }
 

@@ -1,22 +1,11 @@
-import shading { vec2 }
 import ./bees/colony { Colony, ticks_per_day }
+import ./fixtures { run, wild_meadow }
 import ./hand
-import ./meadow { Meadow }
 import ./opening
-import ./places { Area }
 import ./rules/food { Load }
 import ./rules/grid { CellId, middle }
 import ./rules/piece { Piece, Radius, max_radius }
 import ./tools { Pace }
-
-fn summer() -> Meadow {
-  Meadow.wild(Area { top_left: vec2(-72, 0), bottom_right: vec2(72, 82) })
-}
-
-fn run(edit bees: Colony, days: Int) {
-  var field = summer()
-  for _ in 0..days * ticks_per_day { bees.step(edit field) }
-}
 
 // Whether there's a nursery, edged with pollen and surrounded by honey.
 fn is_sorted(bees: Colony) -> Bool {
@@ -29,14 +18,14 @@ fn is_sorted(bees: Colony) -> Bool {
 test "a bare comb sorts itself into rings, which mend after a piece is turned around" {
   set_time_limit(120s)
   var bees = Colony(comb.bare(), each(1, 2, 3))
-  run(edit bees, 20)
+  run(edit bees, 20, field: wild_meadow())
   expect not is_sorted(bees)
-  run(edit bees, 120)
+  run(edit bees, 120, field: wild_meadow())
   expect is_sorted(bees)
 
   for _ in 0..3 { bees.turn(Piece(middle + 16, 14)) }
   expect not is_sorted(bees)
-  run(edit bees, 70)
+  run(edit bees, 70, field: wild_meadow())
   expect is_sorted(bees)
 }
 
@@ -67,7 +56,7 @@ fn turned_combs(radius: Radius, sixths: Int, seed: Int = 1) -> List<Colony> {
 fn expect_to_mend(take colonies: List<Colony>, days: Int) {
   var looks = 0, clean_looks = 0
   for edit bees in colonies {
-    var field = summer()
+    var field = wild_meadow()
     for day in 1..days + 100 {
       for _ in 0..ticks_per_day { bees.step(edit field) }
       if day >= days { expect percent_sorted(bees.hive.cells) >= 90 }
@@ -102,7 +91,7 @@ test "a comb whose cells have all been shuffled sorts itself again" {
   bees.jumble()
   expect 35 < percent_sorted(bees.hive.cells) < 45
   for id, content in bees.hive.cells { expect (content is not :air) == comb.is_in_outline(id) }
-  run(edit bees, 150)
+  run(edit bees, 150, field: wild_meadow())
   expect is_sorted(bees)
 }
 

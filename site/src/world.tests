@@ -1,8 +1,6 @@
 import shading { vec2 }
-import ./places
+import ./fixtures { is_in_window, new_world }
 import ./rules/grid { middle }
-
-fn new_world() -> World { World(vec2(1400, 940)) }
 
 test "the pace sets how many ticks there are in a second" {
   (pace, ticks) = each((Pace.paused, 0), (Pace.slow, 4), (Pace.normal, 15), (Pace.fast, 150))
@@ -44,12 +42,6 @@ test "a new comb has no piece out of it" {
   shown.cut_out(Piece(middle, 14))
   shown.upset(:new_comb)
   expect shown.cut is none and shown.colony.hive.cells == comb.bare()
-}
-
-fn is_in_window(shown: World, at: Vec2) -> Bool {
-  places.Area { top_left: Vec2.zero(), bottom_right: shown.camera.window }.has(
-    shown.camera.to_window(at)
-  )
 }
 
 fn zoom(edit shown: World, scale: F64) { shown.move_camera(Motion { x: 300.0, y: 200.0, scale }) }

@@ -2,7 +2,7 @@
 import shading { Vec2, vec2 }
 import ./bees/colony { ticks_per_day }
 import ./captions
-import ./figure { Pose }
+import ./fixtures { harvest_everything, poses }
 import ./meadow { Meadow }
 import ./places
 import ./report { Ledger, Remark, Report }
@@ -95,11 +95,6 @@ test "sunflowers that are sown in winter don't bloom until Seasons is turned off
   )
 }
 
-fn harvest_everything(edit shown: World) {
-  for y in 0..70 by 10 { shown.harvest(vec2(-40, F32(y)), vec2(40, F32(y))) }
-  expect notes(shown).counts.honey == 0
-}
-
 test "left alone, the bees survive three winters with no young left, and sort the comb each year" {
   set_time_limit(5m)
   var shown = opened_with_seasons()
@@ -144,8 +139,6 @@ test "a harvest on the first day of autumn starves the colony, unless clover is 
   expect notes(shown).advice().starts_with("The colony has starved.") != sows_clover
   expect notes(shown).date?.season == (if sows_clover { Season.spring } else { :winter })
 }
-
-fn poses(shown: World) -> List<Pose> { List.filled_by(world.queen_id + 1, bee => shown.pose(bee)) }
 
 test "a starved colony lies still whatever is done to it, until there's a new comb" {
   set_time_limit(5m)

@@ -1,15 +1,8 @@
 import shading { vec2 }
-import ../places { Area }
+import ../fixtures { run, wild_meadow }
+import ../places
 import ../rules/food { Flower, Load, Tally }
 import ../rules/grid { middle }
-
-fn run(edit colony: Colony, days: Int, take field: Meadow = Meadow.bare()) {
-  for _ in 0..days * ticks_per_day { colony.step(edit field) }
-}
-
-fn summer() -> Meadow {
-  Meadow.wild(Area { top_left: vec2(-72, 0), bottom_right: vec2(72, 82) })
-}
 
 // A comb that has a patch of food from each of these flowers, just above its middle.
 fn stocked_with(flowers: [Flower]) -> Comb {
@@ -93,7 +86,7 @@ test "foragers bring home what's in bloom, and leave it all over the comb" {
 }
 
 test "a forager whose flower is mown comes home with nothing" {
-  var colony = Colony(comb.bare(), 1), field = summer()
+  var colony = Colony(comb.bare(), 1), field = wild_meadow()
   for _ in 0..3 { colony.step(edit field) }
   expect colony.foragers.any(bee => bee.errand is :outbound(_))
   gathered = colony.hive.brought_in
@@ -103,11 +96,11 @@ test "a forager whose flower is mown comes home with nothing" {
 
 test "without flowers the stores and the young dwindle away, and with them they come back" {
   var colony = Colony(comb.bare(), 1)
-  run(edit colony, 15, field: summer())
+  run(edit colony, 15, field: wild_meadow())
   plenty = colony.census
   run(edit colony, 60)
   expect colony.census.young == 0 and colony.census.honey < plenty.honey / 2
-  run(edit colony, 15, field: summer())
+  run(edit colony, 15, field: wild_meadow())
   expect colony.census.young > 400
 }
 
@@ -115,7 +108,7 @@ test "a comb that's choked with honey gets its nursery back" {
   var cells = comb.bare()
   for edit content in cells { _ = content.fill(Load { flower: :clover, portions: 4 }) }
   var colony = Colony(cells, 1)
-  run(edit colony, 60, field: summer())
+  run(edit colony, 60, field: wild_meadow())
   expect colony.census.young > 400
 }
 
@@ -143,12 +136,12 @@ test "foragers leave the poppies alone while there's plenty of pollen" {
   var colony = Colony(stocked_with([:poppy, :cornflower]), 1)
   colony.nurses.clear()
   before = colony.hive.brought_in
-  run(edit colony, 2, field: summer())
+  run(edit colony, 2, field: wild_meadow())
   expect colony.hive.brought_in.pollen == before.pollen and colony.hive.brought_in.honey > 0
 }
 
 test "each day's honey is counted by itself, without the pollen, the harvest or the first stores" {
-  var colony = Colony(stocked_with([:clover, :poppy]), 1), field = summer()
+  var colony = Colony(stocked_with([:clover, :poppy]), 1), field = wild_meadow()
   for _ in 0..4 {
     before = copy colony
     for _ in 1..ticks_per_day { colony.step(edit field) }
@@ -181,7 +174,7 @@ test "bees in a season's meadow do just what they would if only its blooming pla
 
   // It has enough honey for three days of winter.
   var seasonal = Colony(stocked_with([:clover, :sunflower, :clover, :sunflower]), 1)
-  var thinned = summer()
+  var thinned = wild_meadow()
   skip_to(edit seasonal, day)
   var plain = Colony { ..seasonal, seasons_since: none }
   for plot in copy thinned.planted {
@@ -190,7 +183,7 @@ test "bees in a season's meadow do just what they would if only its blooming pla
     }
   }
 
-  run(edit seasonal, 3, field: summer())
+  run(edit seasonal, 3, field: wild_meadow())
   run(edit plain, 3, field: thinned)
   expect seasonal.hive == plain.hive and seasonal.foragers == plain.foragers
 }

@@ -1,15 +1,9 @@
+import ../fixtures { hive_with }
 import ../rules/food { Load }
 import ../rules/grid { Heading, middle }
 
 const honey = Load { flower: :clover, portions: 3 }
 const pollen = Load { flower: :poppy, portions: 2 }
-
-// Each pair is a number of cells to the right of the middle, and what to put there.
-fn hive_with(contents: [(Int, Cell)]) -> Hive {
-  var cells = comb.bare()
-  for (offset, content) in contents { cells[middle + offset] = content }
-  Hive(cells)
-}
 
 fn nurse_in_the_middle(heading: Heading, errand: Errand) -> Nurse {
   Nurse { id: 7, body: Walker { at: middle, heading }, errand, moves_left: 99 }

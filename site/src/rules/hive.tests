@@ -1,15 +1,9 @@
+import ../fixtures { hive_with }
 import ./grid { middle }
 import ./young { Young }
 
 const honey = Load { flower: :sunflower, portions: 3 }
 const pollen = Load { flower: :poppy, portions: 2 }
-
-// Each pair is a number of cells to the right of the middle, and what to put there.
-fn hive_with(contents: [(Int, Cell)]) -> Hive {
-  var cells = comb.bare()
-  for (offset, content) in contents { cells[middle + offset] = content }
-  Hive(cells)
-}
 
 test "a nurse passes over the wrong food, and chooses the nearest of the right one" {
   var hive = hive_with([(1, :stored(pollen)), (-4, :stored(honey)), (3, :stored(honey))])
