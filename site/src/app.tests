@@ -1,10 +1,14 @@
 import shading { Vec2, vec2 }
-import test_tabs { BoundingBox, BrowserTab, TestColor, css, open_blank_tab, open_tab, role, wait }
+import test_tabs { BoundingBox, BrowserTab, TestColor, css, open_tab, role, wait }
 import ./camera { Camera }
 import ./fixtures { new_world, poses }
 import ./hand { Hand }
 import ./meadow { Meadow }
 import ./opening
+import ./page_tests/helpers/reading {
+  date, empty_jars, jars, ledger, no_plants, percent, plant_counts, remark, score, wild_counts,
+}
+import ./page_tests/helpers/tabs { open_window, open_world, redraw, run_days, visit_another_tab }
 import ./picture/marks
 import ./places { center_of }
 import ./rings
@@ -17,29 +21,7 @@ import ./rules/piece { Piece }
 
 with test_tabs
 
-// Opens the page and pauses it before the first tick. In this window, a cell is ten pixels wide.
-fn open_world() -> BrowserTab { open_window(1400, 940) }
-
-fn open_window(width: Int, height: Int, by_touch: Bool = false) -> BrowserTab {
-  tab = open_blank_tab()
-  if by_touch { tab.add_touch_screen() }
-  tab.add_gpu()
-  tab.resize(width, height)
-  tab.set_gpu_drawing(false)
-  tab.visit("/")
-  tab.click("Pause")
-  wait(20ms)
-  tab
-}
-
 fn on_screen(at: Vec2) -> (F64, F64) { (700.0 + F64(at.x) * 10.0, 90.0 + F64(at.y) * 10.0) }
-
-// Drawing in software is slow, so it's only turned on when a test wants to look.
-fn redraw(tab: BrowserTab) {
-  tab.set_gpu_drawing(true)
-  wait(17ms)
-  tab.set_gpu_drawing(false)
-}
 
 fn color(tab: BrowserTab, at: Vec2) -> TestColor {
   (x, y) = on_screen(at)
@@ -103,12 +85,15 @@ test "each cell shows what it holds" {
   )
 }
 
+// The middle of the head of each of the nearer plants of one kind.
+fn heads(field: Meadow, flower: Flower) -> List<Vec2> {
+  plots = field.planted.filter(plot => field.plots[plot]?.flower == flower)
+  plots[plots.size / 2..].map(meadow.place_of)
+}
+
 // A spot on a petal of each of the nearer flowers of one kind.
 fn petals(field: Meadow, flower: Flower) -> List<Vec2> {
-  plots = field.planted.filter(plot => field.plots[plot]?.flower == flower)
-  plots[plots.size / 2..].map(
-    plot => meadow.place_of(plot) - vec2(0, if flower == :sunflower { 0.85 } else { 0.45 })
-  )
+  heads(field, flower).map(at => at - vec2(0, if flower == :sunflower { 0.85 } else { 0.45 }))
 }
 
 test "the comb hangs from a leafy bough, over a meadow that has each kind of flower" {
@@ -132,22 +117,22 @@ test "nurses, flying foragers and the marked queen are drawn where they are" {
   (tab, start) = (open_world(), new_world())
   redraw(tab)
   fliers = start.colony.foragers.filter(bee => bee.flying_at is not none)
-  expect mostly(tab, start.colony.nurses.map(bee => back_of(start, bee.id, 0.22)), is_dark)
-  expect mostly(tab, fliers.map(bee => back_of(start, bee.id, 0.22)), is_dark)
-  expect is_turquoise(color(tab, back_of(start, world.queen_id, 0.38)))
+  expect mostly(tab, start.colony.nurses.map(bee => ahead_of(start, bee.id, 0.22)), is_dark)
+  expect mostly(tab, fliers.map(bee => ahead_of(start, bee.id, 0.22)), is_dark)
+  expect is_turquoise(color(tab, ahead_of(start, world.queen_id, 0.38)))
 
   laden = start.colony.foragers.filter(
     bee => bee.flying_at is none and start.colony.hive.loads[bee.id]?.flower == :cornflower
   )
   baskets = laden.map(
-    bee => back_of(start, bee.id, -0.18) + start.pose(bee.id).facing.perpendicular() * 0.45
+    bee => ahead_of(start, bee.id, -0.18) + start.pose(bee.id).facing.perpendicular() * 0.45
   )
   expect mostly(tab, baskets, is_violet)
 }
 
-// The spot that's this far ahead of a bee's waist.
-fn back_of(start: World, bee: Int, ahead: F32) -> Vec2 {
-  start.pose(bee).at + start.pose(bee).facing * ahead
+// The place that's this many cells ahead of a bee's waist.
+fn ahead_of(start: World, bee: Int, cells: F32) -> Vec2 {
+  start.pose(bee).at + start.pose(bee).facing * cells
 }
 
 fn point(tab: BrowserTab, at: Vec2) {
@@ -175,8 +160,8 @@ test "the brush sows the chosen flower, the shears mow, and a ring shows their r
   var sown = Meadow.bare()
   sown.paint(vec2(-40, 62), 6, :cornflower)
   expect mostly(tab, petals(sown, :cornflower), is_violet)
-  heads = new_world().meadow.planted.map(meadow.place_of)
-  expect mostly(tab, heads.filter(at => 25 < at.x < 60 and 63 < at.y < 73), is_green)
+  mown = new_world().meadow.heads().filter(at => 25 < at.x < 60 and 63 < at.y < 73)
+  expect mostly(tab, mown, is_green)
   expect is_white(color(tab, vec2(66.5, 68)))
 }
 
@@ -218,11 +203,11 @@ test "zooming in and dragging the comb shows the larvae up close" {
     is_white,
   )
   expect is_turquoise(
-    color(tab, (back_of(start, world.queen_id, 0.38) - vec2(0, 38)) * 4 + vec2(0, 68))
+    color(tab, (ahead_of(start, world.queen_id, 0.38) - vec2(0, 38)) * 4 + vec2(0, 68))
   )
 }
 
-// A dozen cells in the middle row and those near it, about this far to the right of the middle.
+// The 19 cells within two steps of the one that's this far to the right of the middle.
 fn patch(right: Int) -> List<Vec2> { grid.around(grid.middle + right, 2).map(center_of) }
 
 test "a piece turns while it's dragged, and stays turned once it's back in the comb" {
@@ -252,10 +237,6 @@ test "a piece turns while it's dragged, and stays turned once it's back in the c
   redraw(tab)
   expect mostly(tab, patch(5), is_gold) and not mostly(tab, patch(27), is_gold)
   expect not tab.is_visible("Drag the piece to turn it.")
-}
-
-fn ledger(tab: BrowserTab) -> List<Int> {
-  tab.texts(css(".ledger dd")).filter_map(text => text.replace(",", "").to_int())
 }
 
 test "the notebook counts the cells, and its ledger balances before and after a turn" {
@@ -288,7 +269,7 @@ test "the notebook counts the cells, and its ledger balances before and after a 
 
   expect ledger(tab) == before and tab.has_text(css(".remark"), "The rings are broken")
 
-  run_on_fast(tab)
+  run_days(tab, 2)
   later = ledger(tab)
   expect tab.has_text(css("h2"), "Day 5") and later[4] == later[..4].sum() and later[4] > before[4]
 }
@@ -340,19 +321,6 @@ test "the notebook tells of a jumble, a frost and a new comb" {
   expect ledger(tab) == [0, 0, 0, 0, 0] and tab.is_visible("Missing rings: young, pollen, honey")
 }
 
-// What the notebook says of the meadow. On a phone it has to be opened first.
-fn plant_counts(tab: BrowserTab) -> List<Text> {
-  wait(250ms)
-  if not tab.is_visible("Notebook") { return tab.texts(css(".plants li")) }
-  tab.click("Notebook")
-  counts = tab.texts(css("dialog .plants li"))
-  tab.click("Close")
-  counts
-}
-
-const wild_counts: List<Text> = ["336 nectar plants", "224 pollen plants"]
-const no_plants: List<Text> = ["0 nectar plants", "0 pollen plants"]
-
 test "the notebook counts the nectar plants and the pollen plants" {
   set_time_limit(20m)
   tab = open_window(each(390, 1280), 800)
@@ -379,20 +347,6 @@ fn mow_what_shows(tab: BrowserTab) {
   )
 }
 
-// Ten frames a second are the fewest at which the bees keep their pace.
-fn run_days(tab: BrowserTab, days: Int) {
-  tab.set_frame_rate(10)
-  tab.click("Fast")
-  wait(400ms * days)
-  tab.click("Pause")
-  wait(250ms)
-}
-
-// What's beside the day: a percentage, or the rings that are missing.
-fn score(tab: BrowserTab) -> Text { tab.texts(css("h2 small")).join(" ") }
-
-fn remark(tab: BrowserTab) -> Text { tab.texts(css(".remark")).join(" ") }
-
 test "after a frost, the notebook names each ring as it goes missing, and gives no percentage" {
   set_time_limit(20m)
   tab = open_window(1280, 800)
@@ -412,7 +366,7 @@ test "a new comb's rings are missing, then forming, then sorted, and only then c
   expect remark(tab).starts_with("Food is short")
 
   run_days(tab, 20)
-  expect score(tab).strip_suffix("% sorted")?.to_int() is some(percent) and percent < 90
+  expect percent(tab) is some(sorted) and sorted < 90
   expect remark(tab).starts_with("The rings are forming")
 
   run_days(tab, 130)
@@ -422,7 +376,7 @@ test "a new comb's rings are missing, then forming, then sorted, and only then c
   expect remark(tab).starts_with("The rings are broken")
 }
 
-test "after a phone is turned, every plant can be mown, and then the colony starves" {
+test "after a phone is turned, every plant can be mown, and then the young and the pollen run out" {
   set_time_limit(20m)
   tab = open_window(390, 800)
   tab.resize(800, 390)
@@ -596,13 +550,6 @@ test "the wheel, a key and a pinch each zoom in, and a pinch cuts nothing" {
   }
 }
 
-fn run_on_fast(tab: BrowserTab) {
-  tab.click("Fast")
-  wait(1s)
-  tab.click("Pause")
-  wait(250ms)
-}
-
 test "a pinch over the meadow sows nothing, though a tap does" {
   set_time_limit(20m)
   (tab, canvas) = (open_world(), css("canvas"))
@@ -613,12 +560,12 @@ test "a pinch over the meadow sows nothing, though a tap does" {
   tab.finger_move(canvas, 350.0, 700.0, finger: 2)
   tab.finger_up(finger: 2)
   tab.finger_up()
-  run_on_fast(tab)
+  run_days(tab, 3)
   expect ledger(tab) == [0, 0, 0, 0, 0]
 
   tab.finger_down(canvas, 200.0, 700.0)
   tab.finger_up()
-  run_on_fast(tab)
+  run_days(tab, 2)
   expect ledger(tab)[4] > 0
 }
 
@@ -630,7 +577,7 @@ test "the meadow can be sown by keyboard" {
   tab.focus(css("canvas"))
   for _ in 0..7 { tab.press("shift+down") }
   tab.press("space")
-  run_on_fast(tab)
+  run_days(tab, 2)
   expect ledger(tab)[4] > 0
 }
 
@@ -660,7 +607,7 @@ fn tour(tool: Str, by_keys: Bool) -> List<Text> {
 
     wait(250ms)
     said.append(tab.texts(css(".prompt")))
-    run_on_fast(tab)
+    run_days(tab, 2)
     said.append(tab.texts(css("h2, .plants, .ledger")))
   }
 
@@ -723,8 +670,6 @@ fn harvest_everything(tab: BrowserTab) {
   wait(250ms)
 }
 
-fn jars(tab: BrowserTab) -> List<Text> { tab.texts(css(".jars b, .jars small")) }
-
 fn honey_notes(tab: BrowserTab) -> List<Text> { tab.texts(css(".honey-notes dd")) }
 
 test "the notebook has the comb's honey in jars, and what was gathered and eaten on day 2" {
@@ -758,7 +703,7 @@ test "harvesting the whole comb takes just its honey, and only New comb empties 
   for button in ["Jumble", "Frost"] { tab.click(button) }
   expect ledger(tab)[1] == 12_760 and jars(tab)[0] == "63 full jars"
   tab.click("New comb")
-  expect ledger(tab)[1] == 0 and jars(tab) == ["0 full jars", "0 of 200 in the next"]
+  expect ledger(tab)[1] == 0 and jars(tab) == empty_jars
 }
 
 test "the keys harvest as they drag" {
@@ -774,8 +719,6 @@ test "the keys harvest as they drag" {
 }
 
 // ## Seasons
-
-fn date(tab: BrowserTab) -> Text { tab.texts(css("#date")).join(" ") }
 
 fn in_bloom(tab: BrowserTab) -> List<Text> { tab.texts(css(".in-bloom li")) }
 
@@ -829,7 +772,7 @@ test "on a phone, either way up, a tap reaches Seasons and Harvest, and a pinch 
   (tab, canvas) = (open_window(width, height), css("canvas"))
   tab.tap("Seasons")
   tab.tap("Harvest")
-  expect date(tab) == "Summer, day 1" and jars(tab) == ["0 full jars", "0 of 200 in the next"]
+  expect date(tab) == "Summer, day 1" and jars(tab) == empty_jars
 
   lens = Camera(vec2(F32(width), F32(height)))
   (honey, other) = (lens.to_window(vec2(-30, 20)), lens.to_window(vec2(25, 20)))
@@ -840,7 +783,7 @@ test "on a phone, either way up, a tap reaches Seasons and Harvest, and a pinch 
   tab.finger_move(canvas, F64(honey.x), F64(honey.y) + 30.0)
   tab.finger_up()
   wait(250ms)
-  expect jars(tab) == ["0 full jars", "0 of 200 in the next"]
+  expect jars(tab) == empty_jars
 
   // The brush covers about 150 cells. A tap with any other tool would follow a bee.
   tab.tap("Show all")
@@ -862,7 +805,7 @@ fn expect_controls_in_the_clear(tab: BrowserTab, width: Int, height: Int) {
 
   for name in [".almanac", "[aria-label=Tools]"] {
     box = tab.bounding_box(css(name))
-    expect 0.0 <= box.x and box.x + box.width <= F64(width) and box.y + box.height <= F64(height)
+    expect is_inside(box, lens.window)
     others = tab.bounding_boxes(css(".panel:not({name}), .zoom button"))
     expect not box.overlaps(comb) and not others.any(other => other.overlaps(box))
   }
@@ -928,12 +871,6 @@ fn run_days_and_redraw(tab: BrowserTab, days: Int) {
 fn open_ground() -> List<Vec2> { List.filled_by(12, k => vec2(F32(k) * 2 - 68, 32)) }
 
 fn canopy() -> List<Vec2> { List.filled_by(12, k => vec2(F32(k) * 9 - 50, -8)) }
-
-// The middle of the head of each of the nearer plants of one kind.
-fn heads(field: Meadow, flower: Flower) -> List<Vec2> {
-  plots = field.planted.filter(plot => field.plots[plot]?.flower == flower)
-  plots[plots.size / 2..].map(meadow.place_of)
-}
 
 fn is_russet(c: TestColor) -> Bool { c.r > c.g + 40 and c.b < 70 }
 fn is_straw(c: TestColor) -> Bool { c.r > c.g > c.b + 40 }
@@ -1008,7 +945,7 @@ test "a press gives one jar back during a pause, and the jars and the notebook s
   expect ledger(tab) == [2770, 12_560, 943, 403, 16_676] and score(tab) == "Missing ring: honey"
   tab.click(give_back)
   expect jars(tab)[0] == "61 full jars" and honey_cells(tab) == "100 honey"
-  expect score(tab).ends_with("% sorted")
+  expect percent(tab) is not none
 }
 
 test "the honey that's given back is drawn, and described as sunflower honey" {
@@ -1133,11 +1070,7 @@ test "a hold ends however it's let go, and a slow tap or a bare click gives just
       "slide off" => tab.point_at(css("canvas"), 640.0, 300.0)
       "cancel" => tab.cancel_touch()
       "tab away" => tab.press("tab")
-      "leave the window" => {
-        tab.hide()
-        wait(1s)
-        tab.show()
-      }
+      "leave the window" => visit_another_tab(tab)
       else => wait(20ms)
     }
 
@@ -1303,8 +1236,6 @@ test "four patches that are sown in winter each have their own look, and no flow
 
 const too_far = "The flowers are too far away to keep the rings. Sow nearer the comb"
 
-fn percent(tab: BrowserTab) -> Int? { score(tab).strip_suffix("% sorted")?.to_int() }
-
 test "the notebook says when the flowers are too far to keep the rings, until nearer ones are sown" {
   set_time_limit(20m)
   tab = open_window(1280, 800)
@@ -1334,8 +1265,6 @@ test "the notebook says when the flowers are too far to keep the rings, until ne
 }
 
 // ## Whose stroke it is
-
-const empty_jars: List<Text> = ["0 full jars", "0 of 200 in the next"]
 
 fn nudge_the_mouse_during_a_tap(tab: BrowserTab, mouse: (F64, F64), finger: (F64, F64)) {
   tab.point_at(css("canvas"), mouse.0, mouse.1)
@@ -1369,9 +1298,7 @@ test "Harvest doesn't stick on if the mouse moves while Space is held, and then 
     tab.key_up("space")
   } else {
     // The page never hears Space being let go.
-    tab.hide()
-    wait(1s)
-    tab.show()
+    visit_another_tab(tab)
   }
 
   for x in [400.0, 900.0] { tab.point_at(canvas, x, 200.0) }
@@ -1461,11 +1388,7 @@ test "however a stroke ends, and whatever happened during it, nothing is mown af
     meddle(tab, how)
     match ending {
       "tab away" => tab.press("tab")
-      "leave the window" => {
-        tab.hide()
-        wait(1s)
-        tab.show()
-      }
+      "leave the window" => visit_another_tab(tab)
       else => let_go(tab, holder)
     }
 
