@@ -5,6 +5,9 @@ import ./fixtures { new_world, poses }
 import ./hand { Hand }
 import ./meadow { Meadow }
 import ./opening
+import ./page_tests/helpers/pointing {
+  Spot, canvas, color, drag, lift_both_fingers, pixel_of, point, slide, tap, touch,
+}
 import ./page_tests/helpers/reading {
   date, empty_jars, jars, ledger, no_plants, percent, plant_counts, remark, score, wild_counts,
 }
@@ -21,13 +24,6 @@ import ./rules/piece { Piece }
 
 with test_tabs
 
-fn on_screen(at: Vec2) -> (F64, F64) { (700.0 + F64(at.x) * 10.0, 90.0 + F64(at.y) * 10.0) }
-
-fn color(tab: BrowserTab, at: Vec2) -> TestColor {
-  (x, y) = on_screen(at)
-  tab.color_at(css("canvas"), x, y)
-}
-
 // Looks at some of these spots, and wants two in three. A few may have a bee in front of them.
 fn mostly(
   tab: BrowserTab,
@@ -36,7 +32,7 @@ fn mostly(
   looks: Int = 12,
 ) -> Bool {
   chosen = List.filled_by(looks, k => spots[k * spots.size / looks])
-  chosen.count(at => looks_right(color(tab, at))) * 3 >= looks * 2
+  chosen.count(at => looks_right(color(tab, :scene(at)))) * 3 >= looks * 2
 }
 
 // The centers of the wanted cells, leaving out those that a bee is standing over.
@@ -100,7 +96,7 @@ test "the comb hangs from a leafy bough, over a meadow that has each kind of flo
   set_time_limit(20m)
   (tab, field) = (open_world(), new_world().meadow)
   redraw(tab)
-  (bark, sky) = (color(tab, vec2(0, -2)), color(tab, vec2(55, 15)))
+  (bark, sky) = (color(tab, :scene(vec2(0, -2))), color(tab, :scene(vec2(55, 15))))
   expect is_bark(bark) and sky.b > sky.r
   expect mostly(tab, List.filled_by(12, k => vec2(F32(k) * 9 - 50, -7)), is_green)
 
@@ -119,7 +115,7 @@ test "nurses, flying foragers and the marked queen are drawn where they are" {
   fliers = start.colony.foragers.filter(bee => bee.flying_at is not none)
   expect mostly(tab, start.colony.nurses.map(bee => ahead_of(start, bee.id, 0.22)), is_dark)
   expect mostly(tab, fliers.map(bee => ahead_of(start, bee.id, 0.22)), is_dark)
-  expect is_turquoise(color(tab, ahead_of(start, world.queen_id, 0.38)))
+  expect is_turquoise(color(tab, :scene(ahead_of(start, world.queen_id, 0.38))))
 
   laden = start.colony.foragers.filter(
     bee => bee.flying_at is none and start.colony.hive.loads[bee.id]?.flower == :cornflower
@@ -135,25 +131,13 @@ fn ahead_of(start: World, bee: Int, cells: F32) -> Vec2 {
   start.pose(bee).at + start.pose(bee).facing * cells
 }
 
-fn point(tab: BrowserTab, at: Vec2) {
-  (x, y) = on_screen(at)
-  tab.point_at(css("canvas"), x, y)
-}
-
-fn drag(tab: BrowserTab, path: [Vec2]) {
-  point(tab, path[0])
-  tab.pointer_down()
-  for at in path[1..] { point(tab, at) }
-  tab.pointer_up()
-}
-
 test "the brush sows the chosen flower, the shears mow, and a ring shows their reach" {
   set_time_limit(20m)
   tab = open_world()
   tab.click("Cornflower")
-  drag(tab, [vec2(-40, 62)])
+  drag(tab, [:scene(vec2(-40, 62))])
   tab.click("Mow")
-  drag(tab, [vec2(25, 68), vec2(60, 68)])
+  drag(tab, [:scene(vec2(25, 68)), :scene(vec2(60, 68))])
   wait(600ms)
   redraw(tab)
 
@@ -162,17 +146,15 @@ test "the brush sows the chosen flower, the shears mow, and a ring shows their r
   expect mostly(tab, petals(sown, :cornflower), is_violet)
   mown = new_world().meadow.heads().filter(at => 25 < at.x < 60 and 63 < at.y < 73)
   expect mostly(tab, mown, is_green)
-  expect is_white(color(tab, vec2(66.5, 68)))
+  expect is_white(color(tab, :scene(vec2(66.5, 68))))
 }
 
 test "every flower that can grow along the comb's edge can be seen" {
   set_time_limit(20m)
   tab = open_world()
   tab.click("Clover")
-  drag(
-    tab,
-    List.filled_by(13, k => vec2(0, 32) + shading.direction(F32(k) * 0.2618) * vec2(42, 33)),
-  )
+  arc = List.filled_by(13, k => vec2(0, 32) + shading.direction(F32(k) * 0.2618) * vec2(42, 33))
+  drag(tab, arc.map(at => Spot.scene(at)))
   wait(600ms)
   redraw(tab)
 
@@ -183,8 +165,9 @@ test "every flower that can grow along the comb's edge can be seen" {
   expect edge.size > 20
 
   // A head may be half under a cell or a bee, so this looks at its middle and just outward of it.
-  expect edge.filter(at => [at, at.mix(vec2(0, 32), -0.004)].all(spot => color(tab, spot).b < 70))
-    == []
+  expect edge.filter(
+    at => [at, at.mix(vec2(0, 32), -0.004)].all(part => color(tab, :scene(part)).b < 70)
+  ) == []
 }
 
 test "zooming in and dragging the comb shows the larvae up close" {
@@ -192,7 +175,7 @@ test "zooming in and dragging the comb shows the larvae up close" {
   (tab, start) = (open_world(), new_world())
   tab.click("Zoom in")
   tab.click("Zoom in")
-  drag(tab, [vec2(0, 30), vec2(0, 60)])
+  drag(tab, [:scene(vec2(0, 30)), :scene(vec2(0, 60))])
   redraw(tab)
 
   // The middle of the window was at (0, 38), and the drag has moved everything down by 30.
@@ -202,9 +185,8 @@ test "zooming in and dragging the comb shows the larvae up close" {
     larvae.map(at => (at - vec2(0, 38.2)) * 4 + vec2(0, 68)).filter(at => 0 < at.y < 80),
     is_white,
   )
-  expect is_turquoise(
-    color(tab, (ahead_of(start, world.queen_id, 0.38) - vec2(0, 38)) * 4 + vec2(0, 68))
-  )
+  paint = (ahead_of(start, world.queen_id, 0.38) - vec2(0, 38)) * 4 + vec2(0, 68)
+  expect is_turquoise(color(tab, :scene(paint)))
 }
 
 // The 19 cells within two steps of the one that's this far to the right of the middle.
@@ -214,10 +196,10 @@ test "a piece turns while it's dragged, and stays turned once it's back in the c
   set_time_limit(20m)
   (tab, center) = (open_world(), center_of(grid.middle + 16))
   tab.click("Knife")
-  drag(tab, [center])
-  point(tab, center + vec2(9, 0))
+  drag(tab, [:scene(center)])
+  point(tab, :scene(center + vec2(9, 0)))
   tab.pointer_down()
-  point(tab, center + vec2(0, 9))
+  point(tab, :scene(center + vec2(0, 9)))
   wait(1s)
   redraw(tab)
 
@@ -231,7 +213,7 @@ test "a piece turns while it's dragged, and stays turned once it's back in the c
   )
   expect tab.is_visible("Drag the piece to turn it.")
 
-  point(tab, center + vec2(-9, 0))
+  point(tab, :scene(center + vec2(-9, 0)))
   tab.pointer_up()
   wait(2s)
   redraw(tab)
@@ -285,9 +267,10 @@ test "a followed nurse is shown with what she senses, and the cell that she has 
 
   // She's in the middle of the window, at four times her usual size.
   goal = center_of(nurse.body.goal else panic("she has no goal"))
-  expect is_turquoise(color(tab, vec2(0, 38) + (goal + vec2(0.6, 0) - start.pose(nurse.id).at) * 4))
+  ring = vec2(0, 38) + (goal + vec2(0.6, 0) - start.pose(nurse.id).at) * 4
+  expect is_turquoise(color(tab, :scene(ring)))
   expect mostly(tab, List.filled_by(12, k => vec2(F32(k) * 2 - 12, 38 - 22.5)), c => c.b > 240)
-  expect is_dark(color(tab, vec2(0, 38) + start.pose(nurse.id).facing * 0.9))
+  expect is_dark(color(tab, :scene(vec2(0, 38) + start.pose(nurse.id).facing * 0.9)))
 
   tab.click("Let her go")
   wait(250ms)
@@ -297,10 +280,10 @@ test "a followed nurse is shown with what she senses, and the cell that she has 
 test "pointing at a cell describes it, and clicking on the queen follows her" {
   set_time_limit(20m)
   (tab, start) = (open_world(), new_world())
-  point(tab, spots_with(start, c => is_from(c, :cornflower))[0])
+  point(tab, :scene(spots_with(start, c => is_from(c, :cornflower))[0]))
   wait(250ms)
   expect tab.has_text(css(".prompt"), "A cell of cornflower pollen")
-  drag(tab, [start.pose(world.queen_id).at])
+  drag(tab, [:scene(start.pose(world.queen_id).at)])
   wait(250ms)
   expect tab.has_text(css(".prompt"), "The queen is")
 }
@@ -329,21 +312,14 @@ test "the notebook counts the nectar plants and the pollen plants" {
   expect plant_counts(tab) == no_plants
 }
 
-// Drags through these pixels of the window.
-fn stroke(tab: BrowserTab, path: [(F64, F64)]) {
-  for index, (x, y) in path {
-    tab.point_at(css("canvas"), x, y)
-    if index == 0 { tab.pointer_down() }
-  }
-
-  tab.pointer_up()
-}
-
 // Goes to and fro across all of an 800 by 390 window that's above the controls.
 fn mow_what_shows(tab: BrowserTab) {
-  stroke(
+  drag(
     tab,
-    List.filled_by(32, k => (if k % 4 is 0 | 3 { 2.0 } else { 798.0 }, F64(310 - k / 2 * 16))),
+    List.filled_by(
+      32,
+      k => Spot.pixel(if k % 4 is 0 | 3 { 2 } else { 798 }, F32(310 - k / 2 * 16)),
+    ),
   )
 }
 
@@ -386,7 +362,7 @@ test "after a phone is turned, every plant can be mown, and then the young and t
 
   // The rest lie under the controls, until the comb is dragged up.
   expect plant_counts(tab) != no_plants
-  stroke(tab, [(400.0, 150.0), (400.0, 70.0)])
+  drag(tab, [:pixel(400, 150), :pixel(400, 70)])
   mow_what_shows(tab)
   expect plant_counts(tab) == no_plants
 
@@ -397,27 +373,25 @@ test "after a phone is turned, every plant can be mown, and then the young and t
 
 test "two fingers bring the plants out from under a phone's toolbar, and a tap mows them" {
   set_time_limit(20m)
-  (tab, canvas) = (open_window(390, 800), css("canvas"))
+  tab = open_window(390, 800)
   tab.click("Mow")
 
   // A second tap on the same spot finds nothing to mow, but a third does once the view has moved.
   var counts = List<List<Text>>()
   for is_moving in [false, false, true] {
     if is_moving {
-      tab.finger_down(canvas, 100.0, 560.0)
-      tab.finger_down(canvas, 290.0, 560.0, finger: 2)
+      touch(tab, :pixel(100, 560))
+      touch(tab, :pixel(290, 560), finger: 2)
       for step in 1..=8 {
-        tab.finger_move(canvas, 100.0, F64(560 - step * 20))
-        tab.finger_move(canvas, 290.0, F64(560 - step * 20), finger: 2)
+        slide(tab, :pixel(100, F32(560 - step * 20)))
+        slide(tab, :pixel(290, F32(560 - step * 20)), finger: 2)
       }
 
-      tab.finger_up(finger: 2)
-      tab.finger_up()
+      lift_both_fingers(tab)
       expect plant_counts(tab) == counts[1]
     }
 
-    tab.finger_down(canvas, 300.0, 540.0)
-    tab.finger_up()
+    tap(tab, :pixel(300, 540))
     counts.push(plant_counts(tab))
   }
 
@@ -430,31 +404,31 @@ test "the bough, its leaves and the grass reach both ends of a phone that's been
   tab.resize(800, 390)
   wait(20ms)
   redraw(tab)
-  for left in [2.0, 740.0] {
-    row = List.filled_by(12, k => left + F64(k) * 5.0)
-    expect row.count(x => is_green(tab.color_at(css("canvas"), x, 1.0))) >= 6
-    expect row.all(x => is_green(tab.color_at(css("canvas"), x, 388.0)))
+  for left in [2, 740] {
+    row = List.filled_by(12, k => F32(left + k * 5))
+    expect row.count(x => is_green(color(tab, :pixel(x, 1)))) >= 6
+    expect row.all(x => is_green(color(tab, :pixel(x, 388))))
 
     // The bough bends, so it's looked for at a few heights.
-    expect row.all(x => [8.0, 13.0, 18.0].any(y => is_bark(tab.color_at(css("canvas"), x, y))))
+    expect row.all(x => [8, 13, 18].any(y => is_bark(color(tab, :pixel(x, F32(y))))))
   }
 }
 
 test "Show all brings back the poppies that a narrowed window lost, and keys can mow them" {
   set_time_limit(20m)
-  (tab, canvas) = (open_window(1280, 800), css("canvas"))
+  tab = open_window(1280, 800)
   tab.click("Frost")
-  stroke(tab, [(2.0, 500.0)])
+  drag(tab, [:pixel(2, 500)])
   expect plant_counts(tab) != no_plants
-  tab.point_at(canvas, 580.0, 340.0)
-  tab.scroll_by(canvas, 0.0, -300.0)
+  point(tab, :pixel(580, 340))
+  tab.scroll_by(canvas(), 0.0, -300.0)
   tab.resize(640, 800)
   wait(20ms)
   expect tab.is_enabled("Zoom out")
 
   tab.press_in("Mow", "enter")
   tab.press_in("Show all", "enter")
-  tab.focus(canvas)
+  tab.focus(canvas())
 
   // The pointer starts in the middle, and stops short of the edge, so the view stays still.
   for key in ["up", "up", "up", "up"] + List.filled(15, "left") { tab.press("shift+{key}") }
@@ -468,11 +442,11 @@ test "a window that changes size in the middle of a press mows nothing" {
   set_time_limit(20m)
   tab = open_window(390, 800)
   tab.click("Mow")
-  tab.point_at(css("canvas"), 300.0, 500.0)
+  point(tab, :pixel(300, 500))
   tab.pointer_down()
   tab.resize(800, 700)
   wait(20ms)
-  tab.point_at(css("canvas"), 450.0, 500.0)
+  point(tab, :pixel(450, 500))
   tab.pointer_up()
   expect plant_counts(tab) == wild_counts
 }
@@ -498,9 +472,8 @@ test "the key shows its five samples, clear of the comb and the other panels" {
   (width, height) = each((1280, 800), (1061, 757), (1061, 481))
   tab = open_window(width, height)
   expect tab.texts(css(".key li")) == key_labels and tab.count(css(".key svg")) == 6
-  key = tab.bounding_box(css(".key"))
-  expect key.x + key.width
-    < F64(World(vec2(F32(width), F32(height))).camera.to_window(vec2(-41, 0)).x)
+  (key, (comb_left, _)) = (tab.bounding_box(css(".key")), pixel_of(tab, :scene(vec2(-41, 0))))
+  expect key.x + key.width < comb_left
   expect not tab.bounding_boxes(css(".panel:not(.key)")).any(panel => panel.overlaps(key))
 }
 
@@ -529,18 +502,17 @@ test "the viewer's comb is still there after the browser takes its GPU away" {
 
 test "the wheel, a key and a pinch each zoom in, and a pinch cuts nothing" {
   set_time_limit(20m)
-  (tab, canvas) = (open_world(), css("canvas"))
+  tab = open_world()
   tab.click("Knife")
   for way in 0..3 {
     expect tab.is_disabled("Show all")
-    if way == 0 { tab.scroll_by(canvas, 0.0, -100.0) }
-    if way == 1 { tab.press_in(canvas, "=") }
+    if way == 0 { tab.scroll_by(canvas(), 0.0, -100.0) }
+    if way == 1 { tab.press_in(canvas(), "=") }
     if way == 2 {
-      tab.finger_down(canvas, 600.0, 300.0)
-      tab.finger_down(canvas, 700.0, 300.0, finger: 2)
-      tab.finger_move(canvas, 800.0, 300.0, finger: 2)
-      tab.finger_up(finger: 2)
-      tab.finger_up()
+      touch(tab, :pixel(600, 300))
+      touch(tab, :pixel(700, 300), finger: 2)
+      slide(tab, :pixel(800, 300), finger: 2)
+      lift_both_fingers(tab)
     }
 
     wait(20ms)
@@ -552,19 +524,17 @@ test "the wheel, a key and a pinch each zoom in, and a pinch cuts nothing" {
 
 test "a pinch over the meadow sows nothing, though a tap does" {
   set_time_limit(20m)
-  (tab, canvas) = (open_world(), css("canvas"))
+  tab = open_world()
   tab.click("New comb")
   tab.click("Frost")
-  tab.finger_down(canvas, 200.0, 700.0)
-  tab.finger_down(canvas, 300.0, 700.0, finger: 2)
-  tab.finger_move(canvas, 350.0, 700.0, finger: 2)
-  tab.finger_up(finger: 2)
-  tab.finger_up()
+  touch(tab, :pixel(200, 700))
+  touch(tab, :pixel(300, 700), finger: 2)
+  slide(tab, :pixel(350, 700), finger: 2)
+  lift_both_fingers(tab)
   run_days(tab, 3)
   expect ledger(tab) == [0, 0, 0, 0, 0]
 
-  tab.finger_down(canvas, 200.0, 700.0)
-  tab.finger_up()
+  tap(tab, :pixel(200, 700))
   run_days(tab, 2)
   expect ledger(tab)[4] > 0
 }
@@ -574,7 +544,7 @@ test "the meadow can be sown by keyboard" {
   tab = open_world()
   tab.click("New comb")
   tab.click("Frost")
-  tab.focus(css("canvas"))
+  tab.focus(canvas())
   for _ in 0..7 { tab.press("shift+down") }
   tab.press("space")
   run_days(tab, 2)
@@ -593,14 +563,14 @@ fn tour(tool: Str, by_keys: Bool) -> List<Text> {
     "down down down down down down down press right right right right lift",
     "up up up up up up up up press lift",
   ] {
-    if by_keys { tab.focus(css("canvas")) } else { point(tab, at) }
+    if by_keys { tab.focus(canvas()) } else { point(tab, :scene(at)) }
     for act in leg.split(' ') {
       match act {
         "press" => if by_keys { tab.key_down("space") } else { tab.pointer_down() }
         "lift" => if by_keys { tab.key_up("space") } else { tab.pointer_up() }
         else => {
           at += way_of(act) * 5
-          if by_keys { tab.press("shift+{act}") } else { point(tab, at) }
+          if by_keys { tab.press("shift+{act}") } else { point(tab, :scene(at)) }
         }
       }
     }
@@ -632,7 +602,7 @@ test "the keys are explained while the scene has the focus, and a drag ends when
   set_time_limit(20m)
   tab = open_world()
   tab.click("Knife")
-  tab.press_in(css("canvas"), "left")
+  tab.press_in(canvas(), "left")
   expect tab.is_visible(css(".keys"))
   tab.key_down("space")
   tab.press("tab")
@@ -645,7 +615,7 @@ test "the keys are explained while the scene has the focus, and a drag ends when
   // A cut leaves the focus on the scene, so that the keys can go on to turn the piece.
   tab.press("space")
   wait(250ms)
-  expect tab.is_visible("Turn it around") and tab.is_focused(css("canvas"))
+  expect tab.is_visible("Turn it around") and tab.is_focused(canvas())
 
   // One that's made by the button passes the focus on to the next button.
   for button in ["Put it back", "Cut for me"] {
@@ -665,8 +635,11 @@ test "a browser that has no GPU is told so" {
 // Goes to and fro across the whole comb, in a window of 1280 by 800.
 fn harvest_everything(tab: BrowserTab) {
   tab.click("Harvest")
-  rows = List.filled_by(14, k => (if k % 4 is 0 | 3 { 290.0 } else { 990.0 }, F64(90 + k / 2 * 85)))
-  stroke(tab, [(640.0, 90.0)] + rows)
+  rows = List.filled_by(
+    14,
+    k => Spot.pixel(if k % 4 is 0 | 3 { 290 } else { 990 }, F32(90 + k / 2 * 85)),
+  )
+  drag(tab, [Spot.pixel(640, 90)] + rows)
   wait(250ms)
 }
 
@@ -710,7 +683,7 @@ test "the keys harvest as they drag" {
   set_time_limit(20m)
   tab = open_window(1280, 800)
   tab.press_in("Harvest", "enter")
-  tab.focus(css("canvas"))
+  tab.focus(canvas())
   tab.key_down("space")
   for _ in 0..6 { tab.press("shift+left") }
   tab.key_up("space")
@@ -769,43 +742,36 @@ test "each flower's tool says when it blooms" {
 test "on a phone, either way up, a tap reaches Seasons and Harvest, and a pinch harvests nothing" {
   set_time_limit(20m)
   (width, height) = each((390, 800), (800, 390))
-  (tab, canvas) = (open_window(width, height), css("canvas"))
+  tab = open_window(width, height)
   tab.tap("Seasons")
   tab.tap("Harvest")
   expect date(tab) == "Summer, day 1" and jars(tab) == empty_jars
 
-  lens = Camera(vec2(F32(width), F32(height)))
-  (honey, other) = (lens.to_window(vec2(-30, 20)), lens.to_window(vec2(25, 20)))
-  tab.finger_down(canvas, F64(honey.x), F64(honey.y))
-  tab.finger_down(canvas, F64(other.x), F64(other.y), finger: 2)
-  tab.finger_move(canvas, F64(honey.x) - 15.0, F64(honey.y))
+  // The first finger slides at least 15 pixels to the left, and then at least 30 down.
+  honey = vec2(-30, 20)
+  touch(tab, :scene(honey))
+  touch(tab, :scene(vec2(25, 20)), finger: 2)
+  slide(tab, :scene(honey - vec2(3.7, 0)))
   tab.finger_up(finger: 2)
-  tab.finger_move(canvas, F64(honey.x), F64(honey.y) + 30.0)
+  slide(tab, :scene(honey + vec2(0, 7.3)))
   tab.finger_up()
   wait(250ms)
   expect jars(tab) == empty_jars
 
   // The brush covers about 150 cells. A tap with any other tool would follow a bee.
   tab.tap("Show all")
-  tab.finger_down(canvas, F64(honey.x), F64(honey.y))
-  tab.finger_up()
+  tap(tab, :scene(honey))
   wait(250ms)
   expect jars(tab)[0] == "3 full jars" and not tab.is_visible("Let her go")
 }
 
 fn expect_controls_in_the_clear(tab: BrowserTab, width: Int, height: Int) {
-  lens = Camera(vec2(F32(width), F32(height)))
-  (corner, far) = (lens.to_window(vec2(-40, -0.6)), lens.to_window(vec2(40, 62)))
-  comb = BoundingBox {
-    x: F64(corner.x),
-    y: F64(corner.y),
-    width: F64(far.x - corner.x),
-    height: F64(far.y - corner.y),
-  }
-
+  (left, top) = pixel_of(tab, :scene(vec2(-40, -0.6)))
+  (right, bottom) = pixel_of(tab, :scene(vec2(40, 62)))
+  comb = BoundingBox { x: left, y: top, width: right - left, height: bottom - top }
   for name in [".almanac", "[aria-label=Tools]"] {
     box = tab.bounding_box(css(name))
-    expect is_inside(box, lens.window)
+    expect is_inside(box, vec2(F32(width), F32(height)))
     others = tab.bounding_boxes(css(".panel:not({name}), .zoom button"))
     expect not box.overlaps(comb) and not others.any(other => other.overlaps(box))
   }
@@ -895,7 +861,8 @@ test "each season has its own scenery, where only the plants in bloom have flowe
   }
 
   run_days_and_redraw(tab, 90)
-  expect mostly(tab, open_ground(), is_green) and canopy().count(at => is_pink(color(tab, at))) >= 3
+  expect mostly(tab, open_ground(), is_green)
+    and canopy().count(at => is_pink(color(tab, :scene(at)))) >= 3
   expect mostly(tab, petals(field, :poppy), is_red)
   expect mostly(tab, heads(field, :cornflower), is_dry_straw)
 }
@@ -906,24 +873,21 @@ const nothing_grows = "Nothing grows there. Sow nearer the comb."
 
 test "a flower's tool that points past the meadow is told that nothing grows there" {
   set_time_limit(20m)
-  (tab, canvas) = (open_window(1280, 800), css("canvas"))
+  tab = open_window(1280, 800)
 
   // Now the meadow ends about 500 pixels down.
   tab.resize(390, 800)
   wait(20ms)
-  for (tool, y, is_told) in [
-    ("Poppy", 480.0, false), ("Poppy", 510.0, true), ("Mow", 510.0, false),
-  ] {
+  for (tool, y, is_told) in [("Poppy", 480, false), ("Poppy", 510, true), ("Mow", 510, false)] {
     tab.click(tool)
-    tab.point_at(canvas, 200.0, y)
+    point(tab, :pixel(200, F32(y)))
     expect tab.is_visible(nothing_grows) == is_told
   }
 
   // A tap's answer stays for long enough to read, or until a tap where things do grow.
   tab.tap("Clover")
-  for (y, time, is_told) in [(550.0, 2s, true), (400.0, 20ms, false), (550.0, 4s, false)] {
-    tab.finger_down(canvas, 200.0, y)
-    tab.finger_up()
+  for (y, time, is_told) in [(550, 2s, true), (400, 20ms, false), (550, 4s, false)] {
+    tap(tab, :pixel(200, F32(y)))
     wait(time)
     expect tab.is_visible(nothing_grows) == is_told
   }
@@ -953,7 +917,7 @@ test "the honey that's given back is drawn, and described as sunflower honey" {
   tab = open_world()
   var twin = new_world()
   tab.click("Harvest")
-  drag(tab, [vec2(-30, 10), vec2(-30, 30)])
+  drag(tab, [:scene(vec2(-30, 10)), :scene(vec2(-30, 30))])
   twin.harvest(vec2(-30, 10), vec2(-30, 30))
   was_empty = spots_with(twin, c => c is :empty)
   tab.click(give_back)
@@ -962,7 +926,7 @@ test "the honey that's given back is drawn, and described as sunflower honey" {
   redraw(tab)
   expect mostly(tab, filled, is_gold)
   for at in filled {
-    point(tab, at)
+    point(tab, :scene(at))
     wait(250ms)
     expect tab.texts(css(".prompt")) == ["A cell of sunflower honey: 4 of 4 portions."]
   }
@@ -988,9 +952,7 @@ test "on a phone, either way up, one tap, Enter or Space gives exactly one jar b
   (width, height) = each((390, 800), (800, 390))
   tab = open_window(width, height)
   tab.tap("Harvest")
-  honey = Camera(vec2(F32(width), F32(height))).to_window(vec2(-30, 20))
-  tab.finger_down(css("canvas"), F64(honey.x), F64(honey.y))
-  tab.finger_up()
+  tap(tab, :scene(vec2(-30, 20)))
   wait(250ms)
   expect jars(tab)[0] == "3 full jars"
 
@@ -1067,7 +1029,7 @@ test "a hold ends however it's let go, and a slow tap or a bare click gives just
     hold(tab, holder)
     wait(300ms)
     match ending {
-      "slide off" => tab.point_at(css("canvas"), 640.0, 300.0)
+      "slide off" => point(tab, :pixel(640, 300))
       "cancel" => tab.cancel_touch()
       "tab away" => tab.press("tab")
       "leave the window" => visit_another_tab(tab)
@@ -1196,7 +1158,7 @@ fn looks_out_of_bloom(flower: Flower, c: TestColor) -> Bool {
 
 test "four patches that are sown in winter each have their own look, and no flowers" {
   set_time_limit(20m)
-  (tab, lens) = (open_window(1280, 800), Camera(vec2(1280, 800)))
+  tab = open_window(1280, 800)
   patches = [
     (Tool.sunflower, vec2(-48, 60)),
     (Tool.clover, vec2(-32, 64)),
@@ -1209,7 +1171,7 @@ test "four patches that are sown in winter each have their own look, and no flow
   tab.click("Frost")
   for (tool, at) in patches {
     tab.click(tool.label)
-    stroke(tab, [(F64(lens.to_window(at).x), F64(lens.to_window(at).y))])
+    drag(tab, [:scene(at)])
   }
 
   tab.set_frame_rate(60)
@@ -1219,9 +1181,7 @@ test "four patches that are sown in winter each have their own look, and no flow
   for (tool, at) in patches {
     var sown = Meadow.bare()
     sown.paint(at, 6, tool.sows)
-    colors = sown.heads()
-      .map(head => lens.to_window(head))
-      .map(head => tab.color_at(css("canvas"), F64(head.x), F64(head.y)))
+    colors = sown.heads().map(head => color(tab, :scene(head)))
     for flower in Flower.all {
       is_like = colors.count(c => looks_out_of_bloom(flower, c)) * 2 > colors.size
       expect is_like == (flower == tool.sows)
@@ -1240,12 +1200,12 @@ test "the notebook says when the flowers are too far to keep the rings, until ne
   set_time_limit(20m)
   tab = open_window(1280, 800)
   for button in ["Frost", "Knife"] { tab.click(button) }
-  stroke(tab, [(1100.0, 600.0), (300.0, 100.0)])
+  drag(tab, [:pixel(1100, 600), :pixel(300, 100)])
   tab.click("Sunflower")
-  stroke(tab, [(700.0, 660.0), (1100.0, 660.0)])
+  drag(tab, [:pixel(700, 660), :pixel(1100, 660)])
   tab.click("Poppy")
-  stroke(tab, [(700.0, 550.0), (1100.0, 550.0)])
-  stroke(tab, [(900.0, 440.0), (1100.0, 440.0)])
+  drag(tab, [:pixel(700, 550), :pixel(1100, 550)])
+  drag(tab, [:pixel(900, 440), :pixel(1100, 440)])
   expect plant_counts(tab) == ["123 nectar plants", "183 pollen plants"]
   expect remark(tab).starts_with(too_far)
   run_days(tab, 300)
@@ -1253,9 +1213,9 @@ test "the notebook says when the flowers are too far to keep the rings, until ne
   expect remark(tab).starts_with(too_far)
 
   for button in ["Frost", "Show all", "Sunflower"] { tab.click(button) }
-  stroke(tab, [(520.0, 660.0), (330.0, 600.0), (240.0, 450.0)])
+  drag(tab, [:pixel(520, 660), :pixel(330, 600), :pixel(240, 450)])
   tab.click("Poppy")
-  stroke(tab, [(740.0, 660.0), (950.0, 600.0), (1040.0, 450.0)])
+  drag(tab, [:pixel(740, 660), :pixel(950, 600), :pixel(1040, 450)])
   expect plant_counts(tab) == ["129 nectar plants", "141 pollen plants"]
   expect remark(tab).starts_with("The rings are broken")
   run_days(tab, 200)
@@ -1266,10 +1226,10 @@ test "the notebook says when the flowers are too far to keep the rings, until ne
 
 // ## Whose stroke it is
 
-fn nudge_the_mouse_during_a_tap(tab: BrowserTab, mouse: (F64, F64), finger: (F64, F64)) {
-  tab.point_at(css("canvas"), mouse.0, mouse.1)
-  tab.finger_down(css("canvas"), finger.0, finger.1)
-  tab.point_at(css("canvas"), mouse.0 + 1.0, mouse.1)
+fn nudge_the_mouse_during_a_tap(tab: BrowserTab, mouse: Vec2, finger: Spot) {
+  point(tab, :pixel(mouse.x, mouse.y))
+  touch(tab, finger)
+  point(tab, :pixel(mouse.x + 1, mouse.y))
   tab.finger_up()
   wait(250ms)
 }
@@ -1278,21 +1238,21 @@ test "a mouse that moves while a finger is down harvests and mows nothing" {
   set_time_limit(20m)
   tab = open_window(1280, 800)
   tab.click("Harvest")
-  nudge_the_mouse_during_a_tap(tab, (950.0, 200.0), (640.0, 330.0))
+  nudge_the_mouse_during_a_tap(tab, vec2(950, 200), :pixel(640, 330))
   expect jars(tab) == empty_jars
   tab.click("Mow")
-  nudge_the_mouse_during_a_tap(tab, (1150.0, 600.0), (100.0, 560.0))
+  nudge_the_mouse_during_a_tap(tab, vec2(1150, 600), :pixel(100, 560))
   expect plant_counts(tab) == ["331 nectar plants", "221 pollen plants"]
 }
 
 test "Harvest doesn't stick on if the mouse moves while Space is held, and then the focus leaves" {
   set_time_limit(20m)
-  (tab, canvas) = (open_window(1280, 800), css("canvas"))
+  tab = open_window(1280, 800)
   tab.click("Harvest")
-  tab.focus(canvas)
-  tab.point_at(canvas, 640.0, 330.0)
+  tab.focus(canvas())
+  point(tab, :pixel(640, 330))
   tab.key_down("space")
-  tab.point_at(canvas, 641.0, 330.0)
+  point(tab, :pixel(641, 330))
   if each("press Tab", "go to another tab") == "press Tab" {
     tab.press("tab")
     tab.key_up("space")
@@ -1301,7 +1261,7 @@ test "Harvest doesn't stick on if the mouse moves while Space is held, and then 
     visit_another_tab(tab)
   }
 
-  for x in [400.0, 900.0] { tab.point_at(canvas, x, 200.0) }
+  for x in [400, 900] { point(tab, :pixel(F32(x), 200)) }
   wait(250ms)
   expect jars(tab) == empty_jars
 }
@@ -1309,19 +1269,19 @@ test "Harvest doesn't stick on if the mouse moves while Space is held, and then 
 // Presses near the left end of a fresh meadow, with Mow in hand.
 fn begin_to_mow(tab: BrowserTab, holder: Holder) {
   for button in ["New comb", "Mow"] { tab.click(button) }
-  tab.focus(css("canvas"))
-  tab.point_at(css("canvas"), 200.0, 560.0)
+  tab.focus(canvas())
+  point(tab, :pixel(200, 560))
   match holder {
     :mouse => tab.pointer_down()
-    :finger => tab.finger_down(css("canvas"), 200.0, 560.0)
+    :finger => touch(tab, :pixel(200, 560))
     :enter | :space => tab.key_down(holder.name)
   }
 }
 
 fn mow_on(tab: BrowserTab, holder: Holder) {
   match holder {
-    :mouse => tab.point_at(css("canvas"), 300.0, 600.0)
-    :finger => tab.finger_move(css("canvas"), 300.0, 600.0)
+    :mouse => point(tab, :pixel(300, 600))
+    :finger => slide(tab, :pixel(300, 600))
     :enter | :space => tab.press("shift+right")
   }
 }
@@ -1336,16 +1296,13 @@ table meddlings_with(holder: Holder) -> List<Meddling> {
 }
 
 fn meddle(tab: BrowserTab, how: Meddling) {
-  if how is :move_mouse | :right_click | :click { tab.point_at(css("canvas"), 1150.0, 620.0) }
+  if how is :move_mouse | :right_click | :click { point(tab, :pixel(1150, 620)) }
   match how {
     :move_mouse => return
     :move_mouse_off => tab.hover("Pause")
-    :right_click => tab.right_click(css("canvas"))
-    :click => tab.click(css("canvas"))
-    :tap => {
-      tab.finger_down(css("canvas"), 1150.0, 620.0)
-      tab.finger_up()
-    }
+    :right_click => tab.right_click(canvas())
+    :click => tab.click(canvas())
+    :tap => tap(tab, :pixel(1150, 620))
     :arrows => for _ in 0..3 { tab.press("shift+up") }
     :space => tab.press("space")
   }
@@ -1393,7 +1350,7 @@ test "however a stroke ends, and whatever happened during it, nothing is mown af
     }
 
     mown = plant_counts(tab)
-    tab.focus(css("canvas"))
+    tab.focus(canvas())
     for after in [Meddling.arrows, :move_mouse, :arrows] { meddle(tab, after) }
     if ending != "let go" { let_go(tab, holder) }
     expect (how, plant_counts(tab)) == (how, mown)
@@ -1428,7 +1385,7 @@ fn expect_to_see_her(tab: BrowserTab, edit twin: World) {
   wait(100ms)
   redraw(tab)
   tab.set_frame_rate(10)
-  expect tab.color_at(css("canvas"), F64(edge.x), F64(edge.y)).b > 240
+  expect color(tab, :pixel(edge.x, edge.y)).b > 240
 
   (corner, far) = (twin.camera.to_window(ring.center - 1), twin.camera.to_window(ring.center + 1))
   size = F64(far.x - corner.x)
