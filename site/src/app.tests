@@ -1,66 +1,35 @@
 import shading { Vec2, vec2 }
 import test_tabs { BoundingBox, BrowserTab, TestColor, css, open_tab, role, wait }
+import ./bees/colony { Colony }
 import ./camera { Camera }
-import ./fixtures { new_world, poses }
+import ./fixtures { new_world }
 import ./hand { Hand }
 import ./meadow { Meadow }
 import ./opening
+import ./page_tests/helpers/colors {
+  ahead_of, heads, is_bark, is_dark, is_from, is_gold, is_green, is_red, is_tan, is_turquoise,
+  is_violet, is_white, mostly, patch, petals, spots_with,
+}
+import ./page_tests/helpers/holding { Holder, give_back, hold, let_go }
 import ./page_tests/helpers/pointing {
-  Spot, canvas, color, drag, lift_both_fingers, pixel_of, point, slide, tap, touch,
+  Spot, canvas, color, drag, harvest_everything, is_inside, lift_both_fingers, pixel_of, point,
+  slide, tap, touch,
 }
 import ./page_tests/helpers/reading {
-  date, empty_jars, jars, ledger, no_plants, percent, plant_counts, remark, score, wild_counts,
+  date, empty_jars, honey_notes, jars, ledger, no_plants, percent, plant_counts, remark, score,
+  wild_counts,
 }
 import ./page_tests/helpers/tabs { open_window, open_world, redraw, run_days, visit_another_tab }
 import ./picture/marks
 import ./places { center_of }
 import ./rings
-import ./rules/cell { Cell }
 import ./rules/food { Flower }
 import ./rules/grid
+import ./rules/piece { Piece }
 import ./tools { Caste, Tool }
 import ./world { World }
-import ./rules/piece { Piece }
 
 with test_tabs
-
-// Looks at some of these spots, and wants two in three. A few may have a bee in front of them.
-fn mostly(
-  tab: BrowserTab,
-  spots: [Vec2],
-  looks_right: fn(TestColor) -> Bool,
-  looks: Int = 12,
-) -> Bool {
-  chosen = List.filled_by(looks, k => spots[k * spots.size / looks])
-  chosen.count(at => looks_right(color(tab, :scene(at)))) * 3 >= looks * 2
-}
-
-// The centers of the wanted cells, leaving out those that a bee is standing over.
-fn spots_with(start: World, is_wanted: fn(Cell) -> Bool) -> List<Vec2> {
-  bees = poses(start).map(pose => pose.at)
-  var spots = List<Vec2>()
-  for id, content in start.colony.hive.cells {
-    if is_wanted(content) and bees.all(at => (at - center_of(id)).length() > 1.5) {
-      spots.push(center_of(id))
-    }
-  }
-
-  spots
-}
-
-fn is_from(content: Cell, flower: Flower) -> Bool {
-  content is :stored(load) and load.flower == flower
-}
-
-fn is_gold(c: TestColor) -> Bool { c.r > 190 and c.g > 110 and c.b < 80 }
-fn is_red(c: TestColor) -> Bool { c.r > 160 and c.g < 85 and c.b < 85 }
-fn is_violet(c: TestColor) -> Bool { c.b > 160 and c.g < 130 }
-fn is_tan(c: TestColor) -> Bool { c.r > 140 and c.r > c.g > c.b > 55 and c.g > 100 }
-fn is_white(c: TestColor) -> Bool { c.r > 165 and c.g > 150 and c.b > 130 }
-fn is_bark(c: TestColor) -> Bool { 140 > c.r > c.g > c.b }
-fn is_green(c: TestColor) -> Bool { c.g > c.r and c.g > c.b }
-fn is_turquoise(c: TestColor) -> Bool { c.r < 130 and c.g > 190 and c.b > 190 }
-fn is_dark(c: TestColor) -> Bool { c.r < 100 and c.g < 70 and c.b < 60 }
 
 test "each cell shows what it holds" {
   set_time_limit(20m)
@@ -79,17 +48,6 @@ test "each cell shows what it holds" {
     spots_with(start, c => c is :young(:egg(_))).map(at => at + vec2(0.25, 0)),
     c => c.b < 100,
   )
-}
-
-// The middle of the head of each of the nearer plants of one kind.
-fn heads(field: Meadow, flower: Flower) -> List<Vec2> {
-  plots = field.planted.filter(plot => field.plots[plot]?.flower == flower)
-  plots[plots.size / 2..].map(meadow.place_of)
-}
-
-// A spot on a petal of each of the nearer flowers of one kind.
-fn petals(field: Meadow, flower: Flower) -> List<Vec2> {
-  heads(field, flower).map(at => at - vec2(0, if flower == :sunflower { 0.85 } else { 0.45 }))
 }
 
 test "the comb hangs from a leafy bough, over a meadow that has each kind of flower" {
@@ -124,11 +82,6 @@ test "nurses, flying foragers and the marked queen are drawn where they are" {
     bee => ahead_of(start, bee.id, -0.18) + start.pose(bee.id).facing.perpendicular() * 0.45
   )
   expect mostly(tab, baskets, is_violet)
-}
-
-// The place that's this many cells ahead of a bee's waist.
-fn ahead_of(start: World, bee: Int, cells: F32) -> Vec2 {
-  start.pose(bee).at + start.pose(bee).facing * cells
 }
 
 test "the brush sows the chosen flower, the shears mow, and a ring shows their reach" {
@@ -188,9 +141,6 @@ test "zooming in and dragging the comb shows the larvae up close" {
   paint = (ahead_of(start, world.queen_id, 0.38) - vec2(0, 38)) * 4 + vec2(0, 68)
   expect is_turquoise(color(tab, :scene(paint)))
 }
-
-// The 19 cells within two steps of the one that's this far to the right of the middle.
-fn patch(right: Int) -> List<Vec2> { grid.around(grid.middle + right, 2).map(center_of) }
 
 test "a piece turns while it's dragged, and stays turned once it's back in the comb" {
   set_time_limit(20m)
@@ -632,19 +582,6 @@ test "a browser that has no GPU is told so" {
 
 // ## Harvest
 
-// Goes to and fro across the whole comb, in a window of 1280 by 800.
-fn harvest_everything(tab: BrowserTab) {
-  tab.click("Harvest")
-  rows = List.filled_by(
-    14,
-    k => Spot.pixel(if k % 4 is 0 | 3 { 290 } else { 990 }, F32(90 + k / 2 * 85)),
-  )
-  drag(tab, [Spot.pixel(640, 90)] + rows)
-  wait(250ms)
-}
-
-fn honey_notes(tab: BrowserTab) -> List<Text> { tab.texts(css(".honey-notes dd")) }
-
 test "the notebook has the comb's honey in jars, and what was gathered and eaten on day 2" {
   set_time_limit(20m)
   tab = open_window(1280, 800)
@@ -895,8 +832,6 @@ test "a flower's tool that points past the meadow is told that nothing grows the
 
 // ## Giving a jar back
 
-const give_back = "Give a jar back"
-
 fn honey_cells(tab: BrowserTab) -> Text { tab.texts(css(".counts .honey")).join(" ") }
 
 test "a press gives one jar back during a pause, and the jars and the notebook show it at once" {
@@ -963,33 +898,6 @@ test "on a phone, either way up, one tap, Enter or Space gives exactly one jar b
   }
 
   expect tab.is_disabled(give_back) and tab.is_focused(give_back)
-}
-
-type Holder = mouse | finger | enter | space
-
-fn hold(tab: BrowserTab, holder: Holder) {
-  match holder {
-    :mouse => {
-      tab.hover(give_back)
-      tab.pointer_down()
-    }
-    :finger => tab.finger_down(give_back, 20.0, 15.0)
-    :enter | :space => {
-      tab.focus(give_back)
-      tab.key_down(holder.name)
-
-      // The keyboard's own repeats mustn't add to the button's.
-      for _ in 0..5 { tab.key_repeat(holder.name) }
-    }
-  }
-}
-
-fn let_go(tab: BrowserTab, holder: Holder) {
-  match holder {
-    :mouse => tab.pointer_up()
-    :finger => tab.finger_up()
-    :enter | :space => tab.key_up(holder.name)
-  }
 }
 
 test "holding the button gives five jars a second until it's let go, or no full jar is left" {
@@ -1364,10 +1272,6 @@ fn follow_from_the_notebook(tab: BrowserTab, caste: Caste) {
   if has_dialog { tab.tap("Notebook") }
   tab.tap("Follow {caste.label}")
   wait(3s)
-}
-
-fn is_inside(box: BoundingBox, window: Vec2) -> Bool {
-  0.0 <= box.x <= F64(window.x) - box.width and 0.0 <= box.y <= F64(window.y) - box.height
 }
 
 // The twin has had the same things done to it as the page, and says where to look for her.

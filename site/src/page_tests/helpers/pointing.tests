@@ -1,6 +1,6 @@
 // Points at the scene by mouse or finger, and looks at its pixels, in a window of any size.
 import shading { Vec2 }
-import test_tabs { BrowserTab, TestColor, css }
+import test_tabs { BoundingBox, BrowserTab, TestColor, css, wait }
 
 // A pixel of the window, or wherever a place in the scene is before any zooming or panning.
 pub type Spot = pixel(x: F32, y: F32) | scene(Vec2)
@@ -57,4 +57,19 @@ pub fn tap(tab: BrowserTab, spot: Spot) {
 pub fn lift_both_fingers(tab: BrowserTab) {
   tab.finger_up(finger: 2)
   tab.finger_up()
+}
+
+// Goes to and fro across the whole comb, in a window of 1280 by 800.
+pub fn harvest_everything(tab: BrowserTab) {
+  tab.click("Harvest")
+  rows = List.filled_by(
+    14,
+    k => Spot.pixel(if k % 4 is 0 | 3 { 290 } else { 990 }, F32(90 + k / 2 * 85)),
+  )
+  drag(tab, [Spot.pixel(640, 90)] + rows)
+  wait(250ms)
+}
+
+pub fn is_inside(box: BoundingBox, window: Vec2) -> Bool {
+  0.0 <= box.x <= F64(window.x) - box.width and 0.0 <= box.y <= F64(window.y) - box.height
 }

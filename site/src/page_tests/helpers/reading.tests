@@ -12,6 +12,8 @@ pub fn ledger(tab: BrowserTab) -> List<Int> {
   tab.texts(css(".ledger dd")).filter_map(text => text.replace(",", "").to_int())
 }
 
+pub fn honey_notes(tab: BrowserTab) -> List<Text> { tab.texts(css(".honey-notes dd")) }
+
 // What the notebook says of the meadow. On a phone it has to be opened first.
 pub fn plant_counts(tab: BrowserTab) -> List<Text> {
   wait(250ms)
