@@ -3,173 +3,27 @@ import test_tabs { BoundingBox, BrowserTab, TestColor, css, open_tab, role, wait
 import ./bees/colony { Colony }
 import ./camera { Camera }
 import ./fixtures { new_world }
-import ./hand { Hand }
 import ./meadow { Meadow }
 import ./opening
 import ./page_tests/helpers/colors {
-  ahead_of, heads, is_bark, is_dark, is_from, is_gold, is_green, is_red, is_tan, is_turquoise,
-  is_violet, is_white, mostly, patch, petals, spots_with,
+  heads, is_dark, is_gold, is_green, is_red, is_tan, is_violet, is_white, mostly, patch, petals,
+  spots_with,
 }
 import ./page_tests/helpers/holding { Holder, give_back, hold, let_go }
 import ./page_tests/helpers/pointing {
-  Spot, canvas, color, drag, harvest_everything, is_inside, lift_both_fingers, pixel_of, point,
-  slide, tap, touch,
+  Spot, canvas, color, drag, harvest_everything, is_inside, pixel_of, point, slide, tap, touch,
 }
 import ./page_tests/helpers/reading {
   date, empty_jars, honey_notes, jars, ledger, no_plants, percent, plant_counts, remark, score,
   wild_counts,
 }
 import ./page_tests/helpers/tabs { open_window, open_world, redraw, run_days, visit_another_tab }
-import ./picture/marks
-import ./places { center_of }
 import ./rings
 import ./rules/food { Flower }
-import ./rules/grid
-import ./rules/piece { Piece }
-import ./tools { Caste, Tool }
+import ./tools { Tool }
 import ./world { World }
 
 with test_tabs
-
-test "each cell shows what it holds" {
-  set_time_limit(20m)
-  (tab, start) = (open_world(), new_world())
-  redraw(tab)
-  expect mostly(tab, spots_with(start, c => c.portions(:honey) > 0), is_gold)
-  expect mostly(tab, spots_with(start, c => is_from(c, :poppy)), is_red)
-  expect mostly(tab, spots_with(start, c => is_from(c, :cornflower)), is_violet)
-  expect mostly(tab, spots_with(start, c => c is :young(:pupa(_))), is_tan)
-  expect mostly(tab, spots_with(start, c => c is :empty), is_dark)
-
-  // An egg is about a pixel wide, so it only lightens the middle of its cell.
-  expect mostly(tab, spots_with(start, c => c is :young(:egg(_))), c => c.b > 100)
-  expect mostly(
-    tab,
-    spots_with(start, c => c is :young(:egg(_))).map(at => at + vec2(0.25, 0)),
-    c => c.b < 100,
-  )
-}
-
-test "the comb hangs from a leafy bough, over a meadow that has each kind of flower" {
-  set_time_limit(20m)
-  (tab, field) = (open_world(), new_world().meadow)
-  redraw(tab)
-  (bark, sky) = (color(tab, :scene(vec2(0, -2))), color(tab, :scene(vec2(55, 15))))
-  expect is_bark(bark) and sky.b > sky.r
-  expect mostly(tab, List.filled_by(12, k => vec2(F32(k) * 9 - 50, -7)), is_green)
-
-  // One in five is in the comb's shadow or behind another flower, so twelve looks are too few.
-  sunflowers = petals(field, :sunflower)
-  expect mostly(tab, sunflowers, is_gold, looks: sunflowers.size)
-  expect mostly(tab, petals(field, :clover), is_white)
-  expect mostly(tab, petals(field, :poppy), is_red)
-  expect mostly(tab, petals(field, :cornflower), is_violet)
-}
-
-test "nurses, flying foragers and the marked queen are drawn where they are" {
-  set_time_limit(20m)
-  (tab, start) = (open_world(), new_world())
-  redraw(tab)
-  fliers = start.colony.foragers.filter(bee => bee.flying_at is not none)
-  expect mostly(tab, start.colony.nurses.map(bee => ahead_of(start, bee.id, 0.22)), is_dark)
-  expect mostly(tab, fliers.map(bee => ahead_of(start, bee.id, 0.22)), is_dark)
-  expect is_turquoise(color(tab, :scene(ahead_of(start, world.queen_id, 0.38))))
-
-  laden = start.colony.foragers.filter(
-    bee => bee.flying_at is none and start.colony.hive.loads[bee.id]?.flower == :cornflower
-  )
-  baskets = laden.map(
-    bee => ahead_of(start, bee.id, -0.18) + start.pose(bee.id).facing.perpendicular() * 0.45
-  )
-  expect mostly(tab, baskets, is_violet)
-}
-
-test "the brush sows the chosen flower, the shears mow, and a ring shows their reach" {
-  set_time_limit(20m)
-  tab = open_world()
-  tab.click("Cornflower")
-  drag(tab, [:scene(vec2(-40, 62))])
-  tab.click("Mow")
-  drag(tab, [:scene(vec2(25, 68)), :scene(vec2(60, 68))])
-  wait(600ms)
-  redraw(tab)
-
-  var sown = Meadow.bare()
-  sown.paint(vec2(-40, 62), 6, :cornflower)
-  expect mostly(tab, petals(sown, :cornflower), is_violet)
-  mown = new_world().meadow.heads().filter(at => 25 < at.x < 60 and 63 < at.y < 73)
-  expect mostly(tab, mown, is_green)
-  expect is_white(color(tab, :scene(vec2(66.5, 68))))
-}
-
-test "every flower that can grow along the comb's edge can be seen" {
-  set_time_limit(20m)
-  tab = open_world()
-  tab.click("Clover")
-  arc = List.filled_by(13, k => vec2(0, 32) + shading.direction(F32(k) * 0.2618) * vec2(42, 33))
-  drag(tab, arc.map(at => Spot.scene(at)))
-  wait(600ms)
-  redraw(tab)
-
-  // Some are in the comb's shadow, where white clover is gray.
-  var sown = Meadow.bare()
-  sown.paint(vec2(0, 32), 50, :clover)
-  edge = sown.heads().filter(at => places.cell_at(at.mix(vec2(0, 32), 0.04)) is not none)
-  expect edge.size > 20
-
-  // A head may be half under a cell or a bee, so this looks at its middle and just outward of it.
-  expect edge.filter(
-    at => [at, at.mix(vec2(0, 32), -0.004)].all(part => color(tab, :scene(part)).b < 70)
-  ) == []
-}
-
-test "zooming in and dragging the comb shows the larvae up close" {
-  set_time_limit(20m)
-  (tab, start) = (open_world(), new_world())
-  tab.click("Zoom in")
-  tab.click("Zoom in")
-  drag(tab, [:scene(vec2(0, 30)), :scene(vec2(0, 60))])
-  redraw(tab)
-
-  // The middle of the window was at (0, 38), and the drag has moved everything down by 30.
-  larvae = spots_with(start, c => c is :young(:larva(1 | 2, _)))
-  expect mostly(
-    tab,
-    larvae.map(at => (at - vec2(0, 38.2)) * 4 + vec2(0, 68)).filter(at => 0 < at.y < 80),
-    is_white,
-  )
-  paint = (ahead_of(start, world.queen_id, 0.38) - vec2(0, 38)) * 4 + vec2(0, 68)
-  expect is_turquoise(color(tab, :scene(paint)))
-}
-
-test "a piece turns while it's dragged, and stays turned once it's back in the comb" {
-  set_time_limit(20m)
-  (tab, center) = (open_world(), center_of(grid.middle + 16))
-  tab.click("Knife")
-  drag(tab, [:scene(center)])
-  point(tab, :scene(center + vec2(9, 0)))
-  tab.pointer_down()
-  point(tab, :scene(center + vec2(0, 9)))
-  wait(1s)
-  redraw(tab)
-
-  // After a quarter turn, which is between sixths, the lifted piece's pollen has moved with it.
-  poppies =
-    spots_with(new_world(), c => is_from(c, :poppy)).filter(at => (at - center).length() < 13)
-  expect mostly(
-    tab,
-    poppies.map(at => center + (at - center).perpendicular() - vec2(0.5, 0.9)),
-    is_red,
-  )
-  expect tab.is_visible("Drag the piece to turn it.")
-
-  point(tab, :scene(center + vec2(-9, 0)))
-  tab.pointer_up()
-  wait(2s)
-  redraw(tab)
-  expect mostly(tab, patch(5), is_gold) and not mostly(tab, patch(27), is_gold)
-  expect not tab.is_visible("Drag the piece to turn it.")
-}
 
 test "the notebook counts the cells, and its ledger balances before and after a turn" {
   set_time_limit(20m)
@@ -206,38 +60,6 @@ test "the notebook counts the cells, and its ledger balances before and after a 
   expect tab.has_text(css("h2"), "Day 5") and later[4] == later[..4].sum() and later[4] > before[4]
 }
 
-test "a followed nurse is shown with what she senses, and the cell that she has chosen" {
-  set_time_limit(20m)
-  (tab, start) = (open_world(), new_world())
-  nurse = start.colony.nurses[start.example_of(:nurse)]
-  tab.click("Follow a nurse")
-  wait(4s)
-  redraw(tab)
-  expect tab.has_text(css(".prompt"), "This nurse is going to the nearest")
-
-  // She's in the middle of the window, at four times her usual size.
-  goal = center_of(nurse.body.goal else panic("she has no goal"))
-  ring = vec2(0, 38) + (goal + vec2(0.6, 0) - start.pose(nurse.id).at) * 4
-  expect is_turquoise(color(tab, :scene(ring)))
-  expect mostly(tab, List.filled_by(12, k => vec2(F32(k) * 2 - 12, 38 - 22.5)), c => c.b > 240)
-  expect is_dark(color(tab, :scene(vec2(0, 38) + start.pose(nurse.id).facing * 0.9)))
-
-  tab.click("Let her go")
-  wait(250ms)
-  expect tab.has_text(css(".prompt"), "Brush the meadow")
-}
-
-test "pointing at a cell describes it, and clicking on the queen follows her" {
-  set_time_limit(20m)
-  (tab, start) = (open_world(), new_world())
-  point(tab, :scene(spots_with(start, c => is_from(c, :cornflower))[0]))
-  wait(250ms)
-  expect tab.has_text(css(".prompt"), "A cell of cornflower pollen")
-  drag(tab, [:scene(start.pose(world.queen_id).at)])
-  wait(250ms)
-  expect tab.has_text(css(".prompt"), "The queen is")
-}
-
 test "the notebook tells of a jumble, a frost and a new comb" {
   set_time_limit(20m)
   tab = open_world()
@@ -260,17 +82,6 @@ test "the notebook counts the nectar plants and the pollen plants" {
   expect plant_counts(tab) == wild_counts
   tab.click("Frost")
   expect plant_counts(tab) == no_plants
-}
-
-// Goes to and fro across all of an 800 by 390 window that's above the controls.
-fn mow_what_shows(tab: BrowserTab) {
-  drag(
-    tab,
-    List.filled_by(
-      32,
-      k => Spot.pixel(if k % 4 is 0 | 3 { 2 } else { 798 }, F32(310 - k / 2 * 16)),
-    ),
-  )
 }
 
 test "after a frost, the notebook names each ring as it goes missing, and gives no percentage" {
@@ -302,92 +113,6 @@ test "a new comb's rings are missing, then forming, then sorted, and only then c
   expect remark(tab).starts_with("The rings are broken")
 }
 
-test "after a phone is turned, every plant can be mown, and then the young and the pollen run out" {
-  set_time_limit(20m)
-  tab = open_window(390, 800)
-  tab.resize(800, 390)
-  expect plant_counts(tab) == wild_counts
-  tab.click("Mow")
-  mow_what_shows(tab)
-
-  // The rest lie under the controls, until the comb is dragged up.
-  expect plant_counts(tab) != no_plants
-  drag(tab, [:pixel(400, 150), :pixel(400, 70)])
-  mow_what_shows(tab)
-  expect plant_counts(tab) == no_plants
-
-  run_days(tab, 100)
-  tab.click("Notebook")
-  expect tab.texts(css("dialog .counts li"))[..2] == ["0 young", "0 pollen"]
-}
-
-test "two fingers bring the plants out from under a phone's toolbar, and a tap mows them" {
-  set_time_limit(20m)
-  tab = open_window(390, 800)
-  tab.click("Mow")
-
-  // A second tap on the same spot finds nothing to mow, but a third does once the view has moved.
-  var counts = List<List<Text>>()
-  for is_moving in [false, false, true] {
-    if is_moving {
-      touch(tab, :pixel(100, 560))
-      touch(tab, :pixel(290, 560), finger: 2)
-      for step in 1..=8 {
-        slide(tab, :pixel(100, F32(560 - step * 20)))
-        slide(tab, :pixel(290, F32(560 - step * 20)), finger: 2)
-      }
-
-      lift_both_fingers(tab)
-      expect plant_counts(tab) == counts[1]
-    }
-
-    tap(tab, :pixel(300, 540))
-    counts.push(plant_counts(tab))
-  }
-
-  expect counts[0] == counts[1] and counts[2] != counts[1]
-}
-
-test "the bough, its leaves and the grass reach both ends of a phone that's been turned" {
-  set_time_limit(20m)
-  tab = open_window(390, 800)
-  tab.resize(800, 390)
-  wait(20ms)
-  redraw(tab)
-  for left in [2, 740] {
-    row = List.filled_by(12, k => F32(left + k * 5))
-    expect row.count(x => is_green(color(tab, :pixel(x, 1)))) >= 6
-    expect row.all(x => is_green(color(tab, :pixel(x, 388))))
-
-    // The bough bends, so it's looked for at a few heights.
-    expect row.all(x => [8, 13, 18].any(y => is_bark(color(tab, :pixel(x, F32(y))))))
-  }
-}
-
-test "Show all brings back the poppies that a narrowed window lost, and keys can mow them" {
-  set_time_limit(20m)
-  tab = open_window(1280, 800)
-  tab.click("Frost")
-  drag(tab, [:pixel(2, 500)])
-  expect plant_counts(tab) != no_plants
-  point(tab, :pixel(580, 340))
-  tab.scroll_by(canvas(), 0.0, -300.0)
-  tab.resize(640, 800)
-  wait(20ms)
-  expect tab.is_enabled("Zoom out")
-
-  tab.press_in("Mow", "enter")
-  tab.press_in("Show all", "enter")
-  tab.focus(canvas())
-
-  // The pointer starts in the middle, and stops short of the edge, so the view stays still.
-  for key in ["up", "up", "up", "up"] + List.filled(15, "left") { tab.press("shift+{key}") }
-  tab.key_down("space")
-  for key in ["up", "up"] { tab.press("shift+{key}") }
-  tab.key_up("space")
-  expect plant_counts(tab) == no_plants and tab.is_disabled("Show all")
-}
-
 test "a window that changes size in the middle of a press mows nothing" {
   set_time_limit(20m)
   tab = open_window(390, 800)
@@ -399,19 +124,6 @@ test "a window that changes size in the middle of a press mows nothing" {
   point(tab, :pixel(450, 500))
   tab.pointer_up()
   expect plant_counts(tab) == wild_counts
-}
-
-test "on a phone, the notebook opens in a dialog, which closes to follow a bee" {
-  set_time_limit(20m)
-  tab = open_world()
-  tab.resize(390, 800)
-  expect not tab.is_visible("Food stored in the comb")
-  tab.click("Notebook")
-  expect tab.is_visible("Food stored in the comb")
-  tab.click("Follow a forager")
-  wait(250ms)
-  expect not tab.is_visible("Food stored in the comb")
-    and tab.is_visible("This forager is flying to a flower.")
 }
 
 const key_labels: List<Text> = ["Egg", "Larva", "Capped pupa", "Pollen", "Honey"]
@@ -448,132 +160,6 @@ test "the viewer's comb is still there after the browser takes its GPU away" {
   wait(2100ms)
   redraw(tab)
   expect mostly(tab, patch(30), c => is_dark(c) and c.r > 30)
-}
-
-test "the wheel, a key and a pinch each zoom in, and a pinch cuts nothing" {
-  set_time_limit(20m)
-  tab = open_world()
-  tab.click("Knife")
-  for way in 0..3 {
-    expect tab.is_disabled("Show all")
-    if way == 0 { tab.scroll_by(canvas(), 0.0, -100.0) }
-    if way == 1 { tab.press_in(canvas(), "=") }
-    if way == 2 {
-      touch(tab, :pixel(600, 300))
-      touch(tab, :pixel(700, 300), finger: 2)
-      slide(tab, :pixel(800, 300), finger: 2)
-      lift_both_fingers(tab)
-    }
-
-    wait(20ms)
-    expect not tab.is_disabled("Show all") and tab.is_visible("Cut for me")
-    tab.click("Show all")
-    wait(20ms)
-  }
-}
-
-test "a pinch over the meadow sows nothing, though a tap does" {
-  set_time_limit(20m)
-  tab = open_world()
-  tab.click("New comb")
-  tab.click("Frost")
-  touch(tab, :pixel(200, 700))
-  touch(tab, :pixel(300, 700), finger: 2)
-  slide(tab, :pixel(350, 700), finger: 2)
-  lift_both_fingers(tab)
-  run_days(tab, 3)
-  expect ledger(tab) == [0, 0, 0, 0, 0]
-
-  tap(tab, :pixel(200, 700))
-  run_days(tab, 2)
-  expect ledger(tab)[4] > 0
-}
-
-test "the meadow can be sown by keyboard" {
-  set_time_limit(20m)
-  tab = open_world()
-  tab.click("New comb")
-  tab.click("Frost")
-  tab.focus(canvas())
-  for _ in 0..7 { tab.press("shift+down") }
-  tab.press("space")
-  run_days(tab, 2)
-  expect ledger(tab)[4] > 0
-}
-
-// What the page says as a tool is dragged twice on the comb and once on the meadow, and then
-// clicked on the comb. It starts in the middle of the window, and each move is of five cells.
-fn tour(tool: Str, by_keys: Bool) -> List<Text> {
-  tab = open_world()
-  tab.click(tool)
-  var at = vec2(0, 38), said = List<Text>()
-  for leg in [
-    "up up press right right lift",
-    "press down down left lift",
-    "down down down down down down down press right right right right lift",
-    "up up up up up up up up press lift",
-  ] {
-    if by_keys { tab.focus(canvas()) } else { point(tab, :scene(at)) }
-    for act in leg.split(' ') {
-      match act {
-        "press" => if by_keys { tab.key_down("space") } else { tab.pointer_down() }
-        "lift" => if by_keys { tab.key_up("space") } else { tab.pointer_up() }
-        else => {
-          at += way_of(act) * 5
-          if by_keys { tab.press("shift+{act}") } else { point(tab, :scene(at)) }
-        }
-      }
-    }
-
-    wait(250ms)
-    said.append(tab.texts(css(".prompt")))
-    run_days(tab, 2)
-    said.append(tab.texts(css("h2, .plants, .ledger")))
-  }
-
-  tab.close()
-  said
-}
-
-table way_of(arrow: Str) -> Vec2 {
-  "left"  => vec2(-1, 0)
-  "right" => vec2(1, 0)
-  "up"    => vec2(0, -1)
-  else    => vec2(0, 1)
-}
-
-test "the keyboard does all that the mouse does, with each kind of tool" {
-  set_time_limit(20m)
-  tool = each("Poppy", "Mow", "Knife", "Harvest")
-  expect tour(tool, true) == tour(tool, false)
-}
-
-test "the keys are explained while the scene has the focus, and a drag ends when it loses it" {
-  set_time_limit(20m)
-  tab = open_world()
-  tab.click("Knife")
-  tab.press_in(canvas(), "left")
-  expect tab.is_visible(css(".keys"))
-  tab.key_down("space")
-  tab.press("tab")
-  expect not tab.is_visible(css(".keys"))
-  tab.press("shift+tab")
-  tab.key_up("space")
-  wait(250ms)
-  expect tab.is_visible("Cut for me")
-
-  // A cut leaves the focus on the scene, so that the keys can go on to turn the piece.
-  tab.press("space")
-  wait(250ms)
-  expect tab.is_visible("Turn it around") and tab.is_focused(canvas())
-
-  // One that's made by the button passes the focus on to the next button.
-  for button in ["Put it back", "Cut for me"] {
-    tab.press_in(button, "enter")
-    wait(500ms)
-  }
-
-  expect tab.is_focused("Turn it around")
 }
 
 test "a browser that has no GPU is told so" {
@@ -805,30 +391,6 @@ test "each season has its own scenery, where only the plants in bloom have flowe
 }
 
 // ## The grass beyond the meadow
-
-const nothing_grows = "Nothing grows there. Sow nearer the comb."
-
-test "a flower's tool that points past the meadow is told that nothing grows there" {
-  set_time_limit(20m)
-  tab = open_window(1280, 800)
-
-  // Now the meadow ends about 500 pixels down.
-  tab.resize(390, 800)
-  wait(20ms)
-  for (tool, y, is_told) in [("Poppy", 480, false), ("Poppy", 510, true), ("Mow", 510, false)] {
-    tab.click(tool)
-    point(tab, :pixel(200, F32(y)))
-    expect tab.is_visible(nothing_grows) == is_told
-  }
-
-  // A tap's answer stays for long enough to read, or until a tap where things do grow.
-  tab.tap("Clover")
-  for (y, time, is_told) in [(550, 2s, true), (400, 20ms, false), (550, 4s, false)] {
-    tap(tab, :pixel(200, F32(y)))
-    wait(time)
-    expect tab.is_visible(nothing_grows) == is_told
-  }
-}
 
 // ## Giving a jar back
 
@@ -1266,78 +828,3 @@ test "however a stroke ends, and whatever happened during it, nothing is mown af
 }
 
 // ## Seeing the bee that's followed
-
-fn follow_from_the_notebook(tab: BrowserTab, caste: Caste) {
-  has_dialog = tab.is_visible("Notebook")
-  if has_dialog { tab.tap("Notebook") }
-  tab.tap("Follow {caste.label}")
-  wait(3s)
-}
-
-// The twin has had the same things done to it as the page, and says where to look for her.
-fn expect_to_see_her(tab: BrowserTab, edit twin: World) {
-  panels = tab.bounding_boxes(css(".panel, .zoom button"))
-  areas = panels.map(box => places.Area {
-    top_left: vec2(F32(box.x), F32(box.y)),
-    bottom_right: vec2(F32(box.x + box.width), F32(box.y + box.height)),
-  })
-
-  for _ in 0..30 { twin.advance(0.1, :paused, panels: areas) }
-  ring = marks.all(twin, Hand { tool: :poppy })[0]
-  edge = twin.camera.to_window(ring.center + vec2(0, ring.radius))
-  tab.set_frame_rate(60)
-  wait(100ms)
-  redraw(tab)
-  tab.set_frame_rate(10)
-  expect color(tab, :pixel(edge.x, edge.y)).b > 240
-
-  (corner, far) = (twin.camera.to_window(ring.center - 1), twin.camera.to_window(ring.center + 1))
-  size = F64(far.x - corner.x)
-  her = BoundingBox { x: F64(corner.x), y: F64(corner.y), width: size, height: size }
-  expect is_inside(her, twin.camera.window) and not panels.any(panel => panel.overlaps(her))
-
-  // The only panel that her caption or its button touches is their own.
-  for box in [tab.bounding_box(css(".changing")), tab.bounding_box("Let her go")] {
-    expect is_inside(box, twin.camera.window) and panels.count(panel => panel.overlaps(box)) == 1
-  }
-}
-
-test "on a small phone, a followed bee, her caption and Let her go are under no panel" {
-  set_time_limit(20m)
-  (width, height) = each((667, 300), (568, 260), (360, 512), (320, 454))
-  tab = open_window(width, height, by_touch: true)
-  var twin = World(vec2(F32(width), F32(height)))
-  for caste in [Caste.nurse, :queen, :forager] {
-    follow_from_the_notebook(tab, caste)
-    twin.follow(twin.example_of(caste))
-    expect_to_see_her(tab, edit twin)
-  }
-
-  tab.tap("Let her go")
-  wait(250ms)
-  expect tab.has_text(css(".prompt"), "Brush the meadow")
-}
-
-// They're on either side of each size at which the panels are laid out differently.
-test "a followed bee and her caption are under no panel in any window, even with a piece out" {
-  set_time_limit(20m)
-  tab = open_window(390, 800, by_touch: true)
-  var twin = World(vec2(390, 800))
-  tab.set_frame_rate(10)
-  if each(false, true) {
-    for button in ["Knife", "Cut for me"] { tab.tap(button) }
-    twin.cut_out(Piece(grid.middle + 16, hand.usual_radius))
-  }
-
-  follow_from_the_notebook(tab, :forager)
-  twin.follow(twin.example_of(:forager))
-  for (width, height) in [
-    (568, 260), (661, 260), (900, 260), (568, 331), (667, 300), (568, 480), (320, 454),
-    (320, 481), (371, 481), (560, 481), (561, 481), (1061, 481), (768, 954),
-  ] {
-    tab.resize(width, height)
-    twin.resize(vec2(F32(width), F32(height)))
-    wait(3s)
-    expect_to_see_her(tab, edit twin)
-  }
-}

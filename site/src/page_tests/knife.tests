@@ -1,0 +1,40 @@
+// Cutting out a piece, and turning it.
+import shading { vec2 }
+import test_tabs { wait }
+import ../fixtures { new_world }
+import ../places { center_of }
+import ../rules/grid
+import ./helpers/colors { is_from, is_gold, is_red, mostly, patch, spots_with }
+import ./helpers/pointing { drag, point }
+import ./helpers/tabs { open_world, redraw }
+
+with test_tabs
+
+test "a piece turns while it's dragged, and stays turned once it's back in the comb" {
+  set_time_limit(20m)
+  (tab, center) = (open_world(), center_of(grid.middle + 16))
+  tab.click("Knife")
+  drag(tab, [:scene(center)])
+  point(tab, :scene(center + vec2(9, 0)))
+  tab.pointer_down()
+  point(tab, :scene(center + vec2(0, 9)))
+  wait(1s)
+  redraw(tab)
+
+  // After a quarter turn, which is between sixths, the lifted piece's pollen has moved with it.
+  poppies =
+    spots_with(new_world(), c => is_from(c, :poppy)).filter(at => (at - center).length() < 13)
+  expect mostly(
+    tab,
+    poppies.map(at => center + (at - center).perpendicular() - vec2(0.5, 0.9)),
+    is_red,
+  )
+  expect tab.is_visible("Drag the piece to turn it.")
+
+  point(tab, :scene(center + vec2(-9, 0)))
+  tab.pointer_up()
+  wait(2s)
+  redraw(tab)
+  expect mostly(tab, patch(5), is_gold) and not mostly(tab, patch(27), is_gold)
+  expect not tab.is_visible("Drag the piece to turn it.")
+}
