@@ -115,6 +115,17 @@ test "the remark warns of a meadow that's too thin or too lopsided to keep the r
   expect Report.of(Colony(opening.cells(), 1), meadow_with(clover, poppies)).remark == remark
 }
 
+test "a food is scarce with one plant fewer than it needs among the other kind" {
+  (clover, poppies, remark) = each(
+    (119, 200, Remark.no_nectar),
+    (120, 200, Remark.sorted),
+    (300, 159, Remark.no_pollen),
+    (300, 160, Remark.sorted),
+  )
+
+  expect Report.of(Colony(opening.cells(), 1), meadow_with(clover, poppies)).remark == remark
+}
+
 // Sows a little more of whatever the notebook asks for, until it stops asking.
 fn advised_meadow(bees: Colony, clover: Int, poppies: Int) -> Meadow {
   (field, more) = (meadow_with(clover, poppies), 5 + (clover + poppies) / 100)

@@ -68,3 +68,16 @@ test "a flower's tool that points past the meadow is told that nothing grows the
     expect tab.is_visible(nothing_grows) == is_told
   }
 }
+
+test "the word that nothing grows there outlasts a tap, until another tool is chosen" {
+  set_time_limit(20m)
+  tab = open_window(1280, 800, by_touch: true)
+  tab.resize(390, 800)
+  wait(20ms)
+  tab.tap("Clover")
+  tap(tab, :pixel(200, 550))
+  wait(1s)
+  expect tab.is_visible(nothing_grows)
+  tab.tap("Poppy")
+  expect not tab.is_visible(nothing_grows)
+}

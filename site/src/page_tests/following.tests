@@ -1,6 +1,6 @@
 // Following a bee.
-import shading { vec2 }
-import test_tabs { BoundingBox, BrowserTab, css, wait }
+import shading { Vec2, vec2 }
+import test_tabs { BoundingBox, BrowserTab, TestColor, css, wait }
 import ../fixtures { new_world }
 import ../hand { Hand }
 import ../picture/marks
@@ -15,6 +15,14 @@ import ./helpers/tabs { open_window, open_world, redraw }
 
 with test_tabs
 
+// Where to look for a place, with a bee in the middle of the window at four times her usual size.
+fn in_close_up(at: Vec2, bee_at: Vec2) -> Vec2 { vec2(0, 38) + (at - bee_at) * 4 }
+
+// Twelve places along the top of the hexagon that she senses, if she has one.
+fn top_of_hexagon() -> List<Vec2> { List.filled_by(12, k => vec2(F32(k) * 2 - 12, 38 - 22.5)) }
+
+fn is_bright_white(c: TestColor) -> Bool { min(c.r, min(c.g, c.b)) > 240 }
+
 test "a followed nurse is shown with what she senses, and the cell that she has chosen" {
   set_time_limit(20m)
   (tab, start) = (open_world(), new_world())
@@ -24,16 +32,62 @@ test "a followed nurse is shown with what she senses, and the cell that she has 
   redraw(tab)
   expect tab.has_text(css(".prompt"), "This nurse is going to the nearest")
 
-  // She's in the middle of the window, at four times her usual size.
   goal = center_of(nurse.body.goal else panic("she has no goal"))
-  ring = vec2(0, 38) + (goal + vec2(0.6, 0) - start.pose(nurse.id).at) * 4
+  ring = in_close_up(goal + vec2(0.6, 0), start.pose(nurse.id).at)
   expect is_turquoise(color(tab, :scene(ring)))
-  expect mostly(tab, List.filled_by(12, k => vec2(F32(k) * 2 - 12, 38 - 22.5)), c => c.b > 240)
+  expect mostly(tab, top_of_hexagon(), is_bright_white)
   expect is_dark(color(tab, :scene(vec2(0, 38) + start.pose(nurse.id).facing * 0.9)))
 
   tab.click("Let her go")
   wait(250ms)
   expect tab.has_text(css(".prompt"), "Brush the meadow")
+}
+
+test "the queen has a hexagon and a ring on her cell, and a forager has only a small circle" {
+  set_time_limit(20m)
+  tab = open_window(1280, 800)
+  var twin = World(vec2(1280, 800))
+  circle = List.filled_by(12, k => vec2(0, 38) + shading.direction(F32(k) * 0.5236) * 1.8 * 4)
+  tab.click("Follow the queen")
+  wait(4s)
+  redraw(tab)
+  expect tab.texts(css(".prompt p")) == ["The queen is laying near the young."]
+  expect mostly(tab, top_of_hexagon(), is_bright_white) and not mostly(tab, circle, is_bright_white)
+  cell = center_of(twin.colony.queen.body.goal else panic("she has no goal"))
+  ring = in_close_up(cell + vec2(0.6, 0), twin.pose(world.queen_id).at)
+  expect is_turquoise(color(tab, :scene(ring)))
+
+  tab.click("Follow a forager")
+  wait(4s)
+  redraw(tab)
+  expect tab.texts(css(".prompt p")) == ["This forager is flying to a flower."]
+  expect mostly(tab, circle, is_bright_white) and not mostly(tab, top_of_hexagon(), is_bright_white)
+
+  // A turquoise ring could be anywhere, so that's asked of the marks.
+  twin.follow(twin.example_of(:forager))
+  expect marks.all(twin, Hand { tool: :poppy }).map(mark => (mark.color, mark.is_hexagon))
+    == [(shading.white, false)]
+}
+
+test "following a bee chooses Slow, and letting her go chooses Normal, except during a pause" {
+  set_time_limit(20m)
+  tab = open_window(1280, 800)
+  tab.set_frame_rate(10)
+  for (button, pace, is_following) in [
+    ("Follow a nurse", "Pause", true),
+    ("Let her go", "Pause", false),
+    ("Normal", "Normal", false),
+    ("Follow a nurse", "Slow", true),
+    ("Let her go", "Normal", false),
+    ("Follow a nurse", "Slow", true),
+    ("Fast", "Fast", true),
+    ("Clover", "Normal", false),
+  ] {
+    tab.click(button)
+    wait(250ms)
+    expect tab.texts(css("[aria-label=Pace] [aria-pressed=true]")) == [pace]
+    expect tab.is_visible("Let her go") == is_following
+  }
 }
 
 test "pointing at a cell describes it, and clicking on the queen follows her" {

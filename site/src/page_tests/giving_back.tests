@@ -6,7 +6,7 @@ import ../opening
 import ./helpers/colors { is_gold, mostly, spots_with }
 import ./helpers/holding { Holder, give_back, hold, let_go }
 import ./helpers/pointing { drag, harvest_everything, point, tap }
-import ./helpers/reading { date, jars, ledger, percent, remark, score }
+import ./helpers/reading { date, honey_notes, jars, ledger, percent, remark, score }
 import ./helpers/tabs { open_window, open_world, redraw, run_days, visit_another_tab }
 
 with test_tabs
@@ -153,7 +153,12 @@ test "once the bees have refilled the comb, a jar that won't fit is kept, and th
   cells = tab.texts(css(".counts b")).filter_map(text => text.replace(",", "").to_int()).sum()
   expect opening.cells().count(c => c is not :air) - cells < 50
   expect ledger(tab)[4] == ledger(tab)[..4].sum()
-  wait(4s)
+
+  // Choosing a tool ends the word that nothing grows, but not this one.
+  tab.click("Clover")
+  wait(2s)
+  expect tab.is_visible(no_room)
+  wait(2s)
   expect not tab.is_visible(no_room)
 }
 
@@ -174,4 +179,20 @@ test "the notebook suggests a jar in autumn and winter, until all have been give
   expect jars(tab)[0] == "0 full jars" and remark(tab) == winter
   run_days(tab, 74)
   expect date(tab).starts_with("Spring") and not tab.is_visible(role(:alert))
+}
+
+test "giving every jar back on autumn's last day doesn't undo the harvest, and the bees starve" {
+  set_time_limit(20m)
+  tab = open_window(1280, 800)
+  tab.click("Seasons")
+  run_days(tab, 179)
+  harvest_everything(tab)
+  expect tab.has_text(css("h2"), "Day 182")
+    and jars(tab) == ["58 full jars", "128 of 200 in the next"]
+  hold(tab, :mouse)
+  wait(12s)
+  let_go(tab, :mouse)
+  expect honey_notes(tab)[0] == "58 jars" and not remark(tab).contains("light for winter")
+  run_days(tab, 90)
+  expect tab.has_text(role(:alert), "The bees starved on day 267. You took 0 jars.")
 }

@@ -1,7 +1,7 @@
 // Taking honey into jars.
 import shading { vec2 }
 import test_tabs { css, wait }
-import ./helpers/pointing { canvas, harvest_everything, slide, tap, touch }
+import ./helpers/pointing { canvas, harvest_everything, lift_both_fingers, slide, tap, touch }
 import ./helpers/reading { date, empty_jars, honey_notes, jars, ledger, score }
 import ./helpers/tabs { open_window }
 
@@ -61,4 +61,19 @@ test "on a phone, either way up, a tap reaches Seasons and Harvest, and a pinch 
   tap(tab, :scene(honey))
   wait(250ms)
   expect jars(tab)[0] == "3 full jars" and not tab.is_visible("Let her go")
+}
+
+test "a pinch harvests nothing if its first finger slid 9 pixels, but does if it slid 11" {
+  set_time_limit(20m)
+  (slip, taken) = each((9, empty_jars), (11, ["3 full jars", "8 of 200 in the next"]))
+  tab = open_window(390, 800, by_touch: true)
+  tab.tap("Harvest")
+  expect tab.is_disabled("Zoom out")
+  touch(tab, :pixel(150, 130))
+  slide(tab, :pixel(F32(150 - slip), 130))
+  touch(tab, :pixel(240, 130), finger: 2)
+  slide(tab, :pixel(300, 130), finger: 2)
+  lift_both_fingers(tab)
+  wait(250ms)
+  expect tab.is_enabled("Zoom out") and jars(tab) == taken
 }

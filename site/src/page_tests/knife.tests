@@ -1,12 +1,13 @@
 // Cutting out a piece, and turning it.
 import shading { vec2 }
-import test_tabs { wait }
+import test_tabs { css, wait }
 import ../fixtures { new_world }
 import ../places { center_of }
 import ../rules/grid
 import ./helpers/colors { is_from, is_gold, is_red, mostly, patch, spots_with }
 import ./helpers/pointing { drag, point }
-import ./helpers/tabs { open_world, redraw }
+import ./helpers/reading { percent }
+import ./helpers/tabs { open_window, open_world, redraw }
 
 with test_tabs
 
@@ -37,4 +38,18 @@ test "a piece turns while it's dragged, and stays turned once it's back in the c
   redraw(tab)
   expect mostly(tab, patch(5), is_gold) and not mostly(tab, patch(27), is_gold)
   expect not tab.is_visible("Drag the piece to turn it.")
+}
+
+test "a click on the sky turns a piece halfway around, and another tool puts it back unturned" {
+  set_time_limit(20m)
+  (tab, clicks_the_sky) = (open_window(1280, 800), each(true, false))
+  tab.set_frame_rate(10)
+  for button in ["Knife", "Cut for me"] { tab.click(button) }
+  wait(250ms)
+  expect tab.is_visible("Drag the piece to turn it.")
+  if clicks_the_sky { drag(tab, [:pixel(150, 300)]) } else { tab.click("Poppy") }
+  wait(2s)
+  expect not tab.is_visible("Drag the piece to turn it.")
+  expect percent(tab) == (if clicks_the_sky { 78 } else { 99 })
+  expect tab.texts(css(".counts li")) == ["762 young", "646 pollen", "3,192 honey"]
 }
