@@ -1,5 +1,6 @@
 // What the tests of several modules start from, and how they move it on.
 import shading { Vec2, vec2 }
+import extra/gestures { Motion }
 import ./bees/colony { Colony, ticks_per_day }
 import ./figure { Pose }
 import ./meadow { Meadow }
@@ -41,4 +42,8 @@ pub fn is_in_window(shown: World, at: Vec2) -> Bool {
 pub fn harvest_everything(edit shown: World) {
   for y in 0..70 by 10 { shown.harvest(vec2(-40, F32(y)), vec2(40, F32(y))) }
   expect shown.colony.hive.cells.all(content => content.portions(:honey) == 0)
+}
+
+pub fn pan(edit shown: World, way: Vec2) {
+  shown.move_camera(Motion { x: 0.0, y: 0.0, dx: way.x, dy: way.y, pointer_count: 1 })
 }

@@ -1,5 +1,5 @@
 import shading { vec2 }
-import ./fixtures { is_in_window, new_world }
+import ./fixtures { is_in_window, new_world, pan }
 import ./meadow { PlotId }
 import ./picture/insects
 import ./picture/marks
@@ -279,10 +279,6 @@ fn Hand.perform(edit self, deed: Deed, edit shown: World) {
     :resize(width, height) => shown.resize(vec2(F32(width), F32(height)))
     :wait(pace) => shown.advance(0.1, pace)
   }
-}
-
-fn pan(edit shown: World, way: Vec2) {
-  shown.move_camera(Motion { x: 0.0, y: 0.0, dx: way.x, dy: way.y, pointer_count: 1 })
 }
 
 test "nothing that the viewer does, in any order, panics or leaves a piece stuck" (deeds: Deeds) {
