@@ -11,7 +11,9 @@ import ./bees/queen { Queen }
 import ./hand { Hand }
 import ./meadow { Meadow }
 import ./page/almanac { Almanac, GiveBackButton, Obituary }
+import ./page/keys
 import ./page/panels { Panels }
+import ./page/pointer
 import ./page/prompt { Prompt }
 import ./page/session
 import ./page/toolbar { Experiments, Toolbar, ZoomButtons }
@@ -37,7 +39,7 @@ claim never uses Nurse.step except [Colony.step]
 claim never uses Forager.step except [Colony.step]
 claim never uses Colony.step except [World.tick]
 claim never uses Colony.turn except [World.move_cut]
-claim never uses World.harvest except [Hand.move, Hand.release]
+claim never uses World.harvest except [Hand.move, Hand.finish_stroke]
 
 // Only its button gives a jar back.
 claim never uses World.give_jar_back except [session.give_jar_back]
@@ -56,7 +58,7 @@ claim never uses session.upset except [Experiments]
 claim never uses Meadow.paint except [World.brush]
 claim never uses Meadow.wild except [World.new, World.upset]
 claim never uses Meadow.bare except [World.new, World.upset]
-claim never uses World.brush except [Hand.move, Hand.release]
+claim never uses World.brush except [Hand.move, Hand.finish_stroke]
 
 var screen: HTMLCanvasElement? = none
 var has_gpu: Bool? = none
@@ -94,16 +96,16 @@ view Page() {
       role="img"
       aria-label="A huge honeycomb hangs from a bough over a meadow."
       on.mount={@screen = element}
-      on.pointerdown={session.press(event)}
-      on.pointermove={session.move(event)}
-      on.pointerup={session.lift(event)}
-      on.pointercancel={session.leave(event)}
-      on.pointerleave={session.leave(event)}
+      on.pointerdown={pointer.press(event)}
+      on.pointermove={pointer.move(event)}
+      on.pointerup={pointer.finish_stroke(event)}
+      on.pointercancel={pointer.forget(event)}
+      on.pointerleave={pointer.forget(event)}
       on.wheel.prevent={session.move_camera(gestures.wheel(event, always_zooms: true))}
       tabindex="0"
-      on.keydown={session.press_key(event)}
-      on.keyup={session.lift_key(event)}
-      on.blur={session.lose_focus()}
+      on.keydown={keys.press(event)}
+      on.keyup={keys.finish_stroke(event)}
+      on.blur={keys.drop_stroke()}
     ></canvas>
     if @has_gpu == false {
       <p class="panel no-gpu">"This page needs WebGPU."</p>

@@ -129,7 +129,10 @@ pub fn Hand.nudge(edit self, cells: Vec2, edit shown: World) {
   @move(:keys, at, edit shown)
 }
 
-pub fn Hand.release(edit self, source: Device, edit shown: World) {
+// ## How a press ends
+
+// It's let go, and does what it was for, such as a click or a cut. The pointer stays.
+pub fn Hand.finish_stroke(edit self, source: Device, edit shown: World) {
   claim is_only_for(source, old self, self, old shown, shown)
   claim @grip is none or @device != source
 
@@ -145,14 +148,15 @@ pub fn Hand.release(edit self, source: Device, edit shown: World) {
   }
 }
 
-// Ends a press without finishing what it was doing.
-pub fn Hand.cancel(edit self) { (@grip, @pressed_at) = (none, none) }
+// It does nothing more, and the pointer stays.
+pub fn Hand.drop_stroke(edit self) { (@grip, @pressed_at) = (none, none) }
 
-pub fn Hand.leave(edit self) { self = Hand { tool: @tool } }
+// It's dropped, and the hand no longer points anywhere.
+pub fn Hand.forget_pointer(edit self) { self = Hand { tool: @tool } }
 
-// The device has left the scene, or been interrupted.
-pub fn Hand.lose(edit self, source: Device) {
+// The same, for a device that has left the scene or been interrupted, unless another is pressing.
+pub fn Hand.forget_pointer_of(edit self, source: Device) {
   claim if (old self).ignores(source) { identical(self, old self) } else { @grip is none }
 
-  if not @ignores(source) { @leave() }
+  if not @ignores(source) { @forget_pointer() }
 }

@@ -12,7 +12,7 @@ const mouse = Device.pointer(1)
 fn Hand.drag(edit self, edit shown: World, path: [Vec2]) {
   @press(mouse, shown.camera.to_window(path[0]), shown)
   for at in path[1..] { @move(mouse, shown.camera.to_window(at), edit shown) }
-  @release(mouse, edit shown)
+  @finish_stroke(mouse, edit shown)
 }
 
 test "a quick stroke of the brush leaves no gaps" {
@@ -137,7 +137,7 @@ fn expect_turn_to_follow(sweeps: [Sweep]) {
 
   sixths = twelfths.floor_div(2)
   hand.move(mouse, around_target(shown, sixths * 60 + twelfths.floor_mod(2) * 25), edit shown)
-  hand.release(mouse, edit shown)
+  hand.finish_stroke(mouse, edit shown)
   settle(edit shown)
   for _ in 0..sixths.floor_mod(6) { Piece(target, usual_radius).turn(edit expected) }
   expect shown.cut is none and shown.colony.hive.cells == expected
@@ -178,8 +178,8 @@ test "a press that becomes a pinch changes nothing" (
   before = copy shown
   hand.press(mouse, in_window(x, y), shown)
   hand.move(mouse, in_window(x, y) + F32(slip), edit shown)
-  hand.leave()
-  hand.release(mouse, edit shown)
+  hand.forget_pointer()
+  hand.finish_stroke(mouse, edit shown)
   expect shown.meadow == before.meadow and shown.cut == before.cut
   expect shown.colony.hive == before.colony.hive
 }
@@ -213,7 +213,7 @@ test "after any drag, a piece settles as near as it can to how it looked" (
   // The queen rides on the piece, so she shows how far it has turned.
   settle(edit shown)
   held = (shown.pose(world.queen_id).at - center + vec2(0.5, 0.9)).normalize_or_zero()
-  hand.release(mouse, edit shown)
+  hand.finish_stroke(mouse, edit shown)
   settle(edit shown)
   cosine = held.dot((shown.pose(world.queen_id).at - center).normalize_or_zero())
   is_click = rest.all(spot => spot == first)
@@ -240,8 +240,8 @@ type Deed =
   | move(Pixels, Pixels)
   | nudge(Offset, Offset)
   | press_space
-  | release
-  | leave
+  | finish_stroke
+  | forget_pointer
   | sow(PlotId)
   | cut(CellId, Radius)
   | upset(Upset)
@@ -264,8 +264,8 @@ fn Hand.perform(edit self, deed: Deed, edit shown: World) {
     :move(x, y) => @move(mouse, vec2(F32(x), F32(y)), edit shown)
     :nudge(x, y) => @nudge(vec2(F32(x), F32(y)), edit shown)
     :press_space => if @pointer is some(at) { @press(:keys, at, shown) }
-    :release => for source in [mouse, :keys] { @release(source, edit shown) }
-    :leave => @leave()
+    :finish_stroke => for source in [mouse, :keys] { @finish_stroke(source, edit shown) }
+    :forget_pointer => @forget_pointer()
     :sow(plot) => shown.brush(meadow.place_of(plot), meadow.place_of(plot), :poppy)
     :cut(center, radius) => shown.cut_out(Piece(center, radius))
     :upset(how) => shown.upset(how)

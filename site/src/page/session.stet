@@ -21,8 +21,10 @@ pub var cell_caption: Text? = none
 pub var notes: Report? = none
 
 var shown = World(window_size())
-var viewer = Hand { tool: :poppy }
-var pointers = gestures.Pointers()
+pub var viewer = Hand { tool: :poppy }
+
+// Other files read the world through this, since the claims in app.stet can't name a pub var.
+pub live current = @shown
 
 pub live tool = @viewer.tool
 pub live has_seasons = @notes?.date is not none
@@ -35,7 +37,7 @@ pub live is_on_barren_ground =
   @viewer.is_sowing_in_vain(@shown) or (@viewer.pointer is none and linger.running)
 
 // A finger stops pointing as it lifts, so what its tap found has to stay up for a while.
-action linger() {
+pub action linger() {
   restart if running
 
   await sleep(3s)
@@ -78,7 +80,7 @@ fn measure_panels() -> List<Area> {
 pub fn show_frame(canvas: HTMLCanvasElement, seconds: F64) {
   if window_size() != @shown.camera.window {
     // The pointer is now over some other place, so a stroke mustn't go on from there.
-    @viewer.leave()
+    forget_pointer()
     @shown.resize(window_size())
   }
 
@@ -91,7 +93,7 @@ pub fn show_frame(canvas: HTMLCanvasElement, seconds: F64) {
 }
 
 pub fn choose_tool(chosen: Tool) {
-  @viewer.cancel()
+  drop_stroke()
   linger.stop()
   @viewer.tool = chosen
   @shown.put_back()
@@ -135,60 +137,11 @@ pub fn follow_bee(bee: Int?) {
 
 // Cuts across all three rings, for someone who isn't sure where to begin.
 pub fn cut_a_piece() {
-  @viewer.leave()
+  forget_pointer()
   @shown.cut_out(Piece(grid.middle + 16, hand.usual_radius))
 }
 
 pub fn put_back(more_sixths: Int) { @shown.put_back(more_sixths: more_sixths) }
-
-fn position(event: PointerEvent) -> Vec2 { vec2(F32(event.x), F32(event.y)) }
-
-fn device(event: PointerEvent) -> Device { :pointer(event.id) }
-
-pub fn press(event: PointerEvent) {
-  if event.button != 0 { return }
-  @pointers.press(event)
-  if @pointers.count() == 1 {
-    @viewer.press(device(event), position(event), @shown)
-  } else {
-    @viewer.leave()
-  }
-}
-
-// A mouse sends no pointerup until all of its buttons are up.
-fn is_main_button_up(event: PointerEvent) -> Bool {
-  if event.touch or event.pen { return false }
-  browser.event_of(event.handle)?.as<MouseEvent>() is some(mouse) and mouse.buttons % 2 == 0
-}
-
-pub fn move(event: PointerEvent) {
-  if @viewer.is_pressed_by(device(event)) and is_main_button_up(event) { leave(event) }
-  if @pointers.count() <= 1 { @viewer.move(device(event), position(event), edit @shown) }
-  motion = @pointers.move(event) else return
-  if @viewer.grip is none | some(:panning) { move_camera(motion) }
-}
-
-pub fn lift(event: PointerEvent) {
-  if @viewer.is_sowing_in_vain(@shown) { linger() } else { linger.stop() }
-  let_go(device(event), @pointers.lift(event))
-}
-
-fn let_go(source: Device, is_click: Bool) {
-  if not @viewer.is_pressed_by(source) { return }
-  if is_click and @tool != :knife and @viewer.grip == :panning { follow_pointed_bee() }
-
-  @viewer.release(source, edit @shown)
-}
-
-fn follow_pointed_bee() {
-  at = @viewer.place(@shown) else return
-  if places.cell_at(at) is not none { follow_bee(@shown.bee_nearest(at)) }
-}
-
-pub fn leave(event: PointerEvent) {
-  @pointers.cancel(event)
-  @viewer.lose(device(event))
-}
 
 pub fn move_camera(motion: Motion) { @shown.move_camera(motion) }
 
@@ -197,50 +150,29 @@ pub fn magnify(scale: F64) {
   move_camera(Motion { x: middle.x, y: middle.y, scale })
 }
 
-// ## The keyboard
+// ## The hand
 
-table way_of(key: Str) -> Vec2? {
-  "ArrowLeft"  => vec2(-1, 0)
-  "ArrowRight" => vec2(1, 0)
-  "ArrowUp"    => vec2(0, -1)
-  "ArrowDown"  => vec2(0, 1)
-  else         => none
+pub fn press(source: Device, at: Vec2) { @viewer.press(source, at, @shown) }
+
+pub fn move(source: Device, at: Vec2) { @viewer.move(source, at, edit @shown) }
+
+pub fn nudge(cells: Vec2) { @viewer.nudge(cells, edit @shown) }
+
+// A click on the comb that the tool has no use for follows the nearest bee.
+pub fn finish_stroke(source: Device, is_click: Bool) {
+  if not @viewer.is_pressed_by(source) { return }
+  if is_click and @tool != :knife and @viewer.grip == :panning { follow_pointed_bee() }
+
+  @viewer.finish_stroke(source, edit @shown)
 }
 
-// In cells. The short step is short enough to miss none.
-const short_step: F32 = 0.7
-const long_step: F32 = 5
-
-// The arrows move the pointer, and Space is its button.
-pub fn press_key(event: KeyEvent) {
-  if event.ctrl or event.alt or event.meta { return }
-  size = @shown.camera.window
-  if way_of(event.key) is some(way) {
-    event.prevent_default()
-    @viewer.nudge(way * (if event.shift { long_step } else { short_step }), edit @shown)
-  } else if event.key == " " {
-    event.prevent_default()
-    if event.repeat { return }
-    @viewer.nudge(Vec2.zero(), edit @shown)
-    if @viewer.pointer is some(at) { @viewer.press(:keys, at, @shown) }
-  } else if gestures.key(event, size.x, size.y) is some(motion) {
-    move_camera(motion)
-  }
+fn follow_pointed_bee() {
+  at = @viewer.place(@shown) else return
+  if places.cell_at(at) is not none { follow_bee(@shown.bee_nearest(at)) }
 }
 
-pub fn lift_key(event: KeyEvent) {
-  if event.key == " " { let_go(:keys, @viewer.pressed_at is not none) }
-}
+pub fn drop_stroke() { @viewer.drop_stroke() }
 
-// A key that's let go after the focus has left is never reported.
-pub fn lose_focus() {
-  if @is_on_keys { @viewer.cancel() }
-}
+pub fn forget_pointer() { @viewer.forget_pointer() }
 
-// The scene may not be told that it has lost the focus when the whole tab does.
-task notice_leaving {
-  loop {
-    await Window.wait_for(["blur", "visibilitychange"])
-    lose_focus()
-  }
-}
+pub fn forget_pointer_of(source: Device) { @viewer.forget_pointer_of(source) }
