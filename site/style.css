@@ -83,7 +83,7 @@ canvas { position: fixed; inset: 0; width: 100%; height: 100%; touch-action: non
   white-space: nowrap;
 }
 
-.in-vain { margin: 0; padding: 5px 12px; font-size: 13px; color: var(--honey); pointer-events: none; }
+.notice { margin: 0; padding: 5px 12px; font-size: 13px; color: var(--honey); pointer-events: none; }
 
 /* The keys are explained to someone who has reached the scene with them. */
 .keys { display: none; margin: 0; padding: 5px 12px; font-size: 13px; text-align: center; pointer-events: none; }

@@ -2,6 +2,7 @@
 import ../report { Report }
 import ../rules/hive { jar_portions }
 import ../rules/season { Date }
+import ./notices
 import ./session
 
 pub view Almanac(notes: Report) {
@@ -56,9 +57,15 @@ pub view GiveBackButton() {
   var is_held = false
   var lifted_at: F64? = none
 
+  fn give_one() {
+    if not session.can_offer_a_jar { return }
+    if session.give_jar_back() { notices.dismiss(:no_room) } else { notices.linger(:no_room) }
+    session.write_report()
+  }
+
   fn press() {
     @is_held = session.can_offer_a_jar
-    session.give_jar_back()
+    give_one()
   }
 
   // The first wait is longer, so that a slow tap gives just one.
@@ -67,7 +74,7 @@ pub view GiveBackButton() {
 
     await sleep(350ms)
     loop {
-      session.give_jar_back()
+      give_one()
       await sleep(200ms)
     }
   }
@@ -104,7 +111,7 @@ pub view GiveBackButton() {
     // A press has already given its jar, but a screen reader can click without one.
     on.click={
       ends_a_press = @lifted_at is some(at) and event.time_stamp - at < 500.0
-      if not ends_a_press { session.give_jar_back() }
+      if not ends_a_press { give_one() }
     }
   >
     "Give a jar back"

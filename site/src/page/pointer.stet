@@ -3,6 +3,7 @@ import browser
 import shading { Vec2, vec2 }
 import extra/gestures
 import ../hand { Device }
+import ./notices
 import ./session
 
 var pointers = gestures.Pointers()
@@ -36,10 +37,10 @@ fn is_main_button_up(event: PointerEvent) -> Bool {
 }
 
 pub fn finish_stroke(event: PointerEvent) {
-  if session.viewer.is_sowing_in_vain(session.current) {
-    session.linger()
+  if session.is_sowing_in_vain {
+    notices.linger(:nothing_grows)
   } else {
-    session.linger.stop()
+    notices.dismiss(:nothing_grows)
   }
 
   is_click = @pointers.lift(event)

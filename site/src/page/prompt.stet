@@ -1,16 +1,12 @@
 // The line above the toolbar, which says what the viewer can do next.
+import ./notices { Notices }
 import ./session
 
 pub view Prompt() {
   <p class="panel keys">
     "Arrows point, faster with Shift. Space clicks, or drags while it's held. + and − zoom."
   </p>
-  if session.is_on_barren_ground {
-    <p class="panel in-vain" role="status">"Nothing grows there. Sow nearer the comb."</p>
-  }
-  if session.had_no_room {
-    <p class="panel in-vain" role="status">"The comb has no room for a whole jar."</p>
-  }
+  <Notices/>
   if session.is_holding_piece {
     <div class="panel prompt">
       <p>"Drag the piece to turn it."</p>

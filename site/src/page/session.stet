@@ -30,18 +30,8 @@ pub live tool = @viewer.tool
 pub live has_seasons = @notes?.date is not none
 pub live has_starved = @notes?.has_starved == true
 pub live is_on_keys = @viewer.is_on_keys()
+pub live is_sowing_in_vain = @viewer.is_sowing_in_vain(@shown)
 pub live can_offer_a_jar = @shown.can_offer_a_jar()
-pub live had_no_room = tell_of_no_room.running
-
-pub live is_on_barren_ground =
-  @viewer.is_sowing_in_vain(@shown) or (@viewer.pointer is none and linger.running)
-
-// A finger stops pointing as it lifts, so what its tap found has to stay up for a while.
-pub action linger() {
-  restart if running
-
-  await sleep(3s)
-}
 
 // Words and figures that changed on every frame would be too quick to read.
 task take_notes {
@@ -55,7 +45,7 @@ task take_notes {
   }
 }
 
-fn write_report() {
+pub fn write_report() {
   @notes = Report.of(@shown.colony, @shown.meadow, was_forming: @notes?.is_forming == true)
 }
 
@@ -94,7 +84,6 @@ pub fn show_frame(canvas: HTMLCanvasElement, seconds: F64) {
 
 pub fn choose_tool(chosen: Tool) {
   drop_stroke()
-  linger.stop()
   @viewer.tool = chosen
   @shown.put_back()
   if @shown.followed is not none { follow_bee(none) }
@@ -113,17 +102,8 @@ pub fn upset(how: Upset) {
   write_report()
 }
 
-pub fn give_jar_back() {
-  if not @can_offer_a_jar { return }
-  if @shown.give_jar_back() { tell_of_no_room.stop() } else { tell_of_no_room() }
-  write_report()
-}
-
-action tell_of_no_room() {
-  restart if running
-
-  await sleep(3s)
-}
+// Returns whether a jar went back.
+pub fn give_jar_back() -> Bool { @shown.give_jar_back() }
 
 pub fn follow(caste: Caste) { follow_bee(@shown.example_of(caste)) }
 

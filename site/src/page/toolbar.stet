@@ -1,6 +1,7 @@
 import icons { Drawing, Icon }
 import extra/zoomable/buttons { Buttons }
 import ../tools { Pace, Tool, Upset }
+import ./notices
 import ./session
 
 table tool_icon(tool: Tool) -> Drawing {
@@ -43,7 +44,10 @@ pub view Toolbar() {
           class="tool-{tool.name}"
           aria-pressed={session.tool == tool}
           data-tip={tool_tip(tool, session.has_starved)}
-          on.click={session.choose_tool(tool)}
+          on.click={
+            notices.dismiss(:nothing_grows)
+            session.choose_tool(tool)
+          }
         >
           <Icon name={tool_icon(tool)}/>
           {tool.label}
