@@ -11,10 +11,12 @@ import ./bees/queen { Queen }
 import ./hand { Hand }
 import ./meadow { Meadow }
 import ./page/almanac { Almanac, GiveBackButton, Obituary }
+import ./page/frame
 import ./page/keys
 import ./page/panels { Panels }
 import ./page/pointer
 import ./page/prompt { Prompt }
+import ./page/readings
 import ./page/session
 import ./page/toolbar { Experiments, Toolbar, ZoomButtons }
 import ./rules/hive { Hive }
@@ -85,7 +87,7 @@ task play {
     graphics.resize_to_display(canvas)
 
     // A hidden tab gets no frames, so the gap is limited.
-    session.show_frame(canvas, min(now - last_frame, 100.0) / 1000.0)
+    frame.show(canvas, min(now - last_frame, 100.0) / 1000.0)
     last_frame = now
   }
 }
@@ -110,12 +112,12 @@ view Page() {
     if @has_gpu == false {
       <p class="panel no-gpu">"This page needs WebGPU."</p>
     } else {
-      if session.notes is some(notes) { <Panels notes={notes}/> }
+      if readings.notes is some(notes) { <Panels notes={notes}/> }
       <ZoomButtons/>
       <div class="controls">
-        if session.notes is some(notes) and notes.has_starved { <Obituary notes={notes}/> }
+        if readings.notes is some(notes) and notes.has_starved { <Obituary notes={notes}/> }
         <Prompt/>
-        if session.notes is some(notes) { <Almanac notes={notes}/> }
+        if readings.notes is some(notes) { <Almanac notes={notes}/> }
         <Toolbar/>
       </div>
     }

@@ -3,6 +3,7 @@ import ../report { Report }
 import ../rules/hive { jar_portions }
 import ../rules/season { Date }
 import ./notices
+import ./readings
 import ./session
 
 pub view Almanac(notes: Report) {
@@ -28,7 +29,10 @@ view Calendar(date: Date?) {
       aria-label="Seasons"
       aria-describedby="date"
       checked={date is not none}
-      on.change={session.set_seasons(checked)}
+      on.change={
+        session.set_seasons(checked)
+        readings.write_notes()
+      }
     />
     <span>
       <small>"Seasons"</small>
@@ -60,7 +64,7 @@ pub view GiveBackButton() {
   fn give_one() {
     if not session.can_offer_a_jar { return }
     if session.give_jar_back() { notices.dismiss(:no_room) } else { notices.linger(:no_room) }
-    session.write_report()
+    readings.write_notes()
   }
 
   fn press() {

@@ -1,7 +1,9 @@
 import icons { Drawing, Icon }
 import extra/zoomable/buttons { Buttons }
 import ../tools { Pace, Tool, Upset }
+import ./frame
 import ./notices
+import ./readings
 import ./session
 
 table tool_icon(tool: Tool) -> Drawing {
@@ -43,7 +45,7 @@ pub view Toolbar() {
         <button
           class="tool-{tool.name}"
           aria-pressed={session.tool == tool}
-          data-tip={tool_tip(tool, session.has_starved)}
+          data-tip={tool_tip(tool, readings.has_starved)}
           on.click={
             notices.dismiss(:nothing_grows)
             session.choose_tool(tool)
@@ -69,7 +71,13 @@ pub view Toolbar() {
 pub view Experiments() {
   <div class="panel" role="group" aria-label="Experiments">
     for upset in Upset.all {
-      <button data-tip={upset_tip(upset, session.has_starved)} on.click={session.upset(upset)}>
+      <button
+        data-tip={upset_tip(upset, readings.has_starved)}
+        on.click={
+          session.upset(upset)
+          readings.write_notes()
+        }
+      >
         <Icon name={upset_icon(upset)}/>
         {upset.label}
       </button>
@@ -80,8 +88,8 @@ pub view Experiments() {
 pub view ZoomButtons() {
   <div class="zoom">
     <Buttons
-      can_zoom_in={session.can_zoom_in}
-      can_zoom_out={session.can_zoom_out}
+      can_zoom_in={frame.can_zoom_in}
+      can_zoom_out={frame.can_zoom_out}
       on.zoom={session.magnify(value)}
     />
   </div>
