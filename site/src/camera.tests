@@ -1,6 +1,7 @@
+import ./bees/castes { Caste, queen_id }
 import ./fixtures { is_in_window, new_world, pan }
-import ./tools { Caste, Pace }
-import ./world { World, queen_id }
+import ./tools { Pace }
+import ./world { World }
 
 // ## Zooming, showing all, and a new window
 

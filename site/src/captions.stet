@@ -1,12 +1,12 @@
 // Words for a beginner about one cell or one bee.
-import ./bees/colony { Colony, nurse_count }
+import ./bees/castes { BeeId, caste_of }
+import ./bees/colony { Colony }
 import ./bees/forager { Forager }
 import ./bees/nurse { Nurse }
 import ./rules/cell { Cell }
 import ./rules/food { Load, capacity }
 import ./rules/hive { Hive }
 import ./rules/young { egg_hours, pupa_hours }
-import ./world { queen_id }
 
 pub fn of_cell(content: Cell, has_starved: Bool = false) -> Text {
   if has_starved and content is :young(_) {
@@ -27,19 +27,22 @@ pub fn of_cell(content: Cell, has_starved: Bool = false) -> Text {
 
 fn days(hours: Int) -> Text { hours.ceil_div(24).with_noun("day", "days") }
 
-pub fn of_bee(bees: Colony, id: Int) -> Text {
-  if bees.has_starved {
-    "This bee has starved."
-  } else if id < nurse_count {
-    "This nurse is {nurse_errand(bees.nurses[id], bees.hive)}."
-  } else if id < queen_id {
-    "This forager is {forager_errand(bees.foragers[id - nurse_count], bees.hive.loads[id])}."
-  } else if bees.census.is_famine() {
-    "The queen is waiting until there's enough food to lay again."
+pub fn of_bee(bees: Colony, id: BeeId) -> Text {
+  if bees.has_starved { return "This bee has starved." }
+  match caste_of(id) {
+    :queen => "The queen is {queen_errand(bees)}."
+    :nurse => "This nurse is {nurse_errand(bees.nurses[id], bees.hive)}."
+    :forager => "This forager is {forager_errand(bees.forager(id), bees.hive.loads[id])}."
+  }
+}
+
+fn queen_errand(bees: Colony) -> Text {
+  if bees.census.is_famine() {
+    "waiting until there's enough food to lay again"
   } else if bees.queen.body.goal is none {
-    "The queen is looking for a warm, empty cell near the young."
+    "looking for a warm, empty cell near the young"
   } else {
-    "The queen is laying near the young."
+    "laying near the young"
   }
 }
 

@@ -1,6 +1,7 @@
 // What the tests of several modules start from, and how they move it on.
 import shading { Vec2, vec2 }
 import extra/gestures { Motion }
+import ./bees/castes { bee_count }
 import ./bees/colony { Colony, ticks_per_day }
 import ./figure { Pose }
 import ./meadow { Meadow }
@@ -30,9 +31,7 @@ pub fn run(edit bees: Colony, days: Int, take field: Meadow = Meadow.bare()) {
 // The world as the page opens it, in a window where a cell is ten pixels wide.
 pub fn new_world() -> World { World(vec2(1400, 940)) }
 
-pub fn poses(shown: World) -> List<Pose> {
-  List.filled_by(world.queen_id + 1, bee => shown.pose(bee))
-}
+pub fn poses(shown: World) -> List<Pose> { List.filled_by(bee_count, bee => shown.pose(bee)) }
 
 pub fn is_in_window(shown: World, at: Vec2) -> Bool {
   window = Area { top_left: Vec2.zero(), bottom_right: shown.camera.window }

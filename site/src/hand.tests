@@ -1,10 +1,11 @@
 import shading { vec2 }
+import ./bees/castes { Caste, queen_id }
 import ./fixtures { is_in_window, new_world, pan }
 import ./meadow { PlotId }
 import ./picture/insects
 import ./picture/marks
 import ./rules/comb { Comb }
-import ./tools { Caste, Pace, Upset }
+import ./tools { Pace, Upset }
 
 const mouse = Device.pointer(1)
 
@@ -101,12 +102,12 @@ test "a piece is cut to the size of one drag, and turned by the next to the near
 
 test "the queen rides around on the piece that she's standing on" {
   var shown = new_world(), hand = Hand { tool: :knife }
-  (cell, place) = (shown.colony.queen.body.at, shown.pose(world.queen_id).at)
+  (cell, place) = (shown.colony.queen.body.at, shown.pose(queen_id).at)
   center = places.center_of(cell + 5)
   for _ in 0..2 { hand.drag(edit shown, [center]) }
   settle(edit shown)
   expect shown.colony.queen.body.at == cell + 10
-  expect (shown.pose(world.queen_id).at.mix(place, 0.5) - center).length() < 0.01
+  expect (shown.pose(queen_id).at.mix(place, 0.5) - center).length() < 0.01
 }
 
 test "the knife leaves the meadow alone, and the brush leaves the comb alone" {
@@ -212,10 +213,10 @@ test "after any drag, a piece settles as near as it can to how it looked" (
 
   // The queen rides on the piece, so she shows how far it has turned.
   settle(edit shown)
-  held = (shown.pose(world.queen_id).at - center + vec2(0.5, 0.9)).normalize_or_zero()
+  held = (shown.pose(queen_id).at - center + vec2(0.5, 0.9)).normalize_or_zero()
   hand.finish_stroke(mouse, edit shown)
   settle(edit shown)
-  cosine = held.dot((shown.pose(world.queen_id).at - center).normalize_or_zero())
+  cosine = held.dot((shown.pose(queen_id).at - center).normalize_or_zero())
   is_click = rest.all(spot => spot == first)
   expect if is_click { cosine < -0.999 } else { cosine > F32(30.1).to_radians().cos() }
 }

@@ -32,12 +32,6 @@ pub table Pace | label: Str | ticks_per_second: F64 {
   fast         | "Fast"     | 150.0
 }
 
-pub table Caste | label: Str  | title: Str  | habit: Str {
-  queen         | "the queen" | "The queen" | "lays near the young that are already there."
-  forager       | "a forager" | "Foragers"  | "unload wherever they find room."
-  nurse         | "a nurse"   | "Nurses"    | "take food from the nearest cell that has it."
-}
-
 pub table Upset | label: Str | tip: Str {
   jumble        | "Jumble"   | "Shuffle every cell, and let the bees sort them again"
   frost         | "Frost"    | "Kill every flower in the meadow"

@@ -1,8 +1,8 @@
 // The colony, its meadow and the viewer, moved on by the time between frames.
 import shading { Vec2 }
 import extra/gestures { Motion }
-import ./bees/colony { Colony, nurse_count, ticks_per_day }
-import ./bees/walker { Walker }
+import ./bees/castes { BeeId, Caste, bee_count, queen_id }
+import ./bees/colony { Colony, ticks_per_day }
 import ./camera { Camera }
 import ./cut { Cut, sixth }
 import ./figure { Figure, Pose }
@@ -11,13 +11,10 @@ import ./opening
 import ./places { Area }
 import ./rules/comb
 import ./rules/food { Flower }
-import ./rules/hive { jar_portions, worker_count }
+import ./rules/hive { jar_portions }
 import ./rules/piece { Piece }
 import ./rules/season { Date }
-import ./tools { Caste, Pace, Upset, brush_radius }
-
-// The queen's figure comes after those of the workers.
-pub const queen_id = worker_count
+import ./tools { Pace, Upset, brush_radius }
 
 // `between_ticks` is how far it is from the last tick to the next, from 0 to 1.
 pub type World {
@@ -26,7 +23,7 @@ pub type World {
   pub readonly camera: Camera,
   figures: List<Figure>,
   pub readonly cut: Cut? = none,
-  pub readonly followed: Int? = none,
+  pub readonly followed: BeeId? = none,
   pub readonly seconds: F64 = 0.0,
   pub readonly between_ticks: F64 = 0.0,
 }
@@ -48,15 +45,10 @@ pub fn World.new(window: Vec2) -> World {
 }
 
 fn figures_of(bees: Colony) -> List<Figure> {
-  List.filled_by(queen_id + 1, bee => Figure(body_of(bees, bee)))
+  List.filled_by(bee_count, bee => Figure(bees.body_of(bee)))
 }
 
-fn body_of(bees: Colony, bee: Int) -> Walker {
-  if bee == queen_id { return bees.queen.body }
-  if bee < nurse_count { bees.nurses[bee].body } else { bees.foragers[bee - nurse_count].body }
-}
-
-pub fn World.pose(self, bee: Int) -> Pose {
+pub fn World.pose(self, bee: BeeId) -> Pose {
   pose = @figures[bee].pose(@between_ticks)
   lifted = @cut else return pose
   if not is_riding(pose, lifted) { return pose }
@@ -208,7 +200,7 @@ fn World.move_cut(edit self, seconds: F32) {
 // ## Following a bee
 
 // Zooms in on a bee, or back out.
-pub fn World.follow(edit self, bee: Int?) {
+pub fn World.follow(edit self, bee: BeeId?) {
   claim identical(self, World { ..old self, camera: @camera, followed: bee })
 
   @followed = bee
@@ -216,16 +208,18 @@ pub fn World.follow(edit self, bee: Int?) {
 }
 
 // A bee who's about to show her caste's habit.
-pub fn World.example_of(self, caste: Caste) -> Int {
-  match caste {
+pub fn World.example_of(self, caste: Caste) -> BeeId {
+  busy: BeeId? = match caste {
     :queen => queen_id
     :nurse => @colony.nurses.first_where(
       bee => bee.errand is :fetching(_) and bee.destination(@colony.hive) is not none
-    )?.id else 0
-    :forager => @colony.foragers.first_where(bee => bee.errand is :outbound(_))?.id else nurse_count
+    )?.id
+    :forager => @colony.foragers.first_where(bee => bee.errand is :outbound(_))?.id
   }
+
+  busy else castes.first_of(caste)
 }
 
-pub fn World.bee_nearest(self, at: Vec2) -> Int? {
-  List.filled_by(@figures.size, bee => bee).min_by(bee => (@pose(bee).at - at).length())
+pub fn World.bee_nearest(self, at: Vec2) -> BeeId? {
+  List.filled_by(bee_count, bee => bee).min_by(bee => (@pose(bee).at - at).length())
 }

@@ -7,13 +7,13 @@ import ../rules/hive { Hive, worker_count }
 import ../rules/piece { Piece }
 import ../rules/season { Date, Season }
 import ../rules/young
+import ./castes { BeeId, caste_of, nurse_count }
 import ./census { Census }
 import ./forager { Forager }
 import ./nurse { Nurse }
 import ./queen { Queen }
 import ./walker { Walker }
 
-pub const nurse_count = 140
 pub const ticks_per_day = 60
 const growth_ticks = ticks_per_day * young.growth_hours / 24
 
@@ -68,6 +68,17 @@ pub fn Colony.new(cells: Comb, seed: Int) -> Colony {
     nurses,
     foragers,
     rng,
+  }
+}
+
+// The bee has to be a forager.
+pub fn Colony.forager(self, bee: BeeId) -> read Forager { @foragers[bee - nurse_count] }
+
+pub fn Colony.body_of(self, bee: BeeId) -> Walker {
+  match caste_of(bee) {
+    :queen => @queen.body
+    :nurse => @nurses[bee].body
+    :forager => @forager(bee).body
   }
 }
 

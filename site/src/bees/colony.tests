@@ -3,6 +3,7 @@ import ../fixtures { run, wild_meadow }
 import ../places
 import ../rules/food { Flower, Load, Tally }
 import ../rules/grid { middle }
+import ./castes { Caste }
 
 // A comb that has a patch of food from each of these flowers, just above its middle.
 fn stocked_with(flowers: [Flower]) -> Comb {
@@ -237,4 +238,19 @@ test "a harvest in a winter day's last moment counts" {
   colony.harvest(grid.around(middle, 15)[..1])
   colony.step(edit field)
   expect colony.has_starved
+}
+
+test "each bee's number gives her own caste and body" {
+  colony = Colony(comb.bare(), 1)
+  expect (colony.nurses.size, colony.foragers.size) == (140, 280)
+  for bee in colony.nurses {
+    expect caste_of(bee.id) == :nurse and colony.body_of(bee.id) == bee.body
+  }
+
+  for bee in colony.foragers {
+    expect caste_of(bee.id) == :forager and colony.body_of(bee.id) == bee.body
+  }
+
+  expect caste_of(420) == :queen and colony.body_of(420) == colony.queen.body
+  expect Caste.all.all(caste => caste_of(castes.first_of(caste)) == caste)
 }

@@ -1,6 +1,6 @@
 // The title, and the three habits, each with a bee to watch doing it.
 import icons { Icon }
-import ../tools { Caste }
+import ../bees/castes { Caste }
 
 pub view Habits(on.follow: Caste) {
   <h1>"Order in the Comb"</h1>

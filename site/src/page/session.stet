@@ -2,11 +2,12 @@
 // has every way that they change.
 import shading { Vec2 }
 import extra/gestures { Motion }
+import ../bees/castes { BeeId, Caste }
 import ../hand { Device, Hand }
 import ../places { Area }
 import ../rules/grid
 import ../rules/piece { Piece }
-import ../tools { Caste, Pace, Tool, Upset }
+import ../tools { Pace, Tool, Upset }
 import ../world { World }
 import ./measure
 
@@ -44,7 +45,7 @@ pub fn magnify(scale: F64) {
 pub fn follow(caste: Caste) { follow_bee(@shown.example_of(caste)) }
 
 // One bee's errands are too quick to follow at any pace but the slowest.
-pub fn follow_bee(bee: Int?) {
+pub fn follow_bee(bee: BeeId?) {
   @shown.follow(bee)
   if @pace != :paused {
     @pace = if bee is none { :normal } else { :slow }

@@ -1,13 +1,13 @@
 // Following a bee.
 import shading { Vec2, vec2 }
 import test_tabs { BoundingBox, BrowserTab, TestColor, css, wait }
+import ../bees/castes { Caste, queen_id }
 import ../fixtures { new_world }
 import ../hand { Hand }
 import ../picture/marks
 import ../places { center_of }
 import ../rules/grid
 import ../rules/piece { Piece }
-import ../tools { Caste }
 import ../world { World }
 import ./helpers/colors { is_dark, is_from, is_turquoise, mostly, spots_with }
 import ./helpers/pointing { color, drag, is_inside, point }
@@ -54,7 +54,7 @@ test "the queen has a hexagon and a ring on her cell, and a forager has only a s
   expect tab.texts(css(".prompt p")) == ["The queen is laying near the young."]
   expect mostly(tab, top_of_hexagon(), is_bright_white) and not mostly(tab, circle, is_bright_white)
   cell = center_of(twin.colony.queen.body.goal else panic("she has no goal"))
-  ring = in_close_up(cell + vec2(0.6, 0), twin.pose(world.queen_id).at)
+  ring = in_close_up(cell + vec2(0.6, 0), twin.pose(queen_id).at)
   expect is_turquoise(color(tab, :scene(ring)))
 
   tab.click("Follow a forager")
@@ -96,7 +96,7 @@ test "pointing at a cell describes it, and clicking on the queen follows her" {
   point(tab, :scene(spots_with(start, c => is_from(c, :cornflower))[0]))
   wait(250ms)
   expect tab.has_text(css(".prompt"), "A cell of cornflower pollen")
-  drag(tab, [:scene(start.pose(world.queen_id).at)])
+  drag(tab, [:scene(start.pose(queen_id).at)])
   wait(250ms)
   expect tab.has_text(css(".prompt"), "The queen is")
 }

@@ -1,10 +1,10 @@
 // What's drawn of the comb, the bees and the meadow.
 import shading { vec2 }
 import test_tabs { wait }
+import ../bees/castes { queen_id }
 import ../fixtures { new_world }
 import ../meadow { Meadow }
 import ../places
-import ../world
 import ./helpers/colors {
   ahead_of, is_bark, is_dark, is_from, is_gold, is_green, is_red, is_tan, is_turquoise, is_violet,
   is_white, mostly, petals, spots_with,
@@ -40,7 +40,7 @@ test "nurses, flying foragers and the marked queen are drawn where they are" {
   fliers = start.colony.foragers.filter(bee => bee.flying_at is not none)
   expect mostly(tab, start.colony.nurses.map(bee => ahead_of(start, bee.id, 0.22)), is_dark)
   expect mostly(tab, fliers.map(bee => ahead_of(start, bee.id, 0.22)), is_dark)
-  expect is_turquoise(color(tab, :scene(ahead_of(start, world.queen_id, 0.38))))
+  expect is_turquoise(color(tab, :scene(ahead_of(start, queen_id, 0.38))))
 
   laden = start.colony.foragers.filter(
     bee => bee.flying_at is none and start.colony.hive.loads[bee.id]?.flower == :cornflower

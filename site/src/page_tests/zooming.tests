@@ -1,8 +1,8 @@
 // Zooming, panning, and a window that changes size.
 import shading { vec2 }
 import test_tabs { BrowserTab, css, wait }
+import ../bees/castes { queen_id }
 import ../fixtures { new_world }
-import ../world
 import ./helpers/colors { ahead_of, is_turquoise, is_white, mostly, spots_with }
 import ./helpers/pointing { Spot, canvas, color, drag, lift_both_fingers, point, slide, tap, touch }
 import ./helpers/reading { no_plants, plant_counts, wild_counts }
@@ -47,7 +47,7 @@ test "zooming in and dragging the comb shows the larvae up close" {
     larvae.map(at => (at - vec2(0, 38.2)) * 4 + vec2(0, 68)).filter(at => 0 < at.y < 80),
     is_white,
   )
-  paint = (ahead_of(start, world.queen_id, 0.38) - vec2(0, 38)) * 4 + vec2(0, 68)
+  paint = (ahead_of(start, queen_id, 0.38) - vec2(0, 38)) * 4 + vec2(0, 68)
   expect is_turquoise(color(tab, :scene(paint)))
 }
 

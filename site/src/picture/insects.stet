@@ -3,9 +3,10 @@ import graphics { Fragment }
 import shading {
   Quad, Rgb, Rgba, Vec2, abs, black, direction, noise, sin, smoothstep, srgb, vec2, white,
 }
-import ../bees/colony { nurse_count }
+import ../bees/castes { Caste, caste_of, queen_id }
 import ../figure { Pose }
-import ../world { World, queen_id }
+import ../rules/hive { WorkerId, worker_count }
+import ../world { World }
 import ./cells { food_color }
 import ./ink { Ink, line, oval, over }
 
@@ -18,6 +19,12 @@ const queen_gold = srgb(0xe07818)
 
 // Beekeepers put a spot of paint on the queen, so that they can find her.
 const queen_spot = srgb(0x20e0e0)
+
+table gold_of(caste: Caste) -> Rgb {
+  :nurse   => nurse_gold
+  :forager => forager_gold
+  :queen   => queen_gold
+}
 
 // `load` is clear if she isn't carrying anything. She's faint while the viewer follows another bee.
 pub data Insect {
@@ -33,9 +40,9 @@ pub data Insect {
 
 // They're in the order to draw them, with those in the air last.
 pub fn all(shown: World) -> List<Insect> {
-  var found = List.filled_by(queen_id, id => worker(shown, id))
+  var found = List.filled_by(worker_count, id => worker(shown, id))
   pose = shown.pose(queen_id)
-  found.push(Insect { pose, size: 1.5, gold: queen_gold, phase: stride(pose), is_queen: true })
+  found.push(Insect { pose, size: 1.5, gold: gold_of(:queen), phase: stride(pose), is_queen: true })
   if shown.followed is some(star) {
     for bee in 0..found.size { found[bee].is_faint = bee != star }
   }
@@ -43,12 +50,12 @@ pub fn all(shown: World) -> List<Insect> {
   found.sorted_by(insect => (not insect.is_faint, insect.pose.is_flying()))
 }
 
-fn worker(shown: World, id: Int) -> Insect {
+fn worker(shown: World, id: WorkerId) -> Insect {
   (pose, load) = (shown.pose(id), shown.colony.hive.loads[id])
   Insect {
     pose,
     size: 0.9 + pose.lift * 0.1,
-    gold: if id < nurse_count { nurse_gold } else { forager_gold },
+    gold: gold_of(caste_of(id)),
     phase: stride(pose),
     load: load.map(held => food_color(held.flower).opaque()) else shading.transparent,
     has_pollen: load?.food() == :pollen,

@@ -1,7 +1,7 @@
 // Rings that are drawn over the scene, to show what the viewer is pointing at or following.
 import graphics { Fragment }
 import shading { Quad, Rgb, Rgba, Vec2, abs, black, srgb, vec2, white }
-import ../bees/colony { Colony, nurse_count }
+import ../bees/castes { BeeId, caste_of }
 import ../hand { Hand }
 import ../places { center_of, row_height }
 import ../rules/comb { sensing_steps }
@@ -33,20 +33,24 @@ pub fn all(shown: World, viewer: Hand) -> List<Mark> {
   found
 }
 
-// The cells that she can sense make a hexagon, and the one that she has chosen gets a ring.
-fn around_bee(shown: World, bee: Int) -> List<Mark> {
-  center = shown.pose(bee).at
-  if nurse_count <= bee < world.queen_id or shown.colony.has_starved {
-    return [Mark { center, radius: 1.8 }]
+// The cells that she can sense make a hexagon, and the one that she has chosen gets a ring. A
+// forager, or a bee who has starved, only gets a circle.
+fn around_bee(shown: World, bee: BeeId) -> List<Mark> {
+  (center, bees) = (shown.pose(bee).at, shown.colony)
+  if bees.has_starved { return circled(center) }
+  match caste_of(bee) {
+    :queen => sensing(center, bees.queen.body.goal)
+    :nurse => sensing(center, bees.nurses[bee].destination(bees.hive))
+    :forager => circled(center)
   }
-
-  sensed = Mark { center, radius: (F32(sensing_steps) + 0.5) * row_height, is_hexagon: true }
-  goal = chosen_cell(shown.colony, bee) else return [sensed]
-  [sensed, Mark { center: center_of(goal), radius: 0.6, color: turquoise }]
 }
 
-fn chosen_cell(bees: Colony, bee: Int) -> CellId? {
-  if bee == world.queen_id { bees.queen.body.goal } else { bees.nurses[bee].destination(bees.hive) }
+fn circled(center: Vec2) -> List<Mark> { [Mark { center, radius: 1.8 }] }
+
+fn sensing(center: Vec2, chosen_cell: CellId?) -> List<Mark> {
+  sensed = Mark { center, radius: (F32(sensing_steps) + 0.5) * row_height, is_hexagon: true }
+  goal = chosen_cell else return [sensed]
+  [sensed, Mark { center: center_of(goal), radius: 0.6, color: turquoise }]
 }
 
 pub fn Mark.quad(self, pen: Ink) -> Quad { Quad.square(@center, @radius * 1.16 + pen.pixel * 5) }

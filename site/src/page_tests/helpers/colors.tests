@@ -1,6 +1,7 @@
 // Tells what's drawn by the colors of a few pixels.
 import shading { Vec2, vec2 }
 import test_tabs { BrowserTab, TestColor }
+import ../../bees/castes { BeeId }
 import ../../fixtures { poses }
 import ../../meadow { Meadow }
 import ../../places { center_of }
@@ -60,7 +61,7 @@ pub fn petals(field: Meadow, flower: Flower) -> List<Vec2> {
 }
 
 // The place that's this many cells ahead of a bee's waist.
-pub fn ahead_of(start: World, bee: Int, cells: F32) -> Vec2 {
+pub fn ahead_of(start: World, bee: BeeId, cells: F32) -> Vec2 {
   start.pose(bee).at + start.pose(bee).facing * cells
 }
 
