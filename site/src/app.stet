@@ -2,7 +2,6 @@
 import browser
 import gpu
 import graphics
-import extra/gestures
 import widgets/tooltips { Tooltips }
 import ./bees/colony { Colony }
 import ./bees/forager { Forager }
@@ -103,7 +102,7 @@ view Page() {
       on.pointerup={pointer.finish_stroke(event)}
       on.pointercancel={pointer.forget(event)}
       on.pointerleave={pointer.forget(event)}
-      on.wheel.prevent={session.move_camera(gestures.wheel(event, always_zooms: true))}
+      on.wheel.prevent={pointer.turn_wheel(event)}
       tabindex="0"
       on.keydown={keys.press(event)}
       on.keyup={keys.finish_stroke(event)}

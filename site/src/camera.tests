@@ -12,12 +12,14 @@ test "the whole comb shows in any window, with meadow below it" {
 
 test "what's under the pointer stays there during a zoom" {
   var lens = Camera { window: vec2(1400, 940) }
-  lens.move(Motion { x: 900.0, y: 390.0, scale: 4.0 }, Meadow.bare())
+  lens.move(:zoom(Motion { x: 900.0, y: 390.0, scale: 4.0 }), Meadow.bare())
   expect (lens.to_scene(vec2(900, 390)) - vec2(20, 30)).length() < 0.01
   expect (lens.to_window(vec2(21, 30)) - vec2(940, 390)).length() < 0.1
 }
 
-fn zoom(edit shown: World, scale: F64) { shown.move_camera(Motion { x: 300.0, y: 200.0, scale }) }
+fn zoom(edit shown: World, scale: F64) {
+  shown.move_camera(:zoom(Motion { x: 300.0, y: 200.0, scale }))
+}
 
 test "a phone that's turned shows all 560 plants, and turning it back puts each where it was" {
   var shown = World(vec2(390, 800))
@@ -37,7 +39,7 @@ test "the page opens with the comb as large as the window allows, and Show all r
   opening_view = shown.camera.view()
   expect (window.x / opening_view.size.x - cell_pixels).abs() < 0.001
   zoom(edit shown, 3.0)
-  zoom(edit shown, 0.0)
+  shown.move_camera(:show_all)
   expect shown.camera.view() == opening_view
 }
 
@@ -45,7 +47,7 @@ test "a viewer who has zoomed in on the queen still has her, as close, in a narr
   var shown = World(vec2(1280, 800))
   queen = shown.pose(queen_id).at
   at = shown.camera.to_window(queen)
-  shown.move_camera(Motion { x: at.x, y: at.y, scale: 4.0 })
+  shown.move_camera(:zoom(Motion { x: at.x, y: at.y, scale: 4.0 }))
   center = shown.camera.to_scene(vec2(640, 400))
   shown.resize(vec2(640, 800))
   expect (shown.camera.to_scene(vec2(320, 400)) - center).length() < 0.01
@@ -61,8 +63,10 @@ test "sowing past the window's edge leaves the view alone, until the viewer zoom
   expect shown.camera.can_zoom_out(shown.meadow)
 
   // These are Show all, the button, the wheel and a pinch.
-  (scale, pointer_count) = each((0.0, 0), (0.5, 0), (0.95, 0), (0.95, 2))
-  shown.move_camera(Motion { x: 640.0, y: 400.0, scale, pointer_count })
+  slightly = Motion { x: 640.0, y: 400.0, scale: 0.95 }
+  shown.move_camera(
+    each(Move.show_all, :zoom(Motion { ..slightly, scale: 0.5 }), :zoom(slightly), :drag(slightly))
+  )
   expect shown.meadow.heads().all(at => is_in_window(shown, at))
   expect not shown.camera.can_zoom_out(shown.meadow)
 }
@@ -74,7 +78,7 @@ test "once the far plants are gone, Show all closes in again, but zooming out do
   shown.upset(:frost)
   zoom(edit shown, 0.5)
   expect shown.camera.view() == wide
-  zoom(edit shown, 0.0)
+  shown.move_camera(:show_all)
   expect shown.camera.view() == World(vec2(800, 390)).camera.view()
 }
 
@@ -102,7 +106,7 @@ test "the camera keeps up with a bee, and goes all the way back out when she's l
   bee = shown.example_of(each(Caste.all))
   shown.follow(bee)
   for _ in 0..240 { shown.advance(1.0 / 60.0, :slow) }
-  expect shown.camera.zoom.scale > 3.9
+  expect shown.camera.scale() > 3.9
   at = shown.camera.to_window(shown.pose(bee).at)
   expect 0 < at.x < 1400 and 0 < at.y < 940
 
@@ -184,7 +188,7 @@ test "a viewer can drag the view off a followed bee, or show all, and it doesn't
   shown.advance(1.0 / 60.0, :paused)
   expect not is_in_window(shown, her)
 
-  zoom(edit shown, 0.0)
+  shown.move_camera(:show_all)
   everything = shown.camera.view()
   shown.advance(0.1, :paused)
   expect shown.camera.view() == everything and is_in_window(shown, vec2(-40, -3))

@@ -44,5 +44,5 @@ pub fn harvest_everything(edit shown: World) {
 }
 
 pub fn pan(edit shown: World, way: Vec2) {
-  shown.move_camera(Motion { x: 0.0, y: 0.0, dx: way.x, dy: way.y, pointer_count: 1 })
+  shown.move_camera(:drag(Motion { x: 0.0, y: 0.0, dx: way.x, dy: way.y }))
 }

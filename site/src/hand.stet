@@ -123,7 +123,7 @@ pub fn Hand.nudge(edit self, cells: Vec2, edit shown: World) {
   at = wanted.min(window - margin).max(Vec2.zero() + margin)
   shift = if @grip == :panning { step } else { at - wanted }
   if shift != Vec2.zero() {
-    shown.move_camera(Motion { x: at.x, y: at.y, dx: shift.x, dy: shift.y })
+    shown.move_camera(:drag(Motion { x: at.x, y: at.y, dx: shift.x, dy: shift.y }))
   }
 
   @move(:keys, at, edit shown)

@@ -223,7 +223,7 @@ test "after any drag, a piece settles as near as it can to how it looked" (
 
 test "the keys can point anywhere on the comb at any zoom, and a ring shows where" (cell: CellId) {
   var shown = new_world(), hand = Hand { tool: :poppy }
-  shown.move_camera(Motion { x: 700.0, y: 470.0, scale: each(1.0, 12.0) })
+  shown.move_camera(:zoom(Motion { x: 700.0, y: 470.0, scale: each(1.0, 12.0) }))
   way = places.center_of(cell) - vec2(0, 38)
   for _ in 0..20 { hand.nudge(way / 20, edit shown) }
   ring = marks.all(shown, hand).last() else panic("there's no ring")
@@ -252,6 +252,7 @@ type Deed =
   | follow(Caste)
   | let_her_go
   | zoom(Percent)
+  | show_all
   | pan(Pixels, Pixels)
   | resize(Side, Side)
   | wait(Pace)
@@ -275,7 +276,8 @@ fn Hand.perform(edit self, deed: Deed, edit shown: World) {
     :give_jar_back => _ = shown.give_jar_back()
     :follow(caste) => shown.follow(shown.example_of(caste))
     :let_her_go => shown.follow(none)
-    :zoom(amount) => shown.move_camera(Motion { x: 0.0, y: 0.0, scale: F64(amount) / 20.0 })
+    :zoom(amount) => shown.move_camera(:zoom(Motion { x: 0.0, y: 0.0, scale: F64(amount) / 20.0 }))
+    :show_all => shown.move_camera(:show_all)
     :pan(x, y) => pan(edit shown, vec2(F32(x), F32(y)))
     :resize(width, height) => shown.resize(vec2(F32(width), F32(height)))
     :wait(pace) => shown.advance(0.1, pace)
@@ -308,14 +310,14 @@ test "Show all takes in everything, and so does a new window unless the viewer h
   height: Side,
 ) {
   var shown = new_world(), hand = Hand { tool: :poppy }
-  for deed in deeds + [:resize(width, height), :zoom(0)] {
-    scale = shown.camera.zoom.scale
+  for deed in deeds + [:resize(width, height), :show_all] {
+    scale = shown.camera.scale()
     hand.perform(deed, edit shown)
-    if deed is :zoom(0) or (deed is :resize(_, _) and scale == 1.0) {
+    if deed is :show_all | :zoom(0) or (deed is :resize(_, _) and scale == 1.0) {
       expect is_all_in_window(shown)
     }
 
-    if deed is :resize(_, _) and scale > 1.01 { expect shown.camera.zoom.scale > 1.0 }
+    if deed is :resize(_, _) and scale > 1.01 { expect shown.camera.scale() > 1.0 }
   }
 }
 
@@ -324,7 +326,7 @@ test "after Show all, any plant can be dragged to the middle, clear of the panel
   plot: PlotId,
 ) {
   var shown = new_world(), hand = Hand { tool: :poppy }
-  for deed in deeds + [:sow(plot), :zoom(0), :zoom(each(20, 100))] {
+  for deed in deeds + [:sow(plot), :show_all, :zoom(each(20, 100))] {
     hand.perform(deed, edit shown)
   }
 

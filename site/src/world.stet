@@ -1,9 +1,8 @@
 // The colony, its meadow and the viewer, moved on by the time between frames.
 import shading { Vec2 }
-import extra/gestures { Motion }
 import ./bees/castes { BeeId, Caste, bee_count, queen_id }
 import ./bees/colony { Colony, ticks_per_day }
-import ./camera { Camera }
+import ./camera { Camera, Move }
 import ./cut { Cut, sixth }
 import ./figure { Figure, Pose }
 import ./meadow { Meadow }
@@ -67,7 +66,10 @@ pub fn World.advance(edit self, seconds: F64, pace: Pace, panels: [Area] = []) {
     @between_ticks -= 1.0
   }
 
-  @camera.glide(@followed.map(bee => @pose(bee).at), panels, seconds)
+  match @followed {
+    some(bee) => @camera.follow(@pose(bee).at, panels, seconds)
+    none => @camera.glide(seconds)
+  }
 }
 
 fn World.tick(edit self) {
@@ -159,10 +161,10 @@ pub fn World.resize(edit self, window: Vec2) {
   @camera.resize(window, @meadow)
 }
 
-pub fn World.move_camera(edit self, motion: Motion) {
+pub fn World.move_camera(edit self, how: Move) {
   claim identical(self, World { ..old self, camera: @camera })
 
-  @camera.move(motion, @meadow)
+  @camera.move(how, @meadow)
 }
 
 // ## The knife

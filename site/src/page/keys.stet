@@ -27,7 +27,7 @@ pub fn press(event: KeyEvent) {
     session.nudge(Vec2.zero())
     if session.viewer.pointer is some(at) { session.press(:keys, at) }
   } else if gestures.key(event, size.x, size.y) is some(motion) {
-    session.move_camera(motion)
+    session.magnify(motion.scale)
   }
 }
 

@@ -1,4 +1,4 @@
-// Turns the events of a mouse, fingers or a pen into strokes, pans and pinches.
+// Turns the events of a mouse, fingers or a pen into strokes, pans and zooms.
 import browser
 import shading { Vec2, vec2 }
 import extra/gestures
@@ -27,7 +27,7 @@ pub fn move(event: PointerEvent) {
   if session.viewer.is_pressed_by(device(event)) and is_main_button_up(event) { forget(event) }
   if @pointers.count() <= 1 { session.move(device(event), position(event)) }
   motion = @pointers.move(event) else return
-  if session.viewer.grip is none | some(:panning) { session.move_camera(motion) }
+  if session.viewer.grip is none | some(:panning) { session.move_camera(:drag(motion)) }
 }
 
 // A mouse sends no pointerup until all of its buttons are up.
@@ -50,4 +50,8 @@ pub fn finish_stroke(event: PointerEvent) {
 pub fn forget(event: PointerEvent) {
   @pointers.cancel(event)
   session.forget_pointer_of(device(event))
+}
+
+pub fn turn_wheel(event: PointerEvent) {
+  session.move_camera(:zoom(gestures.wheel(event, always_zooms: true)))
 }

@@ -3,6 +3,7 @@
 import shading { Vec2 }
 import extra/gestures { Motion }
 import ../bees/castes { BeeId, Caste }
+import ../camera { Move }
 import ../hand { Device, Hand }
 import ../places { Area }
 import ../rules/grid
@@ -35,11 +36,14 @@ pub fn resize(window: Vec2) {
   @shown.resize(window)
 }
 
-pub fn move_camera(motion: Motion) { @shown.move_camera(motion) }
+pub fn move_camera(how: Move) { @shown.move_camera(how) }
 
+// Zooms about the middle of the window. Stet's zoom buttons and keys send 0 for Show all.
 pub fn magnify(scale: F64) {
   middle = @shown.camera.window / 2
-  move_camera(Motion { x: middle.x, y: middle.y, scale })
+  move_camera(
+    if scale == 0.0 { :show_all } else { :zoom(Motion { x: middle.x, y: middle.y, scale }) }
+  )
 }
 
 pub fn follow(caste: Caste) { follow_bee(@shown.example_of(caste)) }
