@@ -125,13 +125,17 @@ pub fn Meadow.count(self, kind: Food) -> Int {
   @planted.count(plot => @plots[plot]?.flower.food == kind)
 }
 
+fn Meadow.plots_in_bloom(self, kind: Food, when: Season) -> List<PlotId> {
+  @in_bloom[Int(when)].filter(plot => @plots[plot]?.flower.food == kind)
+}
+
 pub fn Meadow.count_in_bloom(self, kind: Food, when: Season) -> Int {
-  @planted.count(plot => @flower_at(plot, when)?.food == kind)
+  @plots_in_bloom(kind, when).size
 }
 
 // How far this food's plants in bloom are from the middle of the comb, on average, in cells.
 pub fn Meadow.mean_distance(self, kind: Food, when: Season) -> F32? {
-  plots = @planted.filter(plot => @flower_at(plot, when)?.food == kind)
+  plots = @plots_in_bloom(kind, when)
   if plots.is_empty() { return none }
   plots.sum(plot => (place_of(plot) - places.center_of(grid.middle)).length()) / F32(plots.size)
 }

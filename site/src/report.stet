@@ -24,6 +24,13 @@ fn Ledger.of(home: Hive) -> Ledger {
 // The comb is light for winter with fewer jars' worth of honey than this.
 const jars_for_winter = 55
 
+// A food is scarce with fewer plants in bloom than it needs to be sure of keeping its ring. A
+// forager only looks at a few flowers, so it needs one extra for every so many plants of the other
+// food. The numbers come from long runs.
+const least_plants = 110
+const pollen_plants_per_extra = 20
+const nectar_plants_per_extra = 6
+
 // In cells. Long runs show that the rings may decay when a food's flowers are farther than this.
 const farthest_flowers: F32 = 100
 
@@ -160,18 +167,16 @@ pub fn Report.of(bees: Colony, field: Meadow, was_forming: Bool = false) -> Repo
     none
   }
 
-  nectar_in_bloom = field.count_in_bloom(:honey, bees.season())
-  pollen_in_bloom = field.count_in_bloom(:pollen, bees.season())
   pattern = remark_on_rings(percent_sorted, was_forming)
-  Report {
+  notes = Report {
     day: bees.day(),
     date: bees.date(),
     has_starved: bees.has_starved,
     counts,
     nectar_plants: field.count(:honey),
     pollen_plants: field.count(:pollen),
-    nectar_in_bloom,
-    pollen_in_bloom,
+    nectar_in_bloom: field.count_in_bloom(:honey, bees.season()),
+    pollen_in_bloom: field.count_in_bloom(:pollen, bees.season()),
     profile: rings.measure(bees.hive.cells),
     missing_rings,
     percent_sorted,
@@ -181,8 +186,12 @@ pub fn Report.of(bees: Colony, field: Meadow, was_forming: Bool = false) -> Repo
     in_next_jar: bees.hive.jarred % jar_portions,
     jars_in_comb: stored(bees.hive.cells, :honey) / jar_portions,
     last_full_day: bees.last_full_day,
-    remark: warning(bees, field, counts, nectar_in_bloom, pollen_in_bloom) else pattern,
+    remark: pattern,
   }
+
+  // Any warning takes the place of the remark on the rings.
+  remark = notes.warning(field) else pattern
+  Report { ..notes, remark }
 }
 
 fn cells_with(kind: Content, counts: Census) -> Int {
@@ -201,30 +210,22 @@ fn remark_on_rings(percent_sorted: Int?, was_forming: Bool) -> Remark {
   }
 }
 
-fn warning(
-  bees: Colony,
-  field: Meadow,
-  counts: Census,
-  nectar_in_bloom: Int,
-  pollen_in_bloom: Int,
-) -> Remark? {
-  if bees.has_starved { return :starved }
-  if bees.season() == :winter { return :wintering }
-  if bees.season() == :autumn and stored(bees.hive.cells, :honey) < jars_for_winter * jar_portions {
-    return :light_for_winter
-  }
+fn Report.season(self) -> Season { @date?.season else :summer }
 
-  // A food is scarce if it has too few plants to be sure of keeping its ring. A forager only looks
-  // at a few flowers, so it takes more among a crowd of the other kind. The numbers come from long
-  // runs.
-  is_nectar_scarce = nectar_in_bloom < 110 + pollen_in_bloom / 20
-  is_pollen_scarce = pollen_in_bloom < 110 + nectar_in_bloom / 6
+// The first that applies.
+fn Report.warning(self, field: Meadow) -> Remark? {
+  if @has_starved { return :starved }
+  if @season() == :winter { return :wintering }
+  if @season() == :autumn and @jars_in_comb < jars_for_winter { return :light_for_winter }
+
+  is_nectar_scarce = @nectar_in_bloom < least_plants + @pollen_in_bloom / pollen_plants_per_extra
+  is_pollen_scarce = @pollen_in_bloom < least_plants + @nectar_in_bloom / nectar_plants_per_extra
   match (is_nectar_scarce, is_pollen_scarce) {
     (true, true) => :no_flowers
     (true, false) => :no_nectar
     (false, true) => :no_pollen
-    _ if counts.is_famine() => :famine
-    _ if are_too_far(field, bees.season()) => :too_far
+    _ if @counts.is_famine() => :famine
+    _ if are_too_far(field, @season()) => :too_far
     _ => none
   }
 }
@@ -236,7 +237,7 @@ fn are_too_far(field: Meadow, when: Season) -> Bool {
 }
 
 pub fn Report.advice(self) -> Text {
-  words = @remark.words(@date?.season else :summer)
+  words = @remark.words(@season())
   suggests_a_jar = @full_jars > 0 and @remark is :wintering | :light_for_winter
   if suggests_a_jar { "{words} You can give a jar back." } else { words }
 }
