@@ -4,14 +4,30 @@ import ./rules/season { Season, blooms }
 
 pub const brush_radius: F32 = 6.5
 
-pub table Tool | label: Str   | sows: Flower? | tip: Str {
-  sunflower    | "Sunflower"  | :sunflower    | "Sow sunflowers, for deep golden honey"
-  clover       | "Clover"     | :clover       | "Sow clover, for pale honey"
-  poppy        | "Poppy"      | :poppy        | "Sow poppies, for red pollen"
-  cornflower   | "Cornflower" | :cornflower   | "Sow cornflowers, for violet pollen"
-  shears       | "Mow"        | none          | "Mow flowers, and see the bees live on their stores"
-  knife        | "Knife"      | none          | "Cut out a piece of the comb, and turn it around"
-  harvest      | "Harvest"    | none          | "Take honey from the comb, and put it in jars"
+pub table Tool | label: Str   | sows: Flower? {
+  sunflower    | "Sunflower"  | :sunflower
+  clover       | "Clover"     | :clover
+  poppy        | "Poppy"      | :poppy
+  cornflower   | "Cornflower" | :cornflower
+  shears       | "Mow"        | none
+  knife        | "Knife"      | none
+  harvest      | "Harvest"    | none
+}
+
+table purpose_of(tool: Tool, has_starved: Bool) -> Str {
+  :sunflower  | _     => "Sow sunflowers, for deep golden honey"
+  :clover     | _     => "Sow clover, for pale honey"
+  :poppy      | _     => "Sow poppies, for red pollen"
+  :cornflower | _     => "Sow cornflowers, for violet pollen"
+  :shears     | false => "Mow flowers, and see the bees live on their stores"
+  :shears     | true  => "Mow flowers"
+  :knife      | _     => "Cut out a piece of the comb, and turn it around"
+  :harvest    | _     => "Take honey from the comb, and put it in jars"
+}
+
+pub fn tool_tip(tool: Tool, has_starved: Bool) -> Text {
+  purpose = purpose_of(tool, has_starved)
+  if tool.when_it_blooms() is some(words) { "{purpose}. {words}" } else { purpose }
 }
 
 // It's none for a tool that doesn't sow.
@@ -32,8 +48,15 @@ pub table Pace | label: Str | ticks_per_second: F64 {
   fast         | "Fast"     | 150.0
 }
 
-pub table Upset | label: Str | tip: Str {
-  jumble        | "Jumble"   | "Shuffle every cell, and let the bees sort them again"
-  frost         | "Frost"    | "Kill every flower in the meadow"
-  new_comb      | "New comb" | "Start again from an empty comb and a wild meadow"
+pub table Upset | label: Str {
+  jumble        | "Jumble"
+  frost         | "Frost"
+  new_comb      | "New comb"
+}
+
+pub table upset_tip(upset: Upset, has_starved: Bool) -> Str {
+  :jumble   | false => "Shuffle every cell, and let the bees sort them again"
+  :jumble   | true  => "Shuffle every cell"
+  :frost    | _     => "Kill every flower in the meadow"
+  :new_comb | _     => "Start again from an empty comb and a wild meadow"
 }

@@ -1,6 +1,6 @@
 import icons { Drawing, Icon }
 import extra/zoomable/buttons { Buttons }
-import ../tools { Pace, Tool, Upset }
+import ../tools { Pace, Tool, Upset, tool_tip, upset_tip }
 import ./frame
 import ./notices
 import ./readings
@@ -27,15 +27,6 @@ table upset_icon(upset: Upset) -> Drawing {
   :jumble   => icons.shuffle
   :frost    => icons.snowflake
   :new_comb => icons.hexagon
-}
-
-fn tool_tip(tool: Tool, has_starved: Bool) -> Text {
-  if has_starved and tool == :shears { return "Mow flowers" }
-  if tool.when_it_blooms() is some(words) { "{tool.tip}. {words}" } else { tool.tip }
-}
-
-fn upset_tip(upset: Upset, has_starved: Bool) -> Text {
-  if has_starved and upset == :jumble { "Shuffle every cell" } else { upset.tip }
 }
 
 pub view Toolbar() {
