@@ -150,13 +150,16 @@ pub fn Colony.step(edit self, edit field: Meadow) {
 
   next = @ticks + 1
   if next % growth_ticks == 0 { @census = Census.of(@hive.cells) }
-  if next % ticks_per_day == 0 { @end_day() }
+  if next % ticks_per_day == 0 {
+    @tally_the_day()
+    @apply_winter_rule()
+  }
 
   // The calendar stops on the day that they starved, and not at the start of the next.
   if not @has_starved { @ticks = next }
 }
 
-fn Colony.end_day(edit self) {
+fn Colony.tally_the_day(edit self) {
   totals = HoneyFlow.so_far(@hive)
   @last_full_day = HoneyFlow {
     gathered: totals.gathered - @before_today.gathered,
@@ -164,6 +167,12 @@ fn Colony.end_day(edit self) {
   }
 
   @before_today = totals
+}
+
+// It goes by the census, so one has to have been taken since the cells last changed.
+fn Colony.apply_winter_rule(edit self) {
+  proved require @census.honey == honey_cells(@hive.cells)
+
   if @season() != :winter or @census.honey >= least_winter_cells { return }
   @has_starved = true
 
