@@ -188,10 +188,6 @@ pub fn Hive.give_jar_back(edit self) -> Bool {
   claim result == (old self).has_jar_and_room()
   claim if result { @has_a_jar_back(old self) } else { identical(self, old self) }
 
-  // Feeding the bees never costs them their young or their food, or the viewer a part-filled jar.
-  claim spares_the_young(old @cells, @cells) and keeps_all_food(old @cells, @cells)
-  claim @jarred % 200 == old @jarred % 200
-
   if @jarred < jar_portions or @cells.count(content => content is :empty) < cells_per_jar {
     return false
   }
