@@ -12,12 +12,12 @@ import ./meadow { Meadow }
 import ./page/almanac { Almanac, GiveBackButton, Obituary }
 import ./page/frame
 import ./page/keys
-import ./page/panels { Panels }
+import ./page/panels { Panels, ZoomButtons }
 import ./page/pointer
 import ./page/prompt { Prompt }
 import ./page/readings
 import ./page/session
-import ./page/toolbar { Experiments, Toolbar, ZoomButtons }
+import ./page/toolbar { Experiments, Toolbar }
 import ./rules/hive { Hive }
 import ./world { World }
 

@@ -2,6 +2,19 @@ p, span { display: grid; margin: 0; }
 b { font-weight: 600; }
 small { font-size: 11px; color: inherit; }
 
+/* It lies along the bough, clear of the comb. The queries below move it on a phone. */
+.almanac {
+  position: fixed;
+  top: 4px;
+  display: flex;
+  gap: 6px 12px;
+  padding: 4px 10px;
+  font-size: 12px;
+  line-height: 1.2;
+  font-variant-numeric: tabular-nums;
+  white-space: nowrap;
+}
+
 .calendar, .jars { display: flex; align-items: center; gap: 6px; margin: 0; font: inherit; color: inherit; }
 .calendar input { margin: 0; }
 
@@ -24,17 +37,31 @@ small { font-size: 11px; color: inherit; }
 /* It lets the brush through, since the tools still work. */
 .obituary { padding: 5px 12px; border: 1.5px solid var(--pollen); font-size: 13px; text-align: center; pointer-events: none; }
 
-/* In a narrow window, its words take two lines. */
+/* Along the bough, it has to fit between the notebook's button and the zoom's, so it closes up. */
+@media (max-width: 680px) {
+  .almanac { column-gap: 4px; padding-inline: 6px 2px; }
+}
+
+/* For the same reason, its button's words take two lines, unless it's in the column below. */
 @media (max-width: 680px) and (min-height: 481px) {
   .give-back { width: 52px; padding: 0 4px; font-size: 11px; white-space: normal; }
 }
 
-/* Here the panel has to fit between the notebook's button and the zoom's. */
+/* It only fits between those buttons now without the picture of the jar. */
 @media (min-width: 561px) and (max-width: 600px) and (min-height: 481px) {
   .jar { display: none; }
 }
 
-@media (max-width: 560px), (max-height: 480px) {
+/* On an upright phone it won't fit there at all, so it goes above the toolbar, with a button for a finger. */
+@media (max-width: 560px) {
+  .almanac { position: static; flex-wrap: wrap; justify-content: center; }
+  .give-back { min-height: 38px; }
+}
+
+/* On a phone on its side the bough is too thin for it, so it's a column to the left of the comb.
+   prompt.css leaves room for that column. */
+@media (max-height: 480px) {
+  .almanac { position: fixed; top: 50px; left: 4px; flex-direction: column; padding: 6px; }
   .give-back { min-height: 38px; }
 }
 

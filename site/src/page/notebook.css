@@ -1,5 +1,6 @@
 h2 { display: flex; align-items: baseline; justify-content: space-between; gap: 10px; white-space: nowrap; }
 h2 small { font: 13px/1.1 var(--font-sans); color: var(--honey); text-align: right; white-space: normal; }
+.remark { min-height: 3lh; }
 
 figure { margin: 0; }
 svg { display: block; width: 100%; height: 44px; fill: currentColor; }

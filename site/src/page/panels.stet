@@ -1,8 +1,11 @@
-// A wide window has its panels beside the comb, and a narrow one keeps them in a dialog.
+// A wide window has its panels beside the comb, and a narrow one keeps them in a dialog. The zoom's
+// buttons move with them.
 import icons { Icon }
+import extra/zoomable/buttons { Buttons }
 import widgets/dialog { Dialog }
 import ../report { Report }
 import ./cell_key { CellKey }
+import ./frame
 import ./habits { Habits }
 import ./notebook { Notebook }
 import ./session
@@ -30,4 +33,14 @@ pub view Panels(notes: Report) {
       <button on.click={@is_open = false}>"Close"</button>
     </Dialog>
   }
+}
+
+pub view ZoomButtons() {
+  <div class="zoom">
+    <Buttons
+      can_zoom_in={frame.can_zoom_in}
+      can_zoom_out={frame.can_zoom_out}
+      on.zoom={session.magnify(value)}
+    />
+  </div>
 }

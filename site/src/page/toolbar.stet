@@ -1,7 +1,5 @@
 import icons { Drawing, Icon }
-import extra/zoomable/buttons { Buttons }
 import ../tools { Pace, Tool, Upset, tool_tip, upset_tip }
-import ./frame
 import ./notices
 import ./readings
 import ./session
@@ -73,15 +71,5 @@ pub view Experiments() {
         {upset.label}
       </button>
     }
-  </div>
-}
-
-pub view ZoomButtons() {
-  <div class="zoom">
-    <Buttons
-      can_zoom_in={frame.can_zoom_in}
-      can_zoom_out={frame.can_zoom_out}
-      on.zoom={session.magnify(value)}
-    />
   </div>
 }
