@@ -68,9 +68,9 @@ pub fn Camera.scale(self) -> F64 { @gaze.scale() }
 
 pub fn Camera.view(self) -> Camera2d { @gaze.view(@whole()) }
 
-pub fn Camera.to_window(self, at: Vec2) -> Vec2 { (at - @view().top_left) / @view().size * @window }
+pub fn Camera.to_window(self, at: Vec2) -> Vec2 { gaze.to_window(at, @view(), @window) }
 
-pub fn Camera.to_scene(self, at: Vec2) -> Vec2 { @view().top_left + at / @window * @view().size }
+pub fn Camera.to_scene(self, at: Vec2) -> Vec2 { gaze.to_scene(at, @view(), @window) }
 
 // ## The viewer's moves
 
@@ -93,14 +93,14 @@ pub fn Camera.move(edit self, how: Move, field: Meadow) {
 
 // It can bring any spot to the middle of the window, and so out from under a panel.
 fn Camera.drag(edit self, motion: Motion, field: Meadow) {
-  @gaze.move(motion, :middle, @stage())
+  @gaze = @gaze.moved(motion, :middle, @stage())
   if motion.scale < 1.0 and not is_zoomed_in(@scale()) { @widen_for(field) }
 }
 
 // Zooming out leads back to the view of everything.
 fn Camera.zoom(edit self, motion: Motion, field: Meadow) {
   is_outward = motion.scale < 1.0
-  @gaze.move(motion, if is_outward { :whole_window } else { :middle }, @stage())
+  @gaze = @gaze.moved(motion, if is_outward { :whole_window } else { :middle }, @stage())
   if is_outward and not is_zoomed_in(@scale()) {
     @widen_for(field)
     @gaze = Gaze.at_everything()
@@ -120,7 +120,7 @@ pub fn Camera.resize(edit self, window: Vec2, field: Meadow) {
   if not is_zoomed_in(old_scale) { return }
 
   same_size = old_scale / old_home_scale * @home_scale()
-  @gaze = Gaze.at(center, if is_zoomed_in(same_size) { same_size } else { old_scale }, @stage())
+  @gaze = Gaze.at(center, if is_zoomed_in(same_size) { same_size } else { old_scale }, @whole())
 }
 
 fn Camera.widen_for(edit self, field: Meadow) { @must_show = @room_for(field).max(@must_show) }
@@ -146,15 +146,14 @@ pub fn Camera.aim_for(edit self, aim: Aim?) { (@aim, @leash) = (aim, none) }
 pub fn Camera.glide(edit self, seconds: F64) {
   if @aim is none { return }
   motion = Motion { x: @window.x / 2, y: @window.y / 2, scale: @zoom_toward_aim(seconds) }
-  @gaze.move(motion, :whole_window, @stage())
+  @gaze = @gaze.moved(motion, :whole_window, @stage())
 }
 
 // Eases toward its aim, and toward having her in the middle of the window, or as near there as the
 // panels allow.
 pub fn Camera.follow(edit self, subject: Vec2, panels: [Area], seconds: F64) {
   pixel = @draw_in(@to_window(subject), panels, F32(1.0 - share_eased(seconds)))
-  scale = (@scale() * @zoom_toward_aim(seconds)).clamp(1.0, @most_scale())
-  @gaze = Gaze.pinning(subject, pixel, scale, @stage())
+  @gaze = @gaze.pinned(subject, pixel, @zoom_toward_aim(seconds), @stage())
 }
 
 // How much of the way a glide goes in this time.

@@ -7,6 +7,21 @@ import ./places { Area }
 // `whole` is what fills the window at a scale of 1, and `window` is its size in pixels.
 pub data Stage { whole: Area, window: Vec2, most_scale: F64 }
 
+// How much of the window a move has to keep on the stage.
+pub type Keeping = middle | whole_window
+
+fn Stage.moved(self, take from: Zoom, motion: Motion, keeping: Keeping) -> Zoom {
+  kept = if keeping == :whole_window { @window } else { vec2(1, 1) }
+  corner = (@window - kept) / 2
+  from.follow(
+    Motion { ..motion, x: motion.x - F64(corner.x), y: motion.y - F64(corner.y) },
+    Extent(kept.x, @window.x),
+    Extent(kept.y, @window.y),
+    @most_scale,
+  )
+  from
+}
+
 // A Zoom can't look outside the stage, but a followed bee can fly there. So `overshoot` is how many
 // cells farther it looks than `zoom` can.
 pub type Gaze { zoom: Zoom, overshoot: Vec2 = Vec2.zero() }
@@ -14,51 +29,45 @@ pub type Gaze { zoom: Zoom, overshoot: Vec2 = Vec2.zero() }
 pub fn Gaze.at_everything() -> Gaze { Gaze { zoom: Zoom() } }
 
 // As near to `center` as the stage allows.
-pub fn Gaze.at(center: Vec2, scale: F64, stage: Stage) -> Gaze {
-  share = (center - stage.whole.top_left) / stage.whole.size()
+pub fn Gaze.at(center: Vec2, scale: F64, whole: Area) -> Gaze {
+  share = (center - whole.top_left) / whole.size()
   Gaze { zoom: Zoom(scale, F64(share.x), F64(share.y)) }
 }
-
-// With a place at this pixel of the window, even if that shows what's outside the stage. But when
-// it's zoomed all the way out, it shows just the stage.
-pub fn Gaze.pinning(place: Vec2, pixel: Vec2, scale: F64, stage: Stage) -> Gaze {
-  center = place + (stage.window / 2 - pixel) / stage.window * stage.whole.size() / F32(scale)
-  var gaze = Gaze.at(center, scale, stage)
-  gaze.keep_on(stage)
-  if is_zoomed_in(gaze.scale()) { gaze.overshoot = center - gaze.center(stage.whole) }
-  gaze
-}
-
-// Zoom only applies its limits as it follows a motion, so this gives it one that goes nowhere.
-fn Gaze.keep_on(edit self, stage: Stage) { @move(Motion { x: 0.0, y: 0.0 }, :whole_window, stage) }
 
 pub fn Gaze.scale(self) -> F64 { @zoom.scale }
 
 // Turning the wheel in and out again can leave a rounding error.
 pub fn is_zoomed_in(scale: F64) -> Bool { scale > 1.001 }
 
-fn Gaze.center(self, whole: Area) -> Vec2 {
-  whole.top_left + whole.size() * vec2(F32(@zoom.x), F32(@zoom.y)) + @overshoot
+pub fn Gaze.view(self, whole: Area) -> Camera2d { view_of(@zoom, whole, beyond: @overshoot) }
+
+// Zooming out takes the overshoot back in step, so that none is left at the end.
+pub fn Gaze.moved(self, motion: Motion, keeping: Keeping, stage: Stage) -> Gaze {
+  next = stage.moved(@zoom, motion, keeping)
+  share_left = if next.scale < @scale() { (next.scale - 1.0) / (@scale() - 1.0) } else { 1.0 }
+  Gaze { zoom: next, overshoot: @overshoot * F32(share_left) }
 }
 
-pub fn Gaze.view(self, whole: Area) -> Camera2d {
-  size = whole.size() / F32(@scale())
-  Camera2d { top_left: @center(whole) - size / 2, size }
+// Zooms by `scale`, with a place brought to this pixel. The zoom goes as far toward it as the stage
+// allows, and the overshoot makes up the rest, unless it's zoomed all the way out.
+pub fn Gaze.pinned(self, place: Vec2, pixel: Vec2, scale: F64, stage: Stage) -> Gaze {
+  shift = pixel - to_window(place, view_of(@zoom, stage.whole), stage.window)
+  motion = Motion { x: pixel.x, y: pixel.y, dx: shift.x, dy: shift.y, scale }
+  next = stage.moved(@zoom, motion, :whole_window)
+  if not is_zoomed_in(next.scale) { return Gaze { zoom: next } }
+  Gaze { zoom: next, overshoot: place - to_scene(pixel, view_of(next, stage.whole), stage.window) }
 }
 
-// How much of the window a move has to keep on the stage.
-pub type Keeping = middle | whole_window
+fn view_of(shown: Zoom, whole: Area, beyond: Vec2 = Vec2.zero()) -> Camera2d {
+  size = whole.size() / F32(shown.scale)
+  center = whole.top_left + whole.size() * vec2(F32(shown.x), F32(shown.y)) + beyond
+  Camera2d { top_left: center - size / 2, size }
+}
 
-pub fn Gaze.move(edit self, motion: Motion, keeping: Keeping, stage: Stage) {
-  kept = if keeping == :whole_window { stage.window } else { vec2(1, 1) }
-  (corner, old_scale) = ((stage.window - kept) / 2, @scale())
-  @zoom.follow(
-    Motion { ..motion, x: motion.x - F64(corner.x), y: motion.y - F64(corner.y) },
-    Extent(kept.x, stage.window.x),
-    Extent(kept.y, stage.window.y),
-    stage.most_scale,
-  )
+pub fn to_window(place: Vec2, seen: Camera2d, window: Vec2) -> Vec2 {
+  (place - seen.top_left) / seen.size * window
+}
 
-  // Zooming out takes the overshoot back in step, so that none is left at the end.
-  if @scale() < old_scale { @overshoot *= F32((@scale() - 1.0) / (old_scale - 1.0)) }
+pub fn to_scene(pixel: Vec2, seen: Camera2d, window: Vec2) -> Vec2 {
+  seen.top_left + pixel / window * seen.size
 }
