@@ -21,7 +21,7 @@ LEAST_CONTRAST = 100
 def take_pictures(width, height):
     """Returns the box of each button that shows, as x, y, width and height."""
     steps = f"""
-        tab = open_window({width}, {height})
+        tab = tabs.open_window({width}, {height})
         tab.screenshot("buttons-alone")
         tab.set_gpu_drawing(true)
         wait(34ms)
