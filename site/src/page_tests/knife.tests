@@ -6,8 +6,8 @@ import ../places { center_of }
 import ../rules/grid
 import ./helpers/colors { is_from, is_gold, is_red, mostly, patch, spots_with }
 import ./helpers/pointing { drag, point }
-import ./helpers/reading { percent }
-import ./helpers/tabs { open_window, open_world, redraw }
+import ./helpers/reading { percent, remark }
+import ./helpers/tabs { open_window, open_world, redraw, run_days }
 
 with test_tabs
 
@@ -52,4 +52,19 @@ test "a click on the sky turns a piece halfway around, and another tool puts it 
   expect not tab.is_visible("Drag the piece to turn it.")
   expect percent(tab) == (if clicks_the_sky { 78 } else { 99 })
   expect tab.texts(css(".counts li")) == ["762 young", "646 pollen", "3,192 honey"]
+}
+
+test "the first visit goes as README.md says, and the rings mend within half a minute" {
+  set_time_limit(20m)
+  tab = open_window(1280, 800)
+  tab.set_frame_rate(10)
+  for button in ["Normal", "Knife", "Cut for me", "Turn it around"] {
+    tab.click(button)
+    wait(3s)
+  }
+
+  expect percent(tab) is some(broken) and 75 <= broken <= 85
+  expect remark(tab).starts_with("The rings are broken")
+  run_days(tab, 75)
+  expect percent(tab) is some(mended) and mended >= 90
 }
