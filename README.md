@@ -1,137 +1,174 @@
 # Order in the Comb
 
-One huge honeycomb hangs over a meadow. The queen lays near the young, foragers unload wherever there's room, and nurses take food from the nearest cell. No bee has a plan, but the comb sorts itself into a nursery that's edged with pollen and surrounded by honey. It's written in Stet, and drawn by WebGPU.
+One huge honeycomb hangs over a meadow. No bee has a plan, but the comb sorts itself into a nursery that's edged with pollen and surrounded by honey. This page lets a beginning beekeeper watch that happen, upset it, and see it mend. It's written in Stet, and drawn by WebGPU.
 
-- **Brush the meadow.** Sunflowers and clover give honey, and poppies and cornflowers give pollen. Each flower's food has its own color, so you can see where it ends up. Mow them, and the bees live on their stores. The notebook counts the nectar plants and the pollen plants. Flowers grow up to about three combs' widths across and two deep, and beyond that there's only grass. Point a flower's tool there, and the page says that nothing grows.
-- **Harvest** takes food out of cells. On the comb it empties every honey cell under the brush, even during a pause, into jars of 200 portions. A part-filled jar is kept. It leaves pollen, the young and the bees' loads alone, and takes nothing while a cut piece is out.
-- **Give a jar back** pours one full jar into the 50 empty cells that are nearest the middle of the comb, by straight line. It works at once, in any season and during a pause. Hold it down, by mouse, finger, Enter or Space, for about five jars a second. It's disabled while you have no full jar, or a cut piece is out, and a part-filled jar stays with you.
-  - Jars don't remember their flowers, so it all goes back as sunflower honey.
-  - A jar goes back whole or not at all. If fewer than 50 cells are empty, you keep it, and the page says that there's no room.
-- **Turn on Seasons,** and see whether you've left the bees enough. A colony can now die: see [the beekeeper's year](#the-beekeepers-year).
-- **Cut out a piece** with the knife, drag it around, and let go. On Fast, a piece of the size that a click cuts mends within half a minute, which is 75 days. A larger one can take up to four minutes, since it carries the nursery away, and that has to creep back.
-- **Follow a bee.** Click on one, or on one of the three habits, to see what she senses and where she's going. Point at a cell to learn what's in it, or look at the key, which on a phone is in the notebook.
-  - Once the view has glided to her, it keeps her in the window and clear of the panels, wherever she goes and at any pace. Her caption and "Let her go" stay in view. That holds from 568 by 260 on its side, and 320 by 454 upright.
-  - If you pan or zoom, the view glides back to her at your zoom, unless you've zoomed all the way out.
-- **Read the notebook.** It scores the rings only while at least 100 cells hold each of young, pollen and honey, and otherwise names those that are missing. From then until it has seen all three, at least 90% sorted, it says that they're forming. Its warnings come first. It splits the food that's stored into comb and jars, and shows the comb's honey in whole jars, and the portions of honey that were gathered and eaten on the last full day.
-- **Try something drastic:** jumble every cell, send a frost, or begin with an empty comb.
-- **Zoom** by wheel, pinch or buttons. Drag the comb or the sky to look around, or with the knife or Harvest in hand, the meadow or the sky. That works at any zoom, and brings flowers out from under the panels.
-- **Show all** takes in the whole comb and every plant. So does a change in the window's size, unless you've zoomed in, when the view stays on the same spot. Brushing never changes the zoom, so what you sow past the window's edge comes into view once you pan or zoom out.
-- **By keyboard,** Tab to the scene. The arrows move a pointer, faster with Shift, and move the view at its edge. Space clicks, or drags while it's held, and +, - and 0 zoom.
-- **A stroke** follows only the finger, pen, mouse or keys that began it, and ends when you let go. The others are ignored until then, except that any two fingers, pens or mice that are pressed together make a pinch. One that's begun with Space also ends when the scene loses the focus, or you leave the tab.
+## Why the rings form
 
-To run it:
+The bees have three habits. The queen lays near the young that are already there. Foragers unload wherever there's room. Nurses take food from the nearest cell that has it.
 
-    stet run      # serves it at http://127.0.0.1:8080
+Larvae eat three times as much honey as pollen, so around the nursery it's pollen that gets left. Nurses eat pollen on their breaks, all over the comb, so farther out it's honey that gets left. No bee is told where food belongs.
+
+## Running it
+
+Run `stet run`, and open http://127.0.0.1:8080 in a browser that has WebGPU. For a first visit:
+
+1. Choose **Knife**, and press **Cut for me**. A round piece lifts out, across all three rings.
+2. Press **Turn it around**. The piece settles back with its honey toward the nursery. The notebook's score falls to about 80%, and it says that the rings are broken. In a small window, press **Notebook** to see that.
+3. Choose **Fast**. Within half a minute the rings have mended, and the score is at least 90% again.
+
+These commands check the program:
+
     stet prove
-    stet test     # the tests that look at pictures need Chromium, and take a few minutes
-    slow/readable_buttons.py   # checks by screenshots that no button is see-through; the gate doesn't run it
-    slow/two_buttons.py        # checks a stroke with two mouse buttons held; nor this one
+    stet test                  # needs Chromium, and takes about half an hour
+    slow/readable_buttons.py   # checks that no button is see-through
+    slow/two_buttons.py        # checks a stroke with two mouse buttons held
 
-## Flowers that are too far away
+`stet test` doesn't run the two scripts.
 
-The notebook says that the flowers are too far away, and to sow nearer the comb, while the nectar plants in bloom, or the pollen plants in bloom, are on average more than 100 cells from the comb's middle. The comb is about 80 cells wide. The warning follows the meadow at once, even during a pause, so sowing that food nearer lifts it, as does mowing the farthest. It comes after the other warnings, and before any remark on the rings. A wild meadow never gets it.
+## The rules
 
-The rule is a guide that errs toward warning, and it doesn't look at the comb. It was chosen from 700 random meadows, each run for 500 days with Seasons off. All 124 that it passed ended at least 90% sorted, though two dipped below that on the way. More than half of the others kept their rings in spite of the warning, as they often do when only one food is far, or both are just past the limit.
+### The comb and the bees
 
-## The beekeeper's year
+A cell holds one of the young, or up to four portions of one food. Each flower's food has its own color, which is chosen to be easy to tell apart and isn't true to life. Point at a cell to learn what's in it, or look at the key, which on a phone is in the notebook.
+
+Besides what they sense nearby, bees know how many young there are, how much food there is, and where the comb is warmest. That's the middle of the young, pulled a little toward the middle of the comb. The queen lays within 15 cells of it, which sets the nursery's size. Foragers gather pollen only while it's short.
+
+The young can starve one by one. The 420 workers and their queen only die all together, in winter, and new bees don't add to their number.
+
+### The meadow
+
+Brush the meadow to sow or mow it. Sunflowers and clover give honey, and poppies and cornflowers give pollen. Every plant in bloom feeds the bees, whether or not it's in the window, and stays where it is. With none, the bees live on their stores.
+
+A forager only looks at a few flowers, so a glut of nectar can starve the colony of pollen.
+
+A wild meadow is laid out to fit the window, but always has 94 clovers and 72 cornflowers, so a colony winters about as well in any window.
+
+Flowers grow up to about three combs' widths across and two deep. Point a flower's tool beyond that, and the page says that nothing grows there. After a tap, it says so for three seconds, or until you choose a tool or tap where things grow.
+
+### The knife
+
+Click or drag on the comb to cut out a piece. While it's out, a drag anywhere in the scene turns it, and a click turns it halfway around. It goes back when you let go, or when you choose a tool.
+
+On Fast, a piece of the size that a click cuts mends within half a minute, which is 75 days. A larger one can take four minutes, since it carries the nursery away, and that has to creep back.
+
+### Harvest and the jars
+
+**Harvest** empties every honey cell under the brush into jars of 200 portions, and a part-filled jar is kept. It leaves pollen, the young and the bees' loads alone.
+
+**Give a jar back** pours one full jar into the 50 empty cells that are nearest the middle of the comb, by straight line. It all goes back as sunflower honey. If fewer than 50 cells are empty, you keep the jar, and the page says that there's no room. Hold the button down, by mouse, finger, Enter or Space, for about five jars a second. It's disabled while you have no full jar.
+
+Both work at once, in any season and during a pause, but not while a cut piece is out. Giving jars back doesn't undo a harvest, since the honey then lies elsewhere, and the bees may still starve.
+
+### The seasons
 
 Seasons is off when the page opens, and then it's always summer. Turning it on makes today the first day of summer. Each season lasts 90 days, and they repeat.
 
 | Season | In bloom |
 |-|-|
-| Summer, or Seasons off | Everything |
+| Summer | Everything |
 | Autumn | Clover and cornflowers |
 | Winter | Nothing |
 | Spring | Clover and poppies |
 
-- **A wild meadow** is laid out to fit the window, but always has 94 clovers and 72 cornflowers. So a colony that's left alone winters about as well in one window as in another.
-- **A plant that's out of bloom** stays where it is, and can be seen, sown and mown. Each kind has its own look: a sunflower is a dark seed head, clover is green leaves, a poppy is a gray pod, and a cornflower is a fork of straw. Foragers act as if it weren't there, and one who arrives to find that her flower has faded comes home empty.
-- **The colony starves** if a winter's day ends with fewer than 100 cells of honey. Honey in jars doesn't count, and nothing else kills it. The bees then lie still on the comb, and the young and the calendar stop on that day. The tools still work, but no prompt speaks as if the bees were alive. The jars that the page says you took are the full ones that you have now, so Harvest adds to them, and giving one back takes from them.
-- **Only New comb revives it.** That also empties the jars, and with Seasons on begins at the first day of summer. Frost, Jumble and the knife leave the jars and the calendar alone.
-- **The notebook's remark** is the first of these that applies: the colony has starved; it's winter; it's autumn and the comb holds less than 55 jars of honey, which is light for winter; and then its other remarks, which count only the plants in bloom and suggest only flowers that bloom now. While you have a full jar, the remarks on winter and on a light comb also say that you can give one back.
-- **The 55 jars are a guide and no promise,** since it also matters where the honey lies.
+A plant that's out of bloom can still be seen, sown and mown, though the page doesn't name it. A sunflower is then a dark seed head, clover is green leaves, a poppy is a gray pod, and a cornflower is a fork of straw. Foragers act as if it weren't there, and one who finds that her flower has faded comes home empty.
 
-## What the owner has settled
+The colony starves if a winter's day ends with fewer than 100 cells of honey. Honey in jars doesn't count, and nothing else kills it. The bees then lie still, and the young and the calendar stop. The page says how many jars you took, which is the full ones that you have now. The tools still work. No prompt speaks as if the bees were alive, though the panel of habits keeps its words.
 
-- **Every plant in bloom feeds the bees,** whether or not it's in the window, and stays where it is.
-- **A glut of nectar may starve the colony of pollen,** and the notebook warns of it. A forager only looks at a few flowers, so 224 poppies keep the pollen ring among 600 clovers, but not among 1,200.
-- **Bees may know the hive's warmth and its needs.** That's still "without a plan", since none knows where food belongs. So the largest pieces may mend as slowly as they do.
-- **Nothing is saved.** A reload starts again, and Jumble, Frost and New comb don't ask first.
-- **Giving jars back doesn't undo a harvest,** since the honey then lies elsewhere. The bees may still starve.
-- **A pinch whose first finger slides early begins as a stroke.**
-- **While a piece is out, a click or drag anywhere in the scene turns it.**
-- **Following a bee chooses Slow,** and letting her go chooses Normal, unless you've paused.
-- **The habits' panel keeps its words after the bees starve,** and the page doesn't name the plants that are out of bloom.
+### Jumble, Frost and New comb
+
+**Jumble** shuffles every cell, and **Frost** kills every plant. Like the knife, they leave the jars and the calendar alone. **New comb** starts again with an empty comb, empty jars and a wild meadow, and with Seasons on, from the first day of summer. Only that revives a starved colony.
+
+None of them asks first. Nothing is saved, so a reload starts again.
+
+### The notebook
+
+The notebook counts the cells and the plants, and keeps a ledger of the food. It shows the comb's honey in whole jars, and the honey that was gathered and eaten on the last full day.
+
+It scores the rings only while at least 100 cells hold each of young, pollen and honey, and otherwise names those that are missing. Its remark is the first of these that applies:
+
+1. The colony has starved.
+2. It's winter.
+3. It's autumn, and the comb holds less than 55 jars of honey, which is light for winter. That's a guide and no promise, since it also matters where the honey lies.
+4. Nectar or pollen is scarce. Each needs 110 plants in bloom. Nectar needs one more for every 20 pollen plants, and pollen one more for every 6 nectar plants. The notebook suggests only flowers that bloom now.
+5. Food is so short that the queen isn't laying.
+6. The flowers are too far away, because either food's plants in bloom are on average more than 100 cells from the comb's middle. The comb is about 80 cells wide. This follows the meadow at once, and errs toward warning, so the rings may last in spite of it.
+7. The rings are sorted, from 90% up, or else broken. But once one has been missing, they're forming until they're sorted.
+
+While you have a full jar, the second and third also say that you can give one back.
+
+### Following a bee
+
+Click on a bee, or on one of the three habits, to see what she senses and where she's going. That chooses Slow, unless you've paused. "Let her go" or choosing a tool ends it, and chooses Normal, again unless you've paused.
+
+Once the view has glided to her, it keeps her in the window and clear of the panels, at any pace. Her caption and its button stay in view. That holds in windows from 568 by 260, or 320 by 454 upright. If you pan or zoom, the view glides back to her at your zoom, unless you've zoomed all the way out.
+
+### The view
+
+Zoom by wheel, pinch or buttons. Drag the comb or the sky to look around, or with the knife or Harvest in hand, the meadow or the sky. That works at any zoom, and brings flowers out from under the panels.
+
+**Show all** takes in the whole comb and every plant. So does a change in the window's size, unless you've zoomed in, when the view stays on the same spot. Brushing never changes the zoom, so what you sow past the window's edge shows once you pan or zoom out.
+
+### Strokes and keys
+
+A stroke follows only the finger, pen, mouse or keys that began it, and ends when you let go. The others are ignored until then, except that any two fingers, pens or mice that are pressed together make a pinch. A pinch begins as a stroke if its first finger slides 10 pixels before the other lands.
+
+To use the keyboard, Tab to the scene. The arrows move a pointer, faster with Shift, and move the view at its edge. Space clicks, or drags while it's held, and +, - and 0 zoom. A stroke by Space also ends when the scene loses the focus, or you leave the tab.
+
+## What's proved
+
+The proofs cover what happens to the comb, the bees and the meadow once the page asks for a change. They're about one tick or one turn at a time. They don't say that a bee ever sets out or arrives, that the queen ever chooses a cell, how fast a forager flies, or that the code never panics. New comb throws the old comb away, and starts a new ledger. Apart from that:
+
+- **Cells.** A cell holds one kind of content, and at most four portions. The comb never gets a hole, or a cell outside its outline.
+- **The ledger.** For each food, what's been brought in equals what's stored in the comb and the jars, carried and eaten, and the notebook is given the true totals. A comb's first food counts as brought in, and the rest is gathered by a forager who's at the flower that she set out for.
+- **The young.** None is lost, except by growing up or by going unfed for seven days, which leaves her cell empty. The queen lays only in an empty cell that she can touch, within two steps of other young unless there are none. Once she has chosen such a cell and reached it, she does lay there.
+- **Walking and unloading.** A bee walks one step at a time, and a count of steps is the shortest walk. A forager who's unloading puts all that fits in the cell that she's standing on.
+- **Fetching.** A bee chooses the nearest cell with her food within six steps, and finds one whenever there is one. She takes from that cell alone, once she's beside it and has no load. Only that and Harvest take food out of a cell. A nurse sets out to fetch what a larva beside her is begging for.
+- **Eating.** A meal is one portion of the bee's own load, and a larva only gets what she's begging for. A forager eats nothing while she flies home, and a nurse who's tending or fetching eats nothing until she's due a break.
+- **Turning and jumbling.** These only rearrange the cells. A piece lies wholly on the comb. Each sixth of a turn rotates its cells by 60 degrees, with the bees who stand on them, and changes no cell outside it.
+- **The jars.** Harvest moves all the honey of the cells that it's given into the jars, and changes no other cell or load. It takes nothing while a piece is out. A jar goes back just when the rules above allow, into the cells that they name, and changes no other cell, bee or date. Nothing else changes the jars, and the notebook is given the true number of them.
+- **Seasons and winter.** The seasons come in order, for 90 days each, and only the switch and New comb set the calendar. No food comes from a plant that's out of bloom. Neither a tick nor the switch adds, kills or moves a plant. The colony starves just when the rule above says, and then a tick changes no bee, cell or date until New comb.
+- **The notebook.** It has a score just when all three rings are there, and otherwise names exactly those that are missing. It calls them sorted only from 90%, and broken only below that and when they aren't forming. It makes its first three remarks just when they apply, in that order. It says that the flowers are too far only when its rule finds them so, and never remarks on the rings while they are.
+- **Strokes.** Moving or lifting a pointer, or pressing an arrow key, changes no plant or cell unless that device is pressing. Apart from a pinch, no other device changes a stroke, and its own lift ends it.
+- **The view.** Resizing, zooming, panning and choosing a bee to follow change no plant or cell. Sowing and mowing change only the meadow.
+
+Two things are checked at run time, and panic if they fail. A comb must have the right outline when a hive is made from it, and a piece that's moved all the way to the middle must fit there. The tests try both of the page's combs, and every size of piece.
+
+## What's only tested
+
+- **Working out what you asked for** is only tested. That's which change a button, key or gesture makes, which device it came from, which cells are under the brush, how large a piece is cut and how far it's turned, and how many jars a hold gives back. So is ending a stroke when the focus goes.
+- **Showing the result** is only tested. That's the words, the figures, the buttons and all that's drawn. The tests run the shaders, and look at pixels for each kind of cell, bee, flower and season. The key's samples are drawn apart from the cells, and have only been compared with them by eye.
+- **What the claims take as given** is only tested. That's which cells are neighbors, which food each flower gives, and how the young age and what they beg for.
+- **The bees use their rules sensibly.** A nurse walks by a shortest way, the queen lays where it's warm, and foragers bring pollen only while it's short and ignore what's out of bloom.
+- **Rings form and mend,** and the colony recovers from a famine or from a comb that's choked with honey. These are tendencies, tried with one to three seeds in a wild meadow.
+- **The times to mend** are tried on four sides of the nursery, for a click's piece at every angle, and for four larger sizes at a half turn. Mended means at least 90% sorted for 100 days running. Stray pollen can stay longer, and after the largest turns the rings get worse before they mend.
+- **The notebook's score and its other remarks** are only tested, as is remembering that the rings were forming. Sowing what it asks for keeps the rings for 500 days, which is tried with one seed in fifteen meadows. No wild meadow is too far away, which is tried in random windows.
+- **A colony that's left alone survives three winters,** in a window up to three times as wide as tall, or as tall as wide. That's tried with one seed in eight windows, and for one winter in 33 shapes. What a harvest costs the bees, and what giving jars back saves, is tried with one seed at 1280 by 800.
+- **The view** takes in everything on Show all, and any plant can then be reached. That's tried after random sessions, in windows of up to 4,000 pixels each way.
+- **A followed bee stays in sight,** which is tried with random windows, paces and flowers. The page's real panels are tried in fourteen windows, during a pause.
+- **The calendar, the jars and the tools are clear of the comb** in the ten windows that are tried.
+- **Nothing panics** in random sessions of up to 40 steps.
 
 ## Known limits
 
-- **In a small window, the calendar and the jars cover part of the comb,** with Give a jar back, as at 320 by 454, 412 by 400 or 500 by 500. On a touch screen of 568 by 260, they also touch the top of the toolbar.
-- **In a light high-contrast theme,** the labels of the chosen tool and pace can't be read.
-
-## Why rings form
-
-Larvae eat three times as much honey as pollen, so around the nursery it's pollen that gets left. Nurses eat pollen on their breaks, all over the comb, so farther out it's honey that gets left. No bee is told where food belongs.
-
-Besides what they sense nearby, bees know how many young there are, how much food there is, and where the comb is warmest. That's the middle of the young, pulled a little toward the middle of the comb. The queen lays within 15 cells of it, which sets the nursery's size, and foragers gather pollen only while it's short. The young can starve one by one, but the 420 workers and their queen only die all together, in winter, and new bees don't add to their number. The colors of pollen are chosen to be easy to tell apart, and aren't true to life.
-
-## The rules
-
-The proofs cover what happens to the comb, the bees and the meadow once the page asks for a change. Two jobs around that are only tested:
-
-- **Working out what you asked for:** which change a button, the switch, a key or a gesture makes, which cells are under the brush, and how many jars a press or a hold gives back.
-- **Showing the result:** what's drawn, the date, the words and figures on screen, and whether a button looks disabled.
-
-New comb throws the old comb away, with its young and its food, and starts a new ledger. Apart from that, these rules are **proved**:
-
-- **Cells.** A cell holds one kind of content, and at most four portions of food. The comb never gets a hole, or a cell outside its outline.
-- **The young.** None is lost, except by growing up or by going unfed for seven days, which leaves her cell empty. Unloading never buries one. The queen lays only in an empty cell that she can touch, within two steps of other young unless there are none at all. Once she has chosen such a cell and reached it, she does lay there.
-- **The ledger.** For honey and for pollen, what's been brought in equals what's stored in the comb and the jars, carried and eaten, and the notebook is given their true totals. Food that a comb starts with counts as brought in, and the rest is gathered by a forager who's at the flower that she set out for. A meal is one portion of the bee's own load, and a larva only gets the food that she's begging for. A forager eats nothing while she flies home. A nurse who's tending or fetching eats nothing until she's due a break.
-- **Fetching.** A bee who fetches food chooses the nearest cell that has it, within six steps of where she stands, and finds one whenever there is one. She takes from that cell alone, once she's beside it and has no load. Nothing else takes food out of a cell, except Harvest. What a nurse sets out to fetch is what a larva beside her is begging for.
-- **Harvest.** It empties each honey cell that the page finds under the brush, and no other cell, and all of that honey goes into the jars. It changes no load, and takes nothing while a piece is out. Nothing else adds to the jars, and only giving one back or New comb takes from them. The notebook is given the true number of whole jars, taken and in the comb.
-- **Giving a jar back.** A jar goes back just when you have a full one, no piece is out and at least 50 cells are empty. Otherwise nothing changes. Its 200 portions fill empty cells with sunflower honey, four to a cell, and no cell that's left empty is nearer the middle. It changes no other cell, no bee, load or date, and doesn't revive a colony.
-- **Seasons.** Each lasts 90 days, in order, from the day that the switch is turned on. Frost and Jumble leave the calendar alone, and New comb starts it again. No food comes from a plant that's out of bloom, so none comes in winter. Neither a tick nor the switch adds, kills or moves a plant.
-- **Winter.** The colony starves just when a winter's day ends with fewer than 100 cells of honey. After that a tick changes no bee, cell or date, and it stays starved until New comb.
-- **Walking.** Each move that a bee makes by herself on the comb is at most one step, and a count of steps is the shortest walk across the grid.
-- **Unloading.** A forager who's unloading puts all that fits in the cell that she's standing on.
-- **Rearranging.** A turn or a jumble only rearranges the cells, and leaves the bees' loads and the totals as they were. A piece lies wholly on the comb. Each sixth of a turn rotates its cells by 60 degrees, with the bees who stand on them, and changes no cell outside it.
-- **The notebook's score.** It has a percentage just when all three rings are there, and otherwise names exactly those that are missing. It calls the rings sorted only at 90% or more, and broken only below that, and never broken while they're forming. Its remark is about starving, winter or a light comb just when those apply, in that order. It says that the flowers are too far only when its rule finds them so, and then never remarks on the rings. That rule, working out the percentage, putting the other warnings first, and remembering that the rings were forming, are only tested.
-- **Strokes.** Moving or lifting a pointer, or pressing an arrow key, changes no plant or cell unless that same device is pressing. Apart from a pinch, no other device's move, press or lift changes a stroke, and its own lift ends it. That a stroke acts along its own path, telling which device an event came from, and ending a stroke when the focus goes, are only tested.
-- **The view.** Resizing, zooming, panning and choosing a bee to follow change no plant and no cell. Sowing and mowing change only the meadow, so never the zoom. Telling a pinch or a pan from a stroke is only tested, and a pinch begins as a stroke if one finger slides 10 pixels before the other lands.
-
-The proofs are about one tick or one turn at a time. They don't say that a bee ever sets out or arrives, that the queen ever chooses a cell, how fast a forager flies, or that the code never panics.
-
-These are **checked at run time**, and panic if they fail: that a comb has the right outline when a hive is made from it, and that a piece fits if it has to be moved all the way to the middle. The tests try both of the page's combs, and every size of piece.
-
-These are **only tested**:
-
-- Rings form on a bare comb, and mend after a turn or a jumble. The colony recovers from a famine, and from a comb that's choked with honey. These are tendencies, and are tried with one to three seeds, in a wild meadow.
-- The times to mend, which are tried on four sides of the nursery: for a radius of 14 at every angle, and for 18, 22, 25 and 28 at a half turn. Mended means that the notebook then shows at least 90% sorted for 100 days running. Some stray pollen can stay in the honey for longer. After the largest turns, the rings look whole at first, and get worse before they mend.
-- Sowing what the notebook asks for is enough to keep the rings for 500 days, which is tried with one seed, from six meadows beside the comb and nine whose patches are near, far or in between. No wild meadow is too far away in any season, which is tried in random windows.
-- A colony that's left alone survives three winters in any window up to three times as wide as tall, or as tall as wide. That's tried in eight windows, with one seed. In 33 shapes across that range, it ends its first winter with at least 300 cells of honey. A single run outside the tests tried 1,406 different wild meadows in that range, and none fell below 322 cells in three winters.
-- In the wild meadow of a 1280 by 800 window, with one seed: a colony that's left alone survives three winters, and one that's harvested on summer's first day survives the next. A full harvest on autumn's first day starves them, unless clover is sown, or it's all given back on day 200. Ten jars back aren't enough. With no jar given back, a year ends with the same ledger as it did before there was a button.
-- The two remarks suggest a jar only while there's a full one, and the prompts change once the bees have starved.
-- Foragers act just as they would if the plants that are out of bloom weren't there. The notebook counts the plants in bloom, suggests only those flowers, and gives the last full day's honey.
-- The bees use those rules sensibly: a nurse walks to her chosen cell by a shortest way, the queen lays where it's warm, and foragers bring what's in bloom, and pollen only while it's short.
-- What the claims take as given: which cells are neighbors, which food each flower gives, and how the young age and what they beg for.
-- A piece is cut as large, and turned as far, as the viewer asked.
-- Show all, or a new window, takes in every cell and plant, and any plant can then be dragged to the middle and mown. That's tried after random sessions, in windows of up to 4,000 pixels each way.
-- A followed bee stays in the window and clear of the panels, which is tried with random windows, paces and flowers. She, her caption and "Let her go" are clear of the page's real panels in fourteen windows, during a pause.
-- The calendar, the jars, their button and the tools are clear of the comb, which is tried in ten windows.
-- Nothing panics, whatever order the viewer does things in.
-- The rest of the brush and the camera, the keys, the captions, the notebook's other figures, and all that's drawn. The page's tests run the shaders, and look at pixels for each kind of cell, bee and flower, in bloom and out of it, and each season.
-
-The key's samples are drawn apart from the cells, in SVG, and have only been compared with them by eye.
-
-It has only been run on Chromium's software GPU, so its frame rate on a real one is unknown.
+- In a small window, the calendar and the jars cover part of the comb, as at 320 by 454, 412 by 400 or 500 by 500. On a touch screen of 568 by 260, they also touch the top of the toolbar.
+- In a light high-contrast theme, the labels of the chosen tool and pace can't be read.
+- The page has only been run on Chromium's software GPU, so its frame rate on a real one is unknown.
 
 ## The code
 
-In site/src, rules/ has the grid, the cells, the hive and the seasons. bees/ has a file for each habit, and colony.stet there keeps the calendar and the winter rule. world.stet joins them to the meadow, the camera and the knife's cut, hand.stet is the pointer, and clearing.stet finds room among the panels for a followed bee. picture/ has the shaders, and page/ has the controls. The page opens on opening.txt, which is a sketch of a comb that these bees sorted.
+It's all in site/src.
 
-The claims in rules/ say what each change to a hive does, and those in bees/ and world.stet say when a bee or the viewer makes it. Those in app.stet list who may call each of a hive's methods, so a new method needs a line there. They also say that:
+| Where | What it has |
+|-|-|
+| rules/ | The grid, the cells, the hive and the seasons. Their claims say what each change to a hive does. |
+| bees/ | A file for each habit, castes.stet for which bee is which, and colony.stet for the calendar and the winter rule. Their claims say when a bee makes a change. |
+| world.stet | The colony, joined to the meadow, the knife's cut and the camera. It opens on opening.txt, a comb that these bees sorted. |
+| hand.stet | What a stroke does, and how it ends. |
+| camera.stet | Zooming, showing all and following. gaze.stet keeps where it looks. |
+| report.stet | The notebook's figures and remarks. |
+| picture/ | The shaders. |
+| page/ | session.stet has the page's one world, and pointer.stet and keys.stet act on it. Each panel has a view, with its style sheet beside it. |
+| app.stet | The page, and claims that list who may make each change. A new method of the hive needs a line there. |
+| page_tests/ | The tests that open the page, by subject. The others are beside their modules, and share fixtures.tests. |
 
-- only Jumble, Frost and New comb may replace or jumble the comb;
-- only those buttons and the brush may sow or kill a plant;
-- only the pointer may harvest, and only its own button may give a jar back.
-
-The page uses Stet's look, icons, dialog and tooltips, extra/gestures, and the zoom rules and buttons of extra/zoomable. It leaves out the `Zoomable` view, which takes every drag for itself and enlarges markup, where this canvas has to be drawn again at each scale. It also leaves out shortcuts, since its keys steer a pointer and aren't commands, and toasts, since its remarks last as long as they're true. The one that nothing grows there follows the pointer in that way too, and only stays for three seconds more after a tap. The one that there's no room for a jar shares its place and its three seconds, since a toast would lie over the toolbar, and a held button would send five a second.
+The page uses Stet's look, icons, dialog and tooltips, extra/gestures, and the zoom rules and buttons of extra/zoomable. It leaves out the `Zoomable` view, which takes every drag for itself and enlarges markup, where this canvas has to be drawn again at each scale. It leaves out shortcuts, since its keys steer a pointer and aren't commands. It leaves out toasts, since one would lie over the toolbar, and a held button would send five a second.
