@@ -98,7 +98,7 @@ While you have a full jar, the second and third also say that you can give one b
 
 ### Following a bee
 
-Click on a bee, or on one of the three habits, to see what she senses and where she's going. That chooses Slow, unless you've paused. "Let her go" or choosing a tool ends it, and chooses Normal, again unless you've paused.
+Press one of the three habits, or click on a bee with a flower or Mow in hand, to see what she senses and where she's going. That chooses Slow, unless you've paused. "Let her go" or choosing a tool ends it, and chooses Normal, again unless you've paused.
 
 Once the view has glided to her, it keeps her in the window and clear of the panels, at any pace. Her caption and its button stay in view. That holds in windows from 568 by 260, or 320 by 454 upright. If you pan or zoom, the view glides back to her at your zoom, unless you've zoomed all the way out.
 
@@ -128,14 +128,14 @@ The proofs cover what happens to the comb, the bees and the meadow once the page
 - **The jars.** Harvest moves all the honey of the cells that it's given into the jars, and changes no other cell or load. It takes nothing while a piece is out. A jar goes back just when the rules above allow, into the cells that they name, and changes no other cell, bee or date. Nothing else changes the jars, and the notebook is given the true number of them.
 - **Seasons and winter.** The seasons come in order, for 90 days each, and only the switch and New comb set the calendar. No food comes from a plant that's out of bloom. Neither a tick nor the switch adds, kills or moves a plant. The colony starves just when the rule above says, and then a tick changes no bee, cell or date until New comb.
 - **The notebook.** It has a score just when all three rings are there, and otherwise names exactly those that are missing. It calls them sorted only from 90%, and broken only below that and when they aren't forming. It makes its first three remarks just when they apply, in that order. It says that the flowers are too far only when its rule finds them so, and never remarks on the rings while they are.
-- **Strokes.** Moving or lifting a pointer, or pressing an arrow key, changes no plant or cell unless that device is pressing. Apart from a pinch, no other device changes a stroke, and its own lift ends it.
+- **Strokes.** Moving or lifting a pointer, or pressing an arrow key, changes no plant or cell unless that device is pressing. Apart from a pinch, no other device's move, press or lift changes a stroke, and its own lift ends it.
 - **The view.** Resizing, zooming, panning and choosing a bee to follow change no plant or cell. Sowing and mowing change only the meadow.
 
 Two things are checked at run time, and panic if they fail. A comb must have the right outline when a hive is made from it, and a piece that's moved all the way to the middle must fit there. The tests try both of the page's combs, and every size of piece.
 
 ## What's only tested
 
-- **Working out what you asked for** is only tested. That's which change a button, key or gesture makes, which device it came from, which cells are under the brush, how large a piece is cut and how far it's turned, and how many jars a hold gives back. So is ending a stroke when the focus goes.
+- **Working out what you asked for** is only tested. That's which change a button, key or gesture makes, which device it came from, where a stroke acts, how large a piece is cut and how far it's turned, and how many jars a hold gives back. So is ending a stroke when the focus goes.
 - **Showing the result** is only tested. That's the words, the figures, the buttons and all that's drawn. The tests run the shaders, and look at pixels for each kind of cell, bee, flower and season. The key's samples are drawn apart from the cells, and have only been compared with them by eye.
 - **What the claims take as given** is only tested. That's which cells are neighbors, which food each flower gives, and how the young age and what they beg for.
 - **The bees use their rules sensibly.** A nurse walks by a shortest way, the queen lays where it's warm, and foragers bring pollen only while it's short and ignore what's out of bloom.
